@@ -1,0 +1,38 @@
+# Notes
+
+## Open questions
+The brief leaves these open. Each says what the app does until the owner decides otherwise.
+
+- **Can one license cover several pictures?** Here a license is for one picture, and has its own count of copies. A contract for ten pictures is entered as ten licenses with the same reference.
+- **Can a run be recorded after its date?** No, since backdating would get round a license that has expired. So for a license that was partly used before this app, enter only the copies that are left.
+- **Can a recorded run be undone?** It can be canceled, with a reason, which gives its copies back. The app can't tell whether the books were printed, so once the date has passed that takes rights staff.
+- **Is an edition with no pictures cleared?** No. It's likelier that nobody has chosen them yet.
+
+## Rules that always hold
+Who may do what:
+- Only people whom an admin has invited can see anything.
+- Everyone who is signed in can see the owners, pictures, licenses, editions and runs, and can check whether a run would clear. That's all that a reader can do.
+- Only rights staff change owners, pictures and licenses.
+- Only rights staff see what a license cost, or their notes on it.
+- Only production editors change editions, and propose and record runs.
+- Production editors can cancel a recorded run until its date has passed. Rights staff can at any time.
+- An admin can do all of that, and only an admin invites people and gives out roles.
+
+Clearing and recording:
+- A run is cleared only when each picture has one license that covers its country, its date and all of its copies. Terms are never mixed between licenses, and copies are never split between them.
+- A run that isn't cleared lists each blocking picture once, under the owner who must be asked.
+- A run is recorded only if it's cleared at that moment, and its date hasn't passed.
+- A license's copies add up across every edition that uses it, and never exceed its limit, even when two editors record at once.
+- No change to a license leaves a recorded run uncovered.
+- A recorded run is never edited or deleted. It can only be canceled, once, and it stays on file.
+- Nothing is deleted while something else refers to it.
+
+## Other rules that you'd notice
+- A license's first and last days both count, and so does its very last copy.
+- A day has passed once it has ended everywhere on Earth, so that nobody is refused their own today.
+- A proposed run reserves no copies. Whoever records first gets them.
+- If several licenses cover a picture, the run uses the one that ends soonest, and of those the one that was entered first.
+- A withdrawn license clears no more runs, but those already recorded under it stand.
+- A picture counts once in an edition, however many pages it's on.
+- A recorded run keeps the pictures that it was cleared with, even if its edition changes later.
+- No two owners have the same name, whatever the capitals or spacing.
