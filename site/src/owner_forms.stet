@@ -1,0 +1,37 @@
+// The dialogs that add an owner and edit one.
+import editing { Draft }
+import ../../src/owners
+import ../../src/rows { OwnerDetails }
+import ./forms { Field, FormButtons, FormDialog }
+
+pub view NewOwner(on.close) {
+  var draft = Draft<OwnerDetails>.blank()
+
+  <FormDialog title="New owner" on.close={on.close()}>
+    <form
+      edits={edit @draft}
+      key={1}
+      on.submit={
+        _ = await Server.owners.add(form)
+        on.close()
+      }
+    >
+      <OwnerFields owner={edit @draft}/>
+      <FormButtons submit="Add" on.cancel={on.close()}/>
+    </form>
+  </FormDialog>
+}
+
+view OwnerFields(edit owner: Draft<OwnerDetails>) {
+  <Field
+    label="Name"
+    value={edit @owner.name}
+    placeholder="An agency, a museum or a person"
+    required
+    autofocus
+  />
+  <div class="fields">
+    <Field label="Who to ask" value={edit @owner.contact} placeholder="Optional"/>
+    <Field label="Email" type="email" value={edit @owner.email} placeholder="Optional"/>
+  </div>
+}

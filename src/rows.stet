@@ -1,0 +1,13 @@
+// The rows that the server saves. A row's `details` are the part that people type, and a form shows
+// the message that follows each `where`.
+import email { Email }
+
+pub type Name = Text
+  where not it.is_blank() and it.char_count() <= 100, "Enter a name of up to 100 characters."
+
+pub type Line = Text where it.char_count() <= 200, "Keep this to 200 characters."
+
+pub data OwnerDetails { name: Name, contact: Line = "", email: Email? = none }
+
+// Whoever holds the rights to some pictures, such as an agency, a museum or a photographer.
+pub data Owner { details: OwnerDetails }
