@@ -26,3 +26,29 @@
 .sign-in-again > .row { order: -1 }
 .sign-in-again::backdrop { background: var(--background) }
 fieldset[name=code] { display: contents }
+
+/* A record's screen has its main column, and then its particulars. */
+.with-aside { display: grid; grid-template-columns: minmax(0, 1fr) 18rem; gap: 2.5rem; align-items: start }
+@media (max-width: 68rem) { .with-aside { grid-template-columns: minmax(0, 1fr) } }
+.facts { display: grid; gap: .9rem; margin: 0 }
+.facts dt { color: var(--muted-foreground); font-size: .85em }
+.facts dd { margin: 0; overflow-wrap: anywhere }
+.labeled { display: grid; gap: .375rem }
+
+/* Pictures */
+.thumbnail {
+  display: grid; place-items: center; flex: none; overflow: hidden;
+  width: 3rem; aspect-ratio: 4 / 3; border-radius: 4px;
+  color: light-dark(oklch(.45 .08 var(--hue)), oklch(.82 .07 var(--hue)));
+  background: light-dark(oklch(.93 .035 var(--hue)), oklch(.32 .04 var(--hue)));
+}
+.kind-photograph { --hue: 245 }
+.kind-illustration { --hue: 310 }
+.kind-artwork { --hue: 45 }
+.kind-map { --hue: 160 }
+.kind-diagram { --hue: 95 }
+.preview .thumbnail { width: 100%; max-width: 24rem; border-radius: var(--radius) }
+.preview .thumbnail svg { width: 3rem; height: 3rem; stroke-width: 1.2 }
+.picture-link { display: flex; align-items: center; gap: .75rem; min-width: 0 }
+.two-lines > a { color: var(--foreground); font-weight: 550; text-decoration: none }
+.two-lines > a:hover { text-decoration: underline }

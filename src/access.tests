@@ -34,9 +34,10 @@ const for_visitors = """
 const for_everyone = """
   /_calls/account/* /_calls/reset/* /_calls/session /_calls/sign_out
   /_calls/owners/cards
+  /_calls/pictures/list /_calls/pictures/one
   """
 
-const for_rights_staff = "/_calls/owners/*"
+const for_rights_staff = "/_calls/owners/* /_calls/pictures/*"
 const for_editors = ""
 
 fn set_up_users(name: Str) -> Customer {

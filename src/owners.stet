@@ -2,6 +2,7 @@
 import calls { Edit, Seen }
 import server/backend { Tx, User }
 import ./access
+import ./indexes
 import ./rows { Owner, OwnerDetails }
 import ./state { State }
 
@@ -43,12 +44,16 @@ export mutation delete(edit db: State, edit tx: Tx, seen: Seen<OwnerCard>) {
   access.permit(tx.role, :manage_rights)
   id = seen.value.id
   seen.check_unchanged(card(db, id))
+  if db.pictures.count_by(it => it.owner, id) > 0 {
+    fail calls.invalid("This owner still has pictures. Move or delete those first.")
+  }
+
   db.owners.remove(id)
 }
 
 // Two spellings of one owner would split their blocking pictures into two groups.
 fn check_name(db: State, id: Str, name: Str) {
-  if db.owners.find(it => it.name, state.name_key(name)) is some((other_id, other))
+  if db.owners.find(it => it.name, indexes.name_key(name)) is some((other_id, other))
       and other_id != id {
     fail calls.invalid("{other.details.name} is already listed.", field: "name")
   }

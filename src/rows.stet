@@ -5,9 +5,24 @@ import email { Email }
 pub type Name = Text
   where not it.is_blank() and it.char_count() <= 100, "Enter a name of up to 100 characters."
 
+pub type Title = Text
+  where not it.is_blank() and it.char_count() <= 200, "Enter a title of up to 200 characters."
+
 pub type Line = Text where it.char_count() <= 200, "Keep this to 200 characters."
 
 pub data OwnerDetails { name: Name, contact: Line = "", email: Email? = none }
 
 // Whoever holds the rights to some pictures, such as an agency, a museum or a photographer.
 pub data Owner { details: OwnerDetails }
+
+pub type PictureKind = photograph | illustration | artwork | map | diagram
+
+// `number` is what the picture goes by in its owner's catalog.
+pub data PictureDetails {
+  title: Title,
+  kind: PictureKind = :photograph,
+  number: Line = "",
+  credit: Line = "",
+}
+
+pub data Picture { owner_id: Text, details: PictureDetails }

@@ -1,26 +1,19 @@
 // What the server saves, and the rules that it follows. Rows are held in memory, and each change is
 // synced to a log on disk before the reply is sent.
-import unicode
 import server/members
 import server/saved_state
 import server/store
 import ./access
+import ./indexes { OwnerIndexes, PictureIndexes }
+import ./invariants
 import ./roles { Role }
-import ./rows { Name, Owner }
-
-// Names that differ only in their capitals or spacing have the same key.
-pub fn name_key(name: Str) -> Text { unicode.name_key(unicode.words(name).join(" ")) }
-
-pub data OwnerIndexes { name: store.Index<Text> }
-
-pub OwnerIndexes is store.Indexes<Text, Owner> {
-  fn add_keys(edit self, _id: Text, owner: Owner) { @name.add_unique(name_key(owner.details.name)) }
-}
+import ./rows { Name, Owner, Picture }
 
 pub type State {
   // By user id. Show these to others, and not email addresses.
   pub names: store.Table<Text, Name> = store.Table(),
   pub owners: store.Table<Text, Owner, store.InMemory, OwnerIndexes> = store.Table(),
+  pub pictures: store.Table<Text, Picture, store.InMemory, PictureIndexes> = store.Table(),
 }
 
 pub State is store.Tables
@@ -45,7 +38,7 @@ pub State is saved_state.Stored {
   // This runs after every change, whichever mutation, job or sign-up made it. If a rule is broken,
   // nothing is saved.
   fn rules(before: State, after: State, edit tx: saved_state.Tx) {
-    State { names, owners } = after
+    State { names, owners, pictures } = after
 
     only_own_name = names.all_changes(before.names, (member_id, _, _) => member_id == tx.user_id)
     tx.guard_rule(
@@ -54,10 +47,20 @@ pub State is saved_state.Stored {
     )
 
     rights_are_same = owners.all_changes(before.owners, (_, _, _) => false)
-    kept = tx.keeps_rule(
+      and pictures.all_changes(before.pictures, (_, _, _) => false)
+    kept_rights = tx.keeps_rule(
       "only rights staff change owners, pictures and licenses",
       rights_are_same or access.may(tx.role, :manage_rights),
     )
-    proved require kept
+    proved require kept_rights
+  }
+
+  // These run after every change too, and a release tests them on the rows that it starts with.
+  fn invariants(before: State, after: State, edit checks: saved_state.Checks) {
+    kept_owners = checks.keeps_rule(
+      "a picture's owner is on file",
+      invariants.pictures_have_owners(before, after),
+    )
+    proved require kept_owners
   }
 }

@@ -1,11 +1,16 @@
 // These tests break each rule on purpose. The mutations never do, so nothing else would notice if a
 // rule were weakened or removed.
-import ./rows { OwnerDetails }
+import ./rows { OwnerDetails, PictureDetails }
 
 fn sample_state() -> State {
   var db = State {}
   db.owners.insert("polar", Owner { details: OwnerDetails { name: "Polar Archive" } })
+  db.pictures.insert("fox", picture_of("polar"))
   db
+}
+
+fn picture_of(owner_id: Str) -> Picture {
+  Picture { owner_id, details: PictureDetails { title: "A picture" } }
 }
 
 // Returns the name of the rule that this edit breaks when Ann makes it, or "" if it breaks none.
@@ -28,4 +33,11 @@ test "only rights staff change owners, pictures and licenses" {
   museum = Owner { details: OwnerDetails { name: "City Museum" } }
   expect broken_by(:rights, db => db.owners.put("museum", museum)) == ""
   expect broken_by(other, db => db.owners.put("museum", museum)).contains("only rights staff")
+  expect broken_by(other, db => db.pictures.put("owl", picture_of("polar"))).contains("only rights")
+}
+
+test "a picture's owner is on file" {
+  rule = "a picture's owner is on file"
+  expect broken_by(:rights, db => db.owners.remove("polar")) == rule
+  expect broken_by(:rights, db => db.pictures.put("fox", picture_of("nobody"))) == rule
 }

@@ -2,10 +2,12 @@
 // import that file here.
 import calls { CallError }
 import site
-import ./layout { Layout }
 import ./account_screen
+import ./layout { Layout }
 import ./owners_screen
 import ./people_screen
+import ./picture_screen
+import ./pictures_screen
 import ./reset_screens
 import ./sign_in { SignInForm }
 

@@ -4,6 +4,7 @@ import icons { Icon }
 import router
 import widgets/dialog
 import widgets/toasts
+import widgets/tooltips
 import ../../src/account
 import ./sign_in { SignInAgain }
 import ./wording
@@ -17,6 +18,7 @@ pub view Layout(children: view()) {
   <div class.signed-out={Server.session_ended}>children()</div>
   <dialog.ConfirmDialog/>
   <toasts.ToastList/>
+  <tooltips.Tooltips/>
 
   // The last title wins, and the screen's may be private.
   if Server.session_ended { <title>"Sign in again"</title> }
@@ -36,6 +38,7 @@ pub view Shell(children: view()) in Layout {
     <header>
       <a class="brand" href="/"><Icon name={icons.stamp}/>"Imprimatur"</a>
       <nav>
+        <NavLink section="pictures"><Icon name={icons.images}/>"Pictures"</NavLink>
         <NavLink section="owners"><Icon name={icons.landmark}/>"Owners"</NavLink>
         if @me.may.has(:manage_people) {
           <NavLink section="people"><Icon name={icons.users}/>"People"</NavLink>

@@ -1,9 +1,9 @@
 // The list of owners.
 import fields
-import icons { Icon }
 import extra/data_table { DataTable }
 import ../../src/account
 import ../../src/owners
+import ./buttons { AddButton }
 import ./layout { Shell }
 import ./owner_forms { NewOwner }
 
@@ -26,9 +26,7 @@ view OwnersScreen() at "/owners" in Shell {
       <h1>"Owners"</h1><p>"Who holds the rights to each picture, and how to reach them."</p>
     </hgroup>
     if @me.may.has(:manage_rights) {
-      <button class="primary" on.click={@is_adding = true}>
-        <Icon name={icons.plus}/>"Add an owner"
-      </button>
+      <AddButton on.click={@is_adding = true}>"Add an owner"</AddButton>
     }
   </header>
   <DataTable table={@table} label="Owners" empty="No owners are listed yet."/>

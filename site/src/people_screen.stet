@@ -4,6 +4,7 @@ import extra/data_table
 import widgets/menus
 import ../../src/people { Person }
 import ../../src/roles { Role }
+import ./buttons { AddButton }
 import ./forms { Field, FormButtons, FormDialog }
 import ./layout { Shell }
 import ./wording
@@ -25,9 +26,7 @@ view PeopleScreen() at "/people" in Shell {
       <h1>"People"</h1>
       <p>"Rights staff enter licenses, production editors record runs, and readers only look."</p>
     </hgroup>
-    <button class="primary" on.click={@is_inviting = true}>
-      <Icon name={icons.plus}/>"Invite someone"
-    </button>
+    <AddButton on.click={@is_inviting = true}>"Invite someone"</AddButton>
   </header>
   <data_table.DataTable table={@table} label="Accounts">
     view cell(person, field) {

@@ -1,0 +1,28 @@
+// The buttons that several screens have.
+import icons { Icon }
+import widgets/dialog
+
+pub view AddButton(children: view(), ...button) {
+  <button class="primary" ...><Icon name={icons.plus}/>children()</button>
+}
+
+pub view EditButton(label: Str, ...button) {
+  <button class="ghost icon" aria-label={label} data-tip={label} ...>
+    <Icon name={icons.pencil}/>
+  </button>
+}
+
+pub view DeleteButton(label: Str, ...button) {
+  <button class="ghost icon" aria-label={label} data-tip={label} ...>
+    <Icon name={icons.trash_2}/>
+  </button>
+}
+
+pub fn confirm_delete(name: Str) -> Bool {
+  await dialog.confirm(
+    "Delete {name}?",
+    detail: "This can't be undone.",
+    accept: "Delete",
+    is_destructive: true,
+  )
+}

@@ -1,0 +1,91 @@
+// The dialogs that add a picture and edit one.
+import editing { Draft }
+import router
+import text_search
+import widgets/combobox { Option }
+import ../../src/owners
+import ../../src/pictures { PictureCard, PictureForm }
+import ../../src/rows { PictureKind }
+import ./forms { Field, FormButtons, FormDialog }
+import ./wording
+
+pub view NewPicture(on.close) {
+  var draft = Draft<PictureForm>.blank()
+
+  <FormDialog title="New picture" on.close={on.close()}>
+    <form
+      edits={edit @draft}
+      key={1}
+      on.submit={
+        id = await Server.pictures.add(form)
+        router.push("/pictures/{id}")
+      }
+    >
+      <PictureFields picture={edit @draft}/>
+      <FormButtons submit="Add" on.cancel={on.close()}/>
+    </form>
+  </FormDialog>
+}
+
+pub view PictureEditor(picture: PictureCard, on.close) {
+  var draft = Draft.of(PictureForm { details: picture.details, owner_id: picture.owner_id })
+
+  <FormDialog title="About this picture" on.close={on.close()}>
+    <form
+      edits={edit @draft}
+      key={picture.id}
+      on.submit={
+        await Server.pictures.update(picture.id, form)
+        on.close()
+      }
+    >
+      <PictureFields
+        picture={edit @draft}
+        owner={Option { value: picture.owner_id, label: picture.owner }}
+      />
+      <FormButtons submit="Save" on.cancel={on.close()}/>
+    </form>
+  </FormDialog>
+}
+
+view PictureFields(edit picture: Draft<PictureForm>, owner: Option? = none) {
+  var search = ""
+  live listed = Server.owners.cards()
+  live options = @listed.map(all => {
+    matching = all.filter(it => text_search.contains(it.details.name, @search))
+    matching.map(it => Option { value: it.id, label: it.details.name })
+  })
+
+  <Field label="Title" value={edit @picture.details.title} required autofocus/>
+  <div class="labeled">
+    <label for="owner">"Owner"</label>
+    <combobox.SelectField
+      id="owner"
+      value={edit @picture.owner_id}
+      options={@options}
+      saved={owner}
+      no_options="No such owner. Add them under Owners first."
+      placeholder="Type to search"
+      required
+      on.search={@search = value}
+    />
+  </div>
+  <div class="fields">
+    <label>
+      "Kind"
+      <select value={edit @picture.details.kind}>
+        for kind in PictureKind.all { <option value={kind.name}>{wording.kind(kind)}</option> }
+      </select>
+    </label>
+    <Field
+      label="Owner's catalog number"
+      value={edit @picture.details.number}
+      placeholder="Optional"
+    />
+  </div>
+  <Field
+    label="Credit line"
+    value={edit @picture.details.credit}
+    placeholder="If blank, © and the owner's name"
+  />
+}

@@ -1,0 +1,19 @@
+// The ways of finding a row other than by its key.
+import unicode
+import server/store
+import ./rows { Owner, Picture }
+
+// Names that differ only in their capitals or spacing have the same key.
+pub fn name_key(name: Str) -> Text { unicode.name_key(unicode.words(name).join(" ")) }
+
+pub data OwnerIndexes { name: store.Index<Text> }
+
+pub OwnerIndexes is store.Indexes<Text, Owner> {
+  fn add_keys(edit self, _id: Text, owner: Owner) { @name.add_unique(name_key(owner.details.name)) }
+}
+
+pub data PictureIndexes { owner: store.Index<Text> }
+
+pub PictureIndexes is store.Indexes<Text, Picture> {
+  fn add_keys(edit self, _id: Text, picture: Picture) { @owner.add(picture.owner_id) }
+}

@@ -1,0 +1,11 @@
+// What has to be true of all the saved rows together. state.stet names each of these, and tests it
+// on the rows that a change has touched.
+import ./state { State }
+
+// A reference can be broken from either end, so each takes two tests.
+pub fn pictures_have_owners(before: State, after: State) -> Bool {
+  after.pictures.all_new_values(before.pictures, it => it.owner_id, id => after.owners.has(id))
+    and after.owners.all_changes(before.owners, (id, _, owner) => {
+      owner is not none or after.pictures.count_by(it => it.owner, id) == 0
+    })
+}
