@@ -35,9 +35,10 @@ const for_everyone = """
   /_calls/account/* /_calls/reset/* /_calls/session /_calls/sign_out
   /_calls/owners/cards
   /_calls/pictures/list /_calls/pictures/one
+  /_calls/licenses/of_picture
   """
 
-const for_rights_staff = "/_calls/owners/* /_calls/pictures/*"
+const for_rights_staff = "/_calls/owners/* /_calls/pictures/* /_calls/licenses/*"
 const for_editors = ""
 
 fn set_up_users(name: Str) -> Customer {

@@ -1,7 +1,7 @@
 // The ways of finding a row other than by its key.
 import unicode
 import server/store
-import ./rows { Owner, Picture }
+import ./rows { License, Owner, Picture }
 
 // Names that differ only in their capitals or spacing have the same key.
 pub fn name_key(name: Str) -> Text { unicode.name_key(unicode.words(name).join(" ")) }
@@ -16,4 +16,10 @@ pub data PictureIndexes { owner: store.Index<Text> }
 
 pub PictureIndexes is store.Indexes<Text, Picture> {
   fn add_keys(edit self, _id: Text, picture: Picture) { @owner.add(picture.owner_id) }
+}
+
+pub data LicenseIndexes { picture: store.Index<Text> }
+
+pub LicenseIndexes is store.Indexes<Text, License> {
+  fn add_keys(edit self, _id: Text, license: License) { @picture.add(license.picture_id) }
 }

@@ -9,3 +9,10 @@ pub fn pictures_have_owners(before: State, after: State) -> Bool {
       owner is not none or after.pictures.count_by(it => it.owner, id) == 0
     })
 }
+
+pub fn licenses_have_pictures(before: State, after: State) -> Bool {
+  after.licenses.all_new_values(before.licenses, it => it.picture_id, id => after.pictures.has(id))
+    and after.pictures.all_changes(before.pictures, (id, _, picture) => {
+      picture is not none or after.licenses.count_by(it => it.picture, id) == 0
+    })
+}

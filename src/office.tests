@@ -1,9 +1,12 @@
 // The people and the catalog that most scenes start from. A scene's first day is 2027-03-01.
+import time { Date }
 import server/scenarios { TestClient }
+import ../share/terms { Copies, Terms }
+import ./licenses
 import ./owners
 import ./people { invited }
 import ./pictures { PictureForm }
-import ./rows { Name, OwnerDetails, PictureDetails, Title }
+import ./rows { LicenseDetails, Name, OwnerDetails, PictureDetails, Reference, Title }
 
 // Rita is on the rights staff, and Ed is a production editor.
 pub data Office { rita: TestClient, ed: TestClient }
@@ -18,4 +21,19 @@ pub fn Office.owner(self, name: Name) -> Text {
 
 pub fn Office.picture(self, title: Title, owner_id: Text) -> Text {
   @rita.send(Server.pictures.add(PictureForm { details: PictureDetails { title }, owner_id }))
+}
+
+pub fn Office.license(self, picture_id: Str, reference: Reference, terms: Terms) -> Text {
+  @rita.send(Server.licenses.add(picture_id, LicenseDetails { reference, terms }))
+}
+
+pub fn day(text: Str) -> Date { Date.parse(text) else panic("that isn't a date") }
+
+pub fn for_2027(copy_limit: Copies) -> Terms {
+  Terms {
+    territory: :worldwide,
+    first_day: day("2027-01-01"),
+    last_day: day("2027-12-31"),
+    copy_limit,
+  }
 }

@@ -1,6 +1,7 @@
 // The rows that the server saves. A row's `details` are the part that people type, and a form shows
 // the message that follows each `where`.
 import email { Email }
+import ../share/terms { Terms }
 
 pub type Name = Text
   where not it.is_blank() and it.char_count() <= 100, "Enter a name of up to 100 characters."
@@ -26,3 +27,11 @@ pub data PictureDetails {
 }
 
 pub data Picture { owner_id: Text, details: PictureDetails }
+
+pub type Reference = Text
+  where not it.is_blank() and it.char_count() <= 60, "Enter a reference of up to 60 characters."
+
+// `reference` leads to the paperwork, such as a contract or an invoice.
+pub data LicenseDetails { reference: Reference, terms: Terms }
+
+pub data License { picture_id: Text, details: LicenseDetails, is_withdrawn: Bool = false }

@@ -4,16 +4,17 @@ import server/members
 import server/saved_state
 import server/store
 import ./access
-import ./indexes { OwnerIndexes, PictureIndexes }
+import ./indexes { LicenseIndexes, OwnerIndexes, PictureIndexes }
 import ./invariants
 import ./roles { Role }
-import ./rows { Name, Owner, Picture }
+import ./rows { License, Name, Owner, Picture }
 
 pub type State {
   // By user id. Show these to others, and not email addresses.
   pub names: store.Table<Text, Name> = store.Table(),
   pub owners: store.Table<Text, Owner, store.InMemory, OwnerIndexes> = store.Table(),
   pub pictures: store.Table<Text, Picture, store.InMemory, PictureIndexes> = store.Table(),
+  pub licenses: store.Table<Text, License, store.InMemory, LicenseIndexes> = store.Table(),
 }
 
 pub State is store.Tables
@@ -38,7 +39,7 @@ pub State is saved_state.Stored {
   // This runs after every change, whichever mutation, job or sign-up made it. If a rule is broken,
   // nothing is saved.
   fn rules(before: State, after: State, edit tx: saved_state.Tx) {
-    State { names, owners, pictures } = after
+    State { names, owners, pictures, licenses } = after
 
     only_own_name = names.all_changes(before.names, (member_id, _, _) => member_id == tx.user_id)
     tx.guard_rule(
@@ -48,6 +49,7 @@ pub State is saved_state.Stored {
 
     rights_are_same = owners.all_changes(before.owners, (_, _, _) => false)
       and pictures.all_changes(before.pictures, (_, _, _) => false)
+      and licenses.all_changes(before.licenses, (_, _, _) => false)
     kept_rights = tx.keeps_rule(
       "only rights staff change owners, pictures and licenses",
       rights_are_same or access.may(tx.role, :manage_rights),
@@ -62,5 +64,11 @@ pub State is saved_state.Stored {
       invariants.pictures_have_owners(before, after),
     )
     proved require kept_owners
+
+    kept_pictures = checks.keeps_rule(
+      "a license's picture is on file",
+      invariants.licenses_have_pictures(before, after),
+    )
+    proved require kept_pictures
   }
 }

@@ -1,12 +1,19 @@
 // These tests break each rule on purpose. The mutations never do, so nothing else would notice if a
 // rule were weakened or removed.
-import ./rows { OwnerDetails, PictureDetails }
+import ../share/terms { Terms }
+import ./office { for_2027 }
+import ./rows { LicenseDetails, OwnerDetails, PictureDetails }
 
 fn sample_state() -> State {
   var db = State {}
   db.owners.insert("polar", Owner { details: OwnerDetails { name: "Polar Archive" } })
   db.pictures.insert("fox", picture_of("polar"))
+  db.licenses.insert("first", license_for("fox", for_2027(100)))
   db
+}
+
+fn license_for(picture_id: Str, terms: Terms) -> License {
+  License { picture_id, details: LicenseDetails { reference: "PA-1", terms } }
 }
 
 fn picture_of(owner_id: Str) -> Picture {
@@ -34,10 +41,18 @@ test "only rights staff change owners, pictures and licenses" {
   expect broken_by(:rights, db => db.owners.put("museum", museum)) == ""
   expect broken_by(other, db => db.owners.put("museum", museum)).contains("only rights staff")
   expect broken_by(other, db => db.pictures.put("owl", picture_of("polar"))).contains("only rights")
+  larger = license_for("fox", for_2027(200))
+  expect broken_by(other, db => db.licenses.put("first", larger)).contains("only rights staff")
 }
 
 test "a picture's owner is on file" {
   rule = "a picture's owner is on file"
   expect broken_by(:rights, db => db.owners.remove("polar")) == rule
   expect broken_by(:rights, db => db.pictures.put("fox", picture_of("nobody"))) == rule
+}
+
+test "a license's picture is on file" {
+  rule = "a license's picture is on file"
+  expect broken_by(:rights, db => db.pictures.remove("fox")) == rule
+  expect broken_by(:rights, db => db.licenses.put("new", license_for("owl", for_2027(1)))) == rule
 }

@@ -1,0 +1,109 @@
+// The licenses that pictures are used under.
+import calls { Edit, Seen }
+import time
+import server/backend { Now, Tx, User }
+import ./access
+import ./calendar
+import ./clearance { Grant }
+import ./pictures
+import ./rows { License, LicenseDetails }
+import ./state { State }
+
+// What someone goes by when they withdraw or delete a license.
+pub data LicenseCard { key id: Text, details: LicenseDetails, is_withdrawn: Bool }
+
+// These are in order, from the most useful to the least.
+pub type Status = in_force | running_low | ending_soon | not_started | used_up | ended | withdrawn
+
+pub data Standing { license: LicenseCard, printed: Int, status: Status }
+
+// It takes about this long to renew a license.
+const days_of_warning = 90
+
+pub fn saved(db: State, id: Str) -> License {
+  db.licenses.get(id) else fail calls.not_found("That license isn't on file.")
+}
+
+pub fn card(db: State, id: Str) -> LicenseCard {
+  license = saved(db, id)
+  LicenseCard { id, details: license.details, is_withdrawn: license.is_withdrawn }
+}
+
+pub fn grant(db: State, id: Str) -> Grant {
+  license = saved(db, id)
+  Grant { license_id: id, terms: license.details.terms, is_withdrawn: license.is_withdrawn }
+}
+
+// They come in the order that they were entered.
+pub fn ids_for(db: State, picture_id: Str) -> List<Text> {
+  db.licenses.all_with_key(it => it.picture, picture_id).keys()
+}
+
+fn status(granted: Grant, now: Moment) -> Status {
+  terms = granted.terms
+  if granted.is_withdrawn { return :withdrawn }
+  if calendar.has_passed(terms.last_day, now) { return :ended }
+  if granted.copies_left() <= 0 { return :used_up }
+  if not calendar.has_begun(terms.first_day, now) { return :not_started }
+  if time.days_between(time.date(now), terms.last_day) <= days_of_warning { return :ending_soon }
+  if granted.copies_left() <= terms.copy_limit / 10 { :running_low } else { :in_force }
+}
+
+pub fn standing(db: State, id: Str, now: Moment) -> Standing {
+  granted = grant(db, id)
+  Standing { license: card(db, id), printed: granted.printed, status: status(granted, now) }
+}
+
+// The most useful comes first.
+pub fn standings(db: State, picture_id: Str, now: Moment) -> List<Standing> {
+  ids_for(db, picture_id).map(id => standing(db, id, now)).sorted_by(it => Int(it.status))
+}
+
+export query of_picture(_user: User, db: State, now: Now, picture_id: Text) -> List<Standing> {
+  standings(db, picture_id, now)
+}
+
+export mutation add(
+  edit db: State,
+  edit tx: Tx,
+  picture_id: Text,
+  details: LicenseDetails,
+) -> Text {
+  access.permit(tx.role, :manage_rights)
+  _ = pictures.saved(db, picture_id)
+  id = tx.new_id()
+  db.licenses.insert(id, License { picture_id, details })
+  id
+}
+
+export mutation amend(
+  edit db: State,
+  edit tx: Tx,
+  id: Text,
+  change: Edit<LicenseDetails>,
+) -> LicenseDetails {
+  access.permit(tx.role, :manage_rights)
+  var license = saved(db, id)
+  license.details = change.over(license.details)
+  db.licenses.put(id, license)
+  license.details
+}
+
+export mutation set_withdrawn(
+  edit db: State,
+  edit tx: Tx,
+  seen: Seen<LicenseCard>,
+  is_withdrawn: Bool,
+) {
+  access.permit(tx.role, :manage_rights)
+  id = seen.value.id
+  seen.check_unchanged(card(db, id))
+  db.licenses.put(id, License { ..saved(db, id), is_withdrawn })
+}
+
+export mutation delete(edit db: State, edit tx: Tx, seen: Seen<LicenseCard>) {
+  access.permit(tx.role, :manage_rights)
+  id = seen.value.id
+  seen.check_unchanged(card(db, id))
+  db.licenses.remove(id)
+}
