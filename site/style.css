@@ -33,6 +33,9 @@ fieldset[name=code] { display: contents }
 .facts { display: grid; gap: .9rem; margin: 0 }
 .facts dt { color: var(--muted-foreground); font-size: .85em }
 .facts dd { margin: 0; overflow-wrap: anywhere }
+.facts.across { grid-template-columns: repeat(auto-fit, minmax(11rem, 1fr)); column-gap: 1.5rem }
+.heading { display: flex; flex-wrap: wrap; align-items: center; justify-content: space-between; gap: .5rem 1rem }
+.tools { --gap: .125rem }
 .labeled { display: grid; gap: .375rem }
 
 /* Pictures */
@@ -52,3 +55,8 @@ fieldset[name=code] { display: contents }
 .picture-link { display: flex; align-items: center; gap: .75rem; min-width: 0 }
 .two-lines > a { color: var(--foreground); font-weight: 550; text-decoration: none }
 .two-lines > a:hover { text-decoration: underline }
+
+/* Licenses */
+.copies { display: grid; gap: .3rem; min-width: 10rem; font-variant-numeric: tabular-nums }
+.meter { height: 5px; border-radius: 3px; overflow: hidden; background: var(--border) }
+.meter > div { height: 100%; background: var(--primary-text) }

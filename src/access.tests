@@ -3,6 +3,7 @@ import server/scenarios { anonymous }
 import server/two_worlds
 import ./account { signed_in }
 import ./main { play }
+import ./office { Office, for_2027 }
 import ./people { invited }
 
 // Everyone shares one catalog, so this tests the roles. It finds each export by itself.
@@ -51,6 +52,7 @@ fn set_up_users(name: Str) -> Customer {
   (signed_out, _) = invited("old-{name}")
   expect signed_out.post("/_calls/sign_out", "").status() == 204
 
+  do_some_work(Office { rita: copy rights, ed: copy editor }, name)
   Customer {
     people: [copy rights, copy editor, copy reader],
     staff: [admin],
@@ -63,4 +65,10 @@ fn set_up_users(name: Str) -> Customer {
       (signed_out, "/_calls/* except {for_visitors}"),
     ],
   }
+}
+
+// This leaves something for each export to work on.
+fn do_some_work(office: Office, name: Str) {
+  picture = office.picture("A picture of {name}", office.owner("The archive of {name}"))
+  _ = office.license(picture, name, for_2027(100))
 }

@@ -1,6 +1,8 @@
+import test_tabs { css }
 import server/scenarios
 import ./main { play }
 import ./office { Office, day, for_2027 }
+import ../share/terms { Terms }
 
 test "a license's status changes on the right day, and at the right copy" {
   unused = Grant { license_id: "a", terms: for_2027(1_000) }
@@ -45,5 +47,63 @@ test "a license that has been amended isn't withdrawn or deleted unseen" with sc
       and e.code == "changed_elsewhere"
     expect office.rita.send(Server.licenses.delete(Seen.of(seen))) fails e
       and e.code == "changed_elsewhere"
+  })
+}
+
+// ## Through the page
+
+test "rights staff enter a license, and are told of each mistake" with scenarios, test_tabs {
+  play(() => {
+    office = Office()
+    tab = office.rita.open_tab("/pictures/{office.picture("Fox", office.owner("Polar"))}")
+    tab.click("Enter a license")
+    tab.type("Reference", "PA-1")
+    tab.click("Certain countries")
+    tab.type("First day", "2027-02-01")
+    tab.type("Last day", "2027-01-31")
+    tab.type("Copy limit", "0")
+    tab.click("Add")
+    expect tab.screen().contains("Choose at least one country.")
+    expect tab.is_visible("Enter a number from 1 to 1,000,000,000.")
+
+    for country in ["Peru", "Canada"] {
+      tab.type("Countries", country)
+      tab.click(css("[role=option]", text: country))
+    }
+
+    tab.type("Copy limit", "12000")
+    tab.click("Add")
+    expect tab.screen().contains("A license can't end before it starts.")
+    tab.type("Last day", "2028-01-31")
+    tab.click("Add")
+    expect tab.texts(css(".license dd"))
+      == ["Canada, Peru", "Feb 1, 2027 – Jan 31, 2028", "12,000 of 12,000 left"]
+  })
+}
+
+test "a license is amended, withdrawn, reinstated and deleted" with scenarios, test_tabs {
+  play(() => {
+    office = Office()
+    fox = office.picture("Fox", office.owner("Polar"))
+    _ = office.license(fox, "PA-1", Terms { ..for_2027(100), territory: :only([:peru, :spain]) })
+    expect office.ed.open_tab("/pictures/{fox}").count(css(".license header button")) == 0
+
+    tab = office.rita.open_tab("/pictures/{fox}")
+    tab.click("Amend PA-1")
+    tab.type("Countries", "euro")
+    tab.click("European Union (adds its members)")
+    tab.type("Last day", "2027-04-01")
+    tab.click("Save")
+    expect tab.texts(css(".license dd"))[0].split(',').list().size == 28
+    expect tab.texts(css(".license .badge")) == ["Ending soon"]
+
+    tab.click("Withdraw PA-1")
+    tab.click("Withdraw it")
+    expect tab.texts(css(".license .badge")) == ["Withdrawn"]
+    tab.click("Reinstate PA-1")
+    expect tab.texts(css(".license .badge")) == ["Ending soon"]
+    tab.click("Delete PA-1")
+    tab.click("Delete")
+    expect tab.count(css(".license")) == 0
   })
 }

@@ -2,9 +2,12 @@
 import calls
 import router
 import ../../src/account
+import ../../src/licenses { Standing }
 import ../../src/pictures { PictureCard }
-import ./buttons { DeleteButton, EditButton, confirm_delete }
+import ./buttons { AddButton, DeleteButton, EditButton, confirm_delete }
 import ./layout { Shell }
+import ./license_forms { NewLicense }
+import ./license_panel { LicensePanel }
 import ./picture_forms { PictureEditor }
 import ./picture_parts { Thumbnail }
 import ./wording
@@ -12,6 +15,7 @@ import ./wording
 view PictureScreen(id: Text) at "/pictures/{id}" in Shell {
   live me = await Server.account.me()
   live picture = await Server.pictures.one(id)
+  live standings = await Server.licenses.of_picture(id)
   live may_edit = @me.may.has(:manage_rights)
 
   <title>{@picture.details.title}</title>
@@ -26,6 +30,7 @@ view PictureScreen(id: Text) at "/pictures/{id}" in Shell {
     if @may_edit { <PictureButtons picture={@picture}/> }
   </header>
   <div class="with-aside">
+    <Licenses picture={@picture} standings={@standings} may_edit={@may_edit}/>
     <aside class="stack">
       <div class="preview"><Thumbnail picture={@picture}/></div>
       <dl class="facts">
@@ -36,6 +41,28 @@ view PictureScreen(id: Text) at "/pictures/{id}" in Shell {
       </dl>
     </aside>
   </div>
+}
+
+view Licenses(picture: PictureCard, standings: [Standing], may_edit: Bool) {
+  var is_adding = false
+
+  <div class="stack">
+    <div class="heading">
+      <h2>"Licenses"</h2>
+      if may_edit {
+        <AddButton on.click={@is_adding = true}>"Enter a license"</AddButton>
+      }
+    </div>
+    if standings.is_empty() {
+      <p class="empty">"This picture has no license yet, so it blocks any edition that uses it."</p>
+    }
+    for standing in standings key standing.license.id {
+      <LicensePanel standing={standing} may_edit={may_edit}/>
+    }
+  </div>
+  if @is_adding {
+    <NewLicense picture={picture} on.close={@is_adding = false}/>
+  }
 }
 
 view PictureButtons(picture: PictureCard) {

@@ -1,4 +1,7 @@
 // The words for values that several screens show.
+import locale
+import ../../share/terms { Terms, Territory }
+import ../../src/licenses { Status }
 import ../../src/pictures { PictureCard }
 import ../../src/roles { Role }
 import ../../src/rows { PictureKind }
@@ -20,4 +23,25 @@ pub table kind(of_picture: PictureKind) -> Str {
 
 pub fn credit(picture: PictureCard) -> Text {
   if picture.details.credit.is_blank() { "© {picture.owner}" } else { picture.details.credit }
+}
+
+pub table status(of_license: Status) -> Str {
+  :in_force    => "In force"
+  :running_low => "Running low"
+  :ending_soon => "Ending soon"
+  :not_started => "Not started"
+  :used_up     => "Used up"
+  :ended       => "Ended"
+  :withdrawn   => "Withdrawn"
+}
+
+pub fn territory(area: Territory) -> Text {
+  match area {
+    :worldwide => "Worldwide"
+    :only(countries) => countries.map(country => Text(country.label)).join(", ")
+  }
+}
+
+pub fn period(terms: Terms) -> Text {
+  "{locale.date(terms.first_day)} – {locale.date(terms.last_day)}"
 }

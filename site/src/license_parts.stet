@@ -1,0 +1,23 @@
+// How a license's status and its copies are shown.
+import ../../src/licenses { Status }
+import ./wording
+
+table tone(status: Status) -> Literal {
+  :in_force                    => "success"
+  :running_low or :ending_soon => "warning"
+  :not_started                 => "primary"
+  else                         => "danger"
+}
+
+pub view StatusBadge(status: Status) {
+  <span class="badge {tone(status)}">{wording.status(status)}</span>
+}
+
+pub view CopiesMeter(printed: Int, limit: Int) {
+  <div class="copies">
+    <span><b>{(limit - printed).with_commas()}</b>" of {limit.with_commas()} left"</span>
+    <div class="meter" aria-hidden="true">
+      <div style.width="{(limit - printed) * 100 / limit}%"></div>
+    </div>
+  </div>
+}
