@@ -10,6 +10,7 @@
 .brand { font-family: var(--font-heading); font-size: 1.2rem }
 .short-form { max-width: 28rem }
 .form-dialog { width: 36rem }
+.chooser { width: 52rem }
 .fields { display: grid; grid-template-columns: repeat(auto-fit, minmax(9rem, 1fr)); gap: 1rem; align-items: start }
 .two-lines { display: grid; min-width: 0; line-height: 1.35 }
 .two-lines small { color: var(--muted-foreground); font-weight: 400 }

@@ -37,10 +37,11 @@ const for_everyone = """
   /_calls/owners/cards
   /_calls/pictures/list /_calls/pictures/one
   /_calls/licenses/of_picture
+  /_calls/editions/list /_calls/editions/one /_calls/editions/pictures_of /_calls/editions/using
   """
 
 const for_rights_staff = "/_calls/owners/* /_calls/pictures/* /_calls/licenses/*"
-const for_editors = ""
+const for_editors = "/_calls/editions/*"
 
 fn set_up_users(name: Str) -> Customer {
   admin = signed_in("admin")
@@ -71,4 +72,5 @@ fn set_up_users(name: Str) -> Customer {
 fn do_some_work(office: Office, name: Str) {
   picture = office.picture("A picture of {name}", office.owner("The archive of {name}"))
   _ = office.license(picture, name, for_2027(100))
+  _ = office.edition("The book of {name}", [picture])
 }

@@ -1,7 +1,7 @@
 // The ways of finding a row other than by its key.
 import unicode
 import server/store
-import ./rows { License, Owner, Picture }
+import ./rows { Edition, License, Owner, Picture }
 
 // Names that differ only in their capitals or spacing have the same key.
 pub fn name_key(name: Str) -> Text { unicode.name_key(unicode.words(name).join(" ")) }
@@ -22,4 +22,12 @@ pub data LicenseIndexes { picture: store.Index<Text> }
 
 pub LicenseIndexes is store.Indexes<Text, License> {
   fn add_keys(edit self, _id: Text, license: License) { @picture.add(license.picture_id) }
+}
+
+pub data EditionIndexes { picture: store.Index<Text> }
+
+pub EditionIndexes is store.Indexes<Text, Edition> {
+  fn add_keys(edit self, _id: Text, edition: Edition) {
+    for picture_id in edition.picture_ids { @picture.add(picture_id) }
+  }
 }

@@ -16,3 +16,16 @@ pub fn licenses_have_pictures(before: State, after: State) -> Bool {
       picture is not none or after.licenses.count_by(it => it.picture, id) == 0
     })
 }
+
+pub fn editions_have_pictures(before: State, after: State) -> Bool {
+  only_listed_are_added = after.editions.all_changes(before.editions, (_, was, now) => {
+    edition = now else return true
+    edition.picture_ids.all(
+      id => after.pictures.has(id) or (was is some(earlier) and earlier.picture_ids.has(id))
+    )
+  })
+
+  only_listed_are_added and after.pictures.all_changes(before.pictures, (id, _, picture) => {
+    picture is not none or after.editions.count_by(it => it.picture, id) == 0
+  })
+}

@@ -2,11 +2,14 @@
 import time { Date }
 import server/scenarios { TestClient }
 import ../share/terms { Copies, Terms }
+import ./editions
 import ./licenses
 import ./owners
 import ./people { invited }
 import ./pictures { PictureForm }
-import ./rows { LicenseDetails, Name, OwnerDetails, PictureDetails, Reference, Title }
+import ./rows {
+  EditionDetails, LicenseDetails, Name, OwnerDetails, PictureDetails, Reference, Title,
+}
 
 // Rita is on the rights staff, and Ed is a production editor.
 pub data Office { rita: TestClient, ed: TestClient }
@@ -25,6 +28,12 @@ pub fn Office.picture(self, title: Title, owner_id: Text) -> Text {
 
 pub fn Office.license(self, picture_id: Str, reference: Reference, terms: Terms) -> Text {
   @rita.send(Server.licenses.add(picture_id, LicenseDetails { reference, terms }))
+}
+
+pub fn Office.edition(self, title: Title, picture_ids: List<Text>) -> Text {
+  id = @ed.send(Server.editions.add(none, EditionDetails { title, name: "1st edition" }))
+  @ed.send(Server.editions.add_pictures(id, picture_ids))
+  id
 }
 
 pub fn day(text: Str) -> Date { Date.parse(text) else panic("that isn't a date") }

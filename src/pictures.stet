@@ -68,6 +68,10 @@ export mutation delete(edit db: State, edit tx: Tx, seen: Seen<PictureCard>) {
   access.permit(tx.role, :manage_rights)
   id = seen.value.id
   seen.check_unchanged(card(db, id))
+  if db.editions.count_by(it => it.picture, id) > 0 {
+    fail calls.invalid("An edition uses this picture, so it can't be deleted.")
+  }
+
   if db.licenses.count_by(it => it.picture, id) > 0 {
     fail calls.invalid("This picture still has licenses, so it can't be deleted.")
   }

@@ -35,3 +35,8 @@ pub type Reference = Text
 pub data LicenseDetails { reference: Reference, terms: Terms }
 
 pub data License { picture_id: Text, details: LicenseDetails, is_withdrawn: Bool = false }
+
+// `name` tells it from the book's other editions, as "3rd edition" does.
+pub data EditionDetails { title: Title, name: Name, isbn: Line = "" }
+
+pub data Edition { details: EditionDetails, picture_ids: List<Text> = [] }

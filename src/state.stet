@@ -4,10 +4,10 @@ import server/members
 import server/saved_state
 import server/store
 import ./access
-import ./indexes { LicenseIndexes, OwnerIndexes, PictureIndexes }
+import ./indexes { EditionIndexes, LicenseIndexes, OwnerIndexes, PictureIndexes }
 import ./invariants
 import ./roles { Role }
-import ./rows { License, Name, Owner, Picture }
+import ./rows { Edition, License, Name, Owner, Picture }
 
 pub type State {
   // By user id. Show these to others, and not email addresses.
@@ -15,6 +15,7 @@ pub type State {
   pub owners: store.Table<Text, Owner, store.InMemory, OwnerIndexes> = store.Table(),
   pub pictures: store.Table<Text, Picture, store.InMemory, PictureIndexes> = store.Table(),
   pub licenses: store.Table<Text, License, store.InMemory, LicenseIndexes> = store.Table(),
+  pub editions: store.Table<Text, Edition, store.InMemory, EditionIndexes> = store.Table(),
 }
 
 pub State is store.Tables
@@ -39,7 +40,7 @@ pub State is saved_state.Stored {
   // This runs after every change, whichever mutation, job or sign-up made it. If a rule is broken,
   // nothing is saved.
   fn rules(before: State, after: State, edit tx: saved_state.Tx) {
-    State { names, owners, pictures, licenses } = after
+    State { names, owners, pictures, licenses, editions } = after
 
     only_own_name = names.all_changes(before.names, (member_id, _, _) => member_id == tx.user_id)
     tx.guard_rule(
@@ -55,6 +56,13 @@ pub State is saved_state.Stored {
       rights_are_same or access.may(tx.role, :manage_rights),
     )
     proved require kept_rights
+
+    printing_is_same = editions.all_changes(before.editions, (_, _, _) => false)
+    kept_printing = tx.keeps_rule(
+      "only production editors change editions, and propose and record runs",
+      printing_is_same or access.may(tx.role, :manage_printing),
+    )
+    proved require kept_printing
   }
 
   // These run after every change too, and a release tests them on the rows that it starts with.
@@ -70,5 +78,11 @@ pub State is saved_state.Stored {
       invariants.licenses_have_pictures(before, after),
     )
     proved require kept_pictures
+
+    kept_choices = checks.keeps_rule(
+      "an edition's pictures are on file",
+      invariants.editions_have_pictures(before, after),
+    )
+    proved require kept_choices
   }
 }

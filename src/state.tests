@@ -2,14 +2,21 @@
 // rule were weakened or removed.
 import ../share/terms { Terms }
 import ./office { for_2027 }
-import ./rows { LicenseDetails, OwnerDetails, PictureDetails }
+import ./rows { EditionDetails, LicenseDetails, OwnerDetails, PictureDetails }
 
 fn sample_state() -> State {
   var db = State {}
   db.owners.insert("polar", Owner { details: OwnerDetails { name: "Polar Archive" } })
   db.pictures.insert("fox", picture_of("polar"))
   db.licenses.insert("first", license_for("fox", for_2027(100)))
+  db.pictures.insert("seal", picture_of("polar"))
+  db.editions.insert("biology", edition_with(["fox"]))
+  db.editions.insert("oceans", edition_with(["fox", "seal"]))
   db
+}
+
+fn edition_with(take picture_ids: List<Text>) -> Edition {
+  Edition { details: EditionDetails { title: "A book", name: "1st edition" }, picture_ids }
 }
 
 fn license_for(picture_id: Str, terms: Terms) -> License {
@@ -55,4 +62,17 @@ test "a license's picture is on file" {
   rule = "a license's picture is on file"
   expect broken_by(:rights, db => db.pictures.remove("fox")) == rule
   expect broken_by(:rights, db => db.licenses.put("new", license_for("owl", for_2027(1)))) == rule
+}
+
+test "only production editors change editions, and propose and record runs" {
+  other: Role = each(:reader, :rights)
+  expect broken_by(:editor, db => db.editions.put("oceans", edition_with([]))) == ""
+  expect broken_by(other, db => db.editions.put("oceans", edition_with([])))
+    .contains("only production")
+}
+
+test "an edition's pictures are on file" {
+  rule = "an edition's pictures are on file"
+  expect broken_by(:rights, db => db.pictures.remove("seal")) == rule
+  expect broken_by(:editor, db => db.editions.put("oceans", edition_with(["owl"]))) == rule
 }

@@ -3,6 +3,8 @@
 import calls { CallError }
 import site
 import ./account_screen
+import ./edition_screen
+import ./editions_screen
 import ./layout { Layout }
 import ./owners_screen
 import ./people_screen

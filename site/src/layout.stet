@@ -38,6 +38,7 @@ pub view Shell(children: view()) in Layout {
     <header>
       <a class="brand" href="/"><Icon name={icons.stamp}/>"Imprimatur"</a>
       <nav>
+        <NavLink section="editions"><Icon name={icons.book_open}/>"Editions"</NavLink>
         <NavLink section="pictures"><Icon name={icons.images}/>"Pictures"</NavLink>
         <NavLink section="owners"><Icon name={icons.landmark}/>"Owners"</NavLink>
         if @me.may.has(:manage_people) {

@@ -2,6 +2,7 @@
 import calls
 import router
 import ../../src/account
+import ../../src/editions
 import ../../src/licenses { Standing }
 import ../../src/pictures { PictureCard }
 import ./buttons { AddButton, DeleteButton, EditButton, confirm_delete }
@@ -16,6 +17,7 @@ view PictureScreen(id: Text) at "/pictures/{id}" in Shell {
   live me = await Server.account.me()
   live picture = await Server.pictures.one(id)
   live standings = await Server.licenses.of_picture(id)
+  live used_in = await Server.editions.using(id)
   live may_edit = @me.may.has(:manage_rights)
 
   <title>{@picture.details.title}</title>
@@ -38,6 +40,13 @@ view PictureScreen(id: Text) at "/pictures/{id}" in Shell {
         if not @picture.details.number.is_blank() {
           <div><dt>"Owner's catalog number"</dt><dd>{@picture.details.number}</dd></div>
         }
+        <div class="used-in">
+          <dt>"Used in"</dt>
+          if @used_in.is_empty() { <dd>"No edition yet"</dd> }
+          for edition in @used_in {
+            <dd><a href="/editions/{edition.id}">{wording.edition(edition)}</a></dd>
+          }
+        </div>
       </dl>
     </aside>
   </div>

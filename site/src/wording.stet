@@ -1,6 +1,7 @@
 // The words for values that several screens show.
 import locale
 import ../../share/terms { Terms, Territory }
+import ../../src/editions { EditionCard }
 import ../../src/licenses { Status }
 import ../../src/pictures { PictureCard }
 import ../../src/roles { Role }
@@ -45,3 +46,5 @@ pub fn territory(area: Territory) -> Text {
 pub fn period(terms: Terms) -> Text {
   "{locale.date(terms.first_day)} – {locale.date(terms.last_day)}"
 }
+
+pub fn edition(card: EditionCard) -> Text { "{card.details.title}, {card.details.name}" }
