@@ -3,6 +3,9 @@
 @palette { color: #2f4a8a; gray: warm }
 
 :root {
+  --good: light-dark(#1c6b3f, #7fd6a2);
+  --bad: light-dark(#ab2a20, #ff9d92);
+  --caution: light-dark(#865500, #f0c268);
   --radius: 6px;
   --font-heading: "Iowan Old Style", Charter, "Palatino Linotype", Georgia, serif;
 }
@@ -61,3 +64,39 @@ fieldset[name=code] { display: contents }
 .copies { display: grid; gap: .3rem; min-width: 10rem; font-variant-numeric: tabular-nums }
 .meter { height: 5px; border-radius: 3px; overflow: hidden; background: var(--border) }
 .meter > div { height: 100%; background: var(--primary-text) }
+
+/* Verdicts */
+.report { --gap: 1.25rem }
+.report > .stack { --gap: .75rem }
+.check-form { display: grid; grid-template-columns: 1.4fr 1fr 1fr auto; gap: 1rem; align-items: start; max-width: none }
+.check-form > button { margin-top: calc(1lh + .375rem) }
+.verdict {
+  --ink: var(--caution);
+  display: flex; flex-wrap: wrap; align-items: center; gap: .75rem 1rem; padding: 1.1rem 1.25rem;
+  border: 1px solid color-mix(in srgb, var(--ink) 30%, transparent); border-radius: var(--radius);
+  background: color-mix(in srgb, var(--ink) 7%, var(--background));
+}
+.verdict-cleared { --ink: var(--good) }
+.verdict-blocked { --ink: var(--bad) }
+.verdict > svg { width: 2.25rem; height: 2.25rem; stroke-width: 1.5; color: var(--ink) }
+.verdict > [role=status] { flex: 1 1 14rem }
+.verdict h2 { color: var(--ink); font-size: 1.3rem; margin-bottom: .15rem }
+.panel { border: 1px solid var(--border); border-radius: var(--radius); overflow: hidden }
+.panel > header { padding: .65rem 1rem; background: var(--muted) }
+.blockers { list-style: none; margin: 0; padding: 0; container-type: inline-size }
+.blockers > li { display: flex; flex-wrap: wrap; align-items: center; gap: .6rem 1rem; margin: 0; padding: .75rem 1rem; border-top: 1px solid var(--border) }
+.blockers .picture-link { flex: 1 1 15rem }
+.shortfalls { flex: 2 1 32rem; display: grid; gap: .3rem; font-size: .93em }
+.shortfall { display: grid; grid-template-columns: 1fr 1.4fr 1.4fr 1fr; gap: .25rem .5rem; align-items: center; overflow-wrap: anywhere }
+.term { display: inline-flex; align-items: center; gap: .3rem; justify-self: start; padding: .1rem .45rem; border-radius: 4px }
+.term svg { display: block; color: var(--good) }
+.unmet { color: var(--bad); font-weight: 600; background: color-mix(in srgb, var(--bad) 10%, transparent) }
+.unmet svg { color: inherit }
+@container (max-width: 32rem) {
+  .shortfall { display: flex; flex-wrap: wrap }
+  .shortfall > :first-child { width: 100% }
+}
+@media (max-width: 44rem) {
+  .check-form { grid-template-columns: 1fr }
+  .check-form > button { margin-top: 0 }
+}

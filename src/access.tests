@@ -38,6 +38,7 @@ const for_everyone = """
   /_calls/pictures/list /_calls/pictures/one
   /_calls/licenses/of_picture
   /_calls/editions/list /_calls/editions/one /_calls/editions/pictures_of /_calls/editions/using
+  /_calls/verdicts/try_run
   """
 
 const for_rights_staff = "/_calls/owners/* /_calls/pictures/* /_calls/licenses/*"

@@ -64,7 +64,10 @@ export mutation add_pictures(edit db: State, edit tx: Tx, id: Text, picture_ids:
 
 fn include(edit db: State, id: Str, picture_ids: [Text]) {
   var edition = saved(db, id)
+  spec earlier = edition.picture_ids
   for picture_id in picture_ids {
+    invariant every chosen in edition.picture_ids { earlier.has(chosen) or db.pictures.has(chosen) }
+
     if not db.pictures.has(picture_id) {
       fail calls.invalid("One of those pictures has been deleted.")
     }

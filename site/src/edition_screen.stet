@@ -2,19 +2,37 @@
 import calls
 import icons { Icon }
 import router
+import time { Date }
+import widgets/tabs
+import ../../share/countries { Country }
+import ../../share/terms { Copies, Printing }
 import ../../src/account
 import ../../src/editions { EditionCard }
 import ./buttons { DeleteButton, EditButton, confirm_delete }
+import ./edition_check { EditionCheck }
 import ./edition_forms { EditionEditor, NewEdition }
 import ./edition_pictures { EditionPictures }
 import ./layout { Shell }
 import ./wording
 
-view EditionScreen(id: Text) at "/editions/{id}" in Shell {
+type Tab = check | pictures
+
+// The run that's being checked is in the address, so that a link to the answer can be passed on.
+view EditionScreen(
+  id: Text,
+  edit tab: Tab = :check,
+  edit country: Country? = none,
+  edit date: Date? = none,
+  edit copies: Copies? = none,
+) at "/editions/{id}" in Shell {
   live me = await Server.account.me()
   live edition = await Server.editions.one(id)
   live chosen = await Server.editions.pictures_of(id)
   live may_edit = @me.may.has(:manage_printing)
+
+  fn tried() -> Printing? {
+    Printing { country: try @country, date: try @date, copies: try @copies }
+  }
 
   <title>{wording.edition(@edition)}</title>
   <header>
@@ -27,7 +45,34 @@ view EditionScreen(id: Text) at "/editions/{id}" in Shell {
     </hgroup>
     if @may_edit { <EditionButtons edition={@edition}/> }
   </header>
-  <EditionPictures edition_id={id} chosen={@chosen} may_edit={@may_edit}/>
+  <tabs.Tabs
+    id="edition"
+    aria-label="Parts of this edition"
+    items={Tab.all}
+    selected={@tab}
+    on.select={@tab = value}
+  >
+    view label(item) {
+      match item {
+        :check => "Check a run"
+        :pictures => "Pictures ({@chosen.size})"
+      }
+    }
+  </tabs.Tabs>
+  <tabs.Panel id="edition" class="stack report">
+    match @tab {
+      :check => <EditionCheck
+        edition_id={id}
+        tried={tried()}
+        on.check={
+          @country = value.country
+          @date = value.date
+          @copies = value.copies
+        }
+      />
+      :pictures => <EditionPictures edition_id={id} chosen={@chosen} may_edit={@may_edit}/>
+    }
+  </tabs.Panel>
 }
 
 view EditionButtons(edition: EditionCard) {

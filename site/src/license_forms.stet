@@ -8,6 +8,7 @@ import ../../src/licenses { LicenseCard }
 import ../../src/pictures { PictureCard }
 import ../../src/rows { LicenseDetails }
 import ./forms { Field, FormButtons, FormDialog }
+import ./printing_fields { option_for }
 
 pub view NewLicense(picture: PictureCard, on.close) {
   var draft = Draft<LicenseDetails>.blank()
@@ -85,8 +86,6 @@ view TerritoryField(edit territory: Draft<Territory>) {
 }
 
 const whole_union = Option { value: "european_union", label: "European Union (adds its members)" }
-
-fn option_for(country: Country) -> Option { Option { value: country.name, label: country.label } }
 
 fn countries_in(options: [Option]) -> List<Country> {
   Country.all.filter(country => {

@@ -1,6 +1,6 @@
 // The words for values that several screens show.
 import locale
-import ../../share/terms { Terms, Territory }
+import ../../share/terms { Printing, Terms, Territory }
 import ../../src/editions { EditionCard }
 import ../../src/licenses { Status }
 import ../../src/pictures { PictureCard }
@@ -48,3 +48,11 @@ pub fn period(terms: Terms) -> Text {
 }
 
 pub fn edition(card: EditionCard) -> Text { "{card.details.title}, {card.details.name}" }
+
+pub fn copies(count: Int) -> Text {
+  if count == 1 { "1 copy" } else { "{count.with_commas()} copies" }
+}
+
+pub fn printing(run: Printing) -> Text {
+  "{copies(run.copies)} in {run.country.label} on {locale.date(run.date)}"
+}

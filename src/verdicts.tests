@@ -1,0 +1,66 @@
+import calls { Seen }
+import test_tabs { BrowserTab, css }
+import server/scenarios { becomes_true }
+import ../share/terms { Terms }
+import ./main { play }
+import ./office { Office, day, for_2027 }
+
+with scenarios
+
+pub fn enter_run(tab: BrowserTab, country: Str, date: Str, copies: Str) {
+  tab.type("Country", country)
+  tab.type("Print date", date)
+  tab.type("How many copies", copies)
+}
+
+test "blocking pictures are listed under their owners, with what each license lacks"
+    with test_tabs {
+  play(() => {
+    office = Office()
+    (museum, polar) = (office.owner("City Museum"), office.owner("Polar"))
+    (fox, vase) = (office.picture("Fox", polar), office.picture("Vase", museum))
+    (owl, mask) = (office.picture("Owl", polar), office.picture("Mask", museum))
+    _ = office.license(fox, "F-1", Terms { ..for_2027(9_000), territory: :only([:peru]) })
+    _ = office.license(fox, "F-2", Terms { ..for_2027(9_000), last_day: day("2027-05-31") })
+    _ = office.license(fox, "F-3", for_2027(4_999))
+    _ = office.license(vase, "V-1", Terms { ..for_2027(9_000), first_day: day("2027-06-02") })
+    _ = office.license(mask, "M-1", for_2027(7_000))
+
+    tab = office.ed.open_tab("/editions/{office.edition("Biology", [fox, vase, owl, mask])}")
+    enter_run(tab, "Canada", "2027-06-01", "5000")
+    tab.click("Check")
+    expect tab.is_visible("Blocked by 3 pictures from 2 owners")
+    expect tab.is_visible(
+      "Each needs one license for all of 5,000 copies in Canada on Jun 1, 2027."
+    )
+    expect tab.texts(css(".owner-group h3, .owner-group .picture-link a, .unmet")) == [
+      "Ask Polar", "Fox", "Not Canada", "Until May 31, 2027", "4,999 left", "Owl", "No license",
+      "Ask City Museum", "Vase", "From Jun 2, 2027",
+    ]
+    expect tab.texts(css(".covered td"))[1..] == ["M-1", "Dec 31, 2027", "2,000"]
+  })
+}
+
+test "a check says how many copies would clear, and follows the licenses" with test_tabs {
+  play(() => {
+    office = Office()
+    fox = office.picture("Fox", office.owner("Polar"))
+    _ = office.license(fox, "F-1", for_2027(3_000))
+    tab = office.ed.open_tab("/editions/{office.edition("Biology", [copy fox])}")
+    enter_run(tab, "Canada", "2027-06-01", "3001")
+    tab.click("Check")
+    expect tab.has_text(css(".verdict"), "A run of up to 3,000 would clear.")
+
+    enter_run(tab, "Canada", "2027-02-01", "3000")
+    tab.click("Check")
+    expect tab.is_visible("Feb 1, 2027 has passed")
+
+    tab.type("Print date", "2027-06-01")
+    tab.click("Check")
+    expect tab.is_visible("Cleared to print")
+
+    license = copy office.rita.send(Server.licenses.of_picture(fox))[0].license
+    office.rita.send(Server.licenses.set_withdrawn(Seen.of(license), true))
+    expect becomes_true(15s, () => tab.texts(css(".unmet")) == ["Withdrawn"])
+  })
+}
