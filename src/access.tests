@@ -39,10 +39,11 @@ const for_everyone = """
   /_calls/licenses/of_picture
   /_calls/editions/list /_calls/editions/one /_calls/editions/pictures_of /_calls/editions/using
   /_calls/verdicts/try_run
+  /_calls/runs/list /_calls/runs/of_edition
   """
 
 const for_rights_staff = "/_calls/owners/* /_calls/pictures/* /_calls/licenses/*"
-const for_editors = "/_calls/editions/*"
+const for_editors = "/_calls/editions/* /_calls/runs/*"
 
 fn set_up_users(name: Str) -> Customer {
   admin = signed_in("admin")

@@ -89,5 +89,9 @@ export mutation delete(edit db: State, edit tx: Tx, seen: Seen<EditionCard>) {
   access.permit(tx.role, :manage_printing)
   id = seen.value.id
   seen.check_unchanged(card(db, id))
+  if db.runs.count_by(it => it.edition, id) > 0 {
+    fail calls.invalid("This edition has print runs, so it can't be deleted.")
+  }
+
   db.editions.remove(id)
 }

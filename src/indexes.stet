@@ -1,7 +1,7 @@
 // The ways of finding a row other than by its key.
 import unicode
 import server/store
-import ./rows { Edition, License, Owner, Picture }
+import ./rows { Edition, License, Owner, Picture, Run }
 
 // Names that differ only in their capitals or spacing have the same key.
 pub fn name_key(name: Str) -> Text { unicode.name_key(unicode.words(name).join(" ")) }
@@ -30,4 +30,10 @@ pub EditionIndexes is store.Indexes<Text, Edition> {
   fn add_keys(edit self, _id: Text, edition: Edition) {
     for picture_id in edition.picture_ids { @picture.add(picture_id) }
   }
+}
+
+pub data RunIndexes { edition: store.Index<Text> }
+
+pub RunIndexes is store.Indexes<Text, Run> {
+  fn add_keys(edit self, _id: Text, run: Run) { @edition.add(run.edition_id) }
 }

@@ -29,3 +29,10 @@ pub fn editions_have_pictures(before: State, after: State) -> Bool {
     picture is not none or after.editions.count_by(it => it.picture, id) == 0
   })
 }
+
+pub fn runs_have_editions(before: State, after: State) -> Bool {
+  after.runs.all_new_values(before.runs, it => it.edition_id, id => after.editions.has(id))
+    and after.editions.all_changes(before.editions, (id, _, edition) => {
+      edition is not none or after.runs.count_by(it => it.edition, id) == 0
+    })
+}

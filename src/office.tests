@@ -1,7 +1,7 @@
 // The people and the catalog that most scenes start from. A scene's first day is 2027-03-01.
 import time { Date }
 import server/scenarios { TestClient }
-import ../share/terms { Copies, Terms }
+import ../share/terms { Copies, Printing, Terms }
 import ./editions
 import ./licenses
 import ./owners
@@ -10,6 +10,7 @@ import ./pictures { PictureForm }
 import ./rows {
   EditionDetails, LicenseDetails, Name, OwnerDetails, PictureDetails, Reference, Title,
 }
+import ./runs
 
 // Rita is on the rights staff, and Ed is a production editor.
 pub data Office { rita: TestClient, ed: TestClient }
@@ -36,6 +37,15 @@ pub fn Office.edition(self, title: Title, picture_ids: List<Text>) -> Text {
   id
 }
 
+pub fn Office.propose(self, edition_id: Str, printing: Printing) -> Text {
+  @ed.send(Server.runs.propose(edition_id, printing))
+}
+
+// Every run's status, in the order that they were proposed.
+pub fn Office.statuses(self) -> List<runs.Status> {
+  @ed.send(Server.runs.list()).map(it => it.status)
+}
+
 pub fn day(text: Str) -> Date { Date.parse(text) else panic("that isn't a date") }
 
 pub fn for_2027(copy_limit: Copies) -> Terms {
@@ -45,4 +55,8 @@ pub fn for_2027(copy_limit: Copies) -> Terms {
     last_day: day("2027-12-31"),
     copy_limit,
   }
+}
+
+pub fn in_june(copies: Copies) -> Printing {
+  Printing { country: :canada, date: day("2027-06-01"), copies }
 }

@@ -9,6 +9,7 @@ import ./owners
 import ./people
 import ./pictures
 import ./reset
+import ./runs
 import ./state { database }
 import ./verdicts
 
@@ -28,6 +29,7 @@ pub fn add(edit router: backend.Router) {
   people.add_routes(edit router)
   pictures.add_routes(edit router)
   reset.add_routes(edit router)
+  runs.add_routes(edit router)
   verdicts.add_routes(edit router)
   backend.add_sign_out(edit router, database)
   router.background(() => account_mail.send_codes(database))

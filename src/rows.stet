@@ -1,7 +1,7 @@
 // The rows that the server saves. A row's `details` are the part that people type, and a form shows
 // the message that follows each `where`.
 import email { Email }
-import ../share/terms { Terms }
+import ../share/terms { Printing, Terms }
 
 pub type Name = Text
   where not it.is_blank() and it.char_count() <= 100, "Enter a name of up to 100 characters."
@@ -40,3 +40,26 @@ pub data License { picture_id: Text, details: LicenseDetails, is_withdrawn: Bool
 pub data EditionDetails { title: Title, name: Name, isbn: Line = "" }
 
 pub data Edition { details: EditionDetails, picture_ids: List<Text> = [] }
+
+// Who did something, and when.
+pub data Stamp { user_id: Text, at: Moment }
+
+pub type Reason = Text
+  where not it.is_blank() and it.char_count() <= 500, "Give a reason of up to 500 characters."
+
+pub data Cancellation { stamp: Stamp, reason: Reason }
+
+pub data Run {
+  edition_id: Text,
+  printing: Printing,
+  proposed: Stamp,
+  recorded: Stamp? = none,
+  canceled: Cancellation? = none,
+} where canceled is none or recorded is not none
+
+pub type Stage = proposed | recorded | canceled
+
+pub fn Run.stage(self) -> Stage {
+  if @canceled is not none { return :canceled }
+  if @recorded is none { :proposed } else { :recorded }
+}

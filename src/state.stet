@@ -4,10 +4,10 @@ import server/members
 import server/saved_state
 import server/store
 import ./access
-import ./indexes { EditionIndexes, LicenseIndexes, OwnerIndexes, PictureIndexes }
+import ./indexes { EditionIndexes, LicenseIndexes, OwnerIndexes, PictureIndexes, RunIndexes }
 import ./invariants
 import ./roles { Role }
-import ./rows { Edition, License, Name, Owner, Picture }
+import ./rows { Edition, License, Name, Owner, Picture, Run, Stamp }
 
 pub type State {
   // By user id. Show these to others, and not email addresses.
@@ -16,9 +16,12 @@ pub type State {
   pub pictures: store.Table<Text, Picture, store.InMemory, PictureIndexes> = store.Table(),
   pub licenses: store.Table<Text, License, store.InMemory, LicenseIndexes> = store.Table(),
   pub editions: store.Table<Text, Edition, store.InMemory, EditionIndexes> = store.Table(),
+  pub runs: store.Table<Text, Run, store.InMemory, RunIndexes> = store.Table(),
 }
 
 pub State is store.Tables
+
+pub fn stamp(tx: saved_state.Tx) -> Stamp { Stamp { user_id: tx.user_id, at: tx.now } }
 
 pub const database = saved_state.Database<State>.new()
 
@@ -40,7 +43,7 @@ pub State is saved_state.Stored {
   // This runs after every change, whichever mutation, job or sign-up made it. If a rule is broken,
   // nothing is saved.
   fn rules(before: State, after: State, edit tx: saved_state.Tx) {
-    State { names, owners, pictures, licenses, editions } = after
+    State { names, owners, pictures, licenses, editions, runs } = after
 
     only_own_name = names.all_changes(before.names, (member_id, _, _) => member_id == tx.user_id)
     tx.guard_rule(
@@ -58,6 +61,7 @@ pub State is saved_state.Stored {
     proved require kept_rights
 
     printing_is_same = editions.all_changes(before.editions, (_, _, _) => false)
+      and runs.all_changes(before.runs, (_, _, _) => false)
     kept_printing = tx.keeps_rule(
       "only production editors change editions, and propose and record runs",
       printing_is_same or access.may(tx.role, :manage_printing),
@@ -84,5 +88,9 @@ pub State is saved_state.Stored {
       invariants.editions_have_pictures(before, after),
     )
     proved require kept_choices
+
+    kept_editions =
+      checks.keeps_rule("a run's edition is on file", invariants.runs_have_editions(before, after))
+    proved require kept_editions
   }
 }

@@ -1,7 +1,7 @@
 // These tests break each rule on purpose. The mutations never do, so nothing else would notice if a
 // rule were weakened or removed.
 import ../share/terms { Terms }
-import ./office { for_2027 }
+import ./office { for_2027, in_june }
 import ./rows { EditionDetails, LicenseDetails, OwnerDetails, PictureDetails }
 
 fn sample_state() -> State {
@@ -12,7 +12,14 @@ fn sample_state() -> State {
   db.pictures.insert("seal", picture_of("polar"))
   db.editions.insert("biology", edition_with(["fox"]))
   db.editions.insert("oceans", edition_with(["fox", "seal"]))
+  db.runs.insert("planned", proposal_for("oceans"))
   db
+}
+
+fn by_ann() -> Stamp { Stamp { user_id: "ann", at: Moment.epoch() } }
+
+fn proposal_for(edition_id: Str) -> Run {
+  Run { edition_id, printing: in_june(40), proposed: by_ann() }
 }
 
 fn edition_with(take picture_ids: List<Text>) -> Edition {
@@ -69,10 +76,17 @@ test "only production editors change editions, and propose and record runs" {
   expect broken_by(:editor, db => db.editions.put("oceans", edition_with([]))) == ""
   expect broken_by(other, db => db.editions.put("oceans", edition_with([])))
     .contains("only production")
+  expect broken_by(other, db => db.runs.remove("planned")).contains("only production")
 }
 
 test "an edition's pictures are on file" {
   rule = "an edition's pictures are on file"
   expect broken_by(:rights, db => db.pictures.remove("seal")) == rule
   expect broken_by(:editor, db => db.editions.put("oceans", edition_with(["owl"]))) == rule
+}
+
+test "a run's edition is on file" {
+  rule = "a run's edition is on file"
+  expect broken_by(:editor, db => db.editions.remove("oceans")) == rule
+  expect broken_by(:editor, db => db.runs.put("new", proposal_for("physics"))) == rule
 }

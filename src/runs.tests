@@ -1,0 +1,49 @@
+import server/scenarios { wait }
+import ./main { play }
+import ./office { Office, day, for_2027, in_june }
+
+with scenarios
+
+test "a proposal's status follows its edition, the licenses and the calendar" {
+  play(() => {
+    office = Office()
+    (fox, book) = (office.picture("Fox", office.owner("Polar")), office.edition("Biology", []))
+    _ = office.propose(book, Printing { ..in_june(100), date: day("2027-03-01") })
+    expect office.statuses() == [:no_pictures]
+    office.ed.send(Server.editions.add_pictures(book, [copy fox]))
+    expect office.statuses() == [:blocked]
+    _ = office.license(fox, "F-1", for_2027(100))
+    expect office.statuses() == [:cleared]
+    wait(28h)
+    expect office.statuses() == [:date_passed]
+  })
+}
+
+test "a run can't be proposed for a date that has passed, or moved to one" {
+  play(() => {
+    office = Office()
+    (book, past) =
+      (office.edition("Biology", []), Printing { ..in_june(1), date: day("2027-02-27") })
+    expect office.propose(book, past) fails e and e.message.contains("date has passed")
+    run = RunCard { id: office.propose(book, in_june(1)), printing: in_june(1), stage: :proposed }
+    expect office.ed.send(Server.runs.revise(Seen.of(run), past)) fails e
+      and e.message.contains("date has passed")
+  })
+}
+
+test "a proposal isn't changed or dropped unseen, and holds on to its edition" {
+  play(() => {
+    office = Office()
+    book = office.edition("Biology", [])
+    run = RunCard { id: office.propose(book, in_june(1)), printing: in_june(1), stage: :proposed }
+    office.ed.send(Server.runs.revise(Seen.of(run), in_june(2)))
+    expect office.ed.send(Server.runs.revise(Seen.of(run), in_june(3))) fails e
+      and e.code == "changed_elsewhere"
+    expect office.ed.send(Server.runs.drop(Seen.of(run))) fails e and e.code == "changed_elsewhere"
+
+    deleting = Server.editions.delete(Seen.of(office.ed.send(Server.editions.one(book))))
+    expect office.ed.send(deleting) fails e and e.message.contains("has print runs")
+    office.ed.send(Server.runs.drop(Seen.of(RunCard { ..run, printing: in_june(2) })))
+    office.ed.send(deleting)
+  })
+}
