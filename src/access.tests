@@ -43,7 +43,7 @@ const for_everyone = """
   """
 
 const for_rights_staff = "/_calls/owners/* /_calls/pictures/* /_calls/licenses/*"
-const for_editors = "/_calls/editions/* /_calls/runs/*"
+const for_editors = "/_calls/editions/* /_calls/runs/* /_calls/ledger/*"
 
 fn set_up_users(name: Str) -> Customer {
   admin = signed_in("admin")

@@ -1,7 +1,7 @@
 // The ways of finding a row other than by its key.
 import unicode
 import server/store
-import ./rows { Edition, License, Owner, Picture, Run }
+import ./rows { Charge, Edition, License, Owner, Picture, Run }
 
 // Names that differ only in their capitals or spacing have the same key.
 pub fn name_key(name: Str) -> Text { unicode.name_key(unicode.words(name).join(" ")) }
@@ -36,4 +36,10 @@ pub data RunIndexes { edition: store.Index<Text> }
 
 pub RunIndexes is store.Indexes<Text, Run> {
   fn add_keys(edit self, _id: Text, run: Run) { @edition.add(run.edition_id) }
+}
+
+pub data ChargeIndexes { license: store.Index<Text> }
+
+pub ChargeIndexes is store.Indexes<(Text, Text), Charge> {
+  fn add_keys(edit self, _key: (Text, Text), charge: Charge) { @license.add(charge.license_id) }
 }

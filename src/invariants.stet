@@ -1,5 +1,6 @@
 // What has to be true of all the saved rows together. state.stet names each of these, and tests it
 // on the rows that a change has touched.
+import ./rows { License }
 import ./state { State }
 
 // A reference can be broken from either end, so each takes two tests.
@@ -35,4 +36,62 @@ pub fn runs_have_editions(before: State, after: State) -> Bool {
     and after.editions.all_changes(before.editions, (id, _, edition) => {
       edition is not none or after.runs.count_by(it => it.edition, id) == 0
     })
+}
+
+pub fn charges_match_runs(before: State, after: State) -> Bool {
+  after.charges.all_changes(before.charges, (key, _, now) => {
+    charge = now else return true
+    run = after.runs.get(key.0) else return false
+    run.recorded is not none
+      and charge.printing == run.printing
+      and charge.is_canceled == (run.canceled is not none)
+  })
+}
+
+pub fn charges_are_within_terms(before: State, after: State) -> Bool {
+  new_charges_fit = after.charges.all_changes(before.charges, (key, _, now) => {
+    charge = now else return true
+    if charge.is_canceled { return true }
+    license = after.licenses.get(charge.license_id) else return false
+    license.picture_id == key.1 and charge.is_within(license.details.terms)
+  })
+
+  new_charges_fit and after.licenses.all_changes(before.licenses, (id, was, now) => {
+    earlier = was else return true
+    license = now else return after.charges.count_by(it => it.license, id) == 0
+    terms = license.details.terms
+    license.picture_id == earlier.picture_id
+      and (terms == earlier.details.terms
+        or after.charges_to(id).all(charge => charge.is_within(terms)))
+  })
+}
+
+pub fn totals_add_up(before: State, after: State) -> Bool {
+  after.charges.totals_match(
+    before.charges,
+    key: charge => charge.license_id,
+    amount: charge => charge.copies(),
+    totals: after.printed,
+    totals_before: before.printed,
+    total: total => total,
+  )
+}
+
+// This can be broken by raising a total, or by lowering a limit.
+pub fn totals_are_within_limits(before: State, after: State) -> Bool {
+  raised_totals_fit = after.printed.all_changes(before.printed, (id, was, now) => {
+    (now else 0) <= (was else 0) or is_within_limit(after, id)
+  })
+
+  raised_totals_fit and after.licenses.all_changes(before.licenses, (id, was, now) => {
+    limit_of(now) >= limit_of(was) or is_within_limit(after, id)
+  })
+}
+
+fn limit_of(license: License?) -> Int {
+  if license is some(found) { found.details.terms.copy_limit } else { 0 }
+}
+
+fn is_within_limit(db: State, license_id: Str) -> Bool {
+  (db.printed.get(license_id) else 0) <= limit_of(db.licenses.get(license_id))
 }

@@ -2,6 +2,7 @@
 import calls { Edit, Seen }
 import time
 import server/backend { Now, Tx, User }
+import ../share/terms { Terms }
 import ./access
 import ./calendar
 import ./clearance { Grant }
@@ -31,7 +32,12 @@ pub fn card(db: State, id: Str) -> LicenseCard {
 
 pub fn grant(db: State, id: Str) -> Grant {
   license = saved(db, id)
-  Grant { license_id: id, terms: license.details.terms, is_withdrawn: license.is_withdrawn }
+  Grant {
+    license_id: id,
+    terms: license.details.terms,
+    is_withdrawn: license.is_withdrawn,
+    printed: db.printed.get(id) else 0,
+  }
 }
 
 // They come in the order that they were entered.
@@ -86,7 +92,23 @@ export mutation amend(
   var license = saved(db, id)
   license.details = change.over(license.details)
   db.licenses.put(id, license)
+  check_still_covers(db, id, license.details.terms)
   license.details
+}
+
+fn check_still_covers(db: State, id: Str, terms: Terms) {
+  printed = db.printed.get(id) else 0
+  if terms.copy_limit < printed {
+    fail calls.invalid(
+      "{printed.with_commas()} copies are already recorded under this license.",
+      field: "terms.copy_limit",
+    )
+  }
+
+  if db.charges_to(id).first_where(charge => not charge.is_within(terms)) is some(charge) {
+    run = "{charge.printing.country.label} on {charge.printing.date}"
+    fail calls.invalid("A run in {run} is recorded under this license, so it has to stay covered.")
+  }
 }
 
 export mutation set_withdrawn(
@@ -105,5 +127,9 @@ export mutation delete(edit db: State, edit tx: Tx, seen: Seen<LicenseCard>) {
   access.permit(tx.role, :manage_rights)
   id = seen.value.id
   seen.check_unchanged(card(db, id))
+  if db.printed.has(id) or db.charges.count_by(it => it.license, id) > 0 {
+    fail calls.invalid("Runs have been recorded under this license. Withdraw it instead.")
+  }
+
   db.licenses.remove(id)
 }

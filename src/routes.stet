@@ -4,6 +4,7 @@ import server/http
 import ./account
 import ./account_mail
 import ./editions
+import ./ledger
 import ./licenses
 import ./owners
 import ./people
@@ -24,6 +25,7 @@ pub fn config() -> http.Config {
 pub fn add(edit router: backend.Router) {
   account.add_routes(edit router)
   editions.add_routes(edit router)
+  ledger.add_routes(edit router)
   licenses.add_routes(edit router)
   owners.add_routes(edit router)
   people.add_routes(edit router)

@@ -63,3 +63,17 @@ pub fn Run.stage(self) -> Stage {
   if @canceled is not none { return :canceled }
   if @recorded is none { :proposed } else { :recorded }
 }
+
+// One picture's part in a recorded run, which counts against one license.
+pub data Charge { license_id: Text, printing: Printing, is_canceled: Bool = false }
+
+pub fn Charge.copies(self) -> Int {
+  if @is_canceled { 0 } else { @printing.copies }
+}
+
+// The limit on copies is for all of a license's charges together, so it isn't tested here.
+pub fn Charge.is_within(self, terms: Terms) -> Bool {
+  @is_canceled
+    or (terms.territory.includes(@printing.country)
+      and terms.first_day <= @printing.date <= terms.last_day)
+}

@@ -4,10 +4,13 @@ import server/members
 import server/saved_state
 import server/store
 import ./access
-import ./indexes { EditionIndexes, LicenseIndexes, OwnerIndexes, PictureIndexes, RunIndexes }
+import ./indexes {
+  ChargeIndexes, EditionIndexes, LicenseIndexes, OwnerIndexes, PictureIndexes, RunIndexes,
+}
 import ./invariants
 import ./roles { Role }
-import ./rows { Edition, License, Name, Owner, Picture, Run, Stamp }
+import ./rows { Charge, Edition, License, Name, Owner, Picture, Run, Stamp }
+import ./rules
 
 pub type State {
   // By user id. Show these to others, and not email addresses.
@@ -17,9 +20,17 @@ pub type State {
   pub licenses: store.Table<Text, License, store.InMemory, LicenseIndexes> = store.Table(),
   pub editions: store.Table<Text, Edition, store.InMemory, EditionIndexes> = store.Table(),
   pub runs: store.Table<Text, Run, store.InMemory, RunIndexes> = store.Table(),
+
+  // By run id and picture id, so a picture has at most one license in a run.
+  pub charges: store.Table<(Text, Text), Charge, store.InMemory, ChargeIndexes> = store.Table(),
+  pub printed: store.Table<Text, Size> = store.Table(),  // the copies charged, by license id
 }
 
 pub State is store.Tables
+
+pub fn State.charges_to(self, license_id: Str) -> List<Charge> {
+  @charges.all_with_key(it => it.license, license_id).values()
+}
 
 pub fn stamp(tx: saved_state.Tx) -> Stamp { Stamp { user_id: tx.user_id, at: tx.now } }
 
@@ -43,7 +54,7 @@ pub State is saved_state.Stored {
   // This runs after every change, whichever mutation, job or sign-up made it. If a rule is broken,
   // nothing is saved.
   fn rules(before: State, after: State, edit tx: saved_state.Tx) {
-    State { names, owners, pictures, licenses, editions, runs } = after
+    State { names, owners, pictures, licenses, editions, runs, charges: _, printed: _ } = after
 
     only_own_name = names.all_changes(before.names, (member_id, _, _) => member_id == tx.user_id)
     tx.guard_rule(
@@ -67,6 +78,24 @@ pub State is saved_state.Stored {
       printing_is_same or access.may(tx.role, :manage_printing),
     )
     proved require kept_printing
+
+    kept_clearance = tx.keeps_rule(
+      "a run is only recorded with a license for every picture",
+      rules.only_cleared_runs_are_recorded(before, after),
+    )
+    proved require kept_clearance
+
+    kept_time = tx.keeps_rule(
+      "a run is recorded in its recorder's name, before its date has passed",
+      rules.runs_are_recorded_in_time(before, after, tx),
+    )
+    proved require kept_time
+
+    kept_records = tx.keeps_rule(
+      "a recorded run is never edited or deleted",
+      rules.records_are_kept(before, after),
+    )
+    proved require kept_records
   }
 
   // These run after every change too, and a release tests them on the rows that it starts with.
@@ -92,5 +121,29 @@ pub State is saved_state.Stored {
     kept_editions =
       checks.keeps_rule("a run's edition is on file", invariants.runs_have_editions(before, after))
     proved require kept_editions
+
+    kept_charges = checks.keeps_rule(
+      "a charge is for the whole of a recorded run",
+      invariants.charges_match_runs(before, after),
+    )
+    proved require kept_charges
+
+    kept_terms = checks.keeps_rule(
+      "a recorded run is within its licenses' countries and dates",
+      invariants.charges_are_within_terms(before, after),
+    )
+    proved require kept_terms
+
+    kept_totals = checks.keeps_rule(
+      "a license's total is the sum of its charges",
+      invariants.totals_add_up(before, after),
+    )
+    proved require kept_totals
+
+    kept_limits = checks.keeps_rule(
+      "a license's copies never exceed its limit",
+      invariants.totals_are_within_limits(before, after),
+    )
+    proved require kept_limits
   }
 }

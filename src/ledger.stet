@@ -1,0 +1,45 @@
+// Recording a run, which charges its copies to one license for each picture.
+import calls { Seen }
+import server/backend { Tx }
+import ../share/terms { Printing }
+import ./access
+import ./editions
+import ./pictures
+import ./rows { Charge, Run }
+import ./runs { RunCard }
+import ./state { State, stamp }
+import ./verdicts
+
+// An editor records a run of the pictures that they saw. The licenses are left out, so that a
+// colleague's run only stops theirs if it leaves too few copies.
+pub data Order { run: RunCard, picture_ids: List<Text> }
+
+pub fn order(db: State, run_id: Str) -> Order {
+  edition = editions.saved(db, runs.saved(db, run_id).edition_id)
+  Order { run: runs.card(db, run_id), picture_ids: edition.picture_ids }
+}
+
+// Mutations take effect one at a time, so no other run can take these copies between the check and
+// the charge. If any picture is blocked, none of the charges is saved.
+export mutation record(edit db: State, edit tx: Tx, seen: Seen<Order>) {
+  access.permit(tx.role, :manage_printing)
+  id = seen.value.run.id
+  run = runs.proposal(db, id)
+  seen.check_unchanged(order(db, id))
+  runs.check_date(run.printing, tx.now)
+
+  picture_ids = editions.saved(db, run.edition_id).picture_ids
+  if picture_ids.is_empty() { fail calls.invalid("Choose the edition's pictures first.") }
+  for picture_id in picture_ids { charge(edit db, id, picture_id, run.printing) }
+  db.runs.put(id, Run { ..run, recorded: stamp(tx) })
+}
+
+fn charge(edit db: State, run_id: Str, picture_id: Str, printing: Printing) {
+  grant = verdicts.subject(db, picture_id).license_for(printing) else {
+    title = pictures.saved(db, picture_id).details.title
+    fail calls.invalid("Nothing was recorded, since no license now covers this run for “{title}”.")
+  }
+
+  db.charges.insert((run_id, picture_id), Charge { license_id: grant.license_id, printing })
+  db.printed.put(grant.license_id, grant.printed + printing.copies)
+}

@@ -1,0 +1,156 @@
+import calls { Edit }
+import tasks
+import server/scenarios { kill, start, wait }
+import ../share/terms { Copies, Terms }
+import ./main { play }
+import ./office { Office, day, for_2027, in_june }
+import ./people { invited }
+import ./rows { LicenseDetails }
+import ./licenses
+
+with scenarios
+
+// Two editions share a picture, whose license allows 1,000 copies.
+pub data SharedFox { office: Office, fox: Text, license: Text, biology: Text, oceans: Text }
+
+pub fn SharedFox.new() -> SharedFox {
+  office = Office()
+  fox = office.picture("Fox", office.owner("Polar"))
+  license = office.license(fox, "F-1", for_2027(1_000))
+  (biology, oceans) = (office.edition("Biology", [copy fox]), office.edition("Oceans", [copy fox]))
+  SharedFox { office, fox, license, biology, oceans }
+}
+
+// Proposes a run, and returns it as its editor sees it.
+pub fn SharedFox.order(self, edition_id: Str, printing: Printing) -> Order {
+  run = RunCard { id: @office.propose(edition_id, printing), printing, stage: :proposed }
+  Order { run, picture_ids: [@fox] }
+}
+
+pub fn SharedFox.record(self, seen: Order) { @office.ed.send(Server.ledger.record(Seen.of(seen))) }
+
+pub fn SharedFox.printed(self) -> Int {
+  @office.ed.send(Server.licenses.of_picture(@fox)).sum(standing => standing.printed)
+}
+
+test "copies add up across editions, to the very last one" {
+  play(() => {
+    shared = SharedFox()
+    shared.record(shared.order(shared.biology, in_june(600)))
+    expect shared.record(shared.order(shared.oceans, in_june(401))) fails e
+      and e.message == "Nothing was recorded, since no license now covers this run for “Fox”."
+    shared.record(shared.order(shared.oceans, in_june(400)))
+    expect shared.printed() == 1_000
+      and shared.office.statuses() == [:recorded, :blocked, :recorded]
+  })
+}
+
+test "of five editors who record 300 copies at once, exactly three succeed" {
+  set_time_limit(2m)
+  play(() => {
+    shared = SharedFox()
+    editors = ["al", "bo", "cy", "di", "em"].map(name => invited(name, :editor).0)
+    orders = List.filled_by(
+      5,
+      i => shared.order(if i < 2 { shared.biology } else { shared.oceans }, in_june(300)),
+    )
+    simulate(only: [], () => {
+      replies =
+        tasks.map_index(5, i => editors[i].post_call(Server.ledger.record(Seen.of(orders[i]))))
+      expect replies.map(reply => reply.status()).sorted() == [200, 200, 200, 400, 400]
+    })
+
+    expect shared.printed() == 900
+  })
+}
+
+test "a run counts once, even if the server crashes or its disk fails" {
+  set_time_limit(2m)
+  play(() => {
+    shared = SharedFox()
+    recording = Server.ledger.record(Seen.of(shared.order(shared.biology, in_june(300))))
+    same_call = shared.office.ed.with_header("idempotency-key", "first")
+    _ = simulate(() => same_call.post_call(recording))
+    same_call.send(recording)
+    kill()
+    start([])
+    expect shared.office.ed.send(recording) fails e and e.message.contains("already been recorded")
+    expect shared.printed() == 300
+  })
+}
+
+test "a picture that was added meanwhile stops the run, and the others aren't charged" {
+  play(() => {
+    shared = SharedFox()
+    (office, seen) = (shared.office, shared.order(shared.biology, in_june(300)))
+    vase = office.picture("Vase", office.owner("City Museum"))
+    office.ed.send(Server.editions.add_pictures(shared.biology, [copy vase]))
+    expect shared.record(seen) fails e and e.code == "changed_elsewhere"
+    expect shared.record(Order { ..seen, picture_ids: [shared.fox, vase] }) fails e
+      and e.message.contains("“Vase”")
+    expect shared.printed() == 0
+  })
+}
+
+test "a run isn't recorded with no pictures, or once its date has passed" {
+  play(() => {
+    shared = SharedFox()
+    empty = Order {
+      ..shared.order(shared.office.edition("Blank", []), in_june(1)),
+      picture_ids: [],
+    }
+
+    expect shared.record(empty) fails e and e.message == "Choose the edition's pictures first."
+
+    today = shared.order(shared.biology, Printing { ..in_june(1), date: day("2027-03-01") })
+    wait(28h)
+    expect shared.record(today) fails e and e.message.contains("date has passed")
+  })
+}
+
+test "a recorded run can't be changed or dropped" {
+  play(() => {
+    shared = SharedFox()
+    seen = shared.order(shared.biology, in_june(600))
+    shared.record(seen)
+    (ed, run) = (shared.office.ed, Seen.of(RunCard { ..seen.run, stage: :recorded }))
+    expect ed.send(Server.runs.revise(run, in_june(1))) fails e
+      and e.message.contains("already been")
+    expect ed.send(Server.runs.drop(run)) fails e and e.message.contains("already been")
+  })
+}
+
+pub fn SharedFox.amend(self, terms: Terms) {
+  was = copy @office.rita.send(Server.licenses.of_picture(@fox))[0].license.details
+  _ = @office.rita.send(Server.licenses.amend(@license, Edit.of(was, LicenseDetails {
+    ..was,
+    terms,
+  })))
+}
+
+test "a license can shrink until it just covers its recorded runs, and can't be deleted" {
+  play(() => {
+    shared = SharedFox()
+    shared.record(shared.order(shared.biology, in_june(600)))
+    june = day("2027-06-01")
+    expect shared.amend(for_2027(599)) fails e and e.message.contains("600 copies")
+    for narrower in [
+      Terms { ..for_2027(600), territory: :only([:peru]) },
+      Terms { ..for_2027(600), first_day: day("2027-06-02") },
+      Terms { ..for_2027(600), last_day: day("2027-05-31") },
+    ] {
+      expect shared.amend(narrower) fails e and e.message.contains("Canada on 2027-06-01")
+    }
+
+    shared.amend(Terms {
+      territory: :only([:canada]),
+      first_day: june,
+      last_day: june,
+      copy_limit: 600,
+    })
+
+    license = copy shared.office.rita.send(Server.licenses.of_picture(shared.fox))[0].license
+    expect shared.office.rita.send(Server.licenses.delete(Seen.of(license))) fails e
+      and e.message.contains("Withdraw it instead")
+  })
+}

@@ -1,0 +1,36 @@
+// How runs and their charges may change. state.stet names each of these, and tests it after every
+// change.
+import server/saved_state { Tx }
+import ./calendar
+import ./state { State }
+
+// The invariants add that each charge is for the whole run, and is within its license's terms.
+pub fn only_cleared_runs_are_recorded(before: State, after: State) -> Bool {
+  every_picture_is_charged = after.runs.all_changes(before.runs, (id, was, now) => {
+    run = now else return true
+    if run.recorded is none or was?.recorded is not none { return true }
+    edition = after.editions.get(run.edition_id) else return false
+    not edition.picture_ids.is_empty()
+      and edition.picture_ids.all(picture_id => after.charges.has((id, picture_id)))
+  })
+
+  every_picture_is_charged
+    and after.charges.all_new_values(
+      before.charges,
+      charge => charge.license_id,
+      id => after.licenses.get(id)?.is_withdrawn == false,
+    )
+}
+
+pub fn runs_are_recorded_in_time(before: State, after: State, tx: Tx) -> Bool {
+  after.runs.all_changes(before.runs, (_, was, now) => {
+    run = now else return true
+    if run.recorded is none or was?.recorded is not none { return true }
+    run.recorded == state.stamp(tx) and not calendar.has_passed(run.printing.date, tx.now)
+  })
+}
+
+pub fn records_are_kept(before: State, after: State) -> Bool {
+  after.runs.all_old_rows(before.runs, run => run.recorded is none)
+    and after.charges.all_old_rows(before.charges, _ => false)
+}
