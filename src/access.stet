@@ -1,5 +1,7 @@
 // Who may do what. Everyone works for one publisher, so whoever is signed in may read the catalog.
 import calls
+import time { Date }
+import ./calendar
 import ./roles { Role }
 
 pub type Action = manage_rights | manage_printing | manage_people
@@ -28,4 +30,19 @@ table refusal(action: Action) -> Str {
   :manage_rights   => "Only rights staff can do that."
   :manage_printing => "Only production editors can do that."
   :manage_people   => "Only an admin can do that."
+}
+
+// Canceling gives a run's copies back. Once its date has passed the books may well exist, so it's
+// then up to those who answer to the owners.
+pub fn may_cancel(rank: Int, print_date: Date, now: Moment) -> Bool {
+  may(rank, :manage_rights)
+    or (may(rank, :manage_printing) and not calendar.has_passed(print_date, now))
+}
+
+pub fn permit_cancel(rank: Int, print_date: Date, now: Moment) {
+  if not may_cancel(rank, print_date, now) {
+    fail calls.forbidden(
+      "Only rights staff can cancel a run, or an editor until its print date has passed."
+    )
+  }
 }

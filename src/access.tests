@@ -42,7 +42,9 @@ const for_everyone = """
   /_calls/runs/list /_calls/runs/of_edition
   """
 
-const for_rights_staff = "/_calls/owners/* /_calls/pictures/* /_calls/licenses/*"
+const for_rights_staff =
+  "/_calls/owners/* /_calls/pictures/* /_calls/licenses/* /_calls/ledger/cancel"
+
 const for_editors = "/_calls/editions/* /_calls/runs/* /_calls/ledger/*"
 
 fn set_up_users(name: Str) -> Customer {

@@ -39,12 +39,11 @@ pub fn runs_have_editions(before: State, after: State) -> Bool {
 }
 
 pub fn charges_match_runs(before: State, after: State) -> Bool {
-  after.charges.all_changes(before.charges, (key, _, now) => {
+  after.charges.all_changes(before.charges, (key, was, now) => {
     charge = now else return true
     run = after.runs.get(key.0) else return false
-    run.recorded is not none
-      and charge.printing == run.printing
-      and charge.is_canceled == (run.canceled is not none)
+    run.stage() == (if charge.is_canceled { :canceled } else { :recorded })
+      and (charge.printing == was?.printing or charge.printing == run.printing)
   })
 }
 

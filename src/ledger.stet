@@ -1,11 +1,11 @@
-// Recording a run, which charges its copies to one license for each picture.
+// Recording a run, which charges its copies to one license for each picture, and canceling one.
 import calls { Seen }
 import server/backend { Tx }
 import ../share/terms { Printing }
 import ./access
 import ./editions
 import ./pictures
-import ./rows { Charge, Run }
+import ./rows { Cancellation, Charge, Reason, Run }
 import ./runs { RunCard }
 import ./state { State, stamp }
 import ./verdicts
@@ -30,8 +30,8 @@ export mutation record(edit db: State, edit tx: Tx, seen: Seen<Order>) {
 
   picture_ids = editions.saved(db, run.edition_id).picture_ids
   if picture_ids.is_empty() { fail calls.invalid("Choose the edition's pictures first.") }
-  for picture_id in picture_ids { charge(edit db, id, picture_id, run.printing) }
   db.runs.put(id, Run { ..run, recorded: stamp(tx) })
+  for picture_id in picture_ids { charge(edit db, id, picture_id, run.printing) }
 }
 
 fn charge(edit db: State, run_id: Str, picture_id: Str, printing: Printing) {
@@ -42,4 +42,23 @@ fn charge(edit db: State, run_id: Str, picture_id: Str, printing: Printing) {
 
   db.charges.insert((run_id, picture_id), Charge { license_id: grant.license_id, printing })
   db.printed.put(grant.license_id, grant.printed + printing.copies)
+}
+
+export mutation cancel(edit db: State, edit tx: Tx, seen: Seen<RunCard>, reason: Reason) {
+  id = seen.value.id
+  run = runs.saved(db, id)
+  access.permit_cancel(tx.role, run.printing.date, tx.now)
+  if run.canceled is not none { fail calls.invalid("This run has already been canceled.") }
+  if run.recorded is none { fail calls.invalid("This run hasn't been recorded.") }
+  seen.check_unchanged(runs.card(db, id))
+
+  db.runs.put(id, Run { ..run, canceled: Cancellation { stamp: stamp(tx), reason } })
+  for key in db.charges.all().under(id).keys() { refund(edit db, id, key.1) }
+}
+
+fn refund(edit db: State, run_id: Str, picture_id: Str) {
+  charged = db.charges.get((run_id, picture_id)) else panic("its key was just listed")
+  printed = db.printed.get(charged.license_id) else 0
+  db.printed.put(charged.license_id, printed - charged.copies())
+  db.charges.put((run_id, picture_id), Charge { ..charged, is_canceled: true })
 }

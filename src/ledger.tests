@@ -154,3 +154,38 @@ test "a license can shrink until it just covers its recorded runs, and can't be 
       and e.message.contains("Withdraw it instead")
   })
 }
+
+fn canceling(seen: Order) -> calls.ExportCall<()> {
+  Server.ledger.cancel(Seen.of(RunCard { ..seen.run, stage: :recorded }), "The order fell through.")
+}
+
+test "canceling a run gives back its own copies, once, even if two people do it together" {
+  play(() => {
+    shared = SharedFox()
+    (first, second) =
+      (shared.order(shared.biology, in_june(600)), shared.order(shared.oceans, in_june(300)))
+    shared.record(first)
+    shared.record(second)
+    colleagues = [copy shared.office.ed, copy shared.office.rita]
+    replies = tasks.map_index(2, i => colleagues[i].post_call(canceling(second)))
+    expect replies.count(reply => reply.contains("already been canceled")) == 1
+    expect shared.printed() == 600 and shared.office.statuses() == [:recorded, :canceled]
+    expect shared.record(second) fails e and e.message.contains("already been recorded")
+  })
+}
+
+test "once a run's date has passed, only rights staff can cancel it" {
+  play(() => {
+    shared = SharedFox()
+    seen = shared.order(shared.biology, Printing { ..in_june(600), date: day("2027-03-01") })
+    expect shared.office.ed.send(canceling(seen)) fails e
+      and e.message.contains("hasn't been recorded")
+    shared.record(seen)
+    expect invited("ray").0.send(canceling(seen)) fails e and e.kind is :forbidden
+    wait(28h)
+    expect shared.office.ed.send(canceling(seen)) fails e and e.kind is :forbidden
+    shared.office.rita.send(canceling(seen))
+    expect shared.printed() == 0
+    shared.amend(Terms { ..for_2027(1), territory: :only([:peru]) })
+  })
+}

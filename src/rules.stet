@@ -1,7 +1,9 @@
 // How runs and their charges may change. state.stet names each of these, and tests it after every
 // change.
 import server/saved_state { Tx }
+import ./access
 import ./calendar
+import ./rows { Charge, Run }
 import ./state { State }
 
 // The invariants add that each charge is for the whole run, and is within its license's terms.
@@ -31,6 +33,26 @@ pub fn runs_are_recorded_in_time(before: State, after: State, tx: Tx) -> Bool {
 }
 
 pub fn records_are_kept(before: State, after: State) -> Bool {
-  after.runs.all_old_rows(before.runs, run => run.recorded is none)
-    and after.charges.all_old_rows(before.charges, _ => false)
+  runs_are_kept = after.runs.all_changes(before.runs, (_, was, now) => {
+    was?.recorded is none or is_cancellation(was, now)
+  })
+
+  runs_are_kept and after.charges.all_changes(before.charges, (key, was, now) => {
+    charge = was else return before.runs.get(key.0)?.recorded is none
+    now == Charge { ..charge, is_canceled: true }
+  })
+}
+
+pub fn cancellations_are_allowed(before: State, after: State, tx: Tx) -> Bool {
+  after.runs.all_changes(before.runs, (_, was, now) => {
+    run = now else return true
+    run.canceled == was?.canceled
+      or (run.canceled?.stamp == state.stamp(tx)
+        and access.may_cancel(tx.role, run.printing.date, tx.now))
+  })
+}
+
+// Whether a recorded run has been canceled, and is otherwise as it was.
+pub fn is_cancellation(was: Run?, now: Run?) -> Bool {
+  now is some(run) and run.canceled is not none and was == Run { ..run, canceled: none }
 }

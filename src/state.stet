@@ -72,7 +72,7 @@ pub State is saved_state.Stored {
     proved require kept_rights
 
     printing_is_same = editions.all_changes(before.editions, (_, _, _) => false)
-      and runs.all_changes(before.runs, (_, _, _) => false)
+      and runs.all_changes(before.runs, (_, was, now) => rules.is_cancellation(was, now))
     kept_printing = tx.keeps_rule(
       "only production editors change editions, and propose and record runs",
       printing_is_same or access.may(tx.role, :manage_printing),
@@ -91,11 +91,15 @@ pub State is saved_state.Stored {
     )
     proved require kept_time
 
-    kept_records = tx.keeps_rule(
-      "a recorded run is never edited or deleted",
-      rules.records_are_kept(before, after),
-    )
+    kept_records =
+      tx.keeps_rule("a recorded run can only be canceled", rules.records_are_kept(before, after))
     proved require kept_records
+
+    kept_cancellations = tx.keeps_rule(
+      "only rights staff cancel a run, or an editor until its date has passed",
+      rules.cancellations_are_allowed(before, after, tx),
+    )
+    proved require kept_cancellations
   }
 
   // These run after every change too, and a release tests them on the rows that it starts with.

@@ -16,17 +16,17 @@ fn sample_state() -> State {
   db
 }
 
-fn by_ann() -> Stamp { Stamp { user_id: "ann", at: Moment.epoch() } }
+pub fn by_ann() -> Stamp { Stamp { user_id: "ann", at: Moment.epoch() } }
 
-fn proposal_for(edition_id: Str) -> Run {
+pub fn proposal_for(edition_id: Str) -> Run {
   Run { edition_id, printing: in_june(40), proposed: by_ann() }
 }
 
-fn edition_with(take picture_ids: List<Text>) -> Edition {
+pub fn edition_with(take picture_ids: List<Text>) -> Edition {
   Edition { details: EditionDetails { title: "A book", name: "1st edition" }, picture_ids }
 }
 
-fn license_for(picture_id: Str, terms: Terms) -> License {
+pub fn license_for(picture_id: Str, terms: Terms) -> License {
   License { picture_id, details: LicenseDetails { reference: "PA-1", terms } }
 }
 
@@ -35,7 +35,7 @@ fn picture_of(owner_id: Str) -> Picture {
 }
 
 // Returns the name of the rule that this edit breaks when Ann makes it, or "" if it breaks none.
-fn broken_by(role: Role, make_edit: fn(edit State)) -> Text {
+pub fn broken_by(role: Role, make_edit: fn(edit State)) -> Text {
   before = sample_state()
   var after = copy before, tx = saved_state.fake_tx("ann", Moment.epoch(), role.rank())
   make_edit(edit after)
