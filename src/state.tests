@@ -4,6 +4,7 @@ import ../share/terms { Terms }
 import ./office { for_2027, in_june }
 import ./rows { EditionDetails, LicenseDetails, OwnerDetails, PictureDetails }
 
+// The fox has a license for 100 copies, and a run of Biology has used 40 of them.
 fn sample_state() -> State {
   var db = State {}
   db.owners.insert("polar", Owner { details: OwnerDetails { name: "Polar Archive" } })
@@ -13,6 +14,9 @@ fn sample_state() -> State {
   db.editions.insert("biology", edition_with(["fox"]))
   db.editions.insert("oceans", edition_with(["fox", "seal"]))
   db.runs.insert("planned", proposal_for("oceans"))
+  db.runs.insert("done", Run { ..proposal_for("biology"), recorded: by_ann() })
+  db.charges.insert(("done", "fox"), Charge { license_id: "first", printing: in_june(40) })
+  db.printed.insert("first", 40)
   db
 }
 

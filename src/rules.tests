@@ -1,0 +1,102 @@
+// These break the rules about runs on purpose, starting from the sample in state.tests.
+import ../share/terms { Printing, Terms }
+import ./office { day, for_2027, in_june }
+import ./rows { Cancellation, License, Stamp }
+import ./state { broken_by, by_ann, edition_with, license_for, proposal_for }
+
+fn recorded_run(printing: Printing) -> Run {
+  Run { ..proposal_for("biology"), printing, recorded: by_ann() }
+}
+
+fn force_charge(edit db: State, run_id: Str, picture_id: Str, printing: Printing) {
+  db.charges.insert((run_id, picture_id), Charge { license_id: "first", printing })
+  db.printed.put("first", (db.printed.get("first") else 0) + printing.copies)
+}
+
+fn force_record(edit db: State, printing: Printing) {
+  db.runs.put("new", recorded_run(printing))
+  force_charge(edit db, "new", "fox", printing)
+}
+
+fn force_refund(edit db: State) {
+  _ = db.charges.update(("done", "fox"), charge => { charge.is_canceled = true })
+  db.printed.put("first", 0)
+}
+
+fn force_cancel(edit db: State) {
+  canceled = Cancellation { stamp: by_ann(), reason: "A mistake" }
+  db.runs.put("done", Run { ..recorded_run(in_june(40)), canceled })
+  force_refund(edit db)
+}
+
+// Returns the rule that's broken by recording one more copy, and then making this edit.
+fn broken_by_recording(make_edit: fn(edit State)) -> Text {
+  broken_by(:admin, db => {
+    force_record(edit db, in_june(1))
+    make_edit(edit db)
+  })
+}
+
+fn broken_by_amending(terms: Terms) -> Text {
+  broken_by(:rights, db => db.licenses.put("first", license_for("fox", terms)))
+}
+
+test "a run is only recorded with a license for every picture" {
+  rule = "a run is only recorded with a license for every picture"
+  withdrawn = License { ..license_for("fox", for_2027(100)), is_withdrawn: true }
+  expect broken_by_recording(_ => {}) == ""
+  expect broken_by_recording(db => db.editions.put("biology", edition_with(["fox", "seal"])))
+    == rule
+  expect broken_by_recording(db => db.editions.put("biology", edition_with([]))) == rule
+  expect broken_by_recording(db => db.licenses.put("first", withdrawn)) == rule
+}
+
+test "a run is recorded in its recorder's name, before its date has passed" {
+  rule = "a run is recorded in its recorder's name, before its date has passed"
+  by_bo = Run { ..recorded_run(in_june(1)), recorded: Stamp { ..by_ann(), user_id: "bo" } }
+  past = Printing { ..in_june(1), date: day("1969-12-30") }
+  expect broken_by_recording(db => db.runs.put("new", by_bo)) == rule
+  expect broken_by(:editor, db => force_record(edit db, past)) == rule
+}
+
+test "a recorded run can only be canceled, and not by a reader" {
+  rule = "a recorded run can only be canceled"
+  expect broken_by(each(:editor, :rights), db => force_cancel(edit db)) == ""
+  expect broken_by(:reader, db => force_cancel(edit db)).contains("only rights staff cancel")
+  expect broken_by(:admin, db => db.runs.remove("done")) == rule
+  expect broken_by(:admin, db => db.runs.put("done", recorded_run(in_june(39)))) == rule
+  expect broken_by(:admin, db => {
+    db.charges.remove(("done", "fox"))
+    db.printed.put("first", 0)
+  }) == rule
+}
+
+test "a charge is for the whole of a recorded run" {
+  rule = "a charge is for the whole of a recorded run"
+  expect broken_by(:editor, db => force_charge(edit db, "planned", "fox", in_june(40))) == rule
+  expect broken_by(:editor, db => force_refund(edit db)) == rule
+  expect broken_by_recording(db => db.runs.put("new", recorded_run(in_june(2)))) == rule
+}
+
+test "a recorded run is within its licenses' countries and dates" {
+  rule = "a recorded run is within its licenses' countries and dates"
+  expect broken_by_amending(Terms { ..for_2027(100), territory: :only([:peru]) }) == rule
+  expect broken_by_amending(Terms { ..for_2027(100), first_day: day("2027-06-02") }) == rule
+  expect broken_by(:editor, db => force_record(edit db, Printing {
+    ..in_june(1),
+    date: day("2028-01-01"),
+  })) == rule
+
+  expect broken_by_recording(db => force_charge(edit db, "new", "seal", in_june(1))) == rule
+  expect broken_by(:rights, db => db.licenses.put("first", license_for("seal", for_2027(100))))
+    == rule
+  expect broken_by(:rights, db => db.licenses.remove("first")) == rule
+}
+
+test "a license's copies add up, and never exceed its limit" {
+  rule = "a license's copies never exceed its limit"
+  expect broken_by(:editor, db => force_record(edit db, in_june(60))) == ""
+  expect broken_by(:editor, db => force_record(edit db, in_june(61))) == rule
+  expect broken_by_amending(for_2027(40)) == "" and broken_by_amending(for_2027(39)) == rule
+  expect broken_by(:admin, db => db.printed.put("first", 39)).contains("the sum of its charges")
+}
