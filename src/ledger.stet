@@ -31,7 +31,10 @@ export mutation record(edit db: State, edit tx: Tx, seen: Seen<Order>) {
   picture_ids = editions.saved(db, run.edition_id).picture_ids
   if picture_ids.is_empty() { fail calls.invalid("Choose the edition's pictures first.") }
   db.runs.put(id, Run { ..run, recorded: stamp(tx) })
-  for picture_id in picture_ids { charge(edit db, id, picture_id, run.printing) }
+  for done, picture_id in picture_ids {
+    invariant every i in 0..done { db.charges.row((id, picture_ids[i])) is not none }
+    charge(edit db, id, picture_id, run.printing)
+  }
 }
 
 fn charge(edit db: State, run_id: Str, picture_id: Str, printing: Printing) {

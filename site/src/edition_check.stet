@@ -5,6 +5,7 @@ import ./printing_fields { PrintingFields }
 import ./verdict { VerdictReport }
 
 pub view EditionCheck(edition_id: Text, tried: Printing?, on.check: Printing) {
+  // allow(unchecked-edit): A check saves nothing.
   <form class="card check-form" on.submit={on.check(form)}>
     <PrintingFields id="country-to-check" initial={tried}/>
     <button class.primary={tried is none}>"Check"</button>
