@@ -77,6 +77,7 @@ fieldset[name=code] { display: contents }
   background: color-mix(in srgb, var(--ink) 7%, var(--background));
 }
 .verdict-cleared { --ink: var(--good) }
+.verdict-recorded { --ink: var(--primary-text) }
 .verdict-blocked { --ink: var(--bad) }
 .verdict > svg { width: 2.25rem; height: 2.25rem; stroke-width: 1.5; color: var(--ink) }
 .verdict > [role=status] { flex: 1 1 14rem }
@@ -100,3 +101,7 @@ fieldset[name=code] { display: contents }
   .check-form { grid-template-columns: 1fr }
   .check-form > button { margin-top: 0 }
 }
+
+/* Runs */
+.history { list-style: none; margin: 0; padding: 0; color: var(--muted-foreground); font-size: .9em }
+@media print { .screen-only { display: none } }

@@ -2,9 +2,11 @@ import server/access_test { Customer }
 import server/scenarios { anonymous }
 import server/two_worlds
 import ./account { signed_in }
+import ./editions
 import ./main { play }
-import ./office { Office, for_2027 }
+import ./office { Office, for_2027, in_june }
 import ./people { invited }
+import ./rows { EditionDetails }
 
 // Everyone shares one catalog, so this tests the roles. It finds each export by itself.
 test "each role is refused whatever isn't its job" with scenarios {
@@ -40,6 +42,7 @@ const for_everyone = """
   /_calls/editions/list /_calls/editions/one /_calls/editions/pictures_of /_calls/editions/using
   /_calls/verdicts/try_run
   /_calls/runs/list /_calls/runs/of_edition
+  /_calls/run_reports/one
   """
 
 const for_rights_staff =
@@ -76,5 +79,8 @@ fn set_up_users(name: Str) -> Customer {
 fn do_some_work(office: Office, name: Str) {
   picture = office.picture("A picture of {name}", office.owner("The archive of {name}"))
   _ = office.license(picture, name, for_2027(100))
-  _ = office.edition("The book of {name}", [picture])
+  book = office.edition("The book of {name}", [picture])
+  _ = office.ed.send(Server.editions.add(book, EditionDetails { title: name, name: "2nd edition" }))
+  _ = office.propose(book, in_june(1_000))
+  _ = office.record(book, in_june(1))
 }

@@ -33,6 +33,7 @@ export mutation record(edit db: State, edit tx: Tx, seen: Seen<Order>) {
   db.runs.put(id, Run { ..run, recorded: stamp(tx) })
   for done, picture_id in picture_ids {
     invariant every i in 0..done { db.charges.row((id, picture_ids[i])) is not none }
+
     charge(edit db, id, picture_id, run.printing)
   }
 }

@@ -1,8 +1,10 @@
 // The people and the catalog that most scenes start from. A scene's first day is 2027-03-01.
+import calls { Seen }
 import time { Date }
 import server/scenarios { TestClient }
 import ../share/terms { Copies, Printing, Terms }
 import ./editions
+import ./ledger
 import ./licenses
 import ./owners
 import ./people { invited }
@@ -10,6 +12,7 @@ import ./pictures { PictureForm }
 import ./rows {
   EditionDetails, LicenseDetails, Name, OwnerDetails, PictureDetails, Reference, Title,
 }
+import ./run_reports
 import ./runs
 
 // Rita is on the rights staff, and Ed is a production editor.
@@ -39,6 +42,12 @@ pub fn Office.edition(self, title: Title, picture_ids: List<Text>) -> Text {
 
 pub fn Office.propose(self, edition_id: Str, printing: Printing) -> Text {
   @ed.send(Server.runs.propose(edition_id, printing))
+}
+
+pub fn Office.record(self, edition_id: Str, printing: Printing) -> Text {
+  id = @propose(edition_id, printing)
+  @ed.send(Server.ledger.record(Seen.of(@ed.send(Server.run_reports.one(id)).order)))
+  id
 }
 
 // Every run's status, in the order that they were proposed.

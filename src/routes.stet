@@ -10,6 +10,7 @@ import ./owners
 import ./people
 import ./pictures
 import ./reset
+import ./run_reports
 import ./runs
 import ./state { database }
 import ./verdicts
@@ -31,6 +32,7 @@ pub fn add(edit router: backend.Router) {
   people.add_routes(edit router)
   pictures.add_routes(edit router)
   reset.add_routes(edit router)
+  run_reports.add_routes(edit router)
   runs.add_routes(edit router)
   verdicts.add_routes(edit router)
   backend.add_sign_out(edit router, database)

@@ -24,7 +24,7 @@ pub data ListedRun {
 }
 
 pub fn saved(db: State, id: Str) -> Run {
-  db.runs.get(id) else fail calls.not_found("That run isn't on file. It may have been dropped.")
+  db.runs.get(id) else fail calls.not_found("That run isn't on file. It may have been deleted.")
 }
 
 pub fn card(db: State, id: Str) -> RunCard {

@@ -11,6 +11,7 @@ import ./people_screen
 import ./picture_screen
 import ./pictures_screen
 import ./reset_screens
+import ./run_screen
 import ./sign_in { SignInForm }
 
 // The page's settings, which an ordinary app leaves as they are.

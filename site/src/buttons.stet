@@ -1,6 +1,7 @@
-// The buttons that several screens have.
+// The buttons that several screens have, and what they do.
 import icons { Icon }
 import widgets/dialog
+import widgets/toasts
 
 pub view AddButton(children: view(), ...button) {
   <button class="primary" ...><Icon name={icons.plus}/>children()</button>
@@ -25,4 +26,12 @@ pub fn confirm_delete(name: Str) -> Bool {
     accept: "Delete",
     is_destructive: true,
   )
+}
+
+pub fn copy_text(text: Str) {
+  if await Clipboard.write(text) {
+    toasts.show("Copied", kind: :success)
+  } else {
+    toasts.show("Your browser didn't allow copying.", kind: :error)
+  }
 }

@@ -64,6 +64,7 @@ view EditionScreen(
       :check => <EditionCheck
         edition_id={id}
         tried={tried()}
+        may_propose={@may_edit}
         on.check={
           @country = value.country
           @date = value.date

@@ -1,0 +1,99 @@
+// A recorded run, with the license that each picture was cleared under. It's meant to be printed
+// too.
+import fields
+import icons { Icon }
+import extra/data_table
+import ../../src/pictures { PictureCard }
+import ../../src/records { Doubt, Permission }
+import ../../src/run_reports { Record }
+import ./buttons { copy_text }
+import ./picture_parts { PictureLink }
+import ./wording
+
+// `children` are the buttons for what can still be done.
+pub view RunRecord(record: Record, copies: Int, children: view()) {
+  if record.why_canceled is some(reason) {
+    <div class="verdict">
+      <Icon name={icons.undo_2}/>
+      <div role="status"><h2>"Canceled, and its copies given back"</h2><p>{reason}</p></div>
+    </div>
+  } else {
+    <div class="verdict verdict-recorded">
+      <Icon name={icons.stamp}/>
+      <div role="status">
+        <h2>"Cleared and recorded"</h2>
+        <p>"This run counts as {wording.copies(copies)} against each license below."</p>
+      </div>
+      <div class="row screen-only">
+        <button on.click={Window.print()}><Icon name={icons.printer}/>"Print this record"</button>
+        children()
+      </div>
+    </div>
+  }
+  if not record.doubts.is_empty() { <Doubts doubts={record.doubts}/> }
+  <Permissions permissions={record.permissions}/>
+}
+
+view Doubts(doubts: [Doubt]) {
+  <div class="verdict doubts">
+    <Icon name={icons.triangle_alert}/>
+    <div role="status">
+      <h2>"Look again before printing"</h2>
+      for i, doubt in doubts key i {
+        match doubt {
+          :picture_added(title) => <p>
+            "“{title}” was added later, and isn't cleared for this run."
+          </p>
+          :license_withdrawn(title) => <p>"The license for “{title}” has since been withdrawn."</p>
+        }
+      }
+      <small>"To check the edition as it is now, cancel this run and propose it again."</small>
+    </div>
+  </div>
+}
+
+data PermissionRow { picture: PictureCard, reference: Text, credit: Text }
+
+PermissionRow is fields.Fields
+
+view Permissions(permissions: [Permission]) {
+  live rows = permissions.map(it => PermissionRow {
+    picture: it.picture,
+    reference: it.license.details.reference,
+    credit: wording.credit(it.picture),
+  })
+
+  live columns = [
+    data_table.column("picture.details.title", "Picture", sortable: false, cell_class: "wrap"),
+    data_table.column("reference", "License", sortable: false),
+    data_table.column("credit", "Credit line", sortable: false, cell_class: "wrap"),
+  ]
+
+  // There's only one page, so that a printout has every picture.
+  live everything = data_table.Query { page_size: max(1, permissions.size) }
+  live table = data_table.table(@rows, row => row.picture.id, @columns, @everything)
+
+  fn copy_credits() {
+    credits = @rows.map(row => "{row.picture.details.title}: {row.credit}")
+    await copy_text(credits.join("\n"))
+  }
+
+  <div class="stack permissions">
+    <div class="heading">
+      <h2>"{permissions.size.with_noun("picture", "pictures")}"</h2>
+      <button class="ghost screen-only" on.click={await copy_credits()}>
+        <Icon name={icons.clipboard}/>"Copy the credits"
+      </button>
+    </div>
+    <data_table.Table table={@table} label="Permissions">
+      view cell(row, field) {
+        match field {
+          "picture.details.title" => <PictureLink picture={row.picture}>
+            {row.picture.owner}
+          </PictureLink>
+          else => "{@table.cell_text(row, field)}"
+        }
+      }
+    </data_table.Table>
+  </div>
+}

@@ -1,0 +1,95 @@
+// One print run. While it's proposed this shows its verdict, and afterward its record.
+import calls
+import icons { Icon }
+import locale
+import router
+import ../../src/account
+import ../../src/ledger
+import ../../src/run_reports { Step }
+import ../../src/runs { RunCard }
+import ./buttons { DeleteButton, confirm_delete }
+import ./layout { Shell }
+import ./run_forms { CancelDialog, ReviseDialog }
+import ./run_record { RunRecord }
+import ./verdict { VerdictReport }
+import ./wording
+
+view RunScreen(id: Text) at "/runs/{id}" in Shell {
+  live me = await Server.account.me()
+  live report = await Server.run_reports.one(id)
+  live run = @report.order.run
+  live decision = calls.deciding_on(@report.order)
+  live may_edit = @me.may.has(:manage_printing) and @run.stage == :proposed
+
+  <title>"A run of {wording.edition(@report.edition)}"</title>
+  <header>
+    <hgroup>
+      <h1>{wording.printing(@run.printing)}</h1>
+      <p>
+        <a href="/editions/{@report.edition.id}?tab=pictures">{wording.edition(@report.edition)}</a>
+      </p>
+    </hgroup>
+    if @may_edit { <ProposalButtons run={@run}/> }
+  </header>
+  <div class="stack report">
+    match @report.finding {
+      :proposal(judged) => <VerdictReport verdict={judged}>
+        if @may_edit and judged.outcome == :cleared {
+          <button class="primary" on.click={await Server.ledger.record(@decision.seen)}>
+            <Icon name={icons.stamp}/>"Record this run"
+          </button>
+        }
+      </VerdictReport>
+      :record(record) => <RunRecord record={record} copies={@run.printing.copies}>
+        if @report.may_cancel { <CancelButton run={@run}/> }
+      </RunRecord>
+    }
+    <History steps={@report.steps}/>
+  </div>
+}
+
+view ProposalButtons(run: RunCard) {
+  live decision = calls.deciding_on(run)
+  var is_revising = false
+
+  <button class="ghost" on.click={@is_revising = true}><Icon name={icons.pencil}/>"Change"</button>
+  <DeleteButton
+    label="Delete proposal"
+    on.click={
+      if await confirm_delete("this proposal") {
+        await Server.runs.drop(@decision.seen)
+        router.replace("/")
+      }
+    }
+  />
+  if @is_revising {
+    <ReviseDialog
+      printing={run.printing}
+      on.save={await Server.runs.revise(@decision.seen, value)}
+      on.close={@is_revising = false}
+    />
+  }
+}
+
+view CancelButton(run: RunCard) {
+  live decision = calls.deciding_on(run)
+  var is_asking = false
+
+  <button on.click={@is_asking = true}>"Cancel…"</button>
+  if @is_asking {
+    <CancelDialog
+      printing={run.printing}
+      on.confirm={await Server.ledger.cancel(@decision.seen, value)}
+      on.close={@is_asking = false}
+    />
+  }
+}
+
+view History(steps: [Step]) {
+  <ol class="history">
+    for step in steps key step.stage {
+      <li>"{step.name} {step.stage.name} this run on {locale.date_time(step.at)}."</li>
+    }
+    if steps.size == 1 { <li>"It reserves no copies until it's recorded."</li> }
+  </ol>
+}

@@ -1,0 +1,105 @@
+import calls { Seen }
+import test_tabs { css }
+import server/scenarios { becomes_true, wait }
+import ../share/terms { Printing }
+import ./ledger { SharedFox }
+import ./licenses
+import ./main { play }
+import ./office { day, for_2027, in_june }
+import ./people { invited }
+import ./verdicts { enter_run }
+
+with scenarios
+
+test "an editor proposes a run, cuts it to fit, records it, and cancels it" with test_tabs {
+  play(() => {
+    shared = SharedFox()
+    office = shared.office
+    axe = office.picture("Axe", office.owner("City Museum"))
+    _ = office.license(axe, "A-1", for_2027(5_000))
+    office.ed.send(Server.editions.add_pictures(shared.biology, [copy axe]))
+
+    tab = office.ed.open_tab("/editions/{shared.biology}")
+    enter_run(tab, "Kenya", "2027-06-01", "1200")
+    tab.click("Check")
+    tab.click("Propose this run")
+    expect tab.texts(css("h1")) == ["1,200 copies in Kenya on Jun 1, 2027"]
+    expect tab.is_visible("Blocked by 1 picture from 1 owner")
+      and not tab.is_visible("Record this run")
+
+    tab.click("Change")
+    tab.type("How many copies", "800")
+    tab.click("Save")
+    expect not office.rita.open_tab(tab.address()).is_visible("Record this run")
+    tab.click("Record this run")
+    expect tab.is_visible("This run counts as 800 copies against each license below.")
+    expect tab.texts(css(".permissions td:nth-child(2)")) == ["A-1", "F-1"]
+    tab.click("Copy the credits")
+    expect tab.copied() == "Axe: © City Museum\nFox: © Polar"
+    expect office.rita.open_tab("/pictures/{axe}").is_visible("4,200 of 5,000 left")
+
+    tab.click("Cancel…")
+    tab.type("Reason", "The order fell through.")
+    tab.click("Cancel the run")
+    expect tab.is_visible("The order fell through.")
+      and tab.has_text(css(".history"), "ed canceled")
+    expect shared.printed() == 0 and office.ed.send(Server.licenses.of_picture(axe))[0].printed == 0
+  })
+}
+
+test "of two editors who both see a run as cleared, the second is told what blocks it"
+    with test_tabs {
+  play(() => {
+    shared = SharedFox()
+    office = shared.office
+    ed = office.ed.open_tab("/runs/{office.propose(shared.biology, in_june(600))}")
+    eve = invited("eve", :editor).0.open_tab("/runs/{office.propose(shared.oceans, in_june(500))}")
+
+    // Eve clicks first, on a slow connection, and Ed's request overtakes hers.
+    eve.set_network(:late_request(2s))
+    eve.click("Record this run")
+    ed.click("Record this run")
+    eve.set_network(:ok)
+    expect ed.is_visible("Cleared and recorded")
+    expect becomes_true(15s, () => eve.texts(css(".unmet")) == ["400 left"])
+    expect becomes_true(15s, () => eve.screen().contains("Nothing was recorded"))
+    expect shared.printed() == 600
+  })
+}
+
+test "a run is recorded once, whatever the network does" with test_tabs {
+  play(() => {
+    shared = SharedFox()
+    tab = shared.office.ed.open_tab("/runs/{shared.office.propose(shared.biology, in_june(300))}")
+    tab.set_network(each(:lost_request(1), :lost_reply(1), :repeat(5s)))
+    tab.click("Record this run")
+    wait(45s)
+    expect tab.is_visible("Cleared and recorded") and shared.printed() == 300
+  })
+}
+
+test "until its date has passed, a recorded run warns of what has changed" with test_tabs {
+  play(() => {
+    shared = SharedFox()
+    office = shared.office
+    seen = shared.order(shared.biology, Printing { ..in_june(300), date: day("2027-03-01") })
+    shared.record(seen)
+    vase = office.picture("Vase", office.owner("City Museum"))
+    office.ed.send(Server.editions.add_pictures(shared.biology, [vase]))
+    license = copy office.rita.send(Server.licenses.of_picture(shared.fox))[0].license
+    office.rita.send(Server.licenses.set_withdrawn(Seen.of(license), true))
+
+    tab = office.ed.open_tab("/runs/{seen.run.id}")
+    expect tab.texts(css(".permissions .picture-link a")) == ["Fox"]
+    expect tab.texts(css(".doubts p")) == [
+      "The license for “Fox” has since been withdrawn.",
+      "“Vase” was added later, and isn't cleared for this run.",
+    ]
+
+    tab.close()
+    wait(28h)
+    later = office.ed.open_tab("/runs/{seen.run.id}")
+    expect later.is_visible("Cleared and recorded") and later.count(css(".doubts")) == 0
+    expect not later.is_visible("Cancel…")
+  })
+}
