@@ -6,6 +6,7 @@ import ../share/terms { Printing }
 import ./access
 import ./calendar
 import ./editions { EditionCard }
+import ./records
 import ./rows { Run, Stage }
 import ./state { State, stamp }
 import ./verdicts
@@ -13,15 +14,10 @@ import ./verdicts
 // What someone goes by when they decide something about a run.
 pub data RunCard { key id: Text, printing: Printing, stage: Stage }
 
-// These are in order, with the ones that need attention first.
-pub type Status = blocked | date_passed | no_pictures | cleared | recorded | canceled
+// These are in order, with the ones that need attention first. A run that's `in_doubt` is recorded.
+pub type Status = in_doubt | blocked | date_passed | no_pictures | cleared | recorded | canceled
 
-pub data ListedRun {
-  run: RunCard,
-  edition: EditionCard,
-  status: Status,
-  owners_to_ask: List<Text> = [],
-}
+pub data ListedRun { run: RunCard, edition: EditionCard, status: Status, owners_to_ask: List<Text> }
 
 pub fn saved(db: State, id: Str) -> Run {
   db.runs.get(id) else fail calls.not_found("That run isn't on file. It may have been deleted.")
@@ -39,22 +35,28 @@ table status_for(outcome: verdicts.Outcome) -> Status {
   :date_passed => :date_passed
 }
 
+fn status(db: State, id: Str, run: Run, now: Moment) -> Status {
+  match run.stage() {
+    :proposed =>
+      status_for(verdicts.outcome(verdicts.subjects(db, run.edition_id), run.printing, now))
+    :recorded => if records.doubts(db, id, run, now).is_empty() { :recorded } else { :in_doubt }
+    :canceled => :canceled
+  }
+}
+
+// Nobody needs to be asked about a run that's recorded, or that it's too late for.
+pub fn owners_to_ask(db: State, run: Run, now: Moment) -> List<verdicts.OwnerToAsk> {
+  if run.stage() != :proposed or calendar.has_passed(run.printing.date, now) { return [] }
+  verdicts.owners_to_ask(db, verdicts.subjects(db, run.edition_id), run.printing)
+}
+
 fn listed(db: State, id: Str, now: Moment) -> ListedRun {
-  (run, edition) = (card(db, id), editions.card(db, saved(db, id).edition_id))
-  match run.stage {
-    :canceled => ListedRun { run, edition, status: :canceled }
-    :recorded => ListedRun { run, edition, status: :recorded }
-    :proposed => {
-      chosen = verdicts.subjects(db, edition.id)
-      status = status_for(verdicts.outcome(chosen, run.printing, now))
-      groups = verdicts.owners_to_ask(db, chosen, run.printing)
-      ListedRun {
-        run,
-        edition,
-        status,
-        owners_to_ask: groups.map(it => Text(it.owner.details.name)),
-      }
-    }
+  run = saved(db, id)
+  ListedRun {
+    run: card(db, id),
+    edition: editions.card(db, run.edition_id),
+    status: status(db, id, run, now),
+    owners_to_ask: owners_to_ask(db, run, now).map(it => Text(it.owner.details.name)),
   }
 }
 

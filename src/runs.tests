@@ -1,3 +1,4 @@
+import test_tabs { css }
 import server/scenarios { wait }
 import ./main { play }
 import ./office { Office, day, for_2027, in_june }
@@ -45,5 +46,34 @@ test "a proposal isn't changed or dropped unseen, and holds on to its edition" {
     expect office.ed.send(deleting) fails e and e.message.contains("has print runs")
     office.ed.send(Server.runs.drop(Seen.of(RunCard { ..run, printing: in_june(2) })))
     office.ed.send(deleting)
+  })
+}
+
+test "the first screen counts and lists the open runs, soonest first" with test_tabs {
+  play(() => {
+    office = Office()
+    (fox, vase) =
+      (office.picture("Fox", office.owner("Polar")), office.picture("Vase", office.owner("Museum")))
+    _ = office.license(fox, "F-1", for_2027(1_000))
+    (biology, art) = (office.edition("Biology", [copy fox]), office.edition("Art", [fox]))
+    _ = office.record(biology, in_june(100))
+    _ = office.record(art, in_june(200))
+    office.ed.send(Server.editions.add_pictures(art, [vase]))
+    _ = office.propose(biology, Printing { ..in_june(700), date: day("2027-07-01") })
+    _ = office.propose(biology, Printing { ..in_june(701), date: day("2027-05-01") })
+    _ = office.propose(art, Printing { country: :peru, date: day("2027-04-01"), copies: 2_000 })
+
+    tab = office.ed.open_tab("/")
+    expect tab.texts(css(".stats dd"))[..5]
+      == ["1", "700 copies ready", "2", "2,701 copies held back", "2"]
+    expect tab.texts(css("tbody td"))[..6]
+      == ["Art 1st edition", "Blocked", "Apr 1, 2027", "Peru", "2,000", "Museum, Polar"]
+    expect tab.texts(css("tbody .badge")) == ["Blocked", "Blocked", "Look again", "Cleared"]
+    tab.click("On record (1)")
+    expect tab.texts(css("tbody td"))[1..] == ["Recorded", "Jun 1, 2027", "Canada", "100"]
+
+    tab.visit("/editions/{biology}")
+    tab.click("Runs (3)")
+    expect tab.texts(css("tbody .badge")) == ["Cleared", "Recorded", "Blocked"]
   })
 }

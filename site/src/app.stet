@@ -5,6 +5,7 @@ import site
 import ./account_screen
 import ./edition_screen
 import ./editions_screen
+import ./home_screen
 import ./layout { Layout }
 import ./owners_screen
 import ./people_screen
@@ -26,7 +27,7 @@ view ErrorPage(error: CallError) at else in Layout {
   } else {
     <main class="flow narrow">
       <h1>{error.message}</h1>
-      <a href="/">"Go to the first page"</a>
+      <a href="/">"Go to the print runs"</a>
     </main>
   }
 }

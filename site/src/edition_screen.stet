@@ -8,14 +8,16 @@ import ../../share/countries { Country }
 import ../../share/terms { Copies, Printing }
 import ../../src/account
 import ../../src/editions { EditionCard }
+import ../../src/runs
 import ./buttons { DeleteButton, EditButton, confirm_delete }
 import ./edition_check { EditionCheck }
 import ./edition_forms { EditionEditor, NewEdition }
 import ./edition_pictures { EditionPictures }
 import ./layout { Shell }
+import ./run_table { RunTable }
 import ./wording
 
-type Tab = check | pictures
+type Tab = check | pictures | runs
 
 // The run that's being checked is in the address, so that a link to the answer can be passed on.
 view EditionScreen(
@@ -28,6 +30,7 @@ view EditionScreen(
   live me = await Server.account.me()
   live edition = await Server.editions.one(id)
   live chosen = await Server.editions.pictures_of(id)
+  live listed = await Server.runs.of_edition(id)
   live may_edit = @me.may.has(:manage_printing)
 
   fn tried() -> Printing? {
@@ -56,6 +59,7 @@ view EditionScreen(
       match item {
         :check => "Check a run"
         :pictures => "Pictures ({@chosen.size})"
+        :runs => "Runs ({@listed.size})"
       }
     }
   </tabs.Tabs>
@@ -72,6 +76,7 @@ view EditionScreen(
         }
       />
       :pictures => <EditionPictures edition_id={id} chosen={@chosen} may_edit={@may_edit}/>
+      :runs => <RunTable listed={@listed} order="-date" empty="No runs have been proposed yet."/>
     }
   </tabs.Panel>
 }

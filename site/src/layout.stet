@@ -38,6 +38,9 @@ pub view Shell(children: view()) in Layout {
     <header>
       <a class="brand" href="/"><Icon name={icons.stamp}/>"Imprimatur"</a>
       <nav>
+        <a href="/" aria-current={if (router.segments().first() else "runs") == "runs" { "page" }}>
+          <Icon name={icons.printer}/>"Runs"
+        </a>
         <NavLink section="editions"><Icon name={icons.book_open}/>"Editions"</NavLink>
         <NavLink section="pictures"><Icon name={icons.images}/>"Pictures"</NavLink>
         <NavLink section="owners"><Icon name={icons.landmark}/>"Owners"</NavLink>

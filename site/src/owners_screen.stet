@@ -32,5 +32,3 @@ view OwnersScreen() at "/owners" in Shell {
   <DataTable table={@table} label="Owners" empty="No owners are listed yet."/>
   if @is_adding { <NewOwner on.close={@is_adding = false}/> }
 }
-
-view Home() at "/" in Shell { <h1>"Imprimatur"</h1> }
