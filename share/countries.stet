@@ -257,3 +257,15 @@ pub const european_union: List<Country> = [
   :germany, :greece, :hungary, :ireland, :italy, :latvia, :lithuania, :luxembourg, :malta,
   :netherlands, :poland, :portugal, :romania, :slovakia, :slovenia, :spain, :sweden,
 ]
+
+const words_that_take_the: [Str] = [
+  "United", "Republic", "Islands", "Territor", "Isle", "DR", "Netherlands", "Philippines",
+  "Bahamas", "Gambia", "Maldives",
+]
+
+pub fn Country.in_sentence(self) -> Text {
+  if words_that_take_the.any(word => @label.contains(word)) { "the {@label}" } else { @label }
+}
+
+expect Country.united_kingdom.in_sentence() == "the United Kingdom"
+expect Country.peru.in_sentence() == "Peru"

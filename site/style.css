@@ -39,8 +39,10 @@ fieldset[name=code] { display: contents }
 .facts dd { margin: 0; overflow-wrap: anywhere }
 .facts.across { grid-template-columns: repeat(auto-fit, minmax(11rem, 1fr)); column-gap: 1.5rem }
 .heading { display: flex; flex-wrap: wrap; align-items: center; justify-content: space-between; gap: .5rem 1rem }
+.heading > *, article > header { margin: 0 }
 .tools { --gap: .125rem }
 .labeled { display: grid; gap: .375rem }
+.labeled input { width: 100% }
 
 /* Pictures */
 .thumbnail {
@@ -61,6 +63,7 @@ fieldset[name=code] { display: contents }
 .two-lines > a:hover { text-decoration: underline }
 
 /* Licenses */
+.license h3 { flex: none; margin: 0; font-size: 1.05rem }
 .copies { display: grid; gap: .3rem; min-width: 10rem; font-variant-numeric: tabular-nums }
 .meter { height: 5px; border-radius: 3px; overflow: hidden; background: var(--border) }
 .meter > div { height: 100%; background: var(--primary-text) }

@@ -106,7 +106,7 @@ fn check_still_covers(db: State, id: Str, terms: Terms) {
   }
 
   if db.charges_to(id).first_where(charge => not charge.is_within(terms)) is some(charge) {
-    run = "{charge.printing.country.label} on {charge.printing.date}"
+    run = "{charge.printing.country.in_sentence()} on {charge.printing.date}"
     fail calls.invalid("A run in {run} is recorded under this license, so it has to stay covered.")
   }
 }

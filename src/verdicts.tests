@@ -31,7 +31,7 @@ test "blocking pictures are listed under their owners, with what each license la
     tab.click("Check")
     expect tab.is_visible("Blocked by 3 pictures from 2 owners")
     expect tab.is_visible(
-      "Each needs one license for all of 5,000 copies in Canada on Jun 1, 2027."
+      "Each picture needs a single license for 5,000 copies in Canada on Jun 1, 2027."
     )
     expect tab.texts(css(".owner-group h3, .owner-group .picture-link a, .unmet")) == [
       "Ask Polar", "Fox", "Not Canada", "Until May 31, 2027", "4,999 left", "Owl", "No license",
@@ -57,7 +57,7 @@ test "a check says how many copies would clear, and follows the licenses" with t
 
     tab.type("Print date", "2027-06-01")
     tab.click("Check")
-    expect tab.is_visible("Cleared to print")
+    expect tab.is_visible("Cleared for recording")
 
     license = copy office.rita.send(Server.licenses.of_picture(fox))[0].license
     office.rita.send(Server.licenses.set_withdrawn(Seen.of(license), true))

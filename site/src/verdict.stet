@@ -32,7 +32,7 @@ pub view VerdictReport(verdict: Verdict, children: view()) {
 
 fn headline(verdict: Verdict) -> Text {
   match verdict.outcome {
-    :cleared => "Cleared to print"
+    :cleared => "Cleared for recording"
     :no_pictures => "No pictures have been chosen"
     :date_passed => "{locale.date(verdict.printing.date)} has passed"
     :blocked => {
@@ -49,8 +49,8 @@ fn explanation(verdict: Verdict) -> Text {
     :no_pictures => "Choose the edition's pictures first."
     :date_passed => "A run has to be cleared before it's printed, so choose today or a later date."
     :blocked if verdict.most_copies > 0 =>
-      "Each needs one license for all of {run}. A run of up to {most} would clear."
-    :blocked => "Each needs one license for all of {run}."
+      "Each picture needs a single license for {run}. A run of up to {most} would clear."
+    :blocked => "Each picture needs a single license for {run}."
   }
 }
 

@@ -54,5 +54,5 @@ pub fn copies(count: Int) -> Text {
 }
 
 pub fn printing(run: Printing) -> Text {
-  "{copies(run.copies)} in {run.country.label} on {locale.date(run.date)}"
+  "{copies(run.copies)} in {run.country.in_sentence()} on {locale.date(run.date)}"
 }
