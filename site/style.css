@@ -58,6 +58,7 @@ fieldset[name=code] { display: contents }
 .kind-diagram { --hue: 95 }
 .preview .thumbnail { width: 100%; max-width: 24rem; border-radius: var(--radius) }
 .preview .thumbnail svg { width: 3rem; height: 3rem; stroke-width: 1.2 }
+.picture-grid { display: grid; grid-template-columns: repeat(auto-fill, minmax(16rem, 1fr)); gap: 1rem }
 .picture-link { display: flex; align-items: center; gap: .75rem; min-width: 0 }
 .two-lines > a { color: var(--foreground); font-weight: 550; text-decoration: none }
 .two-lines > a:hover { text-decoration: underline }
@@ -108,3 +109,6 @@ fieldset[name=code] { display: contents }
 /* Runs */
 .history { list-style: none; margin: 0; padding: 0; color: var(--muted-foreground); font-size: .9em }
 @media print { .screen-only { display: none } }
+
+/* Owners */
+.letter { max-height: 55vh; margin-bottom: 1rem; padding: 1.25rem; overflow: auto; white-space: pre-wrap; font: 1.05rem/1.45 var(--font-heading) }

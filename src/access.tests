@@ -43,10 +43,11 @@ const for_everyone = """
   /_calls/verdicts/try_run
   /_calls/runs/list /_calls/runs/of_edition
   /_calls/run_reports/one
+  /_calls/requests/summaries /_calls/requests/of_owner
   """
 
 const for_rights_staff =
-  "/_calls/owners/* /_calls/pictures/* /_calls/licenses/* /_calls/ledger/cancel"
+  "/_calls/owners/* /_calls/pictures/* /_calls/licenses/* /_calls/requests/* /_calls/ledger/cancel"
 
 const for_editors = "/_calls/editions/* /_calls/runs/* /_calls/ledger/*"
 

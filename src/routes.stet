@@ -9,6 +9,7 @@ import ./licenses
 import ./owners
 import ./people
 import ./pictures
+import ./requests
 import ./reset
 import ./run_reports
 import ./runs
@@ -31,6 +32,7 @@ pub fn add(edit router: backend.Router) {
   owners.add_routes(edit router)
   people.add_routes(edit router)
   pictures.add_routes(edit router)
+  requests.add_routes(edit router)
   reset.add_routes(edit router)
   run_reports.add_routes(edit router)
   runs.add_routes(edit router)

@@ -13,8 +13,13 @@ pub type Line = Text where it.char_count() <= 200, "Keep this to 200 characters.
 
 pub data OwnerDetails { name: Name, contact: Line = "", email: Email? = none }
 
+// Permission to use one picture in one run.
+pub data Want { picture_id: Text, printing: Printing }
+
+pub data Asking { at: Moment, wants: List<Want> }
+
 // Whoever holds the rights to some pictures, such as an agency, a museum or a photographer.
-pub data Owner { details: OwnerDetails }
+pub data Owner { details: OwnerDetails, last_asked: Asking? = none }
 
 pub type PictureKind = photograph | illustration | artwork | map | diagram
 

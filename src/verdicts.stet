@@ -7,6 +7,7 @@ import ./editions
 import ./licenses { LicenseCard }
 import ./owners { OwnerCard }
 import ./pictures { PictureCard }
+import ./rows { Want }
 import ./state { State }
 
 pub data Shortfall { license: LicenseCard, copies_left: Int, gaps: List<Gap> }
@@ -14,7 +15,11 @@ pub data Shortfall { license: LicenseCard, copies_left: Int, gaps: List<Gap> }
 // The license that comes closest to covering the run is first.
 pub data Blocker { picture: PictureCard, shortfalls: List<Shortfall> }
 
-pub data OwnerToAsk { owner: OwnerCard, blockers: List<Blocker> }
+pub fn Blocker.want(self, printing: Printing) -> Want { Want { picture_id: @picture.id, printing } }
+
+// `asked_at` is none unless they've been asked about all of these pictures, for just such a run.
+pub data OwnerToAsk { owner: OwnerCard, blockers: List<Blocker>, asked_at: Moment? }
+
 pub data Covered { picture: PictureCard, license: LicenseCard, left_after: Int }
 
 pub type Outcome = cleared | blocked | no_pictures | date_passed
@@ -68,12 +73,19 @@ export query try_run(
 }
 
 pub fn owners_to_ask(db: State, chosen: [Subject], printing: Printing) -> List<OwnerToAsk> {
-  groups = clearance.blockers(chosen, printing).map(group => OwnerToAsk {
-    owner: owners.card(db, group.owner_id),
-    blockers: group.subjects.map(it => blocker(db, it, printing)),
-  })
-
+  groups = clearance.blockers(chosen, printing).map(group => owner_to_ask(db, group, printing))
   groups.sorted_by(group => (-group.blockers.size, group.owner.details.name[..]))
+}
+
+fn owner_to_ask(db: State, group: clearance.Blockers, printing: Printing) -> OwnerToAsk {
+  blockers = group.subjects.map(it => blocker(db, it, printing))
+  last_asked = owners.saved(db, group.owner_id).last_asked
+  is_asked = last_asked is some(asking) and blockers.all(it => asking.wants.has(it.want(printing)))
+  OwnerToAsk {
+    owner: owners.card(db, group.owner_id),
+    blockers,
+    asked_at: if is_asked { last_asked?.at } else { none },
+  }
 }
 
 fn blocker(db: State, blocking: Subject, printing: Printing) -> Blocker {

@@ -7,6 +7,7 @@ import ./edition_screen
 import ./editions_screen
 import ./home_screen
 import ./layout { Layout }
+import ./owner_screen
 import ./owners_screen
 import ./people_screen
 import ./picture_screen

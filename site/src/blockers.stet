@@ -2,22 +2,36 @@
 import icons { Icon }
 import locale
 import ../../share/terms { Printing }
+import ../../src/owners { OwnerCard }
 import ../../src/verdicts { Blocker, OwnerToAsk, Shortfall }
 import ./picture_parts { PictureLink }
 
 pub view OwnerGroup(group: OwnerToAsk, printing: Printing) {
-  live owner = group.owner.details
-
   <article class="panel owner-group">
     <header class="heading">
-      <h3>"Ask "<a href="/owners/{group.owner.id}">{@owner.name}</a></h3>
-      <p class="row muted">
-        <span>{@owner.contact}</span>
-        if @owner.email is some(address) { <a href="mailto:{address}">"{address}"</a> }
-      </p>
+      <div class="row">
+        <h3>"Ask "<a href="/owners/{group.owner.id}">{group.owner.details.name}</a></h3>
+        <AskedBadge at={group.asked_at}/>
+      </div>
+      <Contact owner={group.owner}/>
     </header>
     <BlockerList blockers={group.blockers} printing={printing}/>
   </article>
+}
+
+pub view Contact(owner: OwnerCard) {
+  <p class="row muted">
+    if not owner.details.contact.is_blank() { <span>{owner.details.contact}</span> }
+    if owner.details.email is some(address) { <a href="mailto:{address}">"{address}"</a> }
+  </p>
+}
+
+pub view AskedBadge(at: Moment?) {
+  if at is some(moment) {
+    <span class="badge primary">"Asked on {locale.moment_date(moment)}"</span>
+  } else {
+    <span class="badge warning">"Not asked yet"</span>
+  }
 }
 
 pub view BlockerList(blockers: [Blocker], printing: Printing) {

@@ -1,6 +1,6 @@
 // The dialogs that add an owner and edit one.
 import editing { Draft }
-import ../../src/owners
+import ../../src/owners { OwnerCard }
 import ../../src/rows { OwnerDetails }
 import ./forms { Field, FormButtons, FormDialog }
 
@@ -18,6 +18,24 @@ pub view NewOwner(on.close) {
     >
       <OwnerFields owner={edit @draft}/>
       <FormButtons submit="Add" on.cancel={on.close()}/>
+    </form>
+  </FormDialog>
+}
+
+pub view OwnerEditor(owner: OwnerCard, on.close) {
+  var draft = Draft.of(owner.details)
+
+  <FormDialog title="About this owner" on.close={on.close()}>
+    <form
+      edits={edit @draft}
+      key={owner.id}
+      on.submit={
+        await Server.owners.update(owner.id, form)
+        on.close()
+      }
+    >
+      <OwnerFields owner={edit @draft}/>
+      <FormButtons submit="Save" on.cancel={on.close()}/>
     </form>
   </FormDialog>
 }
