@@ -20,3 +20,10 @@ pub fn Territory.includes(self, country: Country) -> Bool {
     :only(countries) => countries.has(country)
   }
 }
+
+pub fn Territory.in_words(self) -> Text {
+  match self {
+    :worldwide => "Worldwide"
+    :only(countries) => countries.map(country => Text(country.label)).join(", ")
+  }
+}

@@ -44,6 +44,7 @@ const for_everyone = """
   /_calls/runs/list /_calls/runs/of_edition
   /_calls/run_reports/one
   /_calls/requests/summaries /_calls/requests/of_owner
+  /_calls/register/list /_calls/register/by_picture /_calls/register/uses_of
   """
 
 const for_rights_staff =

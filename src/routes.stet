@@ -1,6 +1,7 @@
 // The server's routes.
 import server/backend
 import server/http
+import server/verbs { Verbs }
 import ./account
 import ./account_mail
 import ./editions
@@ -9,6 +10,7 @@ import ./licenses
 import ./owners
 import ./people
 import ./pictures
+import ./register
 import ./requests
 import ./reset
 import ./run_reports
@@ -32,11 +34,13 @@ pub fn add(edit router: backend.Router) {
   owners.add_routes(edit router)
   people.add_routes(edit router)
   pictures.add_routes(edit router)
+  register.add_routes(edit router)
   requests.add_routes(edit router)
   reset.add_routes(edit router)
   run_reports.add_routes(edit router)
   runs.add_routes(edit router)
   verdicts.add_routes(edit router)
+  router.read("GET /licenses.csv", register.download)
   backend.add_sign_out(edit router, database)
   router.background(() => account_mail.send_codes(database))
   router.background(() => account_mail.send_links(database))

@@ -12,6 +12,7 @@ import ./owners_screen
 import ./people_screen
 import ./picture_screen
 import ./pictures_screen
+import ./register_screen
 import ./reset_screens
 import ./run_screen
 import ./sign_in { SignInForm }

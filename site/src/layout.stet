@@ -43,6 +43,7 @@ pub view Shell(children: view()) in Layout {
         </a>
         <NavLink section="editions"><Icon name={icons.book_open}/>"Editions"</NavLink>
         <NavLink section="pictures"><Icon name={icons.images}/>"Pictures"</NavLink>
+        <NavLink section="licenses"><Icon name={icons.scroll_text}/>"Licenses"</NavLink>
         <NavLink section="owners"><Icon name={icons.landmark}/>"Owners"</NavLink>
         if @me.may.has(:manage_people) {
           <NavLink section="people"><Icon name={icons.users}/>"People"</NavLink>

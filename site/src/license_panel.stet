@@ -1,33 +1,57 @@
 // One license, on its picture's screen.
 import calls
+import locale
 import widgets/dialog
 import ../../src/licenses { LicenseCard, Standing }
+import ../../src/register { Use }
 import ./buttons { DeleteButton, confirm_delete }
 import ./license_forms { LicenseEditor }
 import ./license_parts { CopiesMeter, StatusBadge }
 import ./wording
 
-pub view LicensePanel(standing: Standing, may_edit: Bool) {
+pub view LicensePanel(standing: Standing, uses: [Use], may_edit: Bool) {
   live terms = standing.license.details.terms
 
   <article class="card stack license">
     <header class="row">
       <h3>{standing.license.details.reference}</h3>
       <StatusBadge status={standing.status}/>
-      if may_edit { <LicenseButtons license={standing.license}/> }
+      if may_edit {
+        <LicenseButtons license={standing.license} is_used={not uses.is_empty()}/>
+      }
     </header>
     <dl class="facts across">
-      <div><dt>"Countries"</dt><dd>{wording.territory(@terms.territory)}</dd></div>
+      <div><dt>"Countries"</dt><dd>{@terms.territory.in_words()}</dd></div>
       <div><dt>"Dates"</dt><dd>{wording.period(@terms)}</dd></div>
       <div>
         <dt>"Copies"</dt>
         <dd><CopiesMeter printed={standing.printed} limit={@terms.copy_limit}/></dd>
       </div>
     </dl>
+    if not uses.is_empty() { <Uses uses={uses}/> }
   </article>
 }
 
-view LicenseButtons(license: LicenseCard) {
+view Uses(uses: [Use]) {
+  <ul class="list uses" aria-label="Runs under this license">
+    for use in uses {
+      <li>
+        <div class="two-lines">
+          <a href="/runs/{use.run_id}">{wording.edition(use.edition)}</a>
+          <small>"{use.printing.country.label} · {locale.date(use.printing.date)}"</small>
+        </div>
+        if use.is_canceled {
+          <span class="badge">"Canceled"</span>
+          <del class="number muted">{use.printing.copies.with_commas()}</del>
+        } else {
+          <span class="number">{use.printing.copies.with_commas()}</span>
+        }
+      </li>
+    }
+  </ul>
+}
+
+view LicenseButtons(license: LicenseCard, is_used: Bool) {
   live decision = calls.deciding_on(license)
   live name = license.details.reference
   var is_amending = false
@@ -54,10 +78,12 @@ view LicenseButtons(license: LicenseCard) {
         "Withdraw"
       </button>
     }
-    <DeleteButton
-      label="Delete {@name}"
-      on.click={if await confirm_delete(@name) { await Server.licenses.delete(@decision.seen) }}
-    />
+    if not is_used {
+      <DeleteButton
+        label="Delete {@name}"
+        on.click={if await confirm_delete(@name) { await Server.licenses.delete(@decision.seen) }}
+      />
+    }
   </div>
   if @is_amending {
     <LicenseEditor license={license} on.close={@is_amending = false}/>

@@ -1,4 +1,5 @@
 // How a license's status and its copies are shown.
+import extra/data_table { FilterOption }
 import ../../src/licenses { Status }
 import ./wording
 
@@ -7,6 +8,10 @@ table tone(status: Status) -> Literal {
   :running_low or :ending_soon => "warning"
   :not_started                 => "primary"
   else                         => "danger"
+}
+
+pub fn status_options() -> List<FilterOption> {
+  Status.all.map(status => FilterOption { value: status.name, label: wording.status(status) })
 }
 
 pub view StatusBadge(status: Status) {

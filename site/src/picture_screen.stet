@@ -5,6 +5,7 @@ import ../../src/account
 import ../../src/editions
 import ../../src/licenses { Standing }
 import ../../src/pictures { PictureCard }
+import ../../src/register { Use }
 import ./buttons { AddButton, DeleteButton, EditButton, confirm_delete }
 import ./layout { Shell }
 import ./license_forms { NewLicense }
@@ -17,6 +18,7 @@ view PictureScreen(id: Text) at "/pictures/{id}" in Shell {
   live me = await Server.account.me()
   live picture = await Server.pictures.one(id)
   live standings = await Server.licenses.of_picture(id)
+  live uses = await Server.register.uses_of(id)
   live used_in = await Server.editions.using(id)
   live may_edit = @me.may.has(:manage_rights)
 
@@ -32,7 +34,7 @@ view PictureScreen(id: Text) at "/pictures/{id}" in Shell {
     if @may_edit { <PictureButtons picture={@picture}/> }
   </header>
   <div class="with-aside">
-    <Licenses picture={@picture} standings={@standings} may_edit={@may_edit}/>
+    <Licenses picture={@picture} standings={@standings} uses={@uses} may_edit={@may_edit}/>
     <aside class="stack">
       <div class="preview"><Thumbnail picture={@picture}/></div>
       <dl class="facts">
@@ -52,7 +54,7 @@ view PictureScreen(id: Text) at "/pictures/{id}" in Shell {
   </div>
 }
 
-view Licenses(picture: PictureCard, standings: [Standing], may_edit: Bool) {
+view Licenses(picture: PictureCard, standings: [Standing], uses: [Use], may_edit: Bool) {
   var is_adding = false
 
   <div class="stack">
@@ -66,7 +68,11 @@ view Licenses(picture: PictureCard, standings: [Standing], may_edit: Bool) {
       <p class="empty">"This picture has no license yet, so it blocks any edition that uses it."</p>
     }
     for standing in standings key standing.license.id {
-      <LicensePanel standing={standing} may_edit={may_edit}/>
+      <LicensePanel
+        standing={standing}
+        uses={uses.filter(it => it.license_id == standing.license.id)}
+        may_edit={may_edit}
+      />
     }
   </div>
   if @is_adding {

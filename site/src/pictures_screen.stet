@@ -1,20 +1,25 @@
 // The catalog of pictures.
 import extra/data_table { DataTable }
 import ../../src/account
-import ../../src/pictures
+import ../../src/register
 import ./buttons { AddButton }
 import ./layout { Shell }
+import ./license_parts { StatusBadge }
 import ./picture_forms { NewPicture }
 import ./picture_parts { PictureLink }
 
 view PicturesScreen() at "/pictures" in Shell {
   live me = await Server.account.me()
-  live listed = await Server.pictures.list()
+  live listed = await Server.register.by_picture()
   live columns = [
-    data_table.column("details.title", "Picture", also_shows: ["details.number"]),
-    data_table.column("owner", "Owner", filter: true),
+    data_table.column("picture.details.title", "Picture", cell_class: "wrap", also_shows: [
+      "picture.details.number",
+    ]),
+    data_table.column("picture.owner", "Owner", filter: true),
+    data_table.column("best", "Best license", cell_class: "card-top"),
+    data_table.column("edition_count", "Editions"),
   ]
-  live table = data_table.table(@listed, row => row.id, @columns)
+  live table = data_table.table(@listed, row => row.picture.id, @columns)
   var is_adding = false
 
   <title>"Pictures"</title>
@@ -27,9 +32,14 @@ view PicturesScreen() at "/pictures" in Shell {
   <DataTable table={@table} label="Catalog" empty="No pictures are listed yet.">
     view cell(row, field) {
       match field {
-        "details.title" => <PictureLink picture={row} fills_row={true}>
-          {row.details.number}
+        "picture.details.title" => <PictureLink picture={row.picture} fills_row={true}>
+          {row.picture.details.number}
         </PictureLink>
+        "best" => if row.best is some(status) {
+          <StatusBadge status={status}/>
+        } else {
+          <span class="badge danger">"No license"</span>
+        }
         else => "{@table.cell_text(row, field)}"
       }
     }

@@ -1,6 +1,6 @@
 // The words for values that several screens show.
 import locale
-import ../../share/terms { Printing, Terms, Territory }
+import ../../share/terms { Printing, Terms }
 import ../../src/editions { EditionCard }
 import ../../src/licenses { Status }
 import ../../src/pictures { PictureCard }
@@ -34,13 +34,6 @@ pub table status(of_license: Status) -> Str {
   :used_up     => "Used up"
   :ended       => "Ended"
   :withdrawn   => "Withdrawn"
-}
-
-pub fn territory(area: Territory) -> Text {
-  match area {
-    :worldwide => "Worldwide"
-    :only(countries) => countries.map(country => Text(country.label)).join(", ")
-  }
 }
 
 pub fn period(terms: Terms) -> Text {
