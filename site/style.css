@@ -65,6 +65,9 @@ fieldset[name=code] { display: contents }
 
 /* Licenses */
 .license h3 { flex: none; margin: 0; font-size: 1.05rem }
+.uses { border-top: 1px solid var(--border) }
+.deal { display: flex; align-items: center; gap: .6rem; padding: .2rem .25rem .2rem .75rem; border-radius: var(--radius); background: var(--muted) }
+.deal > p { flex: 1; margin: 0; white-space: pre-line; overflow-wrap: anywhere }
 .copies { display: grid; gap: .3rem; min-width: 10rem; font-variant-numeric: tabular-nums }
 .meter { height: 5px; border-radius: 3px; overflow: hidden; background: var(--border) }
 .meter > div { height: 100%; background: var(--primary-text) }

@@ -1,8 +1,10 @@
 // Who may do what. Everyone works for one publisher, so whoever is signed in may read the catalog.
 import calls
 import time { Date }
+import server/private_rows { Private }
 import ./calendar
 import ./roles { Role }
+import ./rows { Deal }
 
 pub type Action = manage_rights | manage_printing | manage_people
 
@@ -45,4 +47,12 @@ pub fn permit_cancel(rank: Int, print_date: Date, now: Moment) {
       "Only rights staff can cancel a run, or an editor until its print date has passed."
     )
   }
+}
+
+// This is the only way to see inside a deal, as a claim in main.stet shows.
+pub fn open_deal(rank: Int, stored: Private<Deal>) -> Deal? {
+  claim if result is not none { rank == Role.rights.rank() or rank == Role.admin.rank() }
+
+  if not may(rank, :manage_rights) { return none }
+  stored.read(private_rows.read_as(stored.owner))
 }

@@ -47,8 +47,10 @@ const for_everyone = """
   /_calls/register/list /_calls/register/by_picture /_calls/register/uses_of
   """
 
-const for_rights_staff =
-  "/_calls/owners/* /_calls/pictures/* /_calls/licenses/* /_calls/requests/* /_calls/ledger/cancel"
+const for_rights_staff = """
+  /_calls/owners/* /_calls/pictures/* /_calls/licenses/* /_calls/deals/* /_calls/requests/*
+  /_calls/ledger/cancel
+  """
 
 const for_editors = "/_calls/editions/* /_calls/runs/* /_calls/ledger/*"
 

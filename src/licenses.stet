@@ -132,4 +132,5 @@ export mutation delete(edit db: State, edit tx: Tx, seen: Seen<LicenseCard>) {
   }
 
   db.licenses.remove(id)
+  db.deals.remove(id)
 }

@@ -4,6 +4,7 @@ import server/http
 import server/verbs { Verbs }
 import ./account
 import ./account_mail
+import ./deals
 import ./editions
 import ./ledger
 import ./licenses
@@ -28,6 +29,7 @@ pub fn config() -> http.Config {
 // A file's add_routes serves its queries and mutations.
 pub fn add(edit router: backend.Router) {
   account.add_routes(edit router)
+  deals.add_routes(edit router)
   editions.add_routes(edit router)
   ledger.add_routes(edit router)
   licenses.add_routes(edit router)

@@ -41,6 +41,13 @@ pub data LicenseDetails { reference: Reference, terms: Terms }
 
 pub data License { picture_id: Text, details: LicenseDetails, is_withdrawn: Bool = false }
 
+pub type Notes = Text where it.char_count() <= 2_000, "Keep the notes to 2,000 characters."
+
+// A fee is kept as it was agreed, since it may be a sum in any currency, a rate or a swap.
+pub data DealDetails { fee: Line = "", notes: Notes = "" }
+
+pub data Deal { details: DealDetails }
+
 // `name` tells it from the book's other editions, as "3rd edition" does.
 pub data EditionDetails { title: Title, name: Name, isbn: Line = "" }
 

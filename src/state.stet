@@ -1,6 +1,7 @@
 // What the server saves, and the rules that it follows. Rows are held in memory, and each change is
 // synced to a log on disk before the reply is sent.
 import server/members
+import server/private_rows { Private }
 import server/saved_state
 import server/store
 import ./access
@@ -9,7 +10,7 @@ import ./indexes {
 }
 import ./invariants
 import ./roles { Role }
-import ./rows { Charge, Edition, License, Name, Owner, Picture, Run, Stamp }
+import ./rows { Charge, Deal, Edition, License, Name, Owner, Picture, Run, Stamp }
 import ./rules
 
 pub type State {
@@ -18,6 +19,7 @@ pub type State {
   pub owners: store.Table<Text, Owner, store.InMemory, OwnerIndexes> = store.Table(),
   pub pictures: store.Table<Text, Picture, store.InMemory, PictureIndexes> = store.Table(),
   pub licenses: store.Table<Text, License, store.InMemory, LicenseIndexes> = store.Table(),
+  pub deals: store.Table<Text, Private<Deal>> = store.Table(),  // by license id
   pub editions: store.Table<Text, Edition, store.InMemory, EditionIndexes> = store.Table(),
   pub runs: store.Table<Text, Run, store.InMemory, RunIndexes> = store.Table(),
 
@@ -54,7 +56,8 @@ pub State is saved_state.Stored {
   // This runs after every change, whichever mutation, job or sign-up made it. If a rule is broken,
   // nothing is saved.
   fn rules(before: State, after: State, edit tx: saved_state.Tx) {
-    State { names, owners, pictures, licenses, editions, runs, charges: _, printed: _ } = after
+    State { names, owners, pictures, licenses, deals, editions, runs, charges: _, printed: _ } =
+      after
 
     only_own_name = names.all_changes(before.names, (member_id, _, _) => member_id == tx.user_id)
     tx.guard_rule(
@@ -65,6 +68,7 @@ pub State is saved_state.Stored {
     rights_are_same = owners.all_changes(before.owners, (_, _, _) => false)
       and pictures.all_changes(before.pictures, (_, _, _) => false)
       and licenses.all_changes(before.licenses, (_, _, _) => false)
+      and deals.all_changes(before.deals, (_, _, _) => false)
     kept_rights = tx.keeps_rule(
       "only rights staff change owners, pictures and licenses",
       rights_are_same or access.may(tx.role, :manage_rights),

@@ -5,6 +5,7 @@ import widgets/dialog
 import ../../src/licenses { LicenseCard, Standing }
 import ../../src/register { Use }
 import ./buttons { DeleteButton, confirm_delete }
+import ./deal_note { DealNote }
 import ./license_forms { LicenseEditor }
 import ./license_parts { CopiesMeter, StatusBadge }
 import ./wording
@@ -29,6 +30,7 @@ pub view LicensePanel(standing: Standing, uses: [Use], may_edit: Bool) {
       </div>
     </dl>
     if not uses.is_empty() { <Uses uses={uses}/> }
+    if may_edit { <DealNote license={standing.license}/> }
   </article>
 }
 

@@ -1,0 +1,34 @@
+// What each license cost, and notes on how it was agreed. These are for rights staff alone.
+import calls { Edit }
+import server/backend { Tx, User }
+import server/private_rows { Private }
+import ./access
+import ./licenses
+import ./rows { Deal, DealDetails }
+import ./state { State }
+
+// The whole department shares every deal.
+const department = "rights"
+
+// A license that has no deal on file has a blank one.
+fn saved(db: State, rank: Int, license_id: Str) -> DealDetails {
+  access.permit(rank, :manage_rights)
+  stored = db.deals.get(license_id) else return DealDetails {}
+  access.open_deal(rank, stored)?.details else panic("they've just been permitted")
+}
+
+export query of_license(user: User, db: State, license_id: Text) -> DealDetails {
+  saved(db, user.role, license_id)
+}
+
+export mutation update(
+  edit db: State,
+  edit tx: Tx,
+  license_id: Text,
+  change: Edit<DealDetails>,
+) -> DealDetails {
+  details = change.over(saved(db, tx.role, license_id))
+  _ = licenses.saved(db, license_id)
+  db.deals.put(license_id, Private(department, Deal { details }))
+  details
+}
