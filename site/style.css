@@ -51,12 +51,15 @@ fieldset[name=code] { display: contents }
   color: light-dark(oklch(.45 .08 var(--hue)), oklch(.82 .07 var(--hue)));
   background: light-dark(oklch(.93 .035 var(--hue)), oklch(.32 .04 var(--hue)));
 }
+.thumbnail img { width: 100%; aspect-ratio: inherit; object-fit: cover }
 .kind-photograph { --hue: 245 }
 .kind-illustration { --hue: 310 }
 .kind-artwork { --hue: 45 }
 .kind-map { --hue: 160 }
 .kind-diagram { --hue: 95 }
-.preview .thumbnail { width: 100%; max-width: 24rem; border-radius: var(--radius) }
+.preview { max-width: 24rem }
+.preview-editor { --gap: .6rem }
+.preview .thumbnail { width: 100%; border-radius: var(--radius) }
 .preview .thumbnail svg { width: 3rem; height: 3rem; stroke-width: 1.2 }
 .picture-grid { display: grid; grid-template-columns: repeat(auto-fill, minmax(16rem, 1fr)); gap: 1rem }
 .picture-link { display: flex; align-items: center; gap: .75rem; min-width: 0 }

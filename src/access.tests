@@ -6,6 +6,7 @@ import ./editions
 import ./main { play }
 import ./office { Office, for_2027, in_june }
 import ./people { invited }
+import ./previews { small_image }
 import ./rows { EditionDetails }
 
 // Everyone shares one catalog, so this tests the roles. It finds each export by itself.
@@ -49,7 +50,7 @@ const for_everyone = """
 
 const for_rights_staff = """
   /_calls/owners/* /_calls/pictures/* /_calls/licenses/* /_calls/deals/* /_calls/requests/*
-  /_calls/ledger/cancel
+  /_calls/previews/* /_calls/ledger/cancel
   """
 
 const for_editors = "/_calls/editions/* /_calls/runs/* /_calls/ledger/*"
@@ -83,6 +84,7 @@ fn set_up_users(name: Str) -> Customer {
 fn do_some_work(office: Office, name: Str) {
   picture = office.picture("A picture of {name}", office.owner("The archive of {name}"))
   _ = office.license(picture, name, for_2027(100))
+  office.rita.send(Server.previews.upload(picture, small_image()))
   book = office.edition("The book of {name}", [picture])
   _ = office.ed.send(Server.editions.add(book, EditionDetails { title: name, name: "2nd edition" }))
   _ = office.propose(book, in_june(1_000))

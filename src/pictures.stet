@@ -8,7 +8,13 @@ import ./owners
 import ./rows { Picture, PictureDetails }
 import ./state { State }
 
-pub data PictureCard { key id: Text, details: PictureDetails, owner_id: Text, owner: Text }
+pub data PictureCard {
+  key id: Text,
+  details: PictureDetails,
+  owner_id: Text,
+  owner: Text,
+  preview_version: Text?,
+}
 
 pub PictureCard is fields.Fields
 
@@ -26,6 +32,7 @@ pub fn card(db: State, id: Str) -> PictureCard {
     details: picture.details,
     owner_id: picture.owner_id,
     owner: owners.saved(db, picture.owner_id).details.name,
+    preview_version: picture.preview?.version,
   }
 }
 

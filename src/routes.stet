@@ -11,6 +11,7 @@ import ./licenses
 import ./owners
 import ./people
 import ./pictures
+import ./previews
 import ./register
 import ./requests
 import ./reset
@@ -36,6 +37,7 @@ pub fn add(edit router: backend.Router) {
   owners.add_routes(edit router)
   people.add_routes(edit router)
   pictures.add_routes(edit router)
+  previews.add_routes(edit router)
   register.add_routes(edit router)
   requests.add_routes(edit router)
   reset.add_routes(edit router)
@@ -43,6 +45,7 @@ pub fn add(edit router: backend.Router) {
   runs.add_routes(edit router)
   verdicts.add_routes(edit router)
   router.read("GET /licenses.csv", register.download)
+  router.stream("GET /previews/:id", previews.send)
   backend.add_sign_out(edit router, database)
   router.background(() => account_mail.send_codes(database))
   router.background(() => account_mail.send_links(database))

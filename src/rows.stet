@@ -1,6 +1,7 @@
 // The rows that the server saves. A row's `details` are the part that people type, and a form shows
 // the message that follows each `where`.
 import email { Email }
+import server/backend_uploads { SavedFile }
 import ../share/terms { Printing, Terms }
 
 pub type Name = Text
@@ -31,7 +32,10 @@ pub data PictureDetails {
   credit: Line = "",
 }
 
-pub data Picture { owner_id: Text, details: PictureDetails }
+// `version` goes in the image's address, so that a browser fetches one that has been replaced.
+pub data Preview { version: Text, file: SavedFile }
+
+pub data Picture { owner_id: Text, details: PictureDetails, preview: Preview? = none }
 
 pub type Reference = Text
   where not it.is_blank() and it.char_count() <= 60, "Enter a reference of up to 60 characters."

@@ -11,7 +11,7 @@ import ./layout { Shell }
 import ./license_forms { NewLicense }
 import ./license_panel { LicensePanel }
 import ./picture_forms { PictureEditor }
-import ./picture_parts { Thumbnail }
+import ./picture_preview { Preview, PreviewEditor }
 import ./wording
 
 view PictureScreen(id: Text) at "/pictures/{id}" in Shell {
@@ -36,7 +36,7 @@ view PictureScreen(id: Text) at "/pictures/{id}" in Shell {
   <div class="with-aside">
     <Licenses picture={@picture} standings={@standings} uses={@uses} may_edit={@may_edit}/>
     <aside class="stack">
-      <div class="preview"><Thumbnail picture={@picture}/></div>
+      if @may_edit { <PreviewEditor picture={@picture}/> } else { <Preview picture={@picture}/> }
       <dl class="facts">
         <div><dt>"Credit line"</dt><dd>{wording.credit(@picture)}</dd></div>
         if not @picture.details.number.is_blank() {
