@@ -113,6 +113,9 @@ fieldset[name=code] { display: contents }
 }
 
 /* Runs */
+.first-steps { display: grid; grid-template-columns: repeat(auto-fit, minmax(14rem, 1fr)); gap: 1rem; margin: 0; padding: 0; counter-reset: step }
+.first-steps > li { display: grid; align-content: start; gap: .4rem; margin: 0; counter-increment: step }
+.first-steps > li::before { content: counter(step); font: 700 2rem var(--font-heading); color: var(--primary-text) }
 .history { list-style: none; margin: 0; padding: 0; color: var(--muted-foreground); font-size: .9em }
 @media print { .screen-only { display: none } }
 

@@ -1,7 +1,9 @@
 // Scenes run the real main on a simulated network, disk and clock.
+import test_tabs
 import server/scenarios
-import ./account { signed_in }         // so that stet eval has it
+import ./account { signed_in }
 import ./sample_press { SamplePress }  // so that stet eval has it
+import ./verdicts { enter_run }
 
 // Starts the server and runs a scene. Put any settings that the server needs here, as in "LIMIT=5".
 pub fn play(scene: fn()) {
@@ -14,4 +16,36 @@ pub fn play(scene: fn()) {
   ]
 
   scenarios.run(main, settings: settings, scene)
+}
+
+test "on a new server, an admin follows the first steps to a recorded run"
+    with scenarios, test_tabs {
+  play(() => {
+    tab = signed_in("admin").open_tab("/")
+    tab.click("List owners and their pictures")
+    tab.click("Add an owner")
+    tab.type("Name", "Polar Archive")
+    tab.click("Add")
+    tab.click("Add a picture")
+    tab.type("Title", "Fox")
+    tab.click("Add")
+
+    tab.click("Enter a license")
+    tab.type("Reference", "PA-1")
+    tab.click("Worldwide")
+    tab.type("First day", "2027-01-01")
+    tab.type("Last day", "9999-12-31")
+    tab.type("Copy limit", "10,000")
+    tab.click("Add")
+
+    tab.click("Editions")
+    tab.click("Add an edition")
+    tab.type("Title", "Biology")
+    tab.type("Edition", "1st edition")
+    for button in ["Add", "Choose pictures", "Add Fox", "Done", "Check a run"] { tab.click(button) }
+
+    enter_run(tab, "Peru", "2027-03-01", "2,500")
+    for button in ["Check", "Propose this run", "Record this run", "Fox"] { tab.click(button) }
+    expect tab.is_visible("7,500 of 10,000 left")
+  })
 }

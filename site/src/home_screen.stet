@@ -2,6 +2,7 @@
 import icons { Icon }
 import widgets/tabs
 import ../../src/runs { ListedRun }
+import ./first_steps { FirstSteps }
 import ./layout { Shell }
 import ./run_table { RunTable }
 import ./wording
@@ -12,8 +13,6 @@ fn is_settled(listed: ListedRun) -> Bool { listed.status is :recorded | :cancele
 
 view Home(edit tab: Tab = :open) at "/" in Shell {
   live listed = await Server.runs.list()
-  live open = @listed.filter(it => not is_settled(it))
-  live settled = @listed.filter(is_settled)
 
   <title>"Print runs"</title>
   <header>
@@ -24,6 +23,13 @@ view Home(edit tab: Tab = :open) at "/" in Shell {
       <Icon name={icons.search_check}/>"Check an edition"
     </a>
   </header>
+  if @listed.is_empty() { <FirstSteps/> } else { <Board listed={@listed} tab={edit @tab}/> }
+}
+
+view Board(listed: [ListedRun], edit tab: Tab) {
+  live open = listed.filter(it => not is_settled(it))
+  live settled = listed.filter(is_settled)
+
   <Figures open={@open}/>
   <tabs.Tabs
     id="runs"

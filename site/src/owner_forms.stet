@@ -1,5 +1,6 @@
 // The dialogs that add an owner and edit one.
 import editing { Draft }
+import router
 import ../../src/owners { OwnerCard }
 import ../../src/rows { OwnerDetails }
 import ./forms { Field, FormButtons, FormDialog }
@@ -12,8 +13,8 @@ pub view NewOwner(on.close) {
       edits={edit @draft}
       key={1}
       on.submit={
-        _ = await Server.owners.add(form)
-        on.close()
+        id = await Server.owners.add(form)
+        router.push("/owners/{id}")
       }
     >
       <OwnerFields owner={edit @draft}/>

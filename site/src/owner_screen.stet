@@ -4,12 +4,14 @@ import icons { Icon }
 import router
 import ../../src/account
 import ../../src/owners { OwnerCard }
+import ../../src/pictures { PictureCard }
 import ../../src/requests { Holdup, OwnerReport }
 import ./blockers { AskedBadge, BlockerList, Contact }
 import ./buttons { DeleteButton, EditButton, confirm_delete }
 import ./layout { Shell }
 import ./letter { LetterDialog }
 import ./owner_forms { OwnerEditor }
+import ./picture_forms { NewPicture }
 import ./picture_parts { PictureLink }
 import ./wording
 
@@ -33,15 +35,23 @@ view OwnerScreen(id: Text) at "/owners/{id}" in Shell {
     }
     for holdup in @report.holdups { <HoldupPanel holdup={holdup}/> }
   </div>
-  <div class="stack">
-    <h2>"Their pictures"</h2>
-    if @report.pictures.is_empty() { <p class="empty">"None are listed yet."</p> }
-    <div class="picture-grid">
-      for picture in @report.pictures {
-        <PictureLink picture={picture}>{picture.details.number}</PictureLink>
-      }
+  <TheirPictures owner={@report.owner} owned={@report.pictures} may_edit={@may_edit}/>
+}
+
+view TheirPictures(owner: OwnerCard, owned: [PictureCard], may_edit: Bool) {
+  var is_adding = false
+
+  <section class="stack">
+    <div class="heading">
+      <h2>"Their pictures"</h2>
+      if may_edit { <button on.click={@is_adding = true}><Icon name={icons.plus}/>"Add a picture"</button> }
     </div>
-  </div>
+    if owned.is_empty() { <p class="empty">"None are listed yet."</p> }
+    <div class="picture-grid">
+      for picture in owned { <PictureLink picture={picture}>{picture.details.number}</PictureLink> }
+    </div>
+  </section>
+  if @is_adding { <NewPicture owner={owner} on.close={@is_adding = false}/> }
 }
 
 view HoldupPanel(holdup: Holdup) {

@@ -3,14 +3,14 @@ import editing { Draft }
 import router
 import text_search
 import widgets/combobox { Option }
-import ../../src/owners
+import ../../src/owners { OwnerCard }
 import ../../src/pictures { PictureCard, PictureForm }
 import ../../src/rows { PictureKind }
 import ./forms { Field, FormButtons, FormDialog }
 import ./wording
 
-pub view NewPicture(on.close) {
-  var draft = Draft<PictureForm>.blank()
+pub view NewPicture(owner: OwnerCard? = none, on.close) {
+  var draft = Draft<PictureForm>.blank().preset((edit new) => new.owner_id.set(owner?.id))
 
   <FormDialog title="New picture" on.close={on.close()}>
     <form
@@ -21,7 +21,7 @@ pub view NewPicture(on.close) {
         router.push("/pictures/{id}")
       }
     >
-      <PictureFields picture={edit @draft}/>
+      <PictureFields picture={edit @draft} owner={owner.map(option_for)}/>
       <FormButtons submit="Add" on.cancel={on.close()}/>
     </form>
   </FormDialog>
@@ -48,12 +48,14 @@ pub view PictureEditor(picture: PictureCard, on.close) {
   </FormDialog>
 }
 
+fn option_for(owner: OwnerCard) -> Option { Option { value: owner.id, label: owner.details.name } }
+
 view PictureFields(edit picture: Draft<PictureForm>, owner: Option? = none) {
   var search = ""
   live listed = Server.owners.cards()
   live options = @listed.map(all => {
     matching = all.filter(it => text_search.contains(it.details.name, @search))
-    matching.map(it => Option { value: it.id, label: it.details.name })
+    matching.map(option_for)
   })
 
   <Field label="Title" value={edit @picture.details.title} required autofocus/>
