@@ -15,14 +15,14 @@
 .form-dialog { width: 36rem }
 .chooser { width: 52rem }
 .fields { display: grid; grid-template-columns: repeat(auto-fit, minmax(9rem, 1fr)); gap: 1rem; align-items: start }
-.two-lines { display: grid; min-width: 0; line-height: 1.35 }
+.two-lines { display: grid; overflow-wrap: anywhere; min-width: 0; line-height: 1.35 }
 .two-lines small { color: var(--muted-foreground); font-weight: 400 }
 .me { flex-wrap: nowrap }
 .me a { color: inherit; text-decoration: none; flex: 1; flex-wrap: nowrap; min-width: 0 }
 
 /* Signing in */
 .welcome { display: grid; place-items: center; min-height: 100dvh; padding: 1rem; background: var(--muted) }
-.sign-in hgroup svg { width: 2.25rem; height: 2.25rem; color: var(--primary-text) }
+.sign-in hgroup svg { width: 2.25rem; height: 2.25rem; margin-bottom: .5rem; color: var(--primary-text) }
 .sign-in { width: 100%; max-width: 24rem; margin-inline: auto }
 .signed-out { visibility: hidden }
 .sign-in-again { width: 26rem; border: 0; background: none; box-shadow: none }
@@ -40,7 +40,7 @@ fieldset[name=code] { display: contents }
 .facts.across { grid-template-columns: repeat(auto-fit, minmax(11rem, 1fr)); column-gap: 1.5rem }
 .heading { display: flex; flex-wrap: wrap; align-items: center; justify-content: space-between; gap: .5rem 1rem }
 .heading > *, article > header { margin: 0 }
-.tools { --gap: .125rem }
+.tools { --gap: .125rem; flex: none; flex-wrap: nowrap }
 .labeled { display: grid; gap: .375rem }
 .labeled input { width: 100% }
 
@@ -62,6 +62,7 @@ fieldset[name=code] { display: contents }
 .preview .thumbnail { width: 100%; border-radius: var(--radius) }
 .preview .thumbnail svg { width: 3rem; height: 3rem; stroke-width: 1.2 }
 .picture-grid { display: grid; grid-template-columns: repeat(auto-fill, minmax(16rem, 1fr)); gap: 1rem }
+.chosen { display: inline-grid; place-items: center; width: 2rem; color: var(--good) }
 .picture-link { display: flex; align-items: center; gap: .75rem; min-width: 0 }
 .two-lines > a { color: var(--foreground); font-weight: 550; text-decoration: none }
 .two-lines > a:hover { text-decoration: underline }
@@ -91,7 +92,8 @@ fieldset[name=code] { display: contents }
 .verdict-blocked { --ink: var(--bad) }
 .verdict > svg { width: 2.25rem; height: 2.25rem; stroke-width: 1.5; color: var(--ink) }
 .verdict > [role=status] { flex: 1 1 14rem }
-.verdict h2 { color: var(--ink); font-size: 1.3rem; margin-bottom: .15rem }
+.verdict button:not(.primary, .danger) { background: var(--card); box-shadow: 0 0 0 1px var(--border) }
+.verdict [role=status] h2 { color: var(--ink); font-size: 1.3rem; margin-bottom: .15rem }
 .panel { border: 1px solid var(--border); border-radius: var(--radius); overflow: hidden }
 .panel > header { padding: .65rem 1rem; background: var(--muted) }
 .blockers { list-style: none; margin: 0; padding: 0; container-type: inline-size }

@@ -1,5 +1,5 @@
 // Scenes run the real main on a simulated network, disk and clock.
-import test_tabs
+import test_tabs { css }
 import server/scenarios
 import ./account { signed_in }
 import ./sample_press { SamplePress }  // so that stet eval has it
@@ -20,6 +20,7 @@ pub fn play(scene: fn()) {
 
 test "on a new server, an admin follows the first steps to a recorded run"
     with scenarios, test_tabs {
+  set_time_limit(2m)
   play(() => {
     tab = signed_in("admin").open_tab("/")
     tab.click("List owners and their pictures")
@@ -47,5 +48,32 @@ test "on a new server, an admin follows the first steps to a recorded run"
     enter_run(tab, "Peru", "2027-03-01", "2,500")
     for button in ["Check", "Propose this run", "Record this run", "Fox"] { tab.click(button) }
     expect tab.is_visible("7,500 of 10,000 left")
+  })
+}
+
+test "every screen fits a phone" with scenarios, test_tabs {
+  set_time_limit(2m)
+  play(() => {
+    press = SamplePress()
+    tab = signed_in("admin").open_tab("/")
+    tab.resize(390, 800)
+    addresses: List<Text> = [
+      "/",
+      "/editions",
+      "/pictures",
+      "/licenses",
+      "/owners",
+      "/people",
+      "/runs/{press.blocked}",
+      "/runs/{press.cleared}",
+      "/runs/{press.recorded}",
+      "/editions/{press.biology}",
+      "/pictures/{press.fox}",
+      "/owners/{press.agency}",
+    ]
+    for address in addresses {
+      tab.visit(address)
+      expect not tab.overflows_horizontally(css("html"))
+    }
   })
 }

@@ -8,7 +8,7 @@ import ./sample_press { SamplePress }
 
 with scenarios
 
-test "the register puts the licenses that need renewing first, and can be downloaded"
+test "the register puts the licenses that will soon run out first, and can be downloaded"
     with test_tabs {
   play(() => {
     ed = SamplePress().office.ed

@@ -10,7 +10,7 @@ import ./picture_parts { PictureLink, Thumbnail }
 
 fn picture_columns() -> List<data_table.Column> {
   [
-    data_table.column("details.title", "Picture", also_shows: ["details.number"]),
+    data_table.column("details.title", "Picture", cell_class: "wrap", also_shows: ["details.number"]),
     data_table.column("owner", "Owner", filter: true),
     data_table.actions_column("Changes"),
   ]
@@ -58,18 +58,18 @@ pub view EditionPictures(edition_id: Text, chosen: List<PictureCard>, may_edit: 
 }
 
 // Each picture is added as it's picked, since a table forgets its ticked rows at the next search.
+// Its row stays, so that a double click can't add the one below.
 view Chooser(edition_id: Text, chosen: [PictureCard], on.close) {
   live catalog = Server.pictures.list()
   live chosen_ids = Set.of(chosen.map(picture => copy picture.id))
-  live offered = @catalog.map(all => all.filter(picture => not @chosen_ids.has(picture.id)))
-  live table = data_table.table(@offered, picture => picture.id, picture_columns())
+  live table = data_table.table(@catalog, picture => picture.id, picture_columns())
 
   <dialog.Dialog class="chooser" aria-label="Pictures to add" on.close={on.close()}>
     <h2>"Pictures to add"</h2>
     <DataTable
       table={@table}
       label="Catalog"
-      empty="There are no more pictures. Rights staff can list new ones."
+      empty="Rights staff haven't listed any pictures yet."
       style.height="48vh"
     >
       view cell(picture, field) {
@@ -77,11 +77,8 @@ view Chooser(edition_id: Text, chosen: [PictureCard], on.close) {
           "details.title" => <div class="picture-link">
             <Thumbnail picture={picture}/>{picture.details.title}
           </div>
-          "actions" => <button
-            class="icon"
-            aria-label="Add {picture.details.title}"
-            on.click={await Server.editions.add_pictures(edition_id, [picture.id])}
-          >
+          "actions" if @chosen_ids.has(picture.id) => <span class="chosen" role="img" aria-label="In this edition"><Icon name={icons.check}/></span>
+          "actions" => <button class="icon" aria-label="Add {picture.details.title}" on.click={await Server.editions.add_pictures(edition_id, [picture.id])}>
             <Icon name={icons.plus}/>
           </button>
           else => "{@table.cell_text(picture, field)}"

@@ -86,19 +86,21 @@ view EditionButtons(edition: EditionCard) {
   var is_editing = false
   var is_copying = false
 
-  <button class="ghost" on.click={@is_copying = true}>
-    <Icon name={icons.copy_plus}/>"Start a new edition from this one"
-  </button>
-  <EditButton label="Edit edition" on.click={@is_editing = true}/>
-  <DeleteButton
-    label="Delete edition"
-    on.click={
-      if await confirm_delete(wording.edition(edition)) {
-        await Server.editions.delete(@decision.seen)
-        router.replace("/editions")
+  <div class="row tools">
+    <button class="ghost" on.click={@is_copying = true}>
+      <Icon name={icons.copy_plus}/>"Start a new edition from this one"
+    </button>
+    <EditButton label="Edit edition" on.click={@is_editing = true}/>
+    <DeleteButton
+      label="Delete edition"
+      on.click={
+        if await confirm_delete(wording.edition(edition)) {
+          await Server.editions.delete(@decision.seen)
+          router.replace("/editions")
+        }
       }
-    }
-  />
+    />
+  </div>
   if @is_editing {
     <EditionEditor edition={edition} on.close={@is_editing = false}/>
   }

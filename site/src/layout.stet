@@ -52,7 +52,7 @@ pub view Shell(children: view()) in Layout {
       <div class="row me">
         <a class="row" href="/account" aria-label="Your account">
           <Avatar name={@me.name}/>
-          <span class="two-lines wide-only">{@me.name}<small>{wording.role(@me.role)}</small></span>
+          <div class="wide-only"><span class="two-lines">{@me.name}<small>{wording.role(@me.role)}</small></span></div>
         </a>
         <button class="ghost icon" aria-label="Sign out" on.click={Server.sign_out("/")}>
           <Icon name={icons.log_out}/>

@@ -88,16 +88,18 @@ view OwnerButtons(owner: OwnerCard) {
   live decision = calls.deciding_on(owner)
   var is_editing = false
 
-  <EditButton label="Edit owner" on.click={@is_editing = true}/>
-  <DeleteButton
-    label="Delete owner"
-    on.click={
-      if await confirm_delete(owner.details.name) {
-        await Server.owners.delete(@decision.seen)
-        router.replace("/owners")
+  <div class="row tools">
+    <EditButton label="Edit owner" on.click={@is_editing = true}/>
+    <DeleteButton
+      label="Delete owner"
+      on.click={
+        if await confirm_delete(owner.details.name) {
+          await Server.owners.delete(@decision.seen)
+          router.replace("/owners")
+        }
       }
-    }
-  />
+    />
+  </div>
   if @is_editing {
     <OwnerEditor owner={owner} on.close={@is_editing = false}/>
   }

@@ -84,16 +84,18 @@ view PictureButtons(picture: PictureCard) {
   live decision = calls.deciding_on(picture)
   var is_editing = false
 
-  <EditButton label="Edit picture" on.click={@is_editing = true}/>
-  <DeleteButton
-    label="Delete picture"
-    on.click={
-      if await confirm_delete("“{picture.details.title}”") {
-        await Server.pictures.delete(@decision.seen)
-        router.replace("/pictures")
+  <div class="row tools">
+    <EditButton label="Edit picture" on.click={@is_editing = true}/>
+    <DeleteButton
+      label="Delete picture"
+      on.click={
+        if await confirm_delete("“{picture.details.title}”") {
+          await Server.pictures.delete(@decision.seen)
+          router.replace("/pictures")
+        }
       }
-    }
-  />
+    />
+  </div>
   if @is_editing {
     <PictureEditor picture={picture} on.close={@is_editing = false}/>
   }

@@ -1,4 +1,4 @@
-// Every license, with those that need renewing at the top.
+// Every license, with those that will soon run out at the top.
 import fields
 import icons { Icon }
 import locale
@@ -69,7 +69,7 @@ view RegisterScreen() at "/licenses" in Shell {
   <header>
     <hgroup>
       <h1>"Licenses"</h1>
-      <p>"Those that need renewing come first. To enter one, open its picture."</p>
+      <p>"Those that will soon run out come first. To enter one, open its picture."</p>
     </hgroup>
     <a class="button" href="/licenses.csv" rel="external" download>
       <Icon name={icons.download}/>"Download"

@@ -52,16 +52,18 @@ view ProposalButtons(run: RunCard) {
   live decision = calls.deciding_on(run)
   var is_revising = false
 
-  <button class="ghost" on.click={@is_revising = true}><Icon name={icons.pencil}/>"Change"</button>
-  <DeleteButton
-    label="Delete proposal"
-    on.click={
-      if await confirm_delete("this proposal") {
-        await Server.runs.drop(@decision.seen)
-        router.replace("/")
+  <div class="row tools">
+    <button class="ghost" on.click={@is_revising = true}><Icon name={icons.pencil}/>"Change"</button>
+    <DeleteButton
+      label="Delete proposal"
+      on.click={
+        if await confirm_delete("this proposal") {
+          await Server.runs.drop(@decision.seen)
+          router.replace("/")
+        }
       }
-    }
-  />
+    />
+  </div>
   if @is_revising {
     <ReviseDialog
       printing={run.printing}

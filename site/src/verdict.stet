@@ -67,7 +67,7 @@ view CoveredPictures(covered: [Covered]) {
   })
 
   live columns = [
-    data_table.column("picture.details.title", "Picture"),
+    data_table.column("picture.details.title", "Picture", cell_class: "wrap"),
     data_table.column("reference", "License"),
     data_table.column("last_day", "Until"),
     data_table.column("left_after", "Left after this run"),
