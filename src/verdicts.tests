@@ -56,7 +56,8 @@ test "a check says how many copies would clear, and follows the licenses" with t
     expect tab.is_visible("Feb 1, 2027 has passed")
 
     tab.type("Print date", "2027-06-01")
-    tab.click("Check")
+    expect tab.count(css(".verdict")) == 0
+    tab.press_in("How many copies", "enter")
     expect tab.is_visible("Cleared for recording")
 
     license = copy office.rita.send(Server.licenses.of_picture(fox))[0].license

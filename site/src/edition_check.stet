@@ -7,12 +7,18 @@ import ./printing_fields { PrintingFields }
 import ./verdict { VerdictReport }
 
 pub view EditionCheck(edition_id: Text, tried: Printing?, may_propose: Bool, on.check: Printing) {
+  // The answer goes while the fields are being changed, so that it isn't taken for the new run's.
+  var is_changing = false
+
   // allow(unchecked-edit): A check saves nothing.
-  <form class="card check-form" on.submit={on.check(form)}>
+  <form class="card check-form" on.input={@is_changing = true} on.change={@is_changing = true} on.submit={
+    on.check(form)
+    @is_changing = false
+  }>
     <PrintingFields id="country-to-check" initial={tried}/>
-    <button class.primary={tried is none}>"Check"</button>
+    <button class.primary={tried is none or @is_changing}>"Check"</button>
   </form>
-  if tried is some(printing) {
+  if tried is some(printing) and not @is_changing {
     <Answer edition_id={edition_id} printing={printing} may_propose={may_propose}/>
   } else {
     <p class="empty">"Enter a run to see whether it can be printed. Checking saves nothing."</p>
