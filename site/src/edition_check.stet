@@ -11,10 +11,15 @@ pub view EditionCheck(edition_id: Text, tried: Printing?, may_propose: Bool, on.
   var is_changing = false
 
   // allow(unchecked-edit): A check saves nothing.
-  <form class="card check-form" on.input={@is_changing = true} on.change={@is_changing = true} on.submit={
-    on.check(form)
-    @is_changing = false
-  }>
+  <form
+    class="card check-form"
+    on.input={@is_changing = true}
+    on.change={@is_changing = true}
+    on.submit={
+      await on.check(form)
+      @is_changing = false
+    }
+  >
     <PrintingFields id="country-to-check" initial={tried}/>
     <button class.primary={tried is none or @is_changing}>"Check"</button>
   </form>

@@ -10,7 +10,9 @@ import ./picture_parts { PictureLink, Thumbnail }
 
 fn picture_columns() -> List<data_table.Column> {
   [
-    data_table.column("details.title", "Picture", cell_class: "wrap", also_shows: ["details.number"]),
+    data_table.column("details.title", "Picture", cell_class: "wrap", also_shows: [
+      "details.number",
+    ]),
     data_table.column("owner", "Owner", filter: true),
     data_table.actions_column("Changes"),
   ]
@@ -77,8 +79,18 @@ view Chooser(edition_id: Text, chosen: [PictureCard], on.close) {
           "details.title" => <div class="picture-link">
             <Thumbnail picture={picture}/>{picture.details.title}
           </div>
-          "actions" if @chosen_ids.has(picture.id) => <span class="chosen" role="img" aria-label="In this edition"><Icon name={icons.check}/></span>
-          "actions" => <button class="icon" aria-label="Add {picture.details.title}" on.click={await Server.editions.add_pictures(edition_id, [picture.id])}>
+          "actions" if @chosen_ids.has(picture.id) => <span
+            class="chosen"
+            role="img"
+            aria-label="In this edition"
+          >
+            <Icon name={icons.check}/>
+          </span>
+          "actions" => <button
+            class="icon"
+            aria-label="Add {picture.details.title}"
+            on.click={await Server.editions.add_pictures(edition_id, [picture.id])}
+          >
             <Icon name={icons.plus}/>
           </button>
           else => "{@table.cell_text(picture, field)}"

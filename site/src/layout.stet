@@ -52,7 +52,9 @@ pub view Shell(children: view()) in Layout {
       <div class="row me">
         <a class="row" href="/account" aria-label="Your account">
           <Avatar name={@me.name}/>
-          <div class="wide-only"><span class="two-lines">{@me.name}<small>{wording.role(@me.role)}</small></span></div>
+          <div class="wide-only">
+            <span class="two-lines">{@me.name}<small>{wording.role(@me.role)}</small></span>
+          </div>
         </a>
         <button class="ghost icon" aria-label="Sign out" on.click={Server.sign_out("/")}>
           <Icon name={icons.log_out}/>

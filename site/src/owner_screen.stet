@@ -44,14 +44,20 @@ view TheirPictures(owner: OwnerCard, owned: [PictureCard], may_edit: Bool) {
   <section class="stack">
     <div class="heading">
       <h2>"Their pictures"</h2>
-      if may_edit { <button on.click={@is_adding = true}><Icon name={icons.plus}/>"Add a picture"</button> }
+      if may_edit {
+        <button on.click={@is_adding = true}><Icon name={icons.plus}/>"Add a picture"</button>
+      }
     </div>
     if owned.is_empty() { <p class="empty">"None are listed yet."</p> }
     <div class="picture-grid">
-      for picture in owned { <PictureLink picture={picture}>{picture.details.number}</PictureLink> }
+      for picture in owned {
+        <PictureLink picture={picture}>{picture.details.number}</PictureLink>
+      }
     </div>
   </section>
-  if @is_adding { <NewPicture owner={owner} on.close={@is_adding = false}/> }
+  if @is_adding {
+    <NewPicture owner={owner} on.close={@is_adding = false}/>
+  }
 }
 
 view HoldupPanel(holdup: Holdup) {

@@ -53,7 +53,9 @@ view ProposalButtons(run: RunCard) {
   var is_revising = false
 
   <div class="row tools">
-    <button class="ghost" on.click={@is_revising = true}><Icon name={icons.pencil}/>"Change"</button>
+    <button class="ghost" on.click={@is_revising = true}>
+      <Icon name={icons.pencil}/>"Change"
+    </button>
     <DeleteButton
       label="Delete proposal"
       on.click={

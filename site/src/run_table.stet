@@ -53,7 +53,9 @@ pub view RunTable(listed: [ListedRun], order: Str, empty: Str) {
   live rows = listed.map(it => RunRow(it))
   live statuses = Status.all.filter(status => listed.any(it => it.status == status))
   live columns = [
-    data_table.column("edition.details.title", "Edition", cell_class: "wrap", also_shows: ["edition.details.name"]),
+    data_table.column("edition.details.title", "Edition", cell_class: "wrap", also_shows: [
+      "edition.details.name",
+    ]),
     data_table.column(
       "status",
       "Status",
