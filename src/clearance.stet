@@ -93,13 +93,29 @@ pub fn blockers(subjects: [Subject], printing: Printing) -> List<Blockers> {
     }
   }
 
-  blocking = subjects.filter(subject => subject.license_for(printing) is none)
-  var groups = List<Blockers>()
-  for owner_id in Set.of(blocking.map(subject => copy subject.owner_id)) {
-    groups.push(Blockers { owner_id, subjects: blocking.filter(it => it.owner_id == owner_id) })
+  // No blocking picture is left off the list.
+  claim every subject in subjects {
+    is_covered(subject, printing) or any group in result { group.subjects.has(subject) }
   }
 
-  groups
+  blocking = subjects.filter(subject => subject.license_for(printing) is none)
+  owners_of(blocking).map(owner_id => Blockers {
+    owner_id,
+    subjects: blocking.filter(it => it.owner_id == owner_id),
+  })
+}
+
+fn owners_of(subjects: [Subject]) -> List<Text> {
+  claim every subject in subjects { result.has(subject.owner_id) }
+
+  var ids = List<Text>()
+  for done, subject in subjects {
+    invariant every i in 0..done { ids.has(subjects[i].owner_id) }
+
+    if not ids.has(subject.owner_id) { ids.push(subject.owner_id) }
+  }
+
+  ids
 }
 
 // The size of the largest run that would be cleared, or 0 if none would.

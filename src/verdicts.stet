@@ -45,6 +45,11 @@ pub fn subjects(db: State, edition_id: Str) -> List<Subject> {
 }
 
 pub fn outcome(chosen: [Subject], printing: Printing, now: Moment) -> Outcome {
+  claim (result == :cleared)
+    == (chosen.size > 0
+      and not calendar.has_passed(printing.date, now)
+      and every picture in chosen { clearance.is_covered(picture, printing) })
+
   if calendar.has_passed(printing.date, now) { return :date_passed }
   if clearance.clear(chosen, printing) is not none { return :cleared }
   if chosen.is_empty() { :no_pictures } else { :blocked }
