@@ -38,7 +38,8 @@ test "an editor chooses an edition's pictures, and starts the next one from them
 
     tab.click("Delete edition")
     tab.click("Delete")
-    expect tab.address() == "/editions" and tab.count(css("tbody tr")) == 1
+    expect tab.address() == "/editions"
+    expect tab.texts(css("tbody td")) == ["Biology 1st edition", "", "2"]
   })
 }
 

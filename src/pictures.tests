@@ -19,7 +19,9 @@ test "rights staff list a picture, move it to another owner, and delete it" with
 
     tab.click("Edit picture")
     tab.type("Owner", "City Museum")
+    tab.type("Credit line", "Photo: A. Berg")
     tab.click("Save")
+    expect tab.is_visible("Photo: A. Berg")
     expect tab.is_visible("Photograph owned by City Museum")
 
     tab.click("Delete picture")

@@ -51,7 +51,7 @@ test "a license lists the runs of every edition that has used it" with test_tabs
     tab = ed.open_tab("/pictures/{press.fox}")
     expect tab.texts(css(".used-in dd"))
       == ["Living Systems, 4th edition", "Our Changing Earth, 2nd edition"]
-    expect tab.texts(css(".uses .number")) == ["30,000", "8,500"]
+    expect tab.texts(css(".license:first-of-type .uses .number")) == ["30,000", "8,500"]
     expect tab.texts(css(".copies")) == ["11,500 of 50,000 left", "20,000 of 20,000 left"]
     expect (tab.attribute(css(".license:first-of-type .meter > div"), "style") else "").contains(
       "23%"

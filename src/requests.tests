@@ -68,6 +68,19 @@ test "an owner has to be asked again for a new run, and not at all once nothing 
   })
 }
 
+test "an owner has to be asked again if another of their pictures joins a blocked run" {
+  play(() => {
+    office = Office()
+    polar = office.owner("Polar")
+    book = office.edition("Biology", [office.picture("Fox", polar)])
+    _ = office.propose(book, in_june(100))
+    request = office.rita.send(Server.requests.of_owner(polar)).request
+    office.rita.send(Server.requests.mark_asked(Seen.of(request)))
+    office.ed.send(Server.editions.add_pictures(book, [office.picture("Owl", polar)]))
+    expect only_summary(office).progress == :to_ask
+  })
+}
+
 fn only_summary(office: Office) -> OwnerSummary {
   copy office.rita.send(Server.requests.summaries())[0]
 }

@@ -4,6 +4,8 @@ import server/scenarios { becomes_true }
 import ../share/terms { Terms }
 import ./main { play }
 import ./office { Office, day, for_2027 }
+import ./people { invited }
+import ./sample_press { SamplePress }
 
 with scenarios
 
@@ -63,5 +65,15 @@ test "a check says how many copies would clear, and follows the licenses" with t
     license = copy office.rita.send(Server.licenses.of_picture(fox))[0].license
     office.rita.send(Server.licenses.set_withdrawn(Seen.of(license), true))
     expect becomes_true(15s, () => tab.texts(css(".unmet")) == ["Withdrawn"])
+  })
+}
+
+test "a reader follows a link to a check, which allows for every edition's runs" with test_tabs {
+  play(() => {
+    link = "/editions/{SamplePress().biology}?country=canada&date=2027-09-01&copies=1500"
+    tab = invited("ray").0.open_tab(link)
+    expect tab.has_text(css(".verdict"), "They allow up to 2,000.")
+    expect tab.texts(css(".covered td:last-child")) == ["500", "10,000", "28,500", "218,500"]
+    expect not tab.is_visible("Propose this run")
   })
 }
