@@ -58,6 +58,7 @@ fieldset[name=code] { display: contents }
 .kind-map { --hue: 160 }
 .kind-diagram { --hue: 95 }
 .preview { max-width: 24rem }
+.preview img { width: 100%; aspect-ratio: 4 / 3; object-fit: contain; background: var(--muted) }
 .preview-editor { --gap: .6rem }
 .preview .thumbnail { width: 100%; border-radius: var(--radius) }
 .preview .thumbnail svg { width: 3rem; height: 3rem; stroke-width: 1.2 }
