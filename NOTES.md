@@ -7,6 +7,7 @@ The brief leaves these open. Each says what the app does until the owner decides
 - **Can a run be recorded after its date?** No, since backdating would get round a license that has expired. So for a license that was partly used before this app, enter only the copies that are left.
 - **Can a recorded run be undone?** It can be canceled, with a reason, which gives its copies back. The app can't tell whether the books were printed, so once the date has passed that takes rights staff.
 - **Is an edition with no pictures cleared?** No. It's likelier that nobody has chosen them yet.
+- **Can a license have no end or no limit?** Here each has both, as the brief says. For one that doesn't, enter a far date, or up to 1,000,000,000 copies.
 
 ## Rules that always hold
 Who may do what:
@@ -25,7 +26,7 @@ Clearing and recording:
 - A license's copies add up across every edition that uses it, and never exceed its limit, even when two editors record at once.
 - No change to a license leaves a recorded run uncovered.
 - A recorded run is never edited or deleted. It can only be canceled, once, and it stays on file.
-- Nothing is deleted while something else refers to it.
+- An owner isn't deleted while it has pictures, a picture while it has a license or an edition, a license once a run has used it, or an edition while it has runs.
 
 ## Other rules that you'd notice
 - A license's first and last days both count, and so does its very last copy.
@@ -34,5 +35,11 @@ Clearing and recording:
 - If several licenses cover a picture, the run uses the one that ends soonest, and of those the one that was entered first.
 - A withdrawn license clears no more runs, but those already recorded under it stand.
 - A picture counts once in an edition, however many pages it's on.
-- A recorded run keeps the pictures that it was cleared with, even if its edition changes later.
+- A recorded run keeps the pictures that it was cleared with, even if its edition changes later. Until its date has passed, it's marked "Look again" if the edition gains a picture or one of its licenses is withdrawn. Its record shows titles, references and credits as they are now.
 - No two owners have the same name, whatever the capitals or spacing.
+- A picture keeps its licenses if it passes to another owner.
+- A license is "Ending soon" in its last 90 days, and "Running low" with a tenth of its copies or fewer left.
+- "European Union" adds today's 27 members to a license, and doesn't follow later changes.
+- The app drafts letters to owners, but doesn't send them. An owner counts as asked only for the pictures, countries, dates and copies that were in the last letter.
+- Whoever last changed a proposal is shown as having proposed it.
+- A preview is a JPEG, PNG, GIF or WebP of up to 2 MB. Everyone who is signed in gets it just as it was uploaded, with its metadata.
