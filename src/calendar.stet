@@ -2,8 +2,7 @@
 // somewhere until it has ended everywhere.
 import time { Date }
 
-pub fn earliest_today(now: Moment) -> Date { time.date(now - 12h) }
-pub fn has_passed(day: Date, now: Moment) -> Bool { day < earliest_today(now) }
+pub fn has_passed(day: Date, now: Moment) -> Bool { day < time.date(now - 12h) }
 pub fn has_begun(day: Date, now: Moment) -> Bool { day <= time.date(now + 14h) }
 
 test "a day begins in Kiribati and ends on Baker Island" {
