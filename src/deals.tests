@@ -1,10 +1,12 @@
 import test_tabs { css }
 import server/scenarios { anonymous }
 import server/two_worlds
+import ./editions
 import ./ledger { SharedFox }
 import ./main { play }
 import ./office { in_june }
 import ./people { invited }
+import ./previews { small_image }
 
 with scenarios
 
@@ -45,5 +47,9 @@ test "nothing that an editor, a reader or a visitor can do tells them a fee" {
     // An edit that starts from the right guess mustn't be refused any differently.
     guess = Edit.of(DealDetails { fee: "$450" }, DealDetails {})
     expect ed.send(Server.deals.update(shared.license, guess)) fails e and e.kind is :forbidden
+
+    // two_worlds can't make up these two calls by itself.
+    _ = ed.post_call(Server.previews.upload(shared.fox, small_image()))
+    ed.send(Server.editions.delete(calls.Seen.of(ed.send(Server.editions.one(shared.oceans)))))
   })
 }

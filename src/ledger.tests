@@ -189,3 +189,26 @@ test "once a run's date has passed, only rights staff can cancel it" {
     shared.amend(Terms { ..for_2027(1), territory: :only([:peru]) })
   })
 }
+
+test "if a limit is cut just as a run is recorded, one of the two is refused" {
+  set_time_limit(2m)
+  play(() => {
+    shared = SharedFox()
+    recording = Server.ledger.record(Seen.of(shared.order(shared.biology, in_june(600))))
+    was = LicenseDetails { reference: "F-1", terms: for_2027(1_000) }
+    cutting = Server.licenses.amend(shared.license, Edit.of(was, LicenseDetails {
+      ..was,
+      terms: for_2027(500),
+    }))
+
+    simulate(only: [], () => {
+      replies = tasks.map_index(2, i => if i == 0 {
+        shared.office.ed.post_call(recording)
+      } else {
+        shared.office.rita.post_call(cutting)
+      })
+
+      expect replies.map(reply => reply.status()).sorted() == [200, 400]
+    })
+  })
+}
