@@ -2,7 +2,7 @@
 // store.
 import time { Date }
 import ../share/countries { Country }
-import ../share/terms { Printing, Terms }
+import ../share/terms { Copies, Printing, Terms }
 
 // A license as it stands. `printed` counts the copies of every edition that has used it.
 pub data Grant { license_id: Text, terms: Terms, is_withdrawn: Bool = false, printed: Size = 0 }
@@ -44,6 +44,14 @@ fn Grant.has_gap(self, gap: Gap, printing: Printing) -> Bool {
 pub fn Grant.gaps(self, printing: Printing) -> List<Gap> {
   claim result.is_empty() == covers(self, printing)
 
+  // Rights staff go by these when they ask an owner, so each is given just when it's true.
+  claim result.has(:withdrawn) == @is_withdrawn
+  claim result.has(:country)
+    == (@terms.territory is :only(countries) and not countries.has(printing.country))
+  claim result.has(:not_started) == (printing.date < @terms.first_day)
+  claim result.has(:ended) == (printing.date > @terms.last_day)
+  claim result.has(:copies) == (@printed + printing.copies > @terms.copy_limit)
+
   Gap.all.filter(gap => @has_gap(gap, printing))
 }
 
@@ -53,6 +61,11 @@ pub fn Grant.gaps(self, printing: Printing) -> List<Gap> {
 pub fn Subject.license_for(self, printing: Printing) -> Grant? {
   claim (result is not none) == is_covered(self, printing)
   claim if result is some(chosen) { @grants.has(chosen) and covers(chosen, printing) }
+  claim if result is some(chosen) {
+    every other in @grants {
+      if covers(other, printing) { chosen.terms.last_day <= other.terms.last_day }
+    }
+  }
 
   covering = @grants.filter(grant => grant.gaps(printing).is_empty())
   covering.min_by(grant => grant.terms.last_day)
@@ -98,6 +111,17 @@ pub fn blockers(subjects: [Subject], printing: Printing) -> List<Blockers> {
     is_covered(subject, printing) or any group in result { group.subjects.has(subject) }
   }
 
+  // An owner has one group, in which no picture is repeated.
+  claim every i in 0..result.size {
+    every j in 0..i { result[i].owner_id != result[j].owner_id }
+  }
+
+  claim every group in result {
+    every id: Text {
+      group.subjects.count(it => it.picture_id == id) <= subjects.count(it => it.picture_id == id)
+    }
+  }
+
   blocking = subjects.filter(subject => subject.license_for(printing) is none)
   owners_of(blocking).map(owner_id => Blockers {
     owner_id,
@@ -107,6 +131,9 @@ pub fn blockers(subjects: [Subject], printing: Printing) -> List<Blockers> {
 
 fn owners_of(subjects: [Subject]) -> List<Text> {
   claim every subject in subjects { result.has(subject.owner_id) }
+  claim every i in 0..result.size {
+    every j in 0..i { result[i] != result[j] }
+  }
 
   var ids = List<Text>()
   for done, subject in subjects {
@@ -120,6 +147,12 @@ fn owners_of(subjects: [Subject]) -> List<Text> {
 
 // The size of the largest run that would be cleared, or 0 if none would.
 pub fn most_copies(subjects: [Subject], country: Country, date: Date) -> Int {
+  claim every copies: Copies {
+    (copies <= result)
+      == (subjects.size > 0
+        and every subject in subjects { is_covered(subject, Printing { country, date, copies }) })
+  }
+
   one_copy = Printing { country, date, copies: 1 }
   limits = subjects.map(subject => {
     usable = subject.grants.filter(grant => grant.gaps(one_copy).is_empty())
