@@ -47,6 +47,13 @@ pub fn charges_match_runs(before: State, after: State) -> Bool {
   })
 }
 
+// The one above only looks at the charges that changed, so it would miss one that's left behind.
+pub fn canceled_runs_hold_no_copies(before: State, after: State) -> Bool {
+  after.runs.all_changes(before.runs, (id, _, now) => {
+    now?.canceled is none or after.charges.all().under(id).values().all(it => it.is_canceled)
+  })
+}
+
 pub fn charges_are_within_terms(before: State, after: State) -> Bool {
   new_charges_fit = after.charges.all_changes(before.charges, (key, _, now) => {
     charge = now else return true

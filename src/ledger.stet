@@ -57,7 +57,12 @@ export mutation cancel(edit db: State, edit tx: Tx, seen: Seen<RunCard>, reason:
   seen.check_unchanged(runs.card(db, id))
 
   db.runs.put(id, Run { ..run, canceled: Cancellation { stamp: stamp(tx), reason } })
-  for key in db.charges.all().under(id).keys() { refund(edit db, id, key.1) }
+  keys = db.charges.keys_in(:under(id))
+  for done, key in keys {
+    invariant every i in 0..done { db.charges.row(keys[i])?.is_canceled == true }
+
+    refund(edit db, id, key.1)
+  }
 }
 
 fn refund(edit db: State, run_id: Str, picture_id: Str) {

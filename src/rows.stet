@@ -84,6 +84,9 @@ pub fn Run.stage(self) -> Stage {
 pub data Charge { license_id: Text, printing: Printing, is_canceled: Bool = false }
 
 pub fn Charge.copies(self) -> Int {
+  // The invariants and the refunds both count by this, so they'd agree on a mistake in it.
+  claim if @is_canceled { result == 0 } else { result == @printing.copies }
+
   if @is_canceled { 0 } else { @printing.copies }
 }
 

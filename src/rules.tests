@@ -2,7 +2,7 @@
 import ../share/terms { Printing, Terms }
 import ./office { day, for_2027, in_june }
 import ./rows { Cancellation, License, Stamp }
-import ./state { broken_by, by_ann, edition_with, license_for, proposal_for }
+import ./state { broken_after, broken_by, by_ann, edition_with, license_for, proposal_for }
 
 fn recorded_run(printing: Printing) -> Run {
   Run { ..proposal_for("biology"), printing, recorded: by_ann() }
@@ -76,6 +76,27 @@ test "a charge is for the whole of a recorded run" {
   expect broken_by(:editor, db => force_charge(edit db, "planned", "fox", in_june(40))) == rule
   expect broken_by(:editor, db => force_refund(edit db)) == rule
   expect broken_by_recording(db => db.runs.put("new", recorded_run(in_june(2)))) == rule
+}
+
+// The sample's recorded run then has a second picture.
+fn add_seal(edit db: State) {
+  db.licenses.insert("second", license_for("seal", for_2027(100)))
+  db.charges.insert(("done", "seal"), Charge { license_id: "second", printing: in_june(40) })
+  db.printed.insert("second", 40)
+}
+
+test "a canceled run has given back all of its copies" {
+  expect broken_after(add_seal, :editor, force_cancel)
+    == "a canceled run has given back all of its copies"
+
+  is_total_lowered = each(true, false)
+  broken = broken_after(add_seal, :editor, db => {
+    force_cancel(edit db)
+    _ = db.charges.update(("done", "seal"), charge => { charge.is_canceled = true })
+    if is_total_lowered { db.printed.put("second", 0) }
+  })
+
+  expect broken == if is_total_lowered { "" } else { "a license's total is the sum of its charges" }
 }
 
 test "a recorded run is within its licenses' countries and dates" {

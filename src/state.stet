@@ -137,6 +137,12 @@ pub State is saved_state.Stored {
     )
     proved require kept_charges
 
+    kept_refunds = checks.keeps_rule(
+      "a canceled run has given back all of its copies",
+      invariants.canceled_runs_hold_no_copies(before, after),
+    )
+    proved require kept_refunds
+
     kept_terms = checks.keeps_rule(
       "a recorded run is within its licenses' countries and dates",
       invariants.charges_are_within_terms(before, after),

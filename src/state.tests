@@ -40,7 +40,13 @@ fn picture_of(owner_id: Str) -> Picture {
 
 // Returns the name of the rule that this edit breaks when Ann makes it, or "" if it breaks none.
 pub fn broken_by(role: Role, make_edit: fn(edit State)) -> Text {
-  before = sample_state()
+  broken_after(_ => {}, role, make_edit)
+}
+
+// The same, once `prepare` has added to the sample.
+pub fn broken_after(prepare: fn(edit State), role: Role, make_edit: fn(edit State)) -> Text {
+  var before = sample_state()
+  prepare(edit before)
   var after = copy before, tx = saved_state.fake_tx("ann", Moment.epoch(), role.rank())
   make_edit(edit after)
   saved_state.run_rules(before, after, edit tx)
