@@ -57,13 +57,25 @@ pub fn Grant.gaps(self, printing: Printing) -> List<Gap> {
 
 // ## One picture
 
+// Ids sort in the order that their licenses were entered.
+pub spec fn are_in_order(grants: [Grant]) -> Bool {
+  every j in 0..grants.size {
+    every i in 0..j { grants[i].license_id < grants[j].license_id }
+  }
+}
+
+pub spec fn is_preferred(chosen: Grant, other: Grant) -> Bool {
+  chosen.terms.last_day < other.terms.last_day
+    or (chosen.terms.last_day == other.terms.last_day and chosen.license_id <= other.license_id)
+}
+
 // Using the license that ends soonest leaves the longer ones' copies for later runs.
 pub fn Subject.license_for(self, printing: Printing) -> Grant? {
   claim (result is not none) == is_covered(self, printing)
   claim if result is some(chosen) { @grants.has(chosen) and covers(chosen, printing) }
-  claim if result is some(chosen) {
+  claim if result is some(chosen) and are_in_order(@grants) {
     every other in @grants {
-      if covers(other, printing) { chosen.terms.last_day <= other.terms.last_day }
+      if covers(other, printing) { is_preferred(chosen, other) }
     }
   }
 
@@ -104,6 +116,10 @@ pub fn blockers(subjects: [Subject], printing: Printing) -> List<Blockers> {
     every subject in group.subjects {
       subject.owner_id == group.owner_id and not is_covered(subject, printing)
     }
+  }
+
+  claim every group in result {
+    every subject in group.subjects { subjects.has(subject) }
   }
 
   // No blocking picture is left off the list.

@@ -2,7 +2,7 @@
 import server/backend { Now, User }
 import ../share/terms { Printing }
 import ./calendar
-import ./clearance { Gap, Subject }
+import ./clearance { Gap, Grant, Subject }
 import ./editions
 import ./licenses { LicenseCard }
 import ./owners { OwnerCard }
@@ -32,7 +32,66 @@ pub data Verdict {
   most_copies: Int,
 }
 
+// The claims below read the saved rows for themselves, and not by the index that the code uses.
+pub spec fn saved_grant(db: State, picture_id: Str, license_id: Str) -> Grant? {
+  license = try db.licenses.row(license_id)
+  if license.picture_id != picture_id { return none }
+  Grant {
+    license_id,
+    terms: license.details.terms,
+    is_withdrawn: license.is_withdrawn,
+    printed: db.printed.row(license_id) else 0,
+  }
+}
+
+spec fn is_licensed(db: State, picture_id: Str, printing: Printing) -> Bool {
+  any id: Text {
+    saved_grant(db, picture_id, id) is some(grant) and clearance.covers(grant, printing)
+  }
+}
+
+// Of a picture's licenses that cover the run, it ends soonest, and on a tie was entered first.
+pub spec fn is_first_choice(
+  db: State,
+  picture_id: Str,
+  printing: Printing,
+  license_id: Str,
+) -> Bool {
+  chosen = saved_grant(db, picture_id, license_id) else return false
+  clearance.covers(chosen, printing) and every id: Text {
+    if saved_grant(db, picture_id, id) is some(other) and clearance.covers(other, printing) {
+      clearance.is_preferred(chosen, other)
+    }
+  }
+}
+
+// It has the picture's own owner, all of its licenses in order, and no other picture's.
+spec fn is_as_saved(db: State, fetched: Subject) -> Bool {
+  db.pictures.row(fetched.picture_id)?.owner_id == fetched.owner_id
+    and clearance.are_in_order(fetched.grants)
+    and (every grant in fetched.grants {
+      saved_grant(db, fetched.picture_id, grant.license_id) == grant
+    })
+    and every id: Text {
+      if saved_grant(db, fetched.picture_id, id) is some(grant) { fetched.grants.has(grant) }
+    }
+}
+
+proof fn covered_as_saved(db: State, fetched: Subject, printing: Printing) {
+  require is_as_saved(db, fetched)
+  claim clearance.is_covered(fetched, printing) == is_licensed(db, fetched.picture_id, printing)
+}
+
+spec fn is_listed(groups: [OwnerToAsk], picture_id: Str) -> Bool {
+  any group in groups {
+    any it in group.blockers { it.picture.id == picture_id }
+  }
+}
+
 pub fn subject(db: State, picture_id: Str) -> Subject {
+  claim succeeds == (db.pictures.row(picture_id) is not none)
+  claim if succeeds { result.picture_id == picture_id and is_as_saved(db, result) }
+
   Subject {
     picture_id,
     owner_id: pictures.saved(db, picture_id).owner_id,
@@ -41,6 +100,13 @@ pub fn subject(db: State, picture_id: Str) -> Subject {
 }
 
 pub fn subjects(db: State, edition_id: Str) -> List<Subject> {
+  spec picture_ids = db.editions.row(edition_id)?.picture_ids else []
+  claim if succeeds {
+    result.size == picture_ids.size and every i in 0..result.size {
+      result[i].picture_id == picture_ids[i] and is_as_saved(db, result[i])
+    }
+  }
+
   editions.saved(db, edition_id).picture_ids.map(id => subject(db, id))
 }
 
@@ -56,7 +122,53 @@ pub fn outcome(chosen: [Subject], printing: Printing, now: Moment) -> Outcome {
 }
 
 pub fn judge(db: State, edition_id: Str, printing: Printing, now: Moment) -> Verdict {
+  spec picture_ids = db.editions.row(edition_id)?.picture_ids else []
+  claim if succeeds {
+    (result.outcome == :cleared)
+      == (picture_ids.size > 0
+        and not calendar.has_passed(printing.date, now)
+        and every id in picture_ids { is_licensed(db, id, printing) })
+  }
+
+  // Each picture that has no such license is listed, and no other is.
+  claim if succeeds {
+    every id in picture_ids {
+      is_licensed(db, id, printing) or is_listed(result.to_ask, id)
+    }
+  }
+
+  claim if succeeds {
+    every group in result.to_ask {
+      every it in group.blockers {
+        picture_ids.has(it.picture.id)
+          and not is_licensed(db, it.picture.id, printing)
+          and db.pictures.row(it.picture.id)?.owner_id == group.owner.id
+      }
+    }
+  }
+
+  // Each of the rest is shown with the license that ledger.record will charge.
+  claim if succeeds {
+    every id in picture_ids {
+      if is_licensed(db, id, printing) {
+        any it in result.covered { it.picture.id == id }
+      }
+    }
+  }
+
+  claim if succeeds {
+    every it in result.covered {
+      picture_ids.has(it.picture.id) and is_first_choice(db, it.picture.id, printing, it.license.id)
+    }
+  }
+
   chosen = subjects(db, edition_id)
+  prove every it in chosen {
+    clearance.is_covered(it, printing) == is_licensed(db, it.picture_id, printing)
+  } by {
+    covered_as_saved(db, it, printing)
+  }
+
   Verdict {
     printing,
     outcome: outcome(chosen, printing, now),
@@ -78,11 +190,37 @@ export query try_run(
 }
 
 pub fn owners_to_ask(db: State, chosen: [Subject], printing: Printing) -> List<OwnerToAsk> {
+  claim if succeeds {
+    every it in chosen {
+      clearance.is_covered(it, printing) or is_listed(result, it.picture_id)
+    }
+  }
+
+  claim if succeeds {
+    every group in result {
+      every listed in group.blockers {
+        any it in chosen {
+          it.picture_id == listed.picture.id
+            and it.owner_id == group.owner.id
+            and not clearance.is_covered(it, printing)
+        }
+      }
+    }
+  }
+
   groups = clearance.blockers(chosen, printing).map(group => owner_to_ask(db, group, printing))
   groups.sorted_by(group => (-group.blockers.size, group.owner.details.name[..]))
 }
 
 fn owner_to_ask(db: State, group: clearance.Blockers, printing: Printing) -> OwnerToAsk {
+  claim if succeeds {
+    result.owner.id == group.owner_id
+      and result.blockers.size == group.subjects.size
+      and every i in 0..group.subjects.size {
+        result.blockers[i].picture.id == group.subjects[i].picture_id
+      }
+  }
+
   blockers = group.subjects.map(it => blocker(db, it, printing))
   last_asked = owners.saved(db, group.owner_id).last_asked
   is_asked = last_asked is some(asking) and blockers.all(it => asking.wants.has(it.want(printing)))
@@ -94,6 +232,17 @@ fn owner_to_ask(db: State, group: clearance.Blockers, printing: Printing) -> Own
 }
 
 fn blocker(db: State, blocking: Subject, printing: Printing) -> Blocker {
+  // Each of its licenses is shown, with that license's own gaps.
+  claim if succeeds {
+    result.shortfalls.size == blocking.grants.size and every grant in blocking.grants {
+      any it in result.shortfalls {
+        it.license.id == grant.license_id
+          and it.gaps == grant.gaps(printing)
+          and it.copies_left == grant.terms.copy_limit - grant.printed
+      }
+    }
+  }
+
   shortfalls = blocking.grants.map(grant => Shortfall {
     license: licenses.card(db, grant.license_id),
     copies_left: grant.copies_left(),
@@ -107,6 +256,17 @@ fn blocker(db: State, blocking: Subject, printing: Printing) -> Blocker {
 }
 
 fn covered(db: State, candidate: Subject, printing: Printing) -> Covered? {
+  claim if succeeds {
+    (result is not none) == clearance.is_covered(candidate, printing)
+  }
+
+  claim if succeeds and is_as_saved(db, candidate) {
+    if result is some(it) {
+      it.picture.id == candidate.picture_id
+        and is_first_choice(db, it.picture.id, printing, it.license.id)
+    }
+  }
+
   grant = try candidate.license_for(printing)
   Covered {
     picture: pictures.card(db, candidate.picture_id),
