@@ -67,6 +67,7 @@ fn include(edit db: State, id: Str, picture_ids: [Text]) {
   spec earlier = edition.picture_ids
   for picture_id in picture_ids {
     invariant every chosen in edition.picture_ids { earlier.has(chosen) or db.pictures.has(chosen) }
+    invariant if earlier.all_distinct(it => it) { edition.picture_ids.all_distinct(it => it) }
 
     if not db.pictures.has(picture_id) {
       fail calls.invalid("One of those pictures has been deleted.")

@@ -31,6 +31,30 @@ pub fn editions_have_pictures(before: State, after: State) -> Bool {
   })
 }
 
+// A proof starts from any rows at all, so it has to let off an edition that was already wrong. A
+// release's start treats every edition as new, and lets off none.
+pub fn pictures_count_once(before: State, after: State) -> Bool {
+  after.editions.all_changes(before.editions, (_, was, now) => {
+    edition = now else return true
+    not has_repeats(edition.picture_ids) or (was is some(earlier) and has_repeats(earlier.picture_ids))
+  })
+}
+
+pub fn has_repeats(ids: [Text]) -> Bool {
+  claim result == not ids.all_distinct(it => it)
+
+  var seen = Set<Text>()
+  for done, id in ids {
+    invariant ids[..done].all_distinct(it => it)
+    invariant every other: Text { seen.has(other) == ids[..done].has(other) }
+
+    if seen.has(id) { return true }
+    seen.add(id)
+  }
+
+  false
+}
+
 pub fn runs_have_editions(before: State, after: State) -> Bool {
   after.runs.all_new_values(before.runs, it => it.edition_id, id => after.editions.has(id))
     and after.editions.all_changes(before.editions, (id, _, edition) => {

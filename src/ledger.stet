@@ -22,6 +22,23 @@ pub fn order(db: State, run_id: Str) -> Order {
 // Mutations take effect one at a time, so no other run can take these copies between the check and
 // the charge. If any picture is blocked, none of the charges is saved.
 export mutation record(edit db: State, edit tx: Tx, seen: Seen<Order>) {
+  spec printing = seen.value.run.printing
+
+  spec is_recordable = access.may(old tx.role, :manage_printing)
+    and is_current(old db, seen.value)
+    and verdicts.is_cleared(old db, seen.value.picture_ids, printing, old tx.now)
+
+  // Nothing else stops a run. An invariant keeps a picture from being in an edition twice.
+  claim if succeeds { is_recordable }
+  claim if is_recordable and seen.value.picture_ids.all_distinct(it => it) { succeeds }
+
+  // Each picture is charged to the very license that a verdict shows for it.
+  claim if succeeds {
+    every picture_id in seen.value.picture_ids {
+      is_charged_as_shown(old db, db, seen.value.run.id, picture_id, printing)
+    }
+  }
+
   access.permit(tx.role, :manage_printing)
   id = seen.value.run.id
   run = runs.proposal(db, id)
@@ -33,12 +50,60 @@ export mutation record(edit db: State, edit tx: Tx, seen: Seen<Order>) {
   db.runs.put(id, Run { ..run, recorded: stamp(tx) })
   for done, picture_id in picture_ids {
     invariant every i in 0..done { db.charges.row((id, picture_ids[i])) is not none }
+    invariant every i in 0..done {
+      is_charged_as_shown(old db, db, id, picture_ids[i], printing)
+    }
+
+    invariant every i in 0..done { db.pictures.row(picture_ids[i]) is not none }
+    invariant every license_id: Text {
+      if db.licenses.row(license_id) is some(license)
+          and not picture_ids[..done].has(license.picture_id) {
+        db.printed.row(license_id) == (old db).printed.row(license_id)
+      }
+    }
+
+    prove if not picture_ids[..done].has(picture_id) {
+      every license_id: Text {
+        verdicts.saved_grant(db, picture_id, license_id)
+          == verdicts.saved_grant(old db, picture_id, license_id)
+      }
+    }
 
     charge(edit db, id, picture_id, run.printing)
   }
 }
 
+// The run is still a proposal, and neither it nor its edition's pictures have changed.
+spec fn is_current(db: State, seen: Order) -> Bool {
+  run = db.runs.row(seen.run.id) else return false
+  run.recorded is none
+    and seen.run.stage == :proposed
+    and seen.run.printing == run.printing
+    and db.editions.row(run.edition_id)?.picture_ids == seen.picture_ids
+    and verdicts.are_on_file(db, seen.picture_ids)
+}
+
+pub spec fn is_charged_as_shown(
+  before: State,
+  after: State,
+  run_id: Str,
+  picture_id: Str,
+  printing: Printing,
+) -> Bool {
+  charged = after.charges.row((run_id, picture_id)) else return false
+  not charged.is_canceled
+    and charged.printing == printing
+    and verdicts.is_first_choice(before, picture_id, printing, charged.license_id)
+}
+
 fn charge(edit db: State, run_id: Str, picture_id: Str, printing: Printing) {
+  claim succeeds
+    == ((old db).pictures.row(picture_id) is not none
+      and verdicts.is_licensed(old db, picture_id, printing))
+  claim if succeeds {
+    is_charged_as_shown(old db, db, run_id, picture_id, printing)
+  }
+
   grant = verdicts.subject(db, picture_id).license_for(printing) else {
     title = pictures.saved(db, picture_id).details.title
     fail calls.invalid("Nothing was recorded, since no license now covers this run for “{title}”.")

@@ -127,6 +127,12 @@ pub State is saved_state.Stored {
     )
     proved require kept_choices
 
+    kept_counts = checks.keeps_rule(
+      "a picture counts once in an edition",
+      invariants.pictures_count_once(before, after),
+    )
+    proved require kept_counts
+
     kept_editions =
       checks.keeps_rule("a run's edition is on file", invariants.runs_have_editions(before, after))
     proved require kept_editions

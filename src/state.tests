@@ -95,6 +95,11 @@ test "an edition's pictures are on file" {
   expect broken_by(:editor, db => db.editions.put("oceans", edition_with(["owl"]))) == rule
 }
 
+test "a picture counts once in an edition" {
+  expect broken_by(:editor, db => db.editions.put("oceans", edition_with(["fox", "seal", "fox"])))
+    == "a picture counts once in an edition"
+}
+
 test "a run's edition is on file" {
   rule = "a run's edition is on file"
   expect broken_by(:editor, db => db.editions.remove("oceans")) == rule

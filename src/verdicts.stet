@@ -44,10 +44,20 @@ pub spec fn saved_grant(db: State, picture_id: Str, license_id: Str) -> Grant? {
   }
 }
 
-spec fn is_licensed(db: State, picture_id: Str, printing: Printing) -> Bool {
+pub spec fn is_licensed(db: State, picture_id: Str, printing: Printing) -> Bool {
   any id: Text {
     saved_grant(db, picture_id, id) is some(grant) and clearance.covers(grant, printing)
   }
+}
+
+pub spec fn is_cleared(db: State, picture_ids: [Text], printing: Printing, now: Moment) -> Bool {
+  picture_ids.size > 0
+    and not calendar.has_passed(printing.date, now)
+    and every id in picture_ids { is_licensed(db, id, printing) }
+}
+
+pub spec fn are_on_file(db: State, picture_ids: [Text]) -> Bool {
+  every id in picture_ids { db.pictures.row(id) is not none }
 }
 
 // Of a picture's licenses that cover the run, it ends soonest, and on a tie was entered first.
@@ -123,12 +133,8 @@ pub fn outcome(chosen: [Subject], printing: Printing, now: Moment) -> Outcome {
 
 pub fn judge(db: State, edition_id: Str, printing: Printing, now: Moment) -> Verdict {
   spec picture_ids = db.editions.row(edition_id)?.picture_ids else []
-  claim if succeeds {
-    (result.outcome == :cleared)
-      == (picture_ids.size > 0
-        and not calendar.has_passed(printing.date, now)
-        and every id in picture_ids { is_licensed(db, id, printing) })
-  }
+  claim if succeeds { are_on_file(db, picture_ids) and result.printing == printing }
+  claim if succeeds { (result.outcome == :cleared) == is_cleared(db, picture_ids, printing, now) }
 
   // Each picture that has no such license is listed, and no other is.
   claim if succeeds {
