@@ -1,0 +1,249 @@
+// Draws a few days of an office's work, and does it both on the server and in office_model.tests.
+// After each step, every verdict, record and count has to be the same in both.
+import calls { Edit, Seen }
+import random
+import time { Date }
+import server/scenarios { kill, start, wait }
+import ../share/terms { Printing, Terms, Territory }
+import ./editions
+import ./ledger
+import ./licenses { LicenseCard }
+import ./main { play }
+import ./office { Office }
+import ./office_model { License, Model, Run }
+import ./register
+import ./rows { LicenseDetails }
+import ./run_reports
+import ./runs { RunCard }
+import ./verdicts { Verdict }
+
+test "the server agrees with a plain model, over a mix of everyone's work" (seed: u64)
+    with scenarios {
+  set_time_limit(5m)
+  play(() => {
+    var desk = Desk(seed)
+    for _ in 0..40 {
+      desk.take_step()
+      desk.compare()
+    }
+  })
+}
+
+type Desk { office: Office, model: Model, dice: random.Rng }
+
+// Three editions share three pictures from two owners, and each picture has three licenses.
+fn Desk.new(seed: u64) -> Desk {
+  office = Office()
+  var model = Model { today: march(1) }
+  (polar, museum) = (office.owner("Polar"), office.owner("City Museum"))
+  for owner_id in [copy polar, museum, polar] {
+    model.owner_ids[office.picture("A picture", owner_id)] = owner_id
+  }
+
+  ids = model.owner_ids.keys()
+  for chosen in [ids[..2], ids[1..], ids[..]] {
+    model.picture_ids[office.edition("A book", chosen)] = chosen
+  }
+
+  var desk = Desk { office, model, dice: random.new(seed) }
+  for i in 0..9 { desk.add_license(ids[i % 3]) }
+  desk
+}
+
+// ## What's drawn
+// Small numbers make it likely that a run falls on the very edge of a license.
+
+fn march(number: Int) -> Date { Date.of(2027, 3, number) else panic("March has that day") }
+
+fn Desk.one_of<T: Copy + Owned>(edit self, choices: [T]) -> T { choices[@dice.below(choices.size)] }
+
+fn Desk.draw_terms(edit self) -> Terms {
+  territories: List<Territory> = [:worldwide, :only([:canada]), :only([:peru, :canada])]
+  Terms {
+    territory: @one_of(territories),
+    first_day: march(@one_of([1, 1, 2, 3])),
+    last_day: march(@one_of([3, 4, 5])),
+    copy_limit: 1 + @dice.below(8),
+  }
+}
+
+fn Desk.draw_printing(edit self) -> Printing {
+  Printing {
+    country: if @dice.below(3) == 0 { :peru } else { :canada },
+    date: march(@one_of([1, 2, 3, 3, 4])),
+    copies: 1 + @dice.below(3),
+  }
+}
+
+// ## The steps
+
+fn Desk.take_step(edit self) {
+  if @model.runs.is_empty() { return @propose() }
+  picture_id = @one_of(@model.owner_ids.keys())
+  if @model.licenses.is_empty() { return @add_license(picture_id) }
+
+  (run_at, license_at) = (@dice.below(@model.runs.size), @dice.below(@model.licenses.size))
+  match @dice.below(30) {
+    0..=6 => @propose()
+    7..=11 => @record(@model.runs.size - 1)
+    12..=14 => @record(run_at)
+    15..=18 => @cancel(run_at)
+    19 => @revise(run_at)
+    20..=22 => @amend(license_at)
+    23..=24 => @withdraw_or_restore(license_at)
+    25 => @delete_license(license_at)
+    26 => @add_license(picture_id)
+    27 => @add_or_remove(picture_id)
+    28 => @wait_a_day()
+    else => {
+      kill()
+      start([])
+    }
+  }
+}
+
+// Each refusal has to be the mutation's own, and not the 500 of a broken rule.
+fn status_for(is_allowed: Bool) -> Int {
+  if is_allowed { 200 } else { 400 }
+}
+
+fn Desk.propose(edit self) {
+  (edition_id, printing) = (@one_of(@model.picture_ids.keys()), @draw_printing())
+  if printing.date < @model.today {
+    expect @office.ed.post_call(Server.runs.propose(edition_id, printing)).status() == 400
+  } else {
+    @model.runs.push(Run { id: @office.propose(edition_id, printing), edition_id, printing })
+  }
+}
+
+fn seen_run(run: Run) -> Seen<RunCard> {
+  Seen.of(RunCard { id: run.id, printing: run.printing, stage: run.stage })
+}
+
+fn Desk.revise(edit self, at: Int) {
+  (printing, run) = (@draw_printing(), @model.runs[at])
+  is_allowed = run.stage == :proposed and printing.date >= @model.today
+  reply = @office.ed.post_call(Server.runs.revise(seen_run(run), printing))
+  expect reply.status() == status_for(is_allowed)
+  if is_allowed { @model.runs[at].printing = printing }
+}
+
+fn Desk.record(edit self, at: Int) {
+  run = @model.runs[at]
+  is_allowed = run.stage == :proposed and @model.outcome(run) == :cleared
+  seen = Seen.of(@office.ed.send(Server.run_reports.one(run.id)).order)
+  expect @office.ed.post_call(Server.ledger.record(seen)).status() == status_for(is_allowed)
+  if is_allowed { @model.runs[at] = @model.as_recorded(run) }
+}
+
+fn Desk.cancel(edit self, at: Int) {
+  run = @model.runs[at]
+  reply = @office.rita.post_call(Server.ledger.cancel(seen_run(run), "Postponed"))
+  expect reply.status() == status_for(run.stage == :recorded)
+  if run.stage == :recorded { @model.runs[at].stage = :canceled }
+}
+
+fn Desk.add_license(edit self, picture_id: Str) {
+  terms = @draw_terms()
+  @model.licenses.push(License { id: @office.license(picture_id, "L", terms), picture_id, terms })
+}
+
+fn details_with(terms: Terms) -> LicenseDetails { LicenseDetails { reference: "L", terms } }
+
+fn card(license: License) -> LicenseCard {
+  LicenseCard {
+    id: license.id,
+    details: details_with(license.terms),
+    is_withdrawn: license.is_withdrawn,
+  }
+}
+
+fn Desk.amend(edit self, at: Int) {
+  (terms, license) = (@draw_terms(), @model.licenses[at])
+  is_allowed = @model.may_amend(license, terms)
+  change = Edit.of(details_with(license.terms), details_with(terms))
+  reply = @office.rita.post_call(Server.licenses.amend(license.id, change))
+  expect reply.status() == status_for(is_allowed)
+  if is_allowed { @model.licenses[at].terms = terms }
+}
+
+fn Desk.withdraw_or_restore(edit self, at: Int) {
+  license = card(@model.licenses[at])
+  @office.rita.send(Server.licenses.set_withdrawn(Seen.of(license), not license.is_withdrawn))
+  @model.licenses[at].is_withdrawn = not license.is_withdrawn
+}
+
+fn Desk.delete_license(edit self, at: Int) {
+  is_allowed = @model.runs_under(@model.licenses[at]).is_empty()
+  reply = @office.rita.post_call(Server.licenses.delete(Seen.of(card(@model.licenses[at]))))
+  expect reply.status() == status_for(is_allowed)
+  if is_allowed { @model.licenses.remove(at) }
+}
+
+fn Desk.add_or_remove(edit self, picture_id: Str) {
+  edition_id = @one_of(@model.picture_ids.keys())
+  edit chosen = @model.picture_ids.get_or_insert(edition_id, [])
+  if chosen.has(picture_id) {
+    @office.ed.send(Server.editions.remove_picture(edition_id, picture_id))
+    chosen.retain(id => id != picture_id)
+  } else {
+    @office.ed.send(Server.editions.add_pictures(edition_id, [picture_id]))
+    chosen.push(picture_id)
+  }
+}
+
+// A scene starts at 09:00 UTC, and a day has only ended everywhere at noon on the next.
+fn Desk.wait_a_day(edit self) {
+  wait(if @model.today == march(1) { 28h } else { 24h })
+  @model.today = @model.today.plus_days(1) else panic("that's a date")
+}
+
+// ## What's compared
+
+fn Desk.compare(self) {
+  register = @office.ed.send(Server.register.list())
+  expect register.map(it => (copy it.standing.license, it.standing.printed))
+    == @model.licenses.map(it => (card(it), @model.printed(it)))
+  expect @office.statuses() == @model.runs.map(run => @model.status(run))
+
+  for run in @model.runs {
+    match @office.ed.send(Server.run_reports.one(run.id)).finding {
+      :proposal(verdict) => {
+        expect run.stage == :proposed
+        expect verdict == @office.ed.send(Server.verdicts.try_run(run.edition_id, run.printing))
+        compare_verdict(@model, run, verdict)
+      }
+      :record(record) => {
+        charged = record.permissions.map(it => (copy it.picture.id, copy it.license.id))
+        expect run.stage != :proposed and charged.sorted() == run.charged
+      }
+    }
+  }
+}
+
+fn compare_verdict(model: Model, run: Run, verdict: Verdict) {
+  expect verdict.outcome == model.outcome(run)
+  expect verdict.most_copies == model.most_copies(run)
+
+  picture_ids = model.pictures_in(run.edition_id)
+  expect verdict.covered.size + verdict.to_ask.sum(it => it.blockers.size) == picture_ids.size
+  expect verdict.to_ask.all(it => not it.blockers.is_empty())
+  for id in picture_ids {
+    if model.choice(id, run.printing) is some(license) {
+      shown = verdict.covered.first_where(it => it.picture.id == id)
+      expect shown?.license == card(license)
+      expect shown?.left_after == model.copies_left(license) - run.printing.copies
+    } else {
+      group = verdict.to_ask.first_where(it => it.owner.id == model.owner_ids.get(id))
+        else panic("a blocking picture's owner isn't listed")
+      blocker = group.blockers.first_where(it => it.picture.id == id)
+        else panic("a blocking picture isn't listed")
+      lacking = blocker.shortfalls.sorted_by(it => it.license.id[..])
+      expect lacking == model.licenses_of(id).map(it => verdicts.Shortfall {
+        license: card(it),
+        copies_left: model.copies_left(it),
+        gaps: model.gaps(it, run.printing),
+      })
+    }
+  }
+}

@@ -1,0 +1,123 @@
+// A slow, plain version of the rules in SPEC.md and NOTES.md, which mixed_work.tests compares with
+// the server. It keeps no totals, and calls none of the server's code.
+import time { Date }
+import ../share/terms { Printing, Terms }
+import ./clearance { Gap }
+import ./rows { Stage }
+import ./runs { Status }
+import ./verdicts { Outcome }
+
+pub data License { id: Text, picture_id: Text, terms: Terms, is_withdrawn: Bool = false }
+
+// `charged` has each picture's id, with its license's.
+pub data Run {
+  id: Text,
+  edition_id: Text,
+  printing: Printing,
+  stage: Stage = :proposed,
+  charged: List<(Text, Text)> = [],
+}
+
+pub data Model {
+  today: Date,
+  owner_ids: Map<Text, Text> = Map(),          // by picture id
+  picture_ids: Map<Text, List<Text>> = Map(),  // by edition id
+  licenses: List<License> = [],                // in the order that they were entered
+  runs: List<Run> = [],
+}
+
+pub fn Model.pictures_in(self, edition_id: Str) -> List<Text> {
+  (@picture_ids.get(edition_id) else panic("there's no such edition")).sorted()
+}
+
+// This includes the canceled ones.
+pub fn Model.runs_under(self, license: License) -> List<Run> {
+  @runs.filter(run => run.charged.any(it => it.1 == license.id))
+}
+
+fn Model.printings_under(self, license: License) -> List<Printing> {
+  @runs_under(license).filter(run => run.stage == :recorded).map(run => run.printing)
+}
+
+pub fn Model.printed(self, license: License) -> Int {
+  @printings_under(license).sum(it => Int(it.copies))
+}
+
+pub fn Model.copies_left(self, license: License) -> Int {
+  license.terms.copy_limit - @printed(license)
+}
+
+fn gaps_in_place_and_time(terms: Terms, printing: Printing) -> List<Gap> {
+  var gaps = List<Gap>()
+  if terms.territory is :only(countries) and not countries.has(printing.country) {
+    gaps.push(:country)
+  }
+
+  if printing.date < terms.first_day { gaps.push(:not_started) }
+  if printing.date > terms.last_day { gaps.push(:ended) }
+  gaps
+}
+
+pub fn Model.gaps(self, license: License, printing: Printing) -> List<Gap> {
+  var gaps = gaps_in_place_and_time(license.terms, printing)
+  if license.is_withdrawn { gaps.insert(0, :withdrawn) }
+  if printing.copies > @copies_left(license) { gaps.push(:copies) }
+  gaps
+}
+
+pub fn Model.licenses_of(self, picture_id: Str) -> List<License> {
+  @licenses.filter(it => it.picture_id == picture_id)
+}
+
+pub fn Model.choice(self, picture_id: Str, printing: Printing) -> License? {
+  by_end = @licenses_of(picture_id).sorted_by(it => it.terms.last_day)
+  by_end.first_where(it => @gaps(it, printing).is_empty())
+}
+
+fn Model.covers_all(self, edition_id: Str, printing: Printing) -> Bool {
+  pictures = @pictures_in(edition_id)
+  not pictures.is_empty() and pictures.all(id => @choice(id, printing) is not none)
+}
+
+pub fn Model.outcome(self, run: Run) -> Outcome {
+  if run.printing.date < @today { return :date_passed }
+  if @pictures_in(run.edition_id).is_empty() { return :no_pictures }
+  if @covers_all(run.edition_id, run.printing) { :cleared } else { :blocked }
+}
+
+pub fn Model.most_copies(self, run: Run) -> Int {
+  var most = 0
+  while @covers_all(run.edition_id, Printing { ..run.printing, copies: most + 1 }) { most += 1 }
+  most
+}
+
+pub fn Model.as_recorded(self, run: Run) -> Run {
+  charged = @pictures_in(run.edition_id).map(id => {
+    license = @choice(id, run.printing) else panic("only a cleared run is recorded")
+    (copy id, copy license.id)
+  })
+
+  Run { ..run, stage: :recorded, charged }
+}
+
+pub fn Model.may_amend(self, license: License, terms: Terms) -> Bool {
+  @printed(license) <= terms.copy_limit
+    and @printings_under(license).all(it => gaps_in_place_and_time(terms, it).is_empty())
+}
+
+fn Model.is_in_doubt(self, run: Run) -> Bool {
+  run.printing.date >= @today and @pictures_in(run.edition_id).any(id => {
+    not @licenses_of(id).any(it => not it.is_withdrawn and @runs_under(it).has(run))
+  })
+}
+
+pub fn Model.status(self, run: Run) -> Status {
+  match (run.stage, @outcome(run)) {
+    (:canceled, _) => :canceled
+    (:recorded, _) => if @is_in_doubt(run) { :in_doubt } else { :recorded }
+    (:proposed, :cleared) => :cleared
+    (:proposed, :blocked) => :blocked
+    (:proposed, :no_pictures) => :no_pictures
+    (:proposed, :date_passed) => :date_passed
+  }
+}
