@@ -1,5 +1,5 @@
 import server/access_test { Customer }
-import server/scenarios { anonymous }
+import server/scenarios { anonymous, kill, start }
 import server/two_worlds
 import ./account { signed_in }
 import ./editions
@@ -13,6 +13,43 @@ import ./rows { EditionDetails }
 test "each role is refused whatever isn't its job" with scenarios {
   set_time_limit(5m)
   access_test.run(play, set_up_users, [:shared("/*")])
+}
+
+type Leaving = is_disabled | signs_out
+
+test "someone who is disabled or signs out loses the spreadsheet and the previews" with scenarios {
+  leaving: Leaving = each(:is_disabled, :signs_out)
+  play(() => {
+    (office, (ray, ray_id)) = (Office(), invited("ray"))
+    fox = office.picture("Fox", office.owner("Polar"))
+    _ = office.license(fox, "FOX-1", for_2027(100))
+    office.rita.send(Server.previews.upload(fox, small_image()))
+
+    // A browser that has kept a preview only asks whether it may use its copy.
+    (sheet, preview) = ("/licenses.csv", "/previews/{fox}")
+    with_a_copy = ray.with_header("if-none-match", ray.get(preview).header("etag"))
+    expect ray.get(sheet).contains("FOX-1") and ray.get(preview).bytes() == small_image().bytes
+    expect with_a_copy.get(preview).status() == 304
+
+    match leaving {
+      :is_disabled => signed_in("admin").send(Server.people.set_disabled(ray_id, true))
+      :signs_out => { expect ray.post("/_calls/sign_out", "").status() == 204 }
+    }
+
+    // Ray goes on sending the old cookie, before a restart and after one.
+    for is_restarted in [false, true] {
+      if is_restarted {
+        kill()
+        start([])
+      }
+
+      for reply in [ray.get(sheet), ray.get(preview), with_a_copy.get(preview)] {
+        expect reply.status() == 401 and not reply.contains("FOX-1") and not reply.contains("PNG")
+      }
+
+      expect office.ed.get(sheet).status() == 200 and office.ed.get(preview).status() == 200
+    }
+  })
 }
 
 // This plays a scene twice, changing only a secret, and fails if any route then sends an outsider
@@ -46,6 +83,7 @@ const for_everyone = """
   /_calls/run_reports/one
   /_calls/requests/summaries /_calls/requests/of_owner
   /_calls/register/list /_calls/register/by_picture /_calls/register/uses_of
+  /licenses.csv /previews/:id
   """
 
 const for_rights_staff = """
@@ -71,11 +109,11 @@ fn set_up_users(name: Str) -> Customer {
     staff: [admin],
     staff_only: ["/_calls/people/*"],
     refused: [
-      (rights, "/_calls/* except {for_everyone} {for_rights_staff}"),
-      (editor, "/_calls/* except {for_everyone} {for_editors}"),
-      (reader, "/_calls/* except {for_everyone}"),
-      (leaver, "/_calls/* except {for_visitors}"),
-      (signed_out, "/_calls/* except {for_visitors}"),
+      (rights, "/* except {for_everyone} {for_rights_staff}"),
+      (editor, "/* except {for_everyone} {for_editors}"),
+      (reader, "/* except {for_everyone}"),
+      (leaver, "/* except {for_visitors}"),
+      (signed_out, "/* except {for_visitors}"),
     ],
   }
 }
