@@ -1,6 +1,7 @@
 import test_tabs { css }
 import server/scenarios { anonymous }
 import server/two_worlds
+import ./account { signed_in }
 import ./editions
 import ./ledger { SharedFox }
 import ./main { play }
@@ -27,29 +28,71 @@ test "rights staff note a fee, which an editor's screen doesn't have" with test_
   })
 }
 
-test "nothing that an editor, a reader or a visitor can do tells them a fee" {
-  set_time_limit(5m)
+test "nothing that an editor, a reader or a visitor can do tells them a fee or a note" {
+  set_time_limit(10m)
+  expect_hidden(DealDetails { fee: "$900", notes: "They asked for more, and we gave in." })
+}
+
+test "nor whether a license's fee and notes are blank" {
+  set_time_limit(10m)
+  expect_hidden(DealDetails {})
+}
+
+test "nor whether any were ever entered" {
+  set_time_limit(10m)
+  expect_hidden(none)
+}
+
+// In one world, a license has a fee and notes. In the second, it has `other`.
+fn expect_hidden(other: DealDetails?) {
+  secret = DealDetails { fee: "$450", notes: "Half their list price." }
   two_worlds.run(play, worlds => {
     (shared, (reader, _)) = (SharedFox(), invited("ray"))
     (rita, ed) = (shared.office.rita, shared.office.ed)
+
+    // The license is then in a record, a run that's cleared and one that's blocked.
     _ = shared.office.record(shared.biology, in_june(100))
-    _ = worlds.secretly_either(
-      owner: rita,
-      outsiders: [copy ed, reader, anonymous()],
-      () => rita.post_call(
-        Server.deals.update(shared.license, Edit.of(DealDetails {}, DealDetails { fee: "$450" }))
-      ),
-      () => rita.post_call(
-        Server.deals.update(shared.license, Edit.of(DealDetails {}, DealDetails { fee: "$900" }))
-      ),
-    )
+    _ = shared.office.propose(shared.biology, in_june(900))
+    _ = shared.office.propose(shared.biology, in_june(901))
+
+    outsiders = [copy ed, reader, anonymous()]
+    _ = match other {
+      some(details) => worlds.secretly_either(
+        owner: rita,
+        outsiders: outsiders,
+        () => rita.post_call(entering(shared.license, secret)),
+        () => rita.post_call(entering(shared.license, details)),
+      )
+      none => worlds.secretly(
+        owner: rita,
+        outsiders: outsiders,
+        () => rita.post_call(entering(shared.license, secret)),
+      )
+    }
 
     // An edit that starts from the right guess mustn't be refused any differently.
-    guess = Edit.of(DealDetails { fee: "$450" }, DealDetails {})
+    guess = Edit.of(secret, DealDetails {})
     expect ed.send(Server.deals.update(shared.license, guess)) fails e and e.kind is :forbidden
 
     // two_worlds can't make up these two calls by itself.
-    _ = ed.post_call(Server.previews.upload(shared.fox, small_image()))
+    for outsider in outsiders {
+      _ = outsider.post_call(Server.previews.upload(shared.fox, small_image()))
+    }
+
     ed.send(Server.editions.delete(calls.Seen.of(ed.send(Server.editions.one(shared.oceans)))))
+  })
+}
+
+fn entering(license_id: Str, details: DealDetails) -> calls.ExportCall<DealDetails> {
+  Server.deals.update(license_id, Edit.of(DealDetails {}, details))
+}
+
+test "someone who leaves the rights staff can no longer read a fee that they entered" {
+  play(() => {
+    (shared, (rory, rory_id)) = (SharedFox(), invited("rory", :rights))
+    _ = rory.send(entering(shared.license, DealDetails { fee: "$450" }))
+    expect rory.send(Server.deals.of_license(shared.license)).fee == "$450"
+    signed_in("admin").send(Server.people.set_role(rory_id, :editor))
+    expect rory.send(Server.deals.of_license(shared.license)) fails e and e.kind is :forbidden
   })
 }
