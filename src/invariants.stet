@@ -36,7 +36,8 @@ pub fn editions_have_pictures(before: State, after: State) -> Bool {
 pub fn pictures_count_once(before: State, after: State) -> Bool {
   after.editions.all_changes(before.editions, (_, was, now) => {
     edition = now else return true
-    not has_repeats(edition.picture_ids) or (was is some(earlier) and has_repeats(earlier.picture_ids))
+    not has_repeats(edition.picture_ids)
+      or (was is some(earlier) and has_repeats(earlier.picture_ids))
   })
 }
 

@@ -134,7 +134,9 @@ pub fn outcome(chosen: [Subject], printing: Printing, now: Moment) -> Outcome {
 pub fn judge(db: State, edition_id: Str, printing: Printing, now: Moment) -> Verdict {
   spec picture_ids = db.editions.row(edition_id)?.picture_ids else []
   claim if succeeds { are_on_file(db, picture_ids) and result.printing == printing }
-  claim if succeeds { (result.outcome == :cleared) == is_cleared(db, picture_ids, printing, now) }
+  claim if succeeds {
+    (result.outcome == :cleared) == is_cleared(db, picture_ids, printing, now)
+  }
 
   // Each picture that has no such license is listed, and no other is.
   claim if succeeds {
