@@ -22,7 +22,15 @@ claim every role: Role {
 
 claim every action: Action { not role_may(:reader, action) }
 
-pub fn may(rank: Int, action: Action) -> Bool { role_may(roles.with_rank(rank), action) }
+pub fn may(rank: Int, action: Action) -> Bool {
+  // The rules in state.stet and the mutations both ask this, so they'd agree on a mistake in it.
+  claim result
+    == (rank == Role.admin.rank()
+      or (rank == Role.rights.rank() and action == :manage_rights)
+      or (rank == Role.editor.rank() and action == :manage_printing))
+
+  role_may(roles.with_rank(rank), action)
+}
 
 pub fn permit(rank: Int, action: Action) {
   if not may(rank, action) { fail calls.forbidden(refusal(action)) }
@@ -37,6 +45,11 @@ table refusal(action: Action) -> Str {
 // Canceling gives a run's copies back. Once its date has passed the books may well exist, so it's
 // then up to those who answer to the owners.
 pub fn may_cancel(rank: Int, print_date: Date, now: Moment) -> Bool {
+  claim result
+    == (rank == Role.admin.rank()
+      or rank == Role.rights.rank()
+      or (rank == Role.editor.rank() and not calendar.has_passed(print_date, now)))
+
   may(rank, :manage_rights)
     or (may(rank, :manage_printing) and not calendar.has_passed(print_date, now))
 }

@@ -71,6 +71,38 @@ test "a recorded run can only be canceled, and not by a reader" {
   }) == rule
 }
 
+test "a run is canceled once, for good, and a recorded one gains no charge" {
+  rule = "a recorded run can only be canceled"
+  again = Cancellation { stamp: by_ann(), reason: "Another reason" }
+  expect broken_after(force_cancel, :admin, db => db.runs.put("done", Run {
+    ..recorded_run(in_june(40)),
+    canceled: again,
+  })) == rule
+
+  expect broken_after(force_cancel, :admin, db => db.runs.put("done", recorded_run(in_june(40))))
+    == rule
+  expect broken_after(force_cancel, :admin, db => db.runs.remove("done")) == rule
+  expect broken_by(:admin, add_seal) == rule
+}
+
+// The sample's recorded run is then one whose date has passed.
+fn backdate(edit db: State) {
+  _ = db.runs.update("done", run => { run.printing.date = day("1969-12-30") })
+}
+
+fn cancel_as(edit db: State, user_id: Str) {
+  canceled = Cancellation { stamp: Stamp { ..by_ann(), user_id }, reason: "A mistake" }
+  _ = db.runs.update("done", run => { run.canceled = canceled })
+  force_refund(edit db)
+}
+
+test "a run is canceled in its canceler's name, and after its date only by rights staff" {
+  rule = "only rights staff cancel a run, or an editor until its date has passed"
+  expect broken_after(backdate, :rights, db => cancel_as(edit db, "ann")) == ""
+  expect broken_after(backdate, :editor, db => cancel_as(edit db, "ann")) == rule
+  expect broken_by(:rights, db => cancel_as(edit db, "bo")) == rule
+}
+
 test "a charge is for the whole of a recorded run" {
   rule = "a charge is for the whole of a recorded run"
   expect broken_by(:editor, db => force_charge(edit db, "planned", "fox", in_june(40))) == rule

@@ -2,7 +2,7 @@
 // rule were weakened or removed.
 import ../share/terms { Terms }
 import ./office { for_2027, in_june }
-import ./rows { EditionDetails, LicenseDetails, OwnerDetails, PictureDetails }
+import ./rows { DealDetails, EditionDetails, LicenseDetails, OwnerDetails, PictureDetails }
 
 // The fox has a license for 100 copies, and a run of Biology has used 40 of them.
 fn sample_state() -> State {
@@ -67,6 +67,9 @@ test "only rights staff change owners, pictures and licenses" {
   expect broken_by(other, db => db.pictures.put("owl", picture_of("polar"))).contains("only rights")
   larger = license_for("fox", for_2027(200))
   expect broken_by(other, db => db.licenses.put("first", larger)).contains("only rights staff")
+  deal = Private("rights", Deal { details: DealDetails { fee: "$1" } })
+  expect broken_by(:rights, db => db.deals.put("first", deal)) == ""
+  expect broken_by(other, db => db.deals.put("first", deal)).contains("only rights staff")
 }
 
 test "a picture's owner is on file" {
