@@ -212,3 +212,25 @@ test "if a limit is cut just as a run is recorded, one of the two is refused" {
     })
   })
 }
+
+test "if a run is canceled just as two others want its copies, at most one of them gets them" {
+  set_time_limit(2m)
+  play(() => {
+    shared = SharedFox()
+    orders = List.filled_by(
+      3,
+      i => shared.order(if i < 2 { shared.biology } else { shared.oceans }, in_june(600)),
+    )
+    shared.record(orders[0])
+    colleagues = [copy shared.office.rita, copy shared.office.ed, invited("al", :editor).0]
+    simulate(only: [], () => {
+      statuses = tasks.map_index(3, i => {
+        call = if i == 0 { canceling(orders[0]) } else { Server.ledger.record(Seen.of(orders[i])) }
+        colleagues[i].post_call(call).status()
+      })
+
+      expect statuses is [200, 400, 400] | [200, 200, 400] | [200, 400, 200]
+      expect shared.printed() == 600 * statuses[1..].count(it => it == 200)
+    })
+  })
+}
