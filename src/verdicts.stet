@@ -32,7 +32,9 @@ pub data Verdict {
   most_copies: Int,
 }
 
-// The claims below read the saved rows for themselves, and not by the index that the code uses.
+// ## What the claims mean
+// These read the saved rows for themselves, and not by the index that the code uses.
+
 pub spec fn saved_grant(db: State, picture_id: Str, license_id: Str) -> Grant? {
   license = try db.licenses.row(license_id)
   if license.picture_id != picture_id { return none }
@@ -98,6 +100,21 @@ spec fn is_listed(groups: [OwnerToAsk], picture_id: Str) -> Bool {
   }
 }
 
+// Each of the picture's licenses is shown, with that license's own gaps.
+spec fn describes(listed: Blocker, blocking: Subject, printing: Printing) -> Bool {
+  listed.picture.id == blocking.picture_id
+    and listed.shortfalls.size == blocking.grants.size
+    and every grant in blocking.grants {
+      any it in listed.shortfalls {
+        it.license.id == grant.license_id
+          and it.gaps == grant.gaps(printing)
+          and it.copies_left == grant.terms.copy_limit - grant.printed
+      }
+    }
+}
+
+// ## Judging a run
+
 pub fn subject(db: State, picture_id: Str) -> Subject {
   claim succeeds == (db.pictures.row(picture_id) is not none)
   claim if succeeds { result.picture_id == picture_id and is_as_saved(db, result) }
@@ -138,7 +155,7 @@ pub fn judge(db: State, edition_id: Str, printing: Printing, now: Moment) -> Ver
     (result.outcome == :cleared) == is_cleared(db, picture_ids, printing, now)
   }
 
-  // Each picture that has no such license is listed, and no other is.
+  // Each picture that no license covers is listed under its owner, and no other is.
   claim if succeeds {
     every id in picture_ids {
       is_licensed(db, id, printing) or is_listed(result.to_ask, id)
@@ -151,6 +168,15 @@ pub fn judge(db: State, edition_id: Str, printing: Printing, now: Moment) -> Ver
         picture_ids.has(it.picture.id)
           and not is_licensed(db, it.picture.id, printing)
           and db.pictures.row(it.picture.id)?.owner_id == group.owner.id
+      }
+    }
+  }
+
+  // What each of those lacks is worked out from its saved licenses.
+  claim if succeeds {
+    every group in result.to_ask {
+      every it in group.blockers {
+        any saved: Subject { is_as_saved(db, saved) and describes(it, saved, printing) }
       }
     }
   }
@@ -208,7 +234,7 @@ pub fn owners_to_ask(db: State, chosen: [Subject], printing: Printing) -> List<O
     every group in result {
       every listed in group.blockers {
         any it in chosen {
-          it.picture_id == listed.picture.id
+          describes(listed, it, printing)
             and it.owner_id == group.owner.id
             and not clearance.is_covered(it, printing)
         }
@@ -225,7 +251,7 @@ fn owner_to_ask(db: State, group: clearance.Blockers, printing: Printing) -> Own
     result.owner.id == group.owner_id
       and result.blockers.size == group.subjects.size
       and every i in 0..group.subjects.size {
-        result.blockers[i].picture.id == group.subjects[i].picture_id
+        describes(result.blockers[i], group.subjects[i], printing)
       }
   }
 
@@ -240,16 +266,7 @@ fn owner_to_ask(db: State, group: clearance.Blockers, printing: Printing) -> Own
 }
 
 fn blocker(db: State, blocking: Subject, printing: Printing) -> Blocker {
-  // Each of its licenses is shown, with that license's own gaps.
-  claim if succeeds {
-    result.shortfalls.size == blocking.grants.size and every grant in blocking.grants {
-      any it in result.shortfalls {
-        it.license.id == grant.license_id
-          and it.gaps == grant.gaps(printing)
-          and it.copies_left == grant.terms.copy_limit - grant.printed
-      }
-    }
-  }
+  claim if succeeds { describes(result, blocking, printing) }
 
   shortfalls = blocking.grants.map(grant => Shortfall {
     license: licenses.card(db, grant.license_id),
