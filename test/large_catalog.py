@@ -73,6 +73,12 @@ def main():
     assert sum(row["blocking_count"] for row in timed("requests/summaries")) == PICTURES_IN_EDITION
     assert len(timed("register/by_picture")) == PICTURES
 
+    recorded = [row["run"] for row in call("runs/list") if row["status"] == "recorded"]
+    start = time.monotonic()
+    at_once(lambda run: call("ledger/cancel", seen=run, reason="Postponed"), recorded)
+    print(f"canceling {len(recorded)} runs took {time.monotonic() - start:.3f} s")
+    assert [entry["standing"]["printed"] for entry in call("register/list")] == [0] * PICTURES
+
 
 settings = {**os.environ, "ADMIN_EMAIL": LOGIN["email"], "ADMIN_PASSWORD": LOGIN["password"]}
 with subprocess.Popen([os.environ["PROGRAM"]], env=settings, stdout=subprocess.PIPE) as server:
