@@ -8,24 +8,26 @@ The brief leaves these open. Each says what the app does until the owner decides
 - **Can a recorded run be undone?** It can be canceled, with a reason, which gives its copies back. The app can't tell whether the books were printed, so once the date has passed that takes rights staff.
 - **Is an edition with no pictures cleared?** No. It's likelier that nobody has chosen them yet.
 - **Can a license have no end or no limit?** Here each has both, as the brief says. For one that doesn't, enter a far date, or up to 1,000,000,000 copies.
+- **Should recording stop if the license that was shown is no longer the one to use?** Here it doesn't. If a colleague's run or a change to the licenses gets in first, and each picture is still covered, the run is recorded on the licenses that would be shown at that moment. Its record names them.
 
 ## Rules that always hold
 Who may do what:
-- Only people whom an admin has invited can see anything.
+- Only people whom an admin has invited can see anything, and only while they're signed in and not disabled.
 - Everyone who is signed in can see the owners, pictures, licenses, editions and runs, and can check whether a run would clear. That's all that a reader can do.
 - Only rights staff change owners, pictures and licenses.
-- Only rights staff see what a license cost, or their notes on it.
+- Only rights staff see what a license cost, their notes on it, or whether it has either.
 - Only production editors change editions, and propose and record runs.
 - Production editors can cancel a recorded run until its date has passed. Rights staff can at any time.
 - An admin can do all of that, and only an admin invites people and gives out roles.
 
 Clearing and recording:
 - A run is cleared only when each picture has one license that covers its country, its date and all of its copies. Terms are never mixed between licenses, and copies are never split between them.
-- A run that isn't cleared lists each blocking picture once, under the owner who must be asked.
+- A run that isn't cleared lists each blocking picture once, under the owner who must be asked, with just what each of its licenses lacks.
 - A run is recorded only if it's cleared at that moment, and its date hasn't passed.
+- A run that's shown as cleared can be recorded, and is charged to the licenses that were shown, as long as nothing has changed meanwhile.
 - A license's copies add up across every edition that uses it, and never exceed its limit, even when two editors record at once.
 - No change to a license leaves a recorded run uncovered.
-- A recorded run is never edited or deleted. It can only be canceled, once, and it stays on file.
+- A recorded run is never edited or deleted. It can only be canceled, once, which gives back all of its copies, and it stays on file.
 - An owner isn't deleted while it has pictures, a picture while it has a license or an edition, a license once a run has used it, or an edition while it has runs.
 
 ## Other rules that you'd notice

@@ -24,23 +24,42 @@ About every change that the server can make, so for any order of editors and rig
 - A run is only recorded with one license for each of its edition's pictures. That license is for that picture, isn't withdrawn, includes the country and the date, and is charged all of the copies.
 - A license's count is the sum of the copies charged to it by every edition, and never exceeds its limit.
 - No amendment or deletion of a license leaves a recorded run uncovered.
-- A recorded run can only be canceled, and copies only come back from a run that's canceled. That they all come back is only tested.
-- Each kind of record is only changed by a role that may change it, and no run is recorded after its date. That the table of roles lets each do its job, and just when a day ends, are only tested.
+- A recorded run can only be canceled. That gives back its copies to every one of its licenses, and copies come back in no other way.
+- Owners, pictures, licenses, fees, editions and runs are only changed by the roles that NOTES.md names, and no run is recorded after its date. Just when a day ends is only tested.
 - An owner isn't deleted while it has pictures, a picture while it has a license or an edition, or an edition while it has runs.
+- No change puts a picture in an edition twice.
 
-About the verdict (src/clearance.stet and src/verdicts.stet). Fetching the licenses that it's given, and wording and drawing its answer, are only tested.
+About the verdict, from the saved rows to the answer that the server works out (src/verdicts.stet and src/clearance.stet).
 
-- A run is cleared exactly when its date hasn't passed, its edition has pictures, and each of them has a single license that covers all of it.
-- Every picture that has no such license is listed under its own owner, and no other is listed. That each is listed just once is only tested.
+- A run is cleared exactly when its date hasn't passed, its edition has pictures, and each of them has a single saved license that covers all of it.
+- Every picture that has no such license is listed under its own owner, and no other is listed.
+- Each license of a listed picture is shown with the copies that it has left, and with just the reasons that are true of it: withdrawn, wrong country, not started, ended, or too few copies.
+- Every other picture is shown with the covering license that ends soonest, and on a tie with the lowest id. That ids follow the order of entry is only tested.
+- Grouping repeats no owner or picture, and "a run of up to N would clear" is exact. These two are proved of clearance.stet's answers, and copying those into the verdict is only tested.
 
-About fees and notes (src/access.stet).
+About recording (src/agreement.stet and src/ledger.stet).
 
-- Only one function can read them, and only when it's given the role of rights staff or an admin. That it's given the caller's own role, and that no reply gives one away, is only tested.
+- If an editor or an admin opens a proposal and records it before anything changes, it's refused exactly when it wasn't shown as cleared. Each picture is charged to the very license that was shown.
+- If the licenses have changed meanwhile, it goes by the verdict at the moment of recording, which may use another license.
 
-The proofs take Stet's store at its word, including that it makes changes one at a time.
+About fees and notes (src/privacy.stet and src/access.stet).
+
+- Entering, changing or removing a license's fee or notes makes no difference to any query's reply or refusal, for anyone but rights staff and admins. That covers the queries listed in privacy.stet, which today is all but the admins' list of people. That a mutation, the spreadsheet or a preview gives nothing away is only tested.
+- Only one function can read them, and only when it's given the role of rights staff or an admin.
+
+The proofs take Stet's store at its word, including that it makes changes one at a time, and trust sign-in to give the caller's role. They're about calls that end without a panic, and say nothing of timing.
+
+## What's checked, but not proved
+Each change is checked for these two before it's saved: that only an admin sets someone else's name, and that no two owners have the same name.
 
 ## What's only tested
-Everything on the page; that a cleared run can really be recorded; which license is used when several would do; statuses, letters and the spreadsheet; and accounts. Scenes cover editors who race, screens that are out of date, lost replies, crashes, dates that pass, and each role calling every export. test/large_catalog.py races twenty runs on the built server, with 2,000 pictures.
+Everything on the page; that asking for a verdict gets one, and that a check with no proposal passes on what was asked; that a fair change other than a recording is accepted; the copies shown as left after a run; statuses, records, letters and the spreadsheet; and accounts.
+
+- src/mixed_work.tests compares the server with a plain model after each step of a drawn mix of proposing, recording, canceling, amending and withdrawing, on editions that share pictures of several licenses each.
+- src/access.tests has each role, a disabled member and a signed-out one try the calls, the spreadsheet and the previews.
+- src/deals.tests checks that an editor, a reader and a visitor are sent the same whatever a fee and its notes are, whether they're blank, and whether they were ever entered.
+- Other scenes cover colleagues who race, screens that are out of date, lost replies, crashes and dates that pass.
+- test/large_catalog.py races twenty runs on the built server, with 2,000 pictures, and then cancels those that won.
 
 ## Finding your way
 Start at src/clearance.stet, which is the brief's rule. src/rows.stet has what's saved, src/state.stet the rules about it, and src/ledger.stet records runs. The page starts in site/src/app.stet. src/sample_press.tests fills a scene with a small catalog, for screenshots.
