@@ -3,6 +3,7 @@ import server/scenarios { anonymous, kill, start }
 import server/two_worlds
 import ./account { signed_in }
 import ./editions
+import ./ledger { SharedFox }
 import ./main { play }
 import ./office { Office, for_2027, in_june }
 import ./people { invited }
@@ -55,15 +56,22 @@ test "someone who is disabled or signs out loses the spreadsheet and the preview
 // This plays a scene twice, changing only a secret, and fails if any route then sends an outsider
 // something different.
 test "only an admin can tell what a member's email address is" with scenarios {
-  set_time_limit(5m)
+  set_time_limit(10m)
   two_worlds.run(play, worlds => {
     (admin, (bo, _)) = (signed_in("admin"), invited("bo"))
+    shared = SharedFox()
+    outsiders = [bo, anonymous()]
     _ = worlds.secretly_either(
       owner: admin,
-      outsiders: [bo, anonymous()],
+      outsiders: outsiders,
       () => admin.post_call(Server.people.invite("Ann", "ann@example.com", :reader)),
       () => admin.post_call(Server.people.invite("Ann", "amy@example.com", :reader)),
     )
+
+    // two_worlds can't make up this call by itself.
+    for outsider in outsiders {
+      _ = outsider.post_call(Server.previews.upload(shared.fox, small_image()))
+    }
   })
 }
 
