@@ -103,3 +103,20 @@ test "until its date has passed, a recorded run warns of what has changed" with 
     expect not later.is_visible("Cancel…")
   })
 }
+
+test "a recorded run warns of a withdrawn license, even once its picture has left the edition"
+    with test_tabs {
+  play(() => {
+    shared = SharedFox()
+    office = shared.office
+    run_id = office.record(shared.biology, in_june(300))
+    office.ed.send(Server.editions.remove_picture(shared.biology, shared.fox))
+    license = copy office.rita.send(Server.licenses.of_picture(shared.fox))[0].license
+    office.rita.send(Server.licenses.set_withdrawn(Seen.of(license), true))
+
+    tab = office.ed.open_tab("/runs/{run_id}")
+    expect tab.texts(css(".permissions .picture-link a")) == ["Fox"]
+    expect tab.texts(css(".doubts p")) == ["The license for “Fox” has since been withdrawn."]
+    expect office.statuses() == [:in_doubt]
+  })
+}
