@@ -106,9 +106,9 @@ pub fn Model.may_amend(self, license: License, terms: Terms) -> Bool {
 }
 
 fn Model.is_in_doubt(self, run: Run) -> Bool {
-  run.printing.date >= @today and @pictures_in(run.edition_id).any(id => {
-    not @licenses_of(id).any(it => not it.is_withdrawn and @runs_under(it).has(run))
-  })
+  gained_picture = @pictures_in(run.edition_id).any(id => not run.charged.any(it => it.0 == id))
+  lost_license = @licenses.any(it => it.is_withdrawn and @runs_under(it).has(run))
+  run.printing.date >= @today and (gained_picture or lost_license)
 }
 
 pub fn Model.status(self, run: Run) -> Status {

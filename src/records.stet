@@ -22,8 +22,27 @@ pub fn permissions(db: State, run_id: Str) -> List<Permission> {
 // Each holds the picture's title.
 pub type Doubt = picture_added(Text) | license_withdrawn(Text)
 
+spec fn is_charged_to_withdrawn(db: State, run_id: Str, picture_id: Str) -> Bool {
+  charge = db.charges.row((run_id, picture_id)) else return false
+  db.licenses.row(charge.license_id)?.is_withdrawn == true
+}
+
+spec fn has_withdrawn_license(db: State, run_id: Str) -> Bool {
+  any picture_id: Text { is_charged_to_withdrawn(db, run_id, picture_id) }
+}
+
+spec fn has_uncleared_picture(db: State, run_id: Str, edition_id: Str) -> Bool {
+  edition = db.editions.row(edition_id) else return false
+  any picture_id in edition.picture_ids { db.charges.row((run_id, picture_id)) is none }
+}
+
 // A recorded run stands whatever happens next, so until it's printed, people need to be warned.
 pub fn doubts(db: State, run_id: Str, run: Run, now: Moment) -> List<Doubt> {
+  spec needs_warning = run.stage() == :recorded
+    and not calendar.has_passed(run.printing.date, now)
+    and (has_withdrawn_license(db, run_id) or has_uncleared_picture(db, run_id, run.edition_id))
+  claim if succeeds { (result.size > 0) == needs_warning }
+
   if run.stage() != :recorded or calendar.has_passed(run.printing.date, now) { return [] }
 
   var found = List<Doubt>()
