@@ -44,17 +44,33 @@ pub fn doubts(db: State, run_id: Str, run: Run, now: Moment) -> List<Doubt> {
   claim if succeeds { (result.size > 0) == needs_warning }
 
   if run.stage() != :recorded or calendar.has_passed(run.printing.date, now) { return [] }
+  withdrawals(db, run_id) + additions(db, run_id, run.edition_id)
+}
 
+// This goes by the charges, since a run keeps a picture that has left its edition.
+fn withdrawals(db: State, run_id: Str) -> List<Doubt> {
+  claim if succeeds { (result.size > 0) == has_withdrawn_license(db, run_id) }
+
+  keys = db.charges.keys_in(:under(run_id))
   var found = List<Doubt>()
-  for picture_id in editions.saved(db, run.edition_id).picture_ids {
-    title = pictures.saved(db, picture_id).details.title
-    match db.charges.get((run_id, picture_id)) {
-      none => found.push(:picture_added(title))
-      some(charge) => if licenses.saved(db, charge.license_id).is_withdrawn {
-        found.push(:license_withdrawn(title))
-      }
+  for done, key in keys {
+    invariant (found.size > 0)
+      == any i in 0..done { is_charged_to_withdrawn(db, run_id, keys[i].1) }
+
+    charge = db.charges.get((run_id, key.1)) else panic("its key was just listed")
+    if licenses.saved(db, charge.license_id).is_withdrawn {
+      found.push(:license_withdrawn(pictures.saved(db, key.1).details.title))
     }
   }
 
   found
+}
+
+fn additions(db: State, run_id: Str, edition_id: Str) -> List<Doubt> {
+  claim if succeeds {
+    (result.size > 0) == has_uncleared_picture(db, run_id, edition_id)
+  }
+
+  added = editions.saved(db, edition_id).picture_ids.filter(id => not db.charges.has((run_id, id)))
+  added.map(id => Doubt.picture_added(pictures.saved(db, id).details.title))
 }
