@@ -3,7 +3,7 @@ import test_tabs { BrowserTab, css }
 import server/scenarios { becomes_true }
 import ../share/terms { Terms }
 import ./main { play }
-import ./office { Office, day, for_2027 }
+import ./office { Office, day, for_2027, in_june }
 import ./people { invited }
 import ./sample_press { SamplePress }
 
@@ -75,5 +75,19 @@ test "a reader follows a link to a check, which allows for every edition's runs"
     expect tab.has_text(css(".verdict"), "They allow up to 2,000.")
     expect tab.texts(css(".covered td:last-child")) == ["500", "10,000", "28,500", "218,500"]
     expect not tab.is_visible("Propose this run")
+  })
+}
+
+test "a withdrawn license is shown with what else it lacks" with test_tabs {
+  play(() => {
+    office = Office()
+    fox = office.picture("Fox", office.owner("Polar"))
+    _ = office.license(fox, "F-1", Terms { ..for_2027(9_000), territory: :only([:peru]) })
+    license = copy office.rita.send(Server.licenses.of_picture(fox))[0].license
+    office.rita.send(Server.licenses.set_withdrawn(Seen.of(license), true))
+
+    run_id = office.propose(office.edition("Biology", [fox]), in_june(100))
+    expect office.rita.open_tab("/runs/{run_id}").texts(css(".unmet"))
+      == ["Withdrawn", "Not Canada"]
   })
 }
