@@ -5,6 +5,7 @@ import ../share/terms { Terms }
 import ./main { play }
 import ./office { Office, day, for_2027, in_june }
 import ./people { invited }
+import ./rows { LicenseDetails }
 import ./sample_press { SamplePress }
 
 with scenarios
@@ -90,4 +91,55 @@ test "a withdrawn license is shown with what else it lacks" with test_tabs {
     expect office.rita.open_tab("/runs/{run_id}").texts(css(".unmet"))
       == ["Withdrawn", "Not Canada"]
   })
+}
+
+test "the page marks just what each license lacks, in every mix of gaps" with test_tabs {
+  set_time_limit(2m)
+  play(() => {
+    office = Office()
+    fox = office.picture("Fox", office.owner("Polar"))
+    expected = List.filled_by(23, i => enter_lacking(office, fox, i + 1))
+
+    run_id = office.propose(office.edition("Biology", [fox]), in_june(100))
+    tab = office.rita.open_tab("/runs/{run_id}")
+    shown = List.filled_by(tab.count(css(".shortfall")), i => {
+      row = ".shortfall:nth-child({i + 1})"
+      (tab.texts(css("{row} .muted")).join(""), tab.texts(css("{row} .unmet")))
+    })
+
+    expect shown.sorted() == expected.sorted()
+  })
+}
+
+// Enters a license that falls short of 100 copies in June, in a different way for each `mix` from 1
+// to 23. Returns its reference, and the words for what it lacks.
+fn enter_lacking(office: Office, picture_id: Str, mix: Int) -> (Text, List<Text>) {
+  var terms = for_2027(100), lacks = List<Text>()
+  if mix % 2 == 1 {
+    terms.territory = :only([:peru])
+    lacks.push("Not Canada")
+  }
+
+  if mix / 8 == 1 {
+    terms.first_day = day("2027-06-02")
+    lacks.push("From Jun 2, 2027")
+  } else if mix / 8 == 2 {
+    terms.last_day = day("2027-05-31")
+    lacks.push("Until May 31, 2027")
+  }
+
+  if mix / 2 % 2 == 1 {
+    terms.copy_limit = 99
+    lacks.push("99 left")
+  }
+
+  details = LicenseDetails { reference: "F-{mix}", terms }
+  id = office.license(picture_id, details.reference, details.terms)
+  if mix / 4 % 2 == 1 {
+    seen = Seen.of(LicenseCard { id, details, is_withdrawn: false })
+    office.rita.send(Server.licenses.set_withdrawn(seen, true))
+    lacks.insert(0, "Withdrawn")
+  }
+
+  (details.reference, lacks)
 }
