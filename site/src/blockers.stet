@@ -55,21 +55,20 @@ view ShortfallRow(shortfall: Shortfall, printing: Printing) {
   (gaps, terms) = (shortfall.gaps, shortfall.license.details.terms)
 
   <div class="shortfall">
-    <span class="muted">{shortfall.license.details.reference}</span>
-    if gaps.has(:withdrawn) {
-      <Term is_met={false}>"Withdrawn"</Term>
+    <div class="row">
+      <span class="muted">{shortfall.license.details.reference}</span>
+      if gaps.has(:withdrawn) { <Term is_met={false}>"Withdrawn"</Term> }
+    </div>
+    <Term is_met={not gaps.has(:country)}>
+      if gaps.has(:country) { "Not " }
+      {printing.country.label}
+    </Term>
+    if gaps.has(:not_started) {
+      <Term is_met={false}>"From {locale.date(terms.first_day)}"</Term>
     } else {
-      <Term is_met={not gaps.has(:country)}>
-        if gaps.has(:country) { "Not " }
-        {printing.country.label}
-      </Term>
-      if gaps.has(:not_started) {
-        <Term is_met={false}>"From {locale.date(terms.first_day)}"</Term>
-      } else {
-        <Term is_met={not gaps.has(:ended)}>"Until {locale.date(terms.last_day)}"</Term>
-      }
-      <Term is_met={not gaps.has(:copies)}>"{shortfall.copies_left.with_commas()} left"</Term>
+      <Term is_met={not gaps.has(:ended)}>"Until {locale.date(terms.last_day)}"</Term>
     }
+    <Term is_met={not gaps.has(:copies)}>"{shortfall.copies_left.with_commas()} left"</Term>
   </div>
 }
 
