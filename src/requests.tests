@@ -81,6 +81,19 @@ test "an owner has to be asked again if another of their pictures joins a blocke
   })
 }
 
+test "an owner has to be asked again for another run of the same size, country and date" {
+  play(() => {
+    office = Office()
+    polar = office.owner("Polar")
+    fox = office.picture("Fox", polar)
+    _ = office.propose(office.edition("Biology", [copy fox]), in_june(100))
+    request = office.rita.send(Server.requests.of_owner(polar)).request
+    office.rita.send(Server.requests.mark_asked(Seen.of(request)))
+    _ = office.propose(office.edition("Biology Workbook", [fox]), in_june(100))
+    expect only_summary(office).progress == :to_ask
+  })
+}
+
 fn only_summary(office: Office) -> OwnerSummary {
   copy office.rita.send(Server.requests.summaries())[0]
 }
