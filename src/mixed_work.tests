@@ -22,7 +22,7 @@ test "the server agrees with a plain model, over a mix of everyone's work" (seed
   set_time_limit(5m)
   play(() => {
     var desk = Desk(seed)
-    for _ in 0..40 {
+    for _ in 0..48 {
       desk.take_step()
       desk.compare()
     }
@@ -78,13 +78,13 @@ fn Desk.draw_printing(edit self) -> Printing {
 // ## The steps
 
 fn Desk.take_step(edit self) {
-  if @model.runs.is_empty() { return @propose() }
+  if @model.runs.is_empty() { return @propose(@draw_printing()) }
   picture_id = @one_of(@model.owner_ids.keys())
   if @model.licenses.is_empty() { return @add_license(picture_id) }
 
   (run_at, license_at) = (@dice.below(@model.runs.size), @dice.below(@model.licenses.size))
-  match @dice.below(30) {
-    0..=6 => @propose()
+  match @dice.below(36) {
+    0..=6 => @propose(@draw_printing())
     7..=11 => @record(@model.runs.size - 1)
     12..=14 => @record(run_at)
     15..=18 => @cancel(run_at)
@@ -95,6 +95,8 @@ fn Desk.take_step(edit self) {
     26 => @add_license(picture_id)
     27 => @add_or_remove(picture_id)
     28 => @wait_a_day()
+    29..=31 => @write_to_owner()
+    32..=34 => @propose(copy @model.runs[run_at].printing)
     else => {
       kill()
       start([])
@@ -107,8 +109,8 @@ fn status_for(is_allowed: Bool) -> Int {
   if is_allowed { 200 } else { 400 }
 }
 
-fn Desk.propose(edit self) {
-  (edition_id, printing) = (@one_of(@model.picture_ids.keys()), @draw_printing())
+fn Desk.propose(edit self, printing: Printing) {
+  edition_id = @one_of(@model.picture_ids.keys())
   if printing.date < @model.today {
     expect @office.ed.post_call(Server.runs.propose(edition_id, printing)).status() == 400
   } else {
@@ -192,6 +194,12 @@ fn Desk.add_or_remove(edit self, picture_id: Str) {
   }
 }
 
+fn Desk.write_to_owner(edit self) {
+  owner_id = @one_of(@model.owner_ids.values())
+  @office.write_to(owner_id)
+  @model.last_letters[owner_id] = @model.letter_to(owner_id)
+}
+
 // A scene starts at 09:00 UTC, and a day has only ended everywhere at noon on the next.
 fn Desk.wait_a_day(edit self) {
   wait(if @model.today == march(1) { 28h } else { 24h })
@@ -210,8 +218,12 @@ fn Desk.compare(self) {
     match @office.ed.send(Server.run_reports.one(run.id)).finding {
       :proposal(verdict) => {
         expect run.stage == :proposed
-        expect verdict == @office.ed.send(Server.verdicts.try_run(run.edition_id, run.printing))
         compare_verdict(@model, run, verdict)
+
+        // A check is of a run that hasn't been proposed, so nobody has been asked about it.
+        to_ask = verdict.to_ask.map(it => verdicts.OwnerToAsk { ..it, asked_at: none })
+        expect @office.ed.send(Server.verdicts.try_run(run.edition_id, run.printing))
+          == Verdict { ..verdict, to_ask }
       }
       :record(record) => {
         charged = record.permissions.map(it => (copy it.picture.id, copy it.license.id))
@@ -228,6 +240,7 @@ fn compare_verdict(model: Model, run: Run, verdict: Verdict) {
   picture_ids = model.pictures_in(run.edition_id)
   expect verdict.covered.size + verdict.to_ask.sum(it => it.blockers.size) == picture_ids.size
   expect verdict.to_ask.all(it => not it.blockers.is_empty())
+  expect verdict.to_ask.all(it => (it.asked_at is not none) == model.is_asked(it.owner.id, run))
   for id in picture_ids {
     if model.choice(id, run.printing) is some(license) {
       shown = verdict.covered.first_where(it => it.picture.id == id)

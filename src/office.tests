@@ -9,6 +9,7 @@ import ./licenses
 import ./owners
 import ./people { invited }
 import ./pictures { PictureForm }
+import ./requests
 import ./rows {
   EditionDetails, LicenseDetails, Name, OwnerDetails, PictureDetails, Reference, Title,
 }
@@ -48,6 +49,12 @@ pub fn Office.record(self, edition_id: Str, printing: Printing) -> Text {
   id = @propose(edition_id, printing)
   @ed.send(Server.ledger.record(Seen.of(@ed.send(Server.run_reports.one(id)).order)))
   id
+}
+
+// Rita sends the letter that the owner's screen offers.
+pub fn Office.write_to(self, owner_id: Str) {
+  request = @rita.send(Server.requests.of_owner(owner_id)).request
+  @rita.send(Server.requests.mark_asked(Seen.of(request)))
 }
 
 // Every run's status, in the order that they were proposed.

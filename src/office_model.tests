@@ -18,12 +18,16 @@ pub data Run {
   charged: List<(Text, Text)> = [],
 }
 
+// One picture in one paragraph of a letter.
+pub data Asked { run_id: Text, printing: Printing, picture_id: Text }
+
 pub data Model {
   today: Date,
   owner_ids: Map<Text, Text> = Map(),          // by picture id
   picture_ids: Map<Text, List<Text>> = Map(),  // by edition id
   licenses: List<License> = [],                // in the order that they were entered
   runs: List<Run> = [],
+  last_letters: Map<Text, List<Asked>> = Map(),  // by owner id
 }
 
 pub fn Model.pictures_in(self, edition_id: Str) -> List<Text> {
@@ -120,4 +124,19 @@ pub fn Model.status(self, run: Run) -> Status {
     (:proposed, :no_pictures) => :no_pictures
     (:proposed, :date_passed) => :date_passed
   }
+}
+
+fn Model.paragraph(self, owner_id: Str, run: Run) -> List<Asked> {
+  theirs = @pictures_in(run.edition_id).filter(id => @owner_ids.get(id) == owner_id)
+  blocking = theirs.filter(id => @choice(id, run.printing) is none)
+  blocking.map(picture_id => Asked { run_id: run.id, printing: run.printing, picture_id })
+}
+
+pub fn Model.letter_to(self, owner_id: Str) -> List<Asked> {
+  @runs.filter(run => @status(run) == :blocked).flat_map(run => @paragraph(owner_id, run))
+}
+
+pub fn Model.is_asked(self, owner_id: Str, run: Run) -> Bool {
+  letter = @last_letters.get(owner_id) else return false
+  @paragraph(owner_id, run).all(it => letter.has(it))
 }

@@ -74,8 +74,7 @@ test "an owner has to be asked again if another of their pictures joins a blocke
     polar = office.owner("Polar")
     book = office.edition("Biology", [office.picture("Fox", polar)])
     _ = office.propose(book, in_june(100))
-    request = office.rita.send(Server.requests.of_owner(polar)).request
-    office.rita.send(Server.requests.mark_asked(Seen.of(request)))
+    office.write_to(polar)
     office.ed.send(Server.editions.add_pictures(book, [office.picture("Owl", polar)]))
     expect only_summary(office).progress == :to_ask
   })
@@ -87,8 +86,7 @@ test "an owner has to be asked again for another run of the same size, country a
     polar = office.owner("Polar")
     fox = office.picture("Fox", polar)
     _ = office.propose(office.edition("Biology", [copy fox]), in_june(100))
-    request = office.rita.send(Server.requests.of_owner(polar)).request
-    office.rita.send(Server.requests.mark_asked(Seen.of(request)))
+    office.write_to(polar)
     _ = office.propose(office.edition("Biology Workbook", [fox]), in_june(100))
     expect only_summary(office).progress == :to_ask
   })
