@@ -1,6 +1,7 @@
 // The people and organizations that own pictures.
 import calls { Edit, Seen }
 import server/backend { Tx, User }
+import ../share/terms { Printing }
 import ./access
 import ./indexes
 import ./rows { Owner, OwnerDetails }
@@ -13,6 +14,22 @@ pub fn saved(db: State, id: Str) -> Owner {
 }
 
 pub fn card(db: State, id: Str) -> OwnerCard { OwnerCard { id, details: saved(db, id).details } }
+
+// When their last letter was sent, if it asked for all of these pictures for this run.
+pub fn asked_at(
+  db: State,
+  id: Str,
+  run_id: Text?,
+  printing: Printing,
+  picture_ids: [Text],
+) -> Moment? {
+  asking = try saved(db, id).last_asked
+  wants = asking.wants.filter(
+    it => it.printing == printing and (it.run_id is none or it.run_id == run_id)
+  )
+  is_asked = picture_ids.all(picture_id => wants.any(it => it.picture_id == picture_id))
+  if is_asked { asking.at } else { none }
+}
 
 export query cards(_user: User, db: State) -> List<OwnerCard> {
   db.owners.all_by(it => it.name).keys().map(id => card(db, id))

@@ -1,7 +1,9 @@
 import test_tabs { css }
 import server/scenarios
 import ./main { play }
+import ./office { in_june }
 import ./people { invited }
+import ./rows { Asking, Want }
 
 with scenarios
 
@@ -36,4 +38,16 @@ test "an owner isn't changed or deleted from a screen that's out of date" {
     rita.send(Server.owners.delete(Seen.of(OwnerCard { id, details: second })))
     expect rita.send(Server.owners.cards()).is_empty()
   })
+}
+
+test "a letter that was saved without its runs' ids still counts" {
+  wants: List<Want> = [Want { picture_id: "fox", printing: in_june(100) }]
+  var db = State {}
+  db.owners.insert("polar", Owner {
+    details: OwnerDetails { name: "Polar" },
+    last_asked: Asking { at: Moment.epoch(), wants },
+  })
+
+  expect asked_at(db, "polar", "a run", in_june(100), ["fox"]) == Moment.epoch()
+  expect asked_at(db, "polar", "a run", in_june(101), ["fox"]) is none
 }

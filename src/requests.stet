@@ -21,7 +21,7 @@ fn holdups(db: State, now: Moment) -> List<Holdup> {
   var found = List<Holdup>()
   for row in db.runs.all() {
     run = row.value()
-    for group in runs.owners_to_ask(db, run, now) {
+    for group in runs.owners_to_ask(db, row.key(), run, now) {
       edition = editions.card(db, run.edition_id)
       found.push(Holdup { run_id: row.key(), edition, printing: run.printing, group })
     }
@@ -31,7 +31,11 @@ fn holdups(db: State, now: Moment) -> List<Holdup> {
 }
 
 fn wants_in(held: [Holdup]) -> List<Want> {
-  held.flat_map(it => it.group.blockers.map(blocker => blocker.want(it.printing)))
+  held.flat_map(it => it.group.blockers.map(blocker => Want {
+    picture_id: blocker.picture.id,
+    printing: it.printing,
+    run_id: it.run_id,
+  }))
 }
 
 // ## All of the owners

@@ -14,8 +14,9 @@ pub type Line = Text where it.char_count() <= 200, "Keep this to 200 characters.
 
 pub data OwnerDetails { name: Name, contact: Line = "", email: Email? = none }
 
-// Permission to use one picture in one run.
-pub data Want { picture_id: Text, printing: Printing }
+// Permission to use one picture in one run. Earlier releases saved no `run_id`, so one of theirs
+// counts for any run with that printing.
+pub data Want { picture_id: Text, printing: Printing, run_id: Text? = none }
 
 pub data Asking { at: Moment, wants: List<Want> }
 

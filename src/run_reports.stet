@@ -37,7 +37,7 @@ export query one(user: User, db: State, now: Now, id: Text) -> RunReport {
 
 fn finding(db: State, id: Str, run: Run, now: Moment) -> Finding {
   if run.stage() == :proposed {
-    return :proposal(verdicts.judge(db, run.edition_id, run.printing, now))
+    return :proposal(verdicts.judge(db, run.edition_id, id, run.printing, now))
   }
 
   :record(Record {

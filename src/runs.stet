@@ -45,9 +45,9 @@ fn status(db: State, id: Str, run: Run, now: Moment) -> Status {
 }
 
 // Nobody needs to be asked about a run that's recorded, or that it's too late for.
-pub fn owners_to_ask(db: State, run: Run, now: Moment) -> List<verdicts.OwnerToAsk> {
+pub fn owners_to_ask(db: State, id: Str, run: Run, now: Moment) -> List<verdicts.OwnerToAsk> {
   if run.stage() != :proposed or calendar.has_passed(run.printing.date, now) { return [] }
-  verdicts.owners_to_ask(db, verdicts.subjects(db, run.edition_id), run.printing)
+  verdicts.owners_to_ask(db, verdicts.subjects(db, run.edition_id), id, run.printing)
 }
 
 fn listed(db: State, id: Str, now: Moment) -> ListedRun {
@@ -56,7 +56,7 @@ fn listed(db: State, id: Str, now: Moment) -> ListedRun {
     run: card(db, id),
     edition: editions.card(db, run.edition_id),
     status: status(db, id, run, now),
-    owners_to_ask: owners_to_ask(db, run, now).map(it => Text(it.owner.details.name)),
+    owners_to_ask: owners_to_ask(db, id, run, now).map(it => Text(it.owner.details.name)),
   }
 }
 

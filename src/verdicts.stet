@@ -7,7 +7,6 @@ import ./editions
 import ./licenses { LicenseCard }
 import ./owners { OwnerCard }
 import ./pictures { PictureCard }
-import ./rows { Want }
 import ./state { State }
 
 pub data Shortfall { license: LicenseCard, copies_left: Int, gaps: List<Gap> }
@@ -15,9 +14,7 @@ pub data Shortfall { license: LicenseCard, copies_left: Int, gaps: List<Gap> }
 // The license that comes closest to covering the run is first.
 pub data Blocker { picture: PictureCard, shortfalls: List<Shortfall> }
 
-pub fn Blocker.want(self, printing: Printing) -> Want { Want { picture_id: @picture.id, printing } }
-
-// `asked_at` is none unless they've been asked about all of these pictures, for just such a run.
+// `asked_at` is none unless they've been asked about all of these pictures, for this very run.
 pub data OwnerToAsk { owner: OwnerCard, blockers: List<Blocker>, asked_at: Moment? }
 
 pub data Covered { picture: PictureCard, license: LicenseCard, left_after: Int }
@@ -148,7 +145,8 @@ pub fn outcome(chosen: [Subject], printing: Printing, now: Moment) -> Outcome {
   if chosen.is_empty() { :no_pictures } else { :blocked }
 }
 
-pub fn judge(db: State, edition_id: Str, printing: Printing, now: Moment) -> Verdict {
+// `run_id` is none for a run that hasn't been proposed.
+pub fn judge(db: State, edition_id: Str, run_id: Text?, printing: Printing, now: Moment) -> Verdict {
   spec picture_ids = db.editions.row(edition_id)?.picture_ids else []
   claim if succeeds { are_on_file(db, picture_ids) and result.printing == printing }
   claim if succeeds {
@@ -206,7 +204,7 @@ pub fn judge(db: State, edition_id: Str, printing: Printing, now: Moment) -> Ver
   Verdict {
     printing,
     outcome: outcome(chosen, printing, now),
-    to_ask: owners_to_ask(db, chosen, printing),
+    to_ask: owners_to_ask(db, chosen, run_id, printing),
     covered: chosen.filter_map(it => covered(db, it, printing)),
     most_copies: clearance.most_copies(chosen, printing.country, printing.date),
   }
@@ -220,10 +218,10 @@ export query try_run(
   edition_id: Text,
   printing: Printing,
 ) -> Verdict {
-  judge(db, edition_id, printing, now)
+  judge(db, edition_id, none, printing, now)
 }
 
-pub fn owners_to_ask(db: State, chosen: [Subject], printing: Printing) -> List<OwnerToAsk> {
+pub fn owners_to_ask(db: State, chosen: [Subject], run_id: Text?, printing: Printing) -> List<OwnerToAsk> {
   claim if succeeds {
     every it in chosen {
       clearance.is_covered(it, printing) or is_listed(result, it.picture_id)
@@ -242,11 +240,11 @@ pub fn owners_to_ask(db: State, chosen: [Subject], printing: Printing) -> List<O
     }
   }
 
-  groups = clearance.blockers(chosen, printing).map(group => owner_to_ask(db, group, printing))
+  groups = clearance.blockers(chosen, printing).map(group => owner_to_ask(db, group, run_id, printing))
   groups.sorted_by(group => (-group.blockers.size, group.owner.details.name[..]))
 }
 
-fn owner_to_ask(db: State, group: clearance.Blockers, printing: Printing) -> OwnerToAsk {
+fn owner_to_ask(db: State, group: clearance.Blockers, run_id: Text?, printing: Printing) -> OwnerToAsk {
   claim if succeeds {
     result.owner.id == group.owner_id
       and result.blockers.size == group.subjects.size
@@ -256,12 +254,11 @@ fn owner_to_ask(db: State, group: clearance.Blockers, printing: Printing) -> Own
   }
 
   blockers = group.subjects.map(it => blocker(db, it, printing))
-  last_asked = owners.saved(db, group.owner_id).last_asked
-  is_asked = last_asked is some(asking) and blockers.all(it => asking.wants.has(it.want(printing)))
+  picture_ids = group.subjects.map(it => copy it.picture_id)
   OwnerToAsk {
     owner: owners.card(db, group.owner_id),
     blockers,
-    asked_at: if is_asked { last_asked?.at } else { none },
+    asked_at: owners.asked_at(db, group.owner_id, run_id, printing, picture_ids),
   }
 }
 
