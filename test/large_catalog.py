@@ -1,5 +1,6 @@
 #!/usr/bin/env python3
-"""Fills the built server with a large catalog, and has twenty runs race for the same licenses."""
+"""Fills the built server with a large catalog, and has twenty runs race for the same licenses.
+Then it writes to an agency that owns all of an edition's pictures."""
 import json
 import os
 import subprocess
@@ -9,6 +10,7 @@ from urllib import error, request
 
 PICTURES = 2000
 PICTURES_IN_EDITION = 600
+RUNS_IN_LETTER = 40
 LOGIN = {"email": "admin@example.com", "password": "a-password"}
 
 browser = request.build_opener(request.ProxyHandler({}), request.HTTPCookieProcessor())
@@ -35,12 +37,19 @@ def add_picture(number, owner_id):
     return picture_id
 
 
-def propose_edition(picture_ids):
+def add_edition(picture_ids):
     edition_id = call("editions/add", based_on=None, details={"title": "Book", "name": "1st"})
     call("editions/add_pictures", id=edition_id, picture_ids=picture_ids)
-    printing = {"country": "kenya", "date": "2999-01-01", "copies": 1000}
-    run_id = call("runs/propose", edition_id=edition_id, printing=printing)
-    return call("run_reports/one", id=run_id)["order"]
+    return edition_id
+
+
+def propose(edition_id, copies):
+    printing = {"country": "kenya", "date": "2999-01-01", "copies": copies}
+    return call("runs/propose", edition_id=edition_id, printing=printing)
+
+
+def propose_edition(picture_ids):
+    return call("run_reports/one", id=propose(add_edition(picture_ids), 1000))["order"]
 
 
 def try_to_record(order):
@@ -60,8 +69,7 @@ def timed(export):
     return result
 
 
-def main():
-    call("account/sign_in", **LOGIN)
+def race_for_licenses():
     owners = at_once(lambda n: call("owners/add", details={"name": f"Owner {n}"}), range(200))
     pictures = at_once(lambda n: add_picture(n, owners[n % len(owners)]), range(PICTURES))
     orders = at_once(propose_edition, [pictures[:PICTURES_IN_EDITION]] * 20)
@@ -80,10 +88,23 @@ def main():
     assert [entry["standing"]["printed"] for entry in call("register/list")] == [0] * PICTURES
 
 
+def write_to_agency():
+    agency = call("owners/add", details={"name": "Agency"})
+    pictures = at_once(lambda n: add_picture(n, agency), range(PICTURES_IN_EDITION))
+    edition_id = add_edition(pictures)
+    at_once(lambda n: propose(edition_id, 10_000 + n), range(RUNS_IN_LETTER))
+
+    call("requests/mark_asked", seen=call("requests/of_owner", owner_id=agency)["request"])
+    holdups = call("requests/of_owner", owner_id=agency)["holdups"]
+    assert sum(bool(it["group"].get("asked_at")) for it in holdups) == RUNS_IN_LETTER
+
+
 settings = {**os.environ, "ADMIN_EMAIL": LOGIN["email"], "ADMIN_PASSWORD": LOGIN["password"]}
 with subprocess.Popen([os.environ["PROGRAM"]], env=settings, stdout=subprocess.PIPE) as server:
     try:
         assert server.stdout.readline().startswith(b"ready")
-        main()
+        call("account/sign_in", **LOGIN)
+        race_for_licenses()
+        write_to_agency()
     finally:
         server.terminate()
