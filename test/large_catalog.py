@@ -18,7 +18,11 @@ browser = request.build_opener(request.ProxyHandler({}), request.HTTPCookieProce
 
 def call(export, **arguments):
     url = f"{os.environ['URL'].rstrip('/')}/_calls/{export}"
-    sent = request.Request(url, json.dumps(arguments).encode(), {"content-type": "application/json"})
+    body = json.dumps(arguments).encode()
+
+    # A call that grows with more than one edition's ids will one day be too large for the server.
+    assert len(body) < 50 * PICTURES_IN_EDITION, f"{export} sends {len(body):,} bytes"
+    sent = request.Request(url, body, {"content-type": "application/json"})
     with browser.open(sent, timeout=60) as reply:
         return json.load(reply)
 
