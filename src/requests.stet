@@ -2,6 +2,7 @@
 import calls { Seen }
 import fields
 import time { Date }
+import xxh
 import server/backend { Now, Tx, User }
 import ../share/terms { Printing }
 import ./access
@@ -77,7 +78,19 @@ fn progress(held: [Holdup]) -> Progress {
 
 // ## One owner
 
-pub data Request { owner_id: Text, wants: List<Want> }
+// Stands for a letter, which can ask for too much to be sent back in a call. The checksum only has
+// to notice a change.
+pub data Request { owner_id: Text, checksum: Text }
+
+fn request_for(owner_id: Str, wants: [Want]) -> Request {
+  var hash = xxh.Xxh64()
+  for want in wants {
+    Printing { country, date, copies } = want.printing
+    hash.add("{want.run_id else ""} {want.picture_id} {country.name} {date} {copies}\n")
+  }
+
+  Request { owner_id, checksum: "{hash.digest()}" }
+}
 
 pub data OwnerReport {
   owner: OwnerCard,
@@ -95,7 +108,7 @@ export query of_owner(_user: User, db: State, now: Now, owner_id: Text) -> Owner
   OwnerReport {
     owner: owners.card(db, owner_id),
     pictures: pictures.cards(db, db.pictures.all_with_key(it => it.owner, owner_id).keys()),
-    request: Request { owner_id, wants: wants_in(held) },
+    request: request_for(owner_id, wants_in(held)),
     holdups: held,
   }
 }
@@ -107,6 +120,6 @@ export mutation mark_asked(edit db: State, edit tx: Tx, seen: Seen<Request>) {
   owner_id = seen.value.owner_id
   owner = owners.saved(db, owner_id)
   wants = wants_in(holdups_by(db, owner_id, tx.now))
-  seen.check_unchanged(Request { owner_id, wants })
+  seen.check_unchanged(request_for(owner_id, wants))
   db.owners.put(owner_id, Owner { ..owner, last_asked: Asking { at: tx.now, wants } })
 }

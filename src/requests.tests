@@ -92,6 +92,19 @@ test "an owner has to be asked again for another run of the same size, country a
   })
 }
 
+test "a change to any part of a letter makes it another request" {
+  want = Want { picture_id: "fox", printing: in_june(100), run_id: "first" }
+  changed = each(
+    Want { ..want, picture_id: "owl" },
+    Want { ..want, run_id: "second" },
+    Want { ..want, printing: in_june(101) },
+    Want { ..want, printing: Printing { ..in_june(100), country: :peru } },
+    Want { ..want, printing: Printing { ..in_june(100), date: day("2027-06-02") } },
+  )
+
+  expect request_for("polar", [changed]) != request_for("polar", [want])
+}
+
 fn only_summary(office: Office) -> OwnerSummary {
   copy office.rita.send(Server.requests.summaries())[0]
 }
