@@ -5,6 +5,7 @@ import json
 import os
 import subprocess
 import time
+import timeit
 from concurrent.futures import ThreadPoolExecutor
 from urllib import error, request
 
@@ -92,15 +93,23 @@ def race_for_licenses():
     assert [entry["standing"]["printed"] for entry in call("register/list")] == [0] * PICTURES
 
 
+def seconds_for(export, **arguments):
+    """The best of three tries, so that a busy moment on this machine doesn't count."""
+    return min(timeit.repeat(lambda: call(export, **arguments), number=1, repeat=3))
+
+
 def write_to_agency():
     agency = call("owners/add", details={"name": "Agency"})
     pictures = at_once(lambda n: add_picture(n, agency), range(PICTURES_IN_EDITION))
     edition_id = add_edition(pictures)
     at_once(lambda n: propose(edition_id, 10_000 + n), range(RUNS_IN_LETTER))
 
+    before = seconds_for("runs/list")
     call("requests/mark_asked", seen=call("requests/of_owner", owner_id=agency)["request"])
     holdups = call("requests/of_owner", owner_id=agency)["holdups"]
     assert sum(bool(it["group"].get("asked_at")) for it in holdups) == RUNS_IN_LETTER
+    seconds = seconds_for("runs/list")
+    assert seconds < 3 * before + 0.1, f"runs/list went from {before:.2f} s to {seconds:.2f} s"
 
 
 settings = {**os.environ, "ADMIN_EMAIL": LOGIN["email"], "ADMIN_PASSWORD": LOGIN["password"]}
