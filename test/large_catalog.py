@@ -48,9 +48,12 @@ def add_edition(picture_ids):
     return edition_id
 
 
+def printing_of(copies):
+    return {"country": "kenya", "date": "2999-01-01", "copies": copies}
+
+
 def propose(edition_id, copies):
-    printing = {"country": "kenya", "date": "2999-01-01", "copies": copies}
-    return call("runs/propose", edition_id=edition_id, printing=printing)
+    return call("runs/propose", edition_id=edition_id, printing=printing_of(copies))
 
 
 def propose_edition(picture_ids):
@@ -98,18 +101,42 @@ def seconds_for(export, **arguments):
     return min(timeit.repeat(lambda: call(export, **arguments), number=1, repeat=3))
 
 
+def time_each(queries):
+    return {export: seconds_for(export, **arguments) for export, arguments in queries.items()}
+
+
 def write_to_agency():
     agency = call("owners/add", details={"name": "Agency"})
     pictures = at_once(lambda n: add_picture(n, agency), range(PICTURES_IN_EDITION))
     edition_id = add_edition(pictures)
-    at_once(lambda n: propose(edition_id, 10_000 + n), range(RUNS_IN_LETTER))
+    run_ids = at_once(lambda n: propose(edition_id, 10_000 + n), range(RUNS_IN_LETTER))
 
-    before = seconds_for("runs/list")
+    # These are all the queries that read an owner's row for each item of a list.
+    queries = {
+        "editions/pictures_of": {"id": edition_id},
+        "owners/cards": {},
+        "pictures/list": {},
+        "register/by_picture": {},
+        "register/list": {},
+        "requests/of_owner": {"owner_id": agency},
+        "requests/summaries": {},
+        "run_reports/one": {"id": run_ids[0]},
+        "runs/list": {},
+        "runs/of_edition": {"edition_id": edition_id},
+        "verdicts/try_run": {"edition_id": edition_id, "printing": printing_of(10_000)},
+    }
+    before = time_each(queries)
     call("requests/mark_asked", seen=call("requests/of_owner", owner_id=agency)["request"])
     holdups = call("requests/of_owner", owner_id=agency)["holdups"]
     assert sum(bool(it["group"].get("asked_at")) for it in holdups) == RUNS_IN_LETTER
-    seconds = seconds_for("runs/list")
-    assert seconds < 3 * before + 0.1, f"runs/list went from {before:.2f} s to {seconds:.2f} s"
+
+    after = time_each(queries)
+    slowed = [
+        f"{export} from {before[export]:.2f} s to {after[export]:.2f} s"
+        for export in queries
+        if after[export] > 3 * before[export] + 0.1
+    ]
+    assert not slowed, f"the letter slowed {', '.join(slowed)}"
 
 
 settings = {**os.environ, "ADMIN_EMAIL": LOGIN["email"], "ADMIN_PASSWORD": LOGIN["password"]}
