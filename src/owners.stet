@@ -9,11 +9,15 @@ import ./state { State }
 
 pub data OwnerCard { key id: Text, details: OwnerDetails }
 
-pub fn saved(db: State, id: Str) -> Owner {
-  db.owners.get(id) else fail calls.not_found("That owner isn't on file.")
-}
+fn not_on_file() -> calls.CallError { calls.not_found("That owner isn't on file.") }
 
-pub fn card(db: State, id: Str) -> OwnerCard { OwnerCard { id, details: saved(db, id).details } }
+// This copies their last letter, which can be very long, so it's only for changing the row.
+pub fn saved(db: State, id: Str) -> Owner { db.owners.get(id) else fail not_on_file() }
+
+pub fn card(db: State, id: Str) -> OwnerCard {
+  details = db.owners.read(id, owner => copy owner.details) else fail not_on_file()
+  OwnerCard { id, details }
+}
 
 // When their last letter was sent, if it asked for all of these pictures for this run.
 pub fn asked_at(
@@ -23,12 +27,11 @@ pub fn asked_at(
   printing: Printing,
   picture_ids: [Text],
 ) -> Moment? {
-  asking = try saved(db, id).last_asked
-  wants = asking.wants.filter(
-    it => it.printing == printing and (it.run_id is none or it.run_id == run_id)
-  )
-  is_asked = picture_ids.all(picture_id => wants.any(it => it.picture_id == picture_id))
-  if is_asked { asking.at } else { none }
+  db.owners.read(id, owner => {
+    asking = try owner.last_asked
+    asked = asking.pictures_for(run_id, printing)
+    if picture_ids.all(it => asked.has(it)) { some(asking.at) } else { none }
+  }) else fail not_on_file()
 }
 
 export query cards(_user: User, db: State) -> List<OwnerCard> {

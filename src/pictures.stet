@@ -31,7 +31,7 @@ pub fn card(db: State, id: Str) -> PictureCard {
     id,
     details: picture.details,
     owner_id: picture.owner_id,
-    owner: owners.saved(db, picture.owner_id).details.name,
+    owner: owners.card(db, picture.owner_id).details.name,
     preview_version: picture.preview?.version,
   }
 }

@@ -20,6 +20,17 @@ pub data Want { picture_id: Text, printing: Printing, run_id: Text? = none }
 
 pub data Asking { at: Moment, wants: List<Want> }
 
+pub fn Asking.pictures_for(self, run_id: Text?, printing: Printing) -> Set<Text> {
+  var ids = Set<Text>()
+  for want in @wants {
+    if want.printing == printing and (want.run_id is none or want.run_id == run_id) {
+      ids.add(want.picture_id)
+    }
+  }
+
+  ids
+}
+
 // Whoever holds the rights to some pictures, such as an agency, a museum or a photographer.
 pub data Owner { details: OwnerDetails, last_asked: Asking? = none }
 
