@@ -4,6 +4,7 @@ import server/backend { Tx, User }
 import server/private_rows { Private }
 import ./access
 import ./licenses
+import ./roles { Role }
 import ./rows { Deal, DealDetails }
 import ./state { State }
 
@@ -18,6 +19,10 @@ fn saved(db: State, rank: Int, license_id: Str) -> DealDetails {
 }
 
 export query of_license(user: User, db: State, license_id: Text) -> DealDetails {
+  claim if succeeds {
+    user.role == Role.rights.rank() or user.role == Role.admin.rank()
+  }
+
   saved(db, user.role, license_id)
 }
 
@@ -27,6 +32,10 @@ export mutation update(
   license_id: Text,
   change: Edit<DealDetails>,
 ) -> DealDetails {
+  claim if succeeds {
+    old tx.role == Role.rights.rank() or old tx.role == Role.admin.rank()
+  }
+
   details = change.over(saved(db, tx.role, license_id))
   _ = licenses.saved(db, license_id)
   db.deals.put(license_id, Private(department, Deal { details }))

@@ -39,6 +39,14 @@ export mutation record(edit db: State, edit tx: Tx, seen: Seen<Order>) {
     }
   }
 
+  // No other picture or run is charged.
+  claim if succeeds {
+    every key: (Text, Text) {
+      db.charges.row(key) == (old db).charges.row(key)
+        or (key.0 == seen.value.run.id and seen.value.picture_ids.has(key.1))
+    }
+  }
+
   access.permit(tx.role, :manage_printing)
   id = seen.value.run.id
   run = runs.proposal(db, id)
@@ -52,6 +60,10 @@ export mutation record(edit db: State, edit tx: Tx, seen: Seen<Order>) {
     invariant every i in 0..done { db.charges.row((id, picture_ids[i])) is not none }
     invariant every i in 0..done {
       is_charged_as_shown(old db, db, id, picture_ids[i], printing)
+    }
+
+    invariant every key: (Text, Text) {
+      db.charges.row(key) == (old db).charges.row(key) or (key.0 == id and picture_ids.has(key.1))
     }
 
     invariant every i in 0..done { db.pictures.row(picture_ids[i]) is not none }
@@ -114,6 +126,11 @@ fn charge(edit db: State, run_id: Str, picture_id: Str, printing: Printing) {
 }
 
 export mutation cancel(edit db: State, edit tx: Tx, seen: Seen<RunCard>, reason: Reason) {
+  // No other run gives its copies back.
+  claim every other: Text {
+    other == seen.value.id or db.runs.row(other) == (old db).runs.row(other)
+  }
+
   id = seen.value.id
   run = runs.saved(db, id)
   access.permit_cancel(tx.role, run.printing.date, tx.now)

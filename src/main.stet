@@ -14,6 +14,7 @@ import server/private_rows
 import server/saved_state
 import ./access
 import ./agreement
+import ./deals
 import ./people
 import ./privacy
 import ./routes
@@ -21,6 +22,9 @@ import ./state { database }
 
 // Only access.open_deal can look at a license's fee and notes.
 claim never uses private_rows.read_as except [access.open_deal]
+
+// It takes its caller's word for the role, so no other call or download may use it.
+claim never uses access.open_deal except [deals.of_license, deals.update]
 
 fn main() {
   system.private_file_modes()  // so that this machine's other users can't read what it saves

@@ -104,11 +104,11 @@ pub fn Charge.copies(self) -> Int {
 
 // The limit on copies is for all of a license's charges together, so it isn't tested here.
 pub fn Charge.is_within(self, terms: Terms) -> Bool {
-  // The invariants and the code both call this, so they wouldn't notice if it allowed too much.
-  claim if result and not @is_canceled {
-    terms.first_day <= @printing.date <= terms.last_day
-      and if terms.territory is :only(countries) { countries.has(@printing.country) }
-  }
+  // The invariants and the code both call this, so they'd agree on a mistake in it.
+  claim result
+    == (@is_canceled
+      or (terms.first_day <= @printing.date <= terms.last_day
+        and if terms.territory is :only(countries) { countries.has(@printing.country) }))
 
   @is_canceled
     or (terms.territory.includes(@printing.country)

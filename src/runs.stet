@@ -36,6 +36,12 @@ table status_for(outcome: verdicts.Outcome) -> Status {
 }
 
 fn status(db: State, id: Str, run: Run, now: Moment) -> Status {
+  spec picture_ids = db.editions.row(run.edition_id)?.picture_ids else []
+  claim if succeeds {
+    (result == :cleared)
+      == (run.recorded is none and verdicts.is_cleared(db, picture_ids, run.printing, now))
+  }
+
   match run.stage() {
     :proposed =>
       status_for(verdicts.outcome(verdicts.subjects(db, run.edition_id), run.printing, now))

@@ -1,6 +1,6 @@
 // Puts the saved licenses to clearance.stet, and describes its answer for the page.
 import server/backend { Now, User }
-import ../share/terms { Printing }
+import ../share/terms { Copies, Printing }
 import ./calendar
 import ./clearance { Gap, Grant, Subject }
 import ./editions
@@ -86,9 +86,11 @@ spec fn is_as_saved(db: State, fetched: Subject) -> Bool {
     }
 }
 
-proof fn covered_as_saved(db: State, fetched: Subject, printing: Printing) {
+proof fn covered_as_saved(db: State, fetched: Subject) {
   require is_as_saved(db, fetched)
-  claim clearance.is_covered(fetched, printing) == is_licensed(db, fetched.picture_id, printing)
+  claim every printing: Printing {
+    clearance.is_covered(fetched, printing) == is_licensed(db, fetched.picture_id, printing)
+  }
 }
 
 spec fn is_listed(groups: [OwnerToAsk], picture_id: Str) -> Bool {
@@ -108,6 +110,11 @@ spec fn describes(listed: Blocker, blocking: Subject, printing: Printing) -> Boo
           and it.copies_left == grant.terms.copy_limit - grant.printed
       }
     }
+}
+
+spec fn has_exact_remainder(db: State, shown: Covered, printing: Printing) -> Bool {
+  grant = saved_grant(db, shown.picture.id, shown.license.id) else return false
+  grant.printed + printing.copies + shown.left_after == grant.terms.copy_limit
 }
 
 // ## Judging a run
@@ -139,6 +146,8 @@ pub fn outcome(chosen: [Subject], printing: Printing, now: Moment) -> Outcome {
     == (chosen.size > 0
       and not calendar.has_passed(printing.date, now)
       and every picture in chosen { clearance.is_covered(picture, printing) })
+  claim (result == :date_passed) == calendar.has_passed(printing.date, now)
+  claim (result == :no_pictures) == (chosen.size == 0 and result != :date_passed)
 
   if calendar.has_passed(printing.date, now) { return :date_passed }
   if clearance.clear(chosen, printing) is not none { return :cleared }
@@ -146,11 +155,22 @@ pub fn outcome(chosen: [Subject], printing: Printing, now: Moment) -> Outcome {
 }
 
 // `run_id` is none for a run that hasn't been proposed.
-pub fn judge(db: State, edition_id: Str, run_id: Text?, printing: Printing, now: Moment) -> Verdict {
+pub fn judge(
+  db: State,
+  edition_id: Str,
+  run_id: Text?,
+  printing: Printing,
+  now: Moment,
+) -> Verdict {
   spec picture_ids = db.editions.row(edition_id)?.picture_ids else []
   claim if succeeds { are_on_file(db, picture_ids) and result.printing == printing }
   claim if succeeds {
     (result.outcome == :cleared) == is_cleared(db, picture_ids, printing, now)
+  }
+
+  // The page only lists the pictures of a run that's blocked.
+  claim if succeeds and picture_ids.size > 0 and not calendar.has_passed(printing.date, now) {
+    result.outcome is :cleared | :blocked
   }
 
   // Each picture that no license covers is listed under its owner, and no other is.
@@ -194,11 +214,26 @@ pub fn judge(db: State, edition_id: Str, run_id: Text?, printing: Printing, now:
     }
   }
 
+  // The figures that an editor plans the next run by are exact.
+  claim if succeeds {
+    every it in result.covered { has_exact_remainder(db, it, printing) }
+  }
+
+  claim if succeeds {
+    every copies: Copies {
+      (copies <= result.most_copies)
+        == (picture_ids.size > 0
+          and every id in picture_ids { is_licensed(db, id, Printing { ..printing, copies }) })
+    }
+  }
+
   chosen = subjects(db, edition_id)
   prove every it in chosen {
-    clearance.is_covered(it, printing) == is_licensed(db, it.picture_id, printing)
+    every other: Printing {
+      clearance.is_covered(it, other) == is_licensed(db, it.picture_id, other)
+    }
   } by {
-    covered_as_saved(db, it, printing)
+    covered_as_saved(db, it)
   }
 
   Verdict {
@@ -218,10 +253,21 @@ export query try_run(
   edition_id: Text,
   printing: Printing,
 ) -> Verdict {
+  spec picture_ids = db.editions.row(edition_id)?.picture_ids else []
+  claim if succeeds {
+    result.printing == printing
+      and (result.outcome == :cleared) == is_cleared(db, picture_ids, printing, now)
+  }
+
   judge(db, edition_id, none, printing, now)
 }
 
-pub fn owners_to_ask(db: State, chosen: [Subject], run_id: Text?, printing: Printing) -> List<OwnerToAsk> {
+pub fn owners_to_ask(
+  db: State,
+  chosen: [Subject],
+  run_id: Text?,
+  printing: Printing,
+) -> List<OwnerToAsk> {
   claim if succeeds {
     every it in chosen {
       clearance.is_covered(it, printing) or is_listed(result, it.picture_id)
@@ -240,11 +286,17 @@ pub fn owners_to_ask(db: State, chosen: [Subject], run_id: Text?, printing: Prin
     }
   }
 
-  groups = clearance.blockers(chosen, printing).map(group => owner_to_ask(db, group, run_id, printing))
+  groups =
+    clearance.blockers(chosen, printing).map(group => owner_to_ask(db, group, run_id, printing))
   groups.sorted_by(group => (-group.blockers.size, group.owner.details.name[..]))
 }
 
-fn owner_to_ask(db: State, group: clearance.Blockers, run_id: Text?, printing: Printing) -> OwnerToAsk {
+fn owner_to_ask(
+  db: State,
+  group: clearance.Blockers,
+  run_id: Text?,
+  printing: Printing,
+) -> OwnerToAsk {
   claim if succeeds {
     result.owner.id == group.owner_id
       and result.blockers.size == group.subjects.size
@@ -286,6 +338,7 @@ fn covered(db: State, candidate: Subject, printing: Printing) -> Covered? {
     if result is some(it) {
       it.picture.id == candidate.picture_id
         and is_first_choice(db, it.picture.id, printing, it.license.id)
+        and has_exact_remainder(db, it, printing)
     }
   }
 
