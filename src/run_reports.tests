@@ -12,6 +12,7 @@ import ./verdicts { enter_run }
 with scenarios
 
 test "an editor proposes a run, cuts it to fit, records it, and cancels it" with test_tabs {
+  set_time_limit(2m)
   play(() => {
     shared = SharedFox()
     office = shared.office
