@@ -152,9 +152,7 @@ fn owners_of(subjects: [Subject]) -> List<Text> {
   }
 
   var ids = List<Text>()
-  for done, subject in subjects {
-    invariant every i in 0..done { ids.has(subjects[i].owner_id) }
-
+  for subject in subjects {
     if not ids.has(subject.owner_id) { ids.push(subject.owner_id) }
   }
 

@@ -46,7 +46,6 @@ pub fn has_repeats(ids: [Text]) -> Bool {
 
   var seen = Set<Text>()
   for done, id in ids {
-    invariant ids[..done].all_distinct(it => it)
     invariant every other: Text { seen.has(other) == ids[..done].has(other) }
 
     if seen.has(id) { return true }

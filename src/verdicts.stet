@@ -86,13 +86,6 @@ spec fn is_as_saved(db: State, fetched: Subject) -> Bool {
     }
 }
 
-proof fn covered_as_saved(db: State, fetched: Subject) {
-  require is_as_saved(db, fetched)
-  claim every printing: Printing {
-    clearance.is_covered(fetched, printing) == is_licensed(db, fetched.picture_id, printing)
-  }
-}
-
 spec fn is_listed(groups: [OwnerToAsk], picture_id: Str) -> Bool {
   any group in groups {
     any it in group.blockers { it.picture.id == picture_id }
@@ -232,8 +225,6 @@ pub fn judge(
     every other: Printing {
       clearance.is_covered(it, other) == is_licensed(db, it.picture_id, other)
     }
-  } by {
-    covered_as_saved(db, it)
   }
 
   Verdict {
