@@ -31,21 +31,26 @@ About every change that the server can make, so for any order of editors and rig
 
 About the verdict, from the saved rows to the answer that the server works out (src/verdicts.stet and src/clearance.stet).
 
-- A run is cleared exactly when its date hasn't passed, its edition has pictures, and each of them has a single saved license that covers all of it.
+- A run is cleared exactly when its date hasn't passed, its edition has pictures, and each of them has a single saved license that covers all of it. That goes for a proposal's verdict, a check, and the status that's worked out for the lists of runs. If only the licenses fall short, the verdict is that it's blocked.
 - Every picture that has no such license is listed under its own owner, and no other is listed.
 - Each license of a listed picture is shown with the copies that it has left, and with just the reasons that are true of it: withdrawn, wrong country, not started, ended, or too few copies.
-- Every other picture is shown with the covering license that ends soonest, and on a tie with the lowest id. That ids follow the order of entry is only tested.
-- Grouping repeats no owner or picture, and "a run of up to N would clear" is exact. These two are proved of clearance.stet's answers, and copying those into the verdict is only tested.
+- Every other picture is shown with the covering license that ends soonest, and on a tie with the lowest id, and with the copies that it would have left. That ids follow the order of entry is only tested.
+- "A run of up to N would clear" is exact.
+- Grouping repeats no owner or picture. That's proved of clearance.stet's answer, and copying it into the verdict is only tested.
 
-About recording (src/agreement.stet and src/ledger.stet).
+These go by ids. That the right names, titles and terms are put beside them is only tested.
+
+About recording (src/agreement.stet, src/ledger.stet and src/records.stet).
 
 - If an editor or an admin opens a proposal and records it before anything changes, it's refused exactly when it wasn't shown as cleared. Each picture is charged to the very license that was shown.
 - If the licenses have changed meanwhile, it goes by the verdict at the moment of recording, which may use another license.
+- Recording charges no other picture or run, and canceling a run changes no other run.
+- Until its date has passed, a recorded run gets a warning exactly when one of its licenses is withdrawn, or its edition has a picture that it wasn't cleared with. Which pictures that names, and showing it as "Look again", are only tested.
 
 About fees and notes (src/privacy.stet and src/access.stet).
 
-- Entering, changing or removing a license's fee or notes makes no difference to any query's reply or refusal, for anyone but rights staff and admins. That covers the queries listed in privacy.stet, which today is all but the admins' list of people. That a mutation, the spreadsheet or a preview gives nothing away is only tested.
-- Only one function can read them, and only when it's given the role of rights staff or an admin.
+- Entering, changing or removing a license's fee or notes makes no difference to any query's reply or refusal, for anyone but rights staff and admins. That covers the queries listed in privacy.stet, which today is all but the admins' list of people.
+- Only the call that shows them and the one that edits them can read them, and each succeeds only for rights staff or an admin. That the edit's refusal gives nothing away is only tested, and so is that no mutation, spreadsheet or preview shows whether a license has any.
 
 The proofs take Stet's store at its word, including that it makes changes one at a time, and trust sign-in to give the caller's role. They're about calls that end without a panic, and say nothing of timing.
 
@@ -53,13 +58,13 @@ The proofs take Stet's store at its word, including that it makes changes one at
 Each change is checked for these two before it's saved: that only an admin sets someone else's name, and that no two owners have the same name.
 
 ## What's only tested
-Everything on the page; that asking for a verdict gets one, and that a check with no proposal passes on what was asked; that a fair change other than a recording is accepted; the copies shown as left after a run; statuses, records, letters and the spreadsheet; and accounts.
+Everything on the page; that asking for a verdict gets one, and that a check and a run's screen pass on all of it; that a fair change other than a recording is accepted; the other statuses, records, letters, who counts as asked, and the spreadsheet; and accounts.
 
-- src/mixed_work.tests compares the server with a plain model after each step of a drawn mix of proposing, recording, canceling, amending and withdrawing, on editions that share pictures of several licenses each.
+- src/mixed_work.tests compares the server with a plain model after each step of a drawn mix of proposing, recording, canceling, amending, withdrawing and writing to owners, on editions that share pictures of several licenses each.
 - src/access.tests has each role, a disabled member and a signed-out one try the calls, the spreadsheet and the previews.
 - src/deals.tests checks that an editor, a reader and a visitor are sent the same whatever a fee and its notes are, whether they're blank, and whether they were ever entered.
 - Other scenes cover colleagues who race, screens that are out of date, lost replies, crashes and dates that pass.
-- test/large_catalog.py races twenty runs on the built server, with 2,000 pictures, and then cancels those that won.
+- test/large_catalog.py races twenty runs on the built server, with 2,000 pictures, and then cancels those that won. It also sends a letter about 40 runs of 600 pictures, and checks that no list is much slower for it.
 
 ## Finding your way
 Start at src/clearance.stet, which is the brief's rule. src/rows.stet has what's saved, src/state.stet the rules about it, and src/ledger.stet records runs. The page starts in site/src/app.stet. src/sample_press.tests fills a scene with a small catalog, for screenshots.
@@ -71,7 +76,7 @@ The page uses Stet's look, data tables, dialogs, tabs, menus, toasts, tooltips, 
 - sortable, panes and tree_view, since an edition's pictures have no order, and each screen is one flat list or record.
 - shortcuts, since no action is frequent enough to need a key.
 
-Lists are sent whole and paged in the browser, which suits a catalog of a few thousand pictures.
+Lists are sent whole and paged in the browser, which suits a catalog of a few thousand pictures. Every proposal is judged afresh whenever the runs are listed, which takes about 0.2 s for 50 proposals of 600 pictures.
 
 ## Putting it online
 Stet's pages are experimental, and `stet doc KNOWN.pages` lists their known bugs.

@@ -95,8 +95,7 @@ pub fn clear(subjects: [Subject], printing: Printing) -> List<Grant>? {
     }
   }
 
-  // Whatever the terms are, nothing is printed from an owner who has never agreed, or has said
-  // stop.
+  // Whatever the terms are, no picture is printed if it has no license, or only withdrawn ones.
   claim every subject in subjects {
     if subject.grants.all(grant => grant.is_withdrawn) { result is none }
   }
