@@ -18,10 +18,17 @@ pub PictureIndexes is store.Indexes<Text, Picture> {
   fn add_keys(edit self, _id: Text, picture: Picture) { @owner.add(picture.owner_id) }
 }
 
-pub data LicenseIndexes { picture: store.Index<Text> }
+pub fn reference_key(license: License) -> (Text, Text) {
+  (license.picture_id, name_key(license.details.reference))
+}
+
+pub data LicenseIndexes { picture: store.Index<Text>, reference: store.Index<(Text, Text)> }
 
 pub LicenseIndexes is store.Indexes<Text, License> {
-  fn add_keys(edit self, _id: Text, license: License) { @picture.add(license.picture_id) }
+  fn add_keys(edit self, _id: Text, license: License) {
+    @picture.add(license.picture_id)
+    @reference.add(reference_key(license))
+  }
 }
 
 pub data EditionIndexes { picture: store.Index<Text> }

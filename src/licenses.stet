@@ -9,6 +9,7 @@ import ./clearance { Grant }
 import ./pictures
 import ./rows { License, LicenseDetails }
 import ./state { State }
+import ./twins
 
 // What someone goes by when they withdraw or delete a license.
 pub data LicenseCard { key id: Text, details: LicenseDetails, is_withdrawn: Bool }
@@ -77,8 +78,9 @@ export mutation add(
 ) -> Text {
   access.permit(tx.role, :manage_rights)
   _ = pictures.saved(db, picture_id)
-  id = tx.new_id()
-  db.licenses.insert(id, License { picture_id, details })
+  (id, license) = (tx.new_id(), License { picture_id, details })
+  twins.check_none_is_made(db, id, license)
+  db.licenses.insert(id, license)
   id
 }
 
@@ -91,6 +93,7 @@ export mutation amend(
   access.permit(tx.role, :manage_rights)
   var license = saved(db, id)
   license.details = change.over(license.details)
+  twins.check_none_is_made(db, id, license)
   db.licenses.put(id, license)
   check_still_covers(db, id, license.details.terms)
   license.details

@@ -12,7 +12,7 @@ import ./main { play }
 import ./office { Office }
 import ./office_model { License, Model, Run }
 import ./register
-import ./rows { LicenseDetails }
+import ./rows { LicenseDetails, Reference }
 import ./run_reports
 import ./runs { RunCard }
 import ./verdicts { Verdict }
@@ -46,12 +46,14 @@ fn Desk.new(seed: u64) -> Desk {
   }
 
   var desk = Desk { office, model, dice: random.new(seed) }
-  for i in 0..9 { desk.add_license(ids[i % 3]) }
+  for i in 0..9 { desk.add_license(ids[i % 3], references[i / 3]) }
   desk
 }
 
 // ## What's drawn
 // Small numbers make it likely that a run falls on the very edge of a license.
+
+const references: List<Reference> = ["A", "B", "C", " a ", "D", "E"]
 
 fn march(number: Int) -> Date { Date.of(2027, 3, number) else panic("March has that day") }
 
@@ -80,7 +82,7 @@ fn Desk.draw_printing(edit self) -> Printing {
 fn Desk.take_step(edit self) {
   if @model.runs.is_empty() { return @propose(@draw_printing()) }
   picture_id = @one_of(@model.owner_ids.keys())
-  if @model.licenses.is_empty() { return @add_license(picture_id) }
+  if @model.licenses.is_empty() { return @add_license(picture_id, "A") }
 
   (run_at, license_at) = (@dice.below(@model.runs.size), @dice.below(@model.licenses.size))
   match @dice.below(36) {
@@ -92,7 +94,7 @@ fn Desk.take_step(edit self) {
     20..=22 => @amend(license_at)
     23..=24 => @withdraw_or_restore(license_at)
     25 => @delete_license(license_at)
-    26 => @add_license(picture_id)
+    26 => @add_license(picture_id, @one_of(references))
     27 => @add_or_remove(picture_id)
     28 => @wait_a_day()
     29..=31 => @write_to_owner()
@@ -145,28 +147,33 @@ fn Desk.cancel(edit self, at: Int) {
   if run.stage == :recorded { @model.runs[at].stage = :canceled }
 }
 
-fn Desk.add_license(edit self, picture_id: Str) {
-  terms = @draw_terms()
-  @model.licenses.push(License { id: @office.license(picture_id, "L", terms), picture_id, terms })
+fn Desk.add_license(edit self, picture_id: Str, reference: Reference) {
+  license = License { id: "", picture_id, reference, terms: @draw_terms() }
+  entry = Server.licenses.add(picture_id, details_of(license))
+  if @model.has_twin(license) {
+    expect @office.rita.post_call(entry).status() == 400
+  } else {
+    @model.licenses.push(License { ..license, id: @office.rita.send(entry) })
+  }
 }
 
-fn details_with(terms: Terms) -> LicenseDetails { LicenseDetails { reference: "L", terms } }
+fn details_of(license: License) -> LicenseDetails {
+  LicenseDetails { reference: license.reference, terms: license.terms }
+}
 
 fn card(license: License) -> LicenseCard {
-  LicenseCard {
-    id: license.id,
-    details: details_with(license.terms),
-    is_withdrawn: license.is_withdrawn,
-  }
+  LicenseCard { id: license.id, details: details_of(license), is_withdrawn: license.is_withdrawn }
 }
 
 fn Desk.amend(edit self, at: Int) {
   (terms, license) = (@draw_terms(), @model.licenses[at])
-  is_allowed = @model.may_amend(license, terms)
-  change = Edit.of(details_with(license.terms), details_with(terms))
+  reference = @one_of([copy license.reference, copy license.reference, @one_of(references)])
+  amended = License { ..license, reference, terms }
+  is_allowed = @model.may_amend(license, terms) and not @model.has_twin(amended)
+  change = Edit.of(details_of(license), details_of(amended))
   reply = @office.rita.post_call(Server.licenses.amend(license.id, change))
   expect reply.status() == status_for(is_allowed)
-  if is_allowed { @model.licenses[at].terms = terms }
+  if is_allowed { @model.licenses[at] = amended }
 }
 
 fn Desk.withdraw_or_restore(edit self, at: Int) {

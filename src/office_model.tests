@@ -1,13 +1,20 @@
 // A slow, plain version of the rules in SPEC.md and NOTES.md, which mixed_work.tests compares with
 // the server. It keeps no totals, and calls none of the server's code.
 import time { Date }
+import ../share/countries { Country }
 import ../share/terms { Printing, Terms }
 import ./clearance { Gap }
-import ./rows { Stage }
+import ./rows { Reference, Stage }
 import ./runs { Status }
 import ./verdicts { Outcome }
 
-pub data License { id: Text, picture_id: Text, terms: Terms, is_withdrawn: Bool = false }
+pub data License {
+  id: Text,
+  picture_id: Text,
+  reference: Reference,
+  terms: Terms,
+  is_withdrawn: Bool = false,
+}
 
 // `charged` has each picture's id, with its license's.
 pub data Run {
@@ -102,6 +109,21 @@ pub fn Model.as_recorded(self, run: Run) -> Run {
   })
 
   Run { ..run, stage: :recorded, charged }
+}
+
+// Two licenses share a country and a day if some run falls within both.
+pub fn Model.has_twin(self, license: License) -> Bool {
+  namesakes = @licenses_of(license.picture_id).filter(it => {
+    it.id != license.id
+      and it.reference.trim().lower_ascii() == license.reference.trim().lower_ascii()
+  })
+
+  namesakes.any(other => Country.all.any(country => {
+    [license.terms.first_day, other.terms.first_day].any(date => {
+      printing = Printing { country, date, copies: 1 }
+      [license.terms, other.terms].all(it => gaps_in_place_and_time(it, printing).is_empty())
+    })
+  }))
 }
 
 pub fn Model.may_amend(self, license: License, terms: Terms) -> Bool {

@@ -1,10 +1,23 @@
-// How runs and their charges may change. state.stet names each of these, and tests it after every
-// change.
+// How licenses, runs and their charges may change. state.stet names each of these, and tests it
+// after every change.
 import server/saved_state { Tx }
 import ./access
 import ./calendar
 import ./rows { Charge, Run }
 import ./state { State }
+import ./twins
+
+// This isn't an invariant, since earlier releases saved twins.
+pub fn no_twins_are_made(before: State, after: State) -> Bool {
+  after.licenses.all_changes(before.licenses, (id, was, now) => {
+    license = now else return true
+    twins.namesakes(after, license).all(other_id => {
+      other_id == id
+        or not twins.are_twins(license, after.licenses.get(other_id))
+        or twins.are_twins(was, before.licenses.get(other_id))
+    })
+  })
+}
 
 // The invariants add that each charge is for the whole run, and is within its license's terms.
 pub fn only_cleared_runs_are_recorded(before: State, after: State) -> Bool {

@@ -76,6 +76,10 @@ pub State is saved_state.Stored {
     )
     proved require kept_rights
 
+    kept_contracts =
+      tx.keeps_rule("no new pair of licenses are twins", rules.no_twins_are_made(before, after))
+    proved require kept_contracts
+
     printing_is_same = editions.all_changes(before.editions, (_, _, _) => false)
       and runs.all_changes(before.runs, (_, was, now) => rules.is_cancellation(was, now))
     kept_printing = tx.keeps_rule(

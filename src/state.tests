@@ -84,6 +84,28 @@ test "a license's picture is on file" {
   expect broken_by(:rights, db => db.licenses.put("new", license_for("owl", for_2027(1)))) == rule
 }
 
+test "no new pair of licenses are twins" {
+  rule = "no new pair of licenses are twins"
+  twin = license_for("fox", for_2027(7))
+  renamed = License { ..twin, details: LicenseDetails { ..twin.details, reference: "PA-2" } }
+  expect broken_by(:rights, db => db.licenses.put("new", twin)) == rule
+  expect broken_by(:rights, db => db.licenses.put("new", renamed)) == ""
+  expect broken_after(
+    db => db.licenses.put("new", renamed),
+    :rights,
+    db => db.licenses.put("new", twin),
+  ) == rule
+
+  // A pair that's already saved can change, but can't be joined by a third.
+  for (id, broken) in [("old", ""), ("third", rule)] {
+    expect broken_after(
+      db => db.licenses.put("old", twin),
+      :rights,
+      db => db.licenses.put(id, license_for("fox", for_2027(8))),
+    ) == broken
+  }
+}
+
 test "only production editors change editions, and propose and record runs" {
   other: Role = each(:reader, :rights)
   expect broken_by(:editor, db => db.editions.put("oceans", edition_with([]))) == ""

@@ -1,0 +1,57 @@
+// Twins are two licenses that look like one contract entered twice, which would double its copies.
+import calls
+import time { Date }
+import ../share/countries { Country }
+import ../share/terms { Terms }
+import ./indexes
+import ./rows { License }
+import ./state { State }
+
+spec fn includes(terms: Terms, country: Country) -> Bool {
+  if terms.territory is :only(countries) { countries.has(country) } else { true }
+}
+
+spec fn lasts_through(terms: Terms, day: Date) -> Bool { terms.first_day <= day <= terms.last_day }
+
+fn overlap(one: Terms, other: Terms) -> Bool {
+  claim result
+    == ((any country: Country { includes(one, country) and includes(other, country) })
+      and any day: Date { lasts_through(one, day) and lasts_through(other, day) })
+
+  one.first_day <= other.last_day and other.first_day <= one.last_day and match one.territory {
+    :worldwide => true
+    :only(countries) => countries.any(country => other.territory.includes(country))
+  }
+}
+
+// Withdrawn licenses count too. One that isn't on file has no twin.
+pub fn are_twins(one: License?, other: License?) -> Bool {
+  (some(first), some(second)) = (one, other) else return false
+  first.picture_id == second.picture_id
+    and overlap(first.details.terms, second.details.terms)
+    and indexes.name_key(first.details.reference) == indexes.name_key(second.details.reference)
+}
+
+// The ids of the picture's licenses that have this one's reference, which may include its own.
+pub fn namesakes(db: State, license: License) -> List<Text> {
+  db.licenses.all_with_key(it => it.reference, indexes.reference_key(license)).keys()
+}
+
+// Call this before saving `license` under `id`. Twins that are already saved can still be amended.
+pub fn check_none_is_made(db: State, id: Str, license: License) {
+  was = db.licenses.get(id)
+  for other_id in namesakes(db, license) {
+    other = db.licenses.get(other_id) else panic("its key was just listed")
+    if other_id != id and are_twins(license, other) and not are_twins(was, other) {
+      fail calls.invalid(refusal(other), field: "reference")
+    }
+  }
+}
+
+fn refusal(on_file: License) -> Text {
+  terms = on_file.details.terms
+  kind = if on_file.is_withdrawn { "the withdrawn license" } else { "license" }
+  "This picture already has {kind} {on_file.details.reference} "
+    + "({terms.territory.in_words()}, {terms.first_day} to {terms.last_day}). "
+    + "Amend that one, or use another reference for separate terms."
+}

@@ -1,0 +1,156 @@
+import calls { Edit, Seen }
+import tasks
+import test_tabs { css }
+import server/scenarios
+import ../share/terms { Territory }
+import ./licenses { LicenseCard }
+import ./main { play }
+import ./office { Office, day }
+import ./people { invited }
+import ./rows { LicenseDetails, Reference }
+import ./register
+
+fn for_2030(territory: Territory) -> Terms {
+  Terms { territory, first_day: day("2030-01-01"), last_day: day("2030-12-31"), copy_limit: 1_000 }
+}
+
+fn license(picture_id: Str, reference: Reference, terms: Terms) -> License {
+  License { picture_id, details: LicenseDetails { reference, terms } }
+}
+
+test "twins share a picture, a reference, a country and a day" {
+  terms = for_2030(:only([:kenya, :peru]))
+  first = license("volcano", "Café 7", terms)
+  one_day_before = Terms { ..terms, first_day: day("2029-01-01"), last_day: day("2030-01-01") }
+  for twin in [
+    license("volcano", " CAFÉ   7 ", terms),
+    license("volcano", "Café 7", for_2030(:worldwide)),
+    license("volcano", "Café 7", for_2030(:only([:canada, :peru]))),
+    license("volcano", "Café 7", one_day_before),
+    License { ..first, is_withdrawn: true },
+  ] {
+    expect are_twins(first, twin) and are_twins(twin, first)
+  }
+
+  for stranger in [
+    license("glacier", "Café 7", terms),
+    license("volcano", "Café7", terms),
+    license("volcano", "Café 7", for_2030(:only([:canada]))),
+    license("volcano", "Café 7", Terms { ..one_day_before, last_day: day("2029-12-31") }),
+  ] {
+    expect not are_twins(first, stranger) and not are_twins(stranger, first)
+  }
+}
+
+fn amend(office: Office, id: Str, was: LicenseDetails, now: LicenseDetails) {
+  _ = office.rita.send(Server.licenses.amend(id, Edit.of(was, now)))
+}
+
+test "a license that shares one day with its namesake is refused, even if that's withdrawn"
+    with scenarios {
+  play(() => {
+    office = Office()
+    volcano = office.picture("Volcano", office.owner("North Light"))
+    details = LicenseDetails { reference: "NL-7", terms: for_2030(:worldwide) }
+    id = office.license(volcano, details.reference, details.terms)
+    sharing = Terms {
+      territory: :only([:kenya]),
+      first_day: day("2030-12-31"),
+      last_day: day("2031-12-31"),
+      copy_limit: 500,
+    }
+
+    expect office.license(volcano, " nl-7 ", sharing) fails e
+      and e.message.contains("has license NL-7 (Worldwide, 2030-01-01 to 2030-12-31)")
+    seen = Seen.of(LicenseCard { id, details, is_withdrawn: false })
+    office.rita.send(Server.licenses.set_withdrawn(seen, true))
+    expect office.license(volcano, " nl-7 ", sharing) fails e
+      and e.message.contains("has the withdrawn license NL-7")
+
+    renewal = LicenseDetails {
+      reference: " nl-7 ",
+      terms: Terms { ..sharing, first_day: day("2031-01-01") },
+    }
+
+    renewal_id = office.license(volcano, renewal.reference, renewal.terms)
+    expect amend(office, renewal_id, renewal, LicenseDetails { ..renewal, terms: sharing }) fails e
+      and e.message.contains("has the withdrawn license NL-7")
+    expect office.ed.send(Server.register.list()).map(it => copy it.standing.license.details)
+      == [details, renewal]
+  })
+}
+
+test "one reference can have separate countries, and be used for other pictures" with scenarios {
+  play(() => {
+    office = Office()
+    owner = office.owner("North Light")
+    _ = office.license(office.picture("Volcano", owner), "NL-7", for_2030(:worldwide))
+    glacier = office.picture("Glacier", owner)
+    _ = office.license(glacier, "NL-7", for_2030(:only([:kenya])))
+    canada = LicenseDetails { reference: "NL-7", terms: for_2030(:only([:canada])) }
+    id = office.license(glacier, canada.reference, canada.terms)
+
+    both = LicenseDetails { ..canada, terms: for_2030(:only([:canada, :kenya])) }
+    expect amend(office, id, canada, both) fails e and e.message.contains("NL-7 (Kenya, ")
+
+    // Nor can it get there by way of another reference.
+    renamed = LicenseDetails { ..both, reference: "NL-9" }
+    amend(office, id, canada, renamed)
+    expect amend(office, id, renamed, both) fails e and e.message.contains("NL-7 (Kenya, ")
+  })
+}
+
+test "of two people who save twins at once, just one succeeds" with scenarios {
+  set_time_limit(2m)
+  is_amendment = each(false, true)
+  play(() => {
+    (office, rory) = (Office(), invited("rory", :rights).0)
+    glacier = office.picture("Glacier", office.owner("North Light"))
+    other = LicenseDetails { reference: "NL-1", terms: for_2030(:worldwide) }
+    other_id = office.license(glacier, other.reference, other.terms)
+    details = LicenseDetails { ..other, reference: "NL-8" }
+    simulate(only: [], () => {
+      replies = tasks.map_index(2, i => if i == 0 {
+        office.rita.post_call(Server.licenses.add(glacier, details))
+      } else if is_amendment {
+        rory.post_call(Server.licenses.amend(other_id, Edit.of(other, details)))
+      } else {
+        rory.post_call(Server.licenses.add(glacier, details))
+      })
+
+      expect replies.map(reply => reply.status()).sorted() == [200, 400]
+    })
+
+    saved = rory.send(Server.licenses.of_picture(glacier))
+    expect saved.count(it => it.license.details == details) == 1
+  })
+}
+
+test "the form says what to do about a twin, and keeps what was typed" with scenarios, test_tabs {
+  play(() => {
+    office = Office()
+    volcano = office.picture("Volcano", office.owner("North Light"))
+    _ = office.license(volcano, "NL-7", for_2030(:worldwide))
+    tab = office.rita.open_tab("/pictures/{volcano}")
+    tab.click("Enter a license")
+    tab.click("Worldwide")
+    typed: List<(Text, Text)> = [
+      ("Reference", "nl-7"),
+      ("First day", "2030-06-01"),
+      ("Last day", "2031-05-31"),
+      ("Copy limit", "500"),
+    ]
+
+    for (label, text) in typed { tab.type(label, text) }
+    tab.click("Add")
+    expect tab.texts(css(".field-error")) == [
+      "This picture already has license NL-7 (Worldwide, 2030-01-01 to 2030-12-31). "
+        + "Amend that one, or use another reference for separate terms.",
+    ]
+
+    expect typed.all(((label, text)) => tab.value(label) == text)
+    tab.type("Reference", "NL-7b")
+    tab.click("Add")
+    expect tab.texts(css(".license h3")) == ["NL-7", "NL-7b"]
+  })
+}
