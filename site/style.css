@@ -70,6 +70,7 @@ fieldset[name=code] { display: contents }
 
 /* Licenses */
 .license h3 { flex: none; margin: 0; font-size: 1.05rem }
+.badges { --gap: .25rem }
 .uses { border-top: 1px solid var(--border) }
 .deal { display: flex; align-items: center; gap: .6rem; padding: .2rem .25rem .2rem .75rem; border-radius: var(--radius); background: var(--muted) }
 .deal > p { flex: 1; margin: 0; white-space: pre-line; overflow-wrap: anywhere }

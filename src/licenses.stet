@@ -17,7 +17,7 @@ pub data LicenseCard { key id: Text, details: LicenseDetails, is_withdrawn: Bool
 // These are in order, from the most useful to the least.
 pub type Status = in_force | running_low | ending_soon | not_started | used_up | ended | withdrawn
 
-pub data Standing { license: LicenseCard, printed: Int, status: Status }
+pub data Standing { license: LicenseCard, printed: Int, status: Status, is_entered_twice: Bool }
 
 // It takes about this long to renew a license.
 const days_of_warning = 90
@@ -58,7 +58,7 @@ fn status(granted: Grant, now: Moment) -> Status {
 
 pub fn standing(db: State, id: Str, now: Moment) -> Standing {
   granted = grant(db, id)
-  Standing { license: card(db, id), printed: granted.printed, status: status(granted, now) }
+  Standing { license: card(db, id), printed: granted.printed, status: status(granted, now), is_entered_twice: twins.is_entered_twice(db, id, saved(db, id)) }
 }
 
 // The most useful comes first.

@@ -219,6 +219,7 @@ fn Desk.compare(self) {
   register = @office.ed.send(Server.register.list())
   expect register.map(it => (copy it.standing.license, it.standing.printed))
     == @model.licenses.map(it => (card(it), @model.printed(it)))
+  expect register.all(it => not it.standing.is_entered_twice)
   expect @office.statuses() == @model.runs.map(run => @model.status(run))
 
   for run in @model.runs {

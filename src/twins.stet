@@ -37,6 +37,14 @@ pub fn namesakes(db: State, license: License) -> List<Text> {
   db.licenses.all_with_key(it => it.reference, indexes.reference_key(license)).keys()
 }
 
+// Withdrawing either twin mends the pair.
+pub fn is_entered_twice(db: State, id: Str, license: License) -> Bool {
+  not license.is_withdrawn and namesakes(db, license).any(other_id => {
+    other = db.licenses.get(other_id) else panic("its key was just listed")
+    other_id != id and not other.is_withdrawn and are_twins(license, other)
+  })
+}
+
 // Call this before saving `license` under `id`. Twins that are already saved can still be amended.
 pub fn check_none_is_made(db: State, id: Str, license: License) {
   was = db.licenses.get(id)

@@ -18,6 +18,8 @@ pub view StatusBadge(status: Status) {
   <span class="badge {tone(status)}">{wording.status(status)}</span>
 }
 
+pub view TwinBadge() {<span class="badge warning">"Entered twice?"</span>}
+
 pub view CopiesMeter(printed: Int, limit: Int) {
   <div class="copies">
     <span><b>{(limit - printed).with_commas()}</b>" of {limit.with_commas()} left"</span>

@@ -9,7 +9,7 @@ import ../../src/licenses { Status }
 import ../../src/pictures { PictureCard }
 import ../../src/register { Entry }
 import ./layout { Shell }
-import ./license_parts { CopiesMeter, StatusBadge, status_options }
+import ./license_parts { CopiesMeter, StatusBadge, TwinBadge, status_options }
 import ./picture_parts { PictureLink }
 
 data LicenseRow {
@@ -17,6 +17,7 @@ data LicenseRow {
   picture: PictureCard,
   reference: Text,
   status: Status,
+  is_entered_twice: Bool,
   countries: Text,
   countries_in_brief: Text,
   last_day: Date,
@@ -34,6 +35,7 @@ fn LicenseRow.new(entry: Entry) -> LicenseRow {
     picture: entry.picture,
     reference: license.details.reference,
     status: entry.standing.status,
+    is_entered_twice: entry.standing.is_entered_twice,
     countries: terms.territory.in_words(),
     countries_in_brief: in_brief(terms.territory),
     last_day: terms.last_day,
@@ -81,7 +83,10 @@ view RegisterScreen() at "/licenses" in Shell {
         "picture.details.title" => <PictureLink picture={row.picture} fills_row={true}>
           {row.reference}
         </PictureLink>
-        "status" => <StatusBadge status={row.status}/>
+        "status" => <div class="row badges">
+          <StatusBadge status={row.status}/>
+          if row.is_entered_twice { <TwinBadge/> }
+        </div>
         "countries" => "{row.countries_in_brief}"
         "last_day" => "{locale.date(row.last_day)}"
         "left" => <CopiesMeter printed={row.limit - row.left} limit={row.limit}/>

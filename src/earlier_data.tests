@@ -1,0 +1,70 @@
+// These start on files that an earlier release saved, since this one can't make such rows. It had
+// no rule about twins, and kept neither warnings nor owners' names. North Light owns everything.
+// - Volcano has NL-7 twice, each worldwide for all of 2030 with 1,000 copies.
+// - Fox has F-1, and was recorded in three runs: Biology and Oceans for 2027-02-01, and then
+//   Biology for 2030-06-01.
+// - Glacier has no license, and was added to Biology after those.
+import calls { Seen }
+import test_tabs { css }
+import server/scenarios
+import ./licenses
+import ./main { play_on }
+import ./office { Office, day }
+import ./pictures
+import ./register
+import ../share/terms { Printing }
+
+with scenarios
+
+const first_log: [u8] = embed "../test/earlier_data/state.0"
+const second_log: [u8] = embed "../test/earlier_data/state.1"
+const end_of_log: [u8] = embed "../test/earlier_data/state.end"
+
+fn play(scene: fn()) {
+  play_on(
+    [("data/state.0", first_log), ("data/state.1", second_log), ("data/state.end", end_of_log)],
+    scene,
+  )
+}
+
+fn picture_id(office: Office, title: Str) -> Text {
+  office.ed.send(Server.pictures.list()).first_where(it => it.details.title == title)?.id
+    else panic("there's no such picture")
+}
+
+test "saved twins are marked, clear runs and can be amended, but get no third" with test_tabs {
+  set_time_limit(2m)
+  play(() => {
+    office = Office()
+    volcano = picture_id(office, "Volcano")
+    tab = office.rita.open_tab("/licenses")
+    expect tab.texts(css("tbody td:nth-child(2)"))
+      == ["In force", "Not started Entered twice?", "Not started Entered twice?"]
+    tab.visit("/pictures/{volcano}")
+    expect tab.texts(css(".license .badge"))
+      == ["Not started", "Entered twice?", "Not started", "Entered twice?"]
+
+    tab.click(css(".license:first-of-type button", text: "Amend"))
+    tab.type("Copy limit", "1200")
+    tab.click("Save")
+    expect tab.texts(css(".copies")) == ["1,200 of 1,200 left", "1,000 of 1,000 left"]
+
+    second = copy office.rita.send(Server.licenses.of_picture(volcano))[1].license
+    expect office.license(volcano, "NL-7", second.details.terms) fails e
+      and e.message.contains("already has license NL-7")
+    printing = Printing { country: :kenya, date: day("2030-06-01"), copies: 1_200 }
+    _ = office.record(office.edition("Geology", [copy volcano]), printing)
+
+    office.rita.send(Server.licenses.set_withdrawn(Seen.of(second), true))
+    tab.reload()
+    expect tab.texts(css(".license .badge")) == ["Used up", "Withdrawn"]
+    tab.visit("/licenses")
+    expect tab.texts(css("tbody .badge")) == ["In force", "Used up", "Withdrawn"]
+
+    // Reinstating it makes no new pair.
+    withdrawn = licenses.LicenseCard { ..second, is_withdrawn: true }
+    office.rita.send(Server.licenses.set_withdrawn(Seen.of(withdrawn), false))
+    expect office.ed.send(Server.register.list()).map(it => it.standing.is_entered_twice)
+      == [true, true, false]
+  })
+}
