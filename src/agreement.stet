@@ -29,7 +29,8 @@ pub fn recording_follows_the_verdict(
   if invariants.has_repeats(report.order.picture_ids) { return proof_only(true) }
 
   spec before = db
-  ledger.record(edit db, edit tx, Seen.of(report.order)) catch _ {
+  license_ids = verdict.covered.map(it => copy it.license.id)
+  ledger.record(edit db, edit tx, Seen.of(report.order), license_ids) catch _ {
     return proof_only(verdict.outcome != :cleared)
   }
 

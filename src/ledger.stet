@@ -1,6 +1,7 @@
 // Recording a run, which charges its copies to one license for each picture, and canceling one.
 import calls { Seen }
 import server/backend { Tx }
+import ../share/refusals
 import ../share/terms { Printing }
 import ./access
 import ./editions
@@ -10,8 +11,8 @@ import ./runs { RunCard }
 import ./state { State, stamp }
 import ./verdicts
 
-// An editor records a run of the pictures that they saw. The licenses are left out, so that a
-// colleague's run only stops theirs if it leaves too few copies.
+// An editor records a run of the pictures that they saw. The licenses are sent beside this, so that
+// a refusal can name the picture, and a colleague's run only stops theirs if it changes a license.
 pub data Order { run: RunCard, picture_ids: List<Text> }
 
 pub fn order(db: State, run_id: Str) -> Order {
@@ -20,13 +21,17 @@ pub fn order(db: State, run_id: Str) -> Order {
 }
 
 // Mutations take effect one at a time, so no other run can take these copies between the check and
-// the charge. If any picture is blocked, none of the charges is saved.
-export mutation record(edit db: State, edit tx: Tx, seen: Seen<Order>) {
+// the charge. If any picture is blocked, none of the charges is saved. `license_ids` are the
+// licenses that the editor was shown.
+export mutation record(edit db: State, edit tx: Tx, seen: Seen<Order>, license_ids: List<Text>) {
   spec printing = seen.value.run.printing
 
   spec is_recordable = access.may(old tx.role, :manage_printing)
     and is_current(old db, seen.value)
     and verdicts.is_cleared(old db, seen.value.picture_ids, printing, old tx.now)
+    and every picture_id in seen.value.picture_ids {
+      has_choice_among(old db, picture_id, printing, license_ids)
+    }
 
   // Nothing else stops a run. An invariant keeps a picture from being in an edition twice.
   claim if succeeds { is_recordable }
@@ -36,6 +41,15 @@ export mutation record(edit db: State, edit tx: Tx, seen: Seen<Order>) {
   claim if succeeds {
     every picture_id in seen.value.picture_ids {
       is_charged_as_shown(old db, db, seen.value.run.id, picture_id, printing)
+    }
+  }
+
+  // However old their screen was, nothing is charged to a license that wasn't on it.
+  claim if succeeds {
+    every key: (Text, Text) {
+      if db.charges.row(key) is some(charged) and (old db).charges.row(key) is none {
+        license_ids.has(charged.license_id)
+      }
     }
   }
 
@@ -56,6 +70,7 @@ export mutation record(edit db: State, edit tx: Tx, seen: Seen<Order>) {
   picture_ids = editions.saved(db, run.edition_id).picture_ids
   if picture_ids.is_empty() { fail calls.invalid("Choose the edition's pictures first.") }
   db.runs.put(id, Run { ..run, recorded: stamp(tx) })
+  shown = Set.of(license_ids)
   for done, picture_id in picture_ids {
     invariant every i in 0..done { db.charges.row((id, picture_ids[i])) is not none }
     invariant every i in 0..done {
@@ -81,7 +96,7 @@ export mutation record(edit db: State, edit tx: Tx, seen: Seen<Order>) {
       }
     }
 
-    charge(edit db, id, picture_id, run.printing)
+    charge(edit db, id, picture_id, run.printing, shown)
   }
 }
 
@@ -93,6 +108,10 @@ spec fn is_current(db: State, seen: Order) -> Bool {
     and seen.run.printing == run.printing
     and db.editions.row(run.edition_id)?.picture_ids == seen.picture_ids
     and verdicts.are_on_file(db, seen.picture_ids)
+}
+
+spec fn has_choice_among(db: State, picture_id: Str, printing: Printing, ids: [Text]) -> Bool {
+  any id in ids { verdicts.is_first_choice(db, picture_id, printing, id) }
 }
 
 pub spec fn is_charged_as_shown(
@@ -108,10 +127,12 @@ pub spec fn is_charged_as_shown(
     and verdicts.is_first_choice(before, picture_id, printing, charged.license_id)
 }
 
-fn charge(edit db: State, run_id: Str, picture_id: Str, printing: Printing) {
+fn charge(edit db: State, run_id: Str, picture_id: Str, printing: Printing, shown: Set<Text>) {
   claim succeeds
-    == ((old db).pictures.row(picture_id) is not none
-      and verdicts.is_licensed(old db, picture_id, printing))
+    == ((old db).pictures.row(picture_id) is not none and any id: Text {
+      shown.has(id) and verdicts.is_first_choice(old db, picture_id, printing, id)
+    })
+
   claim if succeeds {
     is_charged_as_shown(old db, db, run_id, picture_id, printing)
   }
@@ -119,6 +140,10 @@ fn charge(edit db: State, run_id: Str, picture_id: Str, printing: Printing) {
   grant = verdicts.subject(db, picture_id).license_for(printing) else {
     title = pictures.saved(db, picture_id).details.title
     fail calls.invalid("Nothing was recorded, since no license now covers this run for “{title}”.")
+  }
+
+  if not shown.has(grant.license_id) {
+    fail calls.invalid(refusals.license_swapped(pictures.saved(db, picture_id).details.title))
   }
 
   db.charges.insert((run_id, picture_id), Charge { license_id: grant.license_id, printing })

@@ -27,7 +27,11 @@ pub fn SharedFox.order(self, edition_id: Str, printing: Printing) -> Order {
   Order { run, picture_ids: [@fox] }
 }
 
-pub fn SharedFox.record(self, seen: Order) { @office.ed.send(Server.ledger.record(Seen.of(seen))) }
+fn SharedFox.recording(self, seen: Order) -> calls.ExportCall<()> {
+  Server.ledger.record(Seen.of(seen), [@license])
+}
+
+pub fn SharedFox.record(self, seen: Order) { @office.ed.send(@recording(seen)) }
 
 pub fn SharedFox.printed(self) -> Int {
   @office.ed.send(Server.licenses.of_picture(@fox)).sum(standing => standing.printed)
@@ -55,8 +59,7 @@ test "of five editors who record 300 copies at once, exactly three succeed" {
       i => shared.order(if i < 2 { shared.biology } else { shared.oceans }, in_june(300)),
     )
     simulate(only: [], () => {
-      replies =
-        tasks.map_index(5, i => editors[i].post_call(Server.ledger.record(Seen.of(orders[i]))))
+      replies = tasks.map_index(5, i => editors[i].post_call(shared.recording(orders[i])))
       expect replies.map(reply => reply.status()).sorted() == [200, 200, 200, 400, 400]
     })
 
@@ -68,7 +71,7 @@ test "a run counts once, even if the server crashes or its disk fails" {
   set_time_limit(2m)
   play(() => {
     shared = SharedFox()
-    recording = Server.ledger.record(Seen.of(shared.order(shared.biology, in_june(300))))
+    recording = shared.recording(shared.order(shared.biology, in_june(300)))
     same_call = shared.office.ed.with_header("idempotency-key", "first")
     _ = simulate(() => same_call.post_call(recording))
     same_call.send(recording)
@@ -194,7 +197,7 @@ test "if a limit is cut just as a run is recorded, one of the two is refused" {
   set_time_limit(2m)
   play(() => {
     shared = SharedFox()
-    recording = Server.ledger.record(Seen.of(shared.order(shared.biology, in_june(600))))
+    recording = shared.recording(shared.order(shared.biology, in_june(600)))
     was = LicenseDetails { reference: "F-1", terms: for_2027(1_000) }
     cutting = Server.licenses.amend(shared.license, Edit.of(was, LicenseDetails {
       ..was,
@@ -225,7 +228,7 @@ test "if a run is canceled just as two others want its copies, at most one of th
     colleagues = [copy shared.office.rita, copy shared.office.ed, invited("al", :editor).0]
     simulate(only: [], () => {
       statuses = tasks.map_index(3, i => {
-        call = if i == 0 { canceling(orders[0]) } else { Server.ledger.record(Seen.of(orders[i])) }
+        call = if i == 0 { canceling(orders[0]) } else { shared.recording(orders[i]) }
         colleagues[i].post_call(call).status()
       })
 

@@ -1,6 +1,6 @@
 // Draws a few days of an office's work, and does it both on the server and in office_model.tests.
 // After each step, every verdict, record and count has to be the same in both.
-import calls { Edit, Seen }
+import calls { Edit, ExportCall, Seen }
 import random
 import time { Date }
 import server/scenarios { kill, start, wait }
@@ -29,7 +29,21 @@ test "the server agrees with a plain model, over a mix of everyone's work" (seed
   })
 }
 
-type Desk { office: Office, model: Model, dice: random.Rng }
+// A run's screen as it was when the run was proposed, and what the model says was on it.
+type OldScreen {
+  recording: ExportCall<()>,
+  printing: Printing,
+  picture_ids: List<Text>,
+  licenses: List<(Text, Text)>,
+}
+
+// `old_screens` goes by run id.
+type Desk {
+  office: Office,
+  model: Model,
+  dice: random.Rng,
+  old_screens: Map<Text, OldScreen> = Map(),
+}
 
 // Three editions share three pictures from two owners, and each picture has three licenses.
 fn Desk.new(seed: u64) -> Desk {
@@ -85,7 +99,7 @@ fn Desk.take_step(edit self) {
   if @model.licenses.is_empty() { return @add_license(picture_id, "A") }
 
   (run_at, license_at) = (@dice.below(@model.runs.size), @dice.below(@model.licenses.size))
-  match @dice.below(36) {
+  match @dice.below(40) {
     0..=6 => @propose(@draw_printing())
     7..=11 => @record(@model.runs.size - 1)
     12..=14 => @record(run_at)
@@ -99,6 +113,7 @@ fn Desk.take_step(edit self) {
     28 => @wait_a_day()
     29..=31 => @write_to_owner()
     32..=34 => @propose(copy @model.runs[run_at].printing)
+    35..=38 => @record_from_old_screen(run_at)
     else => {
       kill()
       start([])
@@ -116,7 +131,15 @@ fn Desk.propose(edit self, printing: Printing) {
   if printing.date < @model.today {
     expect @office.ed.post_call(Server.runs.propose(edition_id, printing)).status() == 400
   } else {
-    @model.runs.push(Run { id: @office.propose(edition_id, printing), edition_id, printing })
+    run = Run { id: @office.propose(edition_id, printing), edition_id, printing }
+    @old_screens[run.id] = OldScreen {
+      recording: @office.recording(run.id),
+      printing,
+      picture_ids: @model.picture_ids.get(edition_id) else [],
+      licenses: @model.licenses_shown(run),
+    }
+
+    @model.runs.push(run)
   }
 }
 
@@ -135,8 +158,21 @@ fn Desk.revise(edit self, at: Int) {
 fn Desk.record(edit self, at: Int) {
   run = @model.runs[at]
   is_allowed = run.stage == :proposed and @model.outcome(run) == :cleared
-  seen = Seen.of(@office.ed.send(Server.run_reports.one(run.id)).order)
-  expect @office.ed.post_call(Server.ledger.record(seen)).status() == status_for(is_allowed)
+  expect @office.ed.post_call(@office.recording(run.id)).status() == status_for(is_allowed)
+  if is_allowed { @model.runs[at] = @model.as_recorded(run) }
+}
+
+fn Desk.record_from_old_screen(edit self, at: Int) {
+  run = @model.runs[at]
+  screen = @old_screens.get(run.id) else panic("every run has one")
+  is_allowed = run.stage == :proposed
+    and @model.outcome(run) == :cleared
+    and screen.printing == run.printing
+    and screen.licenses == @model.licenses_shown(run)
+    and screen.picture_ids == @model.picture_ids.get(run.edition_id)
+
+  reply = @office.ed.post_call(screen.recording)
+  expect reply.status() == status_for(is_allowed)
   if is_allowed { @model.runs[at] = @model.as_recorded(run) }
 }
 

@@ -1,5 +1,5 @@
 // The people and the catalog that most scenes start from. A scene's first day is 2027-03-01.
-import calls { Seen }
+import calls { ExportCall, Seen }
 import time { Date }
 import server/scenarios { TestClient }
 import ../share/terms { Copies, Printing, Terms }
@@ -47,8 +47,15 @@ pub fn Office.propose(self, edition_id: Str, printing: Printing) -> Text {
 
 pub fn Office.record(self, edition_id: Str, printing: Printing) -> Text {
   id = @propose(edition_id, printing)
-  @ed.send(Server.ledger.record(Seen.of(@ed.send(Server.run_reports.one(id)).order)))
+  @ed.send(@recording(id))
   id
+}
+
+// The call that the run's screen would make, as it's shown now.
+pub fn Office.recording(self, run_id: Str) -> ExportCall<()> {
+  report = @ed.send(Server.run_reports.one(run_id))
+  covered = if report.finding is :proposal(verdict) { verdict.covered } else { [] }
+  Server.ledger.record(Seen.of(report.order), covered.map(it => copy it.license.id))
 }
 
 // Rita sends the letter that the owner's screen offers.

@@ -102,6 +102,13 @@ pub fn Model.most_copies(self, run: Run) -> Int {
   most
 }
 
+// What its editor would see beside each picture that's covered.
+pub fn Model.licenses_shown(self, run: Run) -> List<(Text, Text)> {
+  @pictures_in(run.edition_id).filter_map(id => {
+    @choice(id, run.printing).map(license => (copy id, copy license.id))
+  })
+}
+
 pub fn Model.as_recorded(self, run: Run) -> Run {
   charged = @pictures_in(run.edition_id).map(id => {
     license = @choice(id, run.printing) else panic("only a cleared run is recorded")

@@ -22,7 +22,9 @@ def call(export, **arguments):
     body = json.dumps(arguments).encode()
 
     # A call that grows with more than one edition's ids will one day be too large for the server.
-    assert len(body) < 50 * PICTURES_IN_EDITION, f"{export} sends {len(body):,} bytes"
+    # A recording names each picture and its license.
+    ids = PICTURES_IN_EDITION * (2 if export == "ledger/record" else 1)
+    assert len(body) < 50 * ids, f"{export} sends {len(body):,} bytes"
     sent = request.Request(url, body, {"content-type": "application/json"})
     with browser.open(sent, timeout=60) as reply:
         return json.load(reply)
@@ -57,12 +59,14 @@ def propose(edition_id, copies):
 
 
 def propose_edition(picture_ids):
-    return call("run_reports/one", id=propose(add_edition(picture_ids), 1000))["order"]
+    report = call("run_reports/one", id=propose(add_edition(picture_ids), 1000))
+    covered = report["finding"]["proposal"]["covered"]
+    return {"seen": report["order"], "license_ids": [it["license"]["id"] for it in covered]}
 
 
 def try_to_record(order):
     try:
-        call("ledger/record", seen=order)
+        call("ledger/record", **order)
         return True
     except error.HTTPError as refusal:
         message = json.load(refusal)["message"]

@@ -9,6 +9,7 @@ import ../../src/run_reports { Step }
 import ../../src/runs { RunCard }
 import ./buttons { DeleteButton, confirm_delete }
 import ./layout { Shell }
+import ./record_button { RecordButton }
 import ./run_forms { CancelDialog, ReviseDialog }
 import ./run_record { RunRecord }
 import ./verdict { VerdictReport }
@@ -34,10 +35,12 @@ view RunScreen(id: Text) at "/runs/{id}" in Shell {
   <div class="stack report">
     match @report.finding {
       :proposal(judged) => <VerdictReport verdict={judged}>
-        if @may_edit and judged.outcome == :cleared {
-          <button class="primary" on.click={await Server.ledger.record(@decision.seen)}>
-            <Icon name={icons.stamp}/>"Record this run"
-          </button>
+        if @may_edit {
+          <RecordButton
+            key={(@run, @report.order.picture_ids)}
+            seen={@decision.seen}
+            verdict={judged}
+          />
         }
       </VerdictReport>
       :record(record) => <RunRecord record={record} copies={@run.printing.copies}>
