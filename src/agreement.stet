@@ -6,7 +6,6 @@ import ../share/terms { Printing }
 import ./invariants
 import ./ledger
 import ./roles { Role }
-import ./rows { Charge }
 import ./run_reports
 import ./state { State }
 import ./verdicts
@@ -47,8 +46,10 @@ pub fn recording_follows_the_verdict(
 
   proof_only(
     verdict.outcome == :cleared and every shown in verdict.covered {
-      db.charges.row((run_id, shown.picture.id))
-        == Charge { license_id: shown.license.id, printing: verdict.printing }
+      db.charges.row((run_id, shown.picture.id)) is some(charged)
+        and charged.license_id == shown.license.id
+        and charged.printing == verdict.printing
+        and not charged.is_canceled
     }
   )
 }

@@ -11,7 +11,9 @@ import ./licenses
 import ./main { play_on }
 import ./office { Office, day }
 import ./pictures
+import ./records { credits_shown, owners_shown }
 import ./register
+import ./runs
 import ../share/terms { Printing }
 
 with scenarios
@@ -66,5 +68,14 @@ test "saved twins are marked, clear runs and can be amended, but get no third" w
     office.rita.send(Server.licenses.set_withdrawn(Seen.of(withdrawn), false))
     expect office.ed.send(Server.register.list()).map(it => it.standing.is_entered_twice)
       == [true, true, false]
+  })
+}
+
+test "a run that was recorded earlier shows today's owner" with test_tabs {
+  play(() => {
+    office = Office()
+    office.sell(picture_id(office, "Fox"), office.owner("Harbor"))
+    tab = office.ed.open_tab("/runs/{office.ed.send(Server.runs.list())[0].run.id}")
+    expect owners_shown(tab) == ["Harbor"] and credits_shown(tab) == ["© Harbor"]
   })
 }

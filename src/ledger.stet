@@ -53,6 +53,13 @@ export mutation record(edit db: State, edit tx: Tx, seen: Seen<Order>, license_i
     }
   }
 
+  // Each charge keeps the name that its picture's owner has now.
+  claim if succeeds {
+    every picture_id in seen.value.picture_ids {
+      names_owner(old db, db, seen.value.run.id, picture_id)
+    }
+  }
+
   // No other picture or run is charged.
   claim if succeeds {
     every key: (Text, Text) {
@@ -127,6 +134,12 @@ pub spec fn is_charged_as_shown(
     and verdicts.is_first_choice(before, picture_id, printing, charged.license_id)
 }
 
+spec fn names_owner(before: State, after: State, run_id: Str, picture_id: Str) -> Bool {
+  picture = before.pictures.row(picture_id) else return false
+  after.charges.row((run_id, picture_id))?.owner_name
+    == before.owners.row(picture.owner_id)?.details.name
+}
+
 fn charge(edit db: State, run_id: Str, picture_id: Str, printing: Printing, shown: Set<Text>) {
   claim succeeds
     == ((old db).pictures.row(picture_id) is not none and any id: Text {
@@ -146,7 +159,8 @@ fn charge(edit db: State, run_id: Str, picture_id: Str, printing: Printing, show
     fail calls.invalid(refusals.license_swapped(pictures.saved(db, picture_id).details.title))
   }
 
-  db.charges.insert((run_id, picture_id), Charge { license_id: grant.license_id, printing })
+  owner_name = pictures.owner_name(db, picture_id)
+  db.charges.insert((run_id, picture_id), Charge { license_id: grant.license_id, printing, owner_name })
   db.printed.put(grant.license_id, grant.printed + printing.copies)
 }
 

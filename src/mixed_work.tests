@@ -11,6 +11,7 @@ import ./licenses { LicenseCard }
 import ./main { play }
 import ./office { Office }
 import ./office_model { License, Model, Run }
+import ./records { Permission }
 import ./register
 import ./rows { LicenseDetails, Reference }
 import ./run_reports
@@ -50,6 +51,8 @@ fn Desk.new(seed: u64) -> Desk {
   office = Office()
   var model = Model { today: march(1) }
   (polar, museum) = (office.owner("Polar"), office.owner("City Museum"))
+  model.owner_names[polar] = "Polar"
+  model.owner_names[museum] = "City Museum"
   for owner_id in [copy polar, museum, polar] {
     model.owner_ids[office.picture("A picture", owner_id)] = owner_id
   }
@@ -99,7 +102,7 @@ fn Desk.take_step(edit self) {
   if @model.licenses.is_empty() { return @add_license(picture_id, "A") }
 
   (run_at, license_at) = (@dice.below(@model.runs.size), @dice.below(@model.licenses.size))
-  match @dice.below(40) {
+  match @dice.below(42) {
     0..=6 => @propose(@draw_printing())
     7..=11 => @record(@model.runs.size - 1)
     12..=14 => @record(run_at)
@@ -114,6 +117,7 @@ fn Desk.take_step(edit self) {
     29..=31 => @write_to_owner()
     32..=34 => @propose(copy @model.runs[run_at].printing)
     35..=38 => @record_from_old_screen(run_at)
+    39..=40 => @sell(picture_id)
     else => {
       kill()
       start([])
@@ -237,6 +241,12 @@ fn Desk.add_or_remove(edit self, picture_id: Str) {
   }
 }
 
+fn Desk.sell(edit self, picture_id: Str) {
+  buyer_id = @one_of(@model.owner_names.keys())
+  @office.sell(picture_id, buyer_id)
+  @model.owner_ids[picture_id] = buyer_id
+}
+
 fn Desk.write_to_owner(edit self) {
   owner_id = @one_of(@model.owner_ids.values())
   @office.write_to(owner_id)
@@ -272,9 +282,17 @@ fn Desk.compare(self) {
       :record(record) => {
         charged = record.permissions.map(it => (copy it.picture.id, copy it.license.id))
         expect run.stage != :proposed and charged.sorted() == run.charged
+        for it in record.permissions { compare_owner(@model, run, it) }
       }
     }
   }
+}
+
+fn compare_owner(model: Model, run: Run, permission: Permission) {
+  then = run.owner_ids.get(permission.picture.id) else panic("every picture has an owner")
+  now = model.owner_ids.get(permission.picture.id) else panic("every picture has an owner")
+  expect permission.owner == model.owner_names.get(then)
+  expect permission.owner_now == if now == then { none } else { model.owner_names.get(now) }
 }
 
 fn compare_verdict(model: Model, run: Run, verdict: Verdict) {

@@ -1,5 +1,5 @@
 // The people and the catalog that most scenes start from. A scene's first day is 2027-03-01.
-import calls { ExportCall, Seen }
+import calls { Edit, ExportCall, Seen }
 import time { Date }
 import server/scenarios { TestClient }
 import ../share/terms { Copies, Printing, Terms }
@@ -29,6 +29,13 @@ pub fn Office.owner(self, name: Name) -> Text {
 
 pub fn Office.picture(self, title: Title, owner_id: Text) -> Text {
   @rita.send(Server.pictures.add(PictureForm { details: PictureDetails { title }, owner_id }))
+}
+
+pub fn Office.sell(self, picture_id: Str, buyer_id: Text) {
+  picture = @rita.send(Server.pictures.one(picture_id))
+  was = PictureForm { details: picture.details, owner_id: picture.owner_id }
+  change = Edit.of(was, PictureForm { ..was, owner_id: buyer_id })
+  _ = @rita.send(Server.pictures.update(picture_id, change))
 }
 
 pub fn Office.license(self, picture_id: Str, reference: Reference, terms: Terms) -> Text {

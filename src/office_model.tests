@@ -16,13 +16,14 @@ pub data License {
   is_withdrawn: Bool = false,
 }
 
-// `charged` has each picture's id, with its license's.
+// `charged` has each picture's id, with its license's. `owner_ids` is who owned them at recording.
 pub data Run {
   id: Text,
   edition_id: Text,
   printing: Printing,
   stage: Stage = :proposed,
   charged: List<(Text, Text)> = [],
+  owner_ids: Map<Text, Text> = Map(),
 }
 
 // One picture in one paragraph of a letter.
@@ -31,6 +32,7 @@ pub data Asked { run_id: Text, printing: Printing, picture_id: Text }
 pub data Model {
   today: Date,
   owner_ids: Map<Text, Text> = Map(),          // by picture id
+  owner_names: Map<Text, Text> = Map(),  // by owner id
   picture_ids: Map<Text, List<Text>> = Map(),  // by edition id
   licenses: List<License> = [],                // in the order that they were entered
   runs: List<Run> = [],
@@ -115,7 +117,7 @@ pub fn Model.as_recorded(self, run: Run) -> Run {
     (copy id, copy license.id)
   })
 
-  Run { ..run, stage: :recorded, charged }
+  Run { ..run, stage: :recorded, charged, owner_ids: @owner_ids }
 }
 
 // Two licenses share a country and a day if some run falls within both.

@@ -36,6 +36,11 @@ pub fn card(db: State, id: Str) -> PictureCard {
   }
 }
 
+pub fn owner_name(db: State, id: Str) -> Text {
+  db.owners.read(saved(db, id).owner_id, owner => Text(owner.details.name))
+    else panic("an invariant keeps a picture's owner on file")
+}
+
 // They come in order of title.
 pub fn cards(db: State, ids: [Text]) -> List<PictureCard> {
   var found = ids.map(id => card(db, id))

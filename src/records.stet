@@ -2,19 +2,30 @@
 import extra/text_order
 import ./calendar
 import ./editions
+import ./indexes
 import ./licenses { LicenseCard }
 import ./pictures { PictureCard }
-import ./rows { Run }
+import ./rows { Charge, Run }
 import ./state { State }
 
-pub data Permission { picture: PictureCard, license: LicenseCard }
+// `owner` is as they were named at recording. `owner_now` is today's owner, if that's another name.
+pub data Permission { picture: PictureCard, license: LicenseCard, owner: Text, owner_now: Text? }
+
+fn permission(db: State, picture_id: Str, charge: Charge) -> Permission {
+  picture = pictures.card(db, picture_id)
+  owner = charge.owner_name else picture.owner
+  is_same = owner == picture.owner or indexes.name_key(owner) == indexes.name_key(picture.owner)
+  Permission {
+    picture,
+    license: licenses.card(db, charge.license_id),
+    owner,
+    owner_now: if is_same { none } else { some(picture.owner) },
+  }
+}
 
 pub fn permissions(db: State, run_id: Str) -> List<Permission> {
-  var found = db.charges.all().under(run_id).to_list().map(((key, charge)) => Permission {
-    picture: pictures.card(db, key.1),
-    license: licenses.card(db, charge.license_id),
-  })
-
+  var found =
+    db.charges.all().under(run_id).to_list().map(((key, charge)) => permission(db, key.1, charge))
   text_order.sort_by(edit found, it => it.picture.details.title)
   found
 }

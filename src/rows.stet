@@ -92,8 +92,14 @@ pub fn Run.stage(self) -> Stage {
   if @recorded is none { :proposed } else { :recorded }
 }
 
-// One picture's part in a recorded run, which counts against one license.
-pub data Charge { license_id: Text, printing: Printing, is_canceled: Bool = false }
+// One picture's part in a recorded run, which counts against one license. `owner_name` is as it was
+// at recording, and is none if an earlier release did that.
+pub data Charge {
+  license_id: Text,
+  printing: Printing,
+  is_canceled: Bool = false,
+  owner_name: Text? = none,
+}
 
 pub fn Charge.copies(self) -> Int {
   // The invariants and the refunds both count by this, so they'd agree on a mistake in it.

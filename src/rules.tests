@@ -66,6 +66,10 @@ test "a recorded run can only be canceled, and not by a reader" {
   expect broken_by(:admin, db => db.runs.remove("done")) == rule
   expect broken_by(:admin, db => db.runs.put("done", recorded_run(in_june(39)))) == rule
   expect broken_by(:admin, db => {
+    _ = db.charges.update(("done", "fox"), charge => { charge.owner_name = "Harbor" })
+  }) == rule
+
+  expect broken_by(:admin, db => {
     db.charges.remove(("done", "fox"))
     db.printed.put("first", 0)
   }) == rule

@@ -38,7 +38,7 @@ view PictureScreen(id: Text) at "/pictures/{id}" in Shell {
     <aside class="stack">
       if @may_edit { <PreviewEditor picture={@picture}/> } else { <Preview picture={@picture}/> }
       <dl class="facts">
-        <div><dt>"Credit line"</dt><dd>{wording.credit(@picture)}</dd></div>
+        <div><dt>"Credit line"</dt><dd>{wording.credit(@picture.details, @picture.owner)}</dd></div>
         if not @picture.details.number.is_blank() {
           <div><dt>"Owner's catalog number"</dt><dd>{@picture.details.number}</dd></div>
         }

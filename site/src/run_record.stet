@@ -52,15 +52,16 @@ view Doubts(doubts: [Doubt]) {
   </div>
 }
 
-data PermissionRow { picture: PictureCard, reference: Text, credit: Text }
+data PermissionRow { picture: PictureCard, owner: Text, reference: Text, credit: Text }
 
 PermissionRow is fields.Fields
 
 view Permissions(permissions: [Permission]) {
   live rows = permissions.map(it => PermissionRow {
     picture: it.picture,
+    owner: if it.owner_now is some(now) { "{it.owner} (now {now})" } else { it.owner },
     reference: it.license.details.reference,
-    credit: wording.credit(it.picture),
+    credit: wording.credit(it.picture.details, it.owner),
   })
 
   live columns = [
@@ -89,7 +90,7 @@ view Permissions(permissions: [Permission]) {
       view cell(row, field) {
         match field {
           "picture.details.title" => <PictureLink picture={row.picture}>
-            {row.picture.owner}
+            {row.owner}
           </PictureLink>
           else => "{@table.cell_text(row, field)}"
         }

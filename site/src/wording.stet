@@ -3,9 +3,8 @@ import locale
 import ../../share/terms { Printing, Terms }
 import ../../src/editions { EditionCard }
 import ../../src/licenses { Status }
-import ../../src/pictures { PictureCard }
 import ../../src/roles { Role }
-import ../../src/rows { PictureKind }
+import ../../src/rows { PictureDetails, PictureKind }
 
 pub table role(held: Role) -> Str {
   :reader => "Reader"
@@ -22,8 +21,8 @@ pub table kind(of_picture: PictureKind) -> Str {
   :diagram      => "Diagram"
 }
 
-pub fn credit(picture: PictureCard) -> Text {
-  if picture.details.credit.is_blank() { "© {picture.owner}" } else { picture.details.credit }
+pub fn credit(picture: PictureDetails, owner: Str) -> Text {
+  if picture.credit.is_blank() { "© {owner}" } else { picture.credit }
 }
 
 pub table status(of_license: Status) -> Str {

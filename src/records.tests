@@ -1,0 +1,69 @@
+import calls { Edit, Seen }
+import test_tabs { BrowserTab, css }
+import server/scenarios { kill, start }
+import ./main { play }
+import ./office { Office, for_2027, in_june }
+import ./owners
+import ./rows { Name, OwnerDetails }
+
+with scenarios
+
+pub fn owners_shown(tab: BrowserTab) -> List<Text> {
+  tab.texts(css(".permissions .picture-link small"))
+}
+
+pub fn credits_shown(tab: BrowserTab) -> List<Text> {
+  tab.texts(css(".permissions td:nth-child(3)"))
+}
+
+test "a record names who owned a picture, after a sale and the seller's deletion" with test_tabs {
+  set_time_limit(2m)
+  play(() => {
+    office = Office()
+    (north_light, harbor) = (office.owner("North Light"), office.owner("Harbor"))
+    volcano = office.picture("Volcano", north_light)
+    _ = office.license(volcano, "NL-7", for_2027(1_000))
+    book = office.edition("Geology", [copy volcano])
+    before_sale = office.record(book, in_june(100))
+
+    office.sell(volcano, harbor)
+    seller = owners.OwnerCard { id: north_light, details: OwnerDetails { name: "North Light" } }
+    office.rita.send(Server.owners.delete(Seen.of(seller)))
+    after_sale = office.record(book, in_june(100))
+    kill()
+    start([])
+
+    tab = office.ed.open_tab("/runs/{before_sale}")
+    expect owners_shown(tab) == ["North Light (now Harbor)"]
+    expect credits_shown(tab) == ["© North Light"]
+    tab.click("Copy the credits")
+    expect tab.copied() == "Volcano: © North Light"
+
+    tab.visit("/runs/{after_sale}")
+    expect owners_shown(tab) == ["Harbor"] and credits_shown(tab) == ["© Harbor"]
+    expect tab.texts(css(".permissions td:nth-child(2)")) == ["NL-7"]
+  })
+}
+
+fn rename(office: Office, owner_id: Str, was: Name, now: Name) {
+  change = Edit.of(OwnerDetails { name: was }, OwnerDetails { name: now })
+  _ = office.rita.send(Server.owners.update(owner_id, change))
+}
+
+test "a renamed owner's new name is added, unless only its capitals or spacing differ"
+    with test_tabs {
+  play(() => {
+    office = Office()
+    polar = office.owner("Polar Archive")
+    fox = office.picture("Fox", polar)
+    _ = office.license(fox, "F-1", for_2027(1_000))
+    run_id = office.record(office.edition("Biology", [fox]), in_june(100))
+
+    rename(office, polar, "Polar Archive", "Tundra")
+    tab = office.ed.open_tab("/runs/{run_id}")
+    expect owners_shown(tab) == ["Polar Archive (now Tundra)"]
+    rename(office, polar, "Tundra", "POLAR  archive")
+    tab.reload()
+    expect owners_shown(tab) == ["Polar Archive"]
+  })
+}
