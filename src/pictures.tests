@@ -1,7 +1,7 @@
 import test_tabs { css }
 import server/scenarios
 import ./main { play }
-import ./office { Office }
+import ./office { Office, for_2027 }
 
 with scenarios
 
@@ -27,6 +27,33 @@ test "rights staff list a picture, move it to another owner, and delete it" with
     tab.click("Delete picture")
     tab.click("Delete")
     expect tab.is_visible("No pictures are listed yet.")
+  })
+}
+
+test "the form says what a change of owner does to a picture's licenses, if it has any"
+    with test_tabs {
+  play(() => {
+    office = Office()
+    volcano = office.picture("Volcano", office.owner("North Light"))
+    _ = office.owner("Harbor")
+    tab = office.rita.open_tab("/pictures/{volcano}")
+    tab.click("Edit picture")
+    expect tab.count(css(".sale")) == 0
+    tab.click("Cancel")
+
+    _ = office.license(volcano, "NL-7", for_2027(1_000))
+    tab.reload()
+    tab.click("Edit picture")
+    expect tab.count(css(".sale.muted")) == 1
+    tab.type("Owner", "Har")
+    tab.click("Harbor")
+    expect tab.texts(css(".sale.warning")) == [
+      "A change of owner is a sale, so this picture's licenses still clear runs. "
+        + "Withdraw any that were bought from the wrong party.",
+    ]
+
+    tab.click("Save")
+    expect tab.is_visible("Photograph owned by Harbor") and tab.is_visible("In force")
   })
 }
 

@@ -27,7 +27,7 @@ pub view NewPicture(owner: OwnerCard? = none, on.close) {
   </FormDialog>
 }
 
-pub view PictureEditor(picture: PictureCard, on.close) {
+pub view PictureEditor(picture: PictureCard, has_licenses: Bool, on.close) {
   var draft = Draft.of(PictureForm { details: picture.details, owner_id: picture.owner_id })
 
   <FormDialog title="About this picture" on.close={on.close()}>
@@ -42,6 +42,7 @@ pub view PictureEditor(picture: PictureCard, on.close) {
       <PictureFields
         picture={edit @draft}
         owner={Option { value: picture.owner_id, label: picture.owner }}
+        has_licenses={has_licenses}
       />
       <FormButtons submit="Save" on.cancel={on.close()}/>
     </form>
@@ -50,7 +51,7 @@ pub view PictureEditor(picture: PictureCard, on.close) {
 
 fn option_for(owner: OwnerCard) -> Option { Option { value: owner.id, label: owner.details.name } }
 
-view PictureFields(edit picture: Draft<PictureForm>, owner: Option? = none) {
+view PictureFields(edit picture: Draft<PictureForm>, owner: Option? = none, has_licenses: Bool = false) {
   var search = ""
   live listed = Server.owners.cards()
   live options = @listed.map(all => {
@@ -71,6 +72,12 @@ view PictureFields(edit picture: Draft<PictureForm>, owner: Option? = none) {
       required
       on.search={@search = value}
     />
+    // This doesn't wait for a change, since a typed name is only chosen as Save is pressed.
+    if has_licenses {
+      <small class="sale {if @picture.owner_id.value() == owner?.value { "muted" } else { "warning" }}">
+        "A change of owner is a sale, so this picture's licenses still clear runs. Withdraw any that were bought from the wrong party."
+      </small>
+    }
   </div>
   <div class="fields">
     <label>

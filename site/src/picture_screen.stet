@@ -31,7 +31,7 @@ view PictureScreen(id: Text) at "/pictures/{id}" in Shell {
         <a href="/owners/{@picture.owner_id}">{@picture.owner}</a>
       </p>
     </hgroup>
-    if @may_edit { <PictureButtons picture={@picture}/> }
+    if @may_edit { <PictureButtons picture={@picture} has_licenses={not @standings.is_empty()}/> }
   </header>
   <div class="with-aside">
     <Licenses picture={@picture} standings={@standings} uses={@uses} may_edit={@may_edit}/>
@@ -80,7 +80,7 @@ view Licenses(picture: PictureCard, standings: [Standing], uses: [Use], may_edit
   }
 }
 
-view PictureButtons(picture: PictureCard) {
+view PictureButtons(picture: PictureCard, has_licenses: Bool) {
   live decision = calls.deciding_on(picture)
   var is_editing = false
 
@@ -97,6 +97,6 @@ view PictureButtons(picture: PictureCard) {
     />
   </div>
   if @is_editing {
-    <PictureEditor picture={picture} on.close={@is_editing = false}/>
+    <PictureEditor picture={picture} has_licenses={has_licenses} on.close={@is_editing = false}/>
   }
 }
