@@ -39,7 +39,7 @@ test "an editor proposes a run, cuts it to fit, records it, and cancels it" with
     expect tab.copied() == "Axe: © City Museum\nFox: © Polar"
     expect office.rita.open_tab("/pictures/{axe}").is_visible("4,200 of 5,000 left")
 
-    tab.click("Cancel…")
+    tab.click("Cancel this run…")
     tab.type("Reason", "The order fell through.")
     tab.click("Cancel the run")
     expect tab.is_visible("The order fell through.")
@@ -101,7 +101,7 @@ test "until its date has passed, a recorded run warns of what has changed" with 
     wait(28h)
     later = office.ed.open_tab("/runs/{seen.run.id}")
     expect later.is_visible("Cleared and recorded") and later.count(css(".doubts")) == 0
-    expect not later.is_visible("Cancel…")
+    expect not later.is_visible("Cancel this run…")
   })
 }
 

@@ -82,7 +82,7 @@ view CancelButton(run: RunCard) {
   live decision = calls.deciding_on(run)
   var is_asking = false
 
-  <button on.click={@is_asking = true}>"Cancel…"</button>
+  <button on.click={@is_asking = true}>"Cancel this run…"</button>
   if @is_asking {
     <CancelDialog
       printing={run.printing}
