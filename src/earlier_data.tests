@@ -15,6 +15,7 @@ import ./records { credits_shown, owners_shown }
 import ./register
 import ./runs
 import ../share/terms { Printing }
+import ./editions
 
 with scenarios
 
@@ -77,5 +78,16 @@ test "a run that was recorded earlier shows today's owner" with test_tabs {
     office.sell(picture_id(office, "Fox"), office.owner("Harbor"))
     tab = office.ed.open_tab("/runs/{office.ed.send(Server.runs.list())[0].run.id}")
     expect owners_shown(tab) == ["Harbor"] and credits_shown(tab) == ["© Harbor"]
+  })
+}
+
+test "a run that was printed earlier keeps the warnings that its data gave at the upgrade" {
+  play(() => {
+    office = Office()
+    expect office.statuses() == [:in_doubt, :recorded, :in_doubt]
+    (listed, glacier) = (office.ed.send(Server.runs.list()), picture_id(office, "Glacier"))
+    office.ed.send(Server.editions.remove_picture(listed[0].edition.id, glacier))
+    office.ed.send(Server.editions.add_pictures(listed[1].edition.id, [glacier]))
+    expect office.statuses() == [:in_doubt, :recorded, :recorded]
   })
 }

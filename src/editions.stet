@@ -4,6 +4,7 @@ import fields
 import server/backend { Tx, User }
 import ./access
 import ./pictures { PictureCard }
+import ./printed_runs
 import ./rows { Edition, EditionDetails }
 import ./state { State }
 
@@ -59,6 +60,7 @@ export mutation update(
 // The page sends only what to add or remove, so two editors can choose pictures at the same time.
 export mutation add_pictures(edit db: State, edit tx: Tx, id: Text, picture_ids: List<Text>) {
   access.permit(tx.role, :manage_printing)
+  printed_runs.keep_for_edition(edit db, id, tx.now)
   include(edit db, id, picture_ids)
 }
 
@@ -81,6 +83,7 @@ fn include(edit db: State, id: Str, picture_ids: [Text]) {
 
 export mutation remove_picture(edit db: State, edit tx: Tx, id: Text, picture_id: Text) {
   access.permit(tx.role, :manage_printing)
+  printed_runs.keep_for_edition(edit db, id, tx.now)
   var edition = saved(db, id)
   edition.picture_ids.retain(other => other != picture_id)
   db.editions.put(id, edition)

@@ -7,6 +7,7 @@ import ./access
 import ./calendar
 import ./clearance { Grant }
 import ./pictures
+import ./printed_runs
 import ./rows { License, LicenseDetails }
 import ./state { State }
 import ./twins
@@ -123,6 +124,7 @@ export mutation set_withdrawn(
   access.permit(tx.role, :manage_rights)
   id = seen.value.id
   seen.check_unchanged(card(db, id))
+  printed_runs.keep_for_license(edit db, id, tx.now)
   db.licenses.put(id, License { ..saved(db, id), is_withdrawn })
 }
 

@@ -256,7 +256,7 @@ fn Desk.write_to_owner(edit self) {
 // A scene starts at 09:00 UTC, and a day has only ended everywhere at noon on the next.
 fn Desk.wait_a_day(edit self) {
   wait(if @model.today == march(1) { 28h } else { 24h })
-  @model.today = @model.today.plus_days(1) else panic("that's a date")
+  @model.end_the_day()
 }
 
 // ## What's compared
@@ -282,6 +282,8 @@ fn Desk.compare(self) {
       :record(record) => {
         charged = record.permissions.map(it => (copy it.picture.id, copy it.license.id))
         expect run.stage != :proposed and charged.sorted() == run.charged
+        warnings = record.doubts.map(it => (copy it.picture_id, it.cause))
+        expect warnings.sorted_by(it => it.0[..]) == @model.warnings(run)
         for it in record.permissions { compare_owner(@model, run, it) }
       }
     }

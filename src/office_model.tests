@@ -4,7 +4,7 @@ import time { Date }
 import ../share/countries { Country }
 import ../share/terms { Printing, Terms }
 import ./clearance { Gap }
-import ./rows { Reference, Stage }
+import ./rows { Cause, Reference, Stage }
 import ./runs { Status }
 import ./verdicts { Outcome }
 
@@ -24,6 +24,7 @@ pub data Run {
   stage: Stage = :proposed,
   charged: List<(Text, Text)> = [],
   owner_ids: Map<Text, Text> = Map(),
+  warnings_when_printed: List<(Text, Cause)> = [],
 }
 
 // One picture in one paragraph of a letter.
@@ -140,16 +141,26 @@ pub fn Model.may_amend(self, license: License, terms: Terms) -> Bool {
     and @printings_under(license).all(it => gaps_in_place_and_time(terms, it).is_empty())
 }
 
-fn Model.is_in_doubt(self, run: Run) -> Bool {
-  gained_picture = @pictures_in(run.edition_id).any(id => not run.charged.any(it => it.0 == id))
-  lost_license = @licenses.any(it => it.is_withdrawn and @runs_under(it).has(run))
-  run.printing.date >= @today and (gained_picture or lost_license)
+// Each has its picture's id, and they're in that order.
+pub fn Model.warnings(self, run: Run) -> List<(Text, Cause)> {
+  if run.stage != :recorded { return [] }
+  if run.printing.date < @today { return run.warnings_when_printed }
+  gained = @pictures_in(run.edition_id).filter(id => not run.charged.any(it => it.0 == id))
+  lost = @licenses.filter(it => it.is_withdrawn and @runs_under(it).has(run))
+  found = gained.map(id => (copy id, Cause.picture_added))
+    + lost.map(it => (copy it.picture_id, Cause.license_withdrawn))
+  found.sorted_by(it => it.0[..])
+}
+
+pub fn Model.end_the_day(edit self) {
+  @runs = @runs.map(run => Run { ..run, warnings_when_printed: @warnings(run) })
+  @today = @today.plus_days(1) else panic("that's a date")
 }
 
 pub fn Model.status(self, run: Run) -> Status {
   match (run.stage, @outcome(run)) {
     (:canceled, _) => :canceled
-    (:recorded, _) => if @is_in_doubt(run) { :in_doubt } else { :recorded }
+    (:recorded, _) => if @warnings(run).is_empty() { :recorded } else { :in_doubt }
     (:proposed, :cleared) => :cleared
     (:proposed, :blocked) => :blocked
     (:proposed, :no_pictures) => :no_pictures

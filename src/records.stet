@@ -1,11 +1,10 @@
 // What was recorded for a run, and whether anything since has put it in doubt.
 import extra/text_order
-import ./calendar
 import ./editions
 import ./indexes
 import ./licenses { LicenseCard }
 import ./pictures { PictureCard }
-import ./rows { Charge, Run }
+import ./rows { Cause, Charge, Doubt, Run }
 import ./state { State }
 
 // `owner` is as they were named at recording. `owner_now` is today's owner, if that's another name.
@@ -30,58 +29,79 @@ pub fn permissions(db: State, run_id: Str) -> List<Permission> {
   found
 }
 
-// Each holds the picture's title.
-pub type Doubt = picture_added(Text) | license_withdrawn(Text)
+// ## What the claims mean
 
-spec fn is_charged_to_withdrawn(db: State, run_id: Str, picture_id: Str) -> Bool {
-  charge = db.charges.row((run_id, picture_id)) else return false
-  db.licenses.row(charge.license_id)?.is_withdrawn == true
+// Whether the rows, as they are now, give this cause for a warning about this picture.
+spec fn has_cause(db: State, run_id: Str, edition_id: Str, picture_id: Str, cause: Cause) -> Bool {
+  match cause {
+    :license_withdrawn => db.charges.row((run_id, picture_id)) is some(charge)
+      and db.licenses.row(charge.license_id)?.is_withdrawn == true
+    :picture_added => db.charges.row((run_id, picture_id)) is none
+      and db.editions.row(edition_id) is some(edition)
+      and edition.picture_ids.has(picture_id)
+  }
 }
 
-spec fn has_withdrawn_license(db: State, run_id: Str) -> Bool {
-  any picture_id: Text { is_charged_to_withdrawn(db, run_id, picture_id) }
+spec fn lists(found: [Doubt], picture_id: Str, cause: Cause) -> Bool {
+  any it in found { it.picture_id == picture_id and it.cause == cause }
 }
 
-spec fn has_uncleared_picture(db: State, run_id: Str, edition_id: Str) -> Bool {
-  edition = db.editions.row(edition_id) else return false
-  any picture_id in edition.picture_ids { db.charges.row((run_id, picture_id)) is none }
+pub spec fn is_warned(db: State, run_id: Str, run: Run, picture_id: Str, cause: Cause) -> Bool {
+  if db.kept_doubts.row(run_id) is some(kept) { return lists(kept, picture_id, cause) }
+  has_cause(db, run_id, run.edition_id, picture_id, cause)
 }
 
-// A recorded run stands whatever happens next, so until it's printed, people need to be warned.
-pub fn doubts(db: State, run_id: Str, run: Run, now: Moment) -> List<Doubt> {
-  spec needs_warning = run.stage() == :recorded
-    and not calendar.has_passed(run.printing.date, now)
-    and (has_withdrawn_license(db, run_id) or has_uncleared_picture(db, run_id, run.edition_id))
-  claim if succeeds { (result.size > 0) == needs_warning }
-
-  if run.stage() != :recorded or calendar.has_passed(run.printing.date, now) { return [] }
-  withdrawals(db, run_id) + additions(db, run_id, run.edition_id)
+// A run whose date has passed neither gains nor loses a warning, unless it's canceled.
+pub spec fn doubts_outlast_the_date(before: State, after: State, now: Moment) -> Bool {
+  every id: Text {
+    if before.runs.row(id) is some(run) and run.is_printed(now) and after.runs.row(id) == run {
+      every picture_id: Text {
+        every cause: Cause {
+          is_warned(after, id, run, picture_id, cause) == is_warned(before, id, run, picture_id, cause)
+        }
+      }
+    }
+  }
 }
 
-// This goes by the charges, since a run keeps a picture that has left its edition.
-fn withdrawals(db: State, run_id: Str) -> List<Doubt> {
-  claim if succeeds { (result.size > 0) == has_withdrawn_license(db, run_id) }
+// ## Warnings
 
-  keys = db.charges.keys_in(:under(run_id))
-  var found = List<Doubt>()
-  for done, key in keys {
-    invariant (found.size > 0)
-      == any i in 0..done { is_charged_to_withdrawn(db, run_id, keys[i].1) }
-
-    charge = db.charges.get((run_id, key.1)) else panic("its key was just listed")
-    if licenses.saved(db, charge.license_id).is_withdrawn {
-      found.push(:license_withdrawn(pictures.saved(db, key.1).details.title))
+// A recorded run stands whatever happens next, so people need to be warned.
+pub fn doubts(db: State, run_id: Str, run: Run) -> List<Doubt> {
+  claim if succeeds {
+    every picture_id: Text {
+      every cause: Cause {
+        lists(result, picture_id, cause)
+          == (run.stage() == :recorded and is_warned(db, run_id, run, picture_id, cause))
+      }
     }
   }
 
-  found
+  if run.stage() != :recorded { return [] }
+  kept = db.kept_doubts.get(run_id) else return current_doubts(db, run_id, run.edition_id)
+  kept.map(it => Doubt { ..it, title: db.pictures.get(it.picture_id)?.details.title else it.title })
 }
 
-fn additions(db: State, run_id: Str, edition_id: Str) -> List<Doubt> {
+pub fn current_doubts(db: State, run_id: Str, edition_id: Str) -> List<Doubt> {
   claim if succeeds {
-    (result.size > 0) == has_uncleared_picture(db, run_id, edition_id)
+    every picture_id: Text {
+      every cause: Cause {
+        lists(result, picture_id, cause) == has_cause(db, run_id, edition_id, picture_id, cause)
+      }
+    }
   }
 
+  // This goes by the charges, since a run keeps a picture that has left its edition.
+  withdrawn = db.charges.keys_in(:under(run_id)).filter(key => {
+    charge = db.charges.get(key) else panic("its key was just listed")
+    licenses.saved(db, charge.license_id).is_withdrawn
+  })
+
   added = editions.saved(db, edition_id).picture_ids.filter(id => not db.charges.has((run_id, id)))
-  added.map(id => Doubt.picture_added(pictures.saved(db, id).details.title))
+  withdrawn.map(key => doubt(db, key.1, :license_withdrawn))
+    + added.map(id => doubt(db, id, :picture_added))
+}
+
+fn doubt(db: State, picture_id: Str, cause: Cause) -> Doubt {
+  Doubt { picture_id, cause, title: pictures.saved(db, picture_id).details.title }
 }

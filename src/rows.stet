@@ -1,8 +1,10 @@
 // The rows that the server saves. A row's `details` are the part that people type, and a form shows
 // the message that follows each `where`.
 import email { Email }
+import json { Json }
 import server/backend_uploads { SavedFile }
 import ../share/terms { Printing, Terms }
+import ./calendar
 
 pub type Name = Text
   where not it.is_blank() and it.char_count() <= 100, "Enter a name of up to 100 characters."
@@ -91,6 +93,22 @@ pub fn Run.stage(self) -> Stage {
   if @canceled is not none { return :canceled }
   if @recorded is none { :proposed } else { :recorded }
 }
+
+// The app can't tell whether the books exist, so it takes them to once the date has passed.
+pub fn Run.is_printed(self, now: Moment) -> Bool {
+  // The rules and the code both call this, so they'd agree on a mistake in it.
+  claim result
+    == (@recorded is not none and @canceled is none and calendar.has_passed(@printing.date, now))
+
+  @stage() == :recorded and calendar.has_passed(@printing.date, now)
+}
+
+pub type Cause = picture_added | license_withdrawn
+
+// A warning about one picture, on a recorded run. It has the title too, since the picture may go.
+pub data Doubt { key picture_id: Text, cause: Cause, title: Text }
+
+pub Doubt is Json  // Everyone who is signed in may see all of it.
 
 // One picture's part in a recorded run, which counts against one license. `owner_name` is as it was
 // at recording, and is none if an earlier release did that.

@@ -65,6 +65,12 @@ pub fn cancellations_are_allowed(before: State, after: State, tx: Tx) -> Bool {
   })
 }
 
+pub fn doubts_are_kept(before: State, after: State, tx: Tx) -> Bool {
+  after.kept_doubts.all_changes(before.kept_doubts, (id, was, _) => {
+    was is none and before.runs.get(id) is some(run) and run.is_printed(tx.now)
+  })
+}
+
 // Whether a recorded run has been canceled, and is otherwise as it was.
 pub fn is_cancellation(was: Run?, now: Run?) -> Bool {
   now is some(run) and run.canceled is not none and was == Run { ..run, canceled: none }

@@ -1,7 +1,7 @@
 // These break the rules about runs on purpose, starting from the sample in state.tests.
 import ../share/terms { Printing, Terms }
 import ./office { day, for_2027, in_june }
-import ./rows { Cancellation, License, Stamp }
+import ./rows { Cancellation, Doubt, License, Stamp }
 import ./state { broken_after, broken_by, by_ann, edition_with, license_for, proposal_for }
 
 fn recorded_run(printing: Printing) -> Run {
@@ -105,6 +105,21 @@ test "a run is canceled in its canceler's name, and after its date only by right
   expect broken_after(backdate, :rights, db => cancel_as(edit db, "ann")) == ""
   expect broken_after(backdate, :editor, db => cancel_as(edit db, "ann")) == rule
   expect broken_by(:rights, db => cancel_as(edit db, "bo")) == rule
+}
+
+// The sample's recorded run then had a warning when its date passed.
+fn keep_warning(edit db: State) {
+  backdate(edit db)
+  db.kept_doubts.put("done", [Doubt { picture_id: "seal", cause: :picture_added, title: "Seal" }])
+}
+
+test "a run's warnings are saved once its date has passed, and then never change" {
+  rule = "a run's warnings are saved once its date has passed, and then never change"
+  expect broken_after(backdate, :editor, db => db.kept_doubts.put("done", [])) == ""
+  expect broken_by(:admin, db => db.kept_doubts.put("done", [])) == rule
+  expect broken_by(:admin, db => db.kept_doubts.put("planned", [])) == rule
+  expect broken_after(keep_warning, :admin, db => db.kept_doubts.put("done", [])) == rule
+  expect broken_after(keep_warning, :admin, db => db.kept_doubts.remove("done")) == rule
 }
 
 test "a charge is for the whole of a recorded run" {

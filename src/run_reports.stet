@@ -4,15 +4,20 @@ import ./access
 import ./account
 import ./editions { EditionCard }
 import ./ledger { Order }
-import ./records { Doubt, Permission }
-import ./rows { Run, Stage, Stamp }
+import ./records { Permission }
+import ./rows { Doubt, Run, Stage, Stamp }
 import ./runs
 import ./state { State }
 import ./verdicts { Verdict }
 
 pub data Step { stage: Stage, name: Text, at: Moment }
 
-pub data Record { permissions: List<Permission>, doubts: List<Doubt>, why_canceled: Text? }
+pub data Record {
+  permissions: List<Permission>,
+  doubts: List<Doubt>,
+  is_printed: Bool,
+  why_canceled: Text?,
+}
 
 pub type Finding = proposal(Verdict) | record(Record)
 
@@ -42,7 +47,8 @@ fn finding(db: State, id: Str, run: Run, now: Moment) -> Finding {
 
   :record(Record {
     permissions: records.permissions(db, id),
-    doubts: records.doubts(db, id, run, now),
+    doubts: records.doubts(db, id, run),
+    is_printed: run.is_printed(now),
     why_canceled: run.canceled.map(it => Text(it.reason)),
   })
 }

@@ -79,7 +79,8 @@ test "a run is recorded once, whatever the network does" with test_tabs {
   })
 }
 
-test "until its date has passed, a recorded run warns of what has changed" with test_tabs {
+test "a recorded run warns of what has changed, in other words once its date has passed"
+    with test_tabs {
   play(() => {
     shared = SharedFox()
     office = shared.office
@@ -100,7 +101,12 @@ test "until its date has passed, a recorded run warns of what has changed" with 
     tab.close()
     wait(28h)
     later = office.ed.open_tab("/runs/{seen.run.id}")
-    expect later.is_visible("Cleared and recorded") and later.count(css(".doubts")) == 0
+    expect later.is_visible("Cleared and recorded")
+      and later.texts(css(".doubts p")) == [
+        "The license for “Fox” was withdrawn, so the printed books may have no permission for it.",
+        "“Vase” was added later, and wasn't cleared for the printed books.",
+      ]
+
     expect not later.is_visible("Cancel this run…")
   })
 }

@@ -45,7 +45,7 @@ fn status(db: State, id: Str, run: Run, now: Moment) -> Status {
   match run.stage() {
     :proposed =>
       status_for(verdicts.outcome(verdicts.subjects(db, run.edition_id), run.printing, now))
-    :recorded => if records.doubts(db, id, run, now).is_empty() { :recorded } else { :in_doubt }
+    :recorded => if records.doubts(db, id, run).is_empty() { :recorded } else { :in_doubt }
     :canceled => :canceled
   }
 }

@@ -9,8 +9,9 @@ import ./indexes {
   ChargeIndexes, EditionIndexes, LicenseIndexes, OwnerIndexes, PictureIndexes, RunIndexes,
 }
 import ./invariants
+import ./records
 import ./roles { Role }
-import ./rows { Charge, Deal, Edition, License, Name, Owner, Picture, Run, Stamp }
+import ./rows { Charge, Deal, Doubt, Edition, License, Name, Owner, Picture, Run, Stamp }
 import ./rules
 
 pub type State {
@@ -26,6 +27,9 @@ pub type State {
   // By run id and picture id, so a picture has at most one license in a run.
   pub charges: store.Table<(Text, Text), Charge, store.InMemory, ChargeIndexes> = store.Table(),
   pub printed: store.Table<Text, Size> = store.Table(),  // the copies charged, by license id
+
+  // By run id, the warnings that a run had when its date passed (see printed_runs.stet).
+  pub kept_doubts: store.Table<Text, List<Doubt>> = store.Table(),
 }
 
 pub State is store.Tables
@@ -57,7 +61,7 @@ pub State is saved_state.Stored {
   // This runs after every change, whichever mutation, job or sign-up made it. If a rule is broken,
   // nothing is saved.
   fn rules(before: State, after: State, edit tx: saved_state.Tx) {
-    State { names, owners, pictures, licenses, deals, editions, runs, charges: _, printed: _ } =
+    State { names, owners, pictures, licenses, deals, editions, runs, charges: _, printed: _, kept_doubts: _ } =
       after
 
     only_own_name = names.all_changes(before.names, (member_id, _, _) => member_id == tx.user_id)
@@ -109,6 +113,17 @@ pub State is saved_state.Stored {
       rules.cancellations_are_allowed(before, after, tx),
     )
     proved require kept_cancellations
+
+    kept_warnings = tx.keeps_rule(
+      "a run's warnings are saved once its date has passed, and then never change",
+      rules.doubts_are_kept(before, after, tx),
+    )
+    proved require kept_warnings
+
+    // This fails for a change that doesn't save the warnings first, or saves the wrong ones.
+    if not tx.skips_proof {
+      proved require records.doubts_outlast_the_date(before, after, tx.now)
+    }
   }
 
   // These run after every change too, and a release tests them on the rows that it starts with.

@@ -4,7 +4,8 @@ import fields
 import icons { Icon }
 import extra/data_table
 import ../../src/pictures { PictureCard }
-import ../../src/records { Doubt, Permission }
+import ../../src/records { Permission }
+import ../../src/rows { Doubt }
 import ../../src/run_reports { Record }
 import ./buttons { copy_text }
 import ./picture_parts { PictureLink }
@@ -30,24 +31,36 @@ pub view RunRecord(record: Record, copies: Int, children: view()) {
       </div>
     </div>
   }
-  if not record.doubts.is_empty() { <Doubts doubts={record.doubts}/> }
+  if not record.doubts.is_empty() { <Doubts doubts={record.doubts} is_printed={record.is_printed}/> }
   <Permissions permissions={record.permissions}/>
 }
 
-view Doubts(doubts: [Doubt]) {
+fn warning(doubt: Doubt, is_printed: Bool) -> Text {
+  match (doubt.cause, is_printed) {
+    (:picture_added, false) => "“{doubt.title}” was added later, and isn't cleared for this run."
+    (:picture_added, true) =>
+      "“{doubt.title}” was added later, and wasn't cleared for the printed books."
+    (:license_withdrawn, false) => "The license for “{doubt.title}” has since been withdrawn."
+    (:license_withdrawn, true) =>
+      "The license for “{doubt.title}” was withdrawn, so the printed books may have no permission for it."
+  }
+}
+
+view Doubts(doubts: [Doubt], is_printed: Bool) {
   <div class="verdict doubts">
     <Icon name={icons.triangle_alert}/>
     <div role="status">
-      <h2>"Look again before printing"</h2>
-      for i, doubt in doubts key i {
-        match doubt {
-          :picture_added(title) => <p>
-            "“{title}” was added later, and isn't cleared for this run."
-          </p>
-          :license_withdrawn(title) => <p>"The license for “{title}” has since been withdrawn."</p>
+      <h2>
+        if is_printed { "Look again: these books are already printed" } else { "Look again before printing" }
+      </h2>
+      for doubt in doubts { <p>{warning(doubt, is_printed)}</p> }
+      <small>
+        if is_printed {
+          "Rights staff need to take this up with the owners."
+        } else {
+          "To check the edition as it is now, cancel this run and propose it again."
         }
-      }
-      <small>"To check the edition as it is now, cancel this run and propose it again."</small>
+      </small>
     </div>
   </div>
 }

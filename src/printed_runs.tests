@@ -1,0 +1,140 @@
+import calls { Edit, Seen }
+import test_tabs { BrowserTab, css }
+import server/scenarios { kill, start, wait }
+import ../share/terms { Printing, Terms }
+import ./account { signed_in }
+import ./editions
+import ./licenses
+import ./main { play }
+import ./office { Office, day }
+import ./pictures { PictureForm }
+import ./rows { PictureDetails }
+
+with scenarios
+
+// A run of Volcano is recorded for 2030-06-01, under license A. Glacier isn't in its edition.
+type JuneRun { office: Office, volcano: Text, glacier: Text, book: Text, id: Text, now: Moment }
+
+fn JuneRun.new() -> JuneRun {
+  office = Office()
+  owner = office.owner("North Light")
+  (volcano, glacier) = (office.picture("Volcano", owner), office.picture("Glacier", owner))
+  _ = office.license(volcano, "A", Terms {
+    territory: :worldwide,
+    first_day: day("2020-01-01"),
+    last_day: day("2031-01-01"),
+    copy_limit: 1_000,
+  })
+
+  book = office.edition("Geology", [copy volcano])
+  id = office.record(book, Printing { country: :kenya, date: day("2030-06-01"), copies: 800 })
+  JuneRun { office, volcano, glacier, book, id, now: day("2027-03-01").start_of_day() + 9h }
+}
+
+// Waits until just after that hour in UTC, by when everyone has to sign in again.
+fn JuneRun.wait_until(edit self, date: Str, hour: Duration = 9h) {
+  then = day(date).start_of_day() + hour
+  wait(then - @now, jumps: 1)
+  @now = then
+  @office = Office { rita: signed_in("rita"), ed: signed_in("ed") }
+}
+
+fn JuneRun.add_glacier(self) {
+  @office.ed.send(Server.editions.add_pictures(@book, [@glacier]))
+}
+
+fn JuneRun.remove_glacier(self) {
+  @office.ed.send(Server.editions.remove_picture(@book, @glacier))
+}
+
+fn JuneRun.set_withdrawn(self, is_withdrawn: Bool) {
+  license = copy @office.rita.send(Server.licenses.of_picture(@volcano))[0].license
+  @office.rita.send(Server.licenses.set_withdrawn(Seen.of(license), is_withdrawn))
+}
+
+fn JuneRun.warnings(self) -> List<Text> {
+  tab = @office.ed.open_tab("/runs/{@id}")
+  shown = tab.texts(css(".doubts p"))
+  tab.close()
+  shown
+}
+
+const about_glacier = "“Glacier” was added later, and wasn't cleared for the printed books."
+
+const about_volcano =
+  "The license for “Volcano” was withdrawn, so the printed books may have no permission for it."
+
+test "a picture that was added in time is still named after it leaves, and after a restart"
+    with test_tabs {
+  set_time_limit(2m)
+  play(() => {
+    var run = JuneRun()
+    run.wait_until("2030-05-20")
+    run.add_glacier()
+    run.wait_until("2030-06-03")
+    expect run.warnings() == [about_glacier] and run.office.statuses() == [:in_doubt]
+
+    run.remove_glacier()
+    run.set_withdrawn(true)
+    kill()
+    start([])
+    tab = run.office.ed.open_tab("/")
+    expect tab.is_visible("Open (1)") and tab.texts(css("tbody .badge")) == ["Look again"]
+    tab.click("Geology")
+    expect tab.texts(css(".doubts h2")) == ["Look again: these books are already printed"]
+    expect tab.texts(css(".doubts p")) == [about_glacier]
+  })
+}
+
+test "a kept warning follows its picture's title, and outlasts the picture" with test_tabs {
+  set_time_limit(2m)
+  play(() => {
+    var run = JuneRun()
+    run.add_glacier()
+    run.wait_until("2030-06-03")
+    run.remove_glacier()
+
+    rita = run.office.rita
+    picture = rita.send(Server.pictures.one(run.glacier))
+    was = PictureForm { details: picture.details, owner_id: picture.owner_id }
+    renamed = PictureForm { ..was, details: PictureDetails { title: "Ice" } }
+    _ = rita.send(Server.pictures.update(run.glacier, Edit.of(was, renamed)))
+    expect run.warnings() == [about_glacier.replace("Glacier", "Ice")]
+    rita.send(Server.pictures.delete(Seen.of(rita.send(Server.pictures.one(run.glacier)))))
+    expect run.warnings() == [about_glacier]
+  })
+}
+
+test "reinstating a license only ends the warning until the date has passed" with test_tabs {
+  set_time_limit(2m)
+  (date, hour, is_late) = each(
+    ("2030-05-25", 9h, false),
+    ("2030-06-02", 12h - 1m, false),
+    ("2030-06-02", 12h, true),
+    ("2030-06-05", 9h, true),
+  )
+
+  play(() => {
+    var run = JuneRun()
+    run.wait_until("2030-05-20")
+    run.set_withdrawn(true)
+    run.wait_until(date, hour: hour)
+    run.set_withdrawn(false)
+    run.wait_until("2030-06-06")
+    expect run.warnings() == if is_late { [about_volcano] } else { [] }
+    expect run.office.statuses() == [if is_late { :in_doubt } else { :recorded }]
+  })
+}
+
+test "a run that had no warning when its date passed never gets one" with test_tabs {
+  set_time_limit(2m)
+  is_withdrawn_first = each(false, true)
+  play(() => {
+    var run = JuneRun()
+    run.wait_until("2030-06-05")
+    if is_withdrawn_first { run.set_withdrawn(true) }
+    run.add_glacier()
+    run.set_withdrawn(true)
+    expect run.warnings() == [] and run.office.statuses() == [:recorded]
+  })
+}
