@@ -91,6 +91,7 @@ fieldset[name=code] { display: contents }
 }
 .verdict-cleared { --ink: var(--good) }
 .verdict-recorded { --ink: var(--primary-text) }
+.settled { --ink: var(--muted-foreground); overflow-wrap: anywhere }
 .verdict-blocked { --ink: var(--bad) }
 .verdict > svg { width: 2.25rem; height: 2.25rem; stroke-width: 1.5; color: var(--ink) }
 .verdict > [role=status] { flex: 1 1 14rem }

@@ -13,17 +13,18 @@ import ./office { Office }
 import ./office_model { License, Model, Run }
 import ./records { Permission }
 import ./register
-import ./rows { LicenseDetails, Reference }
+import ./rows { Cause, Doubt, LicenseDetails, Reference }
 import ./run_reports
 import ./runs { RunCard }
 import ./verdicts { Verdict }
+import ./printed_runs
 
 test "the server agrees with a plain model, over a mix of everyone's work" (seed: u64)
     with scenarios {
   set_time_limit(5m)
   play(() => {
     var desk = Desk(seed)
-    for _ in 0..48 {
+    for _ in 0..64 {
       desk.take_step()
       desk.compare()
     }
@@ -102,7 +103,7 @@ fn Desk.take_step(edit self) {
   if @model.licenses.is_empty() { return @add_license(picture_id, "A") }
 
   (run_at, license_at) = (@dice.below(@model.runs.size), @dice.below(@model.licenses.size))
-  match @dice.below(42) {
+  match @dice.below(50) {
     0..=6 => @propose(@draw_printing())
     7..=11 => @record(@model.runs.size - 1)
     12..=14 => @record(run_at)
@@ -112,12 +113,13 @@ fn Desk.take_step(edit self) {
     23..=24 => @withdraw_or_restore(license_at)
     25 => @delete_license(license_at)
     26 => @add_license(picture_id, @one_of(references))
-    27 => @add_or_remove(picture_id)
-    28 => @wait_a_day()
+    27 | 42..=44 => @add_or_remove(picture_id)
+    28 | 41 => @wait_a_day()
     29..=31 => @write_to_owner()
     32..=34 => @propose(copy @model.runs[run_at].printing)
     35..=38 => @record_from_old_screen(run_at)
     39..=40 => @sell(picture_id)
+    45..=48 => @settle(run_at)
     else => {
       kill()
       start([])
@@ -185,6 +187,15 @@ fn Desk.cancel(edit self, at: Int) {
   reply = @office.rita.post_call(Server.ledger.cancel(seen_run(run), "Postponed"))
   expect reply.status() == status_for(run.stage == :recorded)
   if run.stage == :recorded { @model.runs[at].stage = :canceled }
+}
+
+fn Desk.settle(edit self, at: Int) {
+  run = @model.runs[at]
+  warnings = @model.warnings(run)
+  is_allowed = run.printing.date < @model.today and not warnings.is_empty()
+  reply = @office.rita.post_call(Server.printed_runs.settle(seen_run(run), "Paid for"))
+  expect reply.status() == status_for(is_allowed)
+  if is_allowed { @model.runs[at].settled_warnings = warnings }
 }
 
 fn Desk.add_license(edit self, picture_id: Str, reference: Reference) {
@@ -282,12 +293,16 @@ fn Desk.compare(self) {
       :record(record) => {
         charged = record.permissions.map(it => (copy it.picture.id, copy it.license.id))
         expect run.stage != :proposed and charged.sorted() == run.charged
-        warnings = record.doubts.map(it => (copy it.picture_id, it.cause))
-        expect warnings.sorted_by(it => it.0[..]) == @model.warnings(run)
+        expect as_in_model(record.doubts) == @model.warnings(run)
+        expect record.settled.map(it => as_in_model(it.doubts)) == run.settled_warnings
         for it in record.permissions { compare_owner(@model, run, it) }
       }
     }
   }
+}
+
+fn as_in_model(doubts: [Doubt]) -> List<(Text, Cause)> {
+  doubts.map(it => (copy it.picture_id, it.cause)).sorted_by(it => it.0[..])
 }
 
 fn compare_owner(model: Model, run: Run, permission: Permission) {

@@ -25,6 +25,7 @@ pub data Run {
   charged: List<(Text, Text)> = [],
   owner_ids: Map<Text, Text> = Map(),
   warnings_when_printed: List<(Text, Cause)> = [],
+  settled_warnings: List<(Text, Cause)>? = none,
 }
 
 // One picture in one paragraph of a letter.
@@ -143,7 +144,7 @@ pub fn Model.may_amend(self, license: License, terms: Terms) -> Bool {
 
 // Each has its picture's id, and they're in that order.
 pub fn Model.warnings(self, run: Run) -> List<(Text, Cause)> {
-  if run.stage != :recorded { return [] }
+  if run.stage != :recorded or run.settled_warnings is not none { return [] }
   if run.printing.date < @today { return run.warnings_when_printed }
   gained = @pictures_in(run.edition_id).filter(id => not run.charged.any(it => it.0 == id))
   lost = @licenses.filter(it => it.is_withdrawn and @runs_under(it).has(run))

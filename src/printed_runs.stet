@@ -1,8 +1,13 @@
 // Once a run's date has passed, it keeps the warnings that it had then. Nothing is saved at that
 // moment, since the server may be down. They're saved just before the first change that could alter
 // them, and until then the rows still give the same answer.
+import calls { Seen }
+import server/backend { Tx }
+import ./access
 import ./records
-import ./state { State }
+import ./rows { Reason, Settlement }
+import ./runs { RunCard }
+import ./state { State, stamp }
 
 // Call this before changing an edition's pictures.
 pub fn keep_for_edition(edit db: State, edition_id: Str, now: Moment) {
@@ -22,4 +27,27 @@ fn keep_all(edit db: State, run_ids: [Text], now: Moment) {
       db.kept_doubts.insert(id, records.current_doubts(db, id, run.edition_id))
     }
   }
+}
+
+export mutation settle(edit db: State, edit tx: Tx, seen: Seen<RunCard>, reason: Reason) {
+  // It changes no run, picture, license or count.
+  claim identical(db, State { ..old db, kept_doubts: db.kept_doubts, settlements: db.settlements })
+  claim db.settlements.differs_only_at(old db.settlements, seen.value.id)
+  claim if succeeds { db.settlements.row(seen.value.id)?.reason == reason }
+
+  access.permit(tx.role, :manage_rights)
+  id = seen.value.id
+  run = runs.saved(db, id)
+  if db.settlements.has(id) { fail calls.invalid("This run has already been settled.") }
+  seen.check_unchanged(runs.card(db, id))
+  if records.doubts(db, id, run).is_empty() {
+    fail calls.invalid("This run has nothing to settle.")
+  }
+
+  if not run.is_printed(tx.now) {
+    fail calls.invalid("A run can't be settled until its print date has passed.")
+  }
+
+  keep_all(edit db, [id], tx.now)
+  db.settlements.insert(id, Settlement { stamp: stamp(tx), reason })
 }

@@ -1,4 +1,5 @@
-import calls { Edit, Seen }
+import calls { Edit, ExportCall }
+import tasks
 import test_tabs { BrowserTab, css }
 import server/scenarios { kill, start, wait }
 import ../share/terms { Printing, Terms }
@@ -8,7 +9,11 @@ import ./licenses
 import ./main { play }
 import ./office { Office, day }
 import ./pictures { PictureForm }
+import ./people { invited }
 import ./rows { PictureDetails }
+import ./run_reports
+import ./register
+import ./ledger
 
 with scenarios
 
@@ -57,6 +62,14 @@ fn JuneRun.warnings(self) -> List<Text> {
   shown = tab.texts(css(".doubts p"))
   tab.close()
   shown
+}
+
+fn JuneRun.seen(self) -> Seen<RunCard> {
+  Seen.of(@office.ed.send(Server.run_reports.one(@id)).order.run)
+}
+
+fn JuneRun.settling(self) -> ExportCall<()> {
+  Server.printed_runs.settle(@seen(), "Not in the printed files")
 }
 
 const about_glacier = "“Glacier” was added later, and wasn't cleared for the printed books."
@@ -136,5 +149,87 @@ test "a run that had no warning when its date passed never gets one" with test_t
     run.add_glacier()
     run.set_withdrawn(true)
     expect run.warnings() == [] and run.office.statuses() == [:recorded]
+    expect run.office.rita.send(run.settling()) fails e and e.message.contains("nothing to settle")
+    expect not run.office.rita.open_tab("/runs/{run.id}").is_visible("Settle the warnings…")
+  })
+}
+
+// ## Settling
+
+test "only rights staff settle a run, only after its date, and its record says so" with test_tabs {
+  set_time_limit(2m)
+  has_glacier_left = each(false, true)
+  play(() => {
+    var run = JuneRun()
+    run.wait_until("2030-05-20")
+    run.add_glacier()
+    run.wait_until("2030-05-21")
+    for staff in [signed_in("admin"), copy run.office.rita] {
+      expect staff.send(run.settling()) fails e and e.message.contains("until its print date")
+      expect not staff.send(Server.run_reports.one(run.id)).may_settle
+    }
+
+    run.wait_until("2030-06-03")
+    if has_glacier_left { run.remove_glacier() }
+    Office { rita, ed } = run.office
+    expect ed.send(run.settling()) fails e and e.kind is :forbidden
+    expect not ed.send(Server.run_reports.one(run.id)).may_settle
+    register = ed.send(Server.register.list())
+
+    tab = rita.open_tab("/runs/{run.id}")
+    tab.click("Settle the warnings…")
+    tab.type("Reason", "x".repeat(501))
+    tab.click("Settle")
+    expect tab.is_visible("Give a reason of up to 500 characters.")
+    tab.type("Reason", "Not in the printed files")
+    tab.click("Settle")
+    expect tab.count(css(".doubts, dialog[open]")) == 0
+      and not tab.is_visible("Settle the warnings…")
+    tab.close()
+    expect ed.send(Server.register.list()) == register and run.office.statuses() == [:recorded]
+
+    run.remove_glacier()
+    run.set_withdrawn(true)
+    kill()
+    start([])
+    readers = invited("ray").0.open_tab("/")
+    readers.click("On record (1)")
+    expect readers.texts(css("tbody .badge")) == ["Recorded"]
+    readers.click("Geology")
+    expect readers.texts(css(".settled p"))
+      == [about_glacier, "rita settled this on Jun 3, 2030, 9:00 AM: Not in the printed files"]
+    expect readers.texts(css(".permissions .picture-link a")) == ["Volcano"]
+  })
+}
+
+test "of two people who settle a run at once, just one does" {
+  set_time_limit(2m)
+  play(() => {
+    var run = JuneRun()
+    run.add_glacier()
+    run.wait_until("2030-06-03")
+    (staff, settling) = ([signed_in("admin"), copy run.office.rita], run.settling())
+    simulate(only: [], () => {
+      replies = tasks.map_index(2, i => staff[i].post_call(settling))
+      expect replies.map(it => it.status()).sorted() == [200, 400]
+      expect replies.any(it => it.contains("already been settled"))
+    })
+  })
+}
+
+test "canceling ends a run's warnings, but leaves any settlement on its record" with test_tabs {
+  set_time_limit(2m)
+  is_settled = each(false, true)
+  play(() => {
+    var run = JuneRun()
+    run.add_glacier()
+    run.wait_until("2030-06-03")
+    run.remove_glacier()
+    rita = run.office.rita
+    if is_settled { rita.send(run.settling()) }
+    rita.send(Server.ledger.cancel(run.seen(), "Never printed"))
+    expect rita.post_call(run.settling()).status() == 400 and run.office.statuses() == [:canceled]
+    tab = rita.open_tab("/runs/{run.id}")
+    expect tab.count(css(".doubts")) == 0 and (tab.count(css(".settled")) == 1) == is_settled
   })
 }

@@ -72,13 +72,18 @@ pub fn doubts(db: State, run_id: Str, run: Run) -> List<Doubt> {
     every picture_id: Text {
       every cause: Cause {
         lists(result, picture_id, cause)
-          == (run.stage() == :recorded and is_warned(db, run_id, run, picture_id, cause))
+          == (run.stage() == :recorded and db.settlements.row(run_id) is none and is_warned(db, run_id, run, picture_id, cause))
       }
     }
   }
 
-  if run.stage() != :recorded { return [] }
-  kept = db.kept_doubts.get(run_id) else return current_doubts(db, run_id, run.edition_id)
+  if run.stage() != :recorded or db.settlements.has(run_id) { return [] }
+  kept_doubts(db, run_id) else current_doubts(db, run_id, run.edition_id)
+}
+
+// They have today's titles, as the rest of a record does, unless a picture has been deleted.
+pub fn kept_doubts(db: State, run_id: Str) -> List<Doubt>? {
+  kept = try db.kept_doubts.get(run_id)
   kept.map(it => Doubt { ..it, title: db.pictures.get(it.picture_id)?.details.title else it.title })
 }
 

@@ -12,6 +12,7 @@ import ./owners
 import ./people
 import ./pictures
 import ./previews
+import ./printed_runs
 import ./register
 import ./requests
 import ./reset
@@ -38,6 +39,7 @@ pub fn add(edit router: backend.Router) {
   people.add_routes(edit router)
   pictures.add_routes(edit router)
   previews.add_routes(edit router)
+  printed_runs.add_routes(edit router)
   register.add_routes(edit router)
   requests.add_routes(edit router)
   reset.add_routes(edit router)

@@ -110,6 +110,8 @@ pub data Doubt { key picture_id: Text, cause: Cause, title: Text }
 
 pub Doubt is Json  // Everyone who is signed in may see all of it.
 
+pub data Settlement { stamp: Stamp, reason: Reason }
+
 // One picture's part in a recorded run, which counts against one license. `owner_name` is as it was
 // at recording, and is none if an earlier release did that.
 pub data Charge {

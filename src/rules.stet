@@ -71,6 +71,18 @@ pub fn doubts_are_kept(before: State, after: State, tx: Tx) -> Bool {
   })
 }
 
+pub fn settlements_are_allowed(before: State, after: State, tx: Tx) -> Bool {
+  after.settlements.all_changes(before.settlements, (id, was, now) => {
+    was is none
+      and now?.stamp == state.stamp(tx)
+      and access.may(tx.role, :manage_rights)
+      and before.runs.get(id) is some(run)
+      and run.is_printed(tx.now)
+      and after.kept_doubts.get(id) is some(kept)
+      and not kept.is_empty()
+  })
+}
+
 // Whether a recorded run has been canceled, and is otherwise as it was.
 pub fn is_cancellation(was: Run?, now: Run?) -> Bool {
   now is some(run) and run.canceled is not none and was == Run { ..run, canceled: none }

@@ -1,7 +1,7 @@
 // These break the rules about runs on purpose, starting from the sample in state.tests.
 import ../share/terms { Printing, Terms }
 import ./office { day, for_2027, in_june }
-import ./rows { Cancellation, Doubt, License, Stamp }
+import ./rows { Cancellation, Doubt, License, Settlement, Stamp }
 import ./state { broken_after, broken_by, by_ann, edition_with, license_for, proposal_for }
 
 fn recorded_run(printing: Printing) -> Run {
@@ -120,6 +120,36 @@ test "a run's warnings are saved once its date has passed, and then never change
   expect broken_by(:admin, db => db.kept_doubts.put("planned", [])) == rule
   expect broken_after(keep_warning, :admin, db => db.kept_doubts.put("done", [])) == rule
   expect broken_after(keep_warning, :admin, db => db.kept_doubts.remove("done")) == rule
+}
+
+fn settle_as(edit db: State, user_id: Str) {
+  db.settlements.put("done", Settlement { stamp: Stamp { ..by_ann(), user_id }, reason: "Paid" })
+}
+
+test "only rights staff settle a run's warnings, once, and after its date has passed" {
+  rule = "only rights staff settle a run's warnings, once, and after its date has passed"
+  expect broken_after(keep_warning, each(:rights, :admin), db => settle_as(edit db, "ann")) == ""
+  expect broken_after(keep_warning, each(:reader, :editor), db => settle_as(edit db, "ann")) == rule
+  expect broken_after(keep_warning, :rights, db => settle_as(edit db, "bo")) == rule
+
+  expect broken_by_settling(db => settle_as(edit db, "bo")) == rule
+  expect broken_by_settling(db => cancel_as(edit db, "ann")) == rule
+  expect broken_by_settling(db => db.kept_doubts.put("done", [])) == rule
+  expect broken_by_settling(db => db.runs.put("done", recorded_run(in_june(40)))) == rule
+  expect broken_after(db => settle_as(edit db, "bo"), :admin, db => db.settlements.remove("done"))
+    == rule
+}
+
+// Returns the rule that's broken by settling a run that had a warning, but was then edited so.
+fn broken_by_settling(make_edit: fn(edit State)) -> Text {
+  broken_after(
+    db => {
+      keep_warning(edit db)
+      make_edit(edit db)
+    },
+    :rights,
+    db => settle_as(edit db, "ann"),
+  )
 }
 
 test "a charge is for the whole of a recorded run" {

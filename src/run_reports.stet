@@ -12,10 +12,14 @@ import ./verdicts { Verdict }
 
 pub data Step { stage: Stage, name: Text, at: Moment }
 
+// The warnings that were settled, and who settled them, when and why.
+pub data Settled { doubts: List<Doubt>, name: Text, at: Moment, reason: Text }
+
 pub data Record {
   permissions: List<Permission>,
   doubts: List<Doubt>,
   is_printed: Bool,
+  settled: Settled?,
   why_canceled: Text?,
 }
 
@@ -27,16 +31,20 @@ pub data RunReport {
   steps: List<Step>,
   finding: Finding,
   may_cancel: Bool,
+  may_settle: Bool,
 }
 
 export query one(user: User, db: State, now: Now, id: Text) -> RunReport {
   run = runs.saved(db, id)
+  found = finding(db, id, run, now)
+  needs_settling = found is :record(record) and record.is_printed and not record.doubts.is_empty()
   RunReport {
     order: ledger.order(db, id),
     edition: editions.card(db, run.edition_id),
     steps: steps(db, run),
-    finding: finding(db, id, run, now),
+    finding: found,
     may_cancel: run.stage() == :recorded and access.may_cancel(user.role, run.printing.date, now),
+    may_settle: needs_settling and access.may(user.role, :manage_rights),
   }
 }
 
@@ -49,8 +57,19 @@ fn finding(db: State, id: Str, run: Run, now: Moment) -> Finding {
     permissions: records.permissions(db, id),
     doubts: records.doubts(db, id, run),
     is_printed: run.is_printed(now),
+    settled: settled(db, id),
     why_canceled: run.canceled.map(it => Text(it.reason)),
   })
+}
+
+fn settled(db: State, id: Str) -> Settled? {
+  settlement = try db.settlements.get(id)
+  Settled {
+    doubts: records.kept_doubts(db, id) else panic("a rule keeps a settled run's warnings"),
+    name: account.name_of(db, settlement.stamp.user_id),
+    at: settlement.stamp.at,
+    reason: settlement.reason,
+  }
 }
 
 fn steps(db: State, run: Run) -> List<Step> {

@@ -11,7 +11,7 @@ import ./indexes {
 import ./invariants
 import ./records
 import ./roles { Role }
-import ./rows { Charge, Deal, Doubt, Edition, License, Name, Owner, Picture, Run, Stamp }
+import ./rows { Charge, Deal, Doubt, Edition, License, Name, Owner, Picture, Run, Settlement, Stamp }
 import ./rules
 
 pub type State {
@@ -30,6 +30,7 @@ pub type State {
 
   // By run id, the warnings that a run had when its date passed (see printed_runs.stet).
   pub kept_doubts: store.Table<Text, List<Doubt>> = store.Table(),
+  pub settlements: store.Table<Text, Settlement> = store.Table(),  // by run id
 }
 
 pub State is store.Tables
@@ -61,7 +62,7 @@ pub State is saved_state.Stored {
   // This runs after every change, whichever mutation, job or sign-up made it. If a rule is broken,
   // nothing is saved.
   fn rules(before: State, after: State, edit tx: saved_state.Tx) {
-    State { names, owners, pictures, licenses, deals, editions, runs, charges: _, printed: _, kept_doubts: _ } =
+    State { names, owners, pictures, licenses, deals, editions, runs, charges: _, printed: _, kept_doubts: _, settlements: _ } =
       after
 
     only_own_name = names.all_changes(before.names, (member_id, _, _) => member_id == tx.user_id)
@@ -119,6 +120,12 @@ pub State is saved_state.Stored {
       rules.doubts_are_kept(before, after, tx),
     )
     proved require kept_warnings
+
+    kept_settlements = tx.keeps_rule(
+      "only rights staff settle a run's warnings, once, and after its date has passed",
+      rules.settlements_are_allowed(before, after, tx),
+    )
+    proved require kept_settlements
 
     // This fails for a change that doesn't save the warnings first, or saves the wrong ones.
     if not tx.skips_proof {

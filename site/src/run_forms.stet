@@ -1,4 +1,4 @@
-// The dialogs that change a proposed run and cancel a recorded one.
+// The dialogs that change a proposed run, and cancel or settle a recorded one.
 import ../../share/terms { Printing }
 import ../../src/rows { Reason }
 import ./forms { Field, FormButtons, FormDialog }
@@ -36,6 +36,23 @@ pub view CancelDialog(printing: Printing, on.confirm: Reason, on.close) {
         <button type="button" on.click={on.close()}>"Keep it"</button>
         <button class="danger">"Cancel the run"</button>
       </footer>
+    </form>
+  </FormDialog>
+}
+
+pub view SettleDialog(on.confirm: Reason, on.close) {
+  fn confirm(reason: Reason) {
+    await on.confirm(reason)
+    await on.close()
+  }
+
+  <FormDialog title="Settle this run's warnings?" on.close={on.close()}>
+    <form on.submit={await confirm(form)}>
+      <p>
+        "The run will be listed as recorded, with the same pictures, licenses and copies. Its record will show everyone the warnings and your reason. This can't be undone."
+      </p>
+      <Field label="Reason" name="reason" required autofocus/>
+      <FormButtons submit="Settle" on.cancel={on.close()}/>
     </form>
   </FormDialog>
 }

@@ -2,11 +2,12 @@
 // too.
 import fields
 import icons { Icon }
+import locale
 import extra/data_table
 import ../../src/pictures { PictureCard }
 import ../../src/records { Permission }
 import ../../src/rows { Doubt }
-import ../../src/run_reports { Record }
+import ../../src/run_reports { Record, Settled }
 import ./buttons { copy_text }
 import ./picture_parts { PictureLink }
 import ./wording
@@ -32,6 +33,7 @@ pub view RunRecord(record: Record, copies: Int, children: view()) {
     </div>
   }
   if not record.doubts.is_empty() { <Doubts doubts={record.doubts} is_printed={record.is_printed}/> }
+  if record.settled is some(settled) { <SettledDoubts settled={settled}/> }
   <Permissions permissions={record.permissions}/>
 }
 
@@ -56,11 +58,22 @@ view Doubts(doubts: [Doubt], is_printed: Bool) {
       for doubt in doubts { <p>{warning(doubt, is_printed)}</p> }
       <small>
         if is_printed {
-          "Rights staff need to take this up with the owners."
+          "This stays open until rights staff settle it."
         } else {
           "To check the edition as it is now, cancel this run and propose it again."
         }
       </small>
+    </div>
+  </div>
+}
+
+view SettledDoubts(settled: Settled) {
+  <div class="verdict settled">
+    <Icon name={icons.handshake}/>
+    <div role="status">
+      <h2>"Settled after printing"</h2>
+      for doubt in settled.doubts { <p>{warning(doubt, true)}</p> }
+      <p>"{settled.name} settled this on {locale.date_time(settled.at)}: " <b>{settled.reason}</b></p>
     </div>
   </div>
 }

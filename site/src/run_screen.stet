@@ -5,12 +5,13 @@ import locale
 import router
 import ../../src/account
 import ../../src/ledger
+import ../../src/printed_runs
 import ../../src/run_reports { Step }
 import ../../src/runs { RunCard }
 import ./buttons { DeleteButton, confirm_delete }
 import ./layout { Shell }
 import ./record_button { RecordButton }
-import ./run_forms { CancelDialog, ReviseDialog }
+import ./run_forms { CancelDialog, ReviseDialog, SettleDialog }
 import ./run_record { RunRecord }
 import ./verdict { VerdictReport }
 import ./wording
@@ -44,6 +45,7 @@ view RunScreen(id: Text) at "/runs/{id}" in Shell {
         }
       </VerdictReport>
       :record(record) => <RunRecord record={record} copies={@run.printing.copies}>
+        if @report.may_settle { <SettleButton run={@run}/> }
         if @report.may_cancel { <CancelButton run={@run}/> }
       </RunRecord>
     }
@@ -87,6 +89,19 @@ view CancelButton(run: RunCard) {
     <CancelDialog
       printing={run.printing}
       on.confirm={await Server.ledger.cancel(@decision.seen, value)}
+      on.close={@is_asking = false}
+    />
+  }
+}
+
+view SettleButton(run: RunCard) {
+  live decision = calls.deciding_on(run)
+  var is_asking = false
+
+  <button on.click={@is_asking = true}>"Settle the warnings…"</button>
+  if @is_asking {
+    <SettleDialog
+      on.confirm={await Server.printed_runs.settle(@decision.seen, value)}
       on.close={@is_asking = false}
     />
   }
