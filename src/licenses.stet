@@ -59,7 +59,12 @@ fn status(granted: Grant, now: Moment) -> Status {
 
 pub fn standing(db: State, id: Str, now: Moment) -> Standing {
   granted = grant(db, id)
-  Standing { license: card(db, id), printed: granted.printed, status: status(granted, now), is_entered_twice: twins.is_entered_twice(db, id, saved(db, id)) }
+  Standing {
+    license: card(db, id),
+    printed: granted.printed,
+    status: status(granted, now),
+    is_entered_twice: twins.is_entered_twice(db, id, saved(db, id)),
+  }
 }
 
 // The most useful comes first.

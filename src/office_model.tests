@@ -34,7 +34,7 @@ pub data Asked { run_id: Text, printing: Printing, picture_id: Text }
 pub data Model {
   today: Date,
   owner_ids: Map<Text, Text> = Map(),          // by picture id
-  owner_names: Map<Text, Text> = Map(),  // by owner id
+  owner_names: Map<Text, Text> = Map(),        // by owner id
   picture_ids: Map<Text, List<Text>> = Map(),  // by edition id
   licenses: List<License> = [],                // in the order that they were entered
   runs: List<Run> = [],

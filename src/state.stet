@@ -11,7 +11,9 @@ import ./indexes {
 import ./invariants
 import ./records
 import ./roles { Role }
-import ./rows { Charge, Deal, Doubt, Edition, License, Name, Owner, Picture, Run, Settlement, Stamp }
+import ./rows {
+  Charge, Deal, Doubt, Edition, License, Name, Owner, Picture, Run, Settlement, Stamp,
+}
 import ./rules
 
 pub type State {
@@ -62,8 +64,19 @@ pub State is saved_state.Stored {
   // This runs after every change, whichever mutation, job or sign-up made it. If a rule is broken,
   // nothing is saved.
   fn rules(before: State, after: State, edit tx: saved_state.Tx) {
-    State { names, owners, pictures, licenses, deals, editions, runs, charges: _, printed: _, kept_doubts: _, settlements: _ } =
-      after
+    State {
+      names,
+      owners,
+      pictures,
+      licenses,
+      deals,
+      editions,
+      runs,
+      charges: _,
+      printed: _,
+      kept_doubts: _,
+      settlements: _,
+    } = after
 
     only_own_name = names.all_changes(before.names, (member_id, _, _) => member_id == tx.user_id)
     tx.guard_rule(

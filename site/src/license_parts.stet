@@ -18,7 +18,7 @@ pub view StatusBadge(status: Status) {
   <span class="badge {tone(status)}">{wording.status(status)}</span>
 }
 
-pub view TwinBadge() {<span class="badge warning">"Entered twice?"</span>}
+pub view TwinBadge() { <span class="badge warning">"Entered twice?"</span> }
 
 pub view CopiesMeter(printed: Int, limit: Int) {
   <div class="copies">

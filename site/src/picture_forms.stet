@@ -51,7 +51,11 @@ pub view PictureEditor(picture: PictureCard, has_licenses: Bool, on.close) {
 
 fn option_for(owner: OwnerCard) -> Option { Option { value: owner.id, label: owner.details.name } }
 
-view PictureFields(edit picture: Draft<PictureForm>, owner: Option? = none, has_licenses: Bool = false) {
+view PictureFields(
+  edit picture: Draft<PictureForm>,
+  owner: Option? = none,
+  has_licenses: Bool = false,
+) {
   var search = ""
   live listed = Server.owners.cards()
   live options = @listed.map(all => {

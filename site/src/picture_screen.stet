@@ -31,7 +31,9 @@ view PictureScreen(id: Text) at "/pictures/{id}" in Shell {
         <a href="/owners/{@picture.owner_id}">{@picture.owner}</a>
       </p>
     </hgroup>
-    if @may_edit { <PictureButtons picture={@picture} has_licenses={not @standings.is_empty()}/> }
+    if @may_edit {
+      <PictureButtons picture={@picture} has_licenses={not @standings.is_empty()}/>
+    }
   </header>
   <div class="with-aside">
     <Licenses picture={@picture} standings={@standings} uses={@uses} may_edit={@may_edit}/>

@@ -32,7 +32,9 @@ pub view RunRecord(record: Record, copies: Int, children: view()) {
       </div>
     </div>
   }
-  if not record.doubts.is_empty() { <Doubts doubts={record.doubts} is_printed={record.is_printed}/> }
+  if not record.doubts.is_empty() {
+    <Doubts doubts={record.doubts} is_printed={record.is_printed}/>
+  }
   if record.settled is some(settled) { <SettledDoubts settled={settled}/> }
   <Permissions permissions={record.permissions}/>
 }
@@ -43,8 +45,7 @@ fn warning(doubt: Doubt, is_printed: Bool) -> Text {
     (:picture_added, true) =>
       "“{doubt.title}” was added later, and wasn't cleared for the printed books."
     (:license_withdrawn, false) => "The license for “{doubt.title}” has since been withdrawn."
-    (:license_withdrawn, true) =>
-      "The license for “{doubt.title}” was withdrawn, so the printed books may have no permission for it."
+    (:license_withdrawn, true) => "The license for “{doubt.title}” was withdrawn, so the printed books may have no permission for it."
   }
 }
 
@@ -53,7 +54,11 @@ view Doubts(doubts: [Doubt], is_printed: Bool) {
     <Icon name={icons.triangle_alert}/>
     <div role="status">
       <h2>
-        if is_printed { "Look again: these books are already printed" } else { "Look again before printing" }
+        if is_printed {
+          "Look again: these books are already printed"
+        } else {
+          "Look again before printing"
+        }
       </h2>
       for doubt in doubts { <p>{warning(doubt, is_printed)}</p> }
       <small>
@@ -73,7 +78,9 @@ view SettledDoubts(settled: Settled) {
     <div role="status">
       <h2>"Settled after printing"</h2>
       for doubt in settled.doubts { <p>{warning(doubt, true)}</p> }
-      <p>"{settled.name} settled this on {locale.date_time(settled.at)}: " <b>{settled.reason}</b></p>
+      <p>
+        "{settled.name} settled this on {locale.date_time(settled.at)}: " <b>{settled.reason}</b>
+      </p>
     </div>
   </div>
 }
@@ -115,9 +122,7 @@ view Permissions(permissions: [Permission]) {
     <data_table.Table table={@table} label="Permissions">
       view cell(row, field) {
         match field {
-          "picture.details.title" => <PictureLink picture={row.picture}>
-            {row.owner}
-          </PictureLink>
+          "picture.details.title" => <PictureLink picture={row.picture}>{row.owner}</PictureLink>
           else => "{@table.cell_text(row, field)}"
         }
       }
