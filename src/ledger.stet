@@ -88,6 +88,17 @@ export mutation record(edit db: State, edit tx: Tx, seen: Seen<Order>, license_i
       db.charges.row(key) == (old db).charges.row(key) or (key.0 == id and picture_ids.has(key.1))
     }
 
+    invariant every i in 0..done {
+      has_choice_among(old db, picture_ids[i], printing, license_ids)
+    }
+
+    invariant every i in 0..done { names_owner(old db, db, id, picture_ids[i]) }
+    invariant every key: (Text, Text) {
+      if db.charges.row(key) is some(charged) and (old db).charges.row(key) is none {
+        license_ids.has(charged.license_id)
+      }
+    }
+
     invariant every i in 0..done { db.pictures.row(picture_ids[i]) is not none }
     invariant every license_id: Text {
       if db.licenses.row(license_id) is some(license)
@@ -148,6 +159,9 @@ fn charge(edit db: State, run_id: Str, picture_id: Str, printing: Printing, show
 
   claim if succeeds {
     is_charged_as_shown(old db, db, run_id, picture_id, printing)
+      and names_owner(old db, db, run_id, picture_id)
+      and db.charges.row((run_id, picture_id)) is some(charged)
+      and shown.has(charged.license_id)
   }
 
   grant = verdicts.subject(db, picture_id).license_for(printing) else {
@@ -160,7 +174,12 @@ fn charge(edit db: State, run_id: Str, picture_id: Str, printing: Printing, show
   }
 
   owner_name = pictures.owner_name(db, picture_id)
-  db.charges.insert((run_id, picture_id), Charge { license_id: grant.license_id, printing, owner_name })
+  db.charges.insert((run_id, picture_id), Charge {
+    license_id: grant.license_id,
+    printing,
+    owner_name,
+  })
+
   db.printed.put(grant.license_id, grant.printed + printing.copies)
 }
 

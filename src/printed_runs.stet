@@ -20,8 +20,32 @@ pub fn keep_for_license(edit db: State, license_id: Str, now: Moment) {
   keep_all(edit db, keys.map(key => copy key.0), now)
 }
 
+spec fn is_kept_if_printed(db: State, id: Str, now: Moment) -> Bool {
+  if db.runs.row(id) is some(run) and run.is_printed(now) { db.kept_doubts.row(id) is not none }
+}
+
+// All that's new is the warnings of some printed runs, just as the rows gave them.
+spec fn only_keeps(before: State, after: State, now: Moment) -> Bool {
+  identical(after, State { ..before, kept_doubts: after.kept_doubts }) and every id: Text {
+    after.kept_doubts.row(id) == before.kept_doubts.row(id)
+      or (before.kept_doubts.row(id) is none
+        and after.kept_doubts.row(id) is some(kept)
+        and before.runs.row(id) is some(run)
+        and run.is_printed(now)
+        and records.are_current(kept, before, id, run.edition_id))
+  }
+}
+
 fn keep_all(edit db: State, run_ids: [Text], now: Moment) {
-  for id in run_ids {
+  claim only_keeps(old db, db, now)
+  claim if succeeds {
+    every id in run_ids { is_kept_if_printed(db, id, now) }
+  }
+
+  for done, id in run_ids {
+    invariant only_keeps(old db, db, now)
+    invariant every i in 0..done { is_kept_if_printed(db, run_ids[i], now) }
+
     run = db.runs.get(id) else panic("the invariants keep a charge's run on file")
     if run.is_printed(now) and not db.kept_doubts.has(id) {
       db.kept_doubts.insert(id, records.current_doubts(db, id, run.edition_id))

@@ -7,7 +7,7 @@ import ./access
 import ./calendar
 import ./editions { EditionCard }
 import ./records
-import ./rows { Run, Stage }
+import ./rows { Cause, Run, Stage }
 import ./state { State, stamp }
 import ./verdicts
 
@@ -42,10 +42,24 @@ fn status(db: State, id: Str, run: Run, now: Moment) -> Status {
       == (run.recorded is none and verdicts.is_cleared(db, picture_ids, run.printing, now))
   }
 
+  claim if succeeds {
+    (result == :in_doubt)
+      == (run.stage() == :recorded and db.settlements.row(id) is none and any picture_id: Text {
+        any cause: Cause { records.is_warned(db, id, run, picture_id, cause) }
+      })
+  }
+
   match run.stage() {
     :proposed =>
       status_for(verdicts.outcome(verdicts.subjects(db, run.edition_id), run.printing, now))
-    :recorded => if records.doubts(db, id, run).is_empty() { :recorded } else { :in_doubt }
+    :recorded => {
+      doubts = records.doubts(db, id, run)
+      prove if doubts.first() is some(it) {
+        records.is_warned(db, id, run, it.picture_id, it.cause)
+      }
+
+      if doubts.is_empty() { :recorded } else { :in_doubt }
+    }
     :canceled => :canceled
   }
 }
