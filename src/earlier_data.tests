@@ -16,6 +16,8 @@ import ./register
 import ./runs
 import ../share/terms { Printing }
 import ./editions
+import ./printed_runs
+import ./run_reports
 
 with scenarios
 
@@ -81,6 +83,8 @@ test "a run that was recorded earlier shows today's owner" with test_tabs {
   })
 }
 
+// These make their changes before the hourly job has saved any warnings.
+
 test "a run that was printed earlier keeps the warnings that its data gave at the upgrade" {
   play(() => {
     office = Office()
@@ -89,5 +93,19 @@ test "a run that was printed earlier keeps the warnings that its data gave at th
     office.ed.send(Server.editions.remove_picture(listed[0].edition.id, glacier))
     office.ed.send(Server.editions.add_pictures(listed[1].edition.id, [glacier]))
     expect office.statuses() == [:in_doubt, :recorded, :recorded]
+  })
+}
+
+test "a run that was printed earlier can be settled, and gets no warning from a withdrawal" {
+  play(() => {
+    office = Office()
+    rita = office.rita
+    run = copy rita.send(Server.runs.list())[0].run
+    rita.send(Server.printed_runs.settle(Seen.of(run), "Added after printing"))
+    license = copy rita.send(Server.licenses.of_picture(picture_id(office, "Fox")))[0].license
+    rita.send(Server.licenses.set_withdrawn(Seen.of(license), true))
+    expect office.statuses() == [:recorded, :recorded, :in_doubt]
+    expect rita.send(Server.run_reports.one(run.id)).finding is :record(record)
+      and record.settled.map(it => it.doubts.map(doubt => copy doubt.title)) == ["Glacier"]
   })
 }

@@ -1,13 +1,21 @@
-// Once a run's date has passed, it keeps the warnings that it had then. Nothing is saved at that
-// moment, since the server may be down. They're saved just before the first change that could alter
-// them, and until then the rows still give the same answer.
+// Once a run's date has passed, it keeps the warnings that it had then. A job saves them, but it
+// can be late. So each change that could alter them saves them first, and until one of those has,
+// the rows still give the same answer.
 import calls { Seen }
 import server/backend { Tx }
+import server/saved_state
 import ./access
 import ./records
 import ./rows { Reason, Settlement }
 import ./runs { RunCard }
 import ./state { State, stamp }
+
+// Without this job, each list of runs would check the pictures of every run ever printed.
+pub fn keep_for_every_run(edit db: State, edit tx: saved_state.Tx) {
+  keep_all(edit db, db.runs.all().keys(), tx.now) catch _ {
+    panic("the invariants keep a run's edition, pictures and licenses on file")
+  }
+}
 
 // Call this before changing an edition's pictures.
 pub fn keep_for_edition(edit db: State, edition_id: Str, now: Moment) {

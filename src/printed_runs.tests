@@ -1,7 +1,7 @@
 import calls { Edit, ExportCall }
 import tasks
 import test_tabs { BrowserTab, css }
-import server/scenarios { kill, start, wait }
+import server/scenarios { kill, start, stored_rows, wait }
 import ../share/terms { Printing, Terms }
 import ./account { signed_in }
 import ./editions
@@ -151,6 +151,17 @@ test "a run that had no warning when its date passed never gets one" with test_t
     expect run.warnings() == [] and run.office.statuses() == [:recorded]
     expect run.office.rita.send(run.settling()) fails e and e.message.contains("nothing to settle")
     expect not run.office.rita.open_tab("/runs/{run.id}").is_visible("Settle the warnings…")
+  })
+}
+
+test "a printed run's warnings are saved within the hour, so that lists needn't work them out" {
+  play(() => {
+    var run = JuneRun()
+    run.wait_until("2030-06-02", hour: 11h)
+    wait(59m)
+    expect stored_rows("kept_doubts").is_empty()
+    wait(1h)
+    expect stored_rows("kept_doubts").size == 1
   })
 }
 

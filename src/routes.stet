@@ -1,6 +1,7 @@
 // The server's routes.
 import server/backend
 import server/http
+import server/jobs
 import server/verbs { Verbs }
 import ./account
 import ./account_mail
@@ -51,6 +52,9 @@ pub fn add(edit router: backend.Router) {
   backend.add_sign_out(edit router, database)
   router.background(() => account_mail.send_codes(database))
   router.background(() => account_mail.send_links(database))
+  router.background(
+    () => jobs.every(database, "keep warnings", 1h, printed_runs.keep_for_every_run)
+  )
 }
 
 // Says who sent each request.
