@@ -2,12 +2,12 @@
 
 A web app that shows whether a textbook edition can be printed, and which picture licenses are holding it back.
 
-- **Rights staff** list owners, pictures and licenses. For each owner they see what's needed across all the blocked runs, and get a letter that asks for it. A register shows which licenses are running out.
+- **Rights staff** list owners, pictures and licenses. For each owner they see what's needed across all the blocked runs, and get a letter that asks for it. A register shows which licenses are running out. They also settle the warnings on a run that has been printed.
 - **Production editors** choose an edition's pictures, and propose a run for a country and a date. It's either cleared for recording, or its blocking pictures are listed by owner, with what each license lacks. A recorded run has a printable record and a list of credits.
 - **Readers** can look, and check whether a run would clear.
 - **Admins** can do everything, and invite the rest. Any admin can demote or disable another.
 
-NOTES.md has the rules, and the questions that the brief leaves open.
+NOTES.md has the rules.
 
 ## Starting it
 
@@ -18,8 +18,13 @@ Then open http://127.0.0.1:8081 and sign in. The server starts without those set
     stet prove --thorough              # proves the claims
     stet test --thorough --scripts     # runs the tests, which also need Chromium and Python 3
 
+## Data from an earlier release
+Earlier data doesn't say when an edition or a license changed. So **a run whose date passed before the upgrade keeps the warnings that its edition and licenses give at the upgrade.** Some of those may be about changes that were made after printing, and rights staff can settle them.
+
+Runs that were recorded earlier show each picture's owner as it is today. Licenses that were entered twice still work, and are marked "Entered twice?". Going back to an earlier release takes a backup.
+
 ## What's proved
-About every change that the server can make, so for any order of editors and rights staff (src/state.stet). Each is also checked before a change is saved.
+About every change that the server can make, so for any order of editors and rights staff (src/state.stet). Each but the last is also checked before a change is saved.
 
 - A run is only recorded with one license for each of its edition's pictures. That license is for that picture, isn't withdrawn, includes the country and the date, and is charged all of the copies.
 - A license's count is the sum of the copies charged to it by every edition, and never exceeds its limit.
@@ -28,6 +33,9 @@ About every change that the server can make, so for any order of editors and rig
 - Owners, pictures, licenses, fees, editions and runs are only changed by the roles that NOTES.md names, and no run is recorded after its date. Just when a day ends is only tested.
 - An owner isn't deleted while it has pictures, a picture while it has a license or an edition, or an edition while it has runs.
 - No change puts a picture in an edition twice.
+- No change makes a new pair of twins. That references are compared without their capitals and spacing is only tested.
+- A run is only settled by rights staff or an admin, once, after its date has passed, and if it has warnings. A settlement is never changed or removed.
+- Once a run's date has passed, no change adds or removes one of its warnings. They stop showing only if it's canceled or settled.
 
 About the verdict, from the saved rows to the answer that the server works out (src/verdicts.stet and src/clearance.stet).
 
@@ -40,12 +48,18 @@ About the verdict, from the saved rows to the answer that the server works out (
 
 These go by ids. That the right names, titles and terms are put beside them is only tested.
 
-About recording (src/agreement.stet, src/ledger.stet and src/records.stet).
+About recording (src/agreement.stet, src/ledger.stet, src/records.stet and src/printed_runs.stet).
 
 - If an editor or an admin opens a proposal and records it before anything changes, it's refused exactly when it wasn't shown as cleared. Each picture is charged to the very license that was shown.
-- If the licenses have changed meanwhile, it goes by the verdict at the moment of recording, which may use another license.
+- Whatever has changed meanwhile, nothing is charged to a license that the page didn't send as shown. If the run and its pictures are the same, and it's still cleared on those licenses, it's recorded. That the page sends the licenses that it showed, and stops a press if one was swapped on the screen, is only tested.
+- Each charge keeps the name that its picture's owner had at recording, and a record gives that name. Adding today's name, and the credit line, are only tested.
 - Recording charges no other picture or run, and canceling a run changes no other run.
-- Until its date has passed, a recorded run gets a warning exactly when one of its licenses is withdrawn, or its edition has a picture that it wasn't cleared with. Which pictures that names, and showing it as "Look again", are only tested.
+- A recorded run's warnings are about just the pictures whose licenses are withdrawn, and those in its edition that it wasn't cleared with. Once its date has passed, they're the ones that it had then. Its status is "Look again" exactly when it has one and isn't settled. The titles beside them, and what a settled run's record shows, are only tested.
+- Settling changes no run, picture, license or count, and settles no other run.
+
+About twins (src/twins.stet).
+
+- An entry or amendment is refused as a twin only if it would make a new pair, and a license counts as entered twice exactly when neither it nor some twin of it is withdrawn. Showing that mark is only tested.
 
 About fees and notes (src/privacy.stet and src/access.stet).
 
@@ -60,7 +74,8 @@ Each change is checked for these two before it's saved: that only an admin sets 
 ## What's only tested
 Everything on the page; that asking for a verdict gets one, and that a check and a run's screen pass on all of it; that a fair change other than a recording is accepted; the other statuses, records, letters, who counts as asked, and the spreadsheet; and accounts.
 
-- src/mixed_work.tests compares the server with a plain model after each step of a drawn mix of proposing, recording, canceling, amending, withdrawing and writing to owners, on editions that share pictures of several licenses each.
+- src/mixed_work.tests compares the server with a plain model after each step of a drawn mix of proposing, recording, canceling, settling, amending, withdrawing, selling pictures and writing to owners, on editions that share pictures of several licenses each. Some of its recordings are from old screens.
+- src/earlier_data.tests starts the server on a small store that an earlier release wrote, which is in test/earlier_data.
 - src/access.tests has each role, a disabled member and a signed-out one try the calls, the spreadsheet and the previews.
 - src/deals.tests checks that an editor, a reader and a visitor are sent the same whatever a fee and its notes are, whether they're blank, and whether they were ever entered.
 - Other scenes cover colleagues who race, screens that are out of date, lost replies, crashes and dates that pass.
