@@ -8,6 +8,8 @@ import ./main { play }
 import ./office { in_june }
 import ./people { invited }
 import ./previews { small_image }
+import ./run_reports
+import ./printed_runs
 
 with scenarios
 
@@ -51,7 +53,7 @@ fn expect_hidden(other: DealDetails?) {
     (rita, ed) = (shared.office.rita, shared.office.ed)
 
     // The license is then in a record, a run that's cleared and one that's blocked.
-    _ = shared.office.record(shared.biology, in_june(100))
+    run_id = shared.office.record(shared.biology, in_june(100))
     _ = shared.office.propose(shared.biology, in_june(900))
     _ = shared.office.propose(shared.biology, in_june(901))
 
@@ -74,9 +76,11 @@ fn expect_hidden(other: DealDetails?) {
     guess = Edit.of(secret, DealDetails {})
     expect ed.send(Server.deals.update(shared.license, guess)) fails e and e.kind is :forbidden
 
-    // two_worlds can't make up these two calls by itself.
+    // two_worlds can't make up these three calls by itself.
+    run = calls.Seen.of(ed.send(Server.run_reports.one(run_id)).order.run)
     for outsider in outsiders {
       _ = outsider.post_call(Server.previews.upload(shared.fox, small_image()))
+      _ = outsider.post_call(Server.printed_runs.settle(run, "Paid for"))
     }
 
     ed.send(Server.editions.delete(calls.Seen.of(ed.send(Server.editions.one(shared.oceans)))))
