@@ -52,7 +52,7 @@ About recording (src/agreement.stet, src/ledger.stet, src/records.stet and src/p
 
 - If an editor or an admin opens a proposal and records it before anything changes, it's refused exactly when it wasn't shown as cleared. Each picture is charged to the very license that was shown.
 - Whatever has changed meanwhile, nothing is charged to a license that the page didn't send as shown. If the run and its pictures are the same, and it's still cleared on those licenses, it's recorded. That the page sends the licenses that it showed, and stops a press if one was swapped on the screen, is only tested.
-- Each charge keeps the name that its picture's owner had at recording, and a record gives that name. Adding today's name, and the credit line, are only tested.
+- Each charge keeps the name that its picture's owner had at recording. Showing it in the record and the credit line, and adding today's name, are only tested.
 - Recording charges no other picture or run, and canceling a run changes no other run.
 - A recorded run's warnings are about just the pictures whose licenses are withdrawn, and those in its edition that it wasn't cleared with. Once its date has passed, they're the ones that it had then. Its status is "Look again" exactly when it has one and isn't settled. The titles beside them, and what a settled run's record shows, are only tested.
 - Settling changes no run, picture, license or count, and settles no other run.
