@@ -1,14 +1,14 @@
 # Notes
 
 ## Open questions
-None.
+- A picture has two twins from an earlier release, one on an agreement's terms and one not. Should the first still join? Today the picture is refused, since "any other twin is refused", so the other twin has to be amended or deleted first. If both are on the agreement's terms, one joins and the other stays single.
 
 ## Rules that always hold
 Who may do what:
 - Only people whom an admin has invited can see anything, and only while they're signed in and not disabled.
-- Everyone who is signed in can see the owners, pictures, licenses, editions and runs, and can check whether a run would clear. That's all that a reader can do.
-- Only rights staff change owners, pictures and licenses.
-- Only rights staff see what a license cost, their notes on it, or whether it has either.
+- Everyone who is signed in can see the owners, pictures, licenses, agreements, editions and runs, and can check whether a run would clear. That's all that a reader can do.
+- Only rights staff change owners, pictures, licenses and agreements.
+- Only rights staff see what a license or an agreement cost, their notes on it, or whether it has either.
 - Only production editors change editions, and propose and record runs.
 - Production editors can cancel a recorded run until its date has passed. Rights staff can at any time.
 - Only rights staff settle a run's warnings, once, and only after its date has passed.
@@ -26,10 +26,26 @@ Clearing and recording:
 - A recorded run is never edited or deleted. It can only be canceled, once, which gives back all of its copies, and it stays on file.
 - Once a run's date has passed, it keeps just the warnings that it had then. They end only by canceling or settling it, and settling changes none of its pictures, licenses or copies.
 - A record keeps the name that each picture's owner had when it was recorded.
-- An owner isn't deleted while it has pictures, a picture while it has a license or an edition, a license once a run has used it, or an edition while it has runs.
+- An owner isn't deleted while it has pictures or agreements, a picture while it has a license or an edition, a license once a run has used it, or an edition while it has runs.
+
+Agreements:
+- Every license in an agreement has that agreement's reference and terms. A change reaches all of them or none, even when people save or record at once.
+- A withdrawn agreement clears no run.
+- An agreement stays with the owner who granted it.
 
 ## Other rules that you'd notice
-- A license is for one picture, and has its own count of copies. A contract for ten pictures is entered as ten licenses with the same reference.
+- A license is for one picture, and has its own count of copies.
+- An agreement is entered for one or more of an owner's pictures, and more of theirs can be added later. Each gets its own license, so the limit is for each picture. In both forms, the pictures that are blocking runs start ticked.
+- If a picture has a license in no agreement, with the same reference and terms, that joins instead. It takes the agreement's spelling, and keeps all else, even a withdrawal. The order of its countries doesn't matter. Of several, one that isn't withdrawn is preferred, and then the first entered. Any other twin is refused.
+- Amending an agreement amends all its licenses, withdrawn ones included, by the rules for each. None can be amended alone, but one can be separated, which makes it a single license and changes nothing else.
+- A refused entry, addition or amendment saves nothing, keeps what was typed, and names every picture at fault, with why.
+- Before any of those is saved, its form shows which proposals would become cleared or blocked, each judged alone, or why it would be refused. Looking saves nothing.
+- Withdrawing an agreement withdraws all its licenses. One that was withdrawn alone stays so when the agreement is reinstated.
+- While an agreement is withdrawn, no picture can be added, and none of its licenses can be withdrawn or reinstated alone. One that's separated then stays withdrawn. The agreement can still be amended.
+- Deleting an agreement deletes its licenses, and is refused if a run has used any of them, even a canceled run. An unused license can be deleted alone, and an agreement with no pictures stays until it's deleted.
+- A picture that's sold stays in its agreement, which shows its new owner: "now Harbor".
+- An agreement has a fee and notes of its own, and its licenses keep theirs.
+- An agreement lists its pictures with the fewest copies left first, and then by title.
 - Every license has an end and a limit. For one that doesn't, enter a far date, or up to 1,000,000,000 copies.
 - A license's first and last days both count, and so does its very last copy.
 - A refused twin names the license on file, and keeps what was typed. Twins that were already saved still clear runs and can be amended. While neither is withdrawn, the picture's screen and the register mark both "Entered twice?".
