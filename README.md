@@ -48,7 +48,7 @@ About the verdict, from the saved rows to the answer that the server works out (
 
 These go by ids. That the right names, titles and terms are put beside them is only tested.
 
-About recording (src/agreement.stet, src/ledger.stet, src/records.stet and src/printed_runs.stet).
+About recording (src/recording_proof.stet, src/ledger.stet, src/records.stet and src/printed_runs.stet).
 
 - If an editor or an admin opens a proposal and records it before anything changes, it's refused exactly when it wasn't shown as cleared. Each picture is charged to the very license that was shown.
 - Whatever has changed meanwhile, nothing is charged to a license that the page didn't send as shown. If the run and its pictures are the same, and it's still cleared on those licenses, it's recorded. That the page sends the licenses that it showed, and stops a press if one was swapped on the screen, is only tested.

@@ -13,10 +13,10 @@ import server/http
 import server/private_rows
 import server/saved_state
 import ./access
-import ./agreement
 import ./deals
 import ./people
 import ./privacy
+import ./recording_proof
 import ./routes
 import ./state { database }
 
