@@ -2,9 +2,11 @@ import server/access_test { Customer }
 import server/scenarios { anonymous, kill, start }
 import server/two_worlds
 import ./account { signed_in }
+import ./agreements
 import ./editions
 import ./ledger { SharedFox }
 import ./main { play }
+import ./north_light { nl_9 }
 import ./office { Office, for_2027, in_june }
 import ./people { invited }
 import ./previews { small_image }
@@ -85,6 +87,7 @@ const for_everyone = """
   /_calls/owners/cards
   /_calls/pictures/list /_calls/pictures/one
   /_calls/licenses/of_picture
+  /_calls/agreements/one
   /_calls/editions/list /_calls/editions/one /_calls/editions/pictures_of /_calls/editions/using
   /_calls/verdicts/try_run
   /_calls/runs/list /_calls/runs/of_edition
@@ -96,7 +99,7 @@ const for_everyone = """
 
 const for_rights_staff = """
   /_calls/owners/* /_calls/pictures/* /_calls/licenses/* /_calls/deals/* /_calls/requests/*
-  /_calls/previews/* /_calls/printed_runs/* /_calls/ledger/cancel
+  /_calls/agreements/* /_calls/previews/* /_calls/printed_runs/* /_calls/ledger/cancel
   """
 
 const for_editors = "/_calls/editions/* /_calls/runs/* /_calls/ledger/*"
@@ -128,7 +131,10 @@ fn set_up_users(name: Str) -> Customer {
 
 // This leaves something for each export to work on.
 fn do_some_work(office: Office, name: Str) {
-  picture = office.picture("A picture of {name}", office.owner("The archive of {name}"))
+  owner = office.owner("The archive of {name}")
+  picture = office.picture("A picture of {name}", owner)
+  agreed = office.picture("An agreed picture of {name}", owner)
+  _ = office.rita.send(Server.agreements.add(owner, [agreed], nl_9()))
   _ = office.license(picture, name, for_2027(100))
   office.rita.send(Server.previews.upload(picture, small_image()))
   book = office.edition("The book of {name}", [picture])

@@ -7,6 +7,7 @@
 import calls { Seen }
 import test_tabs { css }
 import server/scenarios
+import ./agreements
 import ./licenses
 import ./main { play_on }
 import ./office { Office, day }
@@ -107,5 +108,27 @@ test "a run that was printed earlier can be settled, and gets no warning from a 
     expect office.statuses() == [:recorded, :recorded, :in_doubt]
     expect rita.send(Server.run_reports.one(run.id)).finding is :record(record)
       and record.settled.map(it => it.doubts.map(doubt => copy doubt.title)) == ["Glacier"]
+  })
+}
+
+test "of saved twins, the first that isn't withdrawn joins an agreement" {
+  withdrawn: List<Int> = each([], [0], [1], [0, 1])
+  play(() => {
+    office = Office()
+    rita = office.rita
+    volcano = rita.send(Server.pictures.one(picture_id(office, "Volcano")))
+    twins = rita.send(Server.licenses.of_picture(volcano.id)).map(it => copy it.license)
+    for i in withdrawn {
+      rita.send(Server.licenses.set_withdrawn(Seen.of(twins[i]), true))
+    }
+
+    entering = Server.agreements.add(volcano.owner_id, [volcano.id], twins[0].details)
+    id = rita.send(entering)
+
+    // The other twin can't join a second agreement.
+    expect rita.send(entering) fails e and e.message.contains("a twin in another agreement")
+    joined = rita.send(Server.agreements.one(id)).entries.map(it => copy it.standing.license.id)
+    expect joined == [twins[if withdrawn == [0] { 1 } else { 0 }].id]
+    expect rita.send(Server.licenses.of_picture(volcano.id)).size == 2
   })
 }

@@ -1,7 +1,7 @@
 // The ways of finding a row other than by its key.
 import unicode
 import server/store
-import ./rows { Charge, Edition, License, Owner, Picture, Run }
+import ./rows { Agreement, Charge, Edition, License, Owner, Picture, Run }
 
 // Names that differ only in their capitals or spacing have the same key.
 pub fn name_key(name: Str) -> Text { unicode.name_key(unicode.words(name).join(" ")) }
@@ -22,13 +22,24 @@ pub fn reference_key(license: License) -> (Text, Text) {
   (license.picture_id, name_key(license.details.reference))
 }
 
-pub data LicenseIndexes { picture: store.Index<Text>, reference: store.Index<(Text, Text)> }
+pub data LicenseIndexes {
+  picture: store.Index<Text>,
+  reference: store.Index<(Text, Text)>,
+  agreement: store.Index<Text>,
+}
 
 pub LicenseIndexes is store.Indexes<Text, License> {
   fn add_keys(edit self, _id: Text, license: License) {
     @picture.add(license.picture_id)
     @reference.add(reference_key(license))
+    if license.membership is some(membership) { @agreement.add(membership.agreement_id) }
   }
+}
+
+pub data AgreementIndexes { owner: store.Index<Text> }
+
+pub AgreementIndexes is store.Indexes<Text, Agreement> {
+  fn add_keys(edit self, _id: Text, agreement: Agreement) { @owner.add(agreement.owner_id) }
 }
 
 pub data EditionIndexes { picture: store.Index<Text> }

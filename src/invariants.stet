@@ -18,6 +18,28 @@ pub fn licenses_have_pictures(before: State, after: State) -> Bool {
     })
 }
 
+pub fn agreements_have_owners(before: State, after: State) -> Bool {
+  after.agreements.all_new_values(before.agreements, it => it.owner_id, id => after.owners.has(id))
+    and after.owners.all_changes(before.owners, (id, _, owner) => {
+      owner is not none or after.agreements.count_by(it => it.owner, id) == 0
+    })
+}
+
+pub fn licenses_follow_agreements(before: State, after: State) -> Bool {
+  after.licenses.all_changes(before.licenses, (id, _, _) => follows_its_agreement(after, id))
+    and after.agreements.all_changes(before.agreements, (id, _, _) => {
+      after.licenses_in(id).all(license_id => follows_its_agreement(after, license_id))
+    })
+}
+
+fn follows_its_agreement(db: State, license_id: Str) -> Bool {
+  license = db.licenses.get(license_id) else return true
+  membership = license.membership else return true
+  agreement = db.agreements.get(membership.agreement_id) else return false
+  license.details == agreement.details
+    and license.is_withdrawn == (agreement.is_withdrawn or membership.is_withdrawn_alone)
+}
+
 pub fn editions_have_pictures(before: State, after: State) -> Bool {
   only_listed_are_added = after.editions.all_changes(before.editions, (_, was, now) => {
     edition = now else return true

@@ -13,7 +13,12 @@ import ./state { State }
 import ./twins
 
 // What someone goes by when they withdraw or delete a license.
-pub data LicenseCard { key id: Text, details: LicenseDetails, is_withdrawn: Bool }
+pub data LicenseCard {
+  key id: Text,
+  details: LicenseDetails,
+  is_withdrawn: Bool,
+  agreement_id: Text? = none,
+}
 
 // These are in order, from the most useful to the least.
 pub type Status = in_force | running_low | ending_soon | not_started | used_up | ended | withdrawn
@@ -29,7 +34,12 @@ pub fn saved(db: State, id: Str) -> License {
 
 pub fn card(db: State, id: Str) -> LicenseCard {
   license = saved(db, id)
-  LicenseCard { id, details: license.details, is_withdrawn: license.is_withdrawn }
+  LicenseCard {
+    id,
+    details: license.details,
+    is_withdrawn: license.is_withdrawn,
+    agreement_id: license.agreement_id(),
+  }
 }
 
 pub fn grant(db: State, id: Str) -> Grant {
@@ -98,11 +108,22 @@ export mutation amend(
 ) -> LicenseDetails {
   access.permit(tx.role, :manage_rights)
   var license = saved(db, id)
+  if license.membership is not none {
+    fail calls.invalid(
+      "This license is in an agreement. Amend the agreement, or separate this first."
+    )
+  }
+
   license.details = change.over(license.details)
-  twins.check_none_is_made(db, id, license)
-  db.licenses.put(id, license)
-  check_still_covers(db, id, license.details.terms)
+  rewrite(edit db, id, license)
   license.details
+}
+
+// Saves a license with new details, if the rules for amending allow them.
+pub fn rewrite(edit db: State, id: Str, license: License) {
+  twins.check_none_is_made(db, id, license)
+  check_still_covers(db, id, license.details.terms)
+  db.licenses.put(id, license)
 }
 
 fn check_still_covers(db: State, id: Str, terms: Terms) {
@@ -130,7 +151,10 @@ export mutation set_withdrawn(
   id = seen.value.id
   seen.check_unchanged(card(db, id))
   printed_runs.keep_for_license(edit db, id, tx.now)
-  db.licenses.put(id, License { ..saved(db, id), is_withdrawn })
+  var license = saved(db, id)
+  license.is_withdrawn = is_withdrawn
+  if edit license.membership is some(membership) { membership.is_withdrawn_alone = is_withdrawn }
+  db.licenses.put(id, license)
 }
 
 export mutation delete(edit db: State, edit tx: Tx, seen: Seen<LicenseCard>) {

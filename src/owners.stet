@@ -68,6 +68,10 @@ export mutation delete(edit db: State, edit tx: Tx, seen: Seen<OwnerCard>) {
     fail calls.invalid("This owner still has pictures. Move or delete those first.")
   }
 
+  if db.agreements.count_by(it => it.owner, id) > 0 {
+    fail calls.invalid("This owner has granted an agreement, so it can't be deleted.")
+  }
+
   db.owners.remove(id)
 }
 

@@ -4,6 +4,7 @@ import server/backend { User }
 import server/private_rows { Private }
 import ../share/terms { Printing }
 import ./account
+import ./agreements
 import ./deals
 import ./editions
 import ./licenses
@@ -21,6 +22,7 @@ import ./verdicts
 // Every query that's given the saved rows. Add a case for each new one.
 pub type Query =
   | account_me
+  | agreements_one
   | deals_of_license
   | editions_list
   | editions_one
@@ -62,6 +64,7 @@ pub fn hidden_deal_changes_no_reply(
 
   match query {
     :account_me => agree(before, db, it => account.me(user, it))
+    :agreements_one => agree(before, db, it => agreements.one(user, it, now, id))
     :deals_of_license => agree(before, db, it => deals.of_license(user, it, id))
     :editions_list => agree(before, db, it => editions.list(user, it))
     :editions_one => agree(before, db, it => editions.one(user, it, id))

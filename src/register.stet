@@ -13,11 +13,15 @@ import ./state { database, State }
 
 pub data Entry { picture: PictureCard, standing: Standing }
 
+pub fn entry_for(db: State, license_id: Str, now: Moment) -> Entry {
+  Entry {
+    picture: pictures.card(db, licenses.saved(db, license_id).picture_id),
+    standing: licenses.standing(db, license_id, now),
+  }
+}
+
 fn entries(db: State, now: Moment) -> List<Entry> {
-  db.licenses.all().keys().map(id => Entry {
-    picture: pictures.card(db, licenses.saved(db, id).picture_id),
-    standing: licenses.standing(db, id, now),
-  })
+  db.licenses.all().keys().map(id => entry_for(db, id, now))
 }
 
 export query list(_user: User, db: State, now: Now) -> List<Entry> { entries(db, now) }

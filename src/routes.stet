@@ -5,6 +5,7 @@ import server/jobs
 import server/verbs { Verbs }
 import ./account
 import ./account_mail
+import ./agreements
 import ./deals
 import ./editions
 import ./ledger
@@ -32,6 +33,7 @@ pub fn config() -> http.Config {
 // A file's add_routes serves its queries and mutations.
 pub fn add(edit router: backend.Router) {
   account.add_routes(edit router)
+  agreements.add_routes(edit router)
   deals.add_routes(edit router)
   editions.add_routes(edit router)
   ledger.add_routes(edit router)

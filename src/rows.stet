@@ -57,7 +57,21 @@ pub type Reference = Text
 // `reference` leads to the paperwork, such as a contract or an invoice.
 pub data LicenseDetails { reference: Reference, terms: Terms }
 
-pub data License { picture_id: Text, details: LicenseDetails, is_withdrawn: Bool = false }
+// One contract for many pictures. `owner_id` granted it, whoever has bought those since.
+pub data Agreement { owner_id: Text, details: LicenseDetails, is_withdrawn: Bool = false }
+
+// A license that `is_withdrawn_alone` stays so when its agreement is reinstated.
+pub data Membership { agreement_id: Text, is_withdrawn_alone: Bool = false }
+
+// `is_withdrawn` is true whether it was withdrawn alone or with its agreement.
+pub data License {
+  picture_id: Text,
+  details: LicenseDetails,
+  is_withdrawn: Bool = false,
+  membership: Membership? = none,
+}
+
+pub fn License.agreement_id(self) -> Text? { @membership?.agreement_id }
 
 pub type Notes = Text where it.char_count() <= 2_000, "Keep the notes to 2,000 characters."
 

@@ -19,6 +19,12 @@ pub fn no_twins_are_made(before: State, after: State) -> Bool {
   })
 }
 
+pub fn agreements_keep_their_owners(before: State, after: State) -> Bool {
+  after.agreements.all_changes(before.agreements, (_, was, now) => {
+    was is none or now is none or was?.owner_id == now?.owner_id
+  })
+}
+
 // The invariants add that each charge is for the whole run, and is within its license's terms.
 pub fn only_cleared_runs_are_recorded(before: State, after: State) -> Bool {
   every_picture_is_charged = after.runs.all_changes(before.runs, (id, was, now) => {

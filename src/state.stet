@@ -6,13 +6,14 @@ import server/saved_state
 import server/store
 import ./access
 import ./indexes {
-  ChargeIndexes, EditionIndexes, LicenseIndexes, OwnerIndexes, PictureIndexes, RunIndexes,
+  AgreementIndexes, ChargeIndexes, EditionIndexes, LicenseIndexes, OwnerIndexes, PictureIndexes,
+  RunIndexes,
 }
 import ./invariants
 import ./records
 import ./roles { Role }
 import ./rows {
-  Charge, Deal, Doubt, Edition, License, Name, Owner, Picture, Run, Settlement, Stamp,
+  Agreement, Charge, Deal, Doubt, Edition, License, Name, Owner, Picture, Run, Settlement, Stamp,
 }
 import ./rules
 
@@ -22,6 +23,7 @@ pub type State {
   pub owners: store.Table<Text, Owner, store.InMemory, OwnerIndexes> = store.Table(),
   pub pictures: store.Table<Text, Picture, store.InMemory, PictureIndexes> = store.Table(),
   pub licenses: store.Table<Text, License, store.InMemory, LicenseIndexes> = store.Table(),
+  pub agreements: store.Table<Text, Agreement, store.InMemory, AgreementIndexes> = store.Table(),
   pub deals: store.Table<Text, Private<Deal>> = store.Table(),  // by license id
   pub editions: store.Table<Text, Edition, store.InMemory, EditionIndexes> = store.Table(),
   pub runs: store.Table<Text, Run, store.InMemory, RunIndexes> = store.Table(),
@@ -39,6 +41,10 @@ pub State is store.Tables
 
 pub fn State.charges_to(self, license_id: Str) -> List<Charge> {
   @charges.all_with_key(it => it.license, license_id).values()
+}
+
+pub fn State.licenses_in(self, agreement_id: Str) -> List<Text> {
+  @licenses.all_with_key(it => it.agreement, agreement_id).keys()
 }
 
 pub fn stamp(tx: saved_state.Tx) -> Stamp { Stamp { user_id: tx.user_id, at: tx.now } }
@@ -69,6 +75,7 @@ pub State is saved_state.Stored {
       owners,
       pictures,
       licenses,
+      agreements,
       deals,
       editions,
       runs,
@@ -87,9 +94,10 @@ pub State is saved_state.Stored {
     rights_are_same = owners.all_changes(before.owners, (_, _, _) => false)
       and pictures.all_changes(before.pictures, (_, _, _) => false)
       and licenses.all_changes(before.licenses, (_, _, _) => false)
+      and agreements.all_changes(before.agreements, (_, _, _) => false)
       and deals.all_changes(before.deals, (_, _, _) => false)
     kept_rights = tx.keeps_rule(
-      "only rights staff change owners, pictures and licenses",
+      "only rights staff change owners, pictures, licenses and agreements",
       rights_are_same or access.may(tx.role, :manage_rights),
     )
     proved require kept_rights
@@ -97,6 +105,12 @@ pub State is saved_state.Stored {
     kept_contracts =
       tx.keeps_rule("no new pair of licenses are twins", rules.no_twins_are_made(before, after))
     proved require kept_contracts
+
+    kept_grantors = tx.keeps_rule(
+      "an agreement stays with the owner who granted it",
+      rules.agreements_keep_their_owners(before, after),
+    )
+    proved require kept_grantors
 
     printing_is_same = editions.all_changes(before.editions, (_, _, _) => false)
       and runs.all_changes(before.runs, (_, was, now) => rules.is_cancellation(was, now))
@@ -159,6 +173,17 @@ pub State is saved_state.Stored {
       invariants.licenses_have_pictures(before, after),
     )
     proved require kept_pictures
+
+    kept_grantors = checks.keeps_rule(
+      "an agreement's owner is on file",
+      invariants.agreements_have_owners(before, after),
+    )
+    proved require kept_grantors
+
+    checks.guard_rule(
+      "a license has its agreement's reference and terms, and is withdrawn with it",
+      invariants.licenses_follow_agreements(before, after),
+    )
 
     kept_choices = checks.keeps_rule(
       "an edition's pictures are on file",

@@ -2,7 +2,9 @@
 // rule were weakened or removed.
 import ../share/terms { Terms }
 import ./office { for_2027, in_june }
-import ./rows { DealDetails, EditionDetails, LicenseDetails, OwnerDetails, PictureDetails }
+import ./rows {
+  DealDetails, EditionDetails, LicenseDetails, Membership, OwnerDetails, PictureDetails,
+}
 
 // The fox has a license for 100 copies, and a run of Biology has used 40 of them.
 fn sample_state() -> State {
@@ -38,6 +40,10 @@ fn picture_of(owner_id: Str) -> Picture {
   Picture { owner_id, details: PictureDetails { title: "A picture" } }
 }
 
+fn granted_by(owner_id: Str) -> Agreement {
+  Agreement { owner_id, details: LicenseDetails { reference: "PA-1", terms: for_2027(100) } }
+}
+
 // Returns the name of the rule that this edit breaks when Ann makes it, or "" if it breaks none.
 pub fn broken_by(role: Role, make_edit: fn(edit State)) -> Text {
   broken_after(_ => {}, role, make_edit)
@@ -59,7 +65,7 @@ test "only an admin can set someone else's name" {
   expect broken_by(:rights, db => db.names.put("bo", "Bo")).contains("only an admin")
 }
 
-test "only rights staff change owners, pictures and licenses" {
+test "only rights staff change owners, pictures, licenses and agreements" {
   other: Role = each(:reader, :editor)
   museum = Owner { details: OwnerDetails { name: "City Museum" } }
   expect broken_by(:rights, db => db.owners.put("museum", museum)) == ""
@@ -67,6 +73,9 @@ test "only rights staff change owners, pictures and licenses" {
   expect broken_by(other, db => db.pictures.put("owl", picture_of("polar"))).contains("only rights")
   larger = license_for("fox", for_2027(200))
   expect broken_by(other, db => db.licenses.put("first", larger)).contains("only rights staff")
+  expect broken_by(:rights, db => db.agreements.put("pa", granted_by("polar"))) == ""
+  expect broken_by(other, db => db.agreements.put("pa", granted_by("polar")))
+    .contains("only rights")
   deal = Private("rights", Deal { details: DealDetails { fee: "$1" } })
   expect broken_by(:rights, db => db.deals.put("first", deal)) == ""
   expect broken_by(other, db => db.deals.put("first", deal)).contains("only rights staff")
@@ -104,6 +113,51 @@ test "no new pair of licenses are twins" {
       db => db.licenses.put(id, license_for("fox", for_2027(8))),
     ) == broken
   }
+}
+
+test "an agreement stays with its owner, who is on file" {
+  expect broken_by(:rights, db => db.agreements.put("pa", granted_by("nobody")))
+    == "an agreement's owner is on file"
+  expect broken_in_agreement(db => db.owners.remove("museum")) == "an agreement's owner is on file"
+  expect broken_in_agreement(db => db.agreements.put("pa", granted_by("polar")))
+    == "an agreement stays with the owner who granted it"
+}
+
+// The fox's license is in the agreement of a museum, which has sold it.
+fn broken_in_agreement(make_edit: fn(edit State)) -> Text {
+  broken_after(db => {
+    db.owners.put("museum", Owner { details: OwnerDetails { name: "City Museum" } })
+    db.agreements.put("pa", granted_by("museum"))
+    _ = db.licenses.update("first", it => { it.membership = Membership { agreement_id: "pa" } })
+  }, :rights, make_edit)
+}
+
+test "a license has its agreement's reference and terms, and is withdrawn with it" {
+  rule = "a license has its agreement's reference and terms, and is withdrawn with it"
+  agreement = granted_by("museum")
+  details = each(
+    LicenseDetails { ..agreement.details, reference: "pa-1" },
+    LicenseDetails { ..agreement.details, terms: for_2027(101) },
+  )
+
+  expect broken_in_agreement(db => {
+    _ = db.licenses.update("first", it => { it.details = details })
+  }) == rule
+
+  expect broken_in_agreement(db => db.agreements.put("pa", Agreement { ..agreement, details }))
+    == rule
+  expect broken_in_agreement(db => {
+    db.agreements.put("pa", Agreement { ..agreement, details })
+    _ = db.licenses.update("first", it => { it.details = details })
+  }) == ""
+
+  withdrawn = Agreement { ..agreement, is_withdrawn: true }
+  expect broken_in_agreement(db => db.agreements.put("pa", withdrawn)) == rule
+  expect broken_in_agreement(db => {
+    _ = db.licenses.update("first", it => { it.is_withdrawn = true })
+  }) == rule
+
+  expect broken_in_agreement(db => db.agreements.remove("pa")) == rule
 }
 
 test "only production editors change editions, and propose and record runs" {

@@ -86,9 +86,13 @@ pub fn check_none_is_made(db: State, id: Str, license: License) {
 }
 
 fn refusal(on_file: License) -> Text {
+  "This picture already has {described(on_file)}. "
+    + "Amend that one, or use another reference for separate terms."
+}
+
+pub fn described(on_file: License) -> Text {
   terms = on_file.details.terms
   kind = if on_file.is_withdrawn { "the withdrawn license" } else { "license" }
-  "This picture already has {kind} {on_file.details.reference} "
-    + "({terms.territory.in_words()}, {terms.first_day} to {terms.last_day}). "
-    + "Amend that one, or use another reference for separate terms."
+  "{kind} {on_file.details.reference} "
+    + "({terms.territory.in_words()}, {terms.first_day} to {terms.last_day})"
 }

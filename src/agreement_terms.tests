@@ -1,0 +1,102 @@
+import calls { Edit, Seen }
+import tasks
+import server/scenarios
+import ./deals
+import ./licenses { LicenseCard }
+import ./main { play }
+import ./north_light { NorthLight, for_2030, in_kenya, nl_9 }
+import ./office { day }
+import ./people { invited }
+import ./rows { DealDetails, LicenseDetails }
+import ./run_reports
+
+with scenarios
+
+// ## Entering
+
+test "each picture gets a license with its own count, and has to be the owner's" {
+  play(() => {
+    north = NorthLight()
+    expect north.enter([]) fails e and e.message == "Tick at least one picture."
+    expect north.enter([north.volcano, north.reef, "gone"]) fails e
+      and e.message.lines() == [
+        "This can't be saved, because of 2 pictures.",
+        "“Reef”: This picture belongs to Harbor.",
+        "A deleted picture: That picture isn't on file.",
+      ]
+
+    expect north.licenses() == []
+    id = north.enter(north.all_three())
+    expect north.licenses().map(it => (it.details, it.agreement_id))
+      == List.filled(3, (nl_9(), some(id)))
+    _ = north.record(north.volcano, in_kenya(800))
+    expect north.copies_left(id) == [("Volcano", 200), ("Delta", 1_000), ("Glacier", 1_000)]
+  })
+}
+
+test "a license on the same terms joins, and any other twin is refused" {
+  play(() => {
+    north = NorthLight()
+    (office, rita) = (north.office, north.office.rita)
+    single = office.license(north.volcano, "nl-9", for_2030())
+    run_id = north.record(north.volcano, in_kenya(300))
+    _ = rita.send(Server.deals.update(single, Edit.of(DealDetails {}, DealDetails { fee: "$50" })))
+    _ = office.license(north.glacier, "NL-9", Terms { ..for_2030(), territory: :only([:kenya]) })
+    _ = office.license(north.delta, "NL-9", for_2030(copy_limit: 500))
+
+    before = north.licenses()
+    expect north.enter(north.all_three()) fails e
+      and e.message.lines() == [
+        "This can't be saved, because of 2 pictures.",
+        "“Glacier”: This picture already has license NL-9 (Kenya, 2030-01-01 to 2030-12-31) "
+          + "for 1,000 copies, which is a twin on other terms.",
+        "“Delta”: This picture already has license NL-9 (Worldwide, 2030-01-01 to 2030-12-31) "
+          + "for 500 copies, which is a twin on other terms.",
+      ]
+
+    expect north.licenses() == before
+    id = north.enter([north.volcano])
+    joined = LicenseCard { id: single, details: nl_9(), is_withdrawn: false, agreement_id: id }
+    expect north.licenses() == [copy joined] + before[1..]
+    expect north.copies_left(id) == [("Volcano", 700)]
+    expect rita.send(Server.deals.of_license(single)).fee == "$50"
+    expect rita.send(Server.run_reports.one(run_id)).finding is :record(record)
+      and record.permissions.map(it => copy it.license) == [joined]
+  })
+}
+
+test "a license joins whatever the order of its countries, and stays withdrawn" {
+  play(() => {
+    north = NorthLight()
+    (office, rita) = (north.office, north.office.rita)
+    terms = Terms { ..for_2030(), territory: :only([:kenya, :peru]) }
+    single =
+      office.license(north.delta, "NL-9", Terms { ..terms, territory: :only([:peru, :kenya]) })
+    rita.send(Server.licenses.set_withdrawn(Seen.of(north.license_of(north.delta)), true))
+
+    // A namesake for another year is no twin, so it stays single.
+    later = Terms { ..terms, first_day: day("2031-01-01"), last_day: day("2031-12-31") }
+    renewal = office.license(north.delta, "NL-9", later)
+    id = rita.send(Server.agreements.add(north.id, [north.delta], nl_9(terms: terms)))
+    expect north.licenses() == [
+      LicenseCard { id: single, details: nl_9(terms: terms), is_withdrawn: true, agreement_id: id },
+      LicenseCard { id: renewal, details: nl_9(terms: later), is_withdrawn: false },
+    ]
+  })
+}
+
+test "of two people who enter an agreement at once, just one succeeds" {
+  set_time_limit(2m)
+  play(() => {
+    north = NorthLight()
+    staff = [north.office.rita, invited("rory", :rights).0]
+    simulate(only: [], () => {
+      replies = tasks.map_index(2, i => staff[i].post_call(north.entering(north.all_three())))
+      expect replies.map(reply => reply.status()).sorted() == [200, 400]
+      expect replies.any(reply => reply.contains("a twin in another agreement"))
+    })
+
+    expect north.licenses().size == 3
+    expect north.all_three().all(id => north.license_of(id).details == nl_9())
+  })
+}

@@ -1,0 +1,49 @@
+// An agreement is one contract for many pictures. Each of them has a license of its own, which
+// repeats the agreement's terms, so clearing and recording needn't know about agreements.
+import calls
+import extra/text_order
+import server/backend { Now, Tx, User }
+import ./access
+import ./agreement_terms
+import ./owners
+import ./register { Entry }
+import ./rows { Agreement, LicenseDetails }
+import ./state { State }
+
+// What someone goes by when they decide something about an agreement.
+pub data AgreementCard { key id: Text, owner_id: Text, details: LicenseDetails, is_withdrawn: Bool }
+
+// `entries` has its licenses, with the fewest copies left first.
+pub data AgreementReport { agreement: AgreementCard, owner: Text, entries: List<Entry> }
+
+pub fn saved(db: State, id: Str) -> Agreement {
+  db.agreements.get(id) else fail calls.not_found("That agreement isn't on file.")
+}
+
+fn card(db: State, id: Str) -> AgreementCard {
+  Agreement { owner_id, details, is_withdrawn } = saved(db, id)
+  AgreementCard { id, owner_id, details, is_withdrawn }
+}
+
+export query one(_user: User, db: State, now: Now, id: Text) -> AgreementReport {
+  agreement = card(db, id)
+  var entries = db.licenses_in(id).map(license_id => register.entry_for(db, license_id, now))
+  text_order.sort_by(edit entries, it => it.picture.details.title)
+  entries.sort_by(it => it.standing.license.details.terms.copy_limit - it.standing.printed)
+  AgreementReport { agreement, owner: owners.card(db, agreement.owner_id).details.name, entries }
+}
+
+export mutation add(
+  edit db: State,
+  edit tx: Tx,
+  owner_id: Text,
+  picture_ids: List<Text>,
+  details: LicenseDetails,
+) -> Text {
+  access.permit(tx.role, :manage_rights)
+  _ = owners.card(db, owner_id)
+  id = tx.new_id()
+  db.agreements.insert(id, Agreement { owner_id, details })
+  agreement_terms.extend_to(edit db, id, picture_ids, _ => tx.new_id())
+  id
+}

@@ -1,0 +1,83 @@
+// The catalog that the scenes about agreements start from. North Light owns Volcano, Glacier and
+// Delta, and Harbor owns Reef.
+import calls { ExportCall }
+import ../share/terms { Copies, Printing, Terms }
+import ./agreements { AgreementReport }
+import ./licenses { LicenseCard }
+import ./office { Office, day }
+import ./register
+import ./rows { LicenseDetails }
+
+pub data NorthLight {
+  office: Office,
+  id: Text,
+  harbor: Text,
+  volcano: Text,
+  glacier: Text,
+  delta: Text,
+  reef: Text,
+}
+
+pub fn NorthLight.new() -> NorthLight {
+  office = Office()
+  (id, harbor) = (office.owner("North Light"), office.owner("Harbor"))
+  (volcano, glacier) = (office.picture("Volcano", id), office.picture("Glacier", id))
+  (delta, reef) = (office.picture("Delta", id), office.picture("Reef", harbor))
+  NorthLight { office, id, harbor, volcano, glacier, delta, reef }
+}
+
+pub fn for_2030(copy_limit: Copies = 1_000) -> Terms {
+  Terms {
+    territory: :worldwide,
+    first_day: day("2030-01-01"),
+    last_day: day("2030-12-31"),
+    copy_limit,
+  }
+}
+
+pub fn nl_9(terms: Terms = for_2030()) -> LicenseDetails {
+  LicenseDetails { reference: "NL-9", terms }
+}
+
+pub fn in_kenya(copies: Copies, date: Str = "2030-06-01") -> Printing {
+  Printing { country: :kenya, date: day(date), copies }
+}
+
+pub fn NorthLight.all_three(self) -> List<Text> { [@volcano, @glacier, @delta] }
+
+pub fn NorthLight.entering(self, picture_ids: List<Text>) -> ExportCall<Text> {
+  Server.agreements.add(@id, picture_ids, nl_9())
+}
+
+pub fn NorthLight.enter(self, picture_ids: List<Text>) -> Text {
+  @office.rita.send(@entering(picture_ids))
+}
+
+// Records a run of a new edition that has just this picture.
+pub fn NorthLight.record(self, picture_id: Text, printing: Printing) -> Text {
+  @office.record(@office.edition("A book", [picture_id]), printing)
+}
+
+pub fn NorthLight.report(self, agreement_id: Str) -> AgreementReport {
+  @office.ed.send(Server.agreements.one(agreement_id))
+}
+
+// Each picture's title and copies left, in the agreement's order.
+pub fn NorthLight.copies_left(self, agreement_id: Str) -> List<(Text, Int)> {
+  @report(agreement_id).entries.map(
+    it => (
+      Text(it.picture.details.title),
+      it.standing.license.details.terms.copy_limit - it.standing.printed,
+    )
+  )
+}
+
+// Every license, in the order of entry.
+pub fn NorthLight.licenses(self) -> List<LicenseCard> {
+  @office.ed.send(Server.register.list()).map(it => copy it.standing.license)
+}
+
+pub fn NorthLight.license_of(self, picture_id: Str) -> LicenseCard {
+  [only] = @office.ed.send(Server.licenses.of_picture(picture_id)) else panic("it hasn't just one")
+  only.license
+}
