@@ -78,6 +78,9 @@ fieldset[name=code] { display: contents }
 .meter { height: 5px; border-radius: 3px; overflow: hidden; background: var(--border) }
 .meter > div { height: 100%; background: var(--primary-text) }
 
+/* Agreements */
+.agreement-link { position: relative; z-index: 1; white-space: nowrap } /* above a link that fills its row */
+
 /* Verdicts */
 .report { --gap: 1.25rem }
 .report > .stack { --gap: .75rem }

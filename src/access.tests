@@ -87,7 +87,7 @@ const for_everyone = """
   /_calls/owners/cards
   /_calls/pictures/list /_calls/pictures/one
   /_calls/licenses/of_picture
-  /_calls/agreements/one
+  /_calls/agreements/of_owner /_calls/agreements/one
   /_calls/editions/list /_calls/editions/one /_calls/editions/pictures_of /_calls/editions/using
   /_calls/verdicts/try_run
   /_calls/runs/list /_calls/runs/of_edition

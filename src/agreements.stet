@@ -13,6 +13,8 @@ import ./state { State }
 // What someone goes by when they decide something about an agreement.
 pub data AgreementCard { key id: Text, owner_id: Text, details: LicenseDetails, is_withdrawn: Bool }
 
+pub data AgreementSummary { agreement: AgreementCard, picture_count: Int }
+
 // `entries` has its licenses, with the fewest copies left first.
 pub data AgreementReport { agreement: AgreementCard, owner: Text, entries: List<Entry> }
 
@@ -23,6 +25,17 @@ pub fn saved(db: State, id: Str) -> Agreement {
 fn card(db: State, id: Str) -> AgreementCard {
   Agreement { owner_id, details, is_withdrawn } = saved(db, id)
   AgreementCard { id, owner_id, details, is_withdrawn }
+}
+
+fn summary(db: State, id: Str) -> AgreementSummary {
+  AgreementSummary {
+    agreement: card(db, id),
+    picture_count: db.licenses.count_by(it => it.agreement, id),
+  }
+}
+
+export query of_owner(_user: User, db: State, owner_id: Text) -> List<AgreementSummary> {
+  db.agreements.all_with_key(it => it.owner, owner_id).keys().map(id => summary(db, id))
 }
 
 export query one(_user: User, db: State, now: Now, id: Text) -> AgreementReport {

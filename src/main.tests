@@ -2,6 +2,8 @@
 import test_tabs { css }
 import server/scenarios
 import ./account { signed_in }
+import ./agreements
+import ./north_light { nl_9 }
 import ./sample_press { SamplePress }  // so that stet eval has it
 import ./verdicts { enter_run }
 
@@ -58,6 +60,7 @@ test "every screen fits a phone" with scenarios, test_tabs {
   set_time_limit(2m)
   play(() => {
     press = SamplePress()
+    agreement = press.office.rita.send(Server.agreements.add(press.agency, [press.fox], nl_9()))
     tab = signed_in("admin").open_tab("/")
     tab.resize(390, 800)
     addresses: List<Text> = [
@@ -73,6 +76,7 @@ test "every screen fits a phone" with scenarios, test_tabs {
       "/editions/{press.biology}",
       "/pictures/{press.fox}",
       "/owners/{press.agency}",
+      "/agreements/{agreement}",
     ]
     for address in addresses {
       tab.visit(address)

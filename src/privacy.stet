@@ -22,6 +22,7 @@ import ./verdicts
 // Every query that's given the saved rows. Add a case for each new one.
 pub type Query =
   | account_me
+  | agreements_of_owner
   | agreements_one
   | deals_of_license
   | editions_list
@@ -64,6 +65,7 @@ pub fn hidden_deal_changes_no_reply(
 
   match query {
     :account_me => agree(before, db, it => account.me(user, it))
+    :agreements_of_owner => agree(before, db, it => agreements.of_owner(user, it, id))
     :agreements_one => agree(before, db, it => agreements.one(user, it, now, id))
     :deals_of_license => agree(before, db, it => deals.of_license(user, it, id))
     :editions_list => agree(before, db, it => editions.list(user, it))

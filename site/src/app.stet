@@ -3,6 +3,7 @@
 import calls { CallError }
 import site
 import ./account_screen
+import ./agreement_screen
 import ./edition_screen
 import ./editions_screen
 import ./home_screen

@@ -7,7 +7,7 @@ import ../../src/register { Use }
 import ./buttons { DeleteButton, confirm_delete }
 import ./deal_note { DealNote }
 import ./license_forms { LicenseEditor }
-import ./license_parts { CopiesMeter, StatusBadge, TwinBadge }
+import ./license_parts { AgreementLink, CopiesMeter, StatusBadge, TwinBadge }
 import ./wording
 
 pub view LicensePanel(standing: Standing, uses: [Use], may_edit: Bool) {
@@ -18,6 +18,7 @@ pub view LicensePanel(standing: Standing, uses: [Use], may_edit: Bool) {
       <h3>{standing.license.details.reference}</h3>
       <StatusBadge status={standing.status}/>
       if standing.is_entered_twice { <TwinBadge/> }
+      if standing.license.agreement_id is some(id) { <AgreementLink id={id}/> }
       if may_edit {
         <LicenseButtons license={standing.license} is_used={not uses.is_empty()}/>
       }

@@ -20,6 +20,10 @@ pub view StatusBadge(status: Status) {
 
 pub view TwinBadge() { <span class="badge warning">"Entered twice?"</span> }
 
+pub view AgreementLink(id: Str) {
+  <a class="agreement-link" href="/agreements/{id}">"In an agreement"</a>
+}
+
 pub view CopiesMeter(printed: Int, limit: Int) {
   <div class="copies">
     <span><b>{(limit - printed).with_commas()}</b>" of {limit.with_commas()} left"</span>

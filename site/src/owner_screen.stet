@@ -3,6 +3,7 @@ import calls
 import icons { Icon }
 import router
 import ../../src/account
+import ../../src/agreements
 import ../../src/owners { OwnerCard }
 import ../../src/pictures { PictureCard }
 import ../../src/requests { Holdup, OwnerReport }
@@ -10,6 +11,7 @@ import ./blockers { AskedBadge, BlockerList, Contact }
 import ./buttons { DeleteButton, EditButton, confirm_delete }
 import ./layout { Shell }
 import ./letter { LetterDialog }
+import ./owner_agreements { OwnerAgreements }
 import ./owner_forms { OwnerEditor }
 import ./picture_forms { NewPicture }
 import ./picture_parts { PictureLink }
@@ -18,6 +20,7 @@ import ./wording
 view OwnerScreen(id: Text) at "/owners/{id}" in Shell {
   live me = await Server.account.me()
   live report = await Server.requests.of_owner(id)
+  live granted = await Server.agreements.of_owner(id)
   live may_edit = @me.may.has(:manage_rights)
 
   <title>{@report.owner.details.name}</title>
@@ -35,6 +38,7 @@ view OwnerScreen(id: Text) at "/owners/{id}" in Shell {
     }
     for holdup in @report.holdups { <HoldupPanel holdup={holdup}/> }
   </div>
+  <OwnerAgreements granted={@granted}/>
   <TheirPictures owner={@report.owner} owned={@report.pictures} may_edit={@may_edit}/>
 }
 

@@ -4,18 +4,19 @@ import icons { Icon }
 import locale
 import time { Date }
 import extra/data_table { DataTable }
-import ../../share/terms { Territory }
 import ../../src/licenses { Status }
 import ../../src/pictures { PictureCard }
 import ../../src/register { Entry }
 import ./layout { Shell }
-import ./license_parts { CopiesMeter, StatusBadge, TwinBadge, status_options }
+import ./license_parts { AgreementLink, CopiesMeter, StatusBadge, TwinBadge, status_options }
 import ./picture_parts { PictureLink }
+import ./wording
 
 data LicenseRow {
   id: Text,
   picture: PictureCard,
   reference: Text,
+  agreement_id: Text?,
   status: Status,
   is_entered_twice: Bool,
   countries: Text,
@@ -34,19 +35,15 @@ fn LicenseRow.new(entry: Entry) -> LicenseRow {
     id: license.id,
     picture: entry.picture,
     reference: license.details.reference,
+    agreement_id: license.agreement_id,
     status: entry.standing.status,
     is_entered_twice: entry.standing.is_entered_twice,
     countries: terms.territory.in_words(),
-    countries_in_brief: in_brief(terms.territory),
+    countries_in_brief: wording.territory_in_brief(terms.territory),
     last_day: terms.last_day,
     left: terms.copy_limit - entry.standing.printed,
     limit: terms.copy_limit,
   }
-}
-
-fn in_brief(territory: Territory) -> Text {
-  if territory is :only(countries) and countries.size > 2 { return "{countries.size} countries" }
-  territory.in_words()
 }
 
 view RegisterScreen() at "/licenses" in Shell {
@@ -82,6 +79,7 @@ view RegisterScreen() at "/licenses" in Shell {
       match field {
         "picture.details.title" => <PictureLink picture={row.picture} fills_row={true}>
           {row.reference}
+          if row.agreement_id is some(id) { " · " <AgreementLink id={id}/> }
         </PictureLink>
         "status" => <div class="row badges">
           <StatusBadge status={row.status}/>

@@ -1,6 +1,6 @@
 // The words for values that several screens show.
 import locale
-import ../../share/terms { Printing, Terms }
+import ../../share/terms { Printing, Terms, Territory }
 import ../../src/editions { EditionCard }
 import ../../src/licenses { Status }
 import ../../src/roles { Role }
@@ -35,6 +35,11 @@ pub table status(of_license: Status) -> Str {
   :withdrawn   => "Withdrawn"
 }
 
+pub fn territory_in_brief(territory: Territory) -> Text {
+  if territory is :only(countries) and countries.size > 2 { return "{countries.size} countries" }
+  territory.in_words()
+}
+
 pub fn period(terms: Terms) -> Text {
   "{locale.date(terms.first_day)} – {locale.date(terms.last_day)}"
 }
@@ -43,6 +48,10 @@ pub fn edition(card: EditionCard) -> Text { "{card.details.title}, {card.details
 
 pub fn copies(count: Int) -> Text {
   if count == 1 { "1 copy" } else { "{count.with_commas()} copies" }
+}
+
+pub fn pictures(count: Int) -> Text {
+  if count == 1 { "1 picture" } else { "{count.with_commas()} pictures" }
 }
 
 pub fn printing(run: Printing) -> Text {

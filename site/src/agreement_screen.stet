@@ -1,0 +1,76 @@
+// One agreement, with where each of its pictures stands.
+import fields
+import extra/data_table { DataTable }
+import ../../src/agreements { AgreementReport }
+import ../../src/licenses { Status }
+import ../../src/pictures { PictureCard }
+import ./layout { Shell }
+import ./license_parts { CopiesMeter, StatusBadge, status_options }
+import ./picture_parts { PictureLink }
+import ./wording
+
+view AgreementScreen(id: Text) at "/agreements/{id}" in Shell {
+  live report = await Server.agreements.one(id)
+  live agreement = @report.agreement
+  live terms = @agreement.details.terms
+
+  <title>"Agreement {@agreement.details.reference}"</title>
+  <header>
+    <hgroup>
+      <h1>"Agreement {@agreement.details.reference}"</h1>
+      <p>"Granted by " <a href="/owners/{@agreement.owner_id}">{@report.owner}</a></p>
+    </hgroup>
+  </header>
+  <div class="card stack agreement">
+    <dl class="facts across">
+      <div><dt>"Countries"</dt><dd>{@terms.territory.in_words()}</dd></div>
+      <div><dt>"Dates"</dt><dd>{wording.period(@terms)}</dd></div>
+      <div><dt>"Limit"</dt><dd>"{wording.copies(@terms.copy_limit)} of each picture"</dd></div>
+    </dl>
+  </div>
+  <AgreedPictures report={@report}/>
+}
+
+// `note` is the small print under the title.
+data AgreedRow { id: Text, picture: PictureCard, note: Text, status: Status, left: Int }
+
+AgreedRow is fields.Fields
+
+fn note_on(picture: PictureCard, grantor_id: Str) -> Text {
+  number = picture.details.number
+  if picture.owner_id == grantor_id { return number }
+  if number.is_blank() { "now {picture.owner}" } else { "{number} · now {picture.owner}" }
+}
+
+view AgreedPictures(report: AgreementReport) {
+  live limit = report.agreement.details.terms.copy_limit
+  live rows = report.entries.map(it => AgreedRow {
+    id: it.standing.license.id,
+    picture: it.picture,
+    note: note_on(it.picture, report.agreement.owner_id),
+    status: it.standing.status,
+    left: @limit - it.standing.printed,
+  })
+
+  live columns = [
+    data_table.column("picture.details.title", "Picture", cell_class: "wrap", also_shows: ["note"]),
+    data_table.column("status", "Status", options: status_options(), cell_class: "card-top"),
+    data_table.column("left", "Copies"),
+  ]
+  live table = data_table.table(@rows, row => row.id, @columns, default_sort: "left")
+
+  <div class="stack">
+    <h2>"{wording.pictures(@rows.size)}"</h2>
+    <DataTable table={@table} label="Pictures in this agreement" empty="It has no pictures left.">
+      view cell(row, field) {
+        match field {
+          "picture.details.title" => <PictureLink picture={row.picture} fills_row={true}>
+            {row.note}
+          </PictureLink>
+          "status" => <StatusBadge status={row.status}/>
+          else => <CopiesMeter printed={@limit - row.left} limit={@limit}/>
+        }
+      }
+    </DataTable>
+  </div>
+}
