@@ -79,6 +79,14 @@ fieldset[name=code] { display: contents }
 .meter > div { height: 100%; background: var(--primary-text) }
 
 /* Agreements */
+.agreement-dialog { width: 66rem; max-width: calc(100vw - 2rem) }
+.side-by-side { display: grid; grid-template-columns: repeat(auto-fit, minmax(min(100%, 24rem), 1fr)); gap: 1.5rem 2rem; align-items: start }
+.ticks { --gap: .6rem }
+.ticks label { width: 100%; font-weight: 400 }
+.ticks .badge { flex: none; margin-inline-start: auto }
+.ticks thead { display: none }
+.ticks div:has(> table) { max-height: 48vh }
+.form-error { max-height: 14rem; overflow: auto; white-space: pre-line }
 .agreement-link { position: relative; z-index: 1; white-space: nowrap } /* above a link that fills its row */
 
 /* Verdicts */

@@ -100,3 +100,21 @@ test "of two people who enter an agreement at once, just one succeeds" {
     expect north.all_three().all(id => north.license_of(id).details == nl_9())
   })
 }
+
+test "pictures are added by the same rules, and only once" {
+  play(() => {
+    north = NorthLight()
+    id = north.enter([north.volcano])
+    single = north.office.license(north.delta, " nl-9", for_2030())
+    expect north.add_to(id, [north.glacier, north.volcano, north.reef]) fails e
+      and e.message.lines() == [
+        "This can't be saved, because of 2 pictures.",
+        "“Volcano”: This picture is already in this agreement.",
+        "“Reef”: This picture belongs to Harbor.",
+      ]
+
+    expect north.copies_left(id) == [("Volcano", 1_000)]
+    north.add_to(id, [north.glacier, north.delta])
+    expect north.report(id).entries.size == 3 and north.license_of(north.delta).id == single
+  })
+}

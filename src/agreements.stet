@@ -1,6 +1,6 @@
 // An agreement is one contract for many pictures. Each of them has a license of its own, which
 // repeats the agreement's terms, so clearing and recording needn't know about agreements.
-import calls
+import calls { Seen }
 import extra/text_order
 import server/backend { Now, Tx, User }
 import ./access
@@ -59,4 +59,16 @@ export mutation add(
   db.agreements.insert(id, Agreement { owner_id, details })
   agreement_terms.extend_to(edit db, id, picture_ids, _ => tx.new_id())
   id
+}
+
+export mutation add_pictures(
+  edit db: State,
+  edit tx: Tx,
+  seen: Seen<AgreementCard>,
+  picture_ids: List<Text>,
+) {
+  access.permit(tx.role, :manage_rights)
+  id = seen.value.id
+  seen.check_unchanged(card(db, id))
+  agreement_terms.extend_to(edit db, id, picture_ids, _ => tx.new_id())
 }

@@ -4,6 +4,7 @@ import server/scenarios
 import ./main { play }
 import ./north_light { NorthLight, for_2030, in_kenya }
 import ./people { invited }
+import ./run_reports
 
 with scenarios
 
@@ -59,5 +60,87 @@ test "sold pictures stay in an agreement, which keeps its owner on file" with te
     for button in ["North Light", "Delete owner", "Delete"] { tab.click(button) }
     expect tab.is_visible("This owner has granted an agreement, so it can't be deleted.")
     expect office.ed.send(Server.agreements.of_owner(north.harbor)) == []
+  })
+}
+
+// ## Entering, through the page
+
+pub fn type_terms(tab: BrowserTab, copy_limit: Str) {
+  tab.type("Reference", "NL-9")
+  tab.click("Worldwide")
+  tab.type("First day", "2030-01-01")
+  tab.type("Last day", "2030-12-31")
+  tab.type("Copy limit", copy_limit)
+}
+
+fn ticks_shown(tab: BrowserTab) -> List<(Text, Bool)> {
+  tab.texts(css(".ticks .two-lines"))
+    .map(title => (copy title, tab.is_checked(css("input[aria-label='{title}']"))))
+}
+
+test "an agreement starts with the blocking pictures, clears a run, and gains a picture"
+    with test_tabs {
+  set_time_limit(2m)
+  play(() => {
+    north = NorthLight()
+    office = north.office
+    geology =
+      office.propose(office.edition("Geology", [north.volcano, north.glacier]), in_kenya(800))
+    earth = office.propose(office.edition("Earth", [north.volcano, north.reef]), in_kenya(800))
+    expect not office.ed.open_tab("/owners/{north.id}").is_visible("Enter an agreement")
+
+    tab = office.rita.open_tab("/owners/{north.id}")
+    tab.click("Enter an agreement")
+    expect ticks_shown(tab) == [("Glacier", true), ("Volcano", true), ("Delta", false)]
+    type_terms(tab, "1,000")
+    tab.click("Add")
+    expect office.statuses() == [:cleared, :blocked]
+    expect office.ed.send(Server.run_reports.one(earth)).finding is :proposal(verdict)
+      and verdict.to_ask.flat_map(it => it.blockers.map(blocker => copy blocker.picture.id))
+        == [north.reef]
+
+    office.ed.send(office.recording(geology))
+    tab.click("Add pictures")
+    expect ticks_shown(tab) == [("Delta", false)]
+    tab.click("Delta")
+    tab.click("Add")
+    expect rows_shown(tab) == [
+      "Glacier Not started 200 of 1,000 left",
+      "Volcano Not started 200 of 1,000 left",
+      "Delta Not started 1,000 of 1,000 left",
+    ]
+  })
+}
+
+test "ticks outlast searches and pages, and a refusal keeps them and what was typed"
+    with test_tabs {
+  set_time_limit(2m)
+  play(() => {
+    north = NorthLight()
+    for n in 0..30 { _ = north.office.picture("Fjord {n}", north.id) }
+    _ = north.office.license(north.delta, "NL-9", for_2030(copy_limit: 500))
+    tab = north.office.rita.open_tab("/owners/{north.id}")
+    tab.click("Enter an agreement")
+    type_terms(tab, "1000")
+    tab.click("Add")
+    expect tab.is_visible("Tick at least one picture.")
+
+    tab.click(css("input[aria-label=Delta]"))
+    for (search, button) in [("fjord", "Tick all found"), ("fjord 29", "Untick all found")] {
+      tab.type("Search their pictures", search)
+      tab.press_in("Search their pictures", "enter")
+      tab.click(button)
+    }
+
+    expect tab.is_visible("30 of 33 ticked")
+    tab.click("Add")
+    expect tab.texts(css(".form-error"))[0]
+      .contains("“Delta”: This picture already has license NL-9")
+    expect tab.is_visible("30 of 33 ticked") and tab.value("Copy limit") == "1000"
+    tab.type("Reference", "NL-10")
+    tab.click("Add")
+    expect tab.texts(css("h1")) == ["Agreement NL-10"] and tab.is_visible("30 pictures")
+    tab.type("Search", "29")
+    expect tab.count(css("tbody a")) == 0
   })
 }

@@ -1,6 +1,6 @@
 // The catalog that the scenes about agreements start from. North Light owns Volcano, Glacier and
 // Delta, and Harbor owns Reef.
-import calls { ExportCall }
+import calls { ExportCall, Seen }
 import ../share/terms { Copies, Printing, Terms }
 import ./agreements { AgreementReport }
 import ./licenses { LicenseCard }
@@ -51,6 +51,11 @@ pub fn NorthLight.entering(self, picture_ids: List<Text>) -> ExportCall<Text> {
 
 pub fn NorthLight.enter(self, picture_ids: List<Text>) -> Text {
   @office.rita.send(@entering(picture_ids))
+}
+
+pub fn NorthLight.add_to(self, agreement_id: Str, picture_ids: List<Text>) {
+  seen = Seen.of(@report(agreement_id).agreement)
+  @office.rita.send(Server.agreements.add_pictures(seen, picture_ids))
 }
 
 // Records a run of a new edition that has just this picture.

@@ -1,18 +1,24 @@
 // One agreement, with where each of its pictures stands.
+import calls
 import fields
 import extra/data_table { DataTable }
+import ../../src/account
 import ../../src/agreements { AgreementReport }
 import ../../src/licenses { Status }
 import ../../src/pictures { PictureCard }
+import ./agreement_forms { MorePictures }
+import ./buttons { AddButton }
 import ./layout { Shell }
 import ./license_parts { CopiesMeter, StatusBadge, status_options }
 import ./picture_parts { PictureLink }
 import ./wording
 
 view AgreementScreen(id: Text) at "/agreements/{id}" in Shell {
+  live me = await Server.account.me()
   live report = await Server.agreements.one(id)
   live agreement = @report.agreement
   live terms = @agreement.details.terms
+  live may_edit = @me.may.has(:manage_rights)
 
   <title>"Agreement {@agreement.details.reference}"</title>
   <header>
@@ -28,7 +34,7 @@ view AgreementScreen(id: Text) at "/agreements/{id}" in Shell {
       <div><dt>"Limit"</dt><dd>"{wording.copies(@terms.copy_limit)} of each picture"</dd></div>
     </dl>
   </div>
-  <AgreedPictures report={@report}/>
+  <AgreedPictures report={@report} may_edit={@may_edit}/>
 }
 
 // `note` is the small print under the title.
@@ -42,7 +48,7 @@ fn note_on(picture: PictureCard, grantor_id: Str) -> Text {
   if number.is_blank() { "now {picture.owner}" } else { "{number} · now {picture.owner}" }
 }
 
-view AgreedPictures(report: AgreementReport) {
+view AgreedPictures(report: AgreementReport, may_edit: Bool) {
   live limit = report.agreement.details.terms.copy_limit
   live rows = report.entries.map(it => AgreedRow {
     id: it.standing.license.id,
@@ -60,7 +66,10 @@ view AgreedPictures(report: AgreementReport) {
   live table = data_table.table(@rows, row => row.id, @columns, default_sort: "left")
 
   <div class="stack">
-    <h2>"{wording.pictures(@rows.size)}"</h2>
+    <div class="heading">
+      <h2>"{wording.pictures(@rows.size)}"</h2>
+      if may_edit { <AddPicturesButton report={report}/> }
+    </div>
     <DataTable table={@table} label="Pictures in this agreement" empty="It has no pictures left.">
       view cell(row, field) {
         match field {
@@ -73,4 +82,18 @@ view AgreedPictures(report: AgreementReport) {
       }
     </DataTable>
   </div>
+}
+
+view AddPicturesButton(report: AgreementReport) {
+  live decision = calls.deciding_on(report.agreement)
+  var is_adding = false
+
+  <AddButton on.click={@is_adding = true}>"Add pictures"</AddButton>
+  if @is_adding {
+    <MorePictures
+      report={report}
+      on.add={await Server.agreements.add_pictures(@decision.seen, value)}
+      on.close={@is_adding = false}
+    />
+  }
 }

@@ -46,7 +46,7 @@ pub view LicenseEditor(license: LicenseCard, on.close) {
   </FormDialog>
 }
 
-view LicenseFields(edit license: Draft<LicenseDetails>) {
+pub view LicenseFields(edit license: Draft<LicenseDetails>, is_agreement: Bool = false) {
   <Field
     label="Reference"
     value={edit @license.reference}
@@ -60,7 +60,10 @@ view LicenseFields(edit license: Draft<LicenseDetails>) {
     <Field label="Last day" type="date" value={edit @license.terms.last_day} required/>
     <Field label="Copy limit" inputmode="numeric" value={edit @license.terms.copy_limit} required/>
   </div>
-  <small class="muted">"Both days count. The limit is for all editions together."</small>
+  <small class="muted">
+    "Both days count. The limit is for all editions together."
+    if is_agreement { " Each picture has its own count." }
+  </small>
 }
 
 view TerritoryField(edit territory: Draft<Territory>) {

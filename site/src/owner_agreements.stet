@@ -1,8 +1,11 @@
 // The agreements that an owner has granted, on their screen.
 import fields
+import icons { Icon }
 import time { Date }
 import extra/data_table
 import ../../src/agreements { AgreementSummary }
+import ../../src/requests { OwnerReport }
+import ./agreement_forms { NewAgreement }
 import ./license_parts { StatusBadge }
 import ./tables { ShortTable }
 import ./wording
@@ -32,6 +35,13 @@ fn AgreementRow.new(summary: AgreementSummary) -> AgreementRow {
     copy_limit: terms.copy_limit,
     picture_count: summary.picture_count,
   }
+}
+
+pub view NewAgreementButton(report: OwnerReport) {
+  var is_adding = false
+
+  <button on.click={@is_adding = true}><Icon name={icons.plus}/>"Enter an agreement"</button>
+  if @is_adding { <NewAgreement report={report} on.close={@is_adding = false}/> }
 }
 
 pub view OwnerAgreements(granted: [AgreementSummary]) {

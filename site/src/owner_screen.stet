@@ -11,7 +11,7 @@ import ./blockers { AskedBadge, BlockerList, Contact }
 import ./buttons { DeleteButton, EditButton, confirm_delete }
 import ./layout { Shell }
 import ./letter { LetterDialog }
-import ./owner_agreements { OwnerAgreements }
+import ./owner_agreements { NewAgreementButton, OwnerAgreements }
 import ./owner_forms { OwnerEditor }
 import ./picture_forms { NewPicture }
 import ./picture_parts { PictureLink }
@@ -28,6 +28,7 @@ view OwnerScreen(id: Text) at "/owners/{id}" in Shell {
     <hgroup><h1>{@report.owner.details.name}</h1><Contact owner={@report.owner}/></hgroup>
     if @may_edit {
       <OwnerButtons owner={@report.owner}/>
+      <NewAgreementButton report={@report}/>
       if not @report.holdups.is_empty() { <LetterButton report={@report} sender={@me.name}/> }
     }
   </header>
