@@ -6,9 +6,22 @@ import ../share/terms { Terms }
 import ./agreements
 import ./licenses
 import ./pictures
-import ./rows { License, Membership }
+import ./rows { Agreement, License, LicenseDetails, Membership }
 import ./state { State }
 import ./twins
+
+pub fn amend(edit db: State, agreement_id: Str, details: LicenseDetails) {
+  db.agreements.put(agreement_id, Agreement { ..agreements.saved(db, agreement_id), details })
+  var faults = List<Text>()
+  for id in db.licenses_in(agreement_id) {
+    license = licenses.saved(db, id)
+    licenses.rewrite(edit db, id, License { ..license, details: copy details }) catch refusal {
+      faults.push(fault(db, license.picture_id, refusal.message))
+    }
+  }
+
+  if not faults.is_empty() { fail refusal_for(faults) }
+}
 
 // `new_id` gives the id for a picture's license, if it needs a new one.
 pub fn extend_to(edit db: State, agreement_id: Str, picture_ids: [Text], new_id: fn(Str) -> Text) {

@@ -1,6 +1,7 @@
 import calls { Edit, Seen }
 import tasks
 import server/scenarios
+import ../share/terms { Printing }
 import ./deals
 import ./licenses { LicenseCard }
 import ./main { play }
@@ -116,5 +117,103 @@ test "pictures are added by the same rules, and only once" {
     expect north.copies_left(id) == [("Volcano", 1_000)]
     north.add_to(id, [north.glacier, north.delta])
     expect north.report(id).entries.size == 3 and north.license_of(north.delta).id == single
+  })
+}
+
+// ## Amending
+
+test "an amendment has to suit every license, unless that one is separated" {
+  play(() => {
+    north = NorthLight()
+    id = north.enter(north.all_three())
+    _ = north.record(north.volcano, in_kenya(800))
+    _ = north.record(north.glacier, Printing { ..in_kenya(300), country: :canada })
+    kenya_only = Terms { ..for_2030(copy_limit: 799), territory: :only([:kenya]) }
+    expect north.amend(id, nl_9(terms: kenya_only)) fails e
+      and e.message.lines() == [
+        "This can't be saved, because of 2 pictures.",
+        "“Volcano”: 800 copies are already recorded under this license.",
+        "“Glacier”: A run in Canada on 2030-06-01 is recorded under this license, so it has to stay covered.",
+      ]
+
+    expect north.licenses().all(it => it.details == nl_9())
+    alone = Server.licenses.amend(
+      north.license_of(north.delta).id,
+      Edit.of(nl_9(), nl_9(terms: kenya_only)),
+    )
+    expect north.office.rita.send(alone) fails e and e.message.contains("is in an agreement")
+
+    glacier = north.license_of(north.glacier)
+    north.separate(north.glacier)
+    expect north.separate(north.glacier) fails e and e.message.contains("isn't in an agreement")
+    amended = nl_9(terms: Terms { ..kenya_only, copy_limit: 800 })
+    north.amend(id, amended)
+    expect north.copies_left(id) == [("Volcano", 0), ("Delta", 800)]
+    expect north.report(id).entries.all(it => it.standing.license.details == amended)
+    expect north.office.ed.send(Server.licenses.of_picture(north.glacier))
+        .map(it => (copy it.license, it.printed))
+      == [(LicenseCard { ..glacier, agreement_id: none }, 300)]
+  })
+}
+
+test "an amendment reaches withdrawn licenses, and makes no twin" {
+  play(() => {
+    north = NorthLight()
+    id = north.enter(north.all_three())
+    north.office.rita.send(
+      Server.licenses.set_withdrawn(Seen.of(north.license_of(north.glacier)), true)
+    )
+    next_year = Terms { ..for_2030(), first_day: day("2031-01-01"), last_day: day("2031-12-31") }
+    _ = north.office.license(north.glacier, "NL-9", next_year)
+    longer = nl_9(terms: Terms { ..for_2030(), last_day: day("2031-01-01") })
+    expect north.amend(id, longer) fails e
+      and e.message.contains(
+        "1 picture.\n“Glacier”: This picture already has license NL-9 (Worldwide, 2031-01-01"
+      )
+
+    expect north.licenses()[..3].all(it => it.details == nl_9())
+    renamed = LicenseDetails { ..longer, reference: "NL-10" }
+    north.amend(id, renamed)
+    expect north.licenses()[..3].map(it => (copy it.details, it.is_withdrawn))
+      == [(renamed, false), (renamed, true), (renamed, false)]
+  })
+}
+
+test "pictures aren't added on terms that have been amended unseen" {
+  play(() => {
+    north = NorthLight()
+    id = north.enter([north.volcano])
+    seen = Seen.of(north.report(id).agreement)
+    north.amend(id, nl_9(terms: for_2030(copy_limit: 5)))
+    expect north.office.rita.send(Server.agreements.add_pictures(seen, [north.delta])) fails e
+      and e.code == "changed_elsewhere"
+  })
+}
+
+fn lowering_to_500(id: Str) -> calls.ExportCall<LicenseDetails> {
+  Server.agreements.amend(id, Edit.of(nl_9(), nl_9(terms: for_2030(copy_limit: 500))))
+}
+
+test "of a lower limit and a recording that needs the old one, just one succeeds" {
+  set_time_limit(2m)
+  play(() => {
+    north = NorthLight()
+    (office, id) = (north.office, north.enter(north.all_three()))
+    recording =
+      office.recording(office.propose(office.edition("Geology", [north.volcano]), in_kenya(800)))
+    simulate(only: [], () => {
+      replies = tasks.map_index(2, i => if i == 0 {
+        office.rita.post_call(lowering_to_500(id))
+      } else {
+        office.ed.post_call(recording)
+      })
+
+      expect replies.map(reply => reply.status()).sorted() == [200, 400]
+    })
+
+    (left, statuses) = (north.copies_left(id), office.statuses())
+    expect (left == [("Delta", 500), ("Glacier", 500), ("Volcano", 500)] and statuses == [:blocked])
+      or (left == [("Volcano", 200), ("Delta", 1_000), ("Glacier", 1_000)]
+        and statuses == [:recorded])
   })
 }

@@ -1,6 +1,6 @@
 // An agreement is one contract for many pictures. Each of them has a license of its own, which
 // repeats the agreement's terms, so clearing and recording needn't know about agreements.
-import calls { Seen }
+import calls { Edit, Seen }
 import extra/text_order
 import server/backend { Now, Tx, User }
 import ./access
@@ -71,4 +71,16 @@ export mutation add_pictures(
   id = seen.value.id
   seen.check_unchanged(card(db, id))
   agreement_terms.extend_to(edit db, id, picture_ids, _ => tx.new_id())
+}
+
+export mutation amend(
+  edit db: State,
+  edit tx: Tx,
+  id: Text,
+  change: Edit<LicenseDetails>,
+) -> LicenseDetails {
+  access.permit(tx.role, :manage_rights)
+  details = change.over(saved(db, id).details)
+  agreement_terms.amend(edit db, id, details)
+  details
 }

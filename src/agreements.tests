@@ -144,3 +144,30 @@ test "ticks outlast searches and pages, and a refusal keeps them and what was ty
     expect tab.count(css("tbody a")) == 0
   })
 }
+
+// ## Amending, through the page
+
+test "a refused amendment keeps what was typed, and goes through once a license is separated"
+    with test_tabs {
+  set_time_limit(2m)
+  play(() => {
+    north = NorthLight()
+    id = north.enter(north.all_three())
+    _ = north.record(north.volcano, in_kenya(800))
+    tab = north.office.rita.open_tab("/agreements/{id}")
+    tab.click("Amend")
+    tab.type("Copy limit", "799")
+    tab.click("Save")
+    expect tab.texts(css(".form-error"))[0].contains("“Volcano”: 800 copies are already recorded")
+    expect tab.value("Copy limit") == "799"
+
+    picture_tab = north.office.rita.open_tab("/pictures/{north.volcano}")
+    expect not picture_tab.is_visible("Amend NL-9")
+    for button in ["Separate NL-9", "Separate it"] { picture_tab.click(button) }
+    expect picture_tab.is_visible("Amend NL-9") and not picture_tab.is_visible("In an agreement")
+
+    tab.click("Save")
+    expect rows_shown(tab)
+      == ["Delta Not started 799 of 799 left", "Glacier Not started 799 of 799 left"]
+  })
+}

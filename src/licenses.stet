@@ -157,6 +157,16 @@ export mutation set_withdrawn(
   db.licenses.put(id, license)
 }
 
+// It becomes a single license, and is otherwise as it was.
+export mutation separate(edit db: State, edit tx: Tx, seen: Seen<LicenseCard>) {
+  access.permit(tx.role, :manage_rights)
+  id = seen.value.id
+  seen.check_unchanged(card(db, id))
+  license = saved(db, id)
+  if license.membership is none { fail calls.invalid("This license isn't in an agreement.") }
+  db.licenses.put(id, License { ..license, membership: none })
+}
+
 export mutation delete(edit db: State, edit tx: Tx, seen: Seen<LicenseCard>) {
   access.permit(tx.role, :manage_rights)
   id = seen.value.id

@@ -1,6 +1,6 @@
 // The catalog that the scenes about agreements start from. North Light owns Volcano, Glacier and
 // Delta, and Harbor owns Reef.
-import calls { ExportCall, Seen }
+import calls { Edit, ExportCall, Seen }
 import ../share/terms { Copies, Printing, Terms }
 import ./agreements { AgreementReport }
 import ./licenses { LicenseCard }
@@ -56,6 +56,15 @@ pub fn NorthLight.enter(self, picture_ids: List<Text>) -> Text {
 pub fn NorthLight.add_to(self, agreement_id: Str, picture_ids: List<Text>) {
   seen = Seen.of(@report(agreement_id).agreement)
   @office.rita.send(Server.agreements.add_pictures(seen, picture_ids))
+}
+
+pub fn NorthLight.amend(self, agreement_id: Str, details: LicenseDetails) {
+  change = Edit.of(@report(agreement_id).agreement.details, details)
+  _ = @office.rita.send(Server.agreements.amend(agreement_id, change))
+}
+
+pub fn NorthLight.separate(self, picture_id: Str) {
+  @office.rita.send(Server.licenses.separate(Seen.of(@license_of(picture_id))))
 }
 
 // Records a run of a new edition that has just this picture.

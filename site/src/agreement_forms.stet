@@ -1,11 +1,11 @@
-// The dialogs that enter an agreement, and add pictures to one.
+// The dialogs that enter an agreement, amend one, and add pictures to one.
 import editing { Draft }
 import router
 import widgets/dialog
-import ../../src/agreements { AgreementReport }
+import ../../src/agreements { AgreementCard, AgreementReport }
 import ../../src/requests { OwnerReport }
 import ../../src/rows { LicenseDetails }
-import ./forms { FormButtons }
+import ./forms { FormButtons, FormDialog }
 import ./license_forms { LicenseFields }
 import ./picture_ticks { PictureTicks, blocking_ids, ticked_among }
 import ./wording
@@ -36,6 +36,24 @@ pub view NewAgreement(report: OwnerReport, on.close) {
       <FormButtons submit="Add" on.cancel={on.close()}/>
     </form>
   </WideDialog>
+}
+
+pub view AgreementEditor(agreement: AgreementCard, on.close) {
+  var draft = Draft.of(agreement.details)
+
+  <FormDialog title="Agreement {agreement.details.reference}" on.close={on.close()}>
+    <form
+      edits={edit @draft}
+      key={agreement.id}
+      on.submit={
+        await Server.agreements.amend(agreement.id, form)
+        on.close()
+      }
+    >
+      <LicenseFields license={edit @draft} is_agreement={true}/>
+      <FormButtons submit="Save" on.cancel={on.close()}/>
+    </form>
+  </FormDialog>
 }
 
 pub view MorePictures(report: AgreementReport, on.add: List<Text>, on.close) {

@@ -3,10 +3,10 @@ import calls
 import fields
 import extra/data_table { DataTable }
 import ../../src/account
-import ../../src/agreements { AgreementReport }
+import ../../src/agreements { AgreementCard, AgreementReport }
 import ../../src/licenses { Status }
 import ../../src/pictures { PictureCard }
-import ./agreement_forms { MorePictures }
+import ./agreement_forms { AgreementEditor, MorePictures }
 import ./buttons { AddButton }
 import ./layout { Shell }
 import ./license_parts { CopiesMeter, StatusBadge, status_options }
@@ -26,6 +26,7 @@ view AgreementScreen(id: Text) at "/agreements/{id}" in Shell {
       <h1>"Agreement {@agreement.details.reference}"</h1>
       <p>"Granted by " <a href="/owners/{@agreement.owner_id}">{@report.owner}</a></p>
     </hgroup>
+    if @may_edit { <AgreementButtons agreement={@agreement}/> }
   </header>
   <div class="card stack agreement">
     <dl class="facts across">
@@ -35,6 +36,17 @@ view AgreementScreen(id: Text) at "/agreements/{id}" in Shell {
     </dl>
   </div>
   <AgreedPictures report={@report} may_edit={@may_edit}/>
+}
+
+view AgreementButtons(agreement: AgreementCard) {
+  var is_amending = false
+
+  <div class="row tools">
+    <button class="ghost" on.click={@is_amending = true}>"Amend"</button>
+  </div>
+  if @is_amending {
+    <AgreementEditor agreement={agreement} on.close={@is_amending = false}/>
+  }
 }
 
 // `note` is the small print under the title.

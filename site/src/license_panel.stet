@@ -67,8 +67,24 @@ view LicenseButtons(license: LicenseCard, is_used: Bool) {
     }
   }
 
+  fn separate() {
+    question = "Separate {@name} from its agreement?"
+    detail = "It will be a single license as it stands, and won't follow the agreement's changes."
+    if await dialog.confirm(question, detail: detail, accept: "Separate it") {
+      await Server.licenses.separate(@decision.seen)
+    }
+  }
+
   <div class="row end tools">
-    <button class="ghost" aria-label="Amend {@name}" on.click={@is_amending = true}>"Amend"</button>
+    if license.agreement_id is none {
+      <button class="ghost" aria-label="Amend {@name}" on.click={@is_amending = true}>
+        "Amend"
+      </button>
+    } else {
+      <button class="ghost" aria-label="Separate {@name}" on.click={await separate()}>
+        "Separate"
+      </button>
+    }
     if license.is_withdrawn {
       <button
         class="ghost"

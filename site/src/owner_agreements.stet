@@ -41,7 +41,9 @@ pub view NewAgreementButton(report: OwnerReport) {
   var is_adding = false
 
   <button on.click={@is_adding = true}><Icon name={icons.plus}/>"Enter an agreement"</button>
-  if @is_adding { <NewAgreement report={report} on.close={@is_adding = false}/> }
+  if @is_adding {
+    <NewAgreement report={report} on.close={@is_adding = false}/>
+  }
 }
 
 pub view OwnerAgreements(granted: [AgreementSummary]) {

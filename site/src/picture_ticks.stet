@@ -18,7 +18,9 @@ pub fn ticked_among(offered: [PictureCard], ticked: Set<Text>) -> List<Text> {
 // Draw this outside the form, so that Enter in its search doesn't save.
 pub view PictureTicks(offered: List<PictureCard>, blocking: Set<Text>, edit ticked: Set<Text>) {
   live columns = [
-    data_table.column("details.title", "Picture", sortable: false, cell_class: "wrap", also_shows: ["details.number"]),
+    data_table.column("details.title", "Picture", sortable: false, cell_class: "wrap", also_shows: [
+      "details.number",
+    ]),
   ]
   live blocking_first = offered.sorted_by(it => not blocking.has(it.id))
   live table = data_table.table(@blocking_first, picture => picture.id, @columns)
@@ -51,7 +53,9 @@ pub view PictureTicks(offered: List<PictureCard>, blocking: Set<Text>, edit tick
             on.change={tick(picture.id, checked)}
           />
           <Thumbnail picture={picture}/>
-          <span class="two-lines">{picture.details.title}<small>{picture.details.number}</small></span>
+          <span class="two-lines">
+            {picture.details.title}<small>{picture.details.number}</small>
+          </span>
           if blocking.has(picture.id) { <span class="badge danger">"Blocking"</span> }
         </label>
       }
