@@ -25,6 +25,10 @@ pub fn amend(edit db: State, agreement_id: Str, details: LicenseDetails) {
 
 // `new_id` gives the id for a picture's license, if it needs a new one.
 pub fn extend_to(edit db: State, agreement_id: Str, picture_ids: [Text], new_id: fn(Str) -> Text) {
+  if agreements.saved(db, agreement_id).is_withdrawn {
+    fail calls.invalid("This agreement is withdrawn, so no picture can be added.")
+  }
+
   if picture_ids.is_empty() { fail calls.invalid("Tick at least one picture.") }
   var faults = List<Text>()
   for picture_id in picture_ids {

@@ -73,7 +73,7 @@ test "a license joins whatever the order of its countries, and stays withdrawn" 
     terms = Terms { ..for_2030(), territory: :only([:kenya, :peru]) }
     single =
       office.license(north.delta, "NL-9", Terms { ..terms, territory: :only([:peru, :kenya]) })
-    rita.send(Server.licenses.set_withdrawn(Seen.of(north.license_of(north.delta)), true))
+    north.set_withdrawn_alone(north.delta, true)
 
     // A namesake for another year is no twin, so it stays single.
     later = Terms { ..terms, first_day: day("2031-01-01"), last_day: day("2031-12-31") }
@@ -160,9 +160,7 @@ test "an amendment reaches withdrawn licenses, and makes no twin" {
   play(() => {
     north = NorthLight()
     id = north.enter(north.all_three())
-    north.office.rita.send(
-      Server.licenses.set_withdrawn(Seen.of(north.license_of(north.glacier)), true)
-    )
+    north.set_withdrawn_alone(north.glacier, true)
     next_year = Terms { ..for_2030(), first_day: day("2031-01-01"), last_day: day("2031-12-31") }
     _ = north.office.license(north.glacier, "NL-9", next_year)
     longer = nl_9(terms: Terms { ..for_2030(), last_day: day("2031-01-01") })

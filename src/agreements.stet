@@ -5,7 +5,9 @@ import extra/text_order
 import server/backend { Now, Tx, User }
 import ./access
 import ./agreement_terms
+import ./licenses
 import ./owners
+import ./printed_runs
 import ./register { Entry }
 import ./rows { Agreement, LicenseDetails }
 import ./state { State }
@@ -83,4 +85,22 @@ export mutation amend(
   details = change.over(saved(db, id).details)
   agreement_terms.amend(edit db, id, details)
   details
+}
+
+export mutation set_withdrawn(
+  edit db: State,
+  edit tx: Tx,
+  seen: Seen<AgreementCard>,
+  is_withdrawn: Bool,
+) {
+  access.permit(tx.role, :manage_rights)
+  id = seen.value.id
+  seen.check_unchanged(card(db, id))
+  printed_runs.keep_for_agreement(edit db, tx.now)
+  db.agreements.put(id, Agreement { ..saved(db, id), is_withdrawn })
+  for license_id in db.licenses_in(id) {
+    var license = licenses.saved(db, license_id)
+    license.is_withdrawn = is_withdrawn or license.membership?.is_withdrawn_alone == true
+    db.licenses.put(license_id, license)
+  }
 }

@@ -1,8 +1,10 @@
 import calls { Seen }
 import test_tabs { BrowserTab, css }
-import server/scenarios
+import server/scenarios { wait }
+import ./account { signed_in }
 import ./main { play }
-import ./north_light { NorthLight, for_2030, in_kenya }
+import ./north_light { NorthLight, for_2030, in_kenya, nl_9 }
+import ./office { Office, day }
 import ./people { invited }
 import ./run_reports
 
@@ -169,5 +171,87 @@ test "a refused amendment keeps what was typed, and goes through once a license 
     tab.click("Save")
     expect rows_shown(tab)
       == ["Delta Not started 799 of 799 left", "Glacier Not started 799 of 799 left"]
+  })
+}
+
+// ## Withdrawing
+
+// Everyone has to sign in again after so long.
+fn wait_between(edit north: NorthLight, from: Str, to: Str) {
+  wait(day(to).start_of_day() - day(from).start_of_day(), jumps: 1)
+  north.office = Office { rita: signed_in("rita"), ed: signed_in("ed") }
+}
+
+test "a withdrawal warns the runs that aren't printed yet, and spares no license" {
+  play(() => {
+    var north = NorthLight()
+    id = north.enter(north.all_three())
+    north.set_withdrawn_alone(north.glacier, true)
+    for date in ["2030-03-01", "2030-06-01"] {
+      _ = north.record(north.volcano, in_kenya(100, date: date))
+    }
+
+    for picture_id in north.all_three() {
+      _ = north.office.propose(
+        north.office.edition("A book", [picture_id]),
+        in_kenya(100, date: "2030-07-01"),
+      )
+    }
+
+    wait_between(edit north, "2027-03-01", "2030-05-20")
+    north.set_withdrawn(id, true)
+    expect north.office.statuses() == [:recorded, :in_doubt, :blocked, :blocked, :blocked]
+    for is_withdrawn in [false, true] {
+      expect north.set_withdrawn_alone(north.delta, is_withdrawn) fails e
+        and e.message.contains("agreement is withdrawn")
+    }
+
+    wait_between(edit north, "2030-05-20", "2030-06-05")
+    north.set_withdrawn(id, false)
+    expect north.office.statuses() == [:recorded, :in_doubt, :cleared, :blocked, :cleared]
+    expect north.licenses().map(it => it.is_withdrawn) == [false, true, false]
+  })
+}
+
+test "a withdrawn agreement takes no picture, and a license that leaves it stays withdrawn" {
+  play(() => {
+    north = NorthLight()
+    _ = north.office.license(north.glacier, "NL-9", for_2030())
+    north.set_withdrawn_alone(north.glacier, true)
+    id = north.enter([north.glacier, north.volcano])
+    north.set_withdrawn(id, true)
+    expect north.add_to(id, [north.delta]) fails e and e.message.contains("agreement is withdrawn")
+    north.amend(id, nl_9(terms: for_2030(copy_limit: 5)))
+    north.separate(north.volcano)
+    expect north.licenses().map(it => it.is_withdrawn) == [true, true]
+    north.set_withdrawn_alone(north.volcano, false)
+    expect north.licenses().map(it => it.is_withdrawn) == [true, false]
+
+    // Glacier was withdrawn before it joined.
+    north.set_withdrawn(id, false)
+    expect north.license_of(north.glacier).is_withdrawn
+    north.set_withdrawn_alone(north.glacier, false)
+    for is_withdrawn in [true, false] { north.set_withdrawn(id, is_withdrawn) }
+    expect not north.license_of(north.glacier).is_withdrawn
+  })
+}
+
+test "an agreement is withdrawn and reinstated from its screen" with test_tabs {
+  play(() => {
+    north = NorthLight()
+    id = north.enter([north.volcano, north.delta])
+    tab = north.office.rita.open_tab("/agreements/{id}")
+    for button in ["Withdraw", "Withdraw it"] { tab.click(button) }
+    expect tab.is_visible("This agreement is withdrawn, so it clears no runs.")
+    expect tab.texts(css("tbody .badge")) == ["Withdrawn", "Withdrawn"]
+    expect not tab.is_visible("Add pictures")
+
+    tab.click("Delta")
+    expect tab.is_visible("Its whole agreement is withdrawn.")
+    expect not tab.is_visible("Reinstate NL-9") and not tab.is_visible("Withdraw NL-9")
+    tab.visit("/owners/{north.id}")
+    expect tab.texts(css(".agreements .badge")) == ["Withdrawn"]
+    for button in ["NL-9", "Reinstate"] { tab.click(button) }
+    expect tab.texts(css("tbody .badge")) == ["Not started", "Not started"]
   })
 }

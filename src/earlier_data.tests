@@ -132,3 +132,16 @@ test "of saved twins, the first that isn't withdrawn joins an agreement" {
     expect rita.send(Server.licenses.of_picture(volcano.id)).size == 2
   })
 }
+
+test "a run that was printed earlier gets no warning when its license's agreement is withdrawn" {
+  play(() => {
+    office = Office()
+    rita = office.rita
+    fox = rita.send(Server.pictures.one(picture_id(office, "Fox")))
+    details = copy rita.send(Server.licenses.of_picture(fox.id))[0].license.details
+    id = rita.send(Server.agreements.add(fox.owner_id, [fox.id], details))
+    seen = Seen.of(rita.send(Server.agreements.one(id)).agreement)
+    rita.send(Server.agreements.set_withdrawn(seen, true))
+    expect office.statuses() == [:in_doubt, :recorded, :in_doubt]
+  })
+}

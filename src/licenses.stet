@@ -23,7 +23,13 @@ pub data LicenseCard {
 // These are in order, from the most useful to the least.
 pub type Status = in_force | running_low | ending_soon | not_started | used_up | ended | withdrawn
 
-pub data Standing { license: LicenseCard, printed: Int, status: Status, is_entered_twice: Bool }
+pub data Standing {
+  license: LicenseCard,
+  printed: Int,
+  status: Status,
+  is_entered_twice: Bool,
+  is_agreement_withdrawn: Bool,
+}
 
 // It takes about this long to renew a license.
 const days_of_warning = 90
@@ -67,13 +73,18 @@ fn status(granted: Grant, now: Moment) -> Status {
   if granted.copies_left() <= terms.copy_limit / 10 { :running_low } else { :in_force }
 }
 
+fn is_agreement_withdrawn(db: State, license: License) -> Bool {
+  license.agreement_id() is some(id) and db.agreements.read(id, it => it.is_withdrawn) == true
+}
+
 pub fn standing(db: State, id: Str, now: Moment) -> Standing {
-  granted = grant(db, id)
+  (license, granted) = (saved(db, id), grant(db, id))
   Standing {
     license: card(db, id),
     printed: granted.printed,
     status: status(granted, now),
-    is_entered_twice: twins.is_entered_twice(db, id, saved(db, id)),
+    is_entered_twice: twins.is_entered_twice(db, id, license),
+    is_agreement_withdrawn: is_agreement_withdrawn(db, license),
   }
 }
 
@@ -150,8 +161,14 @@ export mutation set_withdrawn(
   access.permit(tx.role, :manage_rights)
   id = seen.value.id
   seen.check_unchanged(card(db, id))
-  printed_runs.keep_for_license(edit db, id, tx.now)
   var license = saved(db, id)
+  if is_agreement_withdrawn(db, license) {
+    fail calls.invalid(
+      "This license's agreement is withdrawn. Reinstate that, or separate this first."
+    )
+  }
+
+  printed_runs.keep_for_license(edit db, id, tx.now)
   license.is_withdrawn = is_withdrawn
   if edit license.membership is some(membership) { membership.is_withdrawn_alone = is_withdrawn }
   db.licenses.put(id, license)

@@ -67,6 +67,15 @@ pub fn NorthLight.separate(self, picture_id: Str) {
   @office.rita.send(Server.licenses.separate(Seen.of(@license_of(picture_id))))
 }
 
+pub fn NorthLight.set_withdrawn(self, agreement_id: Str, is_withdrawn: Bool) {
+  seen = Seen.of(@report(agreement_id).agreement)
+  @office.rita.send(Server.agreements.set_withdrawn(seen, is_withdrawn))
+}
+
+pub fn NorthLight.set_withdrawn_alone(self, picture_id: Str, is_withdrawn: Bool) {
+  @office.rita.send(Server.licenses.set_withdrawn(Seen.of(@license_of(picture_id)), is_withdrawn))
+}
+
 // Records a run of a new edition that has just this picture.
 pub fn NorthLight.record(self, picture_id: Text, printing: Printing) -> Text {
   @office.record(@office.edition("A book", [picture_id]), printing)

@@ -2,6 +2,7 @@
 import calls
 import fields
 import extra/data_table { DataTable }
+import widgets/dialog
 import ../../src/account
 import ../../src/agreements { AgreementCard, AgreementReport }
 import ../../src/licenses { Status }
@@ -28,6 +29,9 @@ view AgreementScreen(id: Text) at "/agreements/{id}" in Shell {
     </hgroup>
     if @may_edit { <AgreementButtons agreement={@agreement}/> }
   </header>
+  if @agreement.is_withdrawn {
+    <p class="alert danger" role="status">"This agreement is withdrawn, so it clears no runs."</p>
+  }
   <div class="card stack agreement">
     <dl class="facts across">
       <div><dt>"Countries"</dt><dd>{@terms.territory.in_words()}</dd></div>
@@ -39,10 +43,26 @@ view AgreementScreen(id: Text) at "/agreements/{id}" in Shell {
 }
 
 view AgreementButtons(agreement: AgreementCard) {
+  live decision = calls.deciding_on(agreement)
   var is_amending = false
+
+  fn withdraw() {
+    question = "Withdraw {agreement.details.reference}?"
+    detail = "None of its licenses will clear more runs. Those that are already recorded will stand."
+    if await dialog.confirm(question, detail: detail, accept: "Withdraw it") {
+      await Server.agreements.set_withdrawn(@decision.seen, true)
+    }
+  }
 
   <div class="row tools">
     <button class="ghost" on.click={@is_amending = true}>"Amend"</button>
+    if agreement.is_withdrawn {
+      <button class="ghost" on.click={await Server.agreements.set_withdrawn(@decision.seen, false)}>
+        "Reinstate"
+      </button>
+    } else {
+      <button class="ghost" on.click={await withdraw()}>"Withdraw"</button>
+    }
   </div>
   if @is_amending {
     <AgreementEditor agreement={agreement} on.close={@is_amending = false}/>
@@ -100,7 +120,9 @@ view AddPicturesButton(report: AgreementReport) {
   live decision = calls.deciding_on(report.agreement)
   var is_adding = false
 
-  <AddButton on.click={@is_adding = true}>"Add pictures"</AddButton>
+  if not report.agreement.is_withdrawn {
+    <AddButton on.click={@is_adding = true}>"Add pictures"</AddButton>
+  }
   if @is_adding {
     <MorePictures
       report={report}

@@ -20,7 +20,7 @@ pub view LicensePanel(standing: Standing, uses: [Use], may_edit: Bool) {
       if standing.is_entered_twice { <TwinBadge/> }
       if standing.license.agreement_id is some(id) { <AgreementLink id={id}/> }
       if may_edit {
-        <LicenseButtons license={standing.license} is_used={not uses.is_empty()}/>
+        <LicenseButtons license={standing.license} is_used={not uses.is_empty()} is_agreement_withdrawn={standing.is_agreement_withdrawn}/>
       }
     </header>
     <dl class="facts across">
@@ -31,6 +31,7 @@ pub view LicensePanel(standing: Standing, uses: [Use], may_edit: Bool) {
         <dd><CopiesMeter printed={standing.printed} limit={@terms.copy_limit}/></dd>
       </div>
     </dl>
+    if standing.is_agreement_withdrawn { <p class="muted">"Its whole agreement is withdrawn."</p> }
     if not uses.is_empty() { <Uses uses={uses}/> }
     if may_edit { <DealNote license={standing.license}/> }
   </article>
@@ -55,7 +56,7 @@ view Uses(uses: [Use]) {
   </ul>
 }
 
-view LicenseButtons(license: LicenseCard, is_used: Bool) {
+view LicenseButtons(license: LicenseCard, is_used: Bool, is_agreement_withdrawn: Bool) {
   live decision = calls.deciding_on(license)
   live name = license.details.reference
   var is_amending = false
@@ -85,7 +86,7 @@ view LicenseButtons(license: LicenseCard, is_used: Bool) {
         "Separate"
       </button>
     }
-    if license.is_withdrawn {
+    if license.is_withdrawn and not is_agreement_withdrawn {
       <button
         class="ghost"
         aria-label="Reinstate {@name}"
@@ -93,7 +94,7 @@ view LicenseButtons(license: LicenseCard, is_used: Bool) {
       >
         "Reinstate"
       </button>
-    } else {
+    } else if not license.is_withdrawn {
       <button class="ghost" aria-label="Withdraw {@name}" on.click={await withdraw()}>
         "Withdraw"
       </button>
