@@ -15,6 +15,7 @@ import ./state { State }
 // What someone goes by when they decide something about an agreement.
 pub data AgreementCard { key id: Text, owner_id: Text, details: LicenseDetails, is_withdrawn: Bool }
 
+// What someone goes by when they delete one.
 pub data AgreementSummary { agreement: AgreementCard, picture_count: Int }
 
 // `entries` has its licenses, with the fewest copies left first.
@@ -103,4 +104,19 @@ export mutation set_withdrawn(
     license.is_withdrawn = is_withdrawn or license.membership?.is_withdrawn_alone == true
     db.licenses.put(license_id, license)
   }
+}
+
+export mutation delete(edit db: State, edit tx: Tx, seen: Seen<AgreementSummary>) {
+  access.permit(tx.role, :manage_rights)
+  id = seen.value.agreement.id
+  seen.check_unchanged(summary(db, id))
+  for license_id in db.licenses_in(id) {
+    licenses.remove(
+      edit db,
+      license_id,
+      "Runs have been recorded under this agreement. Withdraw it instead.",
+    )
+  }
+
+  db.agreements.remove(id)
 }

@@ -2,6 +2,7 @@ import calls { Seen }
 import test_tabs { BrowserTab, css }
 import server/scenarios { wait }
 import ./account { signed_in }
+import ./ledger
 import ./main { play }
 import ./north_light { NorthLight, for_2030, in_kenya, nl_9 }
 import ./office { Office, day }
@@ -49,7 +50,8 @@ test "a reader finds an agreement from its owner, its pictures and the register"
   })
 }
 
-test "sold pictures stay in an agreement, which keeps its owner on file" with test_tabs {
+test "sold pictures stay in an agreement, which keeps its owner on file until it's deleted"
+    with test_tabs {
   play(() => {
     north = NorthLight()
     (office, id) = (north.office, north.enter(north.all_three()))
@@ -62,6 +64,13 @@ test "sold pictures stay in an agreement, which keeps its owner on file" with te
     for button in ["North Light", "Delete owner", "Delete"] { tab.click(button) }
     expect tab.is_visible("This owner has granted an agreement, so it can't be deleted.")
     expect office.ed.send(Server.agreements.of_owner(north.harbor)) == []
+
+    for button in ["NL-9", "Delete agreement"] { tab.click(button) }
+    expect tab.is_visible("Delete NL-9 and its 3 licenses?")
+    tab.click("Delete")
+    expect north.licenses() == []
+    for button in ["Delete owner", "Delete"] { tab.click(button) }
+    expect office.ed.send(Server.owners.cards()).map(it => copy it.id) == [north.harbor]
   })
 }
 
@@ -253,5 +262,40 @@ test "an agreement is withdrawn and reinstated from its screen" with test_tabs {
     expect tab.texts(css(".agreements .badge")) == ["Withdrawn"]
     for button in ["NL-9", "Reinstate"] { tab.click(button) }
     expect tab.texts(css("tbody .badge")) == ["Not started", "Not started"]
+  })
+}
+
+// ## Deleting
+
+fn deleting(north: NorthLight) -> calls.ExportCall<()> {
+  Server.agreements.delete(
+    Seen.of(copy north.office.ed.send(Server.agreements.of_owner(north.id))[0])
+  )
+}
+
+test "an agreement isn't deleted once a run has used it, even a canceled one" {
+  play(() => {
+    north = NorthLight()
+    (rita, _) = (north.office.rita, north.enter(north.all_three()))
+    run = rita.send(Server.run_reports.one(north.record(north.delta, in_kenya(1)))).order.run
+    rita.send(Server.ledger.cancel(Seen.of(run), "Postponed"))
+    expect rita.send(deleting(north)) fails e
+      and e.message == "Runs have been recorded under this agreement. Withdraw it instead."
+    expect north.licenses().size == 3
+  })
+}
+
+test "an agreement outlasts its last license, and isn't deleted with more than were shown" {
+  play(() => {
+    north = NorthLight()
+    (rita, id) = (north.office.rita, north.enter([north.volcano]))
+    rita.send(Server.licenses.delete(Seen.of(north.license_of(north.volcano))))
+    expect north.copies_left(id) == []
+
+    when_empty = deleting(north)
+    north.add_to(id, [north.delta])
+    expect rita.send(when_empty) fails e and e.code == "changed_elsewhere"
+    rita.send(deleting(north))
+    expect north.report(id) fails e and e.kind is :not_found
   })
 }

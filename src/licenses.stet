@@ -188,8 +188,13 @@ export mutation delete(edit db: State, edit tx: Tx, seen: Seen<LicenseCard>) {
   access.permit(tx.role, :manage_rights)
   id = seen.value.id
   seen.check_unchanged(card(db, id))
+  remove(edit db, id, "Runs have been recorded under this license. Withdraw it instead.")
+}
+
+// Even a canceled run keeps its license on file.
+pub fn remove(edit db: State, id: Str, refusal_if_used: Str) {
   if db.printed.has(id) or db.charges.count_by(it => it.license, id) > 0 {
-    fail calls.invalid("Runs have been recorded under this license. Withdraw it instead.")
+    fail calls.invalid(refusal_if_used)
   }
 
   db.licenses.remove(id)

@@ -30,7 +30,9 @@ pub fn keep_for_license(edit db: State, license_id: Str, now: Moment) {
 
 // Call this before withdrawing or reinstating an agreement. It covers every run, which is quicker
 // than going through the charges of thousands of licenses.
-pub fn keep_for_agreement(edit db: State, now: Moment) { keep_all(edit db, db.runs.all().keys(), now) }
+pub fn keep_for_agreement(edit db: State, now: Moment) {
+  keep_all(edit db, db.runs.all().keys(), now)
+}
 
 spec fn is_kept_if_printed(db: State, id: Str, now: Moment) -> Bool {
   if db.runs.row(id) is some(run) and run.is_printed(now) { db.kept_doubts.row(id) is not none }

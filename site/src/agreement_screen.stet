@@ -1,14 +1,15 @@
 // One agreement, with where each of its pictures stands.
 import calls
 import fields
+import router
 import extra/data_table { DataTable }
 import widgets/dialog
 import ../../src/account
-import ../../src/agreements { AgreementCard, AgreementReport }
+import ../../src/agreements { AgreementCard, AgreementReport, AgreementSummary }
 import ../../src/licenses { Status }
 import ../../src/pictures { PictureCard }
 import ./agreement_forms { AgreementEditor, MorePictures }
-import ./buttons { AddButton }
+import ./buttons { AddButton, DeleteButton, confirm_delete }
 import ./layout { Shell }
 import ./license_parts { CopiesMeter, StatusBadge, status_options }
 import ./picture_parts { PictureLink }
@@ -27,7 +28,9 @@ view AgreementScreen(id: Text) at "/agreements/{id}" in Shell {
       <h1>"Agreement {@agreement.details.reference}"</h1>
       <p>"Granted by " <a href="/owners/{@agreement.owner_id}">{@report.owner}</a></p>
     </hgroup>
-    if @may_edit { <AgreementButtons agreement={@agreement}/> }
+    if @may_edit {
+      <AgreementButtons agreement={@agreement} picture_count={@report.entries.size}/>
+    }
   </header>
   if @agreement.is_withdrawn {
     <p class="alert danger" role="status">"This agreement is withdrawn, so it clears no runs."</p>
@@ -42,13 +45,14 @@ view AgreementScreen(id: Text) at "/agreements/{id}" in Shell {
   <AgreedPictures report={@report} may_edit={@may_edit}/>
 }
 
-view AgreementButtons(agreement: AgreementCard) {
+view AgreementButtons(agreement: AgreementCard, picture_count: Int) {
   live decision = calls.deciding_on(agreement)
   var is_amending = false
 
   fn withdraw() {
     question = "Withdraw {agreement.details.reference}?"
-    detail = "None of its licenses will clear more runs. Those that are already recorded will stand."
+    detail =
+      "None of its licenses will clear more runs. Those that are already recorded will stand."
     if await dialog.confirm(question, detail: detail, accept: "Withdraw it") {
       await Server.agreements.set_withdrawn(@decision.seen, true)
     }
@@ -63,10 +67,26 @@ view AgreementButtons(agreement: AgreementCard) {
     } else {
       <button class="ghost" on.click={await withdraw()}>"Withdraw"</button>
     }
+    <DeleteAgreement summary={AgreementSummary { agreement, picture_count }}/>
   </div>
   if @is_amending {
     <AgreementEditor agreement={agreement} on.close={@is_amending = false}/>
   }
+}
+
+view DeleteAgreement(summary: AgreementSummary) {
+  live decision = calls.deciding_on(summary)
+
+  fn delete() {
+    AgreementSummary { agreement, picture_count } = copy summary
+    count = if picture_count == 1 { "1 license" } else { "{picture_count.with_commas()} licenses" }
+    if await confirm_delete("{agreement.details.reference} and its {count}") {
+      await Server.agreements.delete(@decision.seen)
+      router.replace("/owners/{agreement.owner_id}")
+    }
+  }
+
+  <DeleteButton label="Delete agreement" on.click={await delete()}/>
 }
 
 // `note` is the small print under the title.

@@ -20,7 +20,11 @@ pub view LicensePanel(standing: Standing, uses: [Use], may_edit: Bool) {
       if standing.is_entered_twice { <TwinBadge/> }
       if standing.license.agreement_id is some(id) { <AgreementLink id={id}/> }
       if may_edit {
-        <LicenseButtons license={standing.license} is_used={not uses.is_empty()} is_agreement_withdrawn={standing.is_agreement_withdrawn}/>
+        <LicenseButtons
+          license={standing.license}
+          is_used={not uses.is_empty()}
+          is_agreement_withdrawn={standing.is_agreement_withdrawn}
+        />
       }
     </header>
     <dl class="facts across">
