@@ -1,3 +1,4 @@
+import calls { Seen }
 import server/access_test { Customer }
 import server/scenarios { anonymous, kill, start }
 import server/two_worlds
@@ -6,7 +7,7 @@ import ./agreements
 import ./editions
 import ./ledger { SharedFox }
 import ./main { play }
-import ./north_light { nl_9 }
+import ./north_light { nl_9, try_to_change }
 import ./office { Office, for_2027, in_june }
 import ./people { invited }
 import ./previews { small_image }
@@ -70,9 +71,10 @@ test "only an admin can tell what a member's email address is" with scenarios {
       () => admin.post_call(Server.people.invite("Ann", "amy@example.com", :reader)),
     )
 
-    // two_worlds can't make up this call by itself.
+    // two_worlds can't make up these calls by itself.
     for outsider in outsiders {
       _ = outsider.post_call(Server.previews.upload(shared.fox, small_image()))
+      try_to_change(outsider, "", shared.license, shared.fox)
     }
   })
 }
@@ -134,7 +136,9 @@ fn do_some_work(office: Office, name: Str) {
   owner = office.owner("The archive of {name}")
   picture = office.picture("A picture of {name}", owner)
   agreed = office.picture("An agreed picture of {name}", owner)
-  _ = office.rita.send(Server.agreements.add(owner, [agreed], nl_9()))
+  id = office.rita.send(Server.agreements.add(owner, [agreed], nl_9()))
+  agreement = Seen.of(office.rita.send(Server.agreements.one(id)).agreement)
+  office.rita.send(Server.agreements.add_pictures(agreement, [picture]))
   _ = office.license(picture, name, for_2027(100))
   office.rita.send(Server.previews.upload(picture, small_image()))
   book = office.edition("The book of {name}", [picture])

@@ -119,4 +119,5 @@ export mutation delete(edit db: State, edit tx: Tx, seen: Seen<AgreementSummary>
   }
 
   db.agreements.remove(id)
+  db.deals.remove(id)
 }

@@ -1,4 +1,4 @@
-import calls { Seen }
+import calls { Edit, Seen }
 import test_tabs { BrowserTab, css }
 import server/scenarios { wait }
 import ./account { signed_in }
@@ -71,6 +71,28 @@ test "sold pictures stay in an agreement, which keeps its owner on file until it
     expect north.licenses() == []
     for button in ["Delete owner", "Delete"] { tab.click(button) }
     expect office.ed.send(Server.owners.cards()).map(it => copy it.id) == [north.harbor]
+  })
+}
+
+test "an editor and a reader can't change an agreement in any way" {
+  play(() => {
+    north = NorthLight()
+    id = north.enter([north.volcano])
+    (before, license) = (north.report(id), Seen.of(north.license_of(north.volcano)))
+    (seen, smaller) = (Seen.of(before.agreement), nl_9(terms: for_2030(copy_limit: 5)))
+    for outsider in [north.office.ed, invited("ray").0] {
+      replies = [
+        outsider.post_call(north.entering([north.delta])),
+        outsider.post_call(Server.agreements.add_pictures(seen, [north.delta])),
+        outsider.post_call(Server.agreements.amend(id, Edit.of(nl_9(), smaller))),
+        outsider.post_call(Server.agreements.set_withdrawn(seen, true)),
+        outsider.post_call(Server.licenses.separate(license)),
+        outsider.post_call(deleting(north)),
+      ]
+      expect replies.all(reply => reply.status() == 403)
+    }
+
+    expect north.report(id) == before
   })
 }
 

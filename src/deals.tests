@@ -1,10 +1,11 @@
 import test_tabs { css }
-import server/scenarios { anonymous }
+import server/scenarios { anonymous, kill, start }
 import server/two_worlds
 import ./account { signed_in }
 import ./editions
 import ./ledger { SharedFox }
 import ./main { play }
+import ./north_light { NorthLight, in_kenya, try_to_change }
 import ./office { in_june }
 import ./people { invited }
 import ./previews { small_image }
@@ -76,11 +77,12 @@ fn expect_hidden(other: DealDetails?) {
     guess = Edit.of(secret, DealDetails {})
     expect ed.send(Server.deals.update(shared.license, guess)) fails e and e.kind is :forbidden
 
-    // two_worlds can't make up these three calls by itself.
+    // two_worlds can't make up these calls by itself.
     run = calls.Seen.of(ed.send(Server.run_reports.one(run_id)).order.run)
     for outsider in outsiders {
       _ = outsider.post_call(Server.previews.upload(shared.fox, small_image()))
       _ = outsider.post_call(Server.printed_runs.settle(run, "Paid for"))
+      try_to_change(outsider, "", shared.license, shared.fox)
     }
 
     ed.send(Server.editions.delete(calls.Seen.of(ed.send(Server.editions.one(shared.oceans)))))
@@ -98,5 +100,70 @@ test "someone who leaves the rights staff can no longer read a fee that they ent
     expect rory.send(Server.deals.of_license(shared.license)).fee == "$450"
     signed_in("admin").send(Server.people.set_role(rory_id, :editor))
     expect rory.send(Server.deals.of_license(shared.license)) fails e and e.kind is :forbidden
+  })
+}
+
+// ## Agreements
+
+test "an agreement's fee and notes are its own, outlast a restart, and go with it" with test_tabs {
+  set_time_limit(2m)
+  play(() => {
+    north = NorthLight()
+    (rita, id) = (north.office.rita, north.enter(north.all_three()))
+    tab = rita.open_tab("/agreements/{id}")
+    tab.click("Fee and notes for NL-9")
+    tab.type("Fee", "$12,000")
+    tab.type("Notes", "Paid yearly.")
+    tab.click("Save")
+    kill()
+    start([])
+    tab.reload()
+    expect tab.texts(css(".deal p")) == ["$12,000 Paid yearly."]
+    expect north.licenses().all(it => rita.send(Server.deals.of_license(it.id)) == DealDetails {})
+
+    for outsider in [north.office.ed, invited("ray").0] {
+      screen = outsider.open_tab("/agreements/{id}")
+      expect screen.is_visible("3 pictures") and screen.count(css(".deal, .tools")) == 0
+      expect not screen.is_visible("Add pictures")
+    }
+
+    license_id = north.license_of(north.delta).id
+    _ = rita.send(entering(license_id, DealDetails { fee: "$1" }))
+    for button in ["Delete agreement", "Delete"] { tab.click(button) }
+    expect rita.send(Server.deals.of_agreement(id)) == DealDetails {}
+    expect rita.send(Server.deals.of_license(license_id)) == DealDetails {}
+  })
+}
+
+test "nothing that an editor, a reader or a visitor can do tells them that an agreement has a fee" {
+  set_time_limit(10m)
+  secret = DealDetails { fee: "$12,000", notes: "Paid yearly." }
+  two_worlds.run(play, worlds => {
+    (north, (reader, _)) = (NorthLight(), invited("ray"))
+    (rita, ed) = (north.office.rita, north.office.ed)
+    id = north.enter(north.all_three())
+    run_id = north.record(north.volcano, in_kenya(100))
+    spare = north.office.edition("Oceans", [north.reef])
+    _ = north.office.propose(north.office.edition("Earth", north.all_three()), in_kenya(900))
+
+    outsiders = [copy ed, reader, anonymous()]
+    _ = worlds.secretly(
+      owner: rita,
+      outsiders: outsiders,
+      () => rita.post_call(Server.deals.update_agreement(id, Edit.of(DealDetails {}, secret))),
+    )
+
+    guess = Server.deals.update_agreement(id, Edit.of(secret, DealDetails {}))
+    expect ed.send(guess) fails e and e.kind is :forbidden
+
+    // two_worlds can't make up these calls by itself.
+    run = calls.Seen.of(ed.send(Server.run_reports.one(run_id)).order.run)
+    for outsider in outsiders {
+      _ = outsider.post_call(Server.previews.upload(north.volcano, small_image()))
+      _ = outsider.post_call(Server.printed_runs.settle(run, "Paid for"))
+      try_to_change(outsider, north.id, id, north.delta)
+    }
+
+    ed.send(Server.editions.delete(calls.Seen.of(ed.send(Server.editions.one(spare)))))
   })
 }

@@ -20,11 +20,16 @@ import ./recording_proof
 import ./routes
 import ./state { database }
 
-// Only access.open_deal can look at a license's fee and notes.
+// Only access.open_deal can look at a fee and its notes.
 claim never uses private_rows.read_as except [access.open_deal]
 
 // It takes its caller's word for the role, so no other call or download may use it.
-claim never uses access.open_deal except [deals.of_license, deals.update]
+claim never uses access.open_deal except [
+  deals.of_license,
+  deals.update,
+  deals.of_agreement,
+  deals.update_agreement,
+]
 
 fn main() {
   system.private_file_modes()  // so that this machine's other users can't read what it saves

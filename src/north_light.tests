@@ -1,8 +1,9 @@
 // The catalog that the scenes about agreements start from. North Light owns Volcano, Glacier and
 // Delta, and Harbor owns Reef.
 import calls { Edit, ExportCall, Seen }
+import server/scenarios { TestClient }
 import ../share/terms { Copies, Printing, Terms }
-import ./agreements { AgreementReport }
+import ./agreements { AgreementCard, AgreementReport, AgreementSummary }
 import ./licenses { LicenseCard }
 import ./office { Office, day }
 import ./register
@@ -103,4 +104,12 @@ pub fn NorthLight.licenses(self) -> List<LicenseCard> {
 pub fn NorthLight.license_of(self, picture_id: Str) -> LicenseCard {
   [only] = @office.ed.send(Server.licenses.of_picture(picture_id)) else panic("it hasn't just one")
   only.license
+}
+
+// An outsider tries the calls about an agreement that two_worlds can't make up by itself.
+pub fn try_to_change(outsider: TestClient, owner_id: Text, id: Text, picture_id: Text) {
+  agreement = AgreementCard { id, owner_id, details: nl_9(), is_withdrawn: false }
+  summary = AgreementSummary { agreement, picture_count: 3 }
+  _ = outsider.post_call(Server.agreements.add_pictures(Seen.of(agreement), [picture_id]))
+  _ = outsider.post_call(Server.agreements.delete(Seen.of(summary)))
 }

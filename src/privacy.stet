@@ -1,5 +1,5 @@
-// Proves that no query tells an editor or a reader anything about a license's fee or notes. Nothing
-// calls it.
+// Proves that no query tells an editor or a reader anything about the fee or notes of a license
+// or an agreement. Nothing calls it.
 import server/backend { User }
 import server/private_rows { Private }
 import ../share/terms { Printing }
@@ -24,6 +24,7 @@ pub type Query =
   | account_me
   | agreements_of_owner
   | agreements_one
+  | deals_of_agreement
   | deals_of_license
   | editions_list
   | editions_one
@@ -43,11 +44,11 @@ pub type Query =
   | runs_of_edition
   | verdicts_try_run
 
-// Entering, changing or removing a license's fee and notes makes no difference to any reply or
-// refusal, unless the user is on the rights staff or is an admin.
+// Entering, changing or removing a fee and its notes makes no difference to any reply or refusal,
+// unless the user is on the rights staff or is an admin.
 pub fn hidden_deal_changes_no_reply(
   edit db: State,
-  license_id: Text,
+  license_or_agreement_id: Text,
   deal: Private<Deal>?,
   user: User,
   now: Moment,
@@ -61,12 +62,17 @@ pub fn hidden_deal_changes_no_reply(
   if user.role == Role.rights.rank() or user.role == Role.admin.rank() { return proof_only(true) }
 
   before = copy db
-  if deal is some(row) { db.deals.put(license_id, row) } else { db.deals.remove(license_id) }
+  if deal is some(row) {
+    db.deals.put(license_or_agreement_id, row)
+  } else {
+    db.deals.remove(license_or_agreement_id)
+  }
 
   match query {
     :account_me => agree(before, db, it => account.me(user, it))
     :agreements_of_owner => agree(before, db, it => agreements.of_owner(user, it, id))
     :agreements_one => agree(before, db, it => agreements.one(user, it, now, id))
+    :deals_of_agreement => agree(before, db, it => deals.of_agreement(user, it, id))
     :deals_of_license => agree(before, db, it => deals.of_license(user, it, id))
     :editions_list => agree(before, db, it => editions.list(user, it))
     :editions_one => agree(before, db, it => editions.one(user, it, id))

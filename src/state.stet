@@ -24,7 +24,7 @@ pub type State {
   pub pictures: store.Table<Text, Picture, store.InMemory, PictureIndexes> = store.Table(),
   pub licenses: store.Table<Text, License, store.InMemory, LicenseIndexes> = store.Table(),
   pub agreements: store.Table<Text, Agreement, store.InMemory, AgreementIndexes> = store.Table(),
-  pub deals: store.Table<Text, Private<Deal>> = store.Table(),  // by license id
+  pub deals: store.Table<Text, Private<Deal>> = store.Table(),  // by license or agreement id
   pub editions: store.Table<Text, Edition, store.InMemory, EditionIndexes> = store.Table(),
   pub runs: store.Table<Text, Run, store.InMemory, RunIndexes> = store.Table(),
 

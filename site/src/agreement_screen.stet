@@ -10,6 +10,7 @@ import ../../src/licenses { Status }
 import ../../src/pictures { PictureCard }
 import ./agreement_forms { AgreementEditor, MorePictures }
 import ./buttons { AddButton, DeleteButton, confirm_delete }
+import ./deal_note { AgreementDeal }
 import ./layout { Shell }
 import ./license_parts { CopiesMeter, StatusBadge, status_options }
 import ./picture_parts { PictureLink }
@@ -41,6 +42,7 @@ view AgreementScreen(id: Text) at "/agreements/{id}" in Shell {
       <div><dt>"Dates"</dt><dd>{wording.period(@terms)}</dd></div>
       <div><dt>"Limit"</dt><dd>"{wording.copies(@terms.copy_limit)} of each picture"</dd></div>
     </dl>
+    if @may_edit { <AgreementDeal agreement={@agreement}/> }
   </div>
   <AgreedPictures report={@report} may_edit={@may_edit}/>
 }

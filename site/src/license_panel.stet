@@ -5,7 +5,7 @@ import widgets/dialog
 import ../../src/licenses { LicenseCard, Standing }
 import ../../src/register { Use }
 import ./buttons { DeleteButton, confirm_delete }
-import ./deal_note { DealNote }
+import ./deal_note { LicenseDeal }
 import ./license_forms { LicenseEditor }
 import ./license_parts { AgreementLink, CopiesMeter, StatusBadge, TwinBadge }
 import ./wording
@@ -37,7 +37,7 @@ pub view LicensePanel(standing: Standing, uses: [Use], may_edit: Bool) {
     </dl>
     if standing.is_agreement_withdrawn { <p class="muted">"Its whole agreement is withdrawn."</p> }
     if not uses.is_empty() { <Uses uses={uses}/> }
-    if may_edit { <DealNote license={standing.license}/> }
+    if may_edit { <LicenseDeal license={standing.license}/> }
   </article>
 }
 
