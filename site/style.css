@@ -86,6 +86,10 @@ fieldset[name=code] { display: contents }
 .ticks .badge { flex: none; margin-inline-start: auto }
 .ticks thead { display: none }
 .ticks div:has(> table) { max-height: 48vh }
+.forecast { display: grid; gap: .35rem; max-height: 12rem; overflow: auto; padding: .7rem .9rem; border-radius: var(--radius); background: var(--muted) }
+.forecast > * { margin: 0 }
+.forecast .faults { white-space: pre-line }
+form[aria-busy] .forecast > * { visibility: hidden }
 .form-error { max-height: 14rem; overflow: auto; white-space: pre-line }
 .agreement-link { position: relative; z-index: 1; white-space: nowrap } /* above a link that fills its row */
 

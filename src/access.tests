@@ -101,7 +101,8 @@ const for_everyone = """
 
 const for_rights_staff = """
   /_calls/owners/* /_calls/pictures/* /_calls/licenses/* /_calls/deals/* /_calls/requests/*
-  /_calls/agreements/* /_calls/previews/* /_calls/printed_runs/* /_calls/ledger/cancel
+  /_calls/previews/* /_calls/printed_runs/* /_calls/ledger/cancel
+  /_calls/agreements/* /_calls/forecasts/*
   """
 
 const for_editors = "/_calls/editions/* /_calls/runs/* /_calls/ledger/*"

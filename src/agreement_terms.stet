@@ -5,6 +5,7 @@ import ../share/countries { Country }
 import ../share/terms { Terms }
 import ./agreements
 import ./licenses
+import ./owners
 import ./pictures
 import ./rows { Agreement, License, LicenseDetails, Membership }
 import ./state { State }
@@ -24,6 +25,18 @@ pub fn amend(edit db: State, agreement_id: Str, details: LicenseDetails) {
 }
 
 // `new_id` gives the id for a picture's license, if it needs a new one.
+pub fn enter(
+  edit db: State,
+  id: Str,
+  agreement: Agreement,
+  picture_ids: [Text],
+  new_id: fn(Str) -> Text,
+) {
+  _ = owners.card(db, agreement.owner_id)
+  db.agreements.insert(id, agreement)
+  extend_to(edit db, id, picture_ids, new_id)
+}
+
 pub fn extend_to(edit db: State, agreement_id: Str, picture_ids: [Text], new_id: fn(Str) -> Text) {
   if agreements.saved(db, agreement_id).is_withdrawn {
     fail calls.invalid("This agreement is withdrawn, so no picture can be added.")

@@ -57,10 +57,8 @@ export mutation add(
   details: LicenseDetails,
 ) -> Text {
   access.permit(tx.role, :manage_rights)
-  _ = owners.card(db, owner_id)
   id = tx.new_id()
-  db.agreements.insert(id, Agreement { owner_id, details })
-  agreement_terms.extend_to(edit db, id, picture_ids, _ => tx.new_id())
+  agreement_terms.enter(edit db, id, Agreement { owner_id, details }, picture_ids, _ => tx.new_id())
   id
 }
 

@@ -7,13 +7,14 @@ import ./account
 import ./agreements
 import ./deals
 import ./editions
+import ./forecasts
 import ./licenses
 import ./owners
 import ./pictures
 import ./register
 import ./requests
 import ./roles { Role }
-import ./rows { Deal }
+import ./rows { Deal, LicenseDetails }
 import ./run_reports
 import ./runs
 import ./state { State }
@@ -30,6 +31,9 @@ pub type Query =
   | editions_one
   | editions_pictures_of
   | editions_using
+  | forecasts_of_addition
+  | forecasts_of_amendment
+  | forecasts_of_entry
   | licenses_of_picture
   | owners_cards
   | pictures_list
@@ -54,6 +58,8 @@ pub fn hidden_deal_changes_no_reply(
   now: Moment,
   query: Query,
   id: Text,
+  ids: List<Text>,
+  details: LicenseDetails,
   printing: Printing,
 ) -> ProofOnly<Bool> fails nothing {
   claim result
@@ -78,6 +84,11 @@ pub fn hidden_deal_changes_no_reply(
     :editions_one => agree(before, db, it => editions.one(user, it, id))
     :editions_pictures_of => agree(before, db, it => editions.pictures_of(user, it, id))
     :editions_using => agree(before, db, it => editions.using(user, it, id))
+    :forecasts_of_addition => agree(before, db, it => forecasts.of_addition(user, it, now, id, ids))
+    :forecasts_of_amendment =>
+      agree(before, db, it => forecasts.of_amendment(user, it, now, id, details))
+    :forecasts_of_entry =>
+      agree(before, db, it => forecasts.of_entry(user, it, now, id, ids, details))
     :licenses_of_picture => agree(before, db, it => licenses.of_picture(user, it, now, id))
     :owners_cards => agree(before, db, it => owners.cards(user, it))
     :pictures_list => agree(before, db, it => pictures.list(user, it))

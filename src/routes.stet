@@ -8,6 +8,7 @@ import ./account_mail
 import ./agreements
 import ./deals
 import ./editions
+import ./forecasts
 import ./ledger
 import ./licenses
 import ./owners
@@ -36,6 +37,7 @@ pub fn add(edit router: backend.Router) {
   agreements.add_routes(edit router)
   deals.add_routes(edit router)
   editions.add_routes(edit router)
+  forecasts.add_routes(edit router)
   ledger.add_routes(edit router)
   licenses.add_routes(edit router)
   owners.add_routes(edit router)

@@ -35,7 +35,7 @@ table status_for(outcome: verdicts.Outcome) -> Status {
   :date_passed => :date_passed
 }
 
-fn status(db: State, id: Str, run: Run, now: Moment) -> Status {
+pub fn status(db: State, id: Str, run: Run, now: Moment) -> Status {
   spec picture_ids = db.editions.row(run.edition_id)?.picture_ids else []
   claim if succeeds {
     (result == :cleared)

@@ -5,6 +5,7 @@ import widgets/dialog
 import ../../src/agreements { AgreementCard, AgreementReport }
 import ../../src/requests { OwnerReport }
 import ../../src/rows { LicenseDetails }
+import ./forecast { AdditionForecast, AmendmentForecast, EntryForecast }
 import ./forms { FormButtons, FormDialog }
 import ./license_forms { LicenseFields }
 import ./picture_ticks { PictureTicks, blocking_ids, ticked_among }
@@ -30,9 +31,15 @@ pub view NewAgreement(report: OwnerReport, on.close) {
       on.submit={
         id = await Server.agreements.add(report.owner.id, @picture_ids, form)
         router.push("/agreements/{id}")
+        on.close()  // or it would call the new licenses twins until their screen has come
       }
     >
       <LicenseFields license={edit @draft} is_agreement={true}/>
+      <EntryForecast
+        owner_id={report.owner.id}
+        picture_ids={@picture_ids}
+        details={@draft.value()}
+      />
       <FormButtons submit="Add" on.cancel={on.close()}/>
     </form>
   </WideDialog>
@@ -51,6 +58,7 @@ pub view AgreementEditor(agreement: AgreementCard, on.close) {
       }
     >
       <LicenseFields license={edit @draft} is_agreement={true}/>
+      <AmendmentForecast id={agreement.id} details={@draft.value()}/>
       <FormButtons submit="Save" on.cancel={on.close()}/>
     </form>
   </FormDialog>
@@ -90,6 +98,7 @@ view MorePicturesForm(report: AgreementReport, grantor: OwnerReport, on.add: Lis
     <p>
       "Each gets its own license for {wording.copies(@terms.copy_limit)}: {@terms.territory.in_words()}, {wording.period(@terms)}."
     </p>
+    <AdditionForecast id={report.agreement.id} picture_ids={@picture_ids}/>
     <FormButtons submit="Add" on.cancel={on.close()}/>
   </form>
 }
