@@ -5,12 +5,14 @@ import random
 import time { Date }
 import server/scenarios { kill, start, wait }
 import ../share/terms { Printing, Terms, Territory }
+import ./agreements { AgreementCard, AgreementSummary }
 import ./editions
+import ./forecasts { Forecast, changed_by }
 import ./ledger
 import ./licenses { LicenseCard }
 import ./main { play }
 import ./office { Office }
-import ./office_model { License, Model, Run }
+import ./office_model { Agreement, License, Model, Run }
 import ./records { Permission }
 import ./register
 import ./rows { Cause, Doubt, LicenseDetails, Reference }
@@ -27,6 +29,18 @@ test "the server agrees with a plain model, over a mix of everyone's work" (seed
     for _ in 0..64 {
       desk.take_step()
       desk.compare()
+    }
+  })
+}
+
+test "and over a mix in which rights staff are busy with agreements" (seed: u64) with scenarios {
+  set_time_limit(5m)
+  play(() => {
+    var desk = Desk(seed)
+    for _ in 0..64 {
+      if desk.dice.below(2) == 0 { desk.take_step() } else { desk.take_agreement_step() }
+      desk.compare()
+      desk.compare_agreements()
     }
   })
 }
@@ -212,15 +226,22 @@ fn details_of(license: License) -> LicenseDetails {
   LicenseDetails { reference: license.reference, terms: license.terms }
 }
 
-fn card(license: License) -> LicenseCard {
-  LicenseCard { id: license.id, details: details_of(license), is_withdrawn: license.is_withdrawn }
+fn card(model: Model, license: License) -> LicenseCard {
+  LicenseCard {
+    id: license.id,
+    details: details_of(license),
+    is_withdrawn: model.is_withdrawn(license),
+    agreement_id: license.agreement_id,
+  }
 }
 
 fn Desk.amend(edit self, at: Int) {
   (terms, license) = (@draw_terms(), @model.licenses[at])
   reference = @one_of([copy license.reference, copy license.reference, @one_of(references)])
   amended = License { ..license, reference, terms }
-  is_allowed = @model.may_amend(license, terms) and not @model.has_twin(amended)
+  is_allowed = license.agreement_id is none
+    and @model.may_amend(license, terms)
+    and not @model.has_twin(amended)
   change = Edit.of(details_of(license), details_of(amended))
   reply = @office.rita.post_call(Server.licenses.amend(license.id, change))
   expect reply.status() == status_for(is_allowed)
@@ -228,14 +249,20 @@ fn Desk.amend(edit self, at: Int) {
 }
 
 fn Desk.withdraw_or_restore(edit self, at: Int) {
-  license = card(@model.licenses[at])
-  @office.rita.send(Server.licenses.set_withdrawn(Seen.of(license), not license.is_withdrawn))
-  @model.licenses[at].is_withdrawn = not license.is_withdrawn
+  license = card(@model, @model.licenses[at])
+  is_allowed = not @model.is_in_withdrawn_agreement(@model.licenses[at])
+  reply = @office.rita.post_call(
+    Server.licenses.set_withdrawn(Seen.of(license), not license.is_withdrawn)
+  )
+  expect reply.status() == status_for(is_allowed)
+  if is_allowed {
+    @model.licenses[at].is_withdrawn_alone = not license.is_withdrawn
+  }
 }
 
 fn Desk.delete_license(edit self, at: Int) {
   is_allowed = @model.runs_under(@model.licenses[at]).is_empty()
-  reply = @office.rita.post_call(Server.licenses.delete(Seen.of(card(@model.licenses[at]))))
+  reply = @office.rita.post_call(Server.licenses.delete(Seen.of(card(@model, @model.licenses[at]))))
   expect reply.status() == status_for(is_allowed)
   if is_allowed { @model.licenses.remove(at) }
 }
@@ -270,12 +297,161 @@ fn Desk.wait_a_day(edit self) {
   @model.end_the_day()
 }
 
+// ## The steps with agreements
+
+fn Desk.take_agreement_step(edit self) {
+  if @model.agreements.is_empty() or @model.licenses.is_empty() { return @enter_agreement() }
+  (at, license_at) = (@dice.below(@model.agreements.size), @dice.below(@model.licenses.size))
+  match @dice.below(14) {
+    0..=1 => @enter_agreement()
+    2..=3 => @add_to_agreement(at)
+    4..=7 => @amend_agreement(at)
+    8..=10 => @withdraw_or_restore_agreement(at)
+    11 => @withdraw_or_restore(license_at)
+    12 => @separate(license_at)
+    else => @delete_agreement(at)
+  }
+}
+
+// Now and then one of these is another owner's.
+fn Desk.draw_pictures(edit self, owner_id: Str) -> List<Text> {
+  theirs = @model.owner_ids.keys().filter(id => @model.owner_ids.get(id) == owner_id)
+  if theirs.is_empty() or @dice.below(8) == 0 { return @model.owner_ids.keys() }
+  if @dice.below(2) == 0 { theirs } else { [@one_of(theirs)] }
+}
+
+// It often has the terms of a license on file, which may then join it.
+fn Desk.draw_details(edit self) -> LicenseDetails {
+  if not @model.licenses.is_empty() and @dice.below(2) == 0 {
+    return details_of(@one_of(copy @model.licenses))
+  }
+
+  LicenseDetails { reference: @one_of(references), terms: @draw_terms() }
+}
+
+// The form's forecast has to say just what saving would do, which is to leave `later`.
+fn Desk.expect_forecast(self, asking: ExportCall<Forecast>, later: Model, faults: Int) {
+  forecast = @office.rita.send(asking)
+  if faults > 0 {
+    expect forecast is :refused(why) and why.lines().size == 1 + faults
+  } else {
+    expect changed_by(forecast)
+      == (
+        @model.runs_that_turn(later, :blocked, :cleared),
+        @model.runs_that_turn(later, :cleared, :blocked),
+      )
+  }
+}
+
+// New licenses come last in the register, and the model takes their ids from there.
+fn Desk.go_on_with(edit self, take later: Model) {
+  register = @office.ed.send(Server.register.list())
+  for i in @model.licenses.size..later.licenses.size {
+    later.licenses[i].id = register[i].standing.license.id
+  }
+
+  @model = later
+}
+
+fn Desk.enter_agreement(edit self) {
+  (owner_id, details) = (@one_of(@model.owner_ids.values()), @draw_details())
+  agreement = Agreement { id: "new", owner_id, reference: details.reference, terms: details.terms }
+  picture_ids = @draw_pictures(owner_id)
+  var trial = copy @model
+  faults = trial.add_pictures(agreement, picture_ids)
+  @expect_forecast(Server.forecasts.of_entry(owner_id, picture_ids, details), trial, faults)
+
+  entry = Server.agreements.add(owner_id, picture_ids, details)
+  if faults > 0 {
+    expect @office.rita.post_call(entry).status() == 400
+  } else {
+    saved = Agreement { ..agreement, id: @office.rita.send(entry) }
+    var later = Model { ..@model, agreements: @model.agreements + [copy saved] }
+    _ = later.add_pictures(saved, picture_ids)
+    @go_on_with(later)
+  }
+}
+
+fn agreement_card(agreement: Agreement) -> AgreementCard {
+  Agreement { id, owner_id, reference, terms, is_withdrawn } = copy agreement
+  AgreementCard { id, owner_id, details: LicenseDetails { reference, terms }, is_withdrawn }
+}
+
+fn Desk.add_to_agreement(edit self, at: Int) {
+  agreement = copy @model.agreements[at]
+  picture_ids = @draw_pictures(agreement.owner_id)
+  var later = copy @model
+  faults = later.add_pictures(agreement, picture_ids)
+  if not agreement.is_withdrawn {
+    @expect_forecast(Server.forecasts.of_addition(agreement.id, picture_ids), later, faults)
+  }
+
+  is_allowed = faults == 0 and not agreement.is_withdrawn
+  adding = Server.agreements.add_pictures(Seen.of(agreement_card(agreement)), picture_ids)
+  expect @office.rita.post_call(adding).status() == status_for(is_allowed)
+  if is_allowed { @go_on_with(later) }
+}
+
+fn Desk.amend_agreement(edit self, at: Int) {
+  (was, details) = (agreement_card(@model.agreements[at]), @draw_details())
+  var later = copy @model
+  faults = later.amend_agreement(at, details.reference, details.terms)
+  @expect_forecast(Server.forecasts.of_amendment(was.id, details), later, faults)
+  reply = @office.rita.post_call(Server.agreements.amend(was.id, Edit.of(was.details, details)))
+  expect reply.status() == status_for(faults == 0)
+  if faults == 0 { @model = later }
+}
+
+fn Desk.withdraw_or_restore_agreement(edit self, at: Int) {
+  was = agreement_card(@model.agreements[at])
+  @office.rita.send(Server.agreements.set_withdrawn(Seen.of(was), not was.is_withdrawn))
+  @model.agreements[at].is_withdrawn = not was.is_withdrawn
+}
+
+fn Desk.separate(edit self, at: Int) {
+  was = card(@model, @model.licenses[at])
+  reply = @office.rita.post_call(Server.licenses.separate(Seen.of(was)))
+  expect reply.status() == status_for(was.agreement_id is not none)
+  @model.licenses[at].agreement_id = none
+  @model.licenses[at].is_withdrawn_alone = was.is_withdrawn
+}
+
+fn Desk.delete_agreement(edit self, at: Int) {
+  agreement = agreement_card(@model.agreements[at])
+  included = @model.licenses_in(agreement.id)
+  is_allowed = included.all(it => @model.runs_under(it).is_empty())
+  seen = Seen.of(AgreementSummary { agreement, picture_count: included.size })
+  expect @office.rita.post_call(Server.agreements.delete(seen)).status() == status_for(is_allowed)
+  if is_allowed {
+    @model.licenses.retain(it => not included.has(it))
+    @model.agreements.remove(at)
+  }
+}
+
 // ## What's compared
+
+fn Desk.compare_agreements(self) {
+  for owner_id, _ in @model.owner_names {
+    granted = @model.agreements.filter(it => it.owner_id == owner_id)
+    expect @office.ed.send(Server.agreements.of_owner(owner_id))
+      == granted.map(it => AgreementSummary {
+        agreement: agreement_card(it),
+        picture_count: @model.licenses_in(it.id).size,
+      })
+  }
+
+  // The pictures all have one title, so a tie is in the order of entry.
+  for agreement in @model.agreements {
+    shown = @office.ed.send(Server.agreements.one(agreement.id)).entries
+    expected = @model.licenses_in(agreement.id).sorted_by(it => @model.copies_left(it))
+    expect shown.map(it => copy it.standing.license) == expected.map(it => card(@model, it))
+  }
+}
 
 fn Desk.compare(self) {
   register = @office.ed.send(Server.register.list())
   expect register.map(it => (copy it.standing.license, it.standing.printed))
-    == @model.licenses.map(it => (card(it), @model.printed(it)))
+    == @model.licenses.map(it => (card(@model, it), @model.printed(it)))
   expect register.all(it => not it.standing.is_entered_twice)
   expect @office.statuses() == @model.runs.map(run => @model.status(run))
 
@@ -323,7 +499,7 @@ fn compare_verdict(model: Model, run: Run, verdict: Verdict) {
   for id in picture_ids {
     if model.choice(id, run.printing) is some(license) {
       shown = verdict.covered.first_where(it => it.picture.id == id)
-      expect shown?.license == card(license)
+      expect shown?.license == card(model, license)
       expect shown?.left_after == model.copies_left(license) - run.printing.copies
     } else {
       group = verdict.to_ask.first_where(it => it.owner.id == model.owner_ids.get(id))
@@ -332,7 +508,7 @@ fn compare_verdict(model: Model, run: Run, verdict: Verdict) {
         else panic("a blocking picture isn't listed")
       lacking = blocker.shortfalls.sorted_by(it => it.license.id[..])
       expect lacking == model.licenses_of(id).map(it => verdicts.Shortfall {
-        license: card(it),
+        license: card(model, it),
         copies_left: model.copies_left(it),
         gaps: model.gaps(it, run.printing),
       })

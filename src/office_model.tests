@@ -13,6 +13,15 @@ pub data License {
   picture_id: Text,
   reference: Reference,
   terms: Terms,
+  is_withdrawn_alone: Bool = false,
+  agreement_id: Text? = none,
+}
+
+pub data Agreement {
+  id: Text,
+  owner_id: Text,
+  reference: Reference,
+  terms: Terms,
   is_withdrawn: Bool = false,
 }
 
@@ -37,6 +46,7 @@ pub data Model {
   owner_names: Map<Text, Text> = Map(),        // by owner id
   picture_ids: Map<Text, List<Text>> = Map(),  // by edition id
   licenses: List<License> = [],                // in the order that they were entered
+  agreements: List<Agreement> = [],
   runs: List<Run> = [],
   last_letters: Map<Text, List<Asked>> = Map(),  // by owner id
 }
@@ -75,7 +85,7 @@ fn gaps_in_place_and_time(terms: Terms, printing: Printing) -> List<Gap> {
 
 pub fn Model.gaps(self, license: License, printing: Printing) -> List<Gap> {
   var gaps = gaps_in_place_and_time(license.terms, printing)
-  if license.is_withdrawn { gaps.insert(0, :withdrawn) }
+  if @is_withdrawn(license) { gaps.insert(0, :withdrawn) }
   if printing.copies > @copies_left(license) { gaps.push(:copies) }
   gaps
 }
@@ -123,19 +133,21 @@ pub fn Model.as_recorded(self, run: Run) -> Run {
 }
 
 // Two licenses share a country and a day if some run falls within both.
-pub fn Model.has_twin(self, license: License) -> Bool {
+fn Model.twins_of(self, license: License) -> List<License> {
   namesakes = @licenses_of(license.picture_id).filter(it => {
     it.id != license.id
       and it.reference.trim().lower_ascii() == license.reference.trim().lower_ascii()
   })
 
-  namesakes.any(other => Country.all.any(country => {
+  namesakes.filter(other => Country.all.any(country => {
     [license.terms.first_day, other.terms.first_day].any(date => {
       printing = Printing { country, date, copies: 1 }
       [license.terms, other.terms].all(it => gaps_in_place_and_time(it, printing).is_empty())
     })
   }))
 }
+
+pub fn Model.has_twin(self, license: License) -> Bool { not @twins_of(license).is_empty() }
 
 pub fn Model.may_amend(self, license: License, terms: Terms) -> Bool {
   @printed(license) <= terms.copy_limit
@@ -147,7 +159,7 @@ pub fn Model.warnings(self, run: Run) -> List<(Text, Cause)> {
   if run.stage != :recorded or run.settled_warnings is not none { return [] }
   if run.printing.date < @today { return run.warnings_when_printed }
   gained = @pictures_in(run.edition_id).filter(id => not run.charged.any(it => it.0 == id))
-  lost = @licenses.filter(it => it.is_withdrawn and @runs_under(it).has(run))
+  lost = @licenses.filter(it => @is_withdrawn(it) and @runs_under(it).has(run))
   found = gained.map(id => (copy id, Cause.picture_added))
     + lost.map(it => (copy it.picture_id, Cause.license_withdrawn))
   found.sorted_by(it => it.0[..])
@@ -182,4 +194,73 @@ pub fn Model.letter_to(self, owner_id: Str) -> List<Asked> {
 pub fn Model.is_asked(self, owner_id: Str, run: Run) -> Bool {
   letter = @last_letters.get(owner_id) else return false
   @paragraph(owner_id, run).all(it => letter.has(it))
+}
+
+// ## Agreements
+
+pub fn Model.licenses_in(self, agreement_id: Str) -> List<License> {
+  @licenses.filter(it => it.agreement_id == agreement_id)
+}
+
+pub fn Model.is_in_withdrawn_agreement(self, license: License) -> Bool {
+  @agreements.any(it => it.is_withdrawn and license.agreement_id == it.id)
+}
+
+pub fn Model.is_withdrawn(self, license: License) -> Bool {
+  license.is_withdrawn_alone or @is_in_withdrawn_agreement(license)
+}
+
+fn countries_in(terms: Terms) -> List<Country> {
+  Country.all.filter(it => if terms.territory is :only(listed) { listed.has(it) } else { true })
+}
+
+fn may_join(single: License, agreement: Agreement) -> Bool {
+  (own, agreed) = (single.terms, agreement.terms)
+  single.agreement_id is none
+    and countries_in(own) == countries_in(agreed)
+    and (own.first_day, own.last_day, own.copy_limit)
+      == (agreed.first_day, agreed.last_day, agreed.copy_limit)
+}
+
+// Returns how many pictures are at fault. A new license has no id yet.
+pub fn Model.add_pictures(edit self, agreement: Agreement, picture_ids: [Text]) -> Int {
+  var faults = 0
+  for picture_id in picture_ids {
+    Agreement { id, owner_id, reference, terms, is_withdrawn: _ } = copy agreement
+    fresh = License { id: "", picture_id, reference, terms, agreement_id: id }
+    twins = @twins_of(fresh)
+    if @owner_ids.get(picture_id) != owner_id or not twins.all(it => may_join(it, agreement)) {
+      faults += 1
+    } else if twins.first() is some(single) {
+      at = @licenses.find(single) else panic("it was just found")
+      @licenses[at] = License {
+        ..fresh,
+        id: single.id,
+        is_withdrawn_alone: single.is_withdrawn_alone,
+      }
+    } else {
+      @licenses.push(fresh)
+    }
+  }
+
+  faults
+}
+
+// Returns how many pictures are at fault.
+pub fn Model.amend_agreement(edit self, at: Int, reference: Reference, terms: Terms) -> Int {
+  id = copy @agreements[at].id
+  faults = @licenses_in(id).count(it => {
+    not @may_amend(it, terms) or @has_twin(License { ..it, reference, terms })
+  })
+
+  @agreements[at] = Agreement { ..@agreements[at], reference, terms }
+  @licenses =
+    @licenses.map(it => if it.agreement_id == id { License { ..it, reference, terms } } else { it })
+  faults
+}
+
+// The ids of the runs that go from one status to another in `later`, the soonest first.
+pub fn Model.runs_that_turn(self, later: Model, was: Status, now: Status) -> List<Text> {
+  turned = @runs.filter(run => @status(run) == was and later.status(run) == now)
+  turned.sorted_by(run => run.printing.date).map(run => copy run.id)
 }
