@@ -1,6 +1,7 @@
 #!/usr/bin/env python3
 """Fills the built server with a large catalog, and has twenty runs race for the same licenses.
-Then it writes to an agency that owns all of an edition's pictures."""
+Then it writes to an agency that owns all of an edition's pictures, and takes an agreement of 2,000
+pictures through its whole life."""
 import json
 import os
 import subprocess
@@ -12,6 +13,7 @@ from urllib import error, request
 PICTURES = 2000
 PICTURES_IN_EDITION = 600
 RUNS_IN_LETTER = 40
+PICTURES_IN_AGREEMENT = 2000
 LOGIN = {"email": "admin@example.com", "password": "a-password"}
 
 browser = request.build_opener(request.ProxyHandler({}), request.HTTPCookieProcessor())
@@ -24,6 +26,8 @@ def call(export, **arguments):
     # A call that grows with more than one edition's ids will one day be too large for the server.
     # A recording names each picture and its license.
     ids = PICTURES_IN_EDITION * (2 if export == "ledger/record" else 1)
+    if export in ("agreements/add", "agreements/add_pictures", "forecasts/of_entry"):
+        ids = PICTURES_IN_AGREEMENT
     assert len(body) < 50 * ids, f"{export} sends {len(body):,} bytes"
     sent = request.Request(url, body, {"content-type": "application/json"})
     with browser.open(sent, timeout=60) as reply:
@@ -74,9 +78,9 @@ def try_to_record(order):
         return False
 
 
-def timed(export):
+def timed(export, **arguments):
     start = time.monotonic()
-    result = call(export)
+    result = call(export, **arguments)
     print(f"{export} took {time.monotonic() - start:.3f} s")
     return result
 
@@ -143,6 +147,57 @@ def write_to_agency():
     assert not slowed, f"the letter slowed {', '.join(slowed)}"
 
 
+def terms_for(copy_limit):
+    dates = {"first_day": "2000-01-01", "last_day": "2999-12-31"}
+    terms = {"territory": "worldwide", "copy_limit": copy_limit, **dates}
+    return {"reference": "A", "terms": terms}
+
+
+def refusal_of(export, **arguments):
+    try:
+        call(export, **arguments)
+    except error.HTTPError as refusal:
+        return json.load(refusal)["message"]
+    raise AssertionError(f"{export} wasn't refused")
+
+
+def sign_large_agreement():
+    owner = call("owners/add", details={"name": "Large agency"})
+    titles = [f"{n} {'long ' * 39}" for n in range(PICTURES_IN_AGREEMENT)]
+    forms = [{"details": {"title": title}, "owner_id": owner} for title in titles]
+    pictures = at_once(lambda form: call("pictures/add", picture=form), forms)
+    edition_id = add_edition(pictures[:PICTURES_IN_EDITION])
+    run_ids = at_once(lambda n: propose(edition_id, 991 + n), range(20))
+
+    entry = {"owner_id": owner, "picture_ids": pictures, "details": terms_for(1000)}
+    assert len(timed("forecasts/of_entry", **entry)["accepted"]["cleared"]) == 10
+    id = timed("agreements/add", **entry)
+    faults = refusal_of("agreements/add", **entry).splitlines()[1:]
+    assert [fault.split("”")[0] for fault in faults] == [f"“{title}" for title in titles]
+
+    report = call("run_reports/one", id=run_ids[0])
+    shown = [it["license"]["id"] for it in report["finding"]["proposal"]["covered"]]
+    call("ledger/record", seen=report["order"], license_ids=shown)
+    forecast = timed("forecasts/of_amendment", id=id, details=terms_for(2000))
+    assert len(forecast["accepted"]["cleared"]) == 18
+    timed("agreements/amend", id=id, change={"was": terms_for(1000), "now": terms_for(2000)})
+
+    report = timed("agreements/one", id=id)
+    unused = PICTURES_IN_AGREEMENT - PICTURES_IN_EDITION
+    standings = [it["standing"] for it in report["entries"]]
+    assert [it["printed"] for it in standings] == [991] * PICTURES_IN_EDITION + [0] * unused
+    assert all(it["license"]["details"] == terms_for(2000) for it in standings)
+    timed("agreements/set_withdrawn", seen=report["agreement"], is_withdrawn=True)
+    entries = call("agreements/one", id=id)["entries"]
+    assert {it["standing"]["status"] for it in entries} == {"withdrawn"}
+
+    entry = {**entry, "picture_ids": pictures[:1], "details": {**terms_for(5), "reference": "B"}}
+    seen = call("agreements/one", id=call("agreements/add", **entry))["agreement"]
+    timed("agreements/add_pictures", seen=seen, picture_ids=pictures[1:])
+    timed("agreements/delete", seen={"agreement": seen, "picture_count": PICTURES_IN_AGREEMENT})
+    assert len(call("agreements/of_owner", owner_id=owner)) == 1
+
+
 settings = {**os.environ, "ADMIN_EMAIL": LOGIN["email"], "ADMIN_PASSWORD": LOGIN["password"]}
 with subprocess.Popen([os.environ["PROGRAM"]], env=settings, stdout=subprocess.PIPE) as server:
     try:
@@ -150,5 +205,6 @@ with subprocess.Popen([os.environ["PROGRAM"]], env=settings, stdout=subprocess.P
         call("account/sign_in", **LOGIN)
         race_for_licenses()
         write_to_agency()
+        sign_large_agreement()
     finally:
         server.terminate()
