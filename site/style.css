@@ -73,7 +73,7 @@ fieldset[name=code] { display: contents }
 .badges { --gap: .25rem }
 .uses { border-top: 1px solid var(--border) }
 .deal { display: flex; align-items: center; gap: .6rem; padding: .2rem .25rem .2rem .75rem; border-radius: var(--radius); background: var(--muted) }
-.deal > p { flex: 1; margin: 0; white-space: pre-line; overflow-wrap: anywhere }
+.deal > p { flex: 1; max-width: none; margin: 0; white-space: pre-line; overflow-wrap: anywhere }
 .copies { display: grid; gap: .3rem; min-width: 10rem; font-variant-numeric: tabular-nums }
 .meter { height: 5px; border-radius: 3px; overflow: hidden; background: var(--border) }
 .meter > div { height: 100%; background: var(--primary-text) }
@@ -88,6 +88,7 @@ fieldset[name=code] { display: contents }
 .ticks div:has(> table) { max-height: 48vh }
 .forecast { display: grid; gap: .35rem; max-height: 12rem; overflow: auto; padding: .7rem .9rem; border-radius: var(--radius); background: var(--muted) }
 .forecast > * { margin: 0 }
+.forecast details, .forecast summary { padding-block: 0; border: 0 }
 .forecast .faults { white-space: pre-line }
 form[aria-busy] .forecast > * { visibility: hidden }
 .form-error { max-height: 14rem; overflow: auto; white-space: pre-line }
