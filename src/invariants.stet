@@ -25,15 +25,29 @@ pub fn agreements_have_owners(before: State, after: State) -> Bool {
     })
 }
 
+// Every license in an agreement has its reference and terms, and is withdrawn just when that is, or
+// it was withdrawn alone.
+pub spec fn agreements_hold(db: State) -> Bool {
+  every id: Text {
+    if db.licenses.row(id) is some(license) and license.membership is some(membership) {
+      db.agreements.row(membership.agreement_id) is some(agreement)
+        and license.details == agreement.details
+        and license.is_withdrawn == (agreement.is_withdrawn or membership.is_withdrawn_alone)
+    }
+  }
+}
+
+pub proof fn agreements_hold_on_a_new_server() { claim agreements_hold(State {}) }
+
 pub fn licenses_follow_agreements(before: State, after: State) -> Bool {
-  after.licenses.all_changes(before.licenses, (id, _, _) => follows_its_agreement(after, id))
+  after.licenses.all_changes(before.licenses, (_, _, now) => follows_its_agreement(after, now))
     and after.agreements.all_changes(before.agreements, (id, _, _) => {
-      after.licenses_in(id).all(license_id => follows_its_agreement(after, license_id))
+      after.licenses_in(id).all(it => follows_its_agreement(after, after.licenses.get(it)))
     })
 }
 
-fn follows_its_agreement(db: State, license_id: Str) -> Bool {
-  license = db.licenses.get(license_id) else return true
+fn follows_its_agreement(db: State, found: License?) -> Bool {
+  license = found else return true
   membership = license.membership else return true
   agreement = db.agreements.get(membership.agreement_id) else return false
   license.details == agreement.details

@@ -132,12 +132,26 @@ export mutation amend(
 
 // Saves a license with new details, if the rules for amending allow them.
 pub fn rewrite(edit db: State, id: Str, license: License) {
+  claim identical(db, State { ..old db, licenses: db.licenses })
+  claim db.licenses.differs_only_at(old db.licenses, id)
+  claim db.licenses.row(id) == if succeeds { some(license) } else { (old db).licenses.row(id) }
+  claim twins.none_are_made(old db, db)
+  claim if succeeds { still_cover(db, id, license.details.terms) }
+
   twins.check_none_is_made(db, id, license)
   check_still_covers(db, id, license.details.terms)
   db.licenses.put(id, license)
 }
 
+pub spec fn still_cover(db: State, id: Str, terms: Terms) -> Bool {
+  (db.printed.row(id) else 0) <= terms.copy_limit and every key: (Text, Text) {
+    if db.charges.row(key) is some(charge) and charge.license_id == id { charge.is_within(terms) }
+  }
+}
+
 fn check_still_covers(db: State, id: Str, terms: Terms) {
+  claim succeeds == still_cover(db, id, terms)
+
   printed = db.printed.get(id) else 0
   if terms.copy_limit < printed {
     fail calls.invalid(
@@ -174,8 +188,15 @@ export mutation set_withdrawn(
   db.licenses.put(id, license)
 }
 
-// It becomes a single license, and is otherwise as it was.
 export mutation separate(edit db: State, edit tx: Tx, seen: Seen<LicenseCard>) {
+  // It becomes a single license, and all else is as it was.
+  claim identical(db, State { ..old db, licenses: db.licenses })
+  claim db.licenses.differs_only_at(old db.licenses, seen.value.id)
+  claim if succeeds {
+    (old db).licenses.row(seen.value.id) is some(was)
+      and db.licenses.row(seen.value.id) == License { ..was, membership: none }
+  }
+
   access.permit(tx.role, :manage_rights)
   id = seen.value.id
   seen.check_unchanged(card(db, id))
@@ -192,10 +213,12 @@ export mutation delete(edit db: State, edit tx: Tx, seen: Seen<LicenseCard>) {
 }
 
 // Even a canceled run keeps its license on file.
+pub fn is_unused(db: State, id: Str) -> Bool {
+  not db.printed.has(id) and db.charges.count_by(it => it.license, id) == 0
+}
+
 pub fn remove(edit db: State, id: Str, refusal_if_used: Str) {
-  if db.printed.has(id) or db.charges.count_by(it => it.license, id) > 0 {
-    fail calls.invalid(refusal_if_used)
-  }
+  if not is_unused(db, id) { fail calls.invalid(refusal_if_used) }
 
   db.licenses.remove(id)
   db.deals.remove(id)

@@ -157,6 +157,9 @@ pub State is saved_state.Stored {
     // This fails for a change that doesn't save the warnings first, or saves the wrong ones.
     if not tx.skips_proof {
       proved require records.doubts_outlast_the_date(before, after, tx.now)
+
+      // No change relies on the invariant's guard to keep it from reaching only some licenses.
+      proved require if invariants.agreements_hold(before) { invariants.agreements_hold(after) }
     }
   }
 
@@ -179,11 +182,6 @@ pub State is saved_state.Stored {
       invariants.agreements_have_owners(before, after),
     )
     proved require kept_grantors
-
-    checks.guard_rule(
-      "a license has its agreement's reference and terms, and is withdrawn with it",
-      invariants.licenses_follow_agreements(before, after),
-    )
 
     kept_choices = checks.keeps_rule(
       "an edition's pictures are on file",
@@ -230,5 +228,16 @@ pub State is saved_state.Stored {
       invariants.totals_are_within_limits(before, after),
     )
     proved require kept_limits
+
+    are_in_step = invariants.licenses_follow_agreements(before, after)
+    checks.guard_rule(
+      "a license has its agreement's reference and terms, and is withdrawn with it",
+      are_in_step,
+    )
+
+    // Whatever is saved, or found at a start, has every license in step with its agreement.
+    proved require if invariants.agreements_hold(before) and checks.have_passed() {
+      invariants.agreements_hold(after)
+    }
   }
 }

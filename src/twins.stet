@@ -69,6 +69,16 @@ spec fn is_new_twin(db: State, id: Str, license: License, other_id: Str) -> Bool
   other_id != id and are_twins(license, other) and not are_twins(db.licenses.row(id), other)
 }
 
+pub spec fn none_are_made(before: State, after: State) -> Bool {
+  every id: Text {
+    every other_id: Text {
+      if other_id != id and are_twins(after.licenses.row(id), after.licenses.row(other_id)) {
+        are_twins(before.licenses.row(id), before.licenses.row(other_id))
+      }
+    }
+  }
+}
+
 // Call this before saving `license` under `id`. Twins that are already saved can still be amended.
 pub fn check_none_is_made(db: State, id: Str, license: License) {
   claim succeeds == every other_id: Text { not is_new_twin(db, id, license, other_id) }
