@@ -1,6 +1,6 @@
 import calls { Edit, Seen }
 import tasks
-import server/scenarios
+import server/scenarios { kill, start }
 import ../share/terms { Printing }
 import ./deals
 import ./licenses { LicenseCard }
@@ -213,5 +213,41 @@ test "of a lower limit and a recording that needs the old one, just one succeeds
     expect (left == [("Delta", 500), ("Glacier", 500), ("Volcano", 500)] and statuses == [:blocked])
       or (left == [("Volcano", 200), ("Delta", 1_000), ("Glacier", 1_000)]
         and statuses == [:recorded])
+  })
+}
+
+test "an amendment, an addition and a withdrawal at once leave every license in step" {
+  set_time_limit(2m)
+  play(() => {
+    north = NorthLight()
+    (rita, id) = (north.office.rita, north.enter([north.volcano, north.glacier]))
+    seen = Seen.of(north.report(id).agreement)
+    simulate(only: [], () => {
+      replies = tasks.map_index(3, i => match i {
+        0 => rita.post_call(lowering_to_500(id))
+        1 => rita.post_call(Server.agreements.add_pictures(seen, [north.delta]))
+        else => rita.post_call(Server.agreements.set_withdrawn(seen, true))
+      })
+
+      // The last two are refused if they come after a change that they weren't shown.
+      expect replies[0].status() == 200 and replies.all(reply => reply.status() is 200 | 400)
+      count = if replies[1].status() == 200 { 3 } else { 2 }
+      each_license = (nl_9(terms: for_2030(copy_limit: 500)), replies[2].status() == 200)
+      expect north.licenses().map(it => (copy it.details, it.is_withdrawn))
+        == List.filled(count, each_license)
+    })
+  })
+}
+
+test "an amendment reaches all licenses or none, even if the server crashes or its disk fails" {
+  set_time_limit(2m)
+  play(() => {
+    north = NorthLight()
+    id = north.enter(north.all_three())
+    _ = simulate(() => north.office.rita.post_call(lowering_to_500(id)))
+    kill()
+    start([])
+    agreed = north.report(id).agreement.details
+    expect north.licenses().map(it => copy it.details) == List.filled(3, agreed)
   })
 }

@@ -135,6 +135,22 @@ test "an agreement's fee and notes are its own, outlast a restart, and go with i
   })
 }
 
+test "a fee that's saved beside a colleague's notes keeps both" with test_tabs {
+  play(() => {
+    north = NorthLight()
+    (rita, id) = (north.office.rita, north.enter([north.delta]))
+    tab = rita.open_tab("/agreements/{id}")
+    tab.click("Fee and notes for NL-9")
+    tab.type("Fee", "$12,000")
+    noted = Edit.of(DealDetails {}, DealDetails { notes: "Paid yearly." })
+    _ = invited("rory", :rights).0.send(Server.deals.update_agreement(id, noted))
+
+    // The first press is stopped, so that they see the change.
+    for _ in 0..2 { tab.click("Save") }
+    expect tab.texts(css(".deal p")) == ["$12,000 Paid yearly."]
+  })
+}
+
 test "nothing that an editor, a reader or a visitor can do tells them that an agreement has a fee" {
   set_time_limit(10m)
   secret = DealDetails { fee: "$12,000", notes: "Paid yearly." }
