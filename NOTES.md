@@ -35,10 +35,10 @@ Agreements:
 
 ## Other rules that you'd notice
 - A license is for one picture, and has its own count of copies.
-- An agreement is entered for one or more of an owner's pictures, and more of theirs can be added later. Each gets its own license, so the limit is for each picture. In both forms, the pictures that are blocking runs start ticked.
+- An agreement is entered for one or more of an owner's pictures, and more of theirs can be added later. Each gets its own license, so the limit is for each picture. In both forms, the pictures that are blocking runs come first, and start ticked. Closing the form or reloading loses the ticks, and a picture that's sold or deleted meanwhile drops out of it.
 - If a picture has a license in no agreement, with the same reference and terms, that joins instead. It takes the agreement's spelling, and keeps all else, even a withdrawal. The order of its countries doesn't matter. Of several, one that isn't withdrawn is preferred, and then the first entered. Any other twin is refused.
 - Amending an agreement amends all its licenses, withdrawn ones included, by the rules for each. None can be amended alone, but one can be separated, which makes it a single license and changes nothing else.
-- A refused entry, addition or amendment saves nothing, keeps what was typed, and names every picture at fault, with why.
+- A refused entry, addition or amendment saves nothing, keeps what was typed, and names every picture at fault, with one reason for each.
 - Before any of those is saved, its form shows which proposals would become cleared or blocked, each judged alone, or why it would be refused. Looking saves nothing.
 - Withdrawing an agreement withdraws all its licenses. One that was withdrawn alone stays so when the agreement is reinstated.
 - While an agreement is withdrawn, no picture can be added, and none of its licenses can be withdrawn or reinstated alone. One that's separated then stays withdrawn. The agreement can still be amended.
