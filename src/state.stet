@@ -235,6 +235,8 @@ pub State is saved_state.Stored {
       are_in_step,
     )
 
+    prove if checks.have_passed() { are_in_step }
+
     // Whatever is saved, or found at a start, has every license in step with its agreement.
     proved require if invariants.agreements_hold(before) and checks.have_passed() {
       invariants.agreements_hold(after)
