@@ -68,7 +68,7 @@ About agreements (src/agreements.stet, src/agreement_terms.stet and src/licenses
 - Withdrawing or reinstating an agreement touches no other license, and leaves withdrawn any that's marked as withdrawn alone.
 - Separating a license changes nothing else about it. Deleting an agreement deletes just its own licenses.
 
-That a fair change to an agreement is accepted, and that a refusal names every picture at fault, are only tested. So is the form's forecast, which makes the real change on a copy of the rows and then compares each proposal's status.
+That a fair change to an agreement is accepted, that the calls for entering, adding and amending pass what was sent to agreement_terms.stet, and that a refusal names every picture at fault, are only tested. So is the form's forecast, which makes the real change on a copy of the rows and then compares each proposal's status.
 
 About twins (src/twins.stet).
 
