@@ -1,7 +1,7 @@
 # Notes
 
 ## Open questions
-- A picture has two twins from an earlier release, one on an agreement's terms and one not. Should the first still join? Today the picture is refused, since "any other twin is refused", so the other twin has to be amended or deleted first. If both are on the agreement's terms, one joins and the other stays single.
+- A printer delivers more than a license has left, such as 1,030 on an order of 1,000 under a license for 1,000. Should that figure be saved anyway? Today it's refused, since a license's copies never exceed its limit. The refusal names each such license, which has to be amended first. Until then the run counts as it did, which is less than was printed.
 
 ## Rules that always hold
 Who may do what:
@@ -12,6 +12,7 @@ Who may do what:
 - Only production editors change editions, and propose and record runs.
 - Production editors can cancel a recorded run until its date has passed. Rights staff can at any time.
 - Only rights staff settle a run's warnings, once, and only after its date has passed.
+- Only rights staff enter the copies that a printer delivered, and no such figure is ever changed or removed.
 - An admin can do all of that, and only an admin invites people and gives out roles.
 
 Clearing and recording:
@@ -20,10 +21,12 @@ Clearing and recording:
 - A run is recorded only if it's cleared at that moment, and its date hasn't passed.
 - A run that's shown as cleared can be recorded, as long as the run and its pictures are the same, and each would still be charged to the license that was shown.
 - A run is never charged to a license that its editor wasn't shown for it.
-- A license's copies add up across every edition that uses it, and never exceed its limit, even when two editors record at once.
+- A license's count is the sum of its runs that aren't canceled, each at its newest delivered figure, or at the copies ordered if it has none.
+- A license's copies add up across every edition that uses it, and never exceed its limit, even when people record runs or enter figures at once.
 - No change to a license leaves a recorded run uncovered.
 - No entry or amendment makes a new pair of twins, even when two people save at once. Two licenses of one picture are twins if they have the same reference, compared as owners' names are, and share a country and a day. Withdrawn ones count too.
-- A recorded run is never edited or deleted. It can only be canceled, once, which gives back all of its copies, and it stays on file.
+- A recorded run is never edited or deleted. It can only be given delivered figures, or be canceled, once, which gives back all that it counts as. It stays on file, with its figures.
+- A figure changes none of a run's pictures, licenses, warnings or settlement. A proposal or a canceled run takes none.
 - Once a run's date has passed, it keeps just the warnings that it had then. They end only by canceling or settling it, and settling changes none of its pictures, licenses or copies.
 - A record keeps the name that each picture's owner had when it was recorded.
 - An owner isn't deleted while it has pictures or agreements, a picture while it has a license or an edition, a license once a run has used it, or an edition while it has runs.
@@ -36,7 +39,7 @@ Agreements:
 ## Other rules that you'd notice
 - A license is for one picture, and has its own count of copies.
 - An agreement is entered for one or more of an owner's pictures, and more of theirs can be added later. Each gets its own license, so the limit is for each picture. In both forms, the pictures that are blocking runs come first, and start ticked. Closing the form or reloading loses the ticks, and a picture that's sold or deleted meanwhile drops out of it.
-- If a picture has a license in no agreement, with the same reference and terms, that joins instead. It takes the agreement's spelling, and keeps all else, even a withdrawal. The order of its countries doesn't matter. Of several, one that isn't withdrawn is preferred, and then the first entered. Any other twin is refused.
+- If a picture has a license in no agreement, with the same reference and terms, that joins instead. It takes the agreement's spelling, and keeps all else, even a withdrawal. The order of its countries doesn't matter. Of several, one that isn't withdrawn is preferred, and then the first entered. Any other twin is refused, even if an earlier release left it beside one that could join.
 - Amending an agreement amends all its licenses, withdrawn ones included, by the rules for each. None can be amended alone, but one can be separated, which makes it a single license and changes nothing else.
 - A refused entry, addition or amendment saves nothing, keeps what was typed, and names every picture at fault, with one reason for each.
 - Before any of those is saved, its form shows which proposals would become cleared or blocked, each judged alone, or why it would be refused. Looking saves nothing.
@@ -55,7 +58,10 @@ Agreements:
 - A proposed run reserves no copies. Whoever records first gets them.
 - If several licenses cover a picture, the run uses the one that ends soonest, and of those the one that was entered first.
 - If a picture would now be charged to another license than the editor saw, nothing is recorded. They're told which picture, and shown the new verdict. Fewer copies left on the same license don't stop them.
-- Canceling a run takes a reason. The app can't tell whether the books were printed.
+- A delivered figure is a whole number from 1 to 1,000,000,000, and is entered on a recorded run's screen, before or after its date. It counts against each license that the run was charged to, even a withdrawn one. A mistake is corrected by entering another.
+- If a colleague has entered a figure since the form was opened, even the same number, nothing is saved and the form says so. Saving again then enters it.
+- A record shows everyone each figure, oldest first, with who entered it and when, on paper too. Its heading keeps the copies ordered, and so do the lists of all runs and of an edition's. A picture's list of runs shows what each counts as.
+- Canceling a run takes a reason. The app can't tell whether the books were printed, and a delivered figure doesn't change who may cancel.
 - A withdrawn license clears no more runs, but those already recorded under it stand.
 - A picture counts once in an edition, however many pages it's on.
 - A recorded run keeps the pictures that it was cleared with, even if its edition changes later. Until its date has passed, it's marked "Look again" if the edition gains a picture or a license that it was charged to is withdrawn, even if that picture has left the edition.
