@@ -102,7 +102,7 @@ const for_everyone = """
 const for_rights_staff = """
   /_calls/owners/* /_calls/pictures/* /_calls/licenses/* /_calls/deals/* /_calls/requests/*
   /_calls/previews/* /_calls/printed_runs/* /_calls/ledger/cancel
-  /_calls/agreements/* /_calls/forecasts/*
+  /_calls/agreements/* /_calls/forecasts/* /_calls/deliveries/*
   """
 
 const for_editors = "/_calls/editions/* /_calls/runs/* /_calls/ledger/*"

@@ -114,6 +114,18 @@ pub fn canceled_runs_hold_no_copies(before: State, after: State) -> Bool {
   })
 }
 
+pub fn charges_follow_figures(before: State, after: State) -> Bool {
+  changed_charges_follow = after.charges.all_changes(before.charges, (key, _, now) => {
+    now is none or now?.delivered == after.newest_figure(key.0)
+  })
+
+  changed_charges_follow and after.deliveries.all_changes(before.deliveries, (id, _, _) => {
+    newest = after.newest_figure(id)
+    after.runs.get(id)?.recorded is not none
+      and after.charges.all().under(id).values().all(it => it.delivered == newest)
+  })
+}
+
 pub fn charges_are_within_terms(before: State, after: State) -> Bool {
   new_charges_fit = after.charges.all_changes(before.charges, (key, _, now) => {
     charge = now else return true

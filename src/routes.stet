@@ -7,6 +7,7 @@ import ./account
 import ./account_mail
 import ./agreements
 import ./deals
+import ./deliveries
 import ./editions
 import ./forecasts
 import ./ledger
@@ -36,6 +37,7 @@ pub fn add(edit router: backend.Router) {
   account.add_routes(edit router)
   agreements.add_routes(edit router)
   deals.add_routes(edit router)
+  deliveries.add_routes(edit router)
   editions.add_routes(edit router)
   forecasts.add_routes(edit router)
   ledger.add_routes(edit router)

@@ -3,7 +3,7 @@
 import email { Email }
 import json { Json }
 import server/backend_uploads { SavedFile }
-import ../share/terms { Printing, Terms }
+import ../share/terms { Copies, Printing, Terms }
 import ./calendar
 
 pub type Name = Text
@@ -126,20 +126,24 @@ pub Doubt is Json  // Everyone who is signed in may see all of it.
 
 pub data Settlement { stamp: Stamp, reason: Reason }
 
+// One figure for how many copies of a run the printer delivered.
+pub data Delivery { copies: Copies, stamp: Stamp }
+
 // One picture's part in a recorded run, which counts against one license. `owner_name` is as it was
-// at recording, and is none if an earlier release did that.
+// at recording, and is none if an earlier release did that. `delivered` is the run's newest figure.
 pub data Charge {
   license_id: Text,
   printing: Printing,
   is_canceled: Bool = false,
   owner_name: Text? = none,
+  delivered: Copies? = none,
 }
 
 pub fn Charge.copies(self) -> Int {
   // The invariants and the refunds both count by this, so they'd agree on a mistake in it.
-  claim if @is_canceled { result == 0 } else { result == @printing.copies }
+  claim if @is_canceled { result == 0 } else { result == (@delivered else @printing.copies) }
 
-  if @is_canceled { 0 } else { @printing.copies }
+  if @is_canceled { 0 } else { @delivered else @printing.copies }
 }
 
 // The limit on copies is for all of a license's charges together, so it isn't tested here.

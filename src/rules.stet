@@ -59,6 +59,7 @@ pub fn records_are_kept(before: State, after: State) -> Bool {
   runs_are_kept and after.charges.all_changes(before.charges, (key, was, now) => {
     charge = was else return before.runs.get(key.0)?.recorded is none
     now == Charge { ..charge, is_canceled: true }
+      or now == Charge { ..charge, delivered: after.newest_figure(key.0) }
   })
 }
 
@@ -86,6 +87,17 @@ pub fn settlements_are_allowed(before: State, after: State, tx: Tx) -> Bool {
       and run.is_printed(tx.now)
       and after.kept_doubts.get(id) is some(kept)
       and not kept.is_empty()
+  })
+}
+
+pub fn figures_are_only_added(before: State, after: State, tx: Tx) -> Bool {
+  after.deliveries.all_changes(before.deliveries, (id, was, now) => {
+    figures = now else return false
+    newest = figures.last() else return false
+    figures[..figures.size - 1] == (was else [])
+      and newest.stamp == state.stamp(tx)
+      and access.may(tx.role, :manage_rights)
+      and before.runs.get(id)?.stage() == :recorded
   })
 }
 

@@ -1,7 +1,7 @@
 // These break the rules about runs on purpose, starting from the sample in state.tests.
-import ../share/terms { Printing, Terms }
+import ../share/terms { Copies, Printing, Terms }
 import ./office { day, for_2027, in_june }
-import ./rows { Cancellation, Doubt, License, Settlement, Stamp }
+import ./rows { Cancellation, Delivery, Doubt, License, Settlement, Stamp }
 import ./state { broken_after, broken_by, by_ann, edition_with, license_for, proposal_for }
 
 fn recorded_run(printing: Printing) -> Run {
@@ -60,7 +60,7 @@ test "a run is recorded in its recorder's name, before its date has passed" {
 }
 
 test "a recorded run can only be canceled, and not by a reader" {
-  rule = "a recorded run can only be canceled"
+  rule = "a recorded run can only be given a figure or be canceled"
   expect broken_by(each(:editor, :rights), db => force_cancel(edit db)) == ""
   expect broken_by(:reader, db => force_cancel(edit db)).contains("only rights staff cancel")
   expect broken_by(:admin, db => db.runs.remove("done")) == rule
@@ -76,7 +76,7 @@ test "a recorded run can only be canceled, and not by a reader" {
 }
 
 test "a run is canceled once, for good, and a recorded one gains no charge" {
-  rule = "a recorded run can only be canceled"
+  rule = "a recorded run can only be given a figure or be canceled"
   again = Cancellation { stamp: by_ann(), reason: "Another reason" }
   expect broken_after(force_cancel, :admin, db => db.runs.put("done", Run {
     ..recorded_run(in_june(40)),
@@ -201,4 +201,60 @@ test "a license's copies add up, and never exceed its limit" {
   expect broken_by(:editor, db => force_record(edit db, in_june(61))) == rule
   expect broken_by_amending(for_2027(40)) == "" and broken_by_amending(for_2027(39)) == rule
   expect broken_by(:admin, db => db.printed.put("first", 39)).contains("the sum of its charges")
+}
+
+// ## Delivered figures
+
+fn figure(copies: Copies, user_id: Str = "ann") -> Delivery {
+  Delivery { copies, stamp: Stamp { ..by_ann(), user_id } }
+}
+
+fn force_recount(edit db: State, delivered: Copies?) {
+  _ = db.charges.update(("done", "fox"), charge => { charge.delivered = delivered })
+  db.printed.put("first", delivered else 40)
+}
+
+fn force_figures(edit db: State, figures: [Delivery]) {
+  db.deliveries.put("done", figures)
+  force_recount(edit db, figures.last()?.copies)
+}
+
+// The sample's recorded run then counts as 42.
+fn deliver(edit db: State) { force_figures(edit db, [figure(42)]) }
+
+test "only rights staff enter a figure, for a recorded run, and none is changed or removed" {
+  rule = "only rights staff enter a figure, for a recorded run, and none is changed or removed"
+  expect broken_by(each(:rights, :admin), deliver) == ""
+  expect broken_by(each(:reader, :editor), deliver) == rule
+  expect broken_by(:rights, db => force_figures(edit db, [figure(42, "bo")])) == rule
+  expect broken_by(:rights, db => db.deliveries.put("planned", [figure(42)])) == rule
+  expect broken_after(force_cancel, :rights, db => db.deliveries.put("done", [figure(42)])) == rule
+
+  expect broken_after(deliver, :rights, db => force_figures(edit db, [figure(42), figure(39)]))
+    == ""
+  expect broken_after(deliver, :admin, db => force_figures(edit db, [figure(39)])) == rule
+  expect broken_after(deliver, :admin, db => force_figures(edit db, [figure(41), figure(39)]))
+    == rule
+  expect broken_after(deliver, :admin, db => force_figures(edit db, [])) == rule
+  expect broken_after(deliver, :admin, db => db.deliveries.remove("done")) == rule
+}
+
+test "a run is charged at its newest figure, within its licenses' limits" {
+  rule = "a run is charged at its newest figure"
+  expect broken_by(:rights, db => db.deliveries.put("done", [figure(42)])) == rule
+  expect broken_after(add_seal, :rights, deliver) == rule
+  expect broken_by_recording(db => {
+    _ = db.charges.update(("new", "fox"), charge => { charge.delivered = 1 })
+  }) == rule
+
+  expect broken_after(deliver, :admin, db => force_recount(edit db, each(none, some(39))))
+    == "a recorded run can only be given a figure or be canceled"
+  expect broken_by(:rights, db => {
+    deliver(edit db)
+    db.printed.put("first", 40)
+  }) == "a license's total is the sum of its charges"
+
+  expect broken_by(:rights, db => force_figures(edit db, [figure(100)])) == ""
+  expect broken_by(:rights, db => force_figures(edit db, [figure(101)]))
+    == "a license's copies never exceed its limit"
 }

@@ -4,6 +4,7 @@ import server/members
 import server/private_rows { Private }
 import server/saved_state
 import server/store
+import ../share/terms { Copies }
 import ./access
 import ./indexes {
   AgreementIndexes, ChargeIndexes, EditionIndexes, LicenseIndexes, OwnerIndexes, PictureIndexes,
@@ -13,7 +14,8 @@ import ./invariants
 import ./records
 import ./roles { Role }
 import ./rows {
-  Agreement, Charge, Deal, Doubt, Edition, License, Name, Owner, Picture, Run, Settlement, Stamp,
+  Agreement, Charge, Deal, Delivery, Doubt, Edition, License, Name, Owner, Picture, Run, Settlement,
+  Stamp,
 }
 import ./rules
 
@@ -34,7 +36,8 @@ pub type State {
 
   // By run id, the warnings that a run had when its date passed (see printed_runs.stet).
   pub kept_doubts: store.Table<Text, List<Doubt>> = store.Table(),
-  pub settlements: store.Table<Text, Settlement> = store.Table(),  // by run id
+  pub settlements: store.Table<Text, Settlement> = store.Table(),     // by run id
+  pub deliveries: store.Table<Text, List<Delivery>> = store.Table(),  // by run id, oldest first
 }
 
 pub State is store.Tables
@@ -45,6 +48,10 @@ pub fn State.charges_to(self, license_id: Str) -> List<Charge> {
 
 pub fn State.licenses_in(self, agreement_id: Str) -> List<Text> {
   @licenses.all_with_key(it => it.agreement, agreement_id).keys()
+}
+
+pub fn State.newest_figure(self, run_id: Str) -> Copies? {
+  try @deliveries.read(run_id, figures => figures.last()?.copies)
 }
 
 pub fn stamp(tx: saved_state.Tx) -> Stamp { Stamp { user_id: tx.user_id, at: tx.now } }
@@ -83,6 +90,7 @@ pub State is saved_state.Stored {
       printed: _,
       kept_doubts: _,
       settlements: _,
+      deliveries: _,
     } = after
 
     only_own_name = names.all_changes(before.names, (member_id, _, _) => member_id == tx.user_id)
@@ -132,8 +140,10 @@ pub State is saved_state.Stored {
     )
     proved require kept_time
 
-    kept_records =
-      tx.keeps_rule("a recorded run can only be canceled", rules.records_are_kept(before, after))
+    kept_records = tx.keeps_rule(
+      "a recorded run can only be given a figure or be canceled",
+      rules.records_are_kept(before, after),
+    )
     proved require kept_records
 
     kept_cancellations = tx.keeps_rule(
@@ -153,6 +163,12 @@ pub State is saved_state.Stored {
       rules.settlements_are_allowed(before, after, tx),
     )
     proved require kept_settlements
+
+    kept_figures = tx.keeps_rule(
+      "only rights staff enter a figure, for a recorded run, and none is changed or removed",
+      rules.figures_are_only_added(before, after, tx),
+    )
+    proved require kept_figures
 
     // This fails for a change that doesn't save the warnings first, or saves the wrong ones.
     if not tx.skips_proof {
@@ -228,6 +244,11 @@ pub State is saved_state.Stored {
       invariants.totals_are_within_limits(before, after),
     )
     proved require kept_limits
+
+    checks.guard_rule(
+      "a run is charged at its newest figure",
+      invariants.charges_follow_figures(before, after),
+    )
 
     are_in_step = invariants.licenses_follow_agreements(before, after)
     checks.guard_rule(

@@ -1,0 +1,156 @@
+import calls { Edit, ExportCall }
+import server/scenarios { kill, start }
+import ./ledger
+import ./main { play }
+import ./north_light { NorthLight, for_2030, in_kenya, nl_9 }
+import ./people { invited }
+import ./register
+import ./run_reports
+import ./verdicts
+
+with scenarios
+
+// Geology has Volcano, with NL-9 for 1,000 copies, and Reef, with H-1 for 2,000. Its run of 800 is
+// recorded.
+type Geology { north: NorthLight, book: Text, run_id: Text }
+
+fn Geology.new() -> Geology {
+  north = NorthLight()
+  _ = north.office.license(north.volcano, "NL-9", for_2030(1_000))
+  _ = north.office.license(north.reef, "H-1", for_2030(2_000))
+  book = north.office.edition("Geology", [north.volcano, north.reef])
+  run_id = north.office.record(book, in_kenya(800))
+  Geology { north, book, run_id }
+}
+
+// The call from a form that was opened when the run had that many figures.
+pub fn delivering(run_id: Str, copies: Copies, after: Int = 0) -> ExportCall<()> {
+  Server.deliveries.enter(Seen.of(Figures { run_id, count: after }), copies)
+}
+
+fn Geology.deliver(self, copies: Copies, after: Int = 0) {
+  @north.office.rita.send(delivering(@run_id, copies, after: after))
+}
+
+fn Geology.canceling(self) -> ExportCall<()> {
+  run = @north.office.rita.send(Server.run_reports.one(@run_id)).order.run
+  Server.ledger.cancel(Seen.of(run), "Pulped")
+}
+
+// What each license has left, in the order of entry.
+fn Geology.left(self) -> List<Int> {
+  listed = @north.office.ed.send(Server.register.list())
+  listed.map(it => it.standing.license.details.terms.copy_limit - it.standing.printed)
+}
+
+test "a run counts as its figure in the register, the spreadsheet and a check" {
+  play(() => {
+    geology = Geology()
+    geology.deliver(824)
+    expect geology.left() == [176, 1_176]
+
+    ray = invited("ray").0
+    sheet = ray.get("/licenses.csv")
+    expect sheet.contains("Volcano,NL-9,Worldwide,2030-01-01,2030-12-31,1000,824,no")
+    expect sheet.contains("Reef,H-1,Worldwide,2030-01-01,2030-12-31,2000,824,no")
+    expect ray.send(Server.verdicts.try_run(geology.book, in_kenya(176))).outcome == :cleared
+    verdict = ray.send(Server.verdicts.try_run(geology.book, in_kenya(177)))
+    expect verdict.outcome == :blocked
+    expect verdict.to_ask.flat_map(it => it.blockers.map(blocker => copy blocker.picture.id))
+      == [geology.north.volcano]
+  })
+}
+
+test "a short delivery frees copies for another edition, and a correction can't take them back" {
+  play(() => {
+    geology = Geology()
+    office = geology.north.office
+    earth = office.propose(office.edition("Earth", [geology.north.volcano]), in_kenya(230))
+    expect office.statuses() == [:recorded, :blocked]
+    geology.deliver(760)
+    expect office.statuses() == [:recorded, :cleared]
+    office.ed.send(office.recording(earth))
+    expect geology.left() == [10, 1_240]
+
+    expect geology.deliver(771, after: 1) fails e and e.message.ends_with("this run up to 770.")
+    geology.deliver(770, after: 1)
+    expect geology.left() == [0, 1_230]
+  })
+}
+
+test "the newest figure counts, outlasts a restart, and is what canceling gives back" {
+  play(() => {
+    geology = Geology()
+    geology.deliver(842)
+    geology.deliver(824, after: 1)
+    kill()
+    start([])
+    expect geology.left() == [176, 1_176]
+
+    geology.north.office.rita.send(geology.canceling())
+    expect geology.deliver(810, after: 2) fails e and e.message == "This run has been canceled."
+    expect geology.left() == [1_000, 2_000]
+  })
+}
+
+test "a figure is refused from an editor or a reader, out of range, and for a proposal" {
+  play(() => {
+    geology = Geology()
+    (office, id) = (geology.north.office, geology.run_id)
+    for outsider in [copy office.ed, invited("ray").0] {
+      expect outsider.send(delivering(id, 824)) fails e and e.kind is :forbidden
+    }
+
+    proposal = office.propose(geology.book, in_kenya(10))
+    expect office.rita.send(delivering(proposal, 10)) fails e
+      and e.message == "This run hasn't been recorded."
+
+    // The last of these shows that the others are refused for their figure alone.
+    for (copies, status) in [("null", 400), ("0", 400), ("-5", 400), ("8.5", 400), ("824", 200)] {
+      expect geology.left() == [200, 1_200]
+      body = "\{\"seen\":\{\"run_id\":\"{id}\",\"count\":0},\"copies\":{copies}}"
+      expect office.rita.post("/_calls/deliveries/enter", body).status() == status
+    }
+  })
+}
+
+test "a figure that's over a limit names each such license, and is taken once they're amended" {
+  play(() => {
+    geology = Geology()
+    volcano = "“Volcano”: license NL-9 allows this run up to 1,000."
+    expect geology.deliver(1_001) fails e and e.message.lines()[1..] == [volcano]
+    expect geology.deliver(1_000_000_000) fails e
+      and e.message.lines()[1..] == [volcano, "“Reef”: license H-1 allows this run up to 2,000."]
+    expect geology.left() == [200, 1_200]
+
+    license = geology.north.license_of(geology.north.volcano)
+    raised = Edit.of(license.details, nl_9(for_2030(1_001)))
+    _ = geology.north.office.rita.send(Server.licenses.amend(license.id, raised))
+    geology.deliver(1_001)
+    expect geology.left() == [0, 999]
+  })
+}
+
+test "an agreement goes by the figure, and can be amended down to it" {
+  play(() => {
+    geology = Geology()
+    north = geology.north
+    id = north.enter([north.volcano, north.glacier])
+    geology.deliver(760)
+    expect north.copies_left(id) == [("Volcano", 240), ("Glacier", 1_000)]
+    expect north.amend(id, nl_9(for_2030(759))) fails e and e.message.contains("760 copies")
+    north.amend(id, nl_9(for_2030(760)))
+    expect north.copies_left(id) == [("Volcano", 0), ("Glacier", 760)]
+  })
+}
+
+test "a figure is refused after a colleague's, even one that repeats the number" {
+  play(() => {
+    geology = Geology()
+    geology.deliver(810)
+    expect geology.deliver(820) fails e and e.code == "changed_elsewhere"
+    geology.deliver(810, after: 1)
+    expect geology.deliver(820, after: 1) fails e and e.code == "changed_elsewhere"
+    expect geology.left() == [190, 1_190]
+  })
+}
