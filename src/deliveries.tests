@@ -1,8 +1,12 @@
 import calls { Edit, ExportCall }
-import server/scenarios { kill, start }
+import test_tabs { BrowserTab, css }
+import server/scenarios { kill, start, wait }
+import ./account { signed_in }
+import ./editions
 import ./ledger
 import ./main { play }
 import ./north_light { NorthLight, for_2030, in_kenya, nl_9 }
+import ./office { day }
 import ./people { invited }
 import ./register
 import ./run_reports
@@ -152,5 +156,96 @@ test "a figure is refused after a colleague's, even one that repeats the number"
     geology.deliver(810, after: 1)
     expect geology.deliver(820, after: 1) fails e and e.code == "changed_elsewhere"
     expect geology.left() == [190, 1_190]
+  })
+}
+
+// ## The record
+
+fn figures_shown(tab: BrowserTab) -> List<Text> { tab.texts(css(".deliveries li")) }
+
+test "a reader sees the order in the heading, and the figure below it, on paper too"
+    with test_tabs {
+  play(() => {
+    geology = Geology()
+    tab = invited("ray").0.open_tab("/runs/{geology.run_id}")
+    expect tab.is_visible("This run counts as 800 copies against each license below.")
+    expect not tab.is_visible("Delivered")
+
+    geology.deliver(824)
+    tab.reload()
+    for is_printing in [true, false] {
+      tab.set_printing(is_printing)
+      expect tab.texts(css("h1")) == ["800 copies in Kenya on Jun 1, 2030"]
+      expect tab.is_visible("This run counts as 824 copies against each license below.")
+      expect figures_shown(tab)
+        == ["824 copies delivered rita entered this on Mar 1, 2027, 9:00 AM."]
+    }
+
+    tab.click("Volcano")
+    expect tab.texts(css(".uses .number")) == ["824"] and tab.is_visible("176 of 1,000 left")
+  })
+}
+
+test "a record shows each figure, oldest first, after a restart and once it's canceled"
+    with test_tabs {
+  play(() => {
+    geology = Geology()
+    geology.deliver(842)
+    wait(2h)
+    invited("rory", :rights).0.send(delivering(geology.run_id, 824, after: 1))
+    kill()
+    start([])
+
+    both: List<Text> = [
+      "842 copies delivered rita entered this on Mar 1, 2027, 9:00 AM. Corrected",
+      "824 copies delivered rory entered this on Mar 1, 2027, 11:00 AM.",
+    ]
+
+    tab = geology.north.office.rita.open_tab("/runs/{geology.run_id}")
+    expect figures_shown(tab) == both
+    tab.click("Cancel this run…")
+    expect tab.screen().contains("This gives 824 copies back to each license")
+    tab.type("Reason", "Pulped")
+    tab.click("Cancel the run")
+    expect tab.is_visible("Canceled, and its copies given back") and figures_shown(tab) == both
+
+    tab.click("Volcano")
+    expect tab.texts(css(".uses del")) == ["824"] and tab.is_visible("1,000 of 1,000 left")
+  })
+}
+
+test "a late figure goes to the licenses that were charged, and leaves the warnings"
+    with test_tabs {
+  set_time_limit(2m)
+  play(() => {
+    geology = Geology()
+    (north, id) = (geology.north, geology.run_id)
+    _ = north.office.license(north.delta, "NL-10", for_2030(1_000))
+    north.office.ed.send(Server.editions.remove_picture(geology.book, north.reef))
+    north.office.ed.send(Server.editions.add_pictures(geology.book, [north.delta]))
+    north.set_withdrawn_alone(north.reef, true)
+    wait(day("2030-06-10").start_of_day() - day("2027-03-01").start_of_day(), jumps: 1)
+
+    rita = signed_in("rita")
+    rita.send(delivering(id, 790))
+    expect rita.send(Server.register.list()).map(it => it.standing.printed) == [790, 790, 0]
+    tab = rita.open_tab("/runs/{id}")
+    warnings: List<Text> = [
+      "The license for “Reef” was withdrawn, so the printed books may have no permission for it.",
+      "“Delta” was added later, and wasn't cleared for the printed books.",
+    ]
+
+    expect tab.texts(css(".doubts h2")) == ["Look again: these books are already printed"]
+    expect tab.texts(css(".doubts p")) == warnings
+    expect tab.texts(css(".permissions td:nth-child(2)")) == ["H-1", "NL-9"]
+
+    tab.click("Settle the warnings…")
+    tab.type("Reason", "Paid for")
+    tab.click("Settle")
+    settled = tab.texts(css(".settled p"))
+    rita.send(delivering(id, 791, after: 1))
+    tab.reload()
+    expect settled[..2] == warnings and tab.texts(css(".settled p")) == settled
+    expect figures_shown(tab).size == 2 and tab.count(css(".doubts")) == 0
   })
 }

@@ -4,7 +4,7 @@ import fields
 import server/backend { Now, Request, User }
 import server/http
 import server/sheets
-import ../share/terms { Printing }
+import ../share/terms { Copies, Printing }
 import ./editions { EditionCard }
 import ./licenses { Standing, Status }
 import ./pictures { PictureCard }
@@ -39,11 +39,13 @@ export query by_picture(_user: User, db: State, now: Now) -> List<LicensedPictur
   })
 }
 
+// `counts_as` is the run's newest figure, or else its order. A canceled run has given that back.
 pub data Use {
   key run_id: Text,
   license_id: Text,
   edition: EditionCard,
   printing: Printing,
+  counts_as: Copies,
   is_canceled: Bool,
 }
 
@@ -58,6 +60,7 @@ export query uses_of(_user: User, db: State, picture_id: Text) -> List<Use> {
         license_id,
         edition,
         printing: charge.printing,
+        counts_as: charge.delivered else charge.printing.copies,
         is_canceled: charge.is_canceled,
       })
     }

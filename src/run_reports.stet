@@ -1,5 +1,6 @@
 // Everything that one run's screen shows.
 import server/backend { Now, User }
+import ../share/terms { Copies }
 import ./access
 import ./account
 import ./editions { EditionCard }
@@ -15,7 +16,13 @@ pub data Step { stage: Stage, name: Text, at: Moment }
 // The warnings that were settled, and who settled them, when and why.
 pub data Settled { doubts: List<Doubt>, name: Text, at: Moment, reason: Text }
 
+// A delivered figure, and who entered it and when.
+pub data Figure { copies: Copies, name: Text, at: Moment }
+
+// `counts_as` is what canceling gives back, or gave back. `figures` has the oldest first.
 pub data Record {
+  counts_as: Copies,
+  figures: List<Figure>,
   permissions: List<Permission>,
   doubts: List<Doubt>,
   is_printed: Bool,
@@ -54,11 +61,21 @@ fn finding(db: State, id: Str, run: Run, now: Moment) -> Finding {
   }
 
   :record(Record {
+    counts_as: db.newest_figure(id) else run.printing.copies,
+    figures: figures(db, id),
     permissions: records.permissions(db, id),
     doubts: records.doubts(db, id, run),
     is_printed: run.is_printed(now),
     settled: settled(db, id),
     why_canceled: run.canceled.map(it => Text(it.reason)),
+  })
+}
+
+fn figures(db: State, id: Str) -> List<Figure> {
+  (db.deliveries.get(id) else []).map(it => Figure {
+    copies: it.copies,
+    name: account.name_of(db, it.stamp.user_id),
+    at: it.stamp.at,
   })
 }
 

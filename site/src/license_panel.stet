@@ -51,9 +51,9 @@ view Uses(uses: [Use]) {
         </div>
         if use.is_canceled {
           <span class="badge">"Canceled"</span>
-          <del class="number muted">{use.printing.copies.with_commas()}</del>
+          <del class="number muted">{use.counts_as.with_commas()}</del>
         } else {
-          <span class="number">{use.printing.copies.with_commas()}</span>
+          <span class="number">{use.counts_as.with_commas()}</span>
         }
       </li>
     }

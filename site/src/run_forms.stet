@@ -20,7 +20,7 @@ pub view ReviseDialog(printing: Printing, on.save: Printing, on.close) {
   </FormDialog>
 }
 
-pub view CancelDialog(printing: Printing, on.confirm: Reason, on.close) {
+pub view CancelDialog(copies: Int, on.confirm: Reason, on.close) {
   fn confirm(reason: Reason) {
     await on.confirm(reason)
     await on.close()
@@ -29,7 +29,7 @@ pub view CancelDialog(printing: Printing, on.confirm: Reason, on.close) {
   <FormDialog title="Cancel this run?" on.close={on.close()}>
     <form on.submit={await confirm(form)}>
       <p>
-        "This gives {wording.copies(printing.copies)} back to each license, and can't be undone. Only do it if the books haven't been printed."
+        "This gives {wording.copies(copies)} back to each license, and can't be undone. Only do it if the books haven't been printed."
       </p>
       <Field label="Reason" name="reason" required autofocus/>
       <footer>

@@ -7,13 +7,13 @@ import extra/data_table
 import ../../src/pictures { PictureCard }
 import ../../src/records { Permission }
 import ../../src/rows { Doubt }
-import ../../src/run_reports { Record, Settled }
+import ../../src/run_reports { Figure, Record, Settled }
 import ./buttons { copy_text }
 import ./picture_parts { PictureLink }
 import ./wording
 
 // `children` are the buttons for what can still be done.
-pub view RunRecord(record: Record, copies: Int, children: view()) {
+pub view RunRecord(record: Record, children: view()) {
   if record.why_canceled is some(reason) {
     <div class="verdict">
       <Icon name={icons.undo_2}/>
@@ -24,7 +24,7 @@ pub view RunRecord(record: Record, copies: Int, children: view()) {
       <Icon name={icons.stamp}/>
       <div role="status">
         <h2>"Cleared and recorded"</h2>
-        <p>"This run counts as {wording.copies(copies)} against each license below."</p>
+        <p>"This run counts as {wording.copies(record.counts_as)} against each license below."</p>
       </div>
       <div class="row screen-only">
         <button on.click={Window.print()}><Icon name={icons.printer}/>"Print this record"</button>
@@ -36,6 +36,7 @@ pub view RunRecord(record: Record, copies: Int, children: view()) {
     <Doubts doubts={record.doubts} is_printed={record.is_printed}/>
   }
   if record.settled is some(settled) { <SettledDoubts settled={settled}/> }
+  if not record.figures.is_empty() { <Deliveries figures={record.figures}/> }
   <Permissions permissions={record.permissions}/>
 }
 
@@ -82,6 +83,23 @@ view SettledDoubts(settled: Settled) {
         "{settled.name} settled this on {locale.date_time(settled.at)}: " <b>{settled.reason}</b>
       </p>
     </div>
+  </div>
+}
+
+view Deliveries(figures: [Figure]) {
+  <div class="stack deliveries">
+    <h2>"Delivered"</h2>
+    <ol class="list">
+      for i, figure in figures key i {
+        <li>
+          <div class="two-lines">
+            <b>"{wording.copies(figure.copies)} delivered"</b>
+            <small>"{figure.name} entered this on {locale.date_time(figure.at)}."</small>
+          </div>
+          if i < figures.size - 1 { <span class="badge">"Corrected"</span> }
+        </li>
+      }
+    </ol>
   </div>
 }
 

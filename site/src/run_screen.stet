@@ -44,9 +44,9 @@ view RunScreen(id: Text) at "/runs/{id}" in Shell {
           />
         }
       </VerdictReport>
-      :record(record) => <RunRecord record={record} copies={@run.printing.copies}>
+      :record(record) => <RunRecord record={record}>
         if @report.may_settle { <SettleButton run={@run}/> }
-        if @report.may_cancel { <CancelButton run={@run}/> }
+        if @report.may_cancel { <CancelButton run={@run} copies={record.counts_as}/> }
       </RunRecord>
     }
     <History steps={@report.steps}/>
@@ -80,14 +80,14 @@ view ProposalButtons(run: RunCard) {
   }
 }
 
-view CancelButton(run: RunCard) {
+view CancelButton(run: RunCard, copies: Int) {
   live decision = calls.deciding_on(run)
   var is_asking = false
 
   <button on.click={@is_asking = true}>"Cancel this run…"</button>
   if @is_asking {
     <CancelDialog
-      printing={run.printing}
+      copies={copies}
       on.confirm={await Server.ledger.cancel(@decision.seen, value)}
       on.close={@is_asking = false}
     />
