@@ -197,7 +197,7 @@ test "a record shows each figure, oldest first, after a restart and once it's ca
     start([])
 
     both: List<Text> = [
-      "842 copies delivered rita entered this on Mar 1, 2027, 9:00 AM. Corrected",
+      "842 copies delivered rita entered this on Mar 1, 2027, 9:00 AM. Replaced",
       "824 copies delivered rory entered this on Mar 1, 2027, 11:00 AM.",
     ]
 
@@ -247,5 +247,115 @@ test "a late figure goes to the licenses that were charged, and leaves the warni
     tab.reload()
     expect settled[..2] == warnings and tab.texts(css(".settled p")) == settled
     expect figures_shown(tab).size == 2 and tab.count(css(".doubts")) == 0
+  })
+}
+
+// ## The form
+
+const opening = "Enter copies delivered…"
+
+fn save_figure(tab: BrowserTab, typed: Str) {
+  tab.type("Copies delivered", typed)
+  tab.click("Save")
+}
+
+fn copies_shown(tab: BrowserTab) -> List<Text> { tab.texts(css(".deliveries b")) }
+
+test "only rights staff and admins are offered the form, and only for a recorded run"
+    with test_tabs {
+  set_time_limit(2m)
+  play(() => {
+    geology = Geology()
+    (office, address) = (geology.north.office, "/runs/{geology.run_id}")
+    viewers = [signed_in("admin"), copy office.rita, copy office.ed, invited("ray").0]
+    expect viewers.map(it => it.open_tab(address).is_visible(opening)) == [true, true, false, false]
+
+    tab = office.rita.open_tab("/runs/{office.propose(geology.book, in_kenya(10))}")
+    expect not tab.is_visible(opening)
+    office.rita.send(geology.canceling())
+    tab.visit(address)
+    expect not tab.is_visible(opening)
+  })
+}
+
+test "the form keeps what it refuses, and then takes a figure and its correction" with test_tabs {
+  set_time_limit(2m)
+  play(() => {
+    geology = Geology()
+    tab = geology.north.office.rita.open_tab("/runs/{geology.run_id}")
+    tab.click(opening)
+    for typed in ["", "0", "-5", "8.5", "1000000001"] {
+      save_figure(tab, typed)
+      expect tab.value("Copies delivered") == typed
+      expect tab.attribute("Copies delivered", "aria-invalid") == "true"
+    }
+
+    save_figure(tab, "1,001")
+    expect tab.screen().contains("“Volcano”: license NL-9 allows this run up to 1,000.")
+    expect tab.value("Copies delivered") == "1,001"
+    expect geology.left() == [200, 1_200] and copies_shown(tab).is_empty()
+
+    save_figure(tab, "842")
+    tab.click(opening)
+    expect tab.is_visible("The newest figure is 842, from rita.")
+    expect tab.value("Copies delivered") == ""
+    save_figure(tab, "824")
+    expect copies_shown(tab) == ["842 copies delivered", "824 copies delivered"]
+    expect geology.left() == [176, 1_176]
+  })
+}
+
+test "the second of two people with the form open is told, and can then save" with test_tabs {
+  set_time_limit(2m)
+  has_heard = each(true, false)
+  play(() => {
+    geology = Geology()
+    address = "/runs/{geology.run_id}"
+    first = geology.north.office.rita.open_tab(address)
+    second = invited("rory", :rights).0.open_tab(address)
+    for tab in [first, second] { tab.click(opening) }
+
+    // Either the page has had the change and stops the press, or the server has to.
+    if has_heard {
+      save_figure(first, "810")
+      wait(5s)
+      save_figure(second, "820")
+    } else {
+      second.set_network(:late_request(5s), only: "/_calls/deliveries/enter")
+      save_figure(second, "820")
+      save_figure(first, "810")
+      wait(10s)
+      second.set_network(:ok)
+    }
+
+    expect second.is_visible(
+      if has_heard {
+        "That wasn't saved, because this has changed since you opened it. Please check it and try again."
+      } else {
+        "Nothing was saved, since someone else has entered a figure for this run."
+      }
+    )
+
+    expect second.is_visible("The newest figure is 810, from rita.")
+    expect geology.left() == [190, 1_190] and copies_shown(first) == ["810 copies delivered"]
+
+    second.click("Save")
+    expect copies_shown(second) == ["810 copies delivered", "820 copies delivered"]
+  })
+}
+
+test "a figure from before the form was opened doesn't stop it, and a lost reply adds no second"
+    with test_tabs {
+  play(() => {
+    geology = Geology()
+    tab = invited("rory", :rights).0.open_tab("/runs/{geology.run_id}")
+    geology.deliver(842)
+    wait(5s)
+    tab.click(opening)
+    tab.set_network(:lost_reply(1))
+    save_figure(tab, "824")
+    wait(1m)
+    expect copies_shown(tab) == ["842 copies delivered", "824 copies delivered"]
+    expect not tab.is_visible("Copies delivered")
   })
 }

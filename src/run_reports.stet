@@ -39,6 +39,7 @@ pub data RunReport {
   finding: Finding,
   may_cancel: Bool,
   may_settle: Bool,
+  may_enter_figure: Bool,
 }
 
 export query one(user: User, db: State, now: Now, id: Text) -> RunReport {
@@ -52,6 +53,7 @@ export query one(user: User, db: State, now: Now, id: Text) -> RunReport {
     finding: found,
     may_cancel: run.stage() == :recorded and access.may_cancel(user.role, run.printing.date, now),
     may_settle: needs_settling and access.may(user.role, :manage_rights),
+    may_enter_figure: run.stage() == :recorded and access.may(user.role, :manage_rights),
   }
 }
 

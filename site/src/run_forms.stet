@@ -1,6 +1,10 @@
-// The dialogs that change a proposed run, and cancel or settle a recorded one.
-import ../../share/terms { Printing }
+// The dialogs that change a proposed run, and cancel, settle or give a figure to a recorded one.
+import calls
+import ../../share/terms { Copies, Printing }
+import ../../src/deliveries { Figures }
 import ../../src/rows { Reason }
+import ../../src/run_reports { Figure }
+import ../../src/runs { RunCard }
 import ./forms { Field, FormButtons, FormDialog }
 import ./printing_fields { PrintingFields }
 import ./wording
@@ -53,6 +57,29 @@ pub view SettleDialog(on.confirm: Reason, on.close) {
       </p>
       <Field label="Reason" name="reason" required autofocus/>
       <FormButtons submit="Settle" on.cancel={on.close()}/>
+    </form>
+  </FormDialog>
+}
+
+pub view DeliveryDialog(run: RunCard, figures: [Figure], on.close) {
+  // This is here, and not beside the button, so that only a figure since the form opened stops it.
+  live decision = calls.deciding_on(Figures { run_id: run.id, count: figures.size })
+
+  fn save(copies: Copies) {
+    await Server.deliveries.enter(@decision.seen, copies)
+    await on.close()
+  }
+
+  <FormDialog title="What did the printer deliver?" on.close={on.close()}>
+    <form on.submit={await save(form)}>
+      <p>
+        "The order was for {wording.copies(run.printing.copies)}. The run will count as your figure against each of its licenses. Every figure stays on its record, so correct a mistake by entering another."
+      </p>
+      if figures.last() is some(newest) {
+        <p><b>"The newest figure is {newest.copies.with_commas()}, from {newest.name}."</b></p>
+      }
+      <Field label="Copies delivered" name="copies" inputmode="numeric" required autofocus/>
+      <FormButtons submit="Save" on.cancel={on.close()}/>
     </form>
   </FormDialog>
 }

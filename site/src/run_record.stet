@@ -96,7 +96,7 @@ view Deliveries(figures: [Figure]) {
             <b>"{wording.copies(figure.copies)} delivered"</b>
             <small>"{figure.name} entered this on {locale.date_time(figure.at)}."</small>
           </div>
-          if i < figures.size - 1 { <span class="badge">"Corrected"</span> }
+          if i < figures.size - 1 { <span class="badge">"Replaced"</span> }
         </li>
       }
     </ol>

@@ -6,12 +6,12 @@ import router
 import ../../src/account
 import ../../src/ledger
 import ../../src/printed_runs
-import ../../src/run_reports { Step }
+import ../../src/run_reports { Figure, Step }
 import ../../src/runs { RunCard }
 import ./buttons { DeleteButton, confirm_delete }
 import ./layout { Shell }
 import ./record_button { RecordButton }
-import ./run_forms { CancelDialog, ReviseDialog, SettleDialog }
+import ./run_forms { CancelDialog, DeliveryDialog, ReviseDialog, SettleDialog }
 import ./run_record { RunRecord }
 import ./verdict { VerdictReport }
 import ./wording
@@ -45,6 +45,7 @@ view RunScreen(id: Text) at "/runs/{id}" in Shell {
         }
       </VerdictReport>
       :record(record) => <RunRecord record={record}>
+        if @report.may_enter_figure { <DeliveryButton run={@run} figures={record.figures}/> }
         if @report.may_settle { <SettleButton run={@run}/> }
         if @report.may_cancel { <CancelButton run={@run} copies={record.counts_as}/> }
       </RunRecord>
@@ -104,6 +105,15 @@ view SettleButton(run: RunCard) {
       on.confirm={await Server.printed_runs.settle(@decision.seen, value)}
       on.close={@is_asking = false}
     />
+  }
+}
+
+view DeliveryButton(run: RunCard, figures: [Figure]) {
+  var is_entering = false
+
+  <button on.click={@is_entering = true}>"Enter copies delivered…"</button>
+  if @is_entering {
+    <DeliveryDialog run={run} figures={figures} on.close={@is_entering = false}/>
   }
 }
 
