@@ -1,4 +1,5 @@
 import calls { Edit, ExportCall }
+import tasks
 import test_tabs { BrowserTab, css }
 import server/scenarios { kill, start, wait }
 import ./account { signed_in }
@@ -156,6 +157,84 @@ test "a figure is refused after a colleague's, even one that repeats the number"
     geology.deliver(810, after: 1)
     expect geology.deliver(820, after: 1) fails e and e.code == "changed_elsewhere"
     expect geology.left() == [190, 1_190]
+  })
+}
+
+// ## At the same time
+
+test "of three people who enter a figure at once, just one succeeds" {
+  set_time_limit(2m)
+  play(() => {
+    geology = Geology()
+    staff = [copy geology.north.office.rita, invited("rory", :rights).0, signed_in("admin")]
+    figures: List<Copies> = [810, 820, 830]
+    simulate(only: [], () => {
+      statuses = tasks.map_index(3, i => {
+        staff[i].post_call(delivering(geology.run_id, figures[i])).status()
+      })
+
+      expect statuses.sorted() == [200, 400, 400]
+      saved = figures[statuses.find(200) else panic("one succeeded")]
+      expect geology.left() == [1_000 - saved, 2_000 - saved]
+    })
+  })
+}
+
+test "of a figure, a recording and a lower limit that need the same copies, just one succeeds" {
+  set_time_limit(2m)
+  play(() => {
+    geology = Geology()
+    (north, office) = (geology.north, geology.north.office)
+    rory = invited("rory", :rights).0
+    recording = office.recording(office.propose(geology.book, in_kenya(190)))
+    license = north.license_of(north.volcano)
+    cutting = Server.licenses.amend(license.id, Edit.of(license.details, nl_9(for_2030(805))))
+    simulate(only: [], () => {
+      statuses = tasks.map_index(3, i => match i {
+        0 => office.rita.post_call(delivering(geology.run_id, 824)).status()
+        1 => office.ed.post_call(recording).status()
+        else => rory.post_call(cutting).status()
+      })
+
+      expect (statuses, geology.left()) is ([200, 400, 400], [176, 1_176])
+        | ([400, 200, 400], [10, 1_010])
+        | ([400, 400, 200], [5, 1_200])
+    })
+  })
+}
+
+test "a run that's canceled just as it's given a figure gives back every copy" {
+  set_time_limit(2m)
+  play(() => {
+    geology = Geology()
+    (office, canceling) = (geology.north.office, geology.canceling())
+    simulate(only: [], () => {
+      statuses = tasks.map_index(2, i => if i == 0 {
+        office.rita.post_call(delivering(geology.run_id, 824)).status()
+      } else {
+        office.ed.post_call(canceling).status()
+      })
+
+      expect statuses is [200, 200] | [400, 200]
+      expect geology.left() == [1_000, 2_000]
+      expect office.ed.send(Server.run_reports.one(geology.run_id)).finding is :record(record)
+        and record.figures.size == if statuses[0] == 200 { 1 } else { 0 }
+    })
+  })
+}
+
+test "a figure reaches all of its licenses, once, even if the server crashes or its disk fails" {
+  set_time_limit(2m)
+  play(() => {
+    geology = Geology()
+    same_call = geology.north.office.rita.with_header("idempotency-key", "first")
+    _ = simulate(() => same_call.post_call(delivering(geology.run_id, 824)))
+    expect geology.left() is [200, 1_200] | [176, 1_176]
+    same_call.send(delivering(geology.run_id, 824))
+    kill()
+    start([])
+    geology.deliver(825, after: 1)
+    expect geology.left() == [175, 1_175]
   })
 }
 

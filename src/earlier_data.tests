@@ -4,10 +4,11 @@
 // - Fox has F-1, and was recorded in three runs: Biology and Oceans for 2027-02-01, and then
 //   Biology for 2030-06-01.
 // - Glacier has no license, and was added to Biology after those.
-import calls { Seen }
+import calls { Edit, Seen }
 import test_tabs { css }
 import server/scenarios
 import ./agreements
+import ./deliveries { delivering }
 import ./licenses
 import ./main { play_on }
 import ./office { Office, day }
@@ -84,6 +85,21 @@ test "a run that was recorded earlier shows today's owner" with test_tabs {
   })
 }
 
+test "a run that was recorded earlier counts as its order, until it's given a figure" {
+  play(() => {
+    office = Office()
+    (rita, fox) = (office.rita, picture_id(office, "Fox"))
+    uses = rita.send(Server.register.uses_of(fox))
+    ordered = uses.sum(it => Int(it.printing.copies))
+    expect uses.size == 3 and uses.all(it => it.counts_as == it.printing.copies)
+    expect rita.send(Server.licenses.of_picture(fox))[0].printed == ordered
+
+    rita.send(delivering(uses[0].run_id, uses[0].printing.copies + 3))
+    expect rita.send(Server.licenses.of_picture(fox))[0].printed == ordered + 3
+    expect office.statuses() == [:in_doubt, :recorded, :in_doubt]
+  })
+}
+
 // These make their changes before the hourly job has saved any warnings.
 
 test "a run that was printed earlier keeps the warnings that its data gave at the upgrade" {
@@ -130,6 +146,21 @@ test "of saved twins, the first that isn't withdrawn joins an agreement" {
     joined = rita.send(Server.agreements.one(id)).entries.map(it => copy it.standing.license.id)
     expect joined == [twins[if withdrawn == [0] { 1 } else { 0 }].id]
     expect rita.send(Server.licenses.of_picture(volcano.id)).size == 2
+  })
+}
+
+test "a picture is refused if only one of its saved twins is on the agreement's terms" {
+  amended = each(0, 1)
+  play(() => {
+    office = Office()
+    rita = office.rita
+    volcano = rita.send(Server.pictures.one(picture_id(office, "Volcano")))
+    twin = copy rita.send(Server.licenses.of_picture(volcano.id))[amended].license
+    var larger = copy twin.details
+    larger.terms.copy_limit = 1_200
+    _ = rita.send(Server.licenses.amend(twin.id, Edit.of(twin.details, larger)))
+    expect rita.send(Server.agreements.add(volcano.owner_id, [volcano.id], twin.details)) fails e
+      and e.message.contains("a twin on other terms")
   })
 }
 

@@ -6,6 +6,7 @@ import time { Date }
 import server/scenarios { kill, start, wait }
 import ../share/terms { Printing, Terms, Territory }
 import ./agreements { AgreementCard, AgreementSummary }
+import ./deliveries { delivering }
 import ./editions
 import ./forecasts { Forecast, changed_by }
 import ./ledger
@@ -41,6 +42,19 @@ test "and over a mix in which rights staff are busy with agreements" (seed: u64)
       if desk.dice.below(2) == 0 { desk.take_step() } else { desk.take_agreement_step() }
       desk.compare()
       desk.compare_agreements()
+    }
+  })
+}
+
+test "and over a mix in which runs are recorded and delivered back to back" (seed: u64)
+    with scenarios {
+  set_time_limit(5m)
+  play(() => {
+    var desk = Desk(seed)
+    for _ in 0..48 {
+      if desk.dice.below(2) == 0 { desk.take_step() } else { desk.take_delivery_step() }
+      desk.compare()
+      desk.compare_uses()
     }
   })
 }
@@ -117,7 +131,7 @@ fn Desk.take_step(edit self) {
   if @model.licenses.is_empty() { return @add_license(picture_id, "A") }
 
   (run_at, license_at) = (@dice.below(@model.runs.size), @dice.below(@model.licenses.size))
-  match @dice.below(50) {
+  match @dice.below(53) {
     0..=6 => @propose(@draw_printing())
     7..=11 => @record(@model.runs.size - 1)
     12..=14 => @record(run_at)
@@ -134,6 +148,7 @@ fn Desk.take_step(edit self) {
     35..=38 => @record_from_old_screen(run_at)
     39..=40 => @sell(picture_id)
     45..=48 => @settle(run_at)
+    49..=51 => @deliver(run_at)
     else => {
       kill()
       start([])
@@ -210,6 +225,31 @@ fn Desk.settle(edit self, at: Int) {
   reply = @office.rita.post_call(Server.printed_runs.settle(seen_run(run), "Paid for"))
   expect reply.status() == status_for(is_allowed)
   if is_allowed { @model.runs[at].settled_warnings = warnings }
+}
+
+// A figure needs a recorded run, which few of the other steps leave.
+fn Desk.take_delivery_step(edit self) {
+  recorded = @model.runs.filter(it => it.stage == :recorded)
+  if recorded.is_empty() or @dice.below(4) == 0 {
+    @propose(@draw_printing())
+    if not @model.runs.is_empty() { @record(@model.runs.size - 1) }
+  } else {
+    run = @one_of(recorded)
+    @deliver(@model.runs.find(run) else panic("it was just drawn"))
+  }
+}
+
+// Now and then the form was opened before the newest figure.
+fn Desk.deliver(edit self, at: Int) {
+  (copies, run) = (1 + @dice.below(5), @model.runs[at])
+  is_stale = not run.figures.is_empty() and @dice.below(5) == 0
+  var later = copy @model
+  later.runs[at].figures.push(copies)
+  is_allowed = run.stage == :recorded and not is_stale and later.is_within_limits()
+  seen = if is_stale { run.figures.size - 1 } else { run.figures.size }
+  reply = @office.rita.post_call(delivering(run.id, copies, after: seen))
+  expect reply.status() == status_for(is_allowed)
+  if is_allowed { @model = later }
 }
 
 fn Desk.add_license(edit self, picture_id: Str, reference: Reference) {
@@ -448,6 +488,15 @@ fn Desk.compare_agreements(self) {
   }
 }
 
+fn Desk.compare_uses(self) {
+  for picture_id, _ in @model.owner_ids {
+    shown = @office.ed.send(Server.register.uses_of(picture_id))
+    charged = @model.runs.filter(run => run.charged.any(it => it.0 == picture_id))
+    expect shown.map(it => (copy it.run_id, Int(it.counts_as), it.is_canceled)).sorted()
+      == charged.map(run => (copy run.id, run.counts_as(), run.stage == :canceled))
+  }
+}
+
 fn Desk.compare(self) {
   register = @office.ed.send(Server.register.list())
   expect register.map(it => (copy it.standing.license, it.standing.printed))
@@ -469,6 +518,8 @@ fn Desk.compare(self) {
       :record(record) => {
         charged = record.permissions.map(it => (copy it.picture.id, copy it.license.id))
         expect run.stage != :proposed and charged.sorted() == run.charged
+        expect record.figures.map(it => Int(it.copies)) == run.figures
+        expect record.counts_as == run.counts_as()
         expect as_in_model(record.doubts) == @model.warnings(run)
         expect record.settled.map(it => as_in_model(it.doubts)) == run.settled_warnings
         for it in record.permissions { compare_owner(@model, run, it) }

@@ -26,6 +26,7 @@ pub data Agreement {
 }
 
 // `charged` has each picture's id, with its license's. `owner_ids` is who owned them at recording.
+// `figures` are the copies delivered, oldest first.
 pub data Run {
   id: Text,
   edition_id: Text,
@@ -35,7 +36,10 @@ pub data Run {
   owner_ids: Map<Text, Text> = Map(),
   warnings_when_printed: List<(Text, Cause)> = [],
   settled_warnings: List<(Text, Cause)>? = none,
+  figures: List<Int> = [],
 }
+
+pub fn Run.counts_as(self) -> Int { @figures.last() else @printing.copies }
 
 // One picture in one paragraph of a letter.
 pub data Asked { run_id: Text, printing: Printing, picture_id: Text }
@@ -65,12 +69,14 @@ fn Model.printings_under(self, license: License) -> List<Printing> {
 }
 
 pub fn Model.printed(self, license: License) -> Int {
-  @printings_under(license).sum(it => Int(it.copies))
+  @runs_under(license).filter(run => run.stage == :recorded).sum(run => run.counts_as())
 }
 
 pub fn Model.copies_left(self, license: License) -> Int {
   license.terms.copy_limit - @printed(license)
 }
+
+pub fn Model.is_within_limits(self) -> Bool { @licenses.all(it => @copies_left(it) >= 0) }
 
 fn gaps_in_place_and_time(terms: Terms, printing: Printing) -> List<Gap> {
   var gaps = List<Gap>()
