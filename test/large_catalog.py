@@ -1,7 +1,7 @@
 #!/usr/bin/env python3
 """Fills the built server with a large catalog, and has twenty runs race for the same licenses.
 Then it writes to an agency that owns all of an edition's pictures, and takes an agreement of 2,000
-pictures through its whole life."""
+pictures through its whole life. The runs that win the race are given delivered figures."""
 import json
 import os
 import subprocess
@@ -85,6 +85,26 @@ def timed(export, **arguments):
     return result
 
 
+def try_to_deliver(run, copies):
+    try:
+        call("deliveries/enter", seen={"run_id": run["id"], "count": 0}, copies=copies)
+        return True
+    except error.HTTPError as refusal:
+        faults = json.load(refusal)["message"].splitlines()[1:]
+        assert len(faults) == PICTURES_IN_EDITION, faults[:1]
+        return False
+
+
+def race_for_last_copies(recorded):
+    """Each license has 500 copies left, which is enough for two runs to be 200 over."""
+    are_saved = at_once(lambda run: try_to_deliver(run, 1200), recorded)
+    assert sum(are_saved) == 2
+    run_id = recorded[are_saved.index(True)]["id"]
+    timed("deliveries/enter", seen={"run_id": run_id, "count": 1}, copies=1300)
+    printed = sorted(entry["standing"]["printed"] for entry in call("register/list"))
+    assert printed == [0] * (PICTURES - PICTURES_IN_EDITION) + [7500] * PICTURES_IN_EDITION
+
+
 def race_for_licenses():
     owners = at_once(lambda n: call("owners/add", details={"name": f"Owner {n}"}), range(200))
     pictures = at_once(lambda n: add_picture(n, owners[n % len(owners)]), range(PICTURES))
@@ -98,6 +118,7 @@ def race_for_licenses():
     assert len(timed("register/by_picture")) == PICTURES
 
     recorded = [row["run"] for row in call("runs/list") if row["status"] == "recorded"]
+    race_for_last_copies(recorded)
     start = time.monotonic()
     at_once(lambda run: call("ledger/cancel", seen=run, reason="Postponed"), recorded)
     print(f"canceling {len(recorded)} runs took {time.monotonic() - start:.3f} s")
