@@ -14,6 +14,44 @@ import ./state { State, stamp }
 pub data Figures { run_id: Text, count: Int }
 
 export mutation enter(edit db: State, edit tx: Tx, seen: Seen<Figures>, copies: Copies) {
+  spec run_id = seen.value.run_id
+  spec earlier = (old db).deliveries.row(run_id) else []
+
+  // Nothing else stops a figure, neither a date nor a withdrawal.
+  claim succeeds
+    == (access.may(old tx.role, :manage_rights)
+      and (old db).runs.row(run_id)?.stage() == :recorded
+      and seen.value.count == earlier.size
+      and every key: (Text, Text) {
+        if key.0 == run_id { has_room(old db, key, copies) }
+      })
+
+  // The figure that was sent follows the earlier ones, and no other run gets one.
+  claim db.deliveries.differs_only_at(old db.deliveries, run_id)
+  claim if succeeds {
+    db.deliveries.row(run_id) is some(all)
+      and all.size == earlier.size + 1
+      and all[earlier.size].copies == copies
+  }
+
+  // It changes no run, picture, license, warning or settlement.
+  claim identical(db, State {
+    ..old db,
+    deliveries: db.deliveries,
+    charges: db.charges,
+    printed: db.printed,
+  })
+
+  claim if succeeds {
+    every key: (Text, Text) {
+      if key.0 == run_id {
+        is_recounted(old db, db, key, copies)
+      } else {
+        db.charges.row(key) == (old db).charges.row(key)
+      }
+    }
+  }
+
   access.permit(tx.role, :manage_rights)
   id = seen.value.run_id
   run = runs.saved(db, id)
@@ -26,16 +64,63 @@ export mutation enter(edit db: State, edit tx: Tx, seen: Seen<Figures>, copies: 
   )
 
   keys = db.charges.keys_in(:under(id))
-  faults = keys.filter_map(key => fault(db, key, copies))
-  if not faults.is_empty() { fail refusal_for(faults) }
-
+  check_room(db, keys, copies)
   figures.push(Delivery { copies, stamp: stamp(tx) })
   db.deliveries.put(id, figures)
-  for key in keys { recount(edit db, key, copies) }
+  for done, key in keys {
+    invariant every i in 0..done { is_recounted(old db, db, keys[i], copies) }
+    invariant every other: (Text, Text) {
+      keys[..done].has(other) or db.charges.row(other) == (old db).charges.row(other)
+    }
+
+    invariant every license_id: Text {
+      if db.licenses.row(license_id) is some(license)
+          and not keys[..done].has((id, license.picture_id)) {
+        db.printed.row(license_id) == (old db).printed.row(license_id)
+      }
+    }
+
+    invariant every license_id: Text {
+      db.printed.row(license_id) == (old db).printed.row(license_id)
+        or (db.licenses.row(license_id) is some(license)
+          and (db.printed.row(license_id) else 0) <= license.details.terms.copy_limit)
+    }
+
+    prove has_room(old db, key, copies)
+    recount(edit db, key, copies)
+  }
+}
+
+// With that many copies in place of this charge's, its license would be within its limit.
+spec fn has_room(db: State, key: (Text, Text), copies: Copies) -> Bool {
+  charge = db.charges.row(key) else return true
+  license = db.licenses.row(charge.license_id) else return false
+  (db.printed.row(charge.license_id) else 0) - charge.copies() + copies
+    <= license.details.terms.copy_limit
+}
+
+spec fn is_recounted(before: State, after: State, key: (Text, Text), copies: Copies) -> Bool {
+  charge = before.charges.row(key) else return after.charges.row(key) is none
+  after.charges.row(key) == Charge { ..charge, delivered: copies }
+}
+
+fn check_room(db: State, keys: [(Text, Text)], copies: Copies) {
+  claim succeeds == every key in keys { has_room(db, key, copies) }
+
+  var faults = List<Text>()
+  for done, key in keys {
+    invariant faults.is_empty() == every i in 0..done { has_room(db, keys[i], copies) }
+
+    if fault(db, key, copies) is some(why) { faults.push(why) }
+  }
+
+  if not faults.is_empty() { fail refusal_for(faults) }
 }
 
 // Says so if this charge's license hasn't room for that many copies of its run.
 fn fault(db: State, key: (Text, Text), copies: Copies) -> Text? {
+  claim (succeeds and result is none) == has_room(db, key, copies)
+
   charge = db.charges.get(key) else panic("its key was just listed")
   room = licenses.grant(db, charge.license_id).copies_left() + charge.copies()
   if copies <= room { return none }
@@ -53,6 +138,15 @@ fn refusal_for(faults: [Text]) -> calls.CallError {
 
 fn recount(edit db: State, key: (Text, Text), copies: Copies) {
   charge = db.charges.get(key) else panic("its key was just listed")
+
+  // A proof starts from any rows at all, so it needs to be told what the invariants keep true.
+  license = db.licenses.get(charge.license_id) else panic("an invariant keeps it on file")
+  if charge.is_canceled
+      or license.picture_id != key.1
+      or not charge.is_within(license.details.terms) {
+    panic("the invariants keep a recorded run's charges standing, and within their licenses")
+  }
+
   printed = db.printed.get(charge.license_id) else 0
   db.printed.put(charge.license_id, printed - charge.copies() + copies)
   db.charges.put(key, Charge { ..charge, delivered: copies })

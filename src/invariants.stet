@@ -1,5 +1,6 @@
 // What has to be true of all the saved rows together. state.stet names each of these, and tests it
 // on the rows that a change has touched.
+import ../share/terms { Copies }
 import ./rows { License }
 import ./state { State }
 
@@ -114,6 +115,41 @@ pub fn canceled_runs_hold_no_copies(before: State, after: State) -> Bool {
   })
 }
 
+// This doesn't ask State.newest_figure, or a mistake there would change the rule with the code.
+pub spec fn last_figure(db: State, run_id: Str) -> Copies? {
+  figures = db.deliveries.row(run_id) else return none
+  if figures.size == 0 { none } else { some(figures[figures.size - 1].copies) }
+}
+
+// Each charge says just what its run and that run's figures do, and no proposal has a figure.
+pub spec fn charges_hold(db: State) -> Bool {
+  (every key: (Text, Text) {
+    if db.charges.row(key) is some(charge) {
+      db.runs.row(key.0) is some(run)
+        and run.recorded is not none
+        and charge.is_canceled == (run.canceled is not none)
+        and charge.printing == run.printing
+        and charge.delivered == last_figure(db, key.0)
+    }
+  })
+    and every id: Text {
+      if db.deliveries.row(id) is not none { db.runs.row(id)?.recorded is not none }
+    }
+}
+
+pub proof fn charges_hold_on_a_new_server() { claim charges_hold(State {}) }
+
+// A license's total is the sum of its charges' copies. So it's the sum of its runs that aren't
+// canceled, each at its newest figure, or at the copies ordered if it has none.
+pub proof fn a_charge_counts_as_its_run(db: State, key: (Text, Text)) {
+  require charges_hold(db)
+  claim if db.charges.row(key) is some(charge) {
+    db.runs.row(key.0) is some(run)
+      and charge.copies()
+        == if run.canceled is none { last_figure(db, key.0) else run.printing.copies } else { 0 }
+  }
+}
+
 pub fn charges_follow_figures(before: State, after: State) -> Bool {
   changed_charges_follow = after.charges.all_changes(before.charges, (key, _, now) => {
     now is none or now?.delivered == after.newest_figure(key.0)
@@ -121,8 +157,13 @@ pub fn charges_follow_figures(before: State, after: State) -> Bool {
 
   changed_charges_follow and after.deliveries.all_changes(before.deliveries, (id, _, _) => {
     newest = after.newest_figure(id)
+    after.charges.all().under(id).values().all(it => it.delivered == newest)
+  })
+}
+
+pub fn figures_have_runs(before: State, after: State) -> Bool {
+  after.deliveries.all_changes(before.deliveries, (id, _, _) => {
     after.runs.get(id)?.recorded is not none
-      and after.charges.all().under(id).values().all(it => it.delivered == newest)
   })
 }
 

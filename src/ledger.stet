@@ -203,6 +203,9 @@ export mutation cancel(edit db: State, edit tx: Tx, seen: Seen<RunCard>, reason:
 
     refund(edit db, id, key.1)
   }
+
+  // The loop has left no charge of this run behind.
+  prove every picture_id: Text { db.charges.row((id, picture_id))?.is_canceled != false }
 }
 
 fn refund(edit db: State, run_id: Str, picture_id: Str) {

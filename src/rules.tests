@@ -1,5 +1,6 @@
 // These break the rules about runs on purpose, starting from the sample in state.tests.
 import ../share/terms { Copies, Printing, Terms }
+import ./invariants
 import ./office { day, for_2027, in_june }
 import ./rows { Cancellation, Delivery, Doubt, License, Settlement, Stamp }
 import ./state { broken_after, broken_by, by_ann, edition_with, license_for, proposal_for }
@@ -257,4 +258,15 @@ test "a run is charged at its newest figure, within its licenses' limits" {
   expect broken_by(:rights, db => force_figures(edit db, [figure(100)])) == ""
   expect broken_by(:rights, db => force_figures(edit db, [figure(101)]))
     == "a license's copies never exceed its limit"
+}
+
+// A change would break a rule before it got to this, so it's tested as a start would test it.
+test "a figure's run is recorded" {
+  var db = State {}
+  db.deliveries.put("done", [figure(42)])
+  expect not invariants.figures_have_runs(State {}, db)
+  db.runs.put("done", proposal_for("biology"))
+  expect not invariants.figures_have_runs(State {}, db)
+  db.runs.put("done", recorded_run(in_june(40)))
+  expect invariants.figures_have_runs(State {}, db)
 }

@@ -176,6 +176,9 @@ pub State is saved_state.Stored {
 
       // No change relies on the invariant's guard to keep it from reaching only some licenses.
       proved require if invariants.agreements_hold(before) { invariants.agreements_hold(after) }
+
+      // Nor to keep a figure from reaching only some of a run's charges.
+      proved require if invariants.charges_hold(before) { invariants.charges_hold(after) }
     }
   }
 
@@ -245,6 +248,10 @@ pub State is saved_state.Stored {
     )
     proved require kept_limits
 
+    kept_runs =
+      checks.keeps_rule("a figure's run is recorded", invariants.figures_have_runs(before, after))
+    proved require kept_runs
+
     checks.guard_rule(
       "a run is charged at its newest figure",
       invariants.charges_follow_figures(before, after),
@@ -261,6 +268,11 @@ pub State is saved_state.Stored {
     // Whatever is saved, or found at a start, has every license in step with its agreement.
     proved require if invariants.agreements_hold(before) and checks.have_passed() {
       invariants.agreements_hold(after)
+    }
+
+    // And every charge in step with its run.
+    proved require if invariants.charges_hold(before) and checks.have_passed() {
+      invariants.charges_hold(after)
     }
   }
 }
