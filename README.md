@@ -2,7 +2,7 @@
 
 A web app that shows whether a textbook edition can be printed, and which picture licenses are holding it back.
 
-- **Rights staff** list owners, pictures and licenses. For each owner they see what's needed across all the blocked runs, and get a letter that asks for it. A contract for many pictures is entered once, as an agreement, and is amended or withdrawn as a whole. A register shows which licenses are running out. They also settle the warnings on a run that has been printed.
+- **Rights staff** list owners, pictures and licenses. For each owner they see what's needed across all the blocked runs, and get a letter that asks for it. A contract for many pictures is entered once, as an agreement, and is amended or withdrawn as a whole. A register shows which licenses are running out. They also enter how many copies the printer delivered, which a run then counts as, and settle the warnings on a run that has been printed.
 - **Production editors** choose an edition's pictures, and propose a run for a country and a date. It's either cleared for recording, or its blocking pictures are listed by owner, with what each license lacks. A recorded run has a printable record and a list of credits.
 - **Readers** can look, and check whether a run would clear.
 - **Admins** can do everything, and invite the rest. Any admin can demote or disable another.
@@ -21,15 +21,16 @@ Then open http://127.0.0.1:8081 and sign in. The server starts without those set
 ## Data from an earlier release
 Earlier data doesn't say when an edition or a license changed. So **a run whose date passed before the upgrade keeps the warnings that its edition and licenses give at the upgrade.** Some of those may be about changes that were made after printing, and rights staff can settle them.
 
-Runs that were recorded earlier show each picture's owner as it is today. Licenses that were entered twice still work, and are marked "Entered twice?". Earlier licenses are single, and one joins an agreement that's entered with its reference and terms. Going back to an earlier release takes a backup.
+Runs that were recorded earlier show each picture's owner as it is today. Licenses that were entered twice still work, and are marked "Entered twice?". Earlier licenses are single, and one joins an agreement that's entered with its reference and terms. Earlier runs count as their order until they're given a figure. Going back to an earlier release takes a backup.
 
 ## What's proved
 About every change that the server can make, so for any order of editors and rights staff (src/state.stet). Each but the last is also checked before a change is saved.
 
-- A run is only recorded with one license for each of its edition's pictures. That license is for that picture, isn't withdrawn, includes the country and the date, and is charged all of the copies.
-- A license's count is the sum of the copies charged to it by every edition, and never exceeds its limit.
+- A run is only recorded with one license for each of its edition's pictures. That license is for that picture, isn't withdrawn, includes the country and the date, and is charged all of the copies ordered.
+- A license's count is the sum of the runs charged to it by every edition that aren't canceled, each at its newest delivered figure, or at the copies ordered if it has none. It never exceeds its limit.
+- Only rights staff or an admin enter a figure, in their own name, and for a recorded run that isn't canceled. No figure is ever changed or removed.
 - No amendment or deletion of a license leaves a recorded run uncovered.
-- A recorded run can only be canceled. That gives back its copies to every one of its licenses, and copies come back in no other way.
+- A recorded run can only be given a figure or be canceled. Canceling gives back what it counts as to every one of its licenses. Copies come back in no other way than that or a lower figure.
 - Owners, pictures, licenses, agreements, fees, editions and runs are only changed by the roles that NOTES.md names, and no run is recorded after its date. Just when a day ends is only tested.
 - An owner isn't deleted while it has pictures or agreements, a picture while it has a license or an edition, or an edition while it has runs.
 - No change puts a picture in an edition twice.
@@ -59,6 +60,13 @@ About recording (src/recording_proof.stet, src/ledger.stet, src/records.stet and
 - A recorded run's warnings are about just the pictures whose licenses are withdrawn, and those in its edition that it wasn't cleared with. Once its date has passed, they're the ones that it had then. Its status is "Look again" exactly when it has one and isn't settled. The titles beside them, and what a settled run's record shows, are only tested.
 - Settling changes no run, picture, license or count, and settles no other run.
 
+About delivered figures (src/deliveries.stet).
+
+- A figure from rights staff or an admin, for a recorded run that isn't canceled, is refused exactly when the run hasn't the number of figures that the page sent as seen, or one of its licenses would go over its limit. So neither a date nor a withdrawal stops it.
+- The number that was sent becomes the run's newest figure, and each of its charges takes it. No other run's figures or charges change, and nor does any run, picture, license, warning or settlement.
+
+That the form stops a press after a colleague's figure, that a refusal names each license at fault, and what a record, a picture's list of runs and the spreadsheet show of a figure, are only tested.
+
 About agreements (src/agreements.stet, src/agreement_terms.stet and src/licenses.stet).
 
 - No license in a withdrawn agreement counts toward clearing a run, or is chosen for one.
@@ -85,21 +93,22 @@ The proofs take Stet's store at its word, including that it makes changes one at
 Each change is checked for these two before it's saved: that only an admin sets someone else's name, and that no two owners have the same name.
 
 ## What's only tested
-Everything on the page; that asking for a verdict gets one, and that a check and a run's screen pass on all of it; that a fair change other than a recording is accepted; the other statuses, records, letters, who counts as asked, and the spreadsheet; and accounts.
+Everything on the page; that asking for a verdict gets one, and that a check and a run's screen pass on all of it; that a fair change other than a recording or a figure is accepted; the other statuses, records, letters, who counts as asked, and the spreadsheet; and accounts.
 
-- src/mixed_work.tests compares the server with a plain model after each step of a drawn mix of proposing, recording, canceling, settling, amending, withdrawing, selling pictures and writing to owners, on editions that share pictures of several licenses each. Some of its recordings are from old screens. A second mix adds every change to an agreement, and compares each forecast with what saving then does.
+- src/mixed_work.tests compares the server with a plain model after each step of a drawn mix of proposing, recording, entering figures, canceling, settling, amending, withdrawing, selling pictures and writing to owners, on editions that share pictures of several licenses each. Some of its recordings are from old screens. A second mix adds every change to an agreement, and compares each forecast with what saving then does. A third is mostly recordings and figures.
 - src/earlier_data.tests starts the server on a small store that an earlier release wrote, which is in test/earlier_data.
 - src/access.tests has each role, a disabled member and a signed-out one try the calls, the spreadsheet and the previews.
 - src/deals.tests checks that an editor, a reader and a visitor are sent the same whatever a fee and its notes are, whether they're blank, and whether they were ever entered.
 - Other scenes cover colleagues who race, screens that are out of date, lost replies, crashes and dates that pass.
-- test/large_catalog.py races twenty runs on the built server, with 2,000 pictures, and then cancels those that won. It also sends a letter about 40 runs of 600 pictures, and checks that no list is much slower for it. Then it enters, amends, withdraws and deletes agreements of 2,000 pictures.
+- test/large_catalog.py races twenty runs on the built server, with 2,000 pictures, races figures for the copies that are left, and then cancels the runs that won. It also sends a letter about 40 runs of 600 pictures, and checks that no list is much slower for it. Then it enters, amends, withdraws and deletes agreements of 2,000 pictures.
 
 ## Finding your way
-Start at src/clearance.stet, which is the brief's rule. src/rows.stet has what's saved, src/state.stet the rules about it, and src/ledger.stet records runs. src/agreements.stet keeps many licenses on one set of terms. The page starts in site/src/app.stet. src/sample_press.tests fills a scene with a small catalog, for screenshots.
+Start at src/clearance.stet, which is the brief's rule. src/rows.stet has what's saved, src/state.stet the rules about it, and src/ledger.stet records runs. src/deliveries.stet recounts one at what was delivered. src/agreements.stet keeps many licenses on one set of terms. The page starts in site/src/app.stet. src/sample_press.tests fills a scene with a small catalog, for screenshots.
 
 The page uses Stet's look, data tables, dialogs, tabs, menus, toasts, tooltips, comboboxes, uploads and zoomable. It leaves these:
 
 - A data table for blocking pictures, since each has a row for every one of its licenses, and none should be hidden by a filter or a page.
+- A data table for a run's delivered figures, since they're a short history that's always in one order.
 - A data table's selection for choosing pictures, since a new search drops the ticks. An agreement's form draws its own boxes in a data table.
 - sortable, panes and tree_view, since an edition's pictures have no order, and each screen is one flat list or record.
 - shortcuts, since no action is frequent enough to need a key.
