@@ -200,17 +200,25 @@ export mutation cancel(edit db: State, edit tx: Tx, seen: Seen<RunCard>, reason:
   keys = db.charges.keys_in(:under(id))
   for done, key in keys {
     invariant every i in 0..done { db.charges.row(keys[i])?.is_canceled == true }
+    invariant every other: (Text, Text) {
+      db.charges.row(other) == (old db).charges.row(other)
+        or (other.0 == id
+          and (old db).charges.row(other) is some(was)
+          and db.charges.row(other) == Charge { ..was, is_canceled: true })
+    }
 
-    refund(edit db, id, key.1)
+    refund(edit db, key)
   }
 
   // The loop has left no charge of this run behind.
-  prove every picture_id: Text { db.charges.row((id, picture_id))?.is_canceled != false }
+  prove every key: (Text, Text) {
+    if key.0 == id and db.charges.row(key) is some(charged) { charged.is_canceled }
+  }
 }
 
-fn refund(edit db: State, run_id: Str, picture_id: Str) {
-  charged = db.charges.get((run_id, picture_id)) else panic("its key was just listed")
+fn refund(edit db: State, key: (Text, Text)) {
+  charged = db.charges.get(key) else panic("its key was just listed")
   printed = db.printed.get(charged.license_id) else 0
   db.printed.put(charged.license_id, printed - charged.copies())
-  db.charges.put((run_id, picture_id), Charge { ..charged, is_canceled: true })
+  db.charges.put(key, Charge { ..charged, is_canceled: true })
 }
