@@ -24,76 +24,91 @@ Earlier data doesn't say when an edition or a license changed. So **a run whose 
 Runs that were recorded earlier show each picture's owner as it is today. Licenses that were entered twice still work, and are marked "Entered twice?". Earlier licenses are single, and one joins an agreement that's entered with its reference and terms. Earlier runs count as their order until they're given a figure. Going back to an earlier release takes a backup.
 
 ## What's proved
-About every change that the server can make, so for any order of editors and rights staff (src/state.stet). Each but the last is also checked before a change is saved.
+The proofs are about the server. These gaps apply to all of them:
+
+- The page is only tested, both what its forms send and what its screens show. So are the names, titles and terms that the server puts in its replies.
+- Runs are judged by what's saved. That owners, pictures, licenses, agreements, editions and proposals are saved just as they were entered is only tested. So is that withdrawing one license, or canceling a run, takes effect.
+- They don't say that a fair request is accepted, except for recording a run and entering a figure.
+- They trust Stet's store, including that it makes changes one at a time, and trust sign-in to give the caller's role. They leave out calls that panic, and say nothing of timing.
+
+### Every change
+These hold for any order of people's changes (src/state.stet). Each but the last is also checked before a change is saved.
 
 - A run is only recorded with one license for each of its edition's pictures. That license is for that picture, isn't withdrawn, includes the country and the date, and is charged all of the copies ordered.
-- A license's count is the sum of the runs charged to it by every edition that aren't canceled, each at its newest delivered figure, or at the copies ordered if it has none. It never exceeds its limit.
+- A license's count is the sum of its runs that aren't canceled, across every edition. Each counts as its newest delivered figure, or as the copies ordered if it has none.
+- That count never exceeds the license's limit. A figure that would take it over is refused, so more books can exist than are counted.
 - Only rights staff or an admin enter a figure, in their own name, and for a recorded run that isn't canceled. No figure is ever changed or removed.
 - No amendment or deletion of a license leaves a recorded run uncovered.
-- A recorded run can only be given a figure or be canceled. Canceling gives back what it counts as to every one of its licenses. Copies come back in no other way than that or a lower figure.
-- Owners, pictures, licenses, agreements, fees, editions and runs are only changed by the roles that NOTES.md names, and no run is recorded after its date. Just when a day ends is only tested.
+- A recorded run is never edited or deleted. Once it's canceled, each of its licenses has back all that the run counted as. Copies only come back by that or by a lower figure.
+- Owners, pictures, licenses, agreements, fees, editions and runs are only changed by the roles that NOTES.md names.
+- No run is recorded after its date has passed. Just when a day ends is only tested.
 - An owner isn't deleted while it has pictures or agreements, a picture while it has a license or an edition, or an edition while it has runs.
 - No change puts a picture in an edition twice.
-- No change makes a new pair of twins. That references are compared without their capitals and spacing is only tested.
+- No change makes a new pair of twins, which are two licenses of one picture with the same reference that share a country and a day. Comparing references is only tested. It ignores capitals and extra spaces, but takes "NL 9" and "NL9" to be different.
 - Every license in an agreement has that agreement's reference and terms, and is withdrawn whenever the agreement is. So a change reaches all of them or none.
 - An agreement stays with the owner who granted it.
 - A run is only settled by rights staff or an admin, once, after its date has passed, and if it has warnings. A settlement is never changed or removed.
-- Once a run's date has passed, no change adds or removes one of its warnings. They stop showing only if it's canceled or settled.
+- Once a run's date has passed, no change adds or removes one of its warnings. They end only if it's canceled or settled.
 
-About the verdict, from the saved rows to the answer that the server works out (src/verdicts.stet and src/clearance.stet).
+### Verdicts
+These are in src/verdicts.stet and src/clearance.stet.
 
-- A run is cleared exactly when its date hasn't passed, its edition has pictures, and each of them has a single saved license that covers all of it. That goes for a proposal's verdict, a check, and the status that's worked out for the lists of runs. If only the licenses fall short, the verdict is that it's blocked.
-- Every picture that has no such license is listed under its own owner, and no other is listed.
-- Each license of a listed picture is shown with the copies that it has left, and with just the reasons that are true of it: withdrawn, wrong country, not started, ended, or too few copies.
-- Every other picture is shown with the covering license that ends soonest, and on a tie with the lowest id, and with the copies that it would have left. That ids follow the order of entry is only tested.
+- A run is cleared exactly when its date hasn't passed, its edition has pictures, and each picture has one license that covers the whole run. If only the licenses fall short, it's blocked.
+- Every picture that has no such license is listed under its own owner, and no other is listed. That no owner or picture is repeated is proved of the grouping, and only tested of the finished verdict.
+- Each license of a listed picture comes with the copies that it has left, and with just the reasons that are true of it: withdrawn, wrong country, not started, ended, or too few copies.
+- Every other picture comes with the covering license that ends soonest, and the copies that it would have left. That a tie goes to the one that was entered first is only tested.
 - "A run of up to N would clear" is exact.
-- Grouping repeats no owner or picture. That's proved of clearance.stet's answer, and copying it into the verdict is only tested.
 
-These go by ids. That the right names, titles and terms are put beside them is only tested.
+Whether a run is cleared is also proved of a check, a proposal's screen and the status that's worked out for the lists of runs. That the rest of a verdict reaches them, an owner's screen and the letters is only tested.
 
-About recording (src/recording_proof.stet, src/ledger.stet, src/records.stet and src/printed_runs.stet).
+### Recording and warnings
+These are in src/recording_proof.stet, src/ledger.stet, src/records.stet and src/printed_runs.stet.
 
 - If an editor or an admin opens a proposal and records it before anything changes, it's refused exactly when it wasn't shown as cleared. Each picture is charged to the very license that was shown.
-- Whatever has changed meanwhile, nothing is charged to a license that the page didn't send as shown. If the run and its pictures are the same, and it's still cleared on those licenses, it's recorded. That the page sends the licenses that it showed, and stops a press if one was swapped on the screen, is only tested.
-- Each charge keeps the name that its picture's owner had at recording. Showing it in the record and the credit line, and adding today's name, are only tested.
+- Whatever has changed meanwhile, a run is only charged to licenses that the page says it showed. It's still recorded if it's cleared, it and its pictures are the same, and each picture would be charged to the license that was shown.
+- A record keeps the name that each picture's owner had at recording. Showing that name, and adding today's, are only tested.
 - Recording charges no other picture or run, and canceling a run changes no other run.
-- A recorded run's warnings are about just the pictures whose licenses are withdrawn, and those in its edition that it wasn't cleared with. Once its date has passed, they're the ones that it had then. Its status is "Look again" exactly when it has one and isn't settled. The titles beside them, and what a settled run's record shows, are only tested.
+- A recorded run has a warning for each picture whose license is withdrawn, for each in its edition that it wasn't cleared with, and for no other. Once its date has passed, it has the ones that it had then.
+- A run's status is "Look again" exactly when it has a warning, and isn't settled or canceled.
 - Settling changes no run, picture, license or count, and settles no other run.
 
-About delivered figures (src/deliveries.stet).
+### Delivered figures
+These are in src/deliveries.stet.
 
-- A figure from rights staff or an admin, for a recorded run that isn't canceled, is refused exactly when the run hasn't the number of figures that the page sent as seen, or one of its licenses would go over its limit. So neither a date nor a withdrawal stops it.
-- The number that was sent becomes the run's newest figure, and each of its charges takes it. No other run's figures or charges change, and nor does any run, picture, license, warning or settlement.
+- Rights staff or an admin can enter a figure for any recorded run that isn't canceled, whatever its date, and even if a license is withdrawn. It's refused in just two cases: the page is out of date about the run's figures, or one of its licenses would go over its limit.
+- The number that was sent becomes the run's newest figure, and counts against each of its licenses. Nothing else changes, in that run or any other.
 
-That the form stops a press after a colleague's figure, that a refusal names each license at fault, and what a record, a picture's list of runs and the spreadsheet show of a figure, are only tested.
+That a refusal names each license at fault is only tested. So are the figures and counts in a record, a picture's screen, an agreement, the register and the spreadsheet.
 
-About agreements (src/agreements.stet, src/agreement_terms.stet and src/licenses.stet).
+### Agreements
+These are in src/agreements.stet, src/agreement_terms.stet and src/licenses.stet.
 
 - No license in a withdrawn agreement counts toward clearing a run, or is chosen for one.
-- An entry or addition that's accepted leaves each picture that was sent with a license in the agreement. Those pictures are its owner's, and it isn't withdrawn. No other picture's license changes, and none is taken from another agreement.
-- A license that joins keeps its id, its count, its runs, its fee and notes, and any withdrawal. That only one on the same terms joins, and which of several, are only tested.
-- An amendment that's accepted changes the reference and terms of all the agreement's licenses, and nothing else about them or any other license.
-- Withdrawing or reinstating an agreement touches no other license, and leaves withdrawn any that's marked as withdrawn alone.
+- Pictures only join an agreement that isn't withdrawn, and only if they belong to the owner who granted it. Each then has a license in it. No other picture's license changes, and none is taken from another agreement.
+- A license that was already on file and joins keeps its count, its runs, its fee and notes, and any withdrawal. That only one on the same terms joins, and which of several, are only tested.
+- An amendment changes the reference and terms of all the agreement's licenses, and nothing else about them or any other license.
+- Withdrawing or reinstating an agreement touches no other license, and leaves withdrawn any that was withdrawn alone.
 - Separating a license changes nothing else about it. Deleting an agreement deletes just its own licenses.
 
-That a fair change to an agreement is accepted, that the calls for entering, adding and amending pass what was sent to agreement_terms.stet, and that a refusal names every picture at fault, are only tested. So is the form's forecast, which makes the real change on a copy of the rows and then compares each proposal's status.
+That a refusal names every picture at fault is only tested, and so is the form's forecast of which proposals would change.
 
-About twins (src/twins.stet).
+### Twins
+These are in src/twins.stet.
 
-- An entry or amendment is refused as a twin only if it would make a new pair, and a license counts as entered twice exactly when neither it nor some twin of it is withdrawn. Showing that mark is only tested.
+- Entering or amending a single license is refused as a twin only if it would make a new pair. An agreement is stricter: it also refuses a picture that has twins from an earlier release, unless all of them could join. That's only tested.
+- A license counts as entered twice exactly when it has a twin, and neither is withdrawn.
 
-About fees and notes (src/privacy.stet and src/access.stet).
+### Fees and notes
+These are in src/privacy.stet and src/access.stet.
 
-- Entering, changing or removing the fee or notes of a license or an agreement makes no difference to any query's reply or refusal, for anyone but rights staff and admins. That covers the queries listed in privacy.stet, which today is all but the admins' list of people.
-- Only the calls that show them and edit them can read them, and each succeeds only for rights staff or an admin. That an edit's refusal gives nothing away is only tested, and so is that no mutation, spreadsheet or preview shows whether there are any.
-
-The proofs take Stet's store at its word, including that it makes changes one at a time, and trust sign-in to give the caller's role. They're about calls that end without a panic, and say nothing of timing.
+- What an editor or a reader is sent when they look something up doesn't depend on any fee or notes, or on whether there are any. That's proved of the queries listed in privacy.stet, which today is all but the admins' list of people. For changes, the spreadsheet and previews, it's only tested.
+- Only the calls that show and edit fees and notes can read them, and those succeed only for rights staff or an admin.
 
 ## What's checked, but not proved
 Each change is checked for these two before it's saved: that only an admin sets someone else's name, and that no two owners have the same name.
 
 ## What's only tested
-Everything on the page; that asking for a verdict gets one, and that a check and a run's screen pass on all of it; that a fair change other than a recording or a figure is accepted; the other statuses, records, letters, who counts as asked, and the spreadsheet; and accounts.
+Besides the gaps named above: every status but "Cleared" and a run's "Look again", what a record shows, letters, who counts as asked, the spreadsheet, and accounts.
 
 - src/mixed_work.tests compares the server with a plain model after each step of a drawn mix of proposing, recording, entering figures, canceling, settling, amending, withdrawing, selling pictures and writing to owners, on editions that share pictures of several licenses each. Some of its recordings are from old screens. A second mix adds every change to an agreement, and compares each forecast with what saving then does. A third is mostly recordings and figures.
 - src/earlier_data.tests starts the server on a small store that an earlier release wrote, which is in test/earlier_data.
