@@ -1,5 +1,8 @@
 // The field for a license's or an agreement's countries, which is in site/src/license_forms.stet.
+import random
 import test_tabs { BrowserTab, css }
+import text_search
+import unicode
 import server/scenarios
 import ../share/countries { Country }
 import ../share/terms { Territory }
@@ -111,5 +114,98 @@ test "text that's left in the field stops the form, which keeps all that was typ
       expect north.license_of(north.volcano).details.terms
         == terms.Terms { ..for_2030(copy_limit), territory }
     }
+  })
+}
+
+// ## Any names, and any keys
+
+// The countries whose name is part of another's.
+fn easily_mistaken() -> List<Country> {
+  Country.all.filter(it => {
+    Country.all.any(other => other != it and text_search.contains(other.label, it.label))
+  })
+}
+
+// What the person has asked for so far. Kenya is always chosen too.
+type Typist { tab: BrowserTab, dice: random.Rng, chosen: Set<Country> = Set(), unchosen: Text = "" }
+
+fn Typist.one_of<T: Copy + Owned>(edit self, choices: [T]) -> T {
+  choices[@dice.below(choices.size)]
+}
+
+// The name may be chosen already, and the list may have closed before Enter is pressed.
+fn Typist.choose(edit self, country: Country) {
+  name = country.label
+  spelling = @one_of<Text>([name, unicode.lower(name), unicode.upper(name), " {name} "])
+  @tab.type("Countries", spelling)
+  for key in @one_of<List<Text>>([[], [], ["tab"], ["escape"]]) { @tab.press(key) }
+  @tab.press_in("Countries", "enter")
+  expect @tab.is_focused("Countries") and @tab.value("Countries") == ""
+  if country != :kenya { @chosen.add(country) }
+  @unchosen = ""
+}
+
+fn Typist.leave_text(edit self) {
+  @unchosen = @one_of<Text>(["Peru", "Chi", "Kenya", "Atlantis", " ", ""])
+  type_then(@tab, @unchosen, "tab")
+}
+
+fn Typist.remove_one(edit self) {
+  if @chosen.is_empty() { return }
+  country = @one_of(Country.all.filter(it => @chosen.has(it)))
+  @tab.click("Remove: {country.label}")
+  _ = @chosen.swap_remove(country)
+}
+
+fn Typist.save(edit self, north: NorthLight) {
+  before = north.licenses()
+  @tab.click("Save")
+  if @unchosen.is_blank() {
+    expect saved_territory(north)
+      == :only(Country.all.filter(it => it == :kenya or @chosen.has(it)))
+    start_amending(@tab)
+    @unchosen = ""
+  } else {
+    expect north.licenses() == before and says_not_chosen(@tab, @unchosen)
+    expect @tab.value("Countries") == @unchosen
+  }
+}
+
+fn Typist.new(north: NorthLight, is_agreement: Bool, seed: u64) -> Typist {
+  tab = start_entering(north, is_agreement)
+  type_then(tab, "Kenya", "enter")
+  tab.click("Add")
+  start_amending(tab)
+  Typist { tab, dice: random.new(seed) }
+}
+
+test "a name that's part of another's chooses just its own country, however often it's typed" {
+  set_time_limit(2m)
+  play(() => {
+    north = NorthLight()
+    var typist = Typist(north, false, 1)
+    for country in easily_mistaken() + easily_mistaken() { typist.choose(country) }
+    typist.save(north)
+  })
+}
+
+// Each run takes seconds in Chromium, so there are only a few.
+test "a form saves just the countries that were chosen, or else says which text wasn't" {
+  set_time_limit(5m)
+  (is_agreement, seed) = (each(false, true), u64(each(0..4)))
+  play(() => {
+    north = NorthLight()
+    var typist = Typist(north, is_agreement, seed)
+    for _ in 0..16 {
+      match typist.dice.below(8) {
+        0..=1 => typist.choose(typist.one_of(easily_mistaken()))
+        2 => typist.choose(typist.one_of(Country.all))
+        3..=4 => typist.leave_text()
+        5 => typist.remove_one()
+        else => typist.save(north)
+      }
+    }
+
+    typist.save(north)
   })
 }
