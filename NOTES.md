@@ -24,6 +24,7 @@ Clearing and recording:
 - A license's count is the sum of its runs that aren't canceled, each at its newest delivered figure, or at the copies ordered if it has none.
 - A license's copies add up across every edition that uses it, and never exceed its limit, even when people record runs or enter figures at once.
 - No change to a license leaves a recorded run uncovered.
+- A license or an agreement is saved with just the countries that were chosen, and none that's typed is silently dropped.
 - No entry or amendment makes a new pair of twins, even when two people save at once. Two licenses of one picture are twins if they have the same reference, compared as owners' names are, and share a country and a day. Withdrawn ones count too.
 - A recorded run is never edited or deleted. It can only be given delivered figures, or be canceled, once, which gives back all that it counts as. It stays on file, with its figures.
 - A figure changes none of a run's pictures, licenses, warnings or settlement. A proposal or a canceled run takes none.
@@ -71,6 +72,8 @@ Agreements:
 - A change of owner is a sale, so the picture's licenses still clear runs. If it has any, its form says so, and says to withdraw those that were bought from the wrong party.
 - No two owners have the same name, whatever the capitals or spacing. Names that differ by an invisible character are different.
 - A license is "Ending soon" from 90 days before its last day, and "Running low" with a tenth of its copies or fewer left.
+- After a country's whole name, in any capitals, Enter chooses that country, unless you've moved to another in the list. If it's chosen already, nothing is added. After part of a name, Enter chooses the one that's highlighted.
+- Text that's left in the countries' field stops a license's or an agreement's form, which says that it hasn't been chosen, and keeps all that was typed. Spaces alone don't count, and choosing "Worldwide" drops the text.
 - "European Union" adds today's 27 members to a license, and doesn't follow later changes.
 - The app drafts letters to owners, but doesn't send them. An owner counts as asked only for the runs in the last letter, with the pictures, country, date and copies that each had then. So a check, which is of a run that hasn't been proposed, says "Not asked yet". A letter that was saved without its runs' ids counts for any run that matches it.
 - What's typed for a fee or notes is never kept on the device, so closing that dialog or reloading loses it.

@@ -77,18 +77,12 @@ view TerritoryField(edit territory: Draft<Territory>) {
       <input type="radio" name="territory" value="worldwide" checked={edit @territory}/>"Worldwide"
     </label>
   </fieldset>
-  if @territory.only.is_on() {
-    <CountryPicker
-      chosen={@territory.only.filter_map(country => country.value())}
-      on.change={
-        @territory.only.clear()
-        for country in value { @territory.only.push(Draft.of(country)) }
-      }
-    />
-  }
+  if @territory.only.is_on() { <CountryPicker territory={edit @territory}/> }
 }
 
 const whole_union = Option { value: "european_union", label: "European Union (adds its members)" }
+
+fn all_options() -> List<Option> { [whole_union] + Country.all.map(option_for) }
 
 fn countries_in(options: [Option]) -> List<Country> {
   Country.all.filter(country => {
@@ -96,16 +90,55 @@ fn countries_in(options: [Option]) -> List<Country> {
   })
 }
 
-view CountryPicker(chosen: List<Country>, on.change: List<Country>) {
-  var search = ""
-  live offered = [whole_union] + Country.all.map(option_for)
+fn is_named(option: Option, typed: Str) -> Bool {
+  text_search.fold(option.label) == text_search.fold(typed)
+}
 
-  <combobox.MultiSelect
-    aria-label="Countries"
-    placeholder="Type a country"
-    chosen={chosen.map(option_for)}
-    options={@offered.filter(option => text_search.contains(option.label, @search))}
-    on.search={@search = value}
-    on.change={on.change(countries_in(value))}
-  />
+// Enter takes the first option, so the one whose whole name is typed goes first. The list leaves
+// out a country that's chosen, which needs a stand-in, or a second "Sudan" would add South Sudan.
+fn options_for(typed: Str, chosen: [Option]) -> List<Option> {
+  repeated = chosen.filter(it => is_named(it, typed))
+  stand_ins = repeated.map(it => Option { value: "", label: "{it.label} (already chosen)" })
+  found = all_options().filter(it => text_search.contains(it.label, typed))
+  stand_ins + found.sorted_by(it => not is_named(it, typed))
+}
+
+fn not_chosen(typed: Str) -> Text {
+  "“{typed}” hasn't been chosen. Choose a country from the list, or clear the field."
+}
+
+view CountryPicker(edit territory: Draft<Territory>) {
+  var search = ""
+  var restarts = 0  // The field keeps its own text, so it's emptied by starting it over.
+  live typed = Text(@search.trim())
+  live chosen = @territory.only.filter_map(country => country.value()).map(option_for)
+
+  fn choose(options: [Option]) {
+    @territory.only.clear()
+    for country in countries_in(options) { @territory.only.push(Draft.of(country)) }
+  }
+
+  // The field only takes Enter while its list is open.
+  fn choose_by_name(key: KeyEvent) {
+    named = all_options().first_where(it => is_named(it, @typed)) else return
+    key.prevent_default()
+    choose(@chosen + [named])
+    @search = ""
+    @restarts += 1
+  }
+
+  <div on.keydown.enter={if event.in_text_field { choose_by_name(event) }}>
+    <combobox.MultiSelect
+      key={@restarts}
+      aria-label="Countries"
+      placeholder="Type a country"
+      autofocus={@restarts > 0}
+      chosen={@chosen}
+      options={options_for(@typed, @chosen)}
+      form-part={edit @territory.only}
+      form-problem={if not @typed.is_empty() { not_chosen(@typed) }}
+      on.search={@search = value}
+      on.change={choose(value)}
+    />
+  </div>
 }
