@@ -4,7 +4,8 @@ import test_tabs { css }
 import server/scenarios
 import ../share/terms { Territory }
 import ./licenses { LicenseCard }
-import ./main { play }
+import ./main { play, play_on }
+import ./north_light { NorthLight, in_kenya }
 import ./office { Office, day }
 import ./people { invited }
 import ./rows { LicenseDetails, Reference }
@@ -152,5 +153,80 @@ test "the form says what to do about a twin, and keeps what was typed" with scen
     tab.type("Reference", "NL-7b")
     tab.click("Add")
     expect tab.texts(css(".license h3")) == ["NL-7", "NL-7b"]
+  })
+}
+
+// ## References that look alike
+
+test "a reference is refused if only its spaces, dashes or invisible characters differ"
+    with scenarios {
+  play(() => {
+    north = NorthLight()
+    (office, terms) = (north.office, for_2030(:worldwide))
+    _ = office.license(north.volcano, "NL 9", terms)
+    respaced: List<Reference> = ["NL9", "n l 9"]
+    for reference in respaced {
+      expect office.license(north.volcano, reference, terms) fails e
+        and e.message.contains("already has license NL 9 (")
+    }
+
+    _ = office.license(north.glacier, "NL-9", terms)
+    alike: List<Reference> = ["NL - 9", "NL\u{2013}9", "NL\u{2011}9", "NL-9\u{200b}"]
+    for reference in alike {
+      expect office.license(north.glacier, reference, terms) fails e
+        and e.message.contains("already has license NL-9 (")
+    }
+
+    _ = office.license(north.glacier, "NL9", terms)
+    _ = office.license(north.glacier, "NL-10", terms)
+    expect north.licenses().map(it => Text(it.details.reference))
+      == ["NL 9", "NL-9", "NL9", "NL-10"]
+
+    // Owners' names aren't compared in that way.
+    _ = office.owner("NorthLight")
+    _ = office.owner("North Light\u{200b}")
+  })
+}
+
+test "a license joins an agreement whose reference is spaced differently" with scenarios {
+  play(() => {
+    north = NorthLight()
+    _ = north.office.license(north.volcano, "NL - 9", for_2030(:worldwide))
+    _ = north.record(north.volcano, in_kenya(800))
+    id = north.enter([north.volcano])
+    expect north.licenses().map(it => (Text(it.details.reference), copy it.agreement_id))
+      == [("NL-9", some(id))]
+    expect north.copies_left(id) == [("Volcano", 200)]
+  })
+}
+
+// An earlier release saved these. Volcano has "NL 9" and "NL9", each with a recorded run of 1,000.
+const first_log: [u8] = embed "../test/earlier_references/state.0"
+const second_log: [u8] = embed "../test/earlier_references/state.1"
+const end_of_log: [u8] = embed "../test/earlier_references/state.end"
+
+test "saved licenses that only now count as twins are marked, keep their counts and get no third"
+    with scenarios, test_tabs {
+  set_time_limit(2m)
+  files: [(Str, [u8])] = [
+    ("data/state.0", first_log),
+    ("data/state.1", second_log),
+    ("data/state.end", end_of_log),
+  ]
+  play_on(files, () => {
+    office = Office()
+    volcano = copy office.rita.send(Server.register.list())[0].picture.id
+    tab = office.rita.open_tab("/pictures/{volcano}")
+    expect tab.texts(css(".license h3")) == ["NL 9", "NL9"]
+    expect tab.texts(css(".license .badge"))
+      == ["Used up", "Entered twice?", "Used up", "Entered twice?"]
+    expect tab.texts(css(".copies")) == ["0 of 1,000 left", "0 of 1,000 left"]
+
+    tab.click("Amend NL 9")
+    tab.type("Copy limit", "1200")
+    tab.click("Save")
+    expect tab.texts(css(".copies")) == ["200 of 1,200 left", "0 of 1,000 left"]
+    expect office.license(volcano, "N L9", for_2030(:worldwide)) fails e
+      and e.message.contains("already has license NL 9 (")
   })
 }

@@ -1,0 +1,2 @@
+
+3756401536 15473 18 2 12299
