@@ -99,7 +99,7 @@ fn Desk.new(seed: u64) -> Desk {
 // ## What's drawn
 // Small numbers make it likely that a run falls on the very edge of a license.
 
-const references: List<Reference> = ["A", "B", "C", " a ", "D", "E"]
+const references: List<Reference> = ["A-1", "B 1", "C", " a \u{2013} 1", "b1\u{200b}", "A1", "D"]
 
 fn march(number: Int) -> Date { Date.of(2027, 3, number) else panic("March has that day") }
 
@@ -128,7 +128,7 @@ fn Desk.draw_printing(edit self) -> Printing {
 fn Desk.take_step(edit self) {
   if @model.runs.is_empty() { return @propose(@draw_printing()) }
   picture_id = @one_of(@model.owner_ids.keys())
-  if @model.licenses.is_empty() { return @add_license(picture_id, "A") }
+  if @model.licenses.is_empty() { return @add_license(picture_id, references[0]) }
 
   (run_at, license_at) = (@dice.below(@model.runs.size), @dice.below(@model.licenses.size))
   match @dice.below(53) {

@@ -138,11 +138,15 @@ pub fn Model.as_recorded(self, run: Run) -> Run {
   Run { ..run, stage: :recorded, charged, owner_ids: @owner_ids }
 }
 
+// This only knows the characters that mixed_work.tests draws.
+fn as_read_aloud(reference: Str) -> Text {
+  reference.replace(" ", "").replace("\u{200b}", "").replace("\u{2013}", "-").lower_ascii()
+}
+
 // Two licenses share a country and a day if some run falls within both.
 fn Model.twins_of(self, license: License) -> List<License> {
   namesakes = @licenses_of(license.picture_id).filter(it => {
-    it.id != license.id
-      and it.reference.trim().lower_ascii() == license.reference.trim().lower_ascii()
+    it.id != license.id and as_read_aloud(it.reference) == as_read_aloud(license.reference)
   })
 
   namesakes.filter(other => Country.all.any(country => {

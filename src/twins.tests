@@ -1,6 +1,8 @@
 import calls { Edit, Seen }
+import random
 import tasks
 import test_tabs { css }
+import unicode
 import server/scenarios
 import ../share/terms { Territory }
 import ./licenses { LicenseCard }
@@ -25,6 +27,7 @@ test "twins share a picture, a reference, a country and a day" {
   one_day_before = Terms { ..terms, first_day: day("2029-01-01"), last_day: day("2030-01-01") }
   for twin in [
     license("volcano", " CAFÉ   7 ", terms),
+    license("volcano", "Café7", terms),
     license("volcano", "Café 7", for_2030(:worldwide)),
     license("volcano", "Café 7", for_2030(:only([:canada, :peru]))),
     license("volcano", "Café 7", one_day_before),
@@ -35,7 +38,7 @@ test "twins share a picture, a reference, a country and a day" {
 
   for stranger in [
     license("glacier", "Café 7", terms),
-    license("volcano", "Café7", terms),
+    license("volcano", "Cafe 7", terms),
     license("volcano", "Café 7", for_2030(:only([:canada]))),
     license("volcano", "Café 7", Terms { ..one_day_before, last_day: day("2029-12-31") }),
   ] {
@@ -157,6 +160,86 @@ test "the form says what to do about a twin, and keeps what was typed" with scen
 }
 
 // ## References that look alike
+
+fn are_taken_as_one(one: Str, other: Str) -> Bool {
+  (some(first), some(second)) =
+    (Reference.of(one), Reference.of(other)) else panic("those aren't references")
+  terms = for_2030(:worldwide)
+  are_twins(license("volcano", first, terms), license("volcano", second, terms))
+}
+
+// Each row has the ways of writing one sign, and no two rows are the same sign.
+const signs: List<List<Text>> = [
+  ["n", "N"],
+  ["e", "E"],
+  ["é", "É", "e\u{301}", "E\u{200d}\u{301}"],
+  ["0"],
+  ["o", "O"],
+  ["-", "\u{2010}", "\u{2011}", "\u{2013}", "\u{2014}", "\u{2043}", "\u{2212}", "\u{ff0d}"],
+  ["_"],
+  ["/"],
+]
+
+const blanks: List<Text> = [
+  "",
+  "",
+  " ",
+  "\t",
+  "\u{a0}",
+  "\u{ad}",
+  "\u{200b}",
+  "\u{200e}",
+  "\u{2060}",
+  "\u{2800}",
+  "\u{feff}",
+]
+
+fn spelled(sign_numbers: [Int], edit dice: random.Rng) -> Text {
+  var text = copy blanks[dice.below(blanks.size)]
+  for number in sign_numbers {
+    text.add(signs[number][dice.below(signs[number].size)])
+    text.add(blanks[dice.below(blanks.size)])
+  }
+
+  text
+}
+
+test "two references are the same exactly when they show the same signs" (seed: u64) {
+  var dice = random.new(seed)
+  for _ in 0..20 {
+    first = List.filled_by(1 + dice.below(6), _ => Int(dice.below(signs.size)))
+    var second = copy first
+    (at, sign) = (dice.below(first.size), dice.below(signs.size))
+    match dice.below(4) {
+      0 => second[at] = sign
+      1 => second.insert(at, sign)
+      else => {}
+    }
+
+    (one, other) = (spelled(first, edit dice), spelled(second, edit dice))
+    expect are_taken_as_one(one, other) == (first == second)
+  }
+}
+
+fn characters_with(property: Str) -> List<Char> {
+  ranges = unicode.property_ranges(property) else panic("Unicode has no such property")
+  var found = List<Char>()
+  for range in ranges.chunks(2) {
+    for code in range[0]..=range[1] { found.push(Char.of(code) else panic("that's no character")) }
+  }
+
+  found
+}
+
+test "each of Unicode's spaces and invisible characters is nothing, and each dash is a hyphen" {
+  for c in characters_with(each("White_Space", "Default_Ignorable_Code_Point", "Control")) {
+    expect are_taken_as_one("{c}NL{c}9{c}", "NL9")
+  }
+
+  for c in characters_with("Dash") {
+    expect are_taken_as_one("NL{c}9", "NL-9") and not are_taken_as_one("NL{c}9", "NL9")
+  }
+}
 
 test "a reference is refused if only its spaces, dashes or invisible characters differ"
     with scenarios {
