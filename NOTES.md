@@ -25,7 +25,7 @@ Clearing and recording:
 - A license's copies add up across every edition that uses it, and never exceed its limit, even when people record runs or enter figures at once.
 - No change to a license leaves a recorded run uncovered.
 - A license or an agreement is saved with just the countries that were chosen, and none that's typed is silently dropped.
-- No entry or amendment makes a new pair of twins, even when two people save at once. Two licenses of one picture are twins if they have the same reference, compared as owners' names are, and share a country and a day. Withdrawn ones count too.
+- No entry or amendment makes a new pair of twins, even when two people save at once. Two licenses of one picture are twins if they have the same reference, and share a country and a day. Withdrawn ones count too.
 - A recorded run is never edited or deleted. It can only be given delivered figures, or be canceled, once, which gives back all that it counts as. It stays on file, with its figures.
 - A figure changes none of a run's pictures, licenses, warnings or settlement. A proposal or a canceled run takes none.
 - Once a run's date has passed, it keeps just the warnings that it had then. They end only by canceling or settling it, and settling changes none of its pictures, licenses or copies.
@@ -52,6 +52,7 @@ Agreements:
 - An agreement lists its pictures with the fewest copies left first, and then by title.
 - Every license has an end and a limit. For one that doesn't, enter a far date, or up to 1,000,000,000 copies.
 - A license's first and last days both count, and so does its very last copy.
+- References are compared without their capitals, spaces or invisible characters, and every kind of dash or minus sign counts as a hyphen. A soft hyphen is invisible. That goes for twins, and for a license that joins an agreement. They're shown as typed.
 - A refused twin names the license on file, and keeps what was typed. Twins that were already saved still clear runs and can be amended. While neither is withdrawn, the picture's screen and the register mark both "Entered twice?".
 - A day has passed once it has ended everywhere on Earth, which is noon UTC on the next day, so that nobody is refused their own today.
 - A run can't be backdated. For a license that was partly used before this app, enter only the copies that are left.
@@ -68,9 +69,9 @@ Agreements:
 - A recorded run keeps the pictures that it was cleared with, even if its edition changes later. Until its date has passed, it's marked "Look again" if the edition gains a picture or a license that it was charged to is withdrawn, even if that picture has left the edition.
 - A run that has warnings when its date passes stays among the open runs as "Look again". Settling it takes a reason of up to 500 characters. It's then listed as recorded, and its record shows everyone the warnings, and who settled them, when and why, even if it's canceled later.
 - A record shows titles, references and typed credit lines as they are now. A warning about a picture that has been deleted keeps a title that it had.
-- A record names each owner as at recording, and so does a default credit line. If today's owner has another name, apart from capitals and spacing, that's added: "North Light (now Harbor)". Runs from before names were kept show today's owner.
+- A record names each owner as at recording, and so does a default credit line. If today's owner has another name, compared as below, that's added: "North Light (now Harbor)". Runs from before names were kept show today's owner.
 - A change of owner is a sale, so the picture's licenses still clear runs. If it has any, its form says so, and says to withdraw those that were bought from the wrong party.
-- No two owners have the same name, whatever the capitals or spacing. Names that differ by an invisible character are different.
+- No two owners have the same name. Capitals don't count, and nor do spaces at either end, or how many there are between two words. Whether there's a space at all does, so "North Light" and "NorthLight" can both be listed. Names that differ by a kind of dash or an invisible character are different too, but a byte order mark counts as a space.
 - A license is "Ending soon" from 90 days before its last day, and "Running low" with a tenth of its copies or fewer left.
 - After a country's whole name, in any capitals, Enter chooses that country, unless you've moved to another in the list. If it's chosen already, nothing is added. After part of a name, Enter chooses the one that's highlighted.
 - Text that's left in the countries' field stops a license's or an agreement's form, which says that it hasn't been chosen, and keeps all that was typed. Spaces alone don't count, and choosing "Worldwide" drops the text.

@@ -1,9 +1,10 @@
 // The ways of finding a row other than by its key.
 import unicode
 import server/store
+import ./references
 import ./rows { Agreement, Charge, Edition, License, Owner, Picture, Run }
 
-// Names that differ only in their capitals or spacing have the same key.
+// Owners' names have the same key if they're the same words, in any capitals.
 pub fn name_key(name: Str) -> Text { unicode.name_key(unicode.words(name).join(" ")) }
 
 pub data OwnerIndexes { name: store.Index<Text> }
@@ -19,7 +20,7 @@ pub PictureIndexes is store.Indexes<Text, Picture> {
 }
 
 pub fn reference_key(license: License) -> (Text, Text) {
-  (license.picture_id, name_key(license.details.reference))
+  (license.picture_id, references.comparison_key(license.details.reference))
 }
 
 pub data LicenseIndexes {

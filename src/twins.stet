@@ -4,6 +4,7 @@ import time { Date }
 import ../share/countries { Country }
 import ../share/terms { Terms }
 import ./indexes
+import ./references
 import ./rows { License }
 import ./state { State }
 
@@ -38,7 +39,8 @@ pub fn are_twins(one: License?, other: License?) -> Bool {
   (some(first), some(second)) = (one, other) else return false
   first.picture_id == second.picture_id
     and overlap(first.details.terms, second.details.terms)
-    and indexes.name_key(first.details.reference) == indexes.name_key(second.details.reference)
+    and references.comparison_key(first.details.reference)
+      == references.comparison_key(second.details.reference)
 }
 
 // The ids of the picture's licenses that have this one's reference, which may include its own.
