@@ -438,3 +438,76 @@ test "a figure from before the form was opened doesn't stop it, and a lost reply
     expect not tab.is_visible("Copies delivered")
   })
 }
+
+// ## Canceling a run that has been delivered
+
+fn start_canceling(tab: BrowserTab) {
+  tab.click("Cancel this run…")
+  tab.type("Reason", "Pulped")
+}
+
+test "an editor whose dialog is open when a figure comes is refused, and told why" with test_tabs {
+  set_time_limit(2m)
+  has_heard = each(true, false)
+  play(() => {
+    geology = Geology()
+    tab = geology.north.office.ed.open_tab("/runs/{geology.run_id}")
+    start_canceling(tab)
+    if not has_heard { tab.set_network(:offline) }
+    geology.deliver(824)
+    wait(if has_heard { 1m } else { 1s })
+    tab.set_network(:ok)
+    tab.click("Cancel the run")
+    expect geology.left() == [176, 1_176]
+    expect tab.texts(css(".form-error"))
+      == ["This run has been delivered, so only rights staff can cancel it."]
+
+    tab.reload()
+    expect tab.is_visible("Cleared and recorded") and not tab.is_visible("Cancel this run…")
+  })
+}
+
+test "a delivered run's warnings point to rights staff, who are told its figure as they cancel it"
+    with test_tabs {
+  set_time_limit(2m)
+  play(() => {
+    geology = Geology()
+    (office, address) = (geology.north.office, "/runs/{geology.run_id}")
+    office.ed.send(Server.editions.add_pictures(geology.book, [geology.north.delta]))
+    editors = office.ed.open_tab(address)
+    expect editors.has_text(css(".doubts"), "cancel this run and propose it again")
+
+    geology.deliver(842)
+    geology.deliver(824, after: 1)
+    editors.reload()
+    expect office.statuses() == [:in_doubt]
+    expect editors.texts(css(".doubts h2, .doubts p, .doubts small")) == [
+      "Look again: these books have been delivered",
+      "“Delta” was added later, and isn't cleared for this run.",
+      "Take this to rights staff, who decide what to do about delivered books.",
+    ]
+
+    // The warning still ends with its cause, until the date has passed.
+    office.ed.send(Server.editions.remove_picture(geology.book, geology.north.delta))
+    expect office.statuses() == [:recorded]
+
+    tab = office.rita.open_tab(address)
+    start_canceling(tab)
+    expect tab.texts(css("dialog b")) == ["The printer has delivered 824 copies."]
+    tab.click("Cancel the run")
+    expect geology.left() == [1_000, 2_000]
+  })
+}
+
+test "an editor still cancels a run that has no figure, though another has one" with test_tabs {
+  play(() => {
+    geology = Geology()
+    geology.deliver(824)
+    office = geology.north.office
+    tab = office.ed.open_tab("/runs/{office.record(geology.book, in_kenya(100))}")
+    start_canceling(tab)
+    expect tab.count(css("dialog b")) == 0
+    tab.click("Cancel the run")
+    expect office.statuses() == [:recorded, :canceled] and geology.left() == [176, 1_176]
+  })
+}
