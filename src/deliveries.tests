@@ -203,20 +203,24 @@ test "of a figure, a recording and a lower limit that need the same copies, just
   })
 }
 
-test "a run that's canceled just as it's given a figure gives back every copy" {
+test "a run that's canceled just as it's given a figure gives back every copy, or else none" {
   set_time_limit(2m)
+  is_editor = each(false, true)
   play(() => {
     geology = Geology()
     (office, canceling) = (geology.north.office, geology.canceling())
+    canceler = if is_editor { copy office.ed } else { invited("rory", :rights).0 }
     simulate(only: [], () => {
       statuses = tasks.map_index(2, i => if i == 0 {
         office.rita.post_call(delivering(geology.run_id, 824)).status()
       } else {
-        office.ed.post_call(canceling).status()
+        canceler.post_call(canceling).status()
       })
 
-      expect statuses is [200, 200] | [400, 200]
-      expect geology.left() == [1_000, 2_000]
+      // An editor is too late once the figure is in.
+      expect (is_editor, statuses, geology.left()) is (_, [400, 200], [1_000, 2_000])
+        | (false, [200, 200], [1_000, 2_000])
+        | (true, [200, 403], [176, 1_176])
       expect office.ed.send(Server.run_reports.one(geology.run_id)).finding is :record(record)
         and record.figures.size == if statuses[0] == 200 { 1 } else { 0 }
     })

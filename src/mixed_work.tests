@@ -212,10 +212,15 @@ fn Desk.record_from_old_screen(edit self, at: Int) {
 }
 
 fn Desk.cancel(edit self, at: Int) {
-  run = @model.runs[at]
-  reply = @office.rita.post_call(Server.ledger.cancel(seen_run(run), "Postponed"))
-  expect reply.status() == status_for(run.stage == :recorded)
-  if run.stage == :recorded { @model.runs[at].stage = :canceled }
+  (is_editor, run) = (@dice.below(2) == 0, @model.runs[at])
+  canceler = if is_editor { @office.ed } else { @office.rita }
+  reply = canceler.post_call(Server.ledger.cancel(seen_run(run), "Postponed"))
+  if is_editor and @model.is_out_of_editors_hands(run) {
+    expect reply.status() == 403
+  } else {
+    expect reply.status() == status_for(run.stage == :recorded)
+    if run.stage == :recorded { @model.runs[at].stage = :canceled }
+  }
 }
 
 fn Desk.settle(edit self, at: Int) {
@@ -235,7 +240,8 @@ fn Desk.take_delivery_step(edit self) {
     if not @model.runs.is_empty() { @record(@model.runs.size - 1) }
   } else {
     run = @one_of(recorded)
-    @deliver(@model.runs.find(run) else panic("it was just drawn"))
+    at = @model.runs.find(run) else panic("it was just drawn")
+    if @dice.below(6) == 0 { @cancel(at) } else { @deliver(at) }
   }
 }
 
@@ -505,7 +511,9 @@ fn Desk.compare(self) {
   expect @office.statuses() == @model.runs.map(run => @model.status(run))
 
   for run in @model.runs {
-    match @office.ed.send(Server.run_reports.one(run.id)).finding {
+    report = @office.ed.send(Server.run_reports.one(run.id))
+    expect report.may_cancel == (run.stage == :recorded and not @model.is_out_of_editors_hands(run))
+    match report.finding {
       :proposal(verdict) => {
         expect run.stage == :proposed
         compare_verdict(@model, run, verdict)

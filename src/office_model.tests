@@ -159,6 +159,10 @@ fn Model.twins_of(self, license: License) -> List<License> {
 
 pub fn Model.has_twin(self, license: License) -> Bool { not @twins_of(license).is_empty() }
 
+pub fn Model.is_out_of_editors_hands(self, run: Run) -> Bool {
+  run.printing.date < @today or not run.figures.is_empty()
+}
+
 pub fn Model.may_amend(self, license: License, terms: Terms) -> Bool {
   @printed(license) <= terms.copy_limit
     and @printings_under(license).all(it => gaps_in_place_and_time(terms, it).is_empty())

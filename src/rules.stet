@@ -72,6 +72,14 @@ pub fn cancellations_are_allowed(before: State, after: State, tx: Tx) -> Bool {
   })
 }
 
+// Those books exist, whatever the date. This doesn't ask access.may_cancel, so as to catch its
+// slips.
+pub fn delivered_runs_are_left_to_rights(before: State, after: State, tx: Tx) -> Bool {
+  access.may(tx.role, :manage_rights) or after.runs.all_changes(before.runs, (id, was, now) => {
+    now?.canceled == was?.canceled or not before.deliveries.has(id)
+  })
+}
+
 pub fn doubts_are_kept(before: State, after: State, tx: Tx) -> Bool {
   after.kept_doubts.all_changes(before.kept_doubts, (id, was, _) => {
     was is none and before.runs.get(id) is some(run) and run.is_printed(tx.now)

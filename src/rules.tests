@@ -240,6 +240,12 @@ test "only rights staff enter a figure, for a recorded run, and none is changed 
   expect broken_after(deliver, :admin, db => db.deliveries.remove("done")) == rule
 }
 
+test "only rights staff cancel a run that has a delivered figure" {
+  expect broken_after(deliver, each(:rights, :admin), force_cancel) == ""
+  expect broken_after(deliver, :editor, force_cancel)
+    == "only rights staff cancel a run that has a delivered figure"
+}
+
 test "a run is charged at its newest figure, within its licenses' limits" {
   rule = "a run is charged at its newest figure"
   expect broken_by(:rights, db => db.deliveries.put("done", [figure(42)])) == rule

@@ -152,6 +152,12 @@ pub State is saved_state.Stored {
     )
     proved require kept_cancellations
 
+    kept_deliveries = tx.keeps_rule(
+      "only rights staff cancel a run that has a delivered figure",
+      rules.delivered_runs_are_left_to_rights(before, after, tx),
+    )
+    proved require kept_deliveries
+
     kept_warnings = tx.keeps_rule(
       "a run's warnings are saved once its date has passed, and then never change",
       rules.doubts_are_kept(before, after, tx),
