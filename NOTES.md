@@ -1,7 +1,7 @@
 # Notes
 
 ## Open questions
-- A printer delivers more than a license has left, such as 1,030 on an order of 1,000 under a license for 1,000. Should that figure be saved anyway? Today it's refused, since a license's copies never exceed its limit. The refusal names each such license, which has to be amended first. Until then the run counts as it did, which is less than was printed.
+None.
 
 ## Rules that always hold
 Who may do what:
@@ -10,7 +10,7 @@ Who may do what:
 - Only rights staff change owners, pictures, licenses and agreements.
 - Only rights staff see what a license or an agreement cost, their notes on it, or whether it has either.
 - Only production editors change editions, and propose and record runs.
-- Production editors can cancel a recorded run until its date has passed. Rights staff can at any time.
+- Production editors can cancel a recorded run until its date has passed or it has a delivered figure, even if that's entered at the same moment. Rights staff can at any time.
 - Only rights staff settle a run's warnings, once, and only after its date has passed.
 - Only rights staff enter the copies that a printer delivered, and no such figure is ever changed or removed.
 - An admin can do all of that, and only an admin invites people and gives out roles.
@@ -61,9 +61,11 @@ Agreements:
 - If several licenses cover a picture, the run uses the one that ends soonest, and of those the one that was entered first.
 - If a picture would now be charged to another license than the editor saw, nothing is recorded. They're told which picture, and shown the new verdict. Fewer copies left on the same license don't stop them.
 - A delivered figure is a whole number from 1 to 1,000,000,000, and is entered on a recorded run's screen, before or after its date. It counts against each license that the run was charged to, even a withdrawn one. A mistake is corrected by entering another.
+- A figure that would take a license over its limit is refused. The refusal names each such license, which has to be amended first. Until then the run counts as it did.
 - If a colleague has entered a figure since the form was opened, even the same number, nothing is saved and the form says so. Saving again then enters it.
 - A record shows everyone each figure, oldest first, with who entered it and when, on paper too. Its heading keeps the copies ordered, and so do the lists of all runs and of an edition's. A picture's list of runs shows what each counts as.
-- Canceling a run takes a reason. The app can't tell whether the books were printed, and a delivered figure doesn't change who may cancel.
+- Canceling a run takes a reason. The dialog gives the newest delivered figure, if there is one. An editor whose dialog was open before that figure is refused, and told why.
+- The warnings on a run that has a figure point to rights staff, and don't advise canceling it. They still begin and end by its date, as any run's do.
 - A withdrawn license clears no more runs, but those already recorded under it stand.
 - A picture counts once in an edition, however many pages it's on.
 - A recorded run keeps the pictures that it was cleared with, even if its edition changes later. Until its date has passed, it's marked "Look again" if the edition gains a picture or a license that it was charged to is withdrawn, even if that picture has left the edition.

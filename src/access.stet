@@ -42,24 +42,31 @@ table refusal(action: Action) -> Str {
   :manage_people   => "Only an admin can do that."
 }
 
-// Canceling gives a run's copies back. Once its date has passed the books may well exist, so it's
-// then up to those who answer to the owners.
-pub fn may_cancel(rank: Int, print_date: Date, now: Moment) -> Bool {
+// Canceling gives a run's copies back. Once it has a delivered figure, or its date has passed, the
+// books may well exist, so it's then up to those who answer to the owners.
+pub fn may_cancel(rank: Int, print_date: Date, is_delivered: Bool, now: Moment) -> Bool {
   claim result
     == (rank == Role.admin.rank()
       or rank == Role.rights.rank()
-      or (rank == Role.editor.rank() and not calendar.has_passed(print_date, now)))
+      or (rank == Role.editor.rank()
+        and not is_delivered
+        and not calendar.has_passed(print_date, now)))
 
   may(rank, :manage_rights)
-    or (may(rank, :manage_printing) and not calendar.has_passed(print_date, now))
+    or (may(rank, :manage_printing)
+      and not is_delivered
+      and not calendar.has_passed(print_date, now))
 }
 
-pub fn permit_cancel(rank: Int, print_date: Date, now: Moment) {
-  if not may_cancel(rank, print_date, now) {
-    fail calls.forbidden(
+pub fn permit_cancel(rank: Int, print_date: Date, is_delivered: Bool, now: Moment) {
+  if may_cancel(rank, print_date, is_delivered, now) { return }
+  fail calls.forbidden(
+    if is_delivered {
+      "This run has been delivered, so only rights staff can cancel it."
+    } else {
       "Only rights staff can cancel a run, or an editor until its print date has passed."
-    )
-  }
+    }
+  )
 }
 
 // This is the only way to see inside a deal, as a claim in main.stet shows.

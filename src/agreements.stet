@@ -192,6 +192,13 @@ export mutation delete(edit db: State, edit tx: Tx, seen: Seen<AgreementSummary>
     )
   }
 
+  // No run has lost a license, so none of their warnings changes.
+  prove every key: (Text, Text) {
+    if db.charges.row(key) is some(charge) {
+      db.licenses.row(charge.license_id) == (old db).licenses.row(charge.license_id)
+    }
+  }
+
   db.agreements.remove(id)
   db.deals.remove(id)
 }

@@ -191,7 +191,7 @@ export mutation cancel(edit db: State, edit tx: Tx, seen: Seen<RunCard>, reason:
 
   id = seen.value.id
   run = runs.saved(db, id)
-  access.permit_cancel(tx.role, run.printing.date, tx.now)
+  access.permit_cancel(tx.role, run.printing.date, db.deliveries.has(id), tx.now)
   if run.canceled is not none { fail calls.invalid("This run has already been canceled.") }
   if run.recorded is none { fail calls.invalid("This run hasn't been recorded.") }
   seen.check_unchanged(runs.card(db, id))

@@ -64,11 +64,11 @@ pub fn records_are_kept(before: State, after: State) -> Bool {
 }
 
 pub fn cancellations_are_allowed(before: State, after: State, tx: Tx) -> Bool {
-  after.runs.all_changes(before.runs, (_, was, now) => {
+  after.runs.all_changes(before.runs, (id, was, now) => {
     run = now else return true
     run.canceled == was?.canceled
       or (run.canceled?.stamp == state.stamp(tx)
-        and access.may_cancel(tx.role, run.printing.date, tx.now))
+        and access.may_cancel(tx.role, run.printing.date, before.deliveries.has(id), tx.now))
   })
 }
 

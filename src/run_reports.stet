@@ -51,7 +51,8 @@ export query one(user: User, db: State, now: Now, id: Text) -> RunReport {
     edition: editions.card(db, run.edition_id),
     steps: steps(db, run),
     finding: found,
-    may_cancel: run.stage() == :recorded and access.may_cancel(user.role, run.printing.date, now),
+    may_cancel: run.stage() == :recorded
+      and access.may_cancel(user.role, run.printing.date, db.deliveries.has(id), now),
     may_settle: needs_settling and access.may(user.role, :manage_rights),
     may_enter_figure: run.stage() == :recorded and access.may(user.role, :manage_rights),
   }

@@ -146,17 +146,17 @@ pub State is saved_state.Stored {
     )
     proved require kept_records
 
-    kept_cancellations = tx.keeps_rule(
-      "only rights staff cancel a run, or an editor until its date has passed",
-      rules.cancellations_are_allowed(before, after, tx),
-    )
-    proved require kept_cancellations
-
     kept_deliveries = tx.keeps_rule(
       "only rights staff cancel a run that has a delivered figure",
       rules.delivered_runs_are_left_to_rights(before, after, tx),
     )
     proved require kept_deliveries
+
+    kept_cancellations = tx.keeps_rule(
+      "only rights staff cancel a run, or an editor until its date has passed",
+      rules.cancellations_are_allowed(before, after, tx),
+    )
+    proved require kept_cancellations
 
     kept_warnings = tx.keeps_rule(
       "a run's warnings are saved once its date has passed, and then never change",

@@ -24,7 +24,7 @@ pub view ReviseDialog(printing: Printing, on.save: Printing, on.close) {
   </FormDialog>
 }
 
-pub view CancelDialog(copies: Int, on.confirm: Reason, on.close) {
+pub view CancelDialog(copies: Int, is_delivered: Bool, on.confirm: Reason, on.close) {
   fn confirm(reason: Reason) {
     await on.confirm(reason)
     await on.close()
@@ -32,6 +32,9 @@ pub view CancelDialog(copies: Int, on.confirm: Reason, on.close) {
 
   <FormDialog title="Cancel this run?" on.close={on.close()}>
     <form on.submit={await confirm(form)}>
+      if is_delivered {
+        <p><b>"The printer has delivered {wording.copies(copies)}."</b></p>
+      }
       <p>
         "This gives {wording.copies(copies)} back to each license, and can't be undone. Only do it if the books haven't been printed."
       </p>

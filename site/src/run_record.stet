@@ -32,9 +32,7 @@ pub view RunRecord(record: Record, children: view()) {
       </div>
     </div>
   }
-  if not record.doubts.is_empty() {
-    <Doubts doubts={record.doubts} is_printed={record.is_printed}/>
-  }
+  if not record.doubts.is_empty() { <Doubts record={record}/> }
   if record.settled is some(settled) { <SettledDoubts settled={settled}/> }
   if not record.figures.is_empty() { <Deliveries figures={record.figures}/> }
   <Permissions permissions={record.permissions}/>
@@ -50,25 +48,32 @@ fn warning(doubt: Doubt, is_printed: Bool) -> Text {
   }
 }
 
-view Doubts(doubts: [Doubt], is_printed: Bool) {
+// A heading for a run's warnings, and what to do about them.
+fn advice(record: Record) -> (Text, Text) {
+  if record.is_printed {
+    ("Look again: these books are already printed", "This stays open until rights staff settle it.")
+  } else if record.figures.is_empty() {
+    (
+      "Look again before printing",
+      "To check the edition as it is now, cancel this run and propose it again.",
+    )
+  } else {
+    (
+      "Look again: these books have been delivered",
+      "Take this to rights staff, who decide what to do about delivered books.",
+    )
+  }
+}
+
+view Doubts(record: Record) {
+  (heading, next_step) = advice(record)
+
   <div class="verdict doubts">
     <Icon name={icons.triangle_alert}/>
     <div role="status">
-      <h2>
-        if is_printed {
-          "Look again: these books are already printed"
-        } else {
-          "Look again before printing"
-        }
-      </h2>
-      for doubt in doubts { <p>{warning(doubt, is_printed)}</p> }
-      <small>
-        if is_printed {
-          "This stays open until rights staff settle it."
-        } else {
-          "To check the edition as it is now, cancel this run and propose it again."
-        }
-      </small>
+      <h2>{heading}</h2>
+      for doubt in record.doubts { <p>{warning(doubt, record.is_printed)}</p> }
+      <small>{next_step}</small>
     </div>
   </div>
 }

@@ -6,7 +6,7 @@ import router
 import ../../src/account
 import ../../src/ledger
 import ../../src/printed_runs
-import ../../src/run_reports { Figure, Step }
+import ../../src/run_reports { Figure, Record, Step }
 import ../../src/runs { RunCard }
 import ./buttons { DeleteButton, confirm_delete }
 import ./layout { Shell }
@@ -47,7 +47,7 @@ view RunScreen(id: Text) at "/runs/{id}" in Shell {
       :record(record) => <RunRecord record={record}>
         if @report.may_enter_figure { <DeliveryButton run={@run} figures={record.figures}/> }
         if @report.may_settle { <SettleButton run={@run}/> }
-        if @report.may_cancel { <CancelButton run={@run} copies={record.counts_as}/> }
+        <CancelButton run={@run} record={record} is_offered={@report.may_cancel}/>
       </RunRecord>
     }
     <History steps={@report.steps}/>
@@ -81,14 +81,18 @@ view ProposalButtons(run: RunCard) {
   }
 }
 
-view CancelButton(run: RunCard, copies: Int) {
+// A dialog that's open stays so when it's no longer offered, so that its press is told why.
+view CancelButton(run: RunCard, record: Record, is_offered: Bool) {
   live decision = calls.deciding_on(run)
   var is_asking = false
 
-  <button on.click={@is_asking = true}>"Cancel this run…"</button>
+  if is_offered {
+    <button on.click={@is_asking = true}>"Cancel this run…"</button>
+  }
   if @is_asking {
     <CancelDialog
-      copies={copies}
+      copies={record.counts_as}
+      is_delivered={not record.figures.is_empty()}
       on.confirm={await Server.ledger.cancel(@decision.seen, value)}
       on.close={@is_asking = false}
     />
