@@ -1,0 +1,188 @@
+#!/usr/bin/env python3
+"""Opens the screen of an agency whose 600 pictures block 40 proposals, in Chromium, and times what
+rights staff do there. It goes by the processor time of the page's thread, so that a busy machine
+doesn't fail it, and prints the time on the clock too."""
+import fcntl
+import json
+import os
+import shutil
+import subprocess
+import sys
+import tempfile
+import time
+from concurrent.futures import ThreadPoolExecutor
+from contextlib import contextmanager
+from urllib import request
+
+PICTURES = 600
+RUNS = 40
+SECONDS_TO_OPEN = 2.0
+SECONDS_PER_KEY = 0.1
+LOGIN = {"email": "admin@example.com", "password": "a-password"}
+URL = os.environ["URL"].rstrip("/")
+
+cookies = request.HTTPCookieProcessor()
+client = request.build_opener(request.ProxyHandler({}), cookies)
+
+
+def call(export, **arguments):
+    body = json.dumps(arguments).encode()
+    sent = request.Request(f"{URL}/_calls/{export}", body, {"content-type": "application/json"})
+    with client.open(sent, timeout=60) as reply:
+        return json.load(reply)
+
+
+def add_agency():
+    agency = call("owners/add", details={"name": "Agency"})
+    forms = [{"details": {"title": f"Picture {n:03}"}, "owner_id": agency} for n in range(PICTURES)]
+    with ThreadPoolExecutor(20) as pool:
+        pictures = list(pool.map(lambda form: call("pictures/add", picture=form), forms))
+    dates = {"first_day": "2029-01-01", "last_day": "2029-12-31"}
+    details = {"reference": "A-1", "terms": {"territory": "worldwide", "copy_limit": 1000, **dates}}
+    call("agreements/add", owner_id=agency, picture_ids=pictures, details=details)
+    edition_id = call("editions/add", based_on=None, details={"title": "Book", "name": "1st"})
+    call("editions/add_pictures", id=edition_id, picture_ids=pictures)
+    for copies in range(101, 101 + RUNS):
+        printing = {"country": "kenya", "date": "2999-06-01", "copies": copies}
+        call("runs/propose", edition_id=edition_id, printing=printing)
+    return agency
+
+
+class Tab:
+    """A tab in Chromium, which is driven through its DevTools pipe."""
+
+    def __init__(self, commands, replies):
+        self.commands, self.replies, self.unread = commands, replies, b""
+        self.last_id, self.session = 0, {}
+        target = self.send("Target.createTarget", url="about:blank")
+        self.session = self.send("Target.attachToTarget", flatten=True, **target)
+        self.send("Performance.enable", timeDomain="threadTicks")
+        for cookie in cookies.cookiejar:
+            self.send("Network.setCookie", url=URL, name=cookie.name, value=cookie.value)
+
+    def send(self, method, **params):
+        self.last_id += 1
+        command = {"id": self.last_id, "method": method, "params": params, **self.session}
+        os.write(self.commands, json.dumps(command).encode() + b"\0")
+        while True:
+            while b"\0" not in self.unread:
+                more = os.read(self.replies, 1 << 20)
+                assert more, "Chromium has ended"
+                self.unread += more
+            message, self.unread = self.unread.split(b"\0", 1)
+            reply = json.loads(message)
+            if reply.get("id") == self.last_id:
+                assert "result" in reply, reply
+                return reply["result"]
+
+    def run(self, script):
+        reply = self.send("Runtime.evaluate", expression=script, awaitPromise=True, returnByValue=True)
+        assert "exceptionDetails" not in reply, reply
+        return reply["result"].get("value")
+
+    def texts(self, selector):
+        return self.run(f"[...document.querySelectorAll({selector!r})].map(it => it.textContent)")
+
+    def click(self, selector, text=""):
+        found = f"[...document.querySelectorAll({selector!r})]"
+        self.run(f"{found}.findLast(it => it.textContent.includes({text!r})).click()")
+
+    def wait_for(self, selector, is_there=True):
+        deadline = time.monotonic() + 120
+        while self.run(f"!!document.querySelector({selector!r})") != is_there:
+            assert time.monotonic() < deadline, f"gave up waiting on {selector}"
+            time.sleep(0.02)
+        self.run("new Promise(done => requestAnimationFrame(() => setTimeout(done)))")
+
+    def seconds_busy(self):
+        metrics = self.send("Performance.getMetrics")["metrics"]
+        return next(it["value"] for it in metrics if it["name"] == "TaskDuration")
+
+    @contextmanager
+    def within(self, limit, step):
+        busy, start = self.seconds_busy(), time.monotonic()
+        yield
+        busy = self.seconds_busy() - busy
+        print(f"{step} took {time.monotonic() - start:.2f} s, and the page was busy for {busy:.2f} s")
+        assert busy <= limit, f"{step} kept the page busy for {busy:.1f} s"
+
+
+@contextmanager
+def open_tab(chromium):
+    (its_commands, commands), (replies, its_replies) = os.pipe(), os.pipe()
+
+    def give_pipes():
+        spares = [fcntl.fcntl(it, fcntl.F_DUPFD_CLOEXEC, 10) for it in (its_commands, its_replies)]
+        os.dup2(spares[0], 3)
+        os.dup2(spares[1], 4)
+
+    with tempfile.TemporaryDirectory(ignore_cleanup_errors=True) as profile:
+        flags = ["--headless", "--no-sandbox", "--no-proxy-server", "--remote-debugging-pipe"]
+        command = [chromium, *flags, "--window-size=1280,900", f"--user-data-dir={profile}"]
+        with subprocess.Popen(
+            command, preexec_fn=give_pipes, close_fds=False, stderr=subprocess.DEVNULL
+        ) as browser:
+            os.close(its_commands)
+            os.close(its_replies)
+            try:
+                yield Tab(commands, replies)
+            finally:
+                browser.terminate()
+
+
+def open_screen(tab, agency):
+    tab.send("Page.navigate", url=f"{URL}/owners")
+    tab.wait_for("tbody a")
+    with tab.within(SECONDS_TO_OPEN, "opening the screen"):
+        tab.click(f"a[href='/owners/{agency}']")
+        tab.wait_for(".blockers li")
+
+
+def try_agreement_form(tab):
+    with tab.within(SECONDS_TO_OPEN, "opening the form"):
+        tab.click("button", "Enter an agreement")
+        tab.wait_for("dialog form input:focus")
+    assert tab.texts(".ticks span[role=status]") == [f"{PICTURES} of {PICTURES} ticked"]
+    with tab.within(10 * SECONDS_PER_KEY, "typing ten characters"):
+        for character in "A-2 (2030)":
+            tab.send("Input.dispatchKeyEvent", type="keyDown", key=character, text=character)
+            tab.wait_for("dialog form input:focus")
+    assert tab.run("document.activeElement.value") == "A-2 (2030)"
+    with tab.within(SECONDS_TO_OPEN, "closing the form"):
+        tab.click("dialog button", "Cancel")
+        tab.wait_for("dialog form", is_there=False)
+
+
+def send_letter(tab, agency):
+    with tab.within(SECONDS_TO_OPEN, "opening the letter"):
+        tab.click("button", "Write to them")
+        tab.wait_for(".letter")
+    paragraphs = [it.splitlines() for it in tab.texts(".letter")[0].split("\n\n")[2:-2]]
+    assert [it[0].split()[2] for it in paragraphs] == [f"{101 + n}" for n in range(RUNS)]
+    assert all(it[1:] == [f"- Picture {n:03}" for n in range(PICTURES)] for it in paragraphs)
+    with tab.within(SECONDS_TO_OPEN, "sending and closing the letter"):
+        tab.click("dialog button", "I've sent it")
+        tab.wait_for(".letter", is_there=False)
+        tab.wait_for(".panel .badge.primary")
+    holdups = call("requests/of_owner", owner_id=agency)["holdups"]
+    assert sum(bool(it["group"].get("asked_at")) for it in holdups) == RUNS
+
+
+chromium = shutil.which("chromium") or shutil.which("chromium-browser")
+if not chromium:
+    with open(os.environ["SKIP_FILE"], "w") as reason:
+        reason.write("Chromium isn't on the PATH")
+    sys.exit()
+
+settings = {**os.environ, "ADMIN_EMAIL": LOGIN["email"], "ADMIN_PASSWORD": LOGIN["password"]}
+with subprocess.Popen([os.environ["PROGRAM"]], env=settings, stdout=subprocess.PIPE) as server:
+    try:
+        assert server.stdout.readline().startswith(b"ready")
+        call("account/sign_in", **LOGIN)
+        agency = add_agency()
+        with open_tab(chromium) as tab:
+            open_screen(tab, agency)
+            try_agreement_form(tab)
+            send_letter(tab, agency)
+    finally:
+        server.terminate()
