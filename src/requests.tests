@@ -1,7 +1,9 @@
-import test_tabs { css }
+import random
+import test_tabs { BrowserTab, css }
 import server/scenarios { wait }
 import ./main { play }
 import ./office { Office, day, for_2027, in_june }
+import ./rows { Title }
 import ./sample_press { SamplePress }
 
 with scenarios
@@ -107,4 +109,95 @@ test "a change to any part of a letter makes it another request" {
 
 fn only_summary(office: Office) -> OwnerSummary {
   copy office.rita.send(Server.requests.summaries())[0]
+}
+
+// ## An owner who blocks a lot
+
+// Reads each page of a list in turn. `pager` selects its buttons, if it has any.
+fn read_pages(tab: BrowserTab, pager: Str, read_page: fn() -> List<Text>) -> List<Text> {
+  next = css("{pager} [aria-label='Next page']")
+  var found = read_page()
+  while tab.count(next) == 1 and not tab.is_disabled(next) {
+    tab.click(next)
+    found.append(read_page())
+  }
+
+  found
+}
+
+// Each run's heading, followed by its rows.
+fn waiting_on_page(tab: BrowserTab) -> List<Text> {
+  var found = List<Text>()
+  for i in 1..=tab.count(css(".panel")) {
+    panel = ".panel:nth-of-type({i})"
+    found.append(tab.texts(css("{panel} header a")))
+    found.append(read_pages(tab, "{panel} nav", () => {
+      expect tab.count(css(".blockers > li")) <= 100 and tab.count(css(".picture-grid a")) <= 60
+      tab.texts(css("{panel} .blockers > li"))
+    }))
+  }
+
+  found
+}
+
+// Each picture has up to two licenses, so the runs lack different things of it, or nothing.
+fn draw_pictures(office: Office, owner_id: Str, count: Size) -> List<Text> {
+  var dice = random.new(1)
+  List.filled_by(count, number => {
+    id = office.picture(Title.of("Picture {number}") else panic("that's a title"), owner_id)
+    if dice.below(4) > 0 { _ = office.license(id, "A", for_2027(1 + dice.below(12))) }
+    if dice.below(4) == 0 {
+      _ = office.license(id, "B", terms.Terms { ..for_2027(6), territory: :only([:peru]) })
+    }
+
+    id
+  })
+}
+
+test "an owner's screen draws few rows at once, but reaches all that each run's own screen shows"
+    with test_tabs {
+  set_time_limit(5m)
+  (run_count, picture_count) = each((1, 10), (11, 24), (2, 61))
+  play(() => {
+    office = Office()
+    agency = office.owner("Agency")
+    book = office.edition("Biology", draw_pictures(office, agency, picture_count))
+    tab = office.rita.open_tab("/")
+    var expected = List<Text>()
+    for copies in 1..=run_count {
+      tab.visit("/runs/{office.propose(book, in_june(copies))}")
+      expected.append(tab.texts(css("h1, .blockers > li")))
+    }
+
+    tab.visit("/owners/{agency}")
+    expect read_pages(tab, "nav[aria-label=Runs]", () => waiting_on_page(tab)) == expected
+    owned =
+      read_pages(tab, "nav[aria-label='Their pictures']", () => tab.texts(css(".picture-grid a")))
+    expect owned == List.filled_by(picture_count, number => "Picture {number}")
+
+    tab.click("Write to them")
+    tab.click("Copy")
+    asked =
+      (tab.copied() else "").lines().filter_map(line => line.strip_prefix("- ").map(it => Text(it)))
+    rows = expected.filter(it => it.starts_with("Picture"))
+    expect asked.size == rows.size
+      and every i in 0..rows.size { rows[i].starts_with("{asked[i]} ") }
+  })
+}
+
+test "a list that shrinks under its last page shows the page that's now last" with test_tabs {
+  set_time_limit(2m)
+  play(() => {
+    office = Office()
+    agency = office.owner("Agency")
+    ids = List.filled_by(11, _ => office.picture("Untitled", agency))
+    book = office.edition("Biology", ids)
+    _ = office.propose(book, in_june(100))
+    tab = office.rita.open_tab("/owners/{agency}")
+    tab.click("Next page")
+    expect tab.is_visible("Pictures 11–11 of 11") and tab.count(css(".blockers > li")) == 1
+    office.ed.send(Server.editions.remove_picture(book, ids[0]))
+    wait(1m)
+    expect tab.count(css(".pager")) == 0 and tab.count(css(".blockers > li")) == 10
+  })
 }

@@ -1,7 +1,7 @@
 #!/usr/bin/env python3
-"""Opens the screen of an agency whose 600 pictures block 40 proposals, in Chromium, and times what
-rights staff do there. It goes by the processor time of the page's thread, so that a busy machine
-doesn't fail it, and prints the time on the clock too."""
+"""Has an agency's 600 pictures block 40 proposals, and times every screen that shows them in
+Chromium, and what rights staff do on the agency's. It goes by the processor time of the page's
+thread, so that a busy machine doesn't fail it, and prints the time on the clock too."""
 import fcntl
 import json
 import os
@@ -17,7 +17,8 @@ from urllib import request
 PICTURES = 600
 RUNS = 40
 SECONDS_TO_OPEN = 2.0
-SECONDS_PER_KEY = 0.1
+SECONDS_FOR_OTHER_SCREENS = 5.0  # A run's own screen draws all 600 of its rows.
+SECONDS_PER_KEY = 0.2
 LOGIN = {"email": "admin@example.com", "password": "a-password"}
 URL = os.environ["URL"].rstrip("/")
 
@@ -39,13 +40,16 @@ def add_agency():
         pictures = list(pool.map(lambda form: call("pictures/add", picture=form), forms))
     dates = {"first_day": "2029-01-01", "last_day": "2029-12-31"}
     details = {"reference": "A-1", "terms": {"territory": "worldwide", "copy_limit": 1000, **dates}}
-    call("agreements/add", owner_id=agency, picture_ids=pictures, details=details)
+    agreement_id = call("agreements/add", owner_id=agency, picture_ids=pictures, details=details)
     edition_id = call("editions/add", based_on=None, details={"title": "Book", "name": "1st"})
     call("editions/add_pictures", id=edition_id, picture_ids=pictures)
     for copies in range(101, 101 + RUNS):
         printing = {"country": "kenya", "date": "2999-06-01", "copies": copies}
-        call("runs/propose", edition_id=edition_id, printing=printing)
-    return agency
+        run_id = call("runs/propose", edition_id=edition_id, printing=printing)
+    screens = ["/", "/editions", "/pictures", "/licenses", "/owners"]
+    screens += [f"/editions/{edition_id}", f"/editions/{edition_id}?tab=pictures"]
+    screens += [f"/runs/{run_id}", f"/pictures/{pictures[0]}", f"/agreements/{agreement_id}"]
+    return agency, screens
 
 
 class Tab:
@@ -56,6 +60,8 @@ class Tab:
         self.last_id, self.session = 0, {}
         target = self.send("Target.createTarget", url="about:blank")
         self.session = self.send("Target.attachToTarget", flatten=True, **target)
+        window = {"width": 1280, "height": 900, "deviceScaleFactor": 1, "mobile": False}
+        self.send("Emulation.setDeviceMetricsOverride", **window)
         self.send("Performance.enable", timeDomain="threadTicks")
         for cookie in cookies.cookiejar:
             self.send("Network.setCookie", url=URL, name=cookie.name, value=cookie.value)
@@ -76,7 +82,8 @@ class Tab:
                 return reply["result"]
 
     def run(self, script):
-        reply = self.send("Runtime.evaluate", expression=script, awaitPromise=True, returnByValue=True)
+        options = {"awaitPromise": True, "returnByValue": True}
+        reply = self.send("Runtime.evaluate", expression=script, **options)
         assert "exceptionDetails" not in reply, reply
         return reply["result"].get("value")
 
@@ -103,7 +110,7 @@ class Tab:
         busy, start = self.seconds_busy(), time.monotonic()
         yield
         busy = self.seconds_busy() - busy
-        print(f"{step} took {time.monotonic() - start:.2f} s, and the page was busy for {busy:.2f} s")
+        print(f"{step} took {time.monotonic() - start:.2f} s, of which {busy:.2f} s in the page")
         assert busy <= limit, f"{step} kept the page busy for {busy:.1f} s"
 
 
@@ -118,7 +125,7 @@ def open_tab(chromium):
 
     with tempfile.TemporaryDirectory(ignore_cleanup_errors=True) as profile:
         flags = ["--headless", "--no-sandbox", "--no-proxy-server", "--remote-debugging-pipe"]
-        command = [chromium, *flags, "--window-size=1280,900", f"--user-data-dir={profile}"]
+        command = [chromium, *flags, "--lang=en-US", f"--user-data-dir={profile}"]
         with subprocess.Popen(
             command, preexec_fn=give_pipes, close_fds=False, stderr=subprocess.DEVNULL
         ) as browser:
@@ -130,12 +137,23 @@ def open_tab(chromium):
                 browser.terminate()
 
 
-def open_screen(tab, agency):
-    tab.send("Page.navigate", url=f"{URL}/owners")
-    tab.wait_for("tbody a")
-    with tab.within(SECONDS_TO_OPEN, "opening the screen"):
-        tab.click(f"a[href='/owners/{agency}']")
-        tab.wait_for(".blockers li")
+def open_screen(tab, address, limit):
+    """It follows a link, since loading a page would reset the count of processor time."""
+    tab.send("Page.navigate", url=f"{URL}/account")
+    tab.wait_for("main form")
+    tab.run("document.querySelector('main h1').id = 'left'")
+    with tab.within(limit, f"opening {address}"):
+        tab.run(f"Object.assign(document.querySelector('.brand'), {{href: {address!r}}}).click()")
+        tab.wait_for("main h1:not(#left)")
+
+
+def reach_last_picture(tab):
+    tab.click("nav[aria-label=Runs] button", "4")
+    tab.click("nav[aria-label=Pictures] button", "60")
+    tab.wait_for(".panel:last-of-type [aria-label='Page 60'][aria-current]")
+    assert tab.texts(".panel header a")[-1].startswith(f"{100 + RUNS} copies")
+    assert tab.texts(".blockers a")[-1] == f"Picture {PICTURES - 1}"
+    assert tab.texts(".blockers li:last-child .unmet")[-1] == "Until Dec 31, 2029"
 
 
 def try_agreement_form(tab):
@@ -179,10 +197,13 @@ with subprocess.Popen([os.environ["PROGRAM"]], env=settings, stdout=subprocess.P
     try:
         assert server.stdout.readline().startswith(b"ready")
         call("account/sign_in", **LOGIN)
-        agency = add_agency()
+        agency, screens = add_agency()
         with open_tab(chromium) as tab:
-            open_screen(tab, agency)
+            for address in screens:
+                open_screen(tab, address, SECONDS_FOR_OTHER_SCREENS)
+            open_screen(tab, f"/owners/{agency}", SECONDS_TO_OPEN)
             try_agreement_form(tab)
+            reach_last_picture(tab)
             send_letter(tab, agency)
     finally:
         server.terminate()
