@@ -78,6 +78,7 @@ Agreements:
 - After a country's whole name, in any capitals, Enter chooses that country, unless you've moved to another in the list. If it's chosen already, nothing is added. After part of a name, Enter chooses the one that's highlighted.
 - Text that's left in the countries' field stops a license's or an agreement's form, which says that it hasn't been chosen, and keeps all that was typed. Spaces alone don't count, and choosing "Worldwide" drops the text.
 - "European Union" adds today's 27 members to a license, and doesn't follow later changes.
+- An owner's screen shows ten waiting runs at a time, each with ten of its blocking pictures, and sixty of their own pictures. Its letter asks for everything, whichever pages are showing.
 - The app drafts letters to owners, but doesn't send them. An owner counts as asked only for the runs in the last letter, with the pictures, country, date and copies that each had then. So a check, which is of a run that hasn't been proposed, says "Not asked yet". A letter that was saved without its runs' ids counts for any run that matches it.
 - What's typed for a fee or notes is never kept on the device, so closing that dialog or reloading loses it.
 - Whoever last changed a proposal is shown as having proposed it.

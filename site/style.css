@@ -115,6 +115,7 @@ form[aria-busy] .forecast > * { visibility: hidden }
 .verdict [role=status] h2 { color: var(--ink); font-size: 1.3rem; margin-bottom: .15rem }
 .panel { border: 1px solid var(--border); border-radius: var(--radius); overflow: hidden }
 .panel > header { padding: .65rem 1rem; background: var(--muted) }
+.panel > .pager { padding: .5rem 1rem; border-top: 1px solid var(--border) }
 .blockers { list-style: none; margin: 0; padding: 0; container-type: inline-size }
 .blockers > li { display: flex; flex-wrap: wrap; align-items: center; gap: .6rem 1rem; margin: 0; padding: .75rem 1rem; border-top: 1px solid var(--border) }
 .blockers .picture-link { flex: 1 1 15rem }

@@ -12,10 +12,10 @@ import ./pictures { PictureCard }
 import ./rows { Asking, Owner, Want }
 import ./runs
 import ./state { State }
-import ./verdicts { OwnerToAsk }
+import ./verdicts { Blocker, OwnerToAsk }
 
 // One owner's part in blocking one run.
-pub data Holdup { key run_id: Text, edition: EditionCard, printing: Printing, group: OwnerToAsk }
+data Holdup { run_id: Text, edition: EditionCard, printing: Printing, group: OwnerToAsk }
 
 // The soonest run comes first.
 fn holdups(db: State, now: Moment) -> List<Holdup> {
@@ -92,10 +92,21 @@ fn request_for(owner_id: Str, wants: [Want]) -> Request {
   Request { owner_id, checksum: "{hash.digest()}" }
 }
 
+// `blocked_by` has positions in the report's `blockers`.
+pub data WaitingRun {
+  key run_id: Text,
+  edition: EditionCard,
+  printing: Printing,
+  asked_at: Moment?,
+  blocked_by: List<Size>,
+}
+
+// A picture often blocks many runs in the same way, so `blockers` has each of those ways once.
 pub data OwnerReport {
   owner: OwnerCard,
   pictures: List<PictureCard>,
-  holdups: List<Holdup>,
+  waiting: List<WaitingRun>,
+  blockers: List<Blocker>,
   request: Request,
 }
 
@@ -105,11 +116,21 @@ fn holdups_by(db: State, owner_id: Str, now: Moment) -> List<Holdup> {
 
 export query of_owner(_user: User, db: State, now: Now, owner_id: Text) -> OwnerReport {
   held = holdups_by(db, owner_id, now)
+  var positions = Map<Blocker, Size>()
+  waiting = held.map(it => WaitingRun {
+    run_id: it.run_id,
+    edition: it.edition,
+    printing: it.printing,
+    asked_at: it.group.asked_at,
+    blocked_by: it.group.blockers.map(blocker => positions.get_or_insert(blocker, positions.size)),
+  })
+
   OwnerReport {
     owner: owners.card(db, owner_id),
     pictures: pictures.cards(db, db.pictures.all_with_key(it => it.owner, owner_id).keys()),
     request: request_for(owner_id, wants_in(held)),
-    holdups: held,
+    waiting,
+    blockers: positions.keys(),
   }
 }
 

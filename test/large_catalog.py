@@ -156,8 +156,8 @@ def write_to_agency():
     }
     before = time_each(queries)
     call("requests/mark_asked", seen=call("requests/of_owner", owner_id=agency)["request"])
-    holdups = call("requests/of_owner", owner_id=agency)["holdups"]
-    assert sum(bool(it["group"].get("asked_at")) for it in holdups) == RUNS_IN_LETTER
+    waiting = call("requests/of_owner", owner_id=agency)["waiting"]
+    assert sum(bool(it.get("asked_at")) for it in waiting) == RUNS_IN_LETTER
 
     after = time_each(queries)
     slowed = [

@@ -182,8 +182,8 @@ def send_letter(tab, agency):
         tab.click("dialog button", "I've sent it")
         tab.wait_for(".letter", is_there=False)
         tab.wait_for(".panel .badge.primary")
-    holdups = call("requests/of_owner", owner_id=agency)["holdups"]
-    assert sum(bool(it["group"].get("asked_at")) for it in holdups) == RUNS
+    waiting = call("requests/of_owner", owner_id=agency)["waiting"]
+    assert sum(bool(it.get("asked_at")) for it in waiting) == RUNS
 
 
 chromium = shutil.which("chromium") or shutil.which("chromium-browser")

@@ -1,6 +1,6 @@
 // A letter that asks an owner for all that's needed from them.
 import icons { Icon }
-import ../../src/requests { Holdup, OwnerReport }
+import ../../src/requests { OwnerReport, WaitingRun }
 import ../../src/verdicts { Blocker }
 import ./buttons { copy_text }
 import ./forms { FormDialog }
@@ -9,12 +9,13 @@ import ./wording
 fn letter_to(report: OwnerReport, sender: Str) -> Text {
   owner = report.owner.details
   addressee: Str = if owner.contact.is_blank() { owner.name } else { owner.contact }
+  picture_lines = report.blockers.map(picture_line)
   """
     Dear {addressee},
 
     We would like your permission to use these pictures in our textbooks.
 
-    {report.holdups.map(paragraph).join("\n\n")}
+    {report.waiting.map(run => paragraph(run, picture_lines)).join("\n\n")}
 
     Could you tell us your terms?
 
@@ -23,9 +24,9 @@ fn letter_to(report: OwnerReport, sender: Str) -> Text {
     """
 }
 
-fn paragraph(holdup: Holdup) -> Text {
-  lines = holdup.group.blockers.map(picture_line).join("\n")
-  "{wording.edition(holdup.edition)}, {wording.printing(holdup.printing)}:\n{lines}"
+fn paragraph(run: WaitingRun, picture_lines: [Text]) -> Text {
+  lines = run.blocked_by.map(at => copy picture_lines[at]).join("\n")
+  "{wording.edition(run.edition)}, {wording.printing(run.printing)}:\n{lines}"
 }
 
 fn picture_line(blocker: Blocker) -> Text {

@@ -6,13 +6,15 @@ import ../../src/account
 import ../../src/agreements
 import ../../src/owners { OwnerCard }
 import ../../src/pictures { PictureCard }
-import ../../src/requests { Holdup, OwnerReport }
+import ../../src/requests { OwnerReport, WaitingRun }
+import ../../src/verdicts { Blocker }
 import ./blockers { AskedBadge, BlockerList, Contact }
 import ./buttons { DeleteButton, EditButton, confirm_delete }
 import ./layout { Shell }
 import ./letter { LetterDialog }
 import ./owner_agreements { NewAgreementButton, OwnerAgreements }
 import ./owner_forms { OwnerEditor }
+import ./pages { Paged }
 import ./picture_forms { NewPicture }
 import ./picture_parts { PictureLink }
 import ./wording
@@ -29,15 +31,19 @@ view OwnerScreen(id: Text) at "/owners/{id}" in Shell {
     if @may_edit {
       <OwnerButtons owner={@report.owner}/>
       <NewAgreementButton report={@report}/>
-      if not @report.holdups.is_empty() { <LetterButton report={@report} sender={@me.name}/> }
+      if not @report.waiting.is_empty() { <LetterButton report={@report} sender={@me.name}/> }
     }
   </header>
   <div class="stack">
     <h2>"Runs that are waiting for them"</h2>
-    if @report.holdups.is_empty() {
+    if @report.waiting.is_empty() {
       <p class="empty">"None of their pictures is blocking a run."</p>
     }
-    for holdup in @report.holdups { <HoldupPanel holdup={holdup}/> }
+    <Paged items={@report.waiting} label="Runs">
+      view page(runs) {
+        for run in runs { <WaitingRunPanel run={run} blockers={@report.blockers}/> }
+      }
+    </Paged>
   </div>
   <OwnerAgreements granted={@granted}/>
   <TheirPictures owner={@report.owner} owned={@report.pictures} may_edit={@may_edit}/>
@@ -54,27 +60,35 @@ view TheirPictures(owner: OwnerCard, owned: [PictureCard], may_edit: Bool) {
       }
     </div>
     if owned.is_empty() { <p class="empty">"None are listed yet."</p> }
-    <div class="picture-grid">
-      for picture in owned {
-        <PictureLink picture={picture}>{picture.details.number}</PictureLink>
+    <Paged items={owned} label="Their pictures" page_size={60}>
+      view page(showing) {
+        <div class="picture-grid">
+          for picture in showing {
+            <PictureLink picture={picture}>{picture.details.number}</PictureLink>
+          }
+        </div>
       }
-    </div>
+    </Paged>
   </section>
   if @is_adding {
     <NewPicture owner={owner} on.close={@is_adding = false}/>
   }
 }
 
-view HoldupPanel(holdup: Holdup) {
+view WaitingRunPanel(run: WaitingRun, blockers: [Blocker]) {
   <article class="panel">
     <header class="heading">
       <div class="two-lines">
-        <a href="/runs/{holdup.run_id}">{wording.printing(holdup.printing)}</a>
-        <small>{wording.edition(holdup.edition)}</small>
+        <a href="/runs/{run.run_id}">{wording.printing(run.printing)}</a>
+        <small>{wording.edition(run.edition)}</small>
       </div>
-      <AskedBadge at={holdup.group.asked_at}/>
+      <AskedBadge at={run.asked_at}/>
     </header>
-    <BlockerList blockers={holdup.group.blockers} printing={holdup.printing}/>
+    <Paged items={run.blocked_by} label="Pictures">
+      view page(positions) {
+        <BlockerList blockers={positions.map(at => copy blockers[at])} printing={run.printing}/>
+      }
+    </Paged>
   </article>
 }
 

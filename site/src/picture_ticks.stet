@@ -7,7 +7,7 @@ import ./picture_parts { Thumbnail }
 import ./tables { ShortTable }
 
 pub fn blocking_ids(report: OwnerReport) -> Set<Text> {
-  Set.of(report.holdups.flat_map(it => it.group.blockers.map(blocker => copy blocker.picture.id)))
+  Set.of(report.blockers.map(it => copy it.picture.id))
 }
 
 // A picture that has left the list, as by a sale, can't be unticked, so its tick doesn't count.
