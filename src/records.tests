@@ -4,7 +4,8 @@ import server/scenarios { kill, start }
 import ./main { play }
 import ./office { Office, for_2027, in_june }
 import ./owners
-import ./rows { Name, OwnerDetails }
+import ./pictures { PictureForm }
+import ./rows { Line, Name, OwnerDetails, PictureDetails }
 
 with scenarios
 
@@ -65,5 +66,43 @@ test "a renamed owner's new name is added, unless only its capitals or spacing d
     rename(office, polar, "Tundra", "POLAR  archive")
     tab.reload()
     expect owners_shown(tab) == ["Polar Archive"]
+  })
+}
+
+// ## On paper
+
+// The widths of Letter and A4 in pixels, within Chromium's margins, and then A4's within an inch.
+const paper_widths = [739, 717, 601]
+
+// A browser shrinks a printout that's too wide for its paper, and cuts off what still doesn't fit.
+fn expect_to_fit_paper(tab: BrowserTab) {
+  tab.set_printing(true)
+  for width in paper_widths {
+    tab.resize(width, 900)
+    expect not tab.overflows_horizontally(
+      css("html, main, main :is(h1, h2, p, li, td, :has(> table))")
+    )
+  }
+
+  tab.set_printing(false)
+}
+
+const long_credit: Line = "I. Solberg, CC BY-SA 4.0, https://commons.wikimedia.org/wiki/File:Bleached_staghorn_coral_at_Lizard_Island_Research_Station,_Great_Barrier_Reef,_Queensland,_March_2016.jpg"
+
+test "a credit with a long web address fits on paper, and is copied as it was typed"
+    with test_tabs {
+  set_time_limit(2m)
+  play(() => {
+    office = Office()
+    details = PictureDetails { title: "Coral", credit: long_credit }
+    form = PictureForm { details, owner_id: office.owner("North Light") }
+    coral = office.rita.send(Server.pictures.add(form))
+    _ = office.license(coral, "NL-9", for_2027(1_000))
+    run_id = office.record(office.edition("Oceans", [coral]), in_june(100))
+    tab = office.ed.open_tab("/runs/{run_id}")
+    expect_to_fit_paper(tab)
+    expect credits_shown(tab) == [long_credit]
+    tab.click("Copy the credits")
+    expect tab.copied() == "Coral: {long_credit}"
   })
 }
