@@ -1,11 +1,18 @@
 import calls { Edit, Seen }
 import test_tabs { BrowserTab, css }
-import server/scenarios { kill, start }
+import server/scenarios { kill, start, wait }
+import ./deliveries { delivering }
+import ./editions
+import ./ledger
 import ./main { play }
-import ./office { Office, for_2027, in_june }
+import ./office { Office, day, for_2027, in_june }
 import ./owners
+import ./people { invited }
 import ./pictures { PictureForm }
-import ./rows { Line, Name, OwnerDetails, PictureDetails }
+import ./printed_runs
+import ./rows { EditionDetails, Line, Name, OwnerDetails, PictureDetails, Reason, Reference, Title }
+import ./run_reports
+import ../share/terms
 
 with scenarios
 
@@ -104,5 +111,46 @@ test "a credit with a long web address fits on paper, and is copied as it was ty
     expect credits_shown(tab) == [long_credit]
     tab.click("Copy the credits")
     expect tab.copied() == "Coral: {long_credit}"
+  })
+}
+
+// Each of these is as long as its type allows, in the widest of letters and with nowhere to break.
+const longest_name: Name = "W".repeat(100)
+const longest_title: Title = "W".repeat(200)
+const longest_line: Line = "W".repeat(200)
+const longest_reference: Reference = "W".repeat(60)
+const longest_reason: Reason = "W".repeat(500)
+
+test "a record fits on paper at each stage, with every text at its longest" with test_tabs {
+  set_time_limit(2m)
+  play(() => {
+    rita = invited("rita", :admin, shown_as: longest_name).0
+    office = Office { rita, ed: rita }
+    owner_id = office.owner(longest_name)
+    details = PictureDetails { title: longest_title, credit: longest_line }
+    credited = rita.send(Server.pictures.add(PictureForm { details, owner_id }))
+    ids: List<Text> = [copy credited, office.picture(longest_title, owner_id)]
+    for id in ids { _ = office.license(id, longest_reference, for_2027(1_000)) }
+    edition = EditionDetails { title: longest_title, name: longest_name }
+    book = office.ed.send(Server.editions.add(none, edition))
+    office.ed.send(Server.editions.add_pictures(book, ids))
+    run_id = office.record(book, terms.Printing { ..in_june(100), date: day("2027-03-01") })
+    seen = Seen.of(rita.send(Server.run_reports.one(run_id)).order.run)
+
+    office.sell(credited, office.owner(Name.of("M".repeat(100)) else panic("that's a name")))
+    office.ed.send(Server.editions.add_pictures(book, [office.picture(longest_title, owner_id)]))
+    rita.send(delivering(run_id, 110))
+    tab = rita.open_tab("/runs/{run_id}")
+    expect tab.count(css(".doubts, .deliveries")) == 2
+    expect_to_fit_paper(tab)
+
+    tab.close()
+    wait(28h)
+    rita.send(Server.printed_runs.settle(seen, longest_reason))
+    rita.send(Server.ledger.cancel(seen, longest_reason))
+    later = rita.open_tab("/runs/{run_id}")
+    expect later.count(css(".settled")) == 1
+      and later.is_visible("Canceled, and its copies given back")
+    expect_to_fit_paper(later)
   })
 }
