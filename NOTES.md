@@ -70,6 +70,7 @@ Agreements:
 - A picture counts once in an edition, however many pages it's on.
 - A recorded run keeps the pictures that it was cleared with, even if its edition changes later. Until its date has passed, it's marked "Look again" if the edition gains a picture or a license that it was charged to is withdrawn, even if that picture has left the edition.
 - A run that has warnings when its date passes stays among the open runs as "Look again". Settling it takes a reason of up to 500 characters. It's then listed as recorded, and its record shows everyone the warnings, and who settled them, when and why, even if it's canceled later.
+- A printed record fits Letter or A4 at its usual size. A word that's too long for its line is broken anywhere, with no hyphen added.
 - A record shows titles, references and typed credit lines as they are now. A warning about a picture that has been deleted keeps a title that it had.
 - A record names each owner as at recording, and so does a default credit line. If today's owner has another name, compared as below, that's added: "North Light (now Harbor)". Runs from before names were kept show today's owner.
 - A change of owner is a sale, so the picture's licenses still clear runs. If it has any, its form says so, and says to withdraw those that were bought from the wrong party.

@@ -107,7 +107,7 @@ form[aria-busy] .forecast > * { visibility: hidden }
 }
 .verdict-cleared { --ink: var(--good) }
 .verdict-recorded { --ink: var(--primary-text) }
-.settled { --ink: var(--muted-foreground); overflow-wrap: anywhere }
+.settled { --ink: var(--muted-foreground) }
 .verdict-blocked { --ink: var(--bad) }
 .verdict > svg { width: 2.25rem; height: 2.25rem; stroke-width: 1.5; color: var(--ink) }
 .verdict > [role=status] { flex: 1 1 14rem }
@@ -139,7 +139,13 @@ form[aria-busy] .forecast > * { visibility: hidden }
 .first-steps > li { display: grid; align-content: start; gap: .4rem; margin: 0; counter-increment: step }
 .first-steps > li::before { content: counter(step); font: 700 2rem var(--font-heading); color: var(--primary-text) }
 .history { list-style: none; margin: 0; padding: 0; color: var(--muted-foreground); font-size: .9em }
-@media print { .screen-only { display: none } }
+/* A word that's too long for its line is broken, since paper can't be scrolled. */
+hgroup, .verdict > [role=status], .permissions td, .history { overflow-wrap: anywhere }
+@media print {
+  .screen-only { display: none }
+  .shell > header { height: auto; min-height: 3.25rem }
+  .me { white-space: normal }
+}
 
 /* Owners */
 .letter { max-height: 55vh; margin-bottom: 1rem; padding: 1.25rem; overflow: auto; white-space: pre-wrap; font: 1.05rem/1.45 var(--font-heading) }

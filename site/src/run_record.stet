@@ -122,7 +122,7 @@ view Permissions(permissions: [Permission]) {
 
   live columns = [
     data_table.column("picture.details.title", "Picture", sortable: false, cell_class: "wrap"),
-    data_table.column("reference", "License", sortable: false),
+    data_table.column("reference", "License", sortable: false, cell_class: "wrap"),
     data_table.column("credit", "Credit line", sortable: false, cell_class: "wrap"),
   ]
 
