@@ -18,10 +18,40 @@ Then open http://127.0.0.1:8081 and sign in. The server starts without those set
     stet prove --thorough              # proves the claims
     stet test --thorough --scripts     # runs the tests, which also need Chromium and Python 3
 
+## Limits
+These are meant, and each could catch you out.
+
+Licenses and agreements:
+- **References only match if they differ in capitals, spaces, invisible characters or kinds of dash.** Any other difference counts, so "NL9" isn't "NL-9", and one contract can be entered under both. Look at the picture's licenses first, and withdraw a double.
+- **"North Light" and "NorthLight" are two owners,** and so are names that differ by a dash or an invisible character. Move the pictures to one of them.
+- **Amending an agreement reaches a picture that has been sold,** though its new owner has agreed to nothing. The agreement marks it, as in "now Harbor". Separate its license first.
+- **Deleting an agreement deletes a license that was on file before it joined,** with its fee and notes. The form doesn't say that one will join. Separate it first.
+
+Deliveries:
+- **A figure that's over a license's limit is refused,** and leaves no trace, so the copies that seem to be left can still be recorded. Get the limit raised, amend it, and enter the figure again. Withdraw the license meanwhile to stop other runs.
+- **A figure that's far from the order isn't queried.** If 82 is entered for 824 and other runs take the copies, the correction is refused as above. Check each figure on the record.
+- **A delivered run's warnings follow its date, and not its delivery.** Until that has passed they can't be settled, and taking the picture out of the edition ends one. Leave it in until then.
+
+Runs and owners:
+- **Proposals are judged alone.** Two of 800 on a license for 1,000 both show as cleared, as "1,600 copies ready", with nobody to ask. Check a run of their total.
+- **An owner who has answered shows as "Asked" if the same run is blocked again.** Look at the date, and write again.
+- **Renaming an edition renames it on its old records.** For another book, add an edition, and print a record to keep it as it is.
+- **Pictures with the same title look alike** in the chooser, a record and the spreadsheet. Put the catalog number in the title.
+
+Accounts:
+- **A disabled admin's invitations still work,** and an admin who joins by one can enable them again. Withdraw those under People.
+
+## Known bugs
+REVIEWS.md has the steps for each.
+
+- After you upload a preview, removing it or deleting the picture may be refused as changed since you opened it. Press again.
+- Searching the pictures for "No license" finds none. Sort by "Best license", which puts them last.
+- On a phone, a very long reference runs off the side of its picture's screen. Scroll sideways.
+
 ## Data from an earlier release
 Earlier data doesn't say when an edition or a license changed. So **a run whose date passed before the upgrade keeps the warnings that its edition and licenses give at the upgrade.** Some of those may be about changes that were made after printing, and rights staff can settle them.
 
-Runs that were recorded earlier show each picture's owner as it is today. Licenses that were entered twice still work, and are marked "Entered twice?". Earlier licenses are single, and one joins an agreement that's entered with its reference and terms. Earlier runs count as their order until they're given a figure. Going back to an earlier release takes a backup.
+Runs that were recorded earlier show each picture's owner as it is today. Licenses that were entered twice still work, and are marked "Entered twice?". That includes pairs such as "NL 9" and "NL9", which an earlier release took to be different. Earlier licenses are single, and one joins an agreement that's entered with its reference and terms. Earlier runs count as their order until they're given a figure. Going back to an earlier release takes a backup.
 
 ## What's proved
 The proofs are about the server. These gaps apply to all of them:
@@ -39,12 +69,13 @@ These hold for any order of people's changes (src/state.stet). Each but the last
 - That count never exceeds the license's limit. A figure that would take it over is refused, so more books can exist than are counted.
 - Only rights staff or an admin enter a figure, in their own name, and for a recorded run that isn't canceled. No figure is ever changed or removed.
 - No amendment or deletion of a license leaves a recorded run uncovered.
+- Only rights staff or an admin cancel a run that has a delivered figure.
 - A recorded run is never edited or deleted. Once it's canceled, each of its licenses has back all that the run counted as. Copies only come back by that or by a lower figure.
 - Owners, pictures, licenses, agreements, fees, editions and runs are only changed by the roles that NOTES.md names.
 - No run is recorded after its date has passed. Just when a day ends is only tested.
 - An owner isn't deleted while it has pictures or agreements, a picture while it has a license or an edition, or an edition while it has runs.
 - No change puts a picture in an edition twice.
-- No change makes a new pair of twins, which are two licenses of one picture with the same reference that share a country and a day. Comparing references is only tested. It ignores capitals and extra spaces, but takes "NL 9" and "NL9" to be different.
+- No change makes a new pair of twins, which are two licenses of one picture with the same reference that share a country and a day. Which references count as the same is only tested.
 - Every license in an agreement has that agreement's reference and terms, and is withdrawn whenever the agreement is. So a change reaches all of them or none.
 - An agreement stays with the owner who granted it.
 - A run is only settled by rights staff or an admin, once, after its date has passed, and if it has warnings. A settlement is never changed or removed.
@@ -108,27 +139,30 @@ These are in src/privacy.stet and src/access.stet.
 Each change is checked for these two before it's saved: that only an admin sets someone else's name, and that no two owners have the same name.
 
 ## What's only tested
-Besides the gaps named above: every status but "Cleared" and a run's "Look again", what a record shows, letters, who counts as asked, the spreadsheet, and accounts.
+Besides the gaps named above: every status but "Cleared" and a run's "Look again", what a record shows and that it fits its paper, choosing countries, letters, who counts as asked, the spreadsheet, and accounts.
 
-- src/mixed_work.tests compares the server with a plain model after each step of a drawn mix of proposing, recording, entering figures, canceling, settling, amending, withdrawing, selling pictures and writing to owners, on editions that share pictures of several licenses each. Some of its recordings are from old screens. A second mix adds every change to an agreement, and compares each forecast with what saving then does. A third is mostly recordings and figures.
-- src/earlier_data.tests starts the server on a small store that an earlier release wrote, which is in test/earlier_data.
+- src/mixed_work.tests compares the server with a plain model after each step of a drawn mix of proposing, recording, entering figures, canceling, settling, amending, withdrawing, selling pictures and writing to owners, on editions that share pictures of several licenses each. Some of its recordings are from old screens, some cancellations are an editor's, and some references look alike. A second mix adds every change to an agreement, and compares each forecast with what saving then does. A third is mostly recordings and figures.
+- src/earlier_data.tests starts the server on a small store that an earlier release wrote, which is in test/earlier_data. src/twins.tests does so on test/earlier_references, and also draws spellings of a reference.
+- src/country_field.tests draws names and keys for a license's and an agreement's countries, and compares what's saved.
+- src/records.tests lays out a record at the widths of Letter and A4, with every text at its longest.
 - src/access.tests has each role, a disabled member and a signed-out one try the calls, the spreadsheet and the previews.
 - src/deals.tests checks that an editor, a reader and a visitor are sent the same whatever a fee and its notes are, whether they're blank, and whether they were ever entered.
 - Other scenes cover colleagues who race, screens that are out of date, lost replies, crashes and dates that pass.
 - test/large_catalog.py races twenty runs on the built server, with 2,000 pictures, races figures for the copies that are left, and then cancels the runs that won. It also sends a letter about 40 runs of 600 pictures, and checks that no list is much slower for it. Then it enters, amends, withdraws and deletes agreements of 2,000 pictures.
+- test/large_owner.py times the screens in Chromium while an owner's 600 pictures block 40 runs, and that owner's letter and agreement form.
 
 ## Finding your way
 Start at src/clearance.stet, which is the brief's rule. src/rows.stet has what's saved, src/state.stet the rules about it, and src/ledger.stet records runs. src/deliveries.stet recounts one at what was delivered. src/agreements.stet keeps many licenses on one set of terms. The page starts in site/src/app.stet. src/sample_press.tests fills a scene with a small catalog, for screenshots.
 
 The page uses Stet's look, data tables, dialogs, tabs, menus, toasts, tooltips, comboboxes, uploads and zoomable. It leaves these:
 
-- A data table for blocking pictures, since each has a row for every one of its licenses, and none should be hidden by a filter or a page.
+- A data table for blocking pictures, since each has a row for every one of its licenses, and none should be hidden by a filter. A run's screen shows them all, and an owner's uses just the table's buttons for paging.
 - A data table for a run's delivered figures, since they're a short history that's always in one order.
 - A data table's selection for choosing pictures, since a new search drops the ticks. An agreement's form draws its own boxes in a data table.
 - sortable, panes and tree_view, since an edition's pictures have no order, and each screen is one flat list or record.
 - shortcuts, since no action is frequent enough to need a key.
 
-Lists are sent whole and paged in the browser, which suits a catalog of a few thousand pictures. Every proposal is judged afresh whenever the runs are listed, which takes about 0.2 s for 50 proposals of 600 pictures. An agreement's form judges them all again whenever its terms or ticks change.
+Lists are sent whole and paged in the browser, which suits a catalog of a few thousand pictures. With 40 runs blocked by 600 pictures, an owner's screen and each of its dialogs open in under a second. Every proposal is judged afresh whenever the runs are listed, which takes about 0.2 s for 50 proposals of 600 pictures. An agreement's form judges them all again whenever its terms or ticks change.
 
 ## Putting it online
 Stet's pages are experimental, and `stet doc KNOWN.pages` lists their known bugs.
