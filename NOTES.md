@@ -10,7 +10,7 @@ Who may do what:
 - Only rights staff change owners, pictures, licenses and agreements.
 - Only rights staff see what a license or an agreement cost, their notes on it, or whether it has either.
 - Only production editors change editions, and propose and record runs.
-- Production editors can cancel a recorded run until its date has passed or it has a delivered figure, even if that's entered at the same moment. Rights staff can at any time.
+- Production editors can cancel a recorded run until its date has passed, unless it has a delivered figure. That holds even when people act at once. Rights staff can at any time.
 - Only rights staff settle a run's warnings, once, and only after its date has passed.
 - Only rights staff enter the copies that a printer delivered, and no such figure is ever changed or removed.
 - An admin can do all of that, and only an admin invites people and gives out roles.
