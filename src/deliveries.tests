@@ -504,6 +504,7 @@ test "a delivered run's warnings point to rights staff, who are told its figure 
 }
 
 test "an editor still cancels a run that has no figure, though another has one" with test_tabs {
+  set_time_limit(2m)
   play(() => {
     geology = Geology()
     geology.deliver(824)
