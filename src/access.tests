@@ -2,15 +2,13 @@ import calls { Seen }
 import server/access_test { Customer }
 import server/scenarios { anonymous, kill, start }
 import server/two_worlds
-import ./account { signed_in }
 import ./agreements
+import ./catalogs { SharedFox }
 import ./editions
-import ./ledger { SharedFox }
 import ./main { play }
-import ./north_light { nl_9, try_to_change }
-import ./office { Office, for_2027, in_june }
-import ./people { invited }
-import ./previews { small_image }
+import ./office { Office, for_2027, in_june, invited, nl_9, signed_in, small_image, try_to_change }
+import ./people
+import ./previews
 import ./rows { EditionDetails }
 
 // Everyone shares one catalog, so this tests the roles. It finds each export by itself.

@@ -2,12 +2,11 @@ import calls { Edit, Seen }
 import tasks
 import server/scenarios { kill, start }
 import ../share/terms { Printing }
+import ./catalogs { NorthLight }
 import ./deals
 import ./licenses { LicenseCard }
 import ./main { play }
-import ./north_light { NorthLight, for_2030, in_kenya, nl_9 }
-import ./office { day }
-import ./people { invited }
+import ./office { day, for_2030, in_kenya, invited, nl_9 }
 import ./rows { DealDetails, LicenseDetails }
 import ./run_reports
 
@@ -42,7 +41,7 @@ test "a license on the same terms joins, and any other twin is refused" {
     single = office.license(north.volcano, "nl-9", for_2030())
     run_id = north.record(north.volcano, in_kenya(300))
     _ = rita.send(Server.deals.update(single, Edit.of(DealDetails {}, DealDetails { fee: "$50" })))
-    _ = office.license(north.glacier, "NL-9", Terms { ..for_2030(), territory: :only([:kenya]) })
+    _ = office.license(north.glacier, "NL-9", for_2030(territory: :only([:kenya])))
     _ = office.license(north.delta, "NL-9", for_2030(copy_limit: 500))
 
     before = north.licenses()
@@ -70,7 +69,7 @@ test "a license joins whatever the order of its countries, and stays withdrawn" 
   play(() => {
     north = NorthLight()
     (office, rita) = (north.office, north.office.rita)
-    terms = Terms { ..for_2030(), territory: :only([:kenya, :peru]) }
+    terms = for_2030(territory: :only([:kenya, :peru]))
     single =
       office.license(north.delta, "NL-9", Terms { ..terms, territory: :only([:peru, :kenya]) })
     north.set_withdrawn_alone(north.delta, true)
@@ -128,7 +127,7 @@ test "an amendment has to suit every license, unless that one is separated" {
     id = north.enter(north.all_three())
     _ = north.record(north.volcano, in_kenya(800))
     _ = north.record(north.glacier, Printing { ..in_kenya(300), country: :canada })
-    kenya_only = Terms { ..for_2030(copy_limit: 799), territory: :only([:kenya]) }
+    kenya_only = for_2030(799, territory: :only([:kenya]))
     expect north.amend(id, nl_9(terms: kenya_only)) fails e
       and e.message.lines() == [
         "This can't be saved, because of 2 pictures.",

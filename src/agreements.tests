@@ -1,20 +1,19 @@
 import calls { Edit, Seen }
 import test_tabs { BrowserTab, css }
 import server/scenarios { wait }
-import ./account { signed_in }
+import ./catalogs { NorthLight }
 import ./ledger
 import ./main { play }
-import ./north_light { NorthLight, for_2030, in_kenya, nl_9 }
-import ./office { Office, day }
-import ./people { invited }
+import ./office { Office, day, for_2030, in_kenya, invited, nl_9, signed_in }
 import ./run_reports
+import ./screens { type_terms }
 
 with scenarios
 
 // ## Reading
 
 // The agreement's screen, with a line for each picture.
-pub fn rows_shown(tab: BrowserTab) -> List<Text> { tab.texts(css("tbody tr")) }
+fn rows_shown(tab: BrowserTab) -> List<Text> { tab.texts(css("tbody tr")) }
 
 test "a reader finds an agreement from its owner, its pictures and the register" with test_tabs {
   play(() => {
@@ -97,14 +96,6 @@ test "an editor and a reader can't change an agreement in any way" {
 }
 
 // ## Entering, through the page
-
-pub fn type_terms(tab: BrowserTab, copy_limit: Str) {
-  tab.type("Reference", "NL-9")
-  tab.click("Worldwide")
-  tab.type("First day", "2030-01-01")
-  tab.type("Last day", "2030-12-31")
-  tab.type("Copy limit", copy_limit)
-}
 
 fn ticks_shown(tab: BrowserTab) -> List<(Text, Bool)> {
   tab.texts(css(".ticks .two-lines"))

@@ -6,8 +6,9 @@ import unicode
 import server/scenarios
 import ../share/countries { Country }
 import ../share/terms { Territory }
+import ./catalogs { NorthLight }
 import ./main { play }
-import ./north_light { NorthLight, for_2030, in_kenya }
+import ./office { for_2030, in_kenya }
 import ./verdicts
 
 with scenarios, test_tabs
@@ -112,7 +113,7 @@ test "text that's left in the field stops the form, which keeps all that was typ
       tab.click("Save")
       territory: Territory = if is_emptied { :only([:kenya, :peru]) } else { :worldwide }
       expect north.license_of(north.volcano).details.terms
-        == terms.Terms { ..for_2030(copy_limit), territory }
+        == for_2030(copy_limit, territory: territory)
     }
   })
 }

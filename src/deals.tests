@@ -1,16 +1,14 @@
 import test_tabs { css }
 import server/scenarios { anonymous, kill, start }
 import server/two_worlds
-import ./account { signed_in }
+import ./catalogs { NorthLight, SharedFox }
 import ./editions
-import ./ledger { SharedFox }
 import ./main { play }
-import ./north_light { NorthLight, in_kenya, try_to_change }
-import ./office { in_june }
-import ./people { invited }
-import ./previews { small_image }
-import ./run_reports
+import ./office { in_june, in_kenya, invited, signed_in, small_image, try_to_change }
+import ./people
+import ./previews
 import ./printed_runs
+import ./run_reports
 
 with scenarios
 

@@ -2,13 +2,11 @@ import calls { Edit, ExportCall }
 import tasks
 import test_tabs { BrowserTab, css }
 import server/scenarios { kill, start, wait }
-import ./account { signed_in }
+import ./catalogs { NorthLight }
 import ./editions
 import ./ledger
 import ./main { play }
-import ./north_light { NorthLight, for_2030, in_kenya, nl_9 }
-import ./office { day }
-import ./people { invited }
+import ./office { day, delivering, for_2030, in_kenya, invited, nl_9, signed_in }
 import ./register
 import ./run_reports
 import ./verdicts
@@ -26,11 +24,6 @@ fn Geology.new() -> Geology {
   book = north.office.edition("Geology", [north.volcano, north.reef])
   run_id = north.office.record(book, in_kenya(800))
   Geology { north, book, run_id }
-}
-
-// The call from a form that was opened when the run had that many figures.
-pub fn delivering(run_id: Str, copies: Copies, after: Int = 0) -> ExportCall<()> {
-  Server.deliveries.enter(Seen.of(Figures { run_id, count: after }), copies)
 }
 
 fn Geology.deliver(self, copies: Copies, after: Int = 0) {

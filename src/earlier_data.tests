@@ -7,32 +7,22 @@
 import calls { Edit, Seen }
 import test_tabs { css }
 import server/scenarios
+import ../share/terms { Printing }
 import ./agreements
-import ./deliveries { delivering }
+import ./editions
 import ./licenses
 import ./main { play_on }
-import ./office { Office, day }
+import ./office { Office, day, delivering }
 import ./pictures
-import ./records { credits_shown, owners_shown }
-import ./register
-import ./runs
-import ../share/terms { Printing }
-import ./editions
 import ./printed_runs
+import ./register
 import ./run_reports
+import ./runs
+import ./screens { credits_shown, owners_shown }
 
 with scenarios
 
-const first_log: [u8] = embed "../test/earlier_data/state.0"
-const second_log: [u8] = embed "../test/earlier_data/state.1"
-const end_of_log: [u8] = embed "../test/earlier_data/state.end"
-
-fn play(scene: fn()) {
-  play_on(
-    [("data/state.0", first_log), ("data/state.1", second_log), ("data/state.end", end_of_log)],
-    scene,
-  )
-}
+const store = embed "../test/earlier_data/"
 
 fn picture_id(office: Office, title: Str) -> Text {
   office.ed.send(Server.pictures.list()).first_where(it => it.details.title == title)?.id
@@ -41,7 +31,7 @@ fn picture_id(office: Office, title: Str) -> Text {
 
 test "saved twins are marked, clear runs and can be amended, but get no third" with test_tabs {
   set_time_limit(2m)
-  play(() => {
+  play_on(store, () => {
     office = Office()
     volcano = picture_id(office, "Volcano")
     tab = office.rita.open_tab("/licenses")
@@ -77,7 +67,7 @@ test "saved twins are marked, clear runs and can be amended, but get no third" w
 }
 
 test "a run that was recorded earlier shows today's owner" with test_tabs {
-  play(() => {
+  play_on(store, () => {
     office = Office()
     office.sell(picture_id(office, "Fox"), office.owner("Harbor"))
     tab = office.ed.open_tab("/runs/{office.ed.send(Server.runs.list())[0].run.id}")
@@ -86,7 +76,7 @@ test "a run that was recorded earlier shows today's owner" with test_tabs {
 }
 
 test "a run that was recorded earlier counts as its order, until it's given a figure" {
-  play(() => {
+  play_on(store, () => {
     office = Office()
     (rita, fox) = (office.rita, picture_id(office, "Fox"))
     uses = rita.send(Server.register.uses_of(fox))
@@ -103,7 +93,7 @@ test "a run that was recorded earlier counts as its order, until it's given a fi
 // These make their changes before the hourly job has saved any warnings.
 
 test "a run that was printed earlier keeps the warnings that its data gave at the upgrade" {
-  play(() => {
+  play_on(store, () => {
     office = Office()
     expect office.statuses() == [:in_doubt, :recorded, :in_doubt]
     (listed, glacier) = (office.ed.send(Server.runs.list()), picture_id(office, "Glacier"))
@@ -114,7 +104,7 @@ test "a run that was printed earlier keeps the warnings that its data gave at th
 }
 
 test "a run that was printed earlier can be settled, and gets no warning from a withdrawal" {
-  play(() => {
+  play_on(store, () => {
     office = Office()
     rita = office.rita
     run = copy rita.send(Server.runs.list())[0].run
@@ -129,7 +119,7 @@ test "a run that was printed earlier can be settled, and gets no warning from a 
 
 test "of saved twins, the first that isn't withdrawn joins an agreement" {
   withdrawn: List<Int> = each([], [0], [1], [0, 1])
-  play(() => {
+  play_on(store, () => {
     office = Office()
     rita = office.rita
     volcano = rita.send(Server.pictures.one(picture_id(office, "Volcano")))
@@ -151,7 +141,7 @@ test "of saved twins, the first that isn't withdrawn joins an agreement" {
 
 test "a picture is refused if only one of its saved twins is on the agreement's terms" {
   amended = each(0, 1)
-  play(() => {
+  play_on(store, () => {
     office = Office()
     rita = office.rita
     volcano = rita.send(Server.pictures.one(picture_id(office, "Volcano")))
@@ -165,7 +155,7 @@ test "a picture is refused if only one of its saved twins is on the agreement's 
 }
 
 test "a run that was printed earlier gets no warning when its license's agreement is withdrawn" {
-  play(() => {
+  play_on(store, () => {
     office = Office()
     rita = office.rita
     fox = rita.send(Server.pictures.one(picture_id(office, "Fox")))

@@ -2,8 +2,7 @@ import tasks
 import test_tabs { css }
 import server/scenarios
 import ./main { play }
-import ./office { Office }
-import ./people
+import ./office { Office, invited }
 import ./rows { Title }
 
 with scenarios
@@ -49,7 +48,7 @@ test "two editors who choose pictures at once lose none, and get none twice" {
     (polar, book) = (office.owner("Polar"), office.edition("Biology", []))
     (fox, owl, seal) =
       (office.picture("Fox", polar), office.picture("Owl", polar), office.picture("Seal", polar))
-    editors = [copy office.ed, people.invited("eve", :editor).0]
+    editors = [copy office.ed, invited("eve", :editor).0]
     choices: List<List<Text>> = [[copy fox, copy owl, fox], [owl, seal]]
     _ = tasks.map_index(
       2,

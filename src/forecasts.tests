@@ -1,10 +1,11 @@
 import test_tabs { BrowserTab, css }
 import server/scenarios
 import ../share/terms { Terms }
-import ./agreements { type_terms }
+import ./agreements
+import ./catalogs { NorthLight }
 import ./main { play }
-import ./north_light { NorthLight, for_2030, in_kenya, nl_9 }
-import ./office { day }
+import ./office { changed_by, day, for_2030, in_kenya, nl_9 }
+import ./screens { type_terms }
 
 with scenarios
 
@@ -89,10 +90,4 @@ test "each proposal is judged alone, against what's left of each license" {
     north.set_withdrawn(id, true)
     expect changed_by(office.rita.send(amendment)) == ([], [])
   })
-}
-
-// The ids of the runs that would be cleared, and of those that would be blocked.
-pub fn changed_by(shown: Forecast) -> (List<Text>, List<Text>) {
-  :accepted(found) = shown else panic("it would be refused")
-  (found.cleared.map(it => copy it.run_id), found.blocked.map(it => copy it.run_id))
 }

@@ -1,41 +1,14 @@
 import calls { Edit }
 import tasks
 import server/scenarios { kill, start, wait }
-import ../share/terms { Copies, Terms }
-import ./main { play }
-import ./office { Office, day, for_2027, in_june }
-import ./people { invited }
-import ./rows { LicenseDetails }
+import ../share/terms { Terms }
+import ./catalogs { SharedFox }
 import ./licenses
+import ./main { play }
+import ./office { day, for_2027, in_june, invited }
+import ./rows { LicenseDetails }
 
 with scenarios
-
-// Two editions share a picture, whose license allows 1,000 copies.
-pub data SharedFox { office: Office, fox: Text, license: Text, biology: Text, oceans: Text }
-
-pub fn SharedFox.new() -> SharedFox {
-  office = Office()
-  fox = office.picture("Fox", office.owner("Polar"))
-  license = office.license(fox, "F-1", for_2027(1_000))
-  (biology, oceans) = (office.edition("Biology", [copy fox]), office.edition("Oceans", [copy fox]))
-  SharedFox { office, fox, license, biology, oceans }
-}
-
-// Proposes a run, and returns it as its editor sees it.
-pub fn SharedFox.order(self, edition_id: Str, printing: Printing) -> Order {
-  run = RunCard { id: @office.propose(edition_id, printing), printing, stage: :proposed }
-  Order { run, picture_ids: [@fox] }
-}
-
-fn SharedFox.recording(self, seen: Order) -> calls.ExportCall<()> {
-  Server.ledger.record(Seen.of(seen), [@license])
-}
-
-pub fn SharedFox.record(self, seen: Order) { @office.ed.send(@recording(seen)) }
-
-pub fn SharedFox.printed(self) -> Int {
-  @office.ed.send(Server.licenses.of_picture(@fox)).sum(standing => standing.printed)
-}
 
 test "copies add up across editions, to the very last one" {
   play(() => {
@@ -121,14 +94,6 @@ test "a recorded run can't be changed or dropped" {
       and e.message.contains("already been")
     expect ed.send(Server.runs.drop(run)) fails e and e.message.contains("already been")
   })
-}
-
-pub fn SharedFox.amend(self, terms: Terms) {
-  was = copy @office.rita.send(Server.licenses.of_picture(@fox))[0].license.details
-  _ = @office.rita.send(Server.licenses.amend(@license, Edit.of(was, LicenseDetails {
-    ..was,
-    terms,
-  })))
 }
 
 test "a license can shrink until it just covers its recorded runs, and can't be deleted" {

@@ -1,17 +1,16 @@
 // Scenes run the real main on a simulated network, disk and clock.
 import test_tabs { css }
 import server/scenarios
-import ./account { signed_in }
 import ./agreements
-import ./north_light { nl_9 }
+import ./office { nl_9, signed_in }
 import ./sample_press { SamplePress }  // so that stet eval has it
-import ./verdicts { enter_run }
+import ./screens { type_run }
 
 // Starts the server and runs a scene. Put any settings that the server needs here, as in "LIMIT=5".
 pub fn play(scene: fn()) { play_on([], scene) }
 
-// The same, on a disk that has these files.
-pub fn play_on(files: [(Str, [u8])], scene: fn()) {
+// The same, on the files of a store that an earlier release wrote, as `embed` gives a folder's.
+pub fn play_on(store: [(Str, [u8])], scene: fn()) {
   settings: [Str] = [
     "ADMIN_EMAIL=admin@example.com",
     "ADMIN_PASSWORD=a-password",
@@ -20,6 +19,8 @@ pub fn play_on(files: [(Str, [u8])], scene: fn()) {
     "SITE_URL=https://app.example",
   ]
 
+  paths = store.map(file => "data/{file.0}")
+  files = List.filled_by(store.size, i => (paths[i][..], store[i].1))
   scenarios.run(main, settings: settings, files: files, scene)
 }
 
@@ -50,7 +51,7 @@ test "on a new server, an admin follows the first steps to a recorded run"
     tab.type("Edition", "1st edition")
     for button in ["Add", "Choose pictures", "Add Fox", "Done", "Check a run"] { tab.click(button) }
 
-    enter_run(tab, "Peru", "2027-03-01", "2,500")
+    type_run(tab, "Peru", "2027-03-01", "2,500")
     for button in ["Check", "Propose this run", "Record this run", "Fox"] { tab.click(button) }
     expect tab.is_visible("7,500 of 10,000 left")
   })

@@ -6,21 +6,20 @@ import time { Date }
 import server/scenarios { kill, start, wait }
 import ../share/terms { Printing, Terms, Territory }
 import ./agreements { AgreementCard, AgreementSummary }
-import ./deliveries { delivering }
 import ./editions
-import ./forecasts { Forecast, changed_by }
+import ./forecasts { Forecast }
 import ./ledger
 import ./licenses { LicenseCard }
 import ./main { play }
-import ./office { Office }
+import ./office { Office, changed_by, delivering }
 import ./office_model { Agreement, License, Model, Run }
+import ./printed_runs
 import ./records { Permission }
 import ./register
 import ./rows { Cause, Doubt, LicenseDetails, Reference }
 import ./run_reports
 import ./runs { RunCard }
 import ./verdicts { Verdict }
-import ./printed_runs
 
 test "the server agrees with a plain model, over a mix of everyone's work" (seed: u64)
     with scenarios {

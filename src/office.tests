@@ -1,20 +1,60 @@
 // The people and the catalog that most scenes start from. A scene's first day is 2027-03-01.
 import calls { Edit, ExportCall, Seen }
+import codec
 import time { Date }
-import server/scenarios { TestClient }
-import ../share/terms { Copies, Printing, Terms }
+import server/scenarios {
+  Checkpoint, TestClient, anonymous, as_user, becomes_true, checkpoint, last_as_reply,
+}
+import ../share/terms { Copies, Printing, Terms, Territory }
+import ./account
+import ./agreements { AgreementCard, AgreementSummary }
+import ./deliveries { Figures }
 import ./editions
+import ./forecasts { Forecast }
 import ./ledger
 import ./licenses
 import ./owners
-import ./people { invited }
+import ./people
 import ./pictures { PictureForm }
+import ./previews { Image }
 import ./requests
+import ./reset
+import ./roles { Role }
 import ./rows {
   EditionDetails, LicenseDetails, Name, OwnerDetails, PictureDetails, Reference, Title,
 }
 import ./run_reports
 import ./runs
+
+// ## People
+
+// Returns someone whom the admin has invited, and their account's id.
+pub fn invited(name: Str, role: Role = :reader, shown_as: Str? = none) -> (TestClient, Text) {
+  (admin, since) = (signed_in("admin"), checkpoint())
+  admin.send(Server.people.invite(shown_as else name, "{name}@example.com", role))
+  anonymous().send(Server.reset.set_password(mailed_code(name, since), "a-password"))
+  (signed_in(name), id_of(admin, name))
+}
+
+pub fn id_of(staff: TestClient, name: Str) -> Text {
+  everyone = staff.send(Server.people.list())
+  copy (everyone.first_where(it => it.email == "{name}@example.com") else panic("not listed")).id
+}
+
+// The settings in `play` add an admin, who is `signed_in("admin")`.
+pub fn signed_in(name: Str) -> TestClient {
+  signing_in = Server.account.sign_in("{name}@example.com", "a-password")
+  as_user(name).with_login(anonymous().post_call(signing_in))
+}
+
+// Returns the code in the newest mail to them, which starts with that or with a link that ends in
+// it.
+pub fn mailed_code(name: Str, since: Checkpoint) -> Text {
+  to_them: Text = "MAIL {name.lower_ascii()}@example.com"
+  expect becomes_true(20s, () => not since.outgoing_calls(to_them).is_empty())
+  line = copy last_as_reply(since.outgoing_calls(to_them)).body.lines()[0]
+  Text(line.cut('#').1 else line)
+}
 
 // Rita is on the rights staff, and Ed is a production editor.
 pub data Office { rita: TestClient, ed: TestClient }
@@ -22,6 +62,8 @@ pub data Office { rita: TestClient, ed: TestClient }
 pub fn Office.new() -> Office {
   Office { rita: invited("rita", :rights).0, ed: invited("ed", :editor).0 }
 }
+
+// ## Steps
 
 pub fn Office.owner(self, name: Name) -> Text {
   @rita.send(Server.owners.add(OwnerDetails { name }))
@@ -76,6 +118,27 @@ pub fn Office.statuses(self) -> List<runs.Status> {
   @ed.send(Server.runs.list()).map(it => it.status)
 }
 
+// The call from a form that was opened when the run had that many figures.
+pub fn delivering(run_id: Str, copies: Copies, after: Int = 0) -> ExportCall<()> {
+  Server.deliveries.enter(Seen.of(Figures { run_id, count: after }), copies)
+}
+
+// The ids of the runs that would be cleared, and of those that would be blocked.
+pub fn changed_by(shown: Forecast) -> (List<Text>, List<Text>) {
+  :accepted(found) = shown else panic("it would be refused")
+  (found.cleared.map(it => copy it.run_id), found.blocked.map(it => copy it.run_id))
+}
+
+// An outsider tries the calls about an agreement that two_worlds can't make up by itself.
+pub fn try_to_change(outsider: TestClient, owner_id: Text, id: Text, picture_id: Text) {
+  agreement = AgreementCard { id, owner_id, details: nl_9(), is_withdrawn: false }
+  summary = AgreementSummary { agreement, picture_count: 3 }
+  _ = outsider.post_call(Server.agreements.add_pictures(Seen.of(agreement), [picture_id]))
+  _ = outsider.post_call(Server.agreements.delete(Seen.of(summary)))
+}
+
+// ## Values
+
 pub fn day(text: Str) -> Date { Date.parse(text) else panic("that isn't a date") }
 
 pub fn for_2027(copy_limit: Copies) -> Terms {
@@ -89,4 +152,23 @@ pub fn for_2027(copy_limit: Copies) -> Terms {
 
 pub fn in_june(copies: Copies) -> Printing {
   Printing { country: :canada, date: day("2027-06-01"), copies }
+}
+
+pub fn for_2030(copy_limit: Copies = 1_000, territory: Territory = :worldwide) -> Terms {
+  Terms { territory, first_day: day("2030-01-01"), last_day: day("2030-12-31"), copy_limit }
+}
+
+pub fn nl_9(terms: Terms = for_2030()) -> LicenseDetails {
+  LicenseDetails { reference: "NL-9", terms }
+}
+
+pub fn in_kenya(copies: Copies, date: Str = "2030-06-01") -> Printing {
+  Printing { country: :kenya, date: day(date), copies }
+}
+
+// A PNG of one pixel.
+pub fn small_image() -> Image {
+  encoded = "iVBORw0KGgoAAAANSUhEUgAAAAEAAAABCAYAAAAfFcSJAAAADUlEQVR42mNk+M9QDwADhgGAWjR9awAAAABJRU5ErkJggg=="
+  bytes = codec.from_base64(encoded) else panic("that's base64")
+  calls.Upload { client_file_name: "fox.png", client_content_type: "image/png", bytes }
 }

@@ -1,8 +1,7 @@
 import test_tabs { css }
 import server/scenarios
 import ./main { play }
-import ./office { in_june }
-import ./people { invited }
+import ./office { in_june, invited }
 import ./rows { Asking, Want }
 
 with scenarios

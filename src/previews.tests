@@ -1,15 +1,7 @@
-import codec
 import test_tabs { css }
 import server/scenarios { anonymous, becomes_true }
 import ./main { play }
-import ./office { Office }
-
-// A PNG of one pixel.
-pub fn small_image() -> Image {
-  encoded = "iVBORw0KGgoAAAANSUhEUgAAAAEAAAABCAYAAAAfFcSJAAAADUlEQVR42mNk+M9QDwADhgGAWjR9awAAAABJRU5ErkJggg=="
-  bytes = codec.from_base64(encoded) else panic("that's base64")
-  calls.Upload { client_file_name: "fox.png", client_content_type: "image/png", bytes }
-}
+import ./office { Office, small_image }
 
 test "a preview has to be an image, and only colleagues can see it" with scenarios, test_tabs {
   play(() => {

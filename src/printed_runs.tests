@@ -1,19 +1,17 @@
 import calls { Edit, ExportCall }
 import tasks
-import test_tabs { BrowserTab, css }
+import test_tabs { css }
 import server/scenarios { kill, start, stored_rows, wait }
 import ../share/terms { Printing, Terms }
-import ./account { signed_in }
 import ./editions
+import ./ledger
 import ./licenses
 import ./main { play }
-import ./office { Office, day }
+import ./office { Office, day, invited, signed_in }
 import ./pictures { PictureForm }
-import ./people { invited }
+import ./register
 import ./rows { PictureDetails }
 import ./run_reports
-import ./register
-import ./ledger
 
 with scenarios
 

@@ -1,28 +1,19 @@
 import calls { Edit, Seen }
 import test_tabs { BrowserTab, css }
 import server/scenarios { kill, start, wait }
-import ./deliveries { delivering }
+import ../share/terms
 import ./editions
 import ./ledger
 import ./main { play }
-import ./office { Office, day, for_2027, in_june }
+import ./office { Office, day, delivering, for_2027, in_june, invited }
 import ./owners
-import ./people { invited }
 import ./pictures { PictureForm }
 import ./printed_runs
 import ./rows { EditionDetails, Line, Name, OwnerDetails, PictureDetails, Reason, Reference, Title }
 import ./run_reports
-import ../share/terms
+import ./screens { credits_shown, owners_shown }
 
 with scenarios
-
-pub fn owners_shown(tab: BrowserTab) -> List<Text> {
-  tab.texts(css(".permissions .picture-link small"))
-}
-
-pub fn credits_shown(tab: BrowserTab) -> List<Text> {
-  tab.texts(css(".permissions td:nth-child(3)"))
-}
 
 test "a record names who owned a picture, after a sale and the seller's deletion" with test_tabs {
   set_time_limit(2m)

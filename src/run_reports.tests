@@ -2,12 +2,11 @@ import calls { Seen }
 import test_tabs { css }
 import server/scenarios { becomes_true, wait }
 import ../share/terms { Printing }
-import ./ledger { SharedFox }
+import ./catalogs { SharedFox }
 import ./licenses
 import ./main { play }
-import ./office { day, for_2027, in_june }
-import ./people { invited }
-import ./verdicts { enter_run }
+import ./office { day, for_2027, in_june, invited }
+import ./screens { type_run }
 
 with scenarios
 
@@ -21,7 +20,7 @@ test "an editor proposes a run, cuts it to fit, records it, and cancels it" with
     office.ed.send(Server.editions.add_pictures(shared.biology, [copy axe]))
 
     tab = office.ed.open_tab("/editions/{shared.biology}")
-    enter_run(tab, "Kenya", "2027-06-01", "1200")
+    type_run(tab, "Kenya", "2027-06-01", "1200")
     tab.click("Check")
     tab.click("Propose this run")
     expect tab.texts(css("h1")) == ["1,200 copies in Kenya on Jun 1, 2027"]

@@ -3,13 +3,12 @@ import calls { Seen }
 import tasks
 import test_tabs { BrowserTab, css }
 import server/scenarios { becomes_true, wait }
-import ../share/terms { Copies, Printing, Terms }
+import ../share/terms { Copies, Terms }
 import ./ledger
 import ./main { play }
-import ./office { Office, day }
-import ./people { invited }
-import ./run_reports
+import ./office { Office, day, in_kenya, invited }
 import ./register
+import ./run_reports
 import ./runs
 
 with scenarios
@@ -31,11 +30,7 @@ fn TwoLicenses.new() -> TwoLicenses {
   TwoLicenses { office, volcano, book: office.edition("Geology", [axe, copy volcano]) }
 }
 
-fn in_2030(copies: Copies) -> Printing {
-  Printing { country: :kenya, date: day("2030-06-01"), copies }
-}
-
-fn TwoLicenses.propose(self, copies: Copies) -> Text { @office.propose(@book, in_2030(copies)) }
+fn TwoLicenses.propose(self, copies: Copies) -> Text { @office.propose(@book, in_kenya(copies)) }
 
 fn TwoLicenses.cancel(self, run_id: Str) {
   run = @office.ed.send(Server.run_reports.one(run_id)).order.run
@@ -67,7 +62,7 @@ test "a run that was shown on A isn't recorded on B, until it's shown there" {
 test "a run that was shown on B isn't recorded once A is free again" {
   play(() => {
     press = TwoLicenses()
-    first = press.office.record(press.book, in_2030(800))
+    first = press.office.record(press.book, in_kenya(800))
     on_b = press.office.recording(press.propose(800))
     press.cancel(first)
     expect press.office.ed.send(on_b) fails e and e.message == swap_refusal
@@ -114,7 +109,7 @@ test "an editor who is overtaken is told of the swap, and records at the next pr
     expect licenses_shown(tab) == ["A", "X"]
     tab.set_network(:late_request(2s))
     tab.click("Record this run")
-    _ = press.office.record(press.book, in_2030(800))
+    _ = press.office.record(press.book, in_kenya(800))
     tab.set_network(:ok)
     expect_second_try(press, tab)
   })
@@ -125,7 +120,7 @@ test "so is one whose screen is out of date" with test_tabs {
     press = TwoLicenses()
     tab = press.office.ed.open_tab("/runs/{press.propose(800)}")
     tab.set_network(:offline)
-    _ = press.office.record(press.book, in_2030(800))
+    _ = press.office.record(press.book, in_kenya(800))
     expect licenses_shown(tab) == ["A", "X"]
     tab.click("Record this run")
     tab.set_network(:ok)
@@ -139,14 +134,14 @@ test "so is one whose screen has changed before they press" with test_tabs {
     press = TwoLicenses()
     hogs = List.filled_by(
       if was_blocked { 2 } else { 0 },
-      _ => press.office.record(press.book, in_2030(1_000)),
+      _ => press.office.record(press.book, in_kenya(1_000)),
     )
 
     tab = press.office.ed.open_tab("/runs/{press.propose(800)}")
     for id in hogs { press.cancel(id) }
 
     expect becomes_true(15s, () => licenses_shown(tab) == ["A", "X"])
-    _ = press.office.record(press.book, in_2030(800))
+    _ = press.office.record(press.book, in_kenya(800))
     expect becomes_true(15s, () => licenses_shown(tab) == ["B", "X"])
     wait(1s)
     tab.click("Record this run")
@@ -158,7 +153,7 @@ test "fewer copies on the same license don't stop the first press" with test_tab
   play(() => {
     press = TwoLicenses()
     tab = press.office.ed.open_tab("/runs/{press.propose(400)}")
-    _ = press.office.record(press.book, in_2030(400))
+    _ = press.office.record(press.book, in_kenya(400))
     expect becomes_true(15s, () => tab.texts(css(".covered td:last-child")) == ["200", "8,200"])
     wait(1s)
     tab.click("Record this run")
@@ -169,7 +164,7 @@ test "fewer copies on the same license don't stop the first press" with test_tab
 test "nor does a swap that the editor made, by changing the proposal" with test_tabs {
   play(() => {
     press = TwoLicenses()
-    _ = press.office.record(press.book, in_2030(800))
+    _ = press.office.record(press.book, in_kenya(800))
     tab = press.office.ed.open_tab("/runs/{press.propose(200)}")
     tab.click("Change")
     tab.type("How many copies", "201")
@@ -185,7 +180,7 @@ test "a colleague's change to the proposal still stops the first press" with tes
     id = press.propose(200)
     tab = press.office.ed.open_tab("/runs/{id}")
     run = press.office.ed.send(Server.run_reports.one(id)).order.run
-    press.office.ed.send(Server.runs.revise(Seen.of(run), in_2030(900)))
+    press.office.ed.send(Server.runs.revise(Seen.of(run), in_kenya(900)))
     expect becomes_true(15s, () => tab.texts(css("h1"))[0].starts_with("900 copies"))
     wait(1s)
     tab.click("Record this run")

@@ -4,32 +4,27 @@ import tasks
 import test_tabs { css }
 import unicode
 import server/scenarios
-import ../share/terms { Territory }
+import ../share/terms
+import ./catalogs { NorthLight }
 import ./licenses { LicenseCard }
 import ./main { play, play_on }
-import ./north_light { NorthLight, in_kenya }
-import ./office { Office, day }
-import ./people { invited }
-import ./rows { LicenseDetails, Reference }
+import ./office { Office, day, for_2030, in_kenya, invited }
 import ./register
-
-fn for_2030(territory: Territory) -> Terms {
-  Terms { territory, first_day: day("2030-01-01"), last_day: day("2030-12-31"), copy_limit: 1_000 }
-}
+import ./rows { LicenseDetails, Reference }
 
 fn license(picture_id: Str, reference: Reference, terms: Terms) -> License {
   License { picture_id, details: LicenseDetails { reference, terms } }
 }
 
 test "twins share a picture, a reference, a country and a day" {
-  terms = for_2030(:only([:kenya, :peru]))
+  terms = for_2030(territory: :only([:kenya, :peru]))
   first = license("volcano", "Café 7", terms)
   one_day_before = Terms { ..terms, first_day: day("2029-01-01"), last_day: day("2030-01-01") }
   for twin in [
     license("volcano", " CAFÉ   7 ", terms),
     license("volcano", "Café7", terms),
-    license("volcano", "Café 7", for_2030(:worldwide)),
-    license("volcano", "Café 7", for_2030(:only([:canada, :peru]))),
+    license("volcano", "Café 7", for_2030()),
+    license("volcano", "Café 7", for_2030(territory: :only([:canada, :peru]))),
     license("volcano", "Café 7", one_day_before),
     License { ..first, is_withdrawn: true },
   ] {
@@ -39,7 +34,7 @@ test "twins share a picture, a reference, a country and a day" {
   for stranger in [
     license("glacier", "Café 7", terms),
     license("volcano", "Cafe 7", terms),
-    license("volcano", "Café 7", for_2030(:only([:canada]))),
+    license("volcano", "Café 7", for_2030(territory: :only([:canada]))),
     license("volcano", "Café 7", Terms { ..one_day_before, last_day: day("2029-12-31") }),
   ] {
     expect not are_twins(first, stranger) and not are_twins(stranger, first)
@@ -55,7 +50,7 @@ test "a license that shares one day with its namesake is refused, even if that's
   play(() => {
     office = Office()
     volcano = office.picture("Volcano", office.owner("North Light"))
-    details = LicenseDetails { reference: "NL-7", terms: for_2030(:worldwide) }
+    details = LicenseDetails { reference: "NL-7", terms: for_2030() }
     id = office.license(volcano, details.reference, details.terms)
     sharing = Terms {
       territory: :only([:kenya]),
@@ -88,13 +83,13 @@ test "one reference can have separate countries, and be used for other pictures"
   play(() => {
     office = Office()
     owner = office.owner("North Light")
-    _ = office.license(office.picture("Volcano", owner), "NL-7", for_2030(:worldwide))
+    _ = office.license(office.picture("Volcano", owner), "NL-7", for_2030())
     glacier = office.picture("Glacier", owner)
-    _ = office.license(glacier, "NL-7", for_2030(:only([:kenya])))
-    canada = LicenseDetails { reference: "NL-7", terms: for_2030(:only([:canada])) }
+    _ = office.license(glacier, "NL-7", for_2030(territory: :only([:kenya])))
+    canada = LicenseDetails { reference: "NL-7", terms: for_2030(territory: :only([:canada])) }
     id = office.license(glacier, canada.reference, canada.terms)
 
-    both = LicenseDetails { ..canada, terms: for_2030(:only([:canada, :kenya])) }
+    both = LicenseDetails { ..canada, terms: for_2030(territory: :only([:canada, :kenya])) }
     expect amend(office, id, canada, both) fails e and e.message.contains("NL-7 (Kenya, ")
 
     // Nor can it get there by way of another reference.
@@ -110,7 +105,7 @@ test "of two people who save twins at once, just one succeeds" with scenarios {
   play(() => {
     (office, rory) = (Office(), invited("rory", :rights).0)
     glacier = office.picture("Glacier", office.owner("North Light"))
-    other = LicenseDetails { reference: "NL-1", terms: for_2030(:worldwide) }
+    other = LicenseDetails { reference: "NL-1", terms: for_2030() }
     other_id = office.license(glacier, other.reference, other.terms)
     details = LicenseDetails { ..other, reference: "NL-8" }
     simulate(only: [], () => {
@@ -134,7 +129,7 @@ test "the form says what to do about a twin, and keeps what was typed" with scen
   play(() => {
     office = Office()
     volcano = office.picture("Volcano", office.owner("North Light"))
-    _ = office.license(volcano, "NL-7", for_2030(:worldwide))
+    _ = office.license(volcano, "NL-7", for_2030())
     tab = office.rita.open_tab("/pictures/{volcano}")
     tab.click("Enter a license")
     tab.click("Worldwide")
@@ -164,7 +159,7 @@ test "the form says what to do about a twin, and keeps what was typed" with scen
 fn are_taken_as_one(one: Str, other: Str) -> Bool {
   (some(first), some(second)) =
     (Reference.of(one), Reference.of(other)) else panic("those aren't references")
-  terms = for_2030(:worldwide)
+  terms = for_2030()
   are_twins(license("volcano", first, terms), license("volcano", second, terms))
 }
 
@@ -245,7 +240,7 @@ test "a reference is refused if only its spaces, dashes or invisible characters 
     with scenarios {
   play(() => {
     north = NorthLight()
-    (office, terms) = (north.office, for_2030(:worldwide))
+    (office, terms) = (north.office, for_2030())
     _ = office.license(north.volcano, "NL 9", terms)
     respaced: List<Reference> = ["NL9", "n l 9"]
     for reference in respaced {
@@ -274,7 +269,7 @@ test "a reference is refused if only its spaces, dashes or invisible characters 
 test "a license joins an agreement whose reference is spaced differently" with scenarios {
   play(() => {
     north = NorthLight()
-    _ = north.office.license(north.volcano, "NL - 9", for_2030(:worldwide))
+    _ = north.office.license(north.volcano, "NL - 9", for_2030())
     _ = north.record(north.volcano, in_kenya(800))
     id = north.enter([north.volcano])
     expect north.licenses().map(it => (Text(it.details.reference), copy it.agreement_id))
@@ -284,19 +279,12 @@ test "a license joins an agreement whose reference is spaced differently" with s
 }
 
 // An earlier release saved these. Volcano has "NL 9" and "NL9", each with a recorded run of 1,000.
-const first_log: [u8] = embed "../test/earlier_references/state.0"
-const second_log: [u8] = embed "../test/earlier_references/state.1"
-const end_of_log: [u8] = embed "../test/earlier_references/state.end"
+const earlier_store = embed "../test/earlier_references/"
 
 test "saved licenses that only now count as twins are marked, keep their counts and get no third"
     with scenarios, test_tabs {
   set_time_limit(2m)
-  files: [(Str, [u8])] = [
-    ("data/state.0", first_log),
-    ("data/state.1", second_log),
-    ("data/state.end", end_of_log),
-  ]
-  play_on(files, () => {
+  play_on(earlier_store, () => {
     office = Office()
     volcano = copy office.rita.send(Server.register.list())[0].picture.id
     tab = office.rita.open_tab("/pictures/{volcano}")
@@ -309,7 +297,7 @@ test "saved licenses that only now count as twins are marked, keep their counts 
     tab.type("Copy limit", "1200")
     tab.click("Save")
     expect tab.texts(css(".copies")) == ["200 of 1,200 left", "0 of 1,000 left"]
-    expect office.license(volcano, "N L9", for_2030(:worldwide)) fails e
+    expect office.license(volcano, "N L9", for_2030()) fails e
       and e.message.contains("already has license NL 9 (")
   })
 }

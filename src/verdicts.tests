@@ -1,20 +1,14 @@
 import calls { Seen }
-import test_tabs { BrowserTab, css }
+import test_tabs { css }
 import server/scenarios { becomes_true }
 import ../share/terms { Terms }
 import ./main { play }
-import ./office { Office, day, for_2027, in_june }
-import ./people { invited }
+import ./office { Office, day, for_2027, in_june, invited }
 import ./rows { LicenseDetails }
 import ./sample_press { SamplePress }
+import ./screens { type_run }
 
 with scenarios
-
-pub fn enter_run(tab: BrowserTab, country: Str, date: Str, copies: Str) {
-  tab.type("Country", country)
-  tab.type("Print date", date)
-  tab.type("How many copies", copies)
-}
 
 test "blocking pictures are listed under their owners, with what each license lacks"
     with test_tabs {
@@ -30,7 +24,7 @@ test "blocking pictures are listed under their owners, with what each license la
     _ = office.license(mask, "M-1", for_2027(7_000))
 
     tab = office.ed.open_tab("/editions/{office.edition("Biology", [fox, vase, owl, mask])}")
-    enter_run(tab, "Canada", "2027-06-01", "5000")
+    type_run(tab, "Canada", "2027-06-01", "5000")
     tab.click("Check")
     expect tab.is_visible("Blocked by 3 pictures from 2 owners")
     expect tab.is_visible(
@@ -50,11 +44,11 @@ test "a check says how many copies would clear, and follows the licenses" with t
     fox = office.picture("Fox", office.owner("Polar"))
     _ = office.license(fox, "F-1", for_2027(3_000))
     tab = office.ed.open_tab("/editions/{office.edition("Biology", [copy fox])}")
-    enter_run(tab, "Canada", "2027-06-01", "3001")
+    type_run(tab, "Canada", "2027-06-01", "3001")
     tab.click("Check")
     expect tab.has_text(css(".verdict"), "A run of up to 3,000 would clear.")
 
-    enter_run(tab, "Canada", "2027-02-01", "3000")
+    type_run(tab, "Canada", "2027-02-01", "3000")
     tab.click("Check")
     expect tab.is_visible("Feb 1, 2027 has passed")
 

@@ -1,14 +1,15 @@
-// The catalog that the scenes about agreements start from. North Light owns Volcano, Glacier and
-// Delta, and Harbor owns Reef.
+// The small catalogs that several files' scenes start from.
 import calls { Edit, ExportCall, Seen }
-import server/scenarios { TestClient }
-import ../share/terms { Copies, Printing, Terms }
-import ./agreements { AgreementCard, AgreementReport, AgreementSummary }
+import ../share/terms { Printing, Terms }
+import ./agreements { AgreementReport }
+import ./ledger { Order }
 import ./licenses { LicenseCard }
-import ./office { Office, day }
+import ./office { Office, for_2027, nl_9 }
 import ./register
 import ./rows { LicenseDetails }
+import ./runs { RunCard }
 
+// North Light owns Volcano, Glacier and Delta, and Harbor owns Reef. None has a license yet.
 pub data NorthLight {
   office: Office,
   id: Text,
@@ -25,23 +26,6 @@ pub fn NorthLight.new() -> NorthLight {
   (volcano, glacier) = (office.picture("Volcano", id), office.picture("Glacier", id))
   (delta, reef) = (office.picture("Delta", id), office.picture("Reef", harbor))
   NorthLight { office, id, harbor, volcano, glacier, delta, reef }
-}
-
-pub fn for_2030(copy_limit: Copies = 1_000) -> Terms {
-  Terms {
-    territory: :worldwide,
-    first_day: day("2030-01-01"),
-    last_day: day("2030-12-31"),
-    copy_limit,
-  }
-}
-
-pub fn nl_9(terms: Terms = for_2030()) -> LicenseDetails {
-  LicenseDetails { reference: "NL-9", terms }
-}
-
-pub fn in_kenya(copies: Copies, date: Str = "2030-06-01") -> Printing {
-  Printing { country: :kenya, date: day(date), copies }
 }
 
 pub fn NorthLight.all_three(self) -> List<Text> { [@volcano, @glacier, @delta] }
@@ -106,10 +90,37 @@ pub fn NorthLight.license_of(self, picture_id: Str) -> LicenseCard {
   only.license
 }
 
-// An outsider tries the calls about an agreement that two_worlds can't make up by itself.
-pub fn try_to_change(outsider: TestClient, owner_id: Text, id: Text, picture_id: Text) {
-  agreement = AgreementCard { id, owner_id, details: nl_9(), is_withdrawn: false }
-  summary = AgreementSummary { agreement, picture_count: 3 }
-  _ = outsider.post_call(Server.agreements.add_pictures(Seen.of(agreement), [picture_id]))
-  _ = outsider.post_call(Server.agreements.delete(Seen.of(summary)))
+// Two editions share a picture, whose license allows 1,000 copies.
+pub data SharedFox { office: Office, fox: Text, license: Text, biology: Text, oceans: Text }
+
+pub fn SharedFox.new() -> SharedFox {
+  office = Office()
+  fox = office.picture("Fox", office.owner("Polar"))
+  license = office.license(fox, "F-1", for_2027(1_000))
+  (biology, oceans) = (office.edition("Biology", [copy fox]), office.edition("Oceans", [copy fox]))
+  SharedFox { office, fox, license, biology, oceans }
+}
+
+// Proposes a run, and returns it as its editor sees it.
+pub fn SharedFox.order(self, edition_id: Str, printing: Printing) -> Order {
+  run = RunCard { id: @office.propose(edition_id, printing), printing, stage: :proposed }
+  Order { run, picture_ids: [@fox] }
+}
+
+pub fn SharedFox.recording(self, seen: Order) -> ExportCall<()> {
+  Server.ledger.record(Seen.of(seen), [@license])
+}
+
+pub fn SharedFox.record(self, seen: Order) { @office.ed.send(@recording(seen)) }
+
+pub fn SharedFox.printed(self) -> Int {
+  @office.ed.send(Server.licenses.of_picture(@fox)).sum(standing => standing.printed)
+}
+
+pub fn SharedFox.amend(self, terms: Terms) {
+  was = copy @office.rita.send(Server.licenses.of_picture(@fox))[0].license.details
+  _ = @office.rita.send(Server.licenses.amend(@license, Edit.of(was, LicenseDetails {
+    ..was,
+    terms,
+  })))
 }
