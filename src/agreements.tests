@@ -1,10 +1,9 @@
 import calls { Edit, Seen }
 import test_tabs { BrowserTab, css }
-import server/scenarios { wait }
+import server/scenarios
 import ./catalogs { NorthLight }
-import ./ledger
 import ./main { play }
-import ./office { Office, day, for_2030, in_kenya, invited, nl_9, signed_in }
+import ./office { for_2030, in_kenya, invited, nl_9 }
 import ./run_reports
 import ./screens { type_terms }
 
@@ -198,12 +197,6 @@ test "a refused amendment keeps what was typed, and goes through once a license 
 
 // ## Withdrawing
 
-// Everyone has to sign in again after so long.
-fn wait_between(edit north: NorthLight, from: Str, to: Str) {
-  wait(day(to).start_of_day() - day(from).start_of_day(), jumps: 1)
-  north.office = Office { rita: signed_in("rita"), ed: signed_in("ed") }
-}
-
 test "a withdrawal warns the runs that aren't printed yet, and spares no license" {
   play(() => {
     var north = NorthLight()
@@ -220,7 +213,7 @@ test "a withdrawal warns the runs that aren't printed yet, and spares no license
       )
     }
 
-    wait_between(edit north, "2027-03-01", "2030-05-20")
+    north.office.wait_until("2030-05-20")
     north.set_withdrawn(id, true)
     expect north.office.statuses() == [:recorded, :in_doubt, :blocked, :blocked, :blocked]
     for is_withdrawn in [false, true] {
@@ -228,7 +221,7 @@ test "a withdrawal warns the runs that aren't printed yet, and spares no license
         and e.message.contains("agreement is withdrawn")
     }
 
-    wait_between(edit north, "2030-05-20", "2030-06-05")
+    north.office.wait_until("2030-06-05")
     north.set_withdrawn(id, false)
     expect north.office.statuses() == [:recorded, :in_doubt, :cleared, :blocked, :cleared]
     expect north.licenses().map(it => it.is_withdrawn) == [false, true, false]
@@ -290,8 +283,7 @@ test "an agreement isn't deleted once a run has used it, even a canceled one" {
   play(() => {
     north = NorthLight()
     (rita, _) = (north.office.rita, north.enter(north.all_three()))
-    run = rita.send(Server.run_reports.one(north.record(north.delta, in_kenya(1)))).order.run
-    rita.send(Server.ledger.cancel(Seen.of(run), "Postponed"))
+    rita.send(north.office.canceling(north.record(north.delta, in_kenya(1))))
     expect rita.send(deleting(north)) fails e
       and e.message == "Runs have been recorded under this agreement. Withdraw it instead."
     expect north.licenses().size == 3

@@ -2,12 +2,10 @@
 import calls { Edit, ExportCall, Seen }
 import ../share/terms { Printing, Terms }
 import ./agreements { AgreementReport }
-import ./ledger { Order }
 import ./licenses { LicenseCard }
-import ./office { Office, for_2027, nl_9 }
+import ./office { Office, for_2027, left_of, nl_9 }
 import ./register
 import ./rows { LicenseDetails }
-import ./runs { RunCard }
 
 // North Light owns Volcano, Glacier and Delta, and Harbor owns Reef. None has a license yet.
 pub data NorthLight {
@@ -72,12 +70,7 @@ pub fn NorthLight.report(self, agreement_id: Str) -> AgreementReport {
 
 // Each picture's title and copies left, in the agreement's order.
 pub fn NorthLight.copies_left(self, agreement_id: Str) -> List<(Text, Int)> {
-  @report(agreement_id).entries.map(
-    it => (
-      Text(it.picture.details.title),
-      it.standing.license.details.terms.copy_limit - it.standing.printed,
-    )
-  )
+  @report(agreement_id).entries.map(it => (Text(it.picture.details.title), left_of(it.standing)))
 }
 
 // Every license, in the order of entry.
@@ -99,22 +92,6 @@ pub fn SharedFox.new() -> SharedFox {
   license = office.license(fox, "F-1", for_2027(1_000))
   (biology, oceans) = (office.edition("Biology", [copy fox]), office.edition("Oceans", [copy fox]))
   SharedFox { office, fox, license, biology, oceans }
-}
-
-// Proposes a run, and returns it as its editor sees it.
-pub fn SharedFox.order(self, edition_id: Str, printing: Printing) -> Order {
-  run = RunCard { id: @office.propose(edition_id, printing), printing, stage: :proposed }
-  Order { run, picture_ids: [@fox] }
-}
-
-pub fn SharedFox.recording(self, seen: Order) -> ExportCall<()> {
-  Server.ledger.record(Seen.of(seen), [@license])
-}
-
-pub fn SharedFox.record(self, seen: Order) { @office.ed.send(@recording(seen)) }
-
-pub fn SharedFox.printed(self) -> Int {
-  @office.ed.send(Server.licenses.of_picture(@fox)).sum(standing => standing.printed)
 }
 
 pub fn SharedFox.amend(self, terms: Terms) {

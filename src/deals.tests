@@ -7,8 +7,6 @@ import ./main { play }
 import ./office { in_june, in_kenya, invited, signed_in, small_image, try_to_change }
 import ./people
 import ./previews
-import ./printed_runs
-import ./run_reports
 
 with scenarios
 
@@ -76,10 +74,10 @@ fn expect_hidden(other: DealDetails?) {
     expect ed.send(Server.deals.update(shared.license, guess)) fails e and e.kind is :forbidden
 
     // two_worlds can't make up these calls by itself.
-    run = calls.Seen.of(ed.send(Server.run_reports.one(run_id)).order.run)
+    settling = shared.office.settling(run_id)
     for outsider in outsiders {
       _ = outsider.post_call(Server.previews.upload(shared.fox, small_image()))
-      _ = outsider.post_call(Server.printed_runs.settle(run, "Paid for"))
+      _ = outsider.post_call(settling)
       try_to_change(outsider, "", shared.license, shared.fox)
     }
 
@@ -171,10 +169,10 @@ test "nothing that an editor, a reader or a visitor can do tells them that an ag
     expect ed.send(guess) fails e and e.kind is :forbidden
 
     // two_worlds can't make up these calls by itself.
-    run = calls.Seen.of(ed.send(Server.run_reports.one(run_id)).order.run)
+    settling = north.office.settling(run_id)
     for outsider in outsiders {
       _ = outsider.post_call(Server.previews.upload(north.volcano, small_image()))
-      _ = outsider.post_call(Server.printed_runs.settle(run, "Paid for"))
+      _ = outsider.post_call(settling)
       try_to_change(outsider, north.id, id, north.delta)
     }
 

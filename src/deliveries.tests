@@ -1,13 +1,10 @@
-import calls { Edit, ExportCall }
+import calls { Edit }
 import tasks
 import test_tabs { BrowserTab, css }
 import server/scenarios { kill, start, wait }
 import ./catalogs { NorthLight }
-import ./editions
-import ./ledger
 import ./main { play }
-import ./office { day, delivering, for_2030, in_kenya, invited, nl_9, signed_in }
-import ./register
+import ./office { Office, delivering, for_2030, in_kenya, invited, nl_9, signed_in }
 import ./run_reports
 import ./verdicts
 
@@ -15,7 +12,7 @@ with scenarios
 
 // Geology has Volcano, with NL-9 for 1,000 copies, and Reef, with H-1 for 2,000. Its run of 800 is
 // recorded.
-type Geology { north: NorthLight, book: Text, run_id: Text }
+type Geology { office: Office, north: NorthLight, book: Text, run_id: Text }
 
 fn Geology.new() -> Geology {
   north = NorthLight()
@@ -23,90 +20,75 @@ fn Geology.new() -> Geology {
   _ = north.office.license(north.reef, "H-1", for_2030(2_000))
   book = north.office.edition("Geology", [north.volcano, north.reef])
   run_id = north.office.record(book, in_kenya(800))
-  Geology { north, book, run_id }
-}
-
-fn Geology.deliver(self, copies: Copies, after: Int = 0) {
-  @north.office.rita.send(delivering(@run_id, copies, after: after))
-}
-
-fn Geology.canceling(self) -> ExportCall<()> {
-  run = @north.office.rita.send(Server.run_reports.one(@run_id)).order.run
-  Server.ledger.cancel(Seen.of(run), "Pulped")
-}
-
-// What each license has left, in the order of entry.
-fn Geology.left(self) -> List<Int> {
-  listed = @north.office.ed.send(Server.register.list())
-  listed.map(it => it.standing.license.details.terms.copy_limit - it.standing.printed)
+  Geology { office: north.office, north, book, run_id }
 }
 
 test "a run counts as its figure in the register, the spreadsheet and a check" {
   play(() => {
-    geology = Geology()
-    geology.deliver(824)
-    expect geology.left() == [176, 1_176]
+    Geology { office, north, book, run_id } = Geology()
+    office.deliver(run_id, 824)
+    expect office.copies_left() == [176, 1_176]
 
     ray = invited("ray").0
     sheet = ray.get("/licenses.csv")
     expect sheet.contains("Volcano,NL-9,Worldwide,2030-01-01,2030-12-31,1000,824,no")
     expect sheet.contains("Reef,H-1,Worldwide,2030-01-01,2030-12-31,2000,824,no")
-    expect ray.send(Server.verdicts.try_run(geology.book, in_kenya(176))).outcome == :cleared
-    verdict = ray.send(Server.verdicts.try_run(geology.book, in_kenya(177)))
+    expect ray.send(Server.verdicts.try_run(book, in_kenya(176))).outcome == :cleared
+    verdict = ray.send(Server.verdicts.try_run(book, in_kenya(177)))
     expect verdict.outcome == :blocked
     expect verdict.to_ask.flat_map(it => it.blockers.map(blocker => copy blocker.picture.id))
-      == [geology.north.volcano]
+      == [north.volcano]
   })
 }
 
 test "a short delivery frees copies for another edition, and a correction can't take them back" {
   play(() => {
-    geology = Geology()
-    office = geology.north.office
-    earth = office.propose(office.edition("Earth", [geology.north.volcano]), in_kenya(230))
+    Geology { office, north, run_id, .. } = Geology()
+    earth = office.propose(office.edition("Earth", [north.volcano]), in_kenya(230))
     expect office.statuses() == [:recorded, :blocked]
-    geology.deliver(760)
+    office.deliver(run_id, 760)
     expect office.statuses() == [:recorded, :cleared]
     office.ed.send(office.recording(earth))
-    expect geology.left() == [10, 1_240]
+    expect office.copies_left() == [10, 1_240]
 
-    expect geology.deliver(771, after: 1) fails e and e.message.ends_with("this run up to 770.")
-    geology.deliver(770, after: 1)
-    expect geology.left() == [0, 1_230]
+    expect office.deliver(run_id, 771, after: 1) fails e
+      and e.message.ends_with("this run up to 770.")
+    office.deliver(run_id, 770, after: 1)
+    expect office.copies_left() == [0, 1_230]
   })
 }
 
 test "the newest figure counts, outlasts a restart, and is what canceling gives back" {
   play(() => {
-    geology = Geology()
-    geology.deliver(842)
-    geology.deliver(824, after: 1)
+    Geology { office, run_id, .. } = Geology()
+    office.deliver(run_id, 842)
+    office.deliver(run_id, 824, after: 1)
     kill()
     start([])
-    expect geology.left() == [176, 1_176]
+    expect office.copies_left() == [176, 1_176]
 
-    geology.north.office.rita.send(geology.canceling())
-    expect geology.deliver(810, after: 2) fails e and e.message == "This run has been canceled."
-    expect geology.left() == [1_000, 2_000]
+    office.rita.send(office.canceling(run_id))
+    expect office.deliver(run_id, 810, after: 2) fails e
+      and e.message == "This run has been canceled."
+    expect office.copies_left() == [1_000, 2_000]
   })
 }
 
 test "a figure is refused from an editor or a reader, out of range, and for a proposal" {
   play(() => {
-    geology = Geology()
-    (office, id) = (geology.north.office, geology.run_id)
+    Geology { office, book, run_id, .. } = Geology()
     for outsider in [copy office.ed, invited("ray").0] {
-      expect outsider.send(delivering(id, 824)) fails e and e.kind is :forbidden
+      expect outsider.send(delivering(run_id, 824)) fails e and e.kind is :forbidden
     }
 
-    proposal = office.propose(geology.book, in_kenya(10))
+    proposal = office.propose(book, in_kenya(10))
     expect office.rita.send(delivering(proposal, 10)) fails e
       and e.message == "This run hasn't been recorded."
 
     // The last of these shows that the others are refused for their figure alone.
     for (copies, status) in [("null", 400), ("0", 400), ("-5", 400), ("8.5", 400), ("824", 200)] {
-      expect geology.left() == [200, 1_200]
-      body = "\{\"seen\":\{\"run_id\":\"{id}\",\"count\":0},\"copies\":{copies}}"
+      expect office.copies_left() == [200, 1_200]
+      body = "\{\"seen\":\{\"run_id\":\"{run_id}\",\"count\":0},\"copies\":{copies}}"
       expect office.rita.post("/_calls/deliveries/enter", body).status() == status
     }
   })
@@ -114,27 +96,26 @@ test "a figure is refused from an editor or a reader, out of range, and for a pr
 
 test "a figure that's over a limit names each such license, and is taken once they're amended" {
   play(() => {
-    geology = Geology()
+    Geology { office, north, run_id, .. } = Geology()
     volcano = "“Volcano”: license NL-9 allows this run up to 1,000."
-    expect geology.deliver(1_001) fails e and e.message.lines()[1..] == [volcano]
-    expect geology.deliver(1_000_000_000) fails e
+    expect office.deliver(run_id, 1_001) fails e and e.message.lines()[1..] == [volcano]
+    expect office.deliver(run_id, 1_000_000_000) fails e
       and e.message.lines()[1..] == [volcano, "“Reef”: license H-1 allows this run up to 2,000."]
-    expect geology.left() == [200, 1_200]
+    expect office.copies_left() == [200, 1_200]
 
-    license = geology.north.license_of(geology.north.volcano)
+    license = north.license_of(north.volcano)
     raised = Edit.of(license.details, nl_9(for_2030(1_001)))
-    _ = geology.north.office.rita.send(Server.licenses.amend(license.id, raised))
-    geology.deliver(1_001)
-    expect geology.left() == [0, 999]
+    _ = office.rita.send(Server.licenses.amend(license.id, raised))
+    office.deliver(run_id, 1_001)
+    expect office.copies_left() == [0, 999]
   })
 }
 
 test "an agreement goes by the figure, and can be amended down to it" {
   play(() => {
-    geology = Geology()
-    north = geology.north
+    Geology { office, north, run_id, .. } = Geology()
     id = north.enter([north.volcano, north.glacier])
-    geology.deliver(760)
+    office.deliver(run_id, 760)
     expect north.copies_left(id) == [("Volcano", 240), ("Glacier", 1_000)]
     expect north.amend(id, nl_9(for_2030(759))) fails e and e.message.contains("760 copies")
     north.amend(id, nl_9(for_2030(760)))
@@ -144,12 +125,12 @@ test "an agreement goes by the figure, and can be amended down to it" {
 
 test "a figure is refused after a colleague's, even one that repeats the number" {
   play(() => {
-    geology = Geology()
-    geology.deliver(810)
-    expect geology.deliver(820) fails e and e.code == "changed_elsewhere"
-    geology.deliver(810, after: 1)
-    expect geology.deliver(820, after: 1) fails e and e.code == "changed_elsewhere"
-    expect geology.left() == [190, 1_190]
+    Geology { office, run_id, .. } = Geology()
+    office.deliver(run_id, 810)
+    expect office.deliver(run_id, 820) fails e and e.code == "changed_elsewhere"
+    office.deliver(run_id, 810, after: 1)
+    expect office.deliver(run_id, 820, after: 1) fails e and e.code == "changed_elsewhere"
+    expect office.copies_left() == [190, 1_190]
   })
 }
 
@@ -158,17 +139,16 @@ test "a figure is refused after a colleague's, even one that repeats the number"
 test "of three people who enter a figure at once, just one succeeds" {
   set_time_limit(2m)
   play(() => {
-    geology = Geology()
-    staff = [copy geology.north.office.rita, invited("rory", :rights).0, signed_in("admin")]
+    Geology { office, run_id, .. } = Geology()
+    staff = [copy office.rita, invited("rory", :rights).0, signed_in("admin")]
     figures: List<Copies> = [810, 820, 830]
     simulate(only: [], () => {
-      statuses = tasks.map_index(3, i => {
-        staff[i].post_call(delivering(geology.run_id, figures[i])).status()
-      })
+      statuses =
+        tasks.map_index(3, i => { staff[i].post_call(delivering(run_id, figures[i])).status() })
 
       expect statuses.sorted() == [200, 400, 400]
       saved = figures[statuses.find(200) else panic("one succeeded")]
-      expect geology.left() == [1_000 - saved, 2_000 - saved]
+      expect office.copies_left() == [1_000 - saved, 2_000 - saved]
     })
   })
 }
@@ -176,20 +156,19 @@ test "of three people who enter a figure at once, just one succeeds" {
 test "of a figure, a recording and a lower limit that need the same copies, just one succeeds" {
   set_time_limit(2m)
   play(() => {
-    geology = Geology()
-    (north, office) = (geology.north, geology.north.office)
+    Geology { office, north, book, run_id } = Geology()
     rory = invited("rory", :rights).0
-    recording = office.recording(office.propose(geology.book, in_kenya(190)))
+    recording = office.recording(office.propose(book, in_kenya(190)))
     license = north.license_of(north.volcano)
     cutting = Server.licenses.amend(license.id, Edit.of(license.details, nl_9(for_2030(805))))
     simulate(only: [], () => {
       statuses = tasks.map_index(3, i => match i {
-        0 => office.rita.post_call(delivering(geology.run_id, 824)).status()
+        0 => office.rita.post_call(delivering(run_id, 824)).status()
         1 => office.ed.post_call(recording).status()
         else => rory.post_call(cutting).status()
       })
 
-      expect (statuses, geology.left()) is ([200, 400, 400], [176, 1_176])
+      expect (statuses, office.copies_left()) is ([200, 400, 400], [176, 1_176])
         | ([400, 200, 400], [10, 1_010])
         | ([400, 400, 200], [5, 1_200])
     })
@@ -200,21 +179,21 @@ test "a run that's canceled just as it's given a figure gives back every copy, o
   set_time_limit(2m)
   is_editor = each(false, true)
   play(() => {
-    geology = Geology()
-    (office, canceling) = (geology.north.office, geology.canceling())
+    Geology { office, run_id, .. } = Geology()
+    canceling = office.canceling(run_id)
     canceler = if is_editor { copy office.ed } else { invited("rory", :rights).0 }
     simulate(only: [], () => {
       statuses = tasks.map_index(2, i => if i == 0 {
-        office.rita.post_call(delivering(geology.run_id, 824)).status()
+        office.rita.post_call(delivering(run_id, 824)).status()
       } else {
         canceler.post_call(canceling).status()
       })
 
       // An editor is too late once the figure is in.
-      expect (is_editor, statuses, geology.left()) is (_, [400, 200], [1_000, 2_000])
+      expect (is_editor, statuses, office.copies_left()) is (_, [400, 200], [1_000, 2_000])
         | (false, [200, 200], [1_000, 2_000])
         | (true, [200, 403], [176, 1_176])
-      expect office.ed.send(Server.run_reports.one(geology.run_id)).finding is :record(record)
+      expect office.ed.send(Server.run_reports.one(run_id)).finding is :record(record)
         and record.figures.size == if statuses[0] == 200 { 1 } else { 0 }
     })
   })
@@ -223,15 +202,15 @@ test "a run that's canceled just as it's given a figure gives back every copy, o
 test "a figure reaches all of its licenses, once, even if the server crashes or its disk fails" {
   set_time_limit(2m)
   play(() => {
-    geology = Geology()
-    same_call = geology.north.office.rita.with_header("idempotency-key", "first")
-    _ = simulate(() => same_call.post_call(delivering(geology.run_id, 824)))
-    expect geology.left() is [200, 1_200] | [176, 1_176]
-    same_call.send(delivering(geology.run_id, 824))
+    Geology { office, run_id, .. } = Geology()
+    same_call = office.rita.with_header("idempotency-key", "first")
+    _ = simulate(() => same_call.post_call(delivering(run_id, 824)))
+    expect office.copies_left() is [200, 1_200] | [176, 1_176]
+    same_call.send(delivering(run_id, 824))
     kill()
     start([])
-    geology.deliver(825, after: 1)
-    expect geology.left() == [175, 1_175]
+    office.deliver(run_id, 825, after: 1)
+    expect office.copies_left() == [175, 1_175]
   })
 }
 
@@ -242,12 +221,12 @@ fn figures_shown(tab: BrowserTab) -> List<Text> { tab.texts(css(".deliveries li"
 test "a reader sees the order in the heading, and the figure below it, on paper too"
     with test_tabs {
   play(() => {
-    geology = Geology()
-    tab = invited("ray").0.open_tab("/runs/{geology.run_id}")
+    Geology { office, run_id, .. } = Geology()
+    tab = invited("ray").0.open_tab("/runs/{run_id}")
     expect tab.is_visible("This run counts as 800 copies against each license below.")
     expect not tab.is_visible("Delivered")
 
-    geology.deliver(824)
+    office.deliver(run_id, 824)
     tab.reload()
     for is_printing in [true, false] {
       tab.set_printing(is_printing)
@@ -265,10 +244,10 @@ test "a reader sees the order in the heading, and the figure below it, on paper 
 test "a record shows each figure, oldest first, after a restart and once it's canceled"
     with test_tabs {
   play(() => {
-    geology = Geology()
-    geology.deliver(842)
+    Geology { office, run_id, .. } = Geology()
+    office.deliver(run_id, 842)
     wait(2h)
-    invited("rory", :rights).0.send(delivering(geology.run_id, 824, after: 1))
+    invited("rory", :rights).0.send(delivering(run_id, 824, after: 1))
     kill()
     start([])
 
@@ -277,7 +256,7 @@ test "a record shows each figure, oldest first, after a restart and once it's ca
       "824 copies delivered rory entered this on Mar 1, 2027, 11:00 AM.",
     ]
 
-    tab = geology.north.office.rita.open_tab("/runs/{geology.run_id}")
+    tab = office.rita.open_tab("/runs/{run_id}")
     expect figures_shown(tab) == both
     tab.click("Cancel this run…")
     expect tab.screen().contains("This gives 824 copies back to each license")
@@ -294,18 +273,17 @@ test "a late figure goes to the licenses that were charged, and leaves the warni
     with test_tabs {
   set_time_limit(2m)
   play(() => {
-    geology = Geology()
-    (north, id) = (geology.north, geology.run_id)
-    _ = north.office.license(north.delta, "NL-10", for_2030(1_000))
-    north.office.ed.send(Server.editions.remove_picture(geology.book, north.reef))
-    north.office.ed.send(Server.editions.add_pictures(geology.book, [north.delta]))
+    Geology { north, book, run_id, .. } = Geology()
+    var office = copy north.office
+    _ = office.license(north.delta, "NL-10", for_2030(1_000))
+    office.remove_from_edition(book, north.reef)
+    office.add_to_edition(book, [north.delta])
     north.set_withdrawn_alone(north.reef, true)
-    wait(day("2030-06-10").start_of_day() - day("2027-03-01").start_of_day(), jumps: 1)
+    office.wait_until("2030-06-10")
 
-    rita = signed_in("rita")
-    rita.send(delivering(id, 790))
-    expect rita.send(Server.register.list()).map(it => it.standing.printed) == [790, 790, 0]
-    tab = rita.open_tab("/runs/{id}")
+    office.deliver(run_id, 790)
+    expect office.copies_used() == [790, 790, 0]
+    tab = office.rita.open_tab("/runs/{run_id}")
     warnings: List<Text> = [
       "The license for “Reef” was withdrawn, so the printed books may have no permission for it.",
       "“Delta” was added later, and wasn't cleared for the printed books.",
@@ -319,7 +297,7 @@ test "a late figure goes to the licenses that were charged, and leaves the warni
     tab.type("Reason", "Paid for")
     tab.click("Settle")
     settled = tab.texts(css(".settled p"))
-    rita.send(delivering(id, 791, after: 1))
+    office.deliver(run_id, 791, after: 1)
     tab.reload()
     expect settled[..2] == warnings and tab.texts(css(".settled p")) == settled
     expect figures_shown(tab).size == 2 and tab.count(css(".doubts")) == 0
@@ -341,14 +319,14 @@ test "only rights staff and admins are offered the form, and only for a recorded
     with test_tabs {
   set_time_limit(2m)
   play(() => {
-    geology = Geology()
-    (office, address) = (geology.north.office, "/runs/{geology.run_id}")
+    Geology { office, book, run_id, .. } = Geology()
+    address = "/runs/{run_id}"
     viewers = [signed_in("admin"), copy office.rita, copy office.ed, invited("ray").0]
     expect viewers.map(it => it.open_tab(address).is_visible(opening)) == [true, true, false, false]
 
-    tab = office.rita.open_tab("/runs/{office.propose(geology.book, in_kenya(10))}")
+    tab = office.rita.open_tab("/runs/{office.propose(book, in_kenya(10))}")
     expect not tab.is_visible(opening)
-    office.rita.send(geology.canceling())
+    office.rita.send(office.canceling(run_id))
     tab.visit(address)
     expect not tab.is_visible(opening)
   })
@@ -357,8 +335,8 @@ test "only rights staff and admins are offered the form, and only for a recorded
 test "the form keeps what it refuses, and then takes a figure and its correction" with test_tabs {
   set_time_limit(2m)
   play(() => {
-    geology = Geology()
-    tab = geology.north.office.rita.open_tab("/runs/{geology.run_id}")
+    Geology { office, run_id, .. } = Geology()
+    tab = office.rita.open_tab("/runs/{run_id}")
     tab.click(opening)
     for typed in ["", "0", "-5", "8.5", "1000000001"] {
       save_figure(tab, typed)
@@ -369,7 +347,7 @@ test "the form keeps what it refuses, and then takes a figure and its correction
     save_figure(tab, "1,001")
     expect tab.screen().contains("“Volcano”: license NL-9 allows this run up to 1,000.")
     expect tab.value("Copies delivered") == "1,001"
-    expect geology.left() == [200, 1_200] and copies_shown(tab).is_empty()
+    expect office.copies_left() == [200, 1_200] and copies_shown(tab).is_empty()
 
     save_figure(tab, "842")
     tab.click(opening)
@@ -377,7 +355,7 @@ test "the form keeps what it refuses, and then takes a figure and its correction
     expect tab.value("Copies delivered") == ""
     save_figure(tab, "824")
     expect copies_shown(tab) == ["842 copies delivered", "824 copies delivered"]
-    expect geology.left() == [176, 1_176]
+    expect office.copies_left() == [176, 1_176]
   })
 }
 
@@ -385,9 +363,9 @@ test "the second of two people with the form open is told, and can then save" wi
   set_time_limit(2m)
   has_heard = each(true, false)
   play(() => {
-    geology = Geology()
-    address = "/runs/{geology.run_id}"
-    first = geology.north.office.rita.open_tab(address)
+    Geology { office, run_id, .. } = Geology()
+    address = "/runs/{run_id}"
+    first = office.rita.open_tab(address)
     second = invited("rory", :rights).0.open_tab(address)
     for tab in [first, second] { tab.click(opening) }
 
@@ -413,7 +391,7 @@ test "the second of two people with the form open is told, and can then save" wi
     )
 
     expect second.is_visible("The newest figure is 810, from rita.")
-    expect geology.left() == [190, 1_190] and copies_shown(first) == ["810 copies delivered"]
+    expect office.copies_left() == [190, 1_190] and copies_shown(first) == ["810 copies delivered"]
 
     second.click("Save")
     expect copies_shown(second) == ["810 copies delivered", "820 copies delivered"]
@@ -423,9 +401,9 @@ test "the second of two people with the form open is told, and can then save" wi
 test "a figure from before the form was opened doesn't stop it, and a lost reply adds no second"
     with test_tabs {
   play(() => {
-    geology = Geology()
-    tab = invited("rory", :rights).0.open_tab("/runs/{geology.run_id}")
-    geology.deliver(842)
+    Geology { office, run_id, .. } = Geology()
+    tab = invited("rory", :rights).0.open_tab("/runs/{run_id}")
+    office.deliver(run_id, 842)
     wait(5s)
     tab.click(opening)
     tab.set_network(:lost_reply(1))
@@ -447,15 +425,15 @@ test "an editor whose dialog is open when a figure comes is refused, and told wh
   set_time_limit(2m)
   has_heard = each(true, false)
   play(() => {
-    geology = Geology()
-    tab = geology.north.office.ed.open_tab("/runs/{geology.run_id}")
+    Geology { office, run_id, .. } = Geology()
+    tab = office.ed.open_tab("/runs/{run_id}")
     start_canceling(tab)
     if not has_heard { tab.set_network(:offline) }
-    geology.deliver(824)
+    office.deliver(run_id, 824)
     wait(if has_heard { 1m } else { 1s })
     tab.set_network(:ok)
     tab.click("Cancel the run")
-    expect geology.left() == [176, 1_176]
+    expect office.copies_left() == [176, 1_176]
     expect tab.texts(css(".form-error"))
       == ["This run has been delivered, so only rights staff can cancel it."]
 
@@ -468,14 +446,14 @@ test "a delivered run's warnings point to rights staff, who are told its figure 
     with test_tabs {
   set_time_limit(2m)
   play(() => {
-    geology = Geology()
-    (office, address) = (geology.north.office, "/runs/{geology.run_id}")
-    office.ed.send(Server.editions.add_pictures(geology.book, [geology.north.delta]))
+    Geology { office, north, book, run_id } = Geology()
+    address = "/runs/{run_id}"
+    office.add_to_edition(book, [north.delta])
     editors = office.ed.open_tab(address)
     expect editors.has_text(css(".doubts"), "cancel this run and propose it again")
 
-    geology.deliver(842)
-    geology.deliver(824, after: 1)
+    office.deliver(run_id, 842)
+    office.deliver(run_id, 824, after: 1)
     editors.reload()
     expect office.statuses() == [:in_doubt]
     expect editors.texts(css(".doubts h2, .doubts p, .doubts small")) == [
@@ -485,27 +463,26 @@ test "a delivered run's warnings point to rights staff, who are told its figure 
     ]
 
     // The warning still ends with its cause, until the date has passed.
-    office.ed.send(Server.editions.remove_picture(geology.book, geology.north.delta))
+    office.remove_from_edition(book, north.delta)
     expect office.statuses() == [:recorded]
 
     tab = office.rita.open_tab(address)
     start_canceling(tab)
     expect tab.texts(css("dialog b")) == ["The printer has delivered 824 copies."]
     tab.click("Cancel the run")
-    expect geology.left() == [1_000, 2_000]
+    expect office.copies_left() == [1_000, 2_000]
   })
 }
 
 test "an editor still cancels a run that has no figure, though another has one" with test_tabs {
   set_time_limit(2m)
   play(() => {
-    geology = Geology()
-    geology.deliver(824)
-    office = geology.north.office
-    tab = office.ed.open_tab("/runs/{office.record(geology.book, in_kenya(100))}")
+    Geology { office, book, run_id, .. } = Geology()
+    office.deliver(run_id, 824)
+    tab = office.ed.open_tab("/runs/{office.record(book, in_kenya(100))}")
     start_canceling(tab)
     expect tab.count(css("dialog b")) == 0
     tab.click("Cancel the run")
-    expect office.statuses() == [:recorded, :canceled] and geology.left() == [176, 1_176]
+    expect office.statuses() == [:recorded, :canceled] and office.copies_left() == [176, 1_176]
   })
 }

@@ -7,14 +7,11 @@
 import calls { Edit, Seen }
 import test_tabs { css }
 import server/scenarios
-import ../share/terms { Printing }
 import ./agreements
-import ./editions
 import ./licenses
 import ./main { play_on }
-import ./office { Office, day, delivering }
+import ./office { Office, in_kenya }
 import ./pictures
-import ./printed_runs
 import ./register
 import ./run_reports
 import ./runs
@@ -49,8 +46,7 @@ test "saved twins are marked, clear runs and can be amended, but get no third" w
     second = copy office.rita.send(Server.licenses.of_picture(volcano))[1].license
     expect office.license(volcano, "NL-7", second.details.terms) fails e
       and e.message.contains("already has license NL-7")
-    printing = Printing { country: :kenya, date: day("2030-06-01"), copies: 1_200 }
-    _ = office.record(office.edition("Geology", [copy volcano]), printing)
+    _ = office.record(office.edition("Geology", [copy volcano]), in_kenya(1_200))
 
     office.rita.send(Server.licenses.set_withdrawn(Seen.of(second), true))
     tab.reload()
@@ -84,7 +80,7 @@ test "a run that was recorded earlier counts as its order, until it's given a fi
     expect uses.size == 3 and uses.all(it => it.counts_as == it.printing.copies)
     expect rita.send(Server.licenses.of_picture(fox))[0].printed == ordered
 
-    rita.send(delivering(uses[0].run_id, uses[0].printing.copies + 3))
+    office.deliver(uses[0].run_id, uses[0].printing.copies + 3)
     expect rita.send(Server.licenses.of_picture(fox))[0].printed == ordered + 3
     expect office.statuses() == [:in_doubt, :recorded, :in_doubt]
   })
@@ -97,8 +93,8 @@ test "a run that was printed earlier keeps the warnings that its data gave at th
     office = Office()
     expect office.statuses() == [:in_doubt, :recorded, :in_doubt]
     (listed, glacier) = (office.ed.send(Server.runs.list()), picture_id(office, "Glacier"))
-    office.ed.send(Server.editions.remove_picture(listed[0].edition.id, glacier))
-    office.ed.send(Server.editions.add_pictures(listed[1].edition.id, [glacier]))
+    office.remove_from_edition(listed[0].edition.id, glacier)
+    office.add_to_edition(listed[1].edition.id, [glacier])
     expect office.statuses() == [:in_doubt, :recorded, :recorded]
   })
 }
@@ -107,12 +103,12 @@ test "a run that was printed earlier can be settled, and gets no warning from a 
   play_on(store, () => {
     office = Office()
     rita = office.rita
-    run = copy rita.send(Server.runs.list())[0].run
-    rita.send(Server.printed_runs.settle(Seen.of(run), "Added after printing"))
+    run_id = copy rita.send(Server.runs.list())[0].run.id
+    rita.send(office.settling(run_id))
     license = copy rita.send(Server.licenses.of_picture(picture_id(office, "Fox")))[0].license
     rita.send(Server.licenses.set_withdrawn(Seen.of(license), true))
     expect office.statuses() == [:recorded, :recorded, :in_doubt]
-    expect rita.send(Server.run_reports.one(run.id)).finding is :record(record)
+    expect rita.send(Server.run_reports.one(run_id)).finding is :record(record)
       and record.settled.map(it => it.doubts.map(doubt => copy doubt.title)) == ["Glacier"]
   })
 }

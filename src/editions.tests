@@ -66,7 +66,7 @@ test "an edition's pictures are always on file" {
     book = office.edition("Biology", [copy fox])
     deleting = Server.pictures.delete(Seen.of(office.rita.send(Server.pictures.one(fox))))
     expect office.rita.send(deleting) fails e and e.message.contains("An edition uses this picture")
-    expect office.ed.send(Server.editions.add_pictures(book, ["gone"])) fails e
+    expect office.add_to_edition(book, ["gone"]) fails e
       and e.message == "One of those pictures has been deleted."
   })
 }

@@ -12,84 +12,77 @@ with scenarios
 
 test "copies add up across editions, to the very last one" {
   play(() => {
-    shared = SharedFox()
-    shared.record(shared.order(shared.biology, in_june(600)))
-    expect shared.record(shared.order(shared.oceans, in_june(401))) fails e
+    SharedFox { office, biology, oceans, .. } = SharedFox()
+    first = office.propose(biology, in_june(600))
+    too_many = office.recording(office.propose(oceans, in_june(401)))
+    office.ed.send(office.recording(first))
+    expect office.ed.send(too_many) fails e
       and e.message == "Nothing was recorded, since no license now covers this run for “Fox”."
-    shared.record(shared.order(shared.oceans, in_june(400)))
-    expect shared.printed() == 1_000
-      and shared.office.statuses() == [:recorded, :blocked, :recorded]
+    _ = office.record(oceans, in_june(400))
+    expect office.copies_used() == [1_000] and office.statuses() == [:recorded, :blocked, :recorded]
   })
 }
 
 test "of five editors who record 300 copies at once, exactly three succeed" {
   set_time_limit(2m)
   play(() => {
-    shared = SharedFox()
+    SharedFox { office, biology, oceans, .. } = SharedFox()
     editors = ["al", "bo", "cy", "di", "em"].map(name => invited(name, :editor).0)
-    orders = List.filled_by(
-      5,
-      i => shared.order(if i < 2 { shared.biology } else { shared.oceans }, in_june(300)),
-    )
+    books = [biology, biology, oceans, oceans, oceans]
+    recordings = books.map(book => office.recording(office.propose(book, in_june(300))))
     simulate(only: [], () => {
-      replies = tasks.map_index(5, i => editors[i].post_call(shared.recording(orders[i])))
+      replies = tasks.map_index(5, i => editors[i].post_call(recordings[i]))
       expect replies.map(reply => reply.status()).sorted() == [200, 200, 200, 400, 400]
     })
 
-    expect shared.printed() == 900
+    expect office.copies_used() == [900]
   })
 }
 
 test "a run counts once, even if the server crashes or its disk fails" {
   set_time_limit(2m)
   play(() => {
-    shared = SharedFox()
-    recording = shared.recording(shared.order(shared.biology, in_june(300)))
-    same_call = shared.office.ed.with_header("idempotency-key", "first")
+    SharedFox { office, biology, .. } = SharedFox()
+    recording = office.recording(office.propose(biology, in_june(300)))
+    same_call = office.ed.with_header("idempotency-key", "first")
     _ = simulate(() => same_call.post_call(recording))
     same_call.send(recording)
     kill()
     start([])
-    expect shared.office.ed.send(recording) fails e and e.message.contains("already been recorded")
-    expect shared.printed() == 300
+    expect office.ed.send(recording) fails e and e.message.contains("already been recorded")
+    expect office.copies_used() == [300]
   })
 }
 
 test "a picture that was added meanwhile stops the run, and the others aren't charged" {
   play(() => {
-    shared = SharedFox()
-    (office, seen) = (shared.office, shared.order(shared.biology, in_june(300)))
-    vase = office.picture("Vase", office.owner("City Museum"))
-    office.ed.send(Server.editions.add_pictures(shared.biology, [copy vase]))
-    expect shared.record(seen) fails e and e.code == "changed_elsewhere"
-    expect shared.record(Order { ..seen, picture_ids: [shared.fox, vase] }) fails e
-      and e.message.contains("“Vase”")
-    expect shared.printed() == 0
+    SharedFox { office, biology, .. } = SharedFox()
+    run_id = office.propose(biology, in_june(300))
+    without_vase = office.recording(run_id)
+    office.add_to_edition(biology, [office.picture("Vase", office.owner("City Museum"))])
+    expect office.ed.send(without_vase) fails e and e.code == "changed_elsewhere"
+    expect office.ed.send(office.recording(run_id)) fails e and e.message.contains("“Vase”")
+    expect office.copies_used() == [0]
   })
 }
 
 test "a run isn't recorded with no pictures, or once its date has passed" {
   play(() => {
-    shared = SharedFox()
-    empty = Order {
-      ..shared.order(shared.office.edition("Blank", []), in_june(1)),
-      picture_ids: [],
-    }
+    SharedFox { office, biology, .. } = SharedFox()
+    expect office.record(office.edition("Blank", []), in_june(1)) fails e
+      and e.message == "Choose the edition's pictures first."
 
-    expect shared.record(empty) fails e and e.message == "Choose the edition's pictures first."
-
-    today = shared.order(shared.biology, Printing { ..in_june(1), date: day("2027-03-01") })
+    today = Printing { ..in_june(1), date: day("2027-03-01") }
+    recording = office.recording(office.propose(biology, today))
     wait(28h)
-    expect shared.record(today) fails e and e.message.contains("date has passed")
+    expect office.ed.send(recording) fails e and e.message.contains("date has passed")
   })
 }
 
 test "a recorded run can't be changed or dropped" {
   play(() => {
-    shared = SharedFox()
-    seen = shared.order(shared.biology, in_june(600))
-    shared.record(seen)
-    (ed, run) = (shared.office.ed, Seen.of(RunCard { ..seen.run, stage: :recorded }))
+    SharedFox { office, biology, .. } = SharedFox()
+    (ed, run) = (office.ed, office.seen_run(office.record(biology, in_june(600))))
     expect ed.send(Server.runs.revise(run, in_june(1))) fails e
       and e.message.contains("already been")
     expect ed.send(Server.runs.drop(run)) fails e and e.message.contains("already been")
@@ -99,7 +92,7 @@ test "a recorded run can't be changed or dropped" {
 test "a license can shrink until it just covers its recorded runs, and can't be deleted" {
   play(() => {
     shared = SharedFox()
-    shared.record(shared.order(shared.biology, in_june(600)))
+    _ = shared.office.record(shared.biology, in_june(600))
     june = day("2027-06-01")
     expect shared.amend(for_2027(599)) fails e and e.message.contains("600 copies")
     for narrower in [
@@ -123,37 +116,35 @@ test "a license can shrink until it just covers its recorded runs, and can't be 
   })
 }
 
-fn canceling(seen: Order) -> calls.ExportCall<()> {
-  Server.ledger.cancel(Seen.of(RunCard { ..seen.run, stage: :recorded }), "The order fell through.")
-}
-
 test "canceling a run gives back its own copies, once, even if two people do it together" {
   play(() => {
-    shared = SharedFox()
-    (first, second) =
-      (shared.order(shared.biology, in_june(600)), shared.order(shared.oceans, in_june(300)))
-    shared.record(first)
-    shared.record(second)
-    colleagues = [copy shared.office.ed, copy shared.office.rita]
-    replies = tasks.map_index(2, i => colleagues[i].post_call(canceling(second)))
+    SharedFox { office, biology, oceans, .. } = SharedFox()
+    _ = office.record(biology, in_june(600))
+    run_id = office.propose(oceans, in_june(300))
+    recording = office.recording(run_id)
+    office.ed.send(recording)
+    (colleagues, canceling) = ([copy office.ed, copy office.rita], office.canceling(run_id))
+    replies = tasks.map_index(2, i => colleagues[i].post_call(canceling))
     expect replies.count(reply => reply.contains("already been canceled")) == 1
-    expect shared.printed() == 600 and shared.office.statuses() == [:recorded, :canceled]
-    expect shared.record(second) fails e and e.message.contains("already been recorded")
+    expect office.copies_used() == [600] and office.statuses() == [:recorded, :canceled]
+    expect office.ed.send(recording) fails e and e.message.contains("already been recorded")
   })
 }
 
 test "once a run's date has passed, only rights staff can cancel it" {
   play(() => {
     shared = SharedFox()
-    seen = shared.order(shared.biology, Printing { ..in_june(600), date: day("2027-03-01") })
-    expect shared.office.ed.send(canceling(seen)) fails e
+    office = shared.office
+    run_id = office.propose(shared.biology, Printing { ..in_june(600), date: day("2027-03-01") })
+    expect office.ed.send(office.canceling(run_id)) fails e
       and e.message.contains("hasn't been recorded")
-    shared.record(seen)
-    expect invited("ray").0.send(canceling(seen)) fails e and e.kind is :forbidden
+    office.ed.send(office.recording(run_id))
+    canceling = office.canceling(run_id)
+    expect invited("ray").0.send(canceling) fails e and e.kind is :forbidden
     wait(28h)
-    expect shared.office.ed.send(canceling(seen)) fails e and e.kind is :forbidden
-    shared.office.rita.send(canceling(seen))
-    expect shared.printed() == 0
+    expect office.ed.send(canceling) fails e and e.kind is :forbidden
+    office.rita.send(canceling)
+    expect office.copies_used() == [0]
     shared.amend(Terms { ..for_2027(1), territory: :only([:peru]) })
   })
 }
@@ -162,7 +153,7 @@ test "if a limit is cut just as a run is recorded, one of the two is refused" {
   set_time_limit(2m)
   play(() => {
     shared = SharedFox()
-    recording = shared.recording(shared.order(shared.biology, in_june(600)))
+    recording = shared.office.recording(shared.office.propose(shared.biology, in_june(600)))
     was = LicenseDetails { reference: "F-1", terms: for_2027(1_000) }
     cutting = Server.licenses.amend(shared.license, Edit.of(was, LicenseDetails {
       ..was,
@@ -184,21 +175,16 @@ test "if a limit is cut just as a run is recorded, one of the two is refused" {
 test "if a run is canceled just as two others want its copies, at most one of them gets them" {
   set_time_limit(2m)
   play(() => {
-    shared = SharedFox()
-    orders = List.filled_by(
-      3,
-      i => shared.order(if i < 2 { shared.biology } else { shared.oceans }, in_june(600)),
-    )
-    shared.record(orders[0])
-    colleagues = [copy shared.office.rita, copy shared.office.ed, invited("al", :editor).0]
+    SharedFox { office, biology, oceans, .. } = SharedFox()
+    run_ids = [biology, biology, oceans].map(book => office.propose(book, in_june(600)))
+    recordings = run_ids.map(id => office.recording(id))
+    office.ed.send(recordings[0])
+    racing = [office.canceling(run_ids[0]), recordings[1], recordings[2]]
+    colleagues = [copy office.rita, copy office.ed, invited("al", :editor).0]
     simulate(only: [], () => {
-      statuses = tasks.map_index(3, i => {
-        call = if i == 0 { canceling(orders[0]) } else { shared.recording(orders[i]) }
-        colleagues[i].post_call(call).status()
-      })
-
+      statuses = tasks.map_index(3, i => colleagues[i].post_call(racing[i]).status())
       expect statuses is [200, 400, 400] | [200, 200, 400] | [200, 400, 200]
-      expect shared.printed() == 600 * statuses[1..].count(it => it == 200)
+      expect office.copies_used() == [600 * statuses[1..].count(it => it == 200)]
     })
   })
 }

@@ -6,7 +6,6 @@ import time { Date }
 import server/scenarios { kill, start, wait }
 import ../share/terms { Printing, Terms, Territory }
 import ./agreements { AgreementCard, AgreementSummary }
-import ./editions
 import ./forecasts { Forecast }
 import ./ledger
 import ./licenses { LicenseCard }
@@ -316,10 +315,10 @@ fn Desk.add_or_remove(edit self, picture_id: Str) {
   edition_id = @one_of(@model.picture_ids.keys())
   edit chosen = @model.picture_ids.get_or_insert(edition_id, [])
   if chosen.has(picture_id) {
-    @office.ed.send(Server.editions.remove_picture(edition_id, picture_id))
+    @office.remove_from_edition(edition_id, picture_id)
     chosen.retain(id => id != picture_id)
   } else {
-    @office.ed.send(Server.editions.add_pictures(edition_id, [picture_id]))
+    @office.add_to_edition(edition_id, [picture_id])
     chosen.push(picture_id)
   }
 }

@@ -3,7 +3,7 @@ import calls { Edit, ExportCall, Seen }
 import codec
 import time { Date }
 import server/scenarios {
-  Checkpoint, TestClient, anonymous, as_user, becomes_true, checkpoint, last_as_reply,
+  Checkpoint, TestClient, anonymous, as_user, becomes_true, checkpoint, last_as_reply, wait,
 }
 import ../share/terms { Copies, Printing, Terms, Territory }
 import ./account
@@ -12,7 +12,7 @@ import ./deliveries { Figures }
 import ./editions
 import ./forecasts { Forecast }
 import ./ledger
-import ./licenses
+import ./licenses { Standing }
 import ./owners
 import ./people
 import ./pictures { PictureForm }
@@ -21,10 +21,12 @@ import ./requests
 import ./reset
 import ./roles { Role }
 import ./rows {
-  EditionDetails, LicenseDetails, Name, OwnerDetails, PictureDetails, Reference, Title,
+  EditionDetails, LicenseDetails, Name, OwnerDetails, PictureDetails, Reason, Reference, Title,
 }
 import ./run_reports
-import ./runs
+import ./runs { RunCard }
+import ./printed_runs
+import ./register
 
 // ## People
 
@@ -63,6 +65,13 @@ pub fn Office.new() -> Office {
   Office { rita: invited("rita", :rights).0, ed: invited("ed", :editor).0 }
 }
 
+// Waits until that hour in UTC, and signs them in again, since a long wait ends their sessions.
+pub fn Office.wait_until(edit self, date: Str, hour: Duration = 9h) {
+  now = Moment.checked_from_ms(checkpoint().at) else panic("that's the server's time")
+  wait(day(date).start_of_day() + hour - now, jumps: 1)
+  self = Office { rita: signed_in("rita"), ed: signed_in("ed") }
+}
+
 // ## Steps
 
 pub fn Office.owner(self, name: Name) -> Text {
@@ -86,8 +95,16 @@ pub fn Office.license(self, picture_id: Str, reference: Reference, terms: Terms)
 
 pub fn Office.edition(self, title: Title, picture_ids: List<Text>) -> Text {
   id = @ed.send(Server.editions.add(none, EditionDetails { title, name: "1st edition" }))
-  @ed.send(Server.editions.add_pictures(id, picture_ids))
+  @add_to_edition(id, picture_ids)
   id
+}
+
+pub fn Office.add_to_edition(self, edition_id: Str, picture_ids: List<Text>) {
+  @ed.send(Server.editions.add_pictures(edition_id, picture_ids))
+}
+
+pub fn Office.remove_from_edition(self, edition_id: Str, picture_id: Str) {
+  @ed.send(Server.editions.remove_picture(edition_id, picture_id))
 }
 
 pub fn Office.propose(self, edition_id: Str, printing: Printing) -> Text {
@@ -107,20 +124,50 @@ pub fn Office.recording(self, run_id: Str) -> ExportCall<()> {
   Server.ledger.record(Seen.of(report.order), covered.map(it => copy it.license.id))
 }
 
+pub fn Office.seen_run(self, run_id: Str) -> Seen<RunCard> {
+  Seen.of(@ed.send(Server.run_reports.one(run_id)).order.run)
+}
+
+pub fn Office.canceling(self, run_id: Str, reason: Reason = "Postponed") -> ExportCall<()> {
+  Server.ledger.cancel(@seen_run(run_id), reason)
+}
+
+pub fn Office.settling(self, run_id: Str, reason: Reason = "Paid for") -> ExportCall<()> {
+  Server.printed_runs.settle(@seen_run(run_id), reason)
+}
+
+pub fn Office.deliver(self, run_id: Str, copies: Copies, after: Int = 0) {
+  @rita.send(delivering(run_id, copies, after: after))
+}
+
+// The call from a form that was opened when the run had that many figures.
+pub fn delivering(run_id: Str, copies: Copies, after: Int = 0) -> ExportCall<()> {
+  Server.deliveries.enter(Seen.of(Figures { run_id, count: after }), copies)
+}
+
 // Rita sends the letter that the owner's screen offers.
 pub fn Office.write_to(self, owner_id: Str) {
   request = @rita.send(Server.requests.of_owner(owner_id)).request
   @rita.send(Server.requests.mark_asked(Seen.of(request)))
 }
 
+// Each license's count, in the order of entry.
+pub fn Office.copies_used(self) -> List<Int> {
+  @ed.send(Server.register.list()).map(it => it.standing.printed)
+}
+
+// What each license has left, in the order of entry.
+pub fn Office.copies_left(self) -> List<Int> {
+  @ed.send(Server.register.list()).map(it => left_of(it.standing))
+}
+
+pub fn left_of(standing: Standing) -> Int {
+  standing.license.details.terms.copy_limit - standing.printed
+}
+
 // Every run's status, in the order that they were proposed.
 pub fn Office.statuses(self) -> List<runs.Status> {
   @ed.send(Server.runs.list()).map(it => it.status)
-}
-
-// The call from a form that was opened when the run had that many figures.
-pub fn delivering(run_id: Str, copies: Copies, after: Int = 0) -> ExportCall<()> {
-  Server.deliveries.enter(Seen.of(Figures { run_id, count: after }), copies)
 }
 
 // The ids of the runs that would be cleared, and of those that would be blocked.

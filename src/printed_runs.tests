@@ -1,13 +1,11 @@
-import calls { Edit, ExportCall }
+import calls { Edit }
 import tasks
 import test_tabs { css }
 import server/scenarios { kill, start, stored_rows, wait }
-import ../share/terms { Printing, Terms }
-import ./editions
-import ./ledger
+import ../share/terms { Terms }
 import ./licenses
 import ./main { play }
-import ./office { Office, day, invited, signed_in }
+import ./office { Office, day, in_kenya, invited, signed_in }
 import ./pictures { PictureForm }
 import ./register
 import ./rows { PictureDetails }
@@ -16,7 +14,7 @@ import ./run_reports
 with scenarios
 
 // A run of Volcano is recorded for 2030-06-01, under license A. Glacier isn't in its edition.
-type JuneRun { office: Office, volcano: Text, glacier: Text, book: Text, id: Text, now: Moment }
+type JuneRun { office: Office, volcano: Text, glacier: Text, book: Text, id: Text }
 
 fn JuneRun.new() -> JuneRun {
   office = Office()
@@ -30,24 +28,8 @@ fn JuneRun.new() -> JuneRun {
   })
 
   book = office.edition("Geology", [copy volcano])
-  id = office.record(book, Printing { country: :kenya, date: day("2030-06-01"), copies: 800 })
-  JuneRun { office, volcano, glacier, book, id, now: day("2027-03-01").start_of_day() + 9h }
-}
-
-// Waits until just after that hour in UTC, by when everyone has to sign in again.
-fn JuneRun.wait_until(edit self, date: Str, hour: Duration = 9h) {
-  then = day(date).start_of_day() + hour
-  wait(then - @now, jumps: 1)
-  @now = then
-  @office = Office { rita: signed_in("rita"), ed: signed_in("ed") }
-}
-
-fn JuneRun.add_glacier(self) {
-  @office.ed.send(Server.editions.add_pictures(@book, [@glacier]))
-}
-
-fn JuneRun.remove_glacier(self) {
-  @office.ed.send(Server.editions.remove_picture(@book, @glacier))
+  id = office.record(book, in_kenya(800))
+  JuneRun { office, volcano, glacier, book, id }
 }
 
 fn JuneRun.set_withdrawn(self, is_withdrawn: Bool) {
@@ -62,14 +44,6 @@ fn JuneRun.warnings(self) -> List<Text> {
   shown
 }
 
-fn JuneRun.seen(self) -> Seen<RunCard> {
-  Seen.of(@office.ed.send(Server.run_reports.one(@id)).order.run)
-}
-
-fn JuneRun.settling(self) -> ExportCall<()> {
-  Server.printed_runs.settle(@seen(), "Not in the printed files")
-}
-
 const about_glacier = "“Glacier” was added later, and wasn't cleared for the printed books."
 
 const about_volcano =
@@ -80,12 +54,12 @@ test "a picture that was added in time is still named after it leaves, and after
   set_time_limit(2m)
   play(() => {
     var run = JuneRun()
-    run.wait_until("2030-05-20")
-    run.add_glacier()
-    run.wait_until("2030-06-03")
+    run.office.wait_until("2030-05-20")
+    run.office.add_to_edition(run.book, [run.glacier])
+    run.office.wait_until("2030-06-03")
     expect run.warnings() == [about_glacier] and run.office.statuses() == [:in_doubt]
 
-    run.remove_glacier()
+    run.office.remove_from_edition(run.book, run.glacier)
     run.set_withdrawn(true)
     kill()
     start([])
@@ -101,9 +75,9 @@ test "a kept warning follows its picture's title, and outlasts the picture" with
   set_time_limit(2m)
   play(() => {
     var run = JuneRun()
-    run.add_glacier()
-    run.wait_until("2030-06-03")
-    run.remove_glacier()
+    run.office.add_to_edition(run.book, [run.glacier])
+    run.office.wait_until("2030-06-03")
+    run.office.remove_from_edition(run.book, run.glacier)
 
     rita = run.office.rita
     picture = rita.send(Server.pictures.one(run.glacier))
@@ -127,11 +101,11 @@ test "reinstating a license only ends the warning until the date has passed" wit
 
   play(() => {
     var run = JuneRun()
-    run.wait_until("2030-05-20")
+    run.office.wait_until("2030-05-20")
     run.set_withdrawn(true)
-    run.wait_until(date, hour: hour)
+    run.office.wait_until(date, hour: hour)
     run.set_withdrawn(false)
-    run.wait_until("2030-06-06")
+    run.office.wait_until("2030-06-06")
     expect run.warnings() == if is_late { [about_volcano] } else { [] }
     expect run.office.statuses() == [if is_late { :in_doubt } else { :recorded }]
   })
@@ -142,12 +116,13 @@ test "a run that had no warning when its date passed never gets one" with test_t
   is_withdrawn_first = each(false, true)
   play(() => {
     var run = JuneRun()
-    run.wait_until("2030-06-05")
+    run.office.wait_until("2030-06-05")
     if is_withdrawn_first { run.set_withdrawn(true) }
-    run.add_glacier()
+    run.office.add_to_edition(run.book, [run.glacier])
     run.set_withdrawn(true)
     expect run.warnings() == [] and run.office.statuses() == [:recorded]
-    expect run.office.rita.send(run.settling()) fails e and e.message.contains("nothing to settle")
+    expect run.office.rita.send(run.office.settling(run.id)) fails e
+      and e.message.contains("nothing to settle")
     expect not run.office.rita.open_tab("/runs/{run.id}").is_visible("Settle the warnings…")
   })
 }
@@ -155,7 +130,7 @@ test "a run that had no warning when its date passed never gets one" with test_t
 test "a printed run's warnings are saved within the hour, so that lists needn't work them out" {
   play(() => {
     var run = JuneRun()
-    run.wait_until("2030-06-02", hour: 11h)
+    run.office.wait_until("2030-06-02", hour: 11h)
     wait(59m)
     expect stored_rows("kept_doubts").is_empty()
     wait(1h)
@@ -170,18 +145,19 @@ test "only rights staff settle a run, only after its date, and its record says s
   has_glacier_left = each(false, true)
   play(() => {
     var run = JuneRun()
-    run.wait_until("2030-05-20")
-    run.add_glacier()
-    run.wait_until("2030-05-21")
+    run.office.wait_until("2030-05-20")
+    run.office.add_to_edition(run.book, [run.glacier])
+    run.office.wait_until("2030-05-21")
     for staff in [signed_in("admin"), copy run.office.rita] {
-      expect staff.send(run.settling()) fails e and e.message.contains("until its print date")
+      expect staff.send(run.office.settling(run.id)) fails e
+        and e.message.contains("until its print date")
       expect not staff.send(Server.run_reports.one(run.id)).may_settle
     }
 
-    run.wait_until("2030-06-03")
-    if has_glacier_left { run.remove_glacier() }
+    run.office.wait_until("2030-06-03")
+    if has_glacier_left { run.office.remove_from_edition(run.book, run.glacier) }
     Office { rita, ed } = run.office
-    expect ed.send(run.settling()) fails e and e.kind is :forbidden
+    expect ed.send(run.office.settling(run.id)) fails e and e.kind is :forbidden
     expect not ed.send(Server.run_reports.one(run.id)).may_settle
     register = ed.send(Server.register.list())
 
@@ -197,7 +173,7 @@ test "only rights staff settle a run, only after its date, and its record says s
     tab.close()
     expect ed.send(Server.register.list()) == register and run.office.statuses() == [:recorded]
 
-    run.remove_glacier()
+    run.office.remove_from_edition(run.book, run.glacier)
     run.set_withdrawn(true)
     kill()
     start([])
@@ -215,9 +191,9 @@ test "of two people who settle a run at once, just one does" {
   set_time_limit(2m)
   play(() => {
     var run = JuneRun()
-    run.add_glacier()
-    run.wait_until("2030-06-03")
-    (staff, settling) = ([signed_in("admin"), copy run.office.rita], run.settling())
+    run.office.add_to_edition(run.book, [run.glacier])
+    run.office.wait_until("2030-06-03")
+    (staff, settling) = ([signed_in("admin"), copy run.office.rita], run.office.settling(run.id))
     simulate(only: [], () => {
       replies = tasks.map_index(2, i => staff[i].post_call(settling))
       expect replies.map(it => it.status()).sorted() == [200, 400]
@@ -231,13 +207,14 @@ test "canceling ends a run's warnings, but leaves any settlement on its record" 
   is_settled = each(false, true)
   play(() => {
     var run = JuneRun()
-    run.add_glacier()
-    run.wait_until("2030-06-03")
-    run.remove_glacier()
+    run.office.add_to_edition(run.book, [run.glacier])
+    run.office.wait_until("2030-06-03")
+    run.office.remove_from_edition(run.book, run.glacier)
     rita = run.office.rita
-    if is_settled { rita.send(run.settling()) }
-    rita.send(Server.ledger.cancel(run.seen(), "Never printed"))
-    expect rita.post_call(run.settling()).status() == 400 and run.office.statuses() == [:canceled]
+    if is_settled { rita.send(run.office.settling(run.id)) }
+    rita.send(run.office.canceling(run.id))
+    expect rita.post_call(run.office.settling(run.id)).status() == 400
+      and run.office.statuses() == [:canceled]
     tab = rita.open_tab("/runs/{run.id}")
     expect tab.count(css(".doubts")) == 0 and (tab.count(css(".settled")) == 1) == is_settled
   })

@@ -3,14 +3,11 @@ import test_tabs { BrowserTab, css }
 import server/scenarios { kill, start, wait }
 import ../share/terms
 import ./editions
-import ./ledger
 import ./main { play }
-import ./office { Office, day, delivering, for_2027, in_june, invited }
+import ./office { Office, day, for_2027, in_june, invited }
 import ./owners
 import ./pictures { PictureForm }
-import ./printed_runs
 import ./rows { EditionDetails, Line, Name, OwnerDetails, PictureDetails, Reason, Reference, Title }
-import ./run_reports
 import ./screens { credits_shown, owners_shown }
 
 with scenarios
@@ -124,21 +121,20 @@ test "a record fits on paper at each stage, with every text at its longest" with
     for id in ids { _ = office.license(id, longest_reference, for_2027(1_000)) }
     edition = EditionDetails { title: longest_title, name: longest_name }
     book = office.ed.send(Server.editions.add(none, edition))
-    office.ed.send(Server.editions.add_pictures(book, ids))
+    office.add_to_edition(book, ids)
     run_id = office.record(book, terms.Printing { ..in_june(100), date: day("2027-03-01") })
-    seen = Seen.of(rita.send(Server.run_reports.one(run_id)).order.run)
 
     office.sell(credited, office.owner(Name.of("M".repeat(100)) else panic("that's a name")))
-    office.ed.send(Server.editions.add_pictures(book, [office.picture(longest_title, owner_id)]))
-    rita.send(delivering(run_id, 110))
+    office.add_to_edition(book, [office.picture(longest_title, owner_id)])
+    office.deliver(run_id, 110)
     tab = rita.open_tab("/runs/{run_id}")
     expect tab.count(css(".doubts, .deliveries")) == 2
     expect_to_fit_paper(tab)
 
     tab.close()
     wait(28h)
-    rita.send(Server.printed_runs.settle(seen, longest_reason))
-    rita.send(Server.ledger.cancel(seen, longest_reason))
+    rita.send(office.settling(run_id, longest_reason))
+    rita.send(office.canceling(run_id, longest_reason))
     later = rita.open_tab("/runs/{run_id}")
     expect later.count(css(".settled")) == 1
       and later.is_visible("Canceled, and its copies given back")

@@ -1,9 +1,6 @@
-import calls { Seen }
 import test_tabs { css }
 import server/scenarios { anonymous }
-import ./ledger
 import ./main { play }
-import ./run_reports
 import ./sample_press { SamplePress }
 
 with scenarios
@@ -57,12 +54,7 @@ test "a license lists the runs of every edition that has used it" with test_tabs
       "23%"
     )
 
-    ed.send(
-      Server.ledger.cancel(
-        Seen.of(ed.send(Server.run_reports.one(press.recorded)).order.run),
-        "Postponed",
-      )
-    )
+    ed.send(press.office.canceling(press.recorded))
     tab.reload()
     expect tab.texts(css(".uses del")) == ["30,000"] and tab.is_visible("41,500 of 50,000 left")
   })

@@ -77,7 +77,7 @@ test "an owner has to be asked again if another of their pictures joins a blocke
     book = office.edition("Biology", [office.picture("Fox", polar)])
     _ = office.propose(book, in_june(100))
     office.write_to(polar)
-    office.ed.send(Server.editions.add_pictures(book, [office.picture("Owl", polar)]))
+    office.add_to_edition(book, [office.picture("Owl", polar)])
     expect only_summary(office).progress == :to_ask
   })
 }
@@ -196,7 +196,7 @@ test "a list that shrinks under its last page shows the page that's now last" wi
     tab = office.rita.open_tab("/owners/{agency}")
     tab.click("Next page")
     expect tab.is_visible("Pictures 11–11 of 11") and tab.count(css(".blockers > li")) == 1
-    office.ed.send(Server.editions.remove_picture(book, ids[0]))
+    office.remove_from_edition(book, ids[0])
     wait(1m)
     expect tab.count(css(".pager")) == 0 and tab.count(css(".blockers > li")) == 10
   })

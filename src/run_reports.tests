@@ -17,7 +17,7 @@ test "an editor proposes a run, cuts it to fit, records it, and cancels it" with
     office = shared.office
     axe = office.picture("Axe", office.owner("City Museum"))
     _ = office.license(axe, "A-1", for_2027(5_000))
-    office.ed.send(Server.editions.add_pictures(shared.biology, [copy axe]))
+    office.add_to_edition(shared.biology, [copy axe])
 
     tab = office.ed.open_tab("/editions/{shared.biology}")
     type_run(tab, "Kenya", "2027-06-01", "1200")
@@ -43,7 +43,7 @@ test "an editor proposes a run, cuts it to fit, records it, and cancels it" with
     tab.click("Cancel the run")
     expect tab.is_visible("The order fell through.")
       and tab.has_text(css(".history"), "ed canceled")
-    expect shared.printed() == 0 and office.ed.send(Server.licenses.of_picture(axe))[0].printed == 0
+    expect office.copies_used() == [0, 0]
   })
 }
 
@@ -63,7 +63,7 @@ test "of two editors who both see a run as cleared, the second is told what bloc
     expect ed.is_visible("Cleared and recorded")
     expect becomes_true(15s, () => eve.texts(css(".unmet")) == ["400 left"])
     expect becomes_true(15s, () => eve.screen().contains("Nothing was recorded"))
-    expect shared.printed() == 600
+    expect office.copies_used() == [600]
   })
 }
 
@@ -74,7 +74,7 @@ test "a run is recorded once, whatever the network does" with test_tabs {
     tab.set_network(each(:lost_request(1), :lost_reply(1), :repeat(5s)))
     tab.click("Record this run")
     wait(45s)
-    expect tab.is_visible("Cleared and recorded") and shared.printed() == 300
+    expect tab.is_visible("Cleared and recorded") and shared.office.copies_used() == [300]
   })
 }
 
@@ -83,14 +83,13 @@ test "a recorded run warns of what has changed, in other words once its date has
   play(() => {
     shared = SharedFox()
     office = shared.office
-    seen = shared.order(shared.biology, Printing { ..in_june(300), date: day("2027-03-01") })
-    shared.record(seen)
+    run_id = office.record(shared.biology, Printing { ..in_june(300), date: day("2027-03-01") })
     vase = office.picture("Vase", office.owner("City Museum"))
-    office.ed.send(Server.editions.add_pictures(shared.biology, [vase]))
+    office.add_to_edition(shared.biology, [vase])
     license = copy office.rita.send(Server.licenses.of_picture(shared.fox))[0].license
     office.rita.send(Server.licenses.set_withdrawn(Seen.of(license), true))
 
-    tab = office.ed.open_tab("/runs/{seen.run.id}")
+    tab = office.ed.open_tab("/runs/{run_id}")
     expect tab.texts(css(".permissions .picture-link a")) == ["Fox"]
     expect tab.texts(css(".doubts p")) == [
       "The license for “Fox” has since been withdrawn.",
@@ -99,7 +98,7 @@ test "a recorded run warns of what has changed, in other words once its date has
 
     tab.close()
     wait(28h)
-    later = office.ed.open_tab("/runs/{seen.run.id}")
+    later = office.ed.open_tab("/runs/{run_id}")
     expect later.is_visible("Cleared and recorded")
       and later.texts(css(".doubts p")) == [
         "The license for “Fox” was withdrawn, so the printed books may have no permission for it.",
@@ -116,7 +115,7 @@ test "a recorded run warns of a withdrawn license, even once its picture has lef
     shared = SharedFox()
     office = shared.office
     run_id = office.record(shared.biology, in_june(300))
-    office.ed.send(Server.editions.remove_picture(shared.biology, shared.fox))
+    office.remove_from_edition(shared.biology, shared.fox)
     license = copy office.rita.send(Server.licenses.of_picture(shared.fox))[0].license
     office.rita.send(Server.licenses.set_withdrawn(Seen.of(license), true))
 

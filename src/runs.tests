@@ -11,7 +11,7 @@ test "a proposal's status follows its edition, the licenses and the calendar" {
     (fox, book) = (office.picture("Fox", office.owner("Polar")), office.edition("Biology", []))
     _ = office.propose(book, Printing { ..in_june(100), date: day("2027-03-01") })
     expect office.statuses() == [:no_pictures]
-    office.ed.send(Server.editions.add_pictures(book, [copy fox]))
+    office.add_to_edition(book, [copy fox])
     expect office.statuses() == [:blocked]
     _ = office.license(fox, "F-1", for_2027(100))
     expect office.statuses() == [:cleared]
@@ -58,7 +58,7 @@ test "the first screen counts and lists the open runs, soonest first" with test_
     (biology, art) = (office.edition("Biology", [copy fox]), office.edition("Art", [fox]))
     _ = office.record(biology, in_june(100))
     _ = office.record(art, in_june(200))
-    office.ed.send(Server.editions.add_pictures(art, [vase]))
+    office.add_to_edition(art, [vase])
     _ = office.propose(biology, Printing { ..in_june(700), date: day("2027-07-01") })
     _ = office.propose(biology, Printing { ..in_june(701), date: day("2027-05-01") })
     _ = office.propose(art, Printing { country: :peru, date: day("2027-04-01"), copies: 2_000 })

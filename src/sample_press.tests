@@ -70,7 +70,7 @@ fn picture(office: Office, owner_id: Text, title: Title, kind: PictureKind, numb
 
 fn edition(office: Office, title: Title, name: Name, picture_ids: List<Text>) -> Text {
   id = office.ed.send(Server.editions.add(none, EditionDetails { title, name }))
-  office.ed.send(Server.editions.add_pictures(id, picture_ids))
+  office.add_to_edition(id, picture_ids)
   id
 }
 
