@@ -1,4 +1,3 @@
-import calls { Seen }
 import server/access_test { Customer }
 import server/scenarios { anonymous, kill, start }
 import server/two_worlds
@@ -136,8 +135,7 @@ fn do_some_work(office: Office, name: Str) {
   picture = office.picture("A picture of {name}", owner)
   agreed = office.picture("An agreed picture of {name}", owner)
   id = office.rita.send(Server.agreements.add(owner, [agreed], nl_9()))
-  agreement = Seen.of(office.rita.send(Server.agreements.one(id)).agreement)
-  office.rita.send(Server.agreements.add_pictures(agreement, [picture]))
+  office.add_to_agreement(id, [picture])
   _ = office.license(picture, name, for_2027(100))
   office.rita.send(Server.previews.upload(picture, small_image()))
   book = office.edition("The book of {name}", [picture])

@@ -1,4 +1,4 @@
-import calls { Edit, Seen }
+import calls { Edit }
 import tasks
 import server/scenarios { kill, start }
 import ../share/terms { Printing }
@@ -17,6 +17,7 @@ with scenarios
 test "each picture gets a license with its own count, and has to be the owner's" {
   play(() => {
     north = NorthLight()
+    office = north.office
     expect north.enter([]) fails e and e.message == "Tick at least one picture."
     expect north.enter([north.volcano, north.reef, "gone"]) fails e
       and e.message.lines() == [
@@ -25,12 +26,12 @@ test "each picture gets a license with its own count, and has to be the owner's"
         "A deleted picture: That picture isn't on file.",
       ]
 
-    expect north.licenses() == []
+    expect office.licenses() == []
     id = north.enter(north.all_three())
-    expect north.licenses().map(it => (it.details, it.agreement_id))
+    expect office.licenses().map(it => (it.details, it.agreement_id))
       == List.filled(3, (nl_9(), some(id)))
-    _ = north.record(north.volcano, in_kenya(800))
-    expect north.copies_left(id) == [("Volcano", 200), ("Delta", 1_000), ("Glacier", 1_000)]
+    _ = north.record_alone(north.volcano, in_kenya(800))
+    expect office.copies_left_in(id) == [("Volcano", 200), ("Delta", 1_000), ("Glacier", 1_000)]
   })
 }
 
@@ -39,12 +40,12 @@ test "a license on the same terms joins, and any other twin is refused" {
     north = NorthLight()
     (office, rita) = (north.office, north.office.rita)
     single = office.license(north.volcano, "nl-9", for_2030())
-    run_id = north.record(north.volcano, in_kenya(300))
+    run_id = north.record_alone(north.volcano, in_kenya(300))
     _ = rita.send(Server.deals.update(single, Edit.of(DealDetails {}, DealDetails { fee: "$50" })))
     _ = office.license(north.glacier, "NL-9", for_2030(territory: :only([:kenya])))
     _ = office.license(north.delta, "NL-9", for_2030(copy_limit: 500))
 
-    before = north.licenses()
+    before = office.licenses()
     expect north.enter(north.all_three()) fails e
       and e.message.lines() == [
         "This can't be saved, because of 2 pictures.",
@@ -54,11 +55,11 @@ test "a license on the same terms joins, and any other twin is refused" {
           + "for 500 copies, which is a twin on other terms.",
       ]
 
-    expect north.licenses() == before
+    expect office.licenses() == before
     id = north.enter([north.volcano])
     joined = LicenseCard { id: single, details: nl_9(), is_withdrawn: false, agreement_id: id }
-    expect north.licenses() == [copy joined] + before[1..]
-    expect north.copies_left(id) == [("Volcano", 700)]
+    expect office.licenses() == [copy joined] + before[1..]
+    expect office.copies_left_in(id) == [("Volcano", 700)]
     expect rita.send(Server.deals.of_license(single)).fee == "$50"
     expect rita.send(Server.run_reports.one(run_id)).finding is :record(record)
       and record.permissions.map(it => copy it.license) == [joined]
@@ -72,13 +73,13 @@ test "a license joins whatever the order of its countries, and stays withdrawn" 
     terms = for_2030(territory: :only([:kenya, :peru]))
     single =
       office.license(north.delta, "NL-9", Terms { ..terms, territory: :only([:peru, :kenya]) })
-    north.set_withdrawn_alone(north.delta, true)
+    office.set_withdrawn(single, true)
 
     // A namesake for another year is no twin, so it stays single.
     later = Terms { ..terms, first_day: day("2031-01-01"), last_day: day("2031-12-31") }
     renewal = office.license(north.delta, "NL-9", later)
     id = rita.send(Server.agreements.add(north.id, [north.delta], nl_9(terms: terms)))
-    expect north.licenses() == [
+    expect office.licenses() == [
       LicenseCard { id: single, details: nl_9(terms: terms), is_withdrawn: true, agreement_id: id },
       LicenseCard { id: renewal, details: nl_9(terms: later), is_withdrawn: false },
     ]
@@ -89,33 +90,35 @@ test "of two people who enter an agreement at once, just one succeeds" {
   set_time_limit(2m)
   play(() => {
     north = NorthLight()
-    staff = [north.office.rita, invited("rory", :rights).0]
+    office = north.office
+    staff = [office.rita, invited("rory", :rights).0]
     simulate(only: [], () => {
       replies = tasks.map_index(2, i => staff[i].post_call(north.entering(north.all_three())))
       expect replies.map(reply => reply.status()).sorted() == [200, 400]
       expect replies.any(reply => reply.contains("a twin in another agreement"))
     })
 
-    expect north.licenses().size == 3
-    expect north.all_three().all(id => north.license_of(id).details == nl_9())
+    expect office.licenses().size == 3
+    expect north.all_three().all(id => office.license_of(id).details == nl_9())
   })
 }
 
 test "pictures are added by the same rules, and only once" {
   play(() => {
     north = NorthLight()
+    office = north.office
     id = north.enter([north.volcano])
-    single = north.office.license(north.delta, " nl-9", for_2030())
-    expect north.add_to(id, [north.glacier, north.volcano, north.reef]) fails e
+    single = office.license(north.delta, " nl-9", for_2030())
+    expect office.add_to_agreement(id, [north.glacier, north.volcano, north.reef]) fails e
       and e.message.lines() == [
         "This can't be saved, because of 2 pictures.",
         "“Volcano”: This picture is already in this agreement.",
         "“Reef”: This picture belongs to Harbor.",
       ]
 
-    expect north.copies_left(id) == [("Volcano", 1_000)]
-    north.add_to(id, [north.glacier, north.delta])
-    expect north.report(id).entries.size == 3 and north.license_of(north.delta).id == single
+    expect office.copies_left_in(id) == [("Volcano", 1_000)]
+    office.add_to_agreement(id, [north.glacier, north.delta])
+    expect office.report_on(id).entries.size == 3 and office.license_of(north.delta).id == single
   })
 }
 
@@ -124,32 +127,30 @@ test "pictures are added by the same rules, and only once" {
 test "an amendment has to suit every license, unless that one is separated" {
   play(() => {
     north = NorthLight()
+    office = north.office
     id = north.enter(north.all_three())
-    _ = north.record(north.volcano, in_kenya(800))
-    _ = north.record(north.glacier, Printing { ..in_kenya(300), country: :canada })
+    _ = north.record_alone(north.volcano, in_kenya(800))
+    _ = north.record_alone(north.glacier, Printing { ..in_kenya(300), country: :canada })
     kenya_only = for_2030(799, territory: :only([:kenya]))
-    expect north.amend(id, nl_9(terms: kenya_only)) fails e
+    expect office.amend_agreement(id, nl_9(terms: kenya_only)) fails e
       and e.message.lines() == [
         "This can't be saved, because of 2 pictures.",
         "“Volcano”: 800 copies are already recorded under this license.",
         "“Glacier”: A run in Canada on 2030-06-01 is recorded under this license, so it has to stay covered.",
       ]
 
-    expect north.licenses().all(it => it.details == nl_9())
-    alone = Server.licenses.amend(
-      north.license_of(north.delta).id,
-      Edit.of(nl_9(), nl_9(terms: kenya_only)),
-    )
-    expect north.office.rita.send(alone) fails e and e.message.contains("is in an agreement")
+    expect office.licenses().all(it => it.details == nl_9())
+    expect office.amend(office.license_of(north.delta).id, nl_9(terms: kenya_only)) fails e
+      and e.message.contains("is in an agreement")
 
-    glacier = north.license_of(north.glacier)
-    north.separate(north.glacier)
-    expect north.separate(north.glacier) fails e and e.message.contains("isn't in an agreement")
+    glacier = office.license_of(north.glacier)
+    office.separate(glacier.id)
+    expect office.separate(glacier.id) fails e and e.message.contains("isn't in an agreement")
     amended = nl_9(terms: Terms { ..kenya_only, copy_limit: 800 })
-    north.amend(id, amended)
-    expect north.copies_left(id) == [("Volcano", 0), ("Delta", 800)]
-    expect north.report(id).entries.all(it => it.standing.license.details == amended)
-    expect north.office.ed.send(Server.licenses.of_picture(north.glacier))
+    office.amend_agreement(id, amended)
+    expect office.copies_left_in(id) == [("Volcano", 0), ("Delta", 800)]
+    expect office.report_on(id).entries.all(it => it.standing.license.details == amended)
+    expect office.ed.send(Server.licenses.of_picture(north.glacier))
         .map(it => (copy it.license, it.printed))
       == [(LicenseCard { ..glacier, agreement_id: none }, 300)]
   })
@@ -158,20 +159,21 @@ test "an amendment has to suit every license, unless that one is separated" {
 test "an amendment reaches withdrawn licenses, and makes no twin" {
   play(() => {
     north = NorthLight()
+    office = north.office
     id = north.enter(north.all_three())
-    north.set_withdrawn_alone(north.glacier, true)
+    office.set_withdrawn(office.license_of(north.glacier).id, true)
     next_year = Terms { ..for_2030(), first_day: day("2031-01-01"), last_day: day("2031-12-31") }
-    _ = north.office.license(north.glacier, "NL-9", next_year)
+    _ = office.license(north.glacier, "NL-9", next_year)
     longer = nl_9(terms: Terms { ..for_2030(), last_day: day("2031-01-01") })
-    expect north.amend(id, longer) fails e
+    expect office.amend_agreement(id, longer) fails e
       and e.message.contains(
         "1 picture.\n“Glacier”: This picture already has license NL-9 (Worldwide, 2031-01-01"
       )
 
-    expect north.licenses()[..3].all(it => it.details == nl_9())
+    expect office.licenses()[..3].all(it => it.details == nl_9())
     renamed = LicenseDetails { ..longer, reference: "NL-10" }
-    north.amend(id, renamed)
-    expect north.licenses()[..3].map(it => (copy it.details, it.is_withdrawn))
+    office.amend_agreement(id, renamed)
+    expect office.licenses()[..3].map(it => (copy it.details, it.is_withdrawn))
       == [(renamed, false), (renamed, true), (renamed, false)]
   })
 }
@@ -179,16 +181,13 @@ test "an amendment reaches withdrawn licenses, and makes no twin" {
 test "pictures aren't added on terms that have been amended unseen" {
   play(() => {
     north = NorthLight()
+    office = north.office
     id = north.enter([north.volcano])
-    seen = Seen.of(north.report(id).agreement)
-    north.amend(id, nl_9(terms: for_2030(copy_limit: 5)))
-    expect north.office.rita.send(Server.agreements.add_pictures(seen, [north.delta])) fails e
+    seen = office.seen_agreement(id)
+    office.amend_agreement(id, nl_9(terms: for_2030(copy_limit: 5)))
+    expect office.rita.send(Server.agreements.add_pictures(seen, [north.delta])) fails e
       and e.code == "changed_elsewhere"
   })
-}
-
-fn lowering_to_500(id: Str) -> calls.ExportCall<LicenseDetails> {
-  Server.agreements.amend(id, Edit.of(nl_9(), nl_9(terms: for_2030(copy_limit: 500))))
 }
 
 test "of a lower limit and a recording that needs the old one, just one succeeds" {
@@ -198,9 +197,10 @@ test "of a lower limit and a recording that needs the old one, just one succeeds
     (office, id) = (north.office, north.enter(north.all_three()))
     recording =
       office.recording(office.propose(office.edition("Geology", [north.volcano]), in_kenya(800)))
+    lowering = office.amending_agreement(id, nl_9(for_2030(500)))
     simulate(only: [], () => {
       replies = tasks.map_index(2, i => if i == 0 {
-        office.rita.post_call(lowering_to_500(id))
+        office.rita.post_call(lowering)
       } else {
         office.ed.post_call(recording)
       })
@@ -208,7 +208,7 @@ test "of a lower limit and a recording that needs the old one, just one succeeds
       expect replies.map(reply => reply.status()).sorted() == [200, 400]
     })
 
-    (left, statuses) = (north.copies_left(id), office.statuses())
+    (left, statuses) = (office.copies_left_in(id), office.statuses())
     expect (left == [("Delta", 500), ("Glacier", 500), ("Volcano", 500)] and statuses == [:blocked])
       or (left == [("Volcano", 200), ("Delta", 1_000), ("Glacier", 1_000)]
         and statuses == [:recorded])
@@ -219,11 +219,13 @@ test "an amendment, an addition and a withdrawal at once leave every license in 
   set_time_limit(2m)
   play(() => {
     north = NorthLight()
-    (rita, id) = (north.office.rita, north.enter([north.volcano, north.glacier]))
-    seen = Seen.of(north.report(id).agreement)
+    office = north.office
+    (rita, id) = (office.rita, north.enter([north.volcano, north.glacier]))
+    seen = office.seen_agreement(id)
+    lowering = office.amending_agreement(id, nl_9(for_2030(500)))
     simulate(only: [], () => {
       replies = tasks.map_index(3, i => match i {
-        0 => rita.post_call(lowering_to_500(id))
+        0 => rita.post_call(lowering)
         1 => rita.post_call(Server.agreements.add_pictures(seen, [north.delta]))
         else => rita.post_call(Server.agreements.set_withdrawn(seen, true))
       })
@@ -232,7 +234,7 @@ test "an amendment, an addition and a withdrawal at once leave every license in 
       expect replies[0].status() == 200 and replies.all(reply => reply.status() is 200 | 400)
       count = if replies[1].status() == 200 { 3 } else { 2 }
       each_license = (nl_9(terms: for_2030(copy_limit: 500)), replies[2].status() == 200)
-      expect north.licenses().map(it => (copy it.details, it.is_withdrawn))
+      expect office.licenses().map(it => (copy it.details, it.is_withdrawn))
         == List.filled(count, each_license)
     })
   })
@@ -242,11 +244,13 @@ test "an amendment reaches all licenses or none, even if the server crashes or i
   set_time_limit(2m)
   play(() => {
     north = NorthLight()
+    office = north.office
     id = north.enter(north.all_three())
-    _ = simulate(() => north.office.rita.post_call(lowering_to_500(id)))
+    lowering = office.amending_agreement(id, nl_9(for_2030(500)))
+    _ = simulate(() => office.rita.post_call(lowering))
     kill()
     start([])
-    agreed = north.report(id).agreement.details
-    expect north.licenses().map(it => copy it.details) == List.filled(3, agreed)
+    agreed = office.report_on(id).agreement.details
+    expect office.licenses().map(it => copy it.details) == List.filled(3, agreed)
   })
 }

@@ -1,4 +1,4 @@
-import calls { Edit, Seen }
+import calls { Seen }
 import test_tabs { BrowserTab, css }
 import server/scenarios
 import ./catalogs { NorthLight }
@@ -19,8 +19,8 @@ test "a reader finds an agreement from its owner, its pictures and the register"
     north = NorthLight()
     id = north.enter(north.all_three())
     _ = north.office.license(north.reef, "H-1", for_2030())
-    _ = north.record(north.volcano, in_kenya(800))
-    _ = north.record(north.glacier, in_kenya(1_000))
+    _ = north.record_alone(north.volcano, in_kenya(800))
+    _ = north.record_alone(north.glacier, in_kenya(1_000))
 
     tab = invited("ray").0.open_tab("/owners/{north.harbor}")
     expect tab.is_visible("They have no agreement for many pictures.")
@@ -66,7 +66,7 @@ test "sold pictures stay in an agreement, which keeps its owner on file until it
     for button in ["NL-9", "Delete agreement"] { tab.click(button) }
     expect tab.is_visible("Delete NL-9 and its 3 licenses?")
     tab.click("Delete")
-    expect north.licenses() == []
+    expect office.licenses() == []
     for button in ["Delete owner", "Delete"] { tab.click(button) }
     expect office.ed.send(Server.owners.cards()).map(it => copy it.id) == [north.harbor]
   })
@@ -75,14 +75,15 @@ test "sold pictures stay in an agreement, which keeps its owner on file until it
 test "an editor and a reader can't change an agreement in any way" {
   play(() => {
     north = NorthLight()
+    office = north.office
     id = north.enter([north.volcano])
-    (before, license) = (north.report(id), Seen.of(north.license_of(north.volcano)))
+    (before, license) = (office.report_on(id), Seen.of(office.license_of(north.volcano)))
     (seen, smaller) = (Seen.of(before.agreement), nl_9(terms: for_2030(copy_limit: 5)))
-    for outsider in [north.office.ed, invited("ray").0] {
+    for outsider in [office.ed, invited("ray").0] {
       replies = [
         outsider.post_call(north.entering([north.delta])),
         outsider.post_call(Server.agreements.add_pictures(seen, [north.delta])),
-        outsider.post_call(Server.agreements.amend(id, Edit.of(nl_9(), smaller))),
+        outsider.post_call(office.amending_agreement(id, smaller)),
         outsider.post_call(Server.agreements.set_withdrawn(seen, true)),
         outsider.post_call(Server.licenses.separate(license)),
         outsider.post_call(deleting(north)),
@@ -90,7 +91,7 @@ test "an editor and a reader can't change an agreement in any way" {
       expect replies.all(reply => reply.status() == 403)
     }
 
-    expect north.report(id) == before
+    expect office.report_on(id) == before
   })
 }
 
@@ -140,9 +141,10 @@ test "ticks outlast searches and pages, and a refusal keeps them and what was ty
   set_time_limit(2m)
   play(() => {
     north = NorthLight()
-    for n in 0..30 { _ = north.office.picture("Fjord {n}", north.id) }
-    _ = north.office.license(north.delta, "NL-9", for_2030(copy_limit: 500))
-    tab = north.office.rita.open_tab("/owners/{north.id}")
+    office = north.office
+    for n in 0..30 { _ = office.picture("Fjord {n}", north.id) }
+    _ = office.license(north.delta, "NL-9", for_2030(copy_limit: 500))
+    tab = office.rita.open_tab("/owners/{north.id}")
     tab.click("Enter an agreement")
     type_terms(tab, "1000")
     tab.click("Add")
@@ -176,7 +178,7 @@ test "a refused amendment keeps what was typed, and goes through once a license 
   play(() => {
     north = NorthLight()
     id = north.enter(north.all_three())
-    _ = north.record(north.volcano, in_kenya(800))
+    _ = north.record_alone(north.volcano, in_kenya(800))
     tab = north.office.rita.open_tab("/agreements/{id}")
     tab.click("Amend")
     tab.type("Copy limit", "799")
@@ -199,55 +201,56 @@ test "a refused amendment keeps what was typed, and goes through once a license 
 
 test "a withdrawal warns the runs that aren't printed yet, and spares no license" {
   play(() => {
-    var north = NorthLight()
+    north = NorthLight()
+    var office = copy north.office
     id = north.enter(north.all_three())
-    north.set_withdrawn_alone(north.glacier, true)
+    office.set_withdrawn(office.license_of(north.glacier).id, true)
     for date in ["2030-03-01", "2030-06-01"] {
-      _ = north.record(north.volcano, in_kenya(100, date: date))
+      _ = north.record_alone(north.volcano, in_kenya(100, date: date))
     }
 
     for picture_id in north.all_three() {
-      _ = north.office.propose(
-        north.office.edition("A book", [picture_id]),
-        in_kenya(100, date: "2030-07-01"),
-      )
+      _ = office.propose(office.edition("A book", [picture_id]), in_kenya(100, date: "2030-07-01"))
     }
 
-    north.office.wait_until("2030-05-20")
-    north.set_withdrawn(id, true)
-    expect north.office.statuses() == [:recorded, :in_doubt, :blocked, :blocked, :blocked]
+    office.wait_until("2030-05-20")
+    office.set_agreement_withdrawn(id, true)
+    expect office.statuses() == [:recorded, :in_doubt, :blocked, :blocked, :blocked]
     for is_withdrawn in [false, true] {
-      expect north.set_withdrawn_alone(north.delta, is_withdrawn) fails e
+      expect office.set_withdrawn(office.license_of(north.delta).id, is_withdrawn) fails e
         and e.message.contains("agreement is withdrawn")
     }
 
-    north.office.wait_until("2030-06-05")
-    north.set_withdrawn(id, false)
-    expect north.office.statuses() == [:recorded, :in_doubt, :cleared, :blocked, :cleared]
-    expect north.licenses().map(it => it.is_withdrawn) == [false, true, false]
+    office.wait_until("2030-06-05")
+    office.set_agreement_withdrawn(id, false)
+    expect office.statuses() == [:recorded, :in_doubt, :cleared, :blocked, :cleared]
+    expect office.licenses().map(it => it.is_withdrawn) == [false, true, false]
   })
 }
 
 test "a withdrawn agreement takes no picture, and a license that leaves it stays withdrawn" {
   play(() => {
     north = NorthLight()
-    _ = north.office.license(north.glacier, "NL-9", for_2030())
-    north.set_withdrawn_alone(north.glacier, true)
+    office = north.office
+    glacier = office.license(north.glacier, "NL-9", for_2030())
+    office.set_withdrawn(glacier, true)
     id = north.enter([north.glacier, north.volcano])
-    north.set_withdrawn(id, true)
-    expect north.add_to(id, [north.delta]) fails e and e.message.contains("agreement is withdrawn")
-    north.amend(id, nl_9(terms: for_2030(copy_limit: 5)))
-    north.separate(north.volcano)
-    expect north.licenses().map(it => it.is_withdrawn) == [true, true]
-    north.set_withdrawn_alone(north.volcano, false)
-    expect north.licenses().map(it => it.is_withdrawn) == [true, false]
+    office.set_agreement_withdrawn(id, true)
+    expect office.add_to_agreement(id, [north.delta]) fails e
+      and e.message.contains("agreement is withdrawn")
+    office.amend_agreement(id, nl_9(terms: for_2030(copy_limit: 5)))
+    volcano = office.license_of(north.volcano).id
+    office.separate(volcano)
+    expect office.licenses().map(it => it.is_withdrawn) == [true, true]
+    office.set_withdrawn(volcano, false)
+    expect office.licenses().map(it => it.is_withdrawn) == [true, false]
 
     // Glacier was withdrawn before it joined.
-    north.set_withdrawn(id, false)
-    expect north.license_of(north.glacier).is_withdrawn
-    north.set_withdrawn_alone(north.glacier, false)
-    for is_withdrawn in [true, false] { north.set_withdrawn(id, is_withdrawn) }
-    expect not north.license_of(north.glacier).is_withdrawn
+    office.set_agreement_withdrawn(id, false)
+    expect office.license_of(north.glacier).is_withdrawn
+    office.set_withdrawn(glacier, false)
+    for is_withdrawn in [true, false] { office.set_agreement_withdrawn(id, is_withdrawn) }
+    expect not office.license_of(north.glacier).is_withdrawn
   })
 }
 
@@ -282,25 +285,27 @@ fn deleting(north: NorthLight) -> calls.ExportCall<()> {
 test "an agreement isn't deleted once a run has used it, even a canceled one" {
   play(() => {
     north = NorthLight()
-    (rita, _) = (north.office.rita, north.enter(north.all_three()))
-    rita.send(north.office.canceling(north.record(north.delta, in_kenya(1))))
+    office = north.office
+    (rita, _) = (office.rita, north.enter(north.all_three()))
+    rita.send(office.canceling(north.record_alone(north.delta, in_kenya(1))))
     expect rita.send(deleting(north)) fails e
       and e.message == "Runs have been recorded under this agreement. Withdraw it instead."
-    expect north.licenses().size == 3
+    expect office.licenses().size == 3
   })
 }
 
 test "an agreement outlasts its last license, and isn't deleted with more than were shown" {
   play(() => {
     north = NorthLight()
-    (rita, id) = (north.office.rita, north.enter([north.volcano]))
-    rita.send(Server.licenses.delete(Seen.of(north.license_of(north.volcano))))
-    expect north.copies_left(id) == []
+    office = north.office
+    (rita, id) = (office.rita, north.enter([north.volcano]))
+    rita.send(Server.licenses.delete(Seen.of(office.license_of(north.volcano))))
+    expect office.copies_left_in(id) == []
 
     when_empty = deleting(north)
-    north.add_to(id, [north.delta])
+    office.add_to_agreement(id, [north.delta])
     expect rita.send(when_empty) fails e and e.code == "changed_elsewhere"
     rita.send(deleting(north))
-    expect north.report(id) fails e and e.kind is :not_found
+    expect office.report_on(id) fails e and e.kind is :not_found
   })
 }

@@ -41,7 +41,7 @@ fn type_then(tab: BrowserTab, text: Str, key: Str) {
 }
 
 fn saved_territory(north: NorthLight) -> Territory {
-  north.license_of(north.volcano).details.terms.territory
+  north.office.license_of(north.volcano).details.terms.territory
 }
 
 fn says_not_chosen(tab: BrowserTab, text: Str) -> Bool {
@@ -89,11 +89,12 @@ test "text that's left in the field stops the form, which keeps all that was typ
   is_agreement = each(false, true)
   play(() => {
     north = NorthLight()
+    office = north.office
     tab = start_entering(north, is_agreement)
     type_then(tab, "Kenya", "enter")
     type_then(tab, "Peru", "tab")
     tab.click("Add")
-    expect north.licenses() == [] and says_not_chosen(tab, "Peru")
+    expect office.licenses() == [] and says_not_chosen(tab, "Peru")
     expect other_fields.all(((label, text)) => tab.value(label) == text)
     expect tab.value("Countries") == "Peru"
     tab.press_in("Countries", "enter")
@@ -102,17 +103,17 @@ test "text that's left in the field stops the form, which keeps all that was typ
     expect saved_territory(north) == :only([:kenya, :peru])
 
     for (copy_limit, is_emptied) in [(1_200, true), (1_400, false)] {
-      before = north.licenses()
+      before = office.licenses()
       start_amending(tab)
       tab.type("Copy limit", "{copy_limit}")
       type_then(tab, "Chi", "tab")
       tab.click("Save")
-      expect north.licenses() == before and says_not_chosen(tab, "Chi")
+      expect office.licenses() == before and says_not_chosen(tab, "Chi")
 
       if is_emptied { tab.type("Countries", "") } else { tab.click("Worldwide") }
       tab.click("Save")
       territory: Territory = if is_emptied { :only([:kenya, :peru]) } else { :worldwide }
-      expect north.license_of(north.volcano).details.terms
+      expect office.license_of(north.volcano).details.terms
         == for_2030(copy_limit, territory: territory)
     }
   })
@@ -159,7 +160,7 @@ fn Typist.remove_one(edit self) {
 }
 
 fn Typist.save(edit self, north: NorthLight) {
-  before = north.licenses()
+  before = north.office.licenses()
   @tab.click("Save")
   if @unchosen.is_blank() {
     expect saved_territory(north)
@@ -167,7 +168,7 @@ fn Typist.save(edit self, north: NorthLight) {
     start_amending(@tab)
     @unchosen = ""
   } else {
-    expect north.licenses() == before and says_not_chosen(@tab, @unchosen)
+    expect north.office.licenses() == before and says_not_chosen(@tab, @unchosen)
     expect @tab.value("Countries") == @unchosen
   }
 }

@@ -105,7 +105,8 @@ test "an agreement's fee and notes are its own, outlast a restart, and go with i
   set_time_limit(2m)
   play(() => {
     north = NorthLight()
-    (rita, id) = (north.office.rita, north.enter(north.all_three()))
+    office = north.office
+    (rita, id) = (office.rita, north.enter(north.all_three()))
     tab = rita.open_tab("/agreements/{id}")
     tab.click("Fee and notes for NL-9")
     tab.type("Fee", "$12,000")
@@ -115,15 +116,15 @@ test "an agreement's fee and notes are its own, outlast a restart, and go with i
     start([])
     tab.reload()
     expect tab.texts(css(".deal p")) == ["$12,000 Paid yearly."]
-    expect north.licenses().all(it => rita.send(Server.deals.of_license(it.id)) == DealDetails {})
+    expect office.licenses().all(it => rita.send(Server.deals.of_license(it.id)) == DealDetails {})
 
-    for outsider in [north.office.ed, invited("ray").0] {
+    for outsider in [office.ed, invited("ray").0] {
       screen = outsider.open_tab("/agreements/{id}")
       expect screen.is_visible("3 pictures") and screen.count(css(".deal, .tools")) == 0
       expect not screen.is_visible("Add pictures")
     }
 
-    license_id = north.license_of(north.delta).id
+    license_id = office.license_of(north.delta).id
     _ = rita.send(entering(license_id, DealDetails { fee: "$1" }))
     for button in ["Delete agreement", "Delete"] { tab.click(button) }
     expect rita.send(Server.deals.of_agreement(id)) == DealDetails {}
@@ -154,7 +155,7 @@ test "nothing that an editor, a reader or a visitor can do tells them that an ag
     (north, (reader, _)) = (NorthLight(), invited("ray"))
     (rita, ed) = (north.office.rita, north.office.ed)
     id = north.enter(north.all_three())
-    run_id = north.record(north.volcano, in_kenya(100))
+    run_id = north.record_alone(north.volcano, in_kenya(100))
     spare = north.office.edition("Oceans", [north.reef])
     _ = north.office.propose(north.office.edition("Earth", north.all_three()), in_kenya(900))
 

@@ -1,4 +1,3 @@
-import calls { Edit }
 import tasks
 import test_tabs { BrowserTab, css }
 import server/scenarios { kill, start, wait }
@@ -103,9 +102,7 @@ test "a figure that's over a limit names each such license, and is taken once th
       and e.message.lines()[1..] == [volcano, "“Reef”: license H-1 allows this run up to 2,000."]
     expect office.copies_left() == [200, 1_200]
 
-    license = north.license_of(north.volcano)
-    raised = Edit.of(license.details, nl_9(for_2030(1_001)))
-    _ = office.rita.send(Server.licenses.amend(license.id, raised))
+    office.amend(office.license_of(north.volcano).id, nl_9(for_2030(1_001)))
     office.deliver(run_id, 1_001)
     expect office.copies_left() == [0, 999]
   })
@@ -116,10 +113,11 @@ test "an agreement goes by the figure, and can be amended down to it" {
     Geology { office, north, run_id, .. } = Geology()
     id = north.enter([north.volcano, north.glacier])
     office.deliver(run_id, 760)
-    expect north.copies_left(id) == [("Volcano", 240), ("Glacier", 1_000)]
-    expect north.amend(id, nl_9(for_2030(759))) fails e and e.message.contains("760 copies")
-    north.amend(id, nl_9(for_2030(760)))
-    expect north.copies_left(id) == [("Volcano", 0), ("Glacier", 760)]
+    expect office.copies_left_in(id) == [("Volcano", 240), ("Glacier", 1_000)]
+    expect office.amend_agreement(id, nl_9(for_2030(759))) fails e
+      and e.message.contains("760 copies")
+    office.amend_agreement(id, nl_9(for_2030(760)))
+    expect office.copies_left_in(id) == [("Volcano", 0), ("Glacier", 760)]
   })
 }
 
@@ -159,8 +157,7 @@ test "of a figure, a recording and a lower limit that need the same copies, just
     Geology { office, north, book, run_id } = Geology()
     rory = invited("rory", :rights).0
     recording = office.recording(office.propose(book, in_kenya(190)))
-    license = north.license_of(north.volcano)
-    cutting = Server.licenses.amend(license.id, Edit.of(license.details, nl_9(for_2030(805))))
+    cutting = office.amending(office.license_of(north.volcano).id, nl_9(for_2030(805)))
     simulate(only: [], () => {
       statuses = tasks.map_index(3, i => match i {
         0 => office.rita.post_call(delivering(run_id, 824)).status()
@@ -278,7 +275,7 @@ test "a late figure goes to the licenses that were charged, and leaves the warni
     _ = office.license(north.delta, "NL-10", for_2030(1_000))
     office.remove_from_edition(book, north.reef)
     office.add_to_edition(book, [north.delta])
-    north.set_withdrawn_alone(north.reef, true)
+    office.set_withdrawn(office.license_of(north.reef).id, true)
     office.wait_until("2030-06-10")
 
     office.deliver(run_id, 790)

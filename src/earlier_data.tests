@@ -4,7 +4,6 @@
 // - Fox has F-1, and was recorded in three runs: Biology and Oceans for 2027-02-01, and then
 //   Biology for 2030-06-01.
 // - Glacier has no license, and was added to Biology after those.
-import calls { Edit, Seen }
 import test_tabs { css }
 import server/scenarios
 import ./agreements
@@ -48,15 +47,14 @@ test "saved twins are marked, clear runs and can be amended, but get no third" w
       and e.message.contains("already has license NL-7")
     _ = office.record(office.edition("Geology", [copy volcano]), in_kenya(1_200))
 
-    office.rita.send(Server.licenses.set_withdrawn(Seen.of(second), true))
+    office.set_withdrawn(second.id, true)
     tab.reload()
     expect tab.texts(css(".license .badge")) == ["Used up", "Withdrawn"]
     tab.visit("/licenses")
     expect tab.texts(css("tbody .badge")) == ["In force", "Used up", "Withdrawn"]
 
     // Reinstating it makes no new pair.
-    withdrawn = licenses.LicenseCard { ..second, is_withdrawn: true }
-    office.rita.send(Server.licenses.set_withdrawn(Seen.of(withdrawn), false))
+    office.set_withdrawn(second.id, false)
     expect office.ed.send(Server.register.list()).map(it => it.standing.is_entered_twice)
       == [true, true, false]
   })
@@ -105,8 +103,7 @@ test "a run that was printed earlier can be settled, and gets no warning from a 
     rita = office.rita
     run_id = copy rita.send(Server.runs.list())[0].run.id
     rita.send(office.settling(run_id))
-    license = copy rita.send(Server.licenses.of_picture(picture_id(office, "Fox")))[0].license
-    rita.send(Server.licenses.set_withdrawn(Seen.of(license), true))
+    office.set_withdrawn(office.license_of(picture_id(office, "Fox")).id, true)
     expect office.statuses() == [:recorded, :recorded, :in_doubt]
     expect rita.send(Server.run_reports.one(run_id)).finding is :record(record)
       and record.settled.map(it => it.doubts.map(doubt => copy doubt.title)) == ["Glacier"]
@@ -120,16 +117,14 @@ test "of saved twins, the first that isn't withdrawn joins an agreement" {
     rita = office.rita
     volcano = rita.send(Server.pictures.one(picture_id(office, "Volcano")))
     twins = rita.send(Server.licenses.of_picture(volcano.id)).map(it => copy it.license)
-    for i in withdrawn {
-      rita.send(Server.licenses.set_withdrawn(Seen.of(twins[i]), true))
-    }
+    for i in withdrawn { office.set_withdrawn(twins[i].id, true) }
 
     entering = Server.agreements.add(volcano.owner_id, [volcano.id], twins[0].details)
     id = rita.send(entering)
 
     // The other twin can't join a second agreement.
     expect rita.send(entering) fails e and e.message.contains("a twin in another agreement")
-    joined = rita.send(Server.agreements.one(id)).entries.map(it => copy it.standing.license.id)
+    joined = office.report_on(id).entries.map(it => copy it.standing.license.id)
     expect joined == [twins[if withdrawn == [0] { 1 } else { 0 }].id]
     expect rita.send(Server.licenses.of_picture(volcano.id)).size == 2
   })
@@ -144,7 +139,7 @@ test "a picture is refused if only one of its saved twins is on the agreement's 
     twin = copy rita.send(Server.licenses.of_picture(volcano.id))[amended].license
     var larger = copy twin.details
     larger.terms.copy_limit = 1_200
-    _ = rita.send(Server.licenses.amend(twin.id, Edit.of(twin.details, larger)))
+    office.amend(twin.id, larger)
     expect rita.send(Server.agreements.add(volcano.owner_id, [volcano.id], twin.details)) fails e
       and e.message.contains("a twin on other terms")
   })
@@ -155,10 +150,9 @@ test "a run that was printed earlier gets no warning when its license's agreemen
     office = Office()
     rita = office.rita
     fox = rita.send(Server.pictures.one(picture_id(office, "Fox")))
-    details = copy rita.send(Server.licenses.of_picture(fox.id))[0].license.details
+    details = office.license_of(fox.id).details
     id = rita.send(Server.agreements.add(fox.owner_id, [fox.id], details))
-    seen = Seen.of(rita.send(Server.agreements.one(id)).agreement)
-    rita.send(Server.agreements.set_withdrawn(seen, true))
+    office.set_agreement_withdrawn(id, true)
     expect office.statuses() == [:in_doubt, :recorded, :in_doubt]
   })
 }

@@ -30,7 +30,7 @@ test "the forms for entering and adding follow the terms and the ticks" with tes
     expect forecast_shown(tab) == ["1 proposal would become cleared", geology]
     tab.click(css("input[aria-label=Glacier]"))
     expect forecast_shown(tab) == ["No proposal would change."]
-    expect north.licenses() == [] and office.ed.send(Server.agreements.of_owner(north.id)) == []
+    expect office.licenses() == [] and office.ed.send(Server.agreements.of_owner(north.id)) == []
 
     for button in ["Add", "Add pictures"] { tab.click(button) }
     expect forecast_shown(tab) == ["1 proposal would become cleared", geology]
@@ -62,7 +62,7 @@ test "the form for amending warns of a proposal that it would block, and of a tw
     tab.click("Save")
     expect tab.texts(css(".form-error"))[0]
       .contains("“Glacier”: This picture already has license NL-9")
-    expect north.report(id).entries.map(it => copy it.standing.license.details)
+    expect office.report_on(id).entries.map(it => copy it.standing.license.details)
       == [nl_9(), nl_9(), nl_9()]
   })
 }
@@ -72,7 +72,7 @@ test "each proposal is judged alone, against what's left of each license" {
     north = NorthLight()
     office = north.office
     _ = office.license(north.volcano, "nl-9", for_2030())
-    _ = north.record(north.volcano, in_kenya(300))
+    _ = north.record_alone(north.volcano, in_kenya(300))
     book = office.edition("Geology", [north.volcano, north.glacier])
     [late, early, too_many] = [in_kenya(700), in_kenya(700, date: "2030-02-01"), in_kenya(701)].map(
       printing => office.propose(book, printing)
@@ -87,7 +87,7 @@ test "each proposal is judged alone, against what's left of each license" {
     from_june = Terms { ..for_2030(copy_limit: 1_001), first_day: day("2030-06-01") }
     amendment = Server.forecasts.of_amendment(id, nl_9(terms: from_june))
     expect changed_by(office.rita.send(amendment)) == ([too_many], [early])
-    north.set_withdrawn(id, true)
+    office.set_agreement_withdrawn(id, true)
     expect changed_by(office.rita.send(amendment)) == ([], [])
   })
 }

@@ -1,4 +1,3 @@
-import calls { Edit }
 import tasks
 import server/scenarios { kill, start, wait }
 import ../share/terms { Terms }
@@ -89,29 +88,26 @@ test "a recorded run can't be changed or dropped" {
   })
 }
 
+fn f_1(terms: Terms) -> LicenseDetails { LicenseDetails { reference: "F-1", terms } }
+
 test "a license can shrink until it just covers its recorded runs, and can't be deleted" {
   play(() => {
-    shared = SharedFox()
-    _ = shared.office.record(shared.biology, in_june(600))
-    june = day("2027-06-01")
-    expect shared.amend(for_2027(599)) fails e and e.message.contains("600 copies")
+    SharedFox { office, license, biology, .. } = SharedFox()
+    _ = office.record(biology, in_june(600))
+    expect office.amend(license, f_1(for_2027(599))) fails e and e.message.contains("600 copies")
     for narrower in [
       Terms { ..for_2027(600), territory: :only([:peru]) },
       Terms { ..for_2027(600), first_day: day("2027-06-02") },
       Terms { ..for_2027(600), last_day: day("2027-05-31") },
     ] {
-      expect shared.amend(narrower) fails e and e.message.contains("Canada on 2027-06-01")
+      expect office.amend(license, f_1(narrower)) fails e
+        and e.message.contains("Canada on 2027-06-01")
     }
 
-    shared.amend(Terms {
-      territory: :only([:canada]),
-      first_day: june,
-      last_day: june,
-      copy_limit: 600,
-    })
-
-    license = copy shared.office.rita.send(Server.licenses.of_picture(shared.fox))[0].license
-    expect shared.office.rita.send(Server.licenses.delete(Seen.of(license))) fails e
+    june = day("2027-06-01")
+    least = Terms { territory: :only([:canada]), first_day: june, last_day: june, copy_limit: 600 }
+    office.amend(license, f_1(least))
+    expect office.rita.send(Server.licenses.delete(office.seen_license(license))) fails e
       and e.message.contains("Withdraw it instead")
   })
 }
@@ -133,9 +129,8 @@ test "canceling a run gives back its own copies, once, even if two people do it 
 
 test "once a run's date has passed, only rights staff can cancel it" {
   play(() => {
-    shared = SharedFox()
-    office = shared.office
-    run_id = office.propose(shared.biology, Printing { ..in_june(600), date: day("2027-03-01") })
+    SharedFox { office, license, biology, .. } = SharedFox()
+    run_id = office.propose(biology, Printing { ..in_june(600), date: day("2027-03-01") })
     expect office.ed.send(office.canceling(run_id)) fails e
       and e.message.contains("hasn't been recorded")
     office.ed.send(office.recording(run_id))
@@ -145,26 +140,21 @@ test "once a run's date has passed, only rights staff can cancel it" {
     expect office.ed.send(canceling) fails e and e.kind is :forbidden
     office.rita.send(canceling)
     expect office.copies_used() == [0]
-    shared.amend(Terms { ..for_2027(1), territory: :only([:peru]) })
+    office.amend(license, f_1(Terms { ..for_2027(1), territory: :only([:peru]) }))
   })
 }
 
 test "if a limit is cut just as a run is recorded, one of the two is refused" {
   set_time_limit(2m)
   play(() => {
-    shared = SharedFox()
-    recording = shared.office.recording(shared.office.propose(shared.biology, in_june(600)))
-    was = LicenseDetails { reference: "F-1", terms: for_2027(1_000) }
-    cutting = Server.licenses.amend(shared.license, Edit.of(was, LicenseDetails {
-      ..was,
-      terms: for_2027(500),
-    }))
-
+    SharedFox { office, license, biology, .. } = SharedFox()
+    recording = office.recording(office.propose(biology, in_june(600)))
+    cutting = office.amending(license, f_1(for_2027(500)))
     simulate(only: [], () => {
       replies = tasks.map_index(2, i => if i == 0 {
-        shared.office.ed.post_call(recording)
+        office.ed.post_call(recording)
       } else {
-        shared.office.rita.post_call(cutting)
+        office.rita.post_call(cutting)
       })
 
       expect replies.map(reply => reply.status()).sorted() == [200, 400]

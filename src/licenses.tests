@@ -24,12 +24,11 @@ test "a license always has a picture" with scenarios {
   play(() => {
     office = Office()
     fox = office.picture("Arctic fox", office.owner("Polar Archive"))
-    _ = office.license(fox, "PA-1", for_2027(100))
+    id = office.license(fox, "PA-1", for_2027(100))
     deleting = Server.pictures.delete(Seen.of(office.rita.send(Server.pictures.one(fox))))
     expect office.rita.send(deleting) fails e and e.message.contains("still has licenses")
 
-    license = copy office.rita.send(Server.licenses.of_picture(fox))[0].license
-    office.rita.send(Server.licenses.delete(Seen.of(license)))
+    office.rita.send(Server.licenses.delete(office.seen_license(id)))
     office.rita.send(deleting)
     expect office.license(fox, "PA-2", for_2027(100)) fails e and e.kind is :not_found
   })
@@ -40,13 +39,11 @@ test "a license that has been amended isn't withdrawn or deleted unseen" with sc
     office = Office()
     fox = office.picture("Arctic fox", office.owner("Polar Archive"))
     id = office.license(fox, "PA-1", for_2027(100))
-    seen = copy office.rita.send(Server.licenses.of_picture(fox))[0].license
-    larger = LicenseDetails { reference: "PA-1", terms: for_2027(200) }
-    _ = office.rita.send(Server.licenses.amend(id, Edit.of(seen.details, larger)))
-    expect office.rita.send(Server.licenses.set_withdrawn(Seen.of(seen), true)) fails e
+    seen = office.seen_license(id)
+    office.amend(id, LicenseDetails { reference: "PA-1", terms: for_2027(200) })
+    expect office.rita.send(Server.licenses.set_withdrawn(seen, true)) fails e
       and e.code == "changed_elsewhere"
-    expect office.rita.send(Server.licenses.delete(Seen.of(seen))) fails e
-      and e.code == "changed_elsewhere"
+    expect office.rita.send(Server.licenses.delete(seen)) fails e and e.code == "changed_elsewhere"
   })
 }
 

@@ -122,6 +122,7 @@ fn Desk.draw_printing(edit self) -> Printing {
 }
 
 // ## The steps
+// Most make their own calls. Office's would go by what the server shows, and these go by the model.
 
 fn Desk.take_step(edit self) {
   if @model.runs.is_empty() { return @propose(@draw_printing()) }

@@ -1,4 +1,8 @@
-// The people and the catalog that most scenes start from. A scene's first day is 2027-03-01.
+// The people in a scene, the steps that they take on the server, and the values that they enter.
+// A scene's first day is 2027-03-01.
+//
+// A step such as `amend` is sent by whoever's job it is. One such as `amending` only returns the
+// call, as a screen that was opened now would make it, to be sent later or by someone else.
 import calls { Edit, ExportCall, Seen }
 import codec
 import time { Date }
@@ -7,16 +11,18 @@ import server/scenarios {
 }
 import ../share/terms { Copies, Printing, Terms, Territory }
 import ./account
-import ./agreements { AgreementCard, AgreementSummary }
+import ./agreements { AgreementCard, AgreementReport, AgreementSummary }
 import ./deliveries { Figures }
 import ./editions
 import ./forecasts { Forecast }
 import ./ledger
-import ./licenses { Standing }
+import ./licenses { LicenseCard, Standing }
 import ./owners
 import ./people
 import ./pictures { PictureForm }
 import ./previews { Image }
+import ./printed_runs
+import ./register
 import ./requests
 import ./reset
 import ./roles { Role }
@@ -25,8 +31,6 @@ import ./rows {
 }
 import ./run_reports
 import ./runs { RunCard }
-import ./printed_runs
-import ./register
 
 // ## People
 
@@ -72,7 +76,7 @@ pub fn Office.wait_until(edit self, date: Str, hour: Duration = 9h) {
   self = Office { rita: signed_in("rita"), ed: signed_in("ed") }
 }
 
-// ## Steps
+// ## Owners and pictures
 
 pub fn Office.owner(self, name: Name) -> Text {
   @rita.send(Server.owners.add(OwnerDetails { name }))
@@ -89,9 +93,118 @@ pub fn Office.sell(self, picture_id: Str, buyer_id: Text) {
   _ = @rita.send(Server.pictures.update(picture_id, change))
 }
 
+// Rita sends the letter that the owner's screen offers.
+pub fn Office.write_to(self, owner_id: Str) {
+  request = @rita.send(Server.requests.of_owner(owner_id)).request
+  @rita.send(Server.requests.mark_asked(Seen.of(request)))
+}
+
+// ## Licenses
+
 pub fn Office.license(self, picture_id: Str, reference: Reference, terms: Terms) -> Text {
   @rita.send(Server.licenses.add(picture_id, LicenseDetails { reference, terms }))
 }
+
+pub fn Office.amend(self, license_id: Str, details: LicenseDetails) {
+  _ = @rita.send(@amending(license_id, details))
+}
+
+pub fn Office.amending(
+  self,
+  license_id: Str,
+  details: LicenseDetails,
+) -> ExportCall<LicenseDetails> {
+  Server.licenses.amend(license_id, Edit.of(@seen_license(license_id).value.details, details))
+}
+
+pub fn Office.set_withdrawn(self, license_id: Str, is_withdrawn: Bool) {
+  @rita.send(Server.licenses.set_withdrawn(@seen_license(license_id), is_withdrawn))
+}
+
+pub fn Office.separate(self, license_id: Str) {
+  @rita.send(Server.licenses.separate(@seen_license(license_id)))
+}
+
+pub fn Office.seen_license(self, license_id: Str) -> Seen<LicenseCard> {
+  Seen.of(@licenses().first_where(it => it.id == license_id) else panic("it isn't on file"))
+}
+
+// Every license, in the order of entry.
+pub fn Office.licenses(self) -> List<LicenseCard> {
+  @ed.send(Server.register.list()).map(it => copy it.standing.license)
+}
+
+// The picture's only license.
+pub fn Office.license_of(self, picture_id: Str) -> LicenseCard {
+  [only] = @ed.send(Server.licenses.of_picture(picture_id)) else panic("it hasn't just one")
+  only.license
+}
+
+// Each license's count, in the order of entry.
+pub fn Office.copies_used(self) -> List<Int> {
+  @ed.send(Server.register.list()).map(it => it.standing.printed)
+}
+
+// What each license has left, in the order of entry.
+pub fn Office.copies_left(self) -> List<Int> {
+  @ed.send(Server.register.list()).map(it => left_of(it.standing))
+}
+
+fn left_of(standing: Standing) -> Int {
+  standing.license.details.terms.copy_limit - standing.printed
+}
+
+// ## Agreements
+
+pub fn Office.add_to_agreement(self, agreement_id: Str, picture_ids: List<Text>) {
+  @rita.send(Server.agreements.add_pictures(@seen_agreement(agreement_id), picture_ids))
+}
+
+pub fn Office.amend_agreement(self, agreement_id: Str, details: LicenseDetails) {
+  _ = @rita.send(@amending_agreement(agreement_id, details))
+}
+
+pub fn Office.amending_agreement(
+  self,
+  agreement_id: Str,
+  details: LicenseDetails,
+) -> ExportCall<LicenseDetails> {
+  was = @report_on(agreement_id).agreement.details
+  Server.agreements.amend(agreement_id, Edit.of(was, details))
+}
+
+pub fn Office.set_agreement_withdrawn(self, agreement_id: Str, is_withdrawn: Bool) {
+  @rita.send(Server.agreements.set_withdrawn(@seen_agreement(agreement_id), is_withdrawn))
+}
+
+pub fn Office.seen_agreement(self, agreement_id: Str) -> Seen<AgreementCard> {
+  Seen.of(@report_on(agreement_id).agreement)
+}
+
+pub fn Office.report_on(self, agreement_id: Str) -> AgreementReport {
+  @ed.send(Server.agreements.one(agreement_id))
+}
+
+// Each picture's title and copies left, in the agreement's order.
+pub fn Office.copies_left_in(self, agreement_id: Str) -> List<(Text, Int)> {
+  @report_on(agreement_id).entries.map(it => (Text(it.picture.details.title), left_of(it.standing)))
+}
+
+// The ids of the runs that would be cleared, and of those that would be blocked.
+pub fn changed_by(shown: Forecast) -> (List<Text>, List<Text>) {
+  :accepted(found) = shown else panic("it would be refused")
+  (found.cleared.map(it => copy it.run_id), found.blocked.map(it => copy it.run_id))
+}
+
+// An outsider tries the calls about an agreement that two_worlds can't make up by itself.
+pub fn try_to_change(outsider: TestClient, owner_id: Text, id: Text, picture_id: Text) {
+  agreement = AgreementCard { id, owner_id, details: nl_9(), is_withdrawn: false }
+  summary = AgreementSummary { agreement, picture_count: 3 }
+  _ = outsider.post_call(Server.agreements.add_pictures(Seen.of(agreement), [picture_id]))
+  _ = outsider.post_call(Server.agreements.delete(Seen.of(summary)))
+}
+
+// ## Editions
 
 pub fn Office.edition(self, title: Title, picture_ids: List<Text>) -> Text {
   id = @ed.send(Server.editions.add(none, EditionDetails { title, name: "1st edition" }))
@@ -107,6 +220,8 @@ pub fn Office.remove_from_edition(self, edition_id: Str, picture_id: Str) {
   @ed.send(Server.editions.remove_picture(edition_id, picture_id))
 }
 
+// ## Runs
+
 pub fn Office.propose(self, edition_id: Str, printing: Printing) -> Text {
   @ed.send(Server.runs.propose(edition_id, printing))
 }
@@ -117,15 +232,10 @@ pub fn Office.record(self, edition_id: Str, printing: Printing) -> Text {
   id
 }
 
-// The call that the run's screen would make, as it's shown now.
 pub fn Office.recording(self, run_id: Str) -> ExportCall<()> {
   report = @ed.send(Server.run_reports.one(run_id))
   covered = if report.finding is :proposal(verdict) { verdict.covered } else { [] }
   Server.ledger.record(Seen.of(report.order), covered.map(it => copy it.license.id))
-}
-
-pub fn Office.seen_run(self, run_id: Str) -> Seen<RunCard> {
-  Seen.of(@ed.send(Server.run_reports.one(run_id)).order.run)
 }
 
 pub fn Office.canceling(self, run_id: Str, reason: Reason = "Postponed") -> ExportCall<()> {
@@ -145,43 +255,13 @@ pub fn delivering(run_id: Str, copies: Copies, after: Int = 0) -> ExportCall<()>
   Server.deliveries.enter(Seen.of(Figures { run_id, count: after }), copies)
 }
 
-// Rita sends the letter that the owner's screen offers.
-pub fn Office.write_to(self, owner_id: Str) {
-  request = @rita.send(Server.requests.of_owner(owner_id)).request
-  @rita.send(Server.requests.mark_asked(Seen.of(request)))
-}
-
-// Each license's count, in the order of entry.
-pub fn Office.copies_used(self) -> List<Int> {
-  @ed.send(Server.register.list()).map(it => it.standing.printed)
-}
-
-// What each license has left, in the order of entry.
-pub fn Office.copies_left(self) -> List<Int> {
-  @ed.send(Server.register.list()).map(it => left_of(it.standing))
-}
-
-pub fn left_of(standing: Standing) -> Int {
-  standing.license.details.terms.copy_limit - standing.printed
+pub fn Office.seen_run(self, run_id: Str) -> Seen<RunCard> {
+  Seen.of(@ed.send(Server.run_reports.one(run_id)).order.run)
 }
 
 // Every run's status, in the order that they were proposed.
 pub fn Office.statuses(self) -> List<runs.Status> {
   @ed.send(Server.runs.list()).map(it => it.status)
-}
-
-// The ids of the runs that would be cleared, and of those that would be blocked.
-pub fn changed_by(shown: Forecast) -> (List<Text>, List<Text>) {
-  :accepted(found) = shown else panic("it would be refused")
-  (found.cleared.map(it => copy it.run_id), found.blocked.map(it => copy it.run_id))
-}
-
-// An outsider tries the calls about an agreement that two_worlds can't make up by itself.
-pub fn try_to_change(outsider: TestClient, owner_id: Text, id: Text, picture_id: Text) {
-  agreement = AgreementCard { id, owner_id, details: nl_9(), is_withdrawn: false }
-  summary = AgreementSummary { agreement, picture_count: 3 }
-  _ = outsider.post_call(Server.agreements.add_pictures(Seen.of(agreement), [picture_id]))
-  _ = outsider.post_call(Server.agreements.delete(Seen.of(summary)))
 }
 
 // ## Values

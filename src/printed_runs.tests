@@ -3,7 +3,6 @@ import tasks
 import test_tabs { css }
 import server/scenarios { kill, start, stored_rows, wait }
 import ../share/terms { Terms }
-import ./licenses
 import ./main { play }
 import ./office { Office, day, in_kenya, invited, signed_in }
 import ./pictures { PictureForm }
@@ -14,27 +13,22 @@ import ./run_reports
 with scenarios
 
 // A run of Volcano is recorded for 2030-06-01, under license A. Glacier isn't in its edition.
-type JuneRun { office: Office, volcano: Text, glacier: Text, book: Text, id: Text }
+type JuneRun { office: Office, license: Text, glacier: Text, book: Text, id: Text }
 
 fn JuneRun.new() -> JuneRun {
   office = Office()
   owner = office.owner("North Light")
   (volcano, glacier) = (office.picture("Volcano", owner), office.picture("Glacier", owner))
-  _ = office.license(volcano, "A", Terms {
+  license = office.license(volcano, "A", Terms {
     territory: :worldwide,
     first_day: day("2020-01-01"),
     last_day: day("2031-01-01"),
     copy_limit: 1_000,
   })
 
-  book = office.edition("Geology", [copy volcano])
+  book = office.edition("Geology", [volcano])
   id = office.record(book, in_kenya(800))
-  JuneRun { office, volcano, glacier, book, id }
-}
-
-fn JuneRun.set_withdrawn(self, is_withdrawn: Bool) {
-  license = copy @office.rita.send(Server.licenses.of_picture(@volcano))[0].license
-  @office.rita.send(Server.licenses.set_withdrawn(Seen.of(license), is_withdrawn))
+  JuneRun { office, license, glacier, book, id }
 }
 
 fn JuneRun.warnings(self) -> List<Text> {
@@ -60,7 +54,7 @@ test "a picture that was added in time is still named after it leaves, and after
     expect run.warnings() == [about_glacier] and run.office.statuses() == [:in_doubt]
 
     run.office.remove_from_edition(run.book, run.glacier)
-    run.set_withdrawn(true)
+    run.office.set_withdrawn(run.license, true)
     kill()
     start([])
     tab = run.office.ed.open_tab("/")
@@ -102,9 +96,9 @@ test "reinstating a license only ends the warning until the date has passed" wit
   play(() => {
     var run = JuneRun()
     run.office.wait_until("2030-05-20")
-    run.set_withdrawn(true)
+    run.office.set_withdrawn(run.license, true)
     run.office.wait_until(date, hour: hour)
-    run.set_withdrawn(false)
+    run.office.set_withdrawn(run.license, false)
     run.office.wait_until("2030-06-06")
     expect run.warnings() == if is_late { [about_volcano] } else { [] }
     expect run.office.statuses() == [if is_late { :in_doubt } else { :recorded }]
@@ -117,9 +111,9 @@ test "a run that had no warning when its date passed never gets one" with test_t
   play(() => {
     var run = JuneRun()
     run.office.wait_until("2030-06-05")
-    if is_withdrawn_first { run.set_withdrawn(true) }
+    if is_withdrawn_first { run.office.set_withdrawn(run.license, true) }
     run.office.add_to_edition(run.book, [run.glacier])
-    run.set_withdrawn(true)
+    run.office.set_withdrawn(run.license, true)
     expect run.warnings() == [] and run.office.statuses() == [:recorded]
     expect run.office.rita.send(run.office.settling(run.id)) fails e
       and e.message.contains("nothing to settle")
@@ -174,7 +168,7 @@ test "only rights staff settle a run, only after its date, and its record says s
     expect ed.send(Server.register.list()) == register and run.office.statuses() == [:recorded]
 
     run.office.remove_from_edition(run.book, run.glacier)
-    run.set_withdrawn(true)
+    run.office.set_withdrawn(run.license, true)
     kill()
     start([])
     readers = invited("ray").0.open_tab("/")

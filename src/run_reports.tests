@@ -1,9 +1,7 @@
-import calls { Seen }
 import test_tabs { css }
 import server/scenarios { becomes_true, wait }
 import ../share/terms { Printing }
 import ./catalogs { SharedFox }
-import ./licenses
 import ./main { play }
 import ./office { day, for_2027, in_june, invited }
 import ./screens { type_run }
@@ -86,8 +84,7 @@ test "a recorded run warns of what has changed, in other words once its date has
     run_id = office.record(shared.biology, Printing { ..in_june(300), date: day("2027-03-01") })
     vase = office.picture("Vase", office.owner("City Museum"))
     office.add_to_edition(shared.biology, [vase])
-    license = copy office.rita.send(Server.licenses.of_picture(shared.fox))[0].license
-    office.rita.send(Server.licenses.set_withdrawn(Seen.of(license), true))
+    office.set_withdrawn(shared.license, true)
 
     tab = office.ed.open_tab("/runs/{run_id}")
     expect tab.texts(css(".permissions .picture-link a")) == ["Fox"]
@@ -116,8 +113,7 @@ test "a recorded run warns of a withdrawn license, even once its picture has lef
     office = shared.office
     run_id = office.record(shared.biology, in_june(300))
     office.remove_from_edition(shared.biology, shared.fox)
-    license = copy office.rita.send(Server.licenses.of_picture(shared.fox))[0].license
-    office.rita.send(Server.licenses.set_withdrawn(Seen.of(license), true))
+    office.set_withdrawn(shared.license, true)
 
     tab = office.ed.open_tab("/runs/{run_id}")
     expect tab.texts(css(".permissions .picture-link a")) == ["Fox"]

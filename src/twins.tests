@@ -1,4 +1,3 @@
-import calls { Edit, Seen }
 import random
 import tasks
 import test_tabs { css }
@@ -6,7 +5,7 @@ import unicode
 import server/scenarios
 import ../share/terms
 import ./catalogs { NorthLight }
-import ./licenses { LicenseCard }
+import ./licenses
 import ./main { play, play_on }
 import ./office { Office, day, for_2030, in_kenya, invited }
 import ./register
@@ -41,10 +40,6 @@ test "twins share a picture, a reference, a country and a day" {
   }
 }
 
-fn amend(office: Office, id: Str, was: LicenseDetails, now: LicenseDetails) {
-  _ = office.rita.send(Server.licenses.amend(id, Edit.of(was, now)))
-}
-
 test "a license that shares one day with its namesake is refused, even if that's withdrawn"
     with scenarios {
   play(() => {
@@ -61,8 +56,7 @@ test "a license that shares one day with its namesake is refused, even if that's
 
     expect office.license(volcano, " nl-7 ", sharing) fails e
       and e.message.contains("has license NL-7 (Worldwide, 2030-01-01 to 2030-12-31)")
-    seen = Seen.of(LicenseCard { id, details, is_withdrawn: false })
-    office.rita.send(Server.licenses.set_withdrawn(seen, true))
+    office.set_withdrawn(id, true)
     expect office.license(volcano, " nl-7 ", sharing) fails e
       and e.message.contains("has the withdrawn license NL-7")
 
@@ -72,10 +66,9 @@ test "a license that shares one day with its namesake is refused, even if that's
     }
 
     renewal_id = office.license(volcano, renewal.reference, renewal.terms)
-    expect amend(office, renewal_id, renewal, LicenseDetails { ..renewal, terms: sharing }) fails e
+    expect office.amend(renewal_id, LicenseDetails { ..renewal, terms: sharing }) fails e
       and e.message.contains("has the withdrawn license NL-7")
-    expect office.ed.send(Server.register.list()).map(it => copy it.standing.license.details)
-      == [details, renewal]
+    expect office.licenses().map(it => copy it.details) == [details, renewal]
   })
 }
 
@@ -90,12 +83,12 @@ test "one reference can have separate countries, and be used for other pictures"
     id = office.license(glacier, canada.reference, canada.terms)
 
     both = LicenseDetails { ..canada, terms: for_2030(territory: :only([:canada, :kenya])) }
-    expect amend(office, id, canada, both) fails e and e.message.contains("NL-7 (Kenya, ")
+    expect office.amend(id, both) fails e and e.message.contains("NL-7 (Kenya, ")
 
     // Nor can it get there by way of another reference.
     renamed = LicenseDetails { ..both, reference: "NL-9" }
-    amend(office, id, canada, renamed)
-    expect amend(office, id, renamed, both) fails e and e.message.contains("NL-7 (Kenya, ")
+    office.amend(id, renamed)
+    expect office.amend(id, both) fails e and e.message.contains("NL-7 (Kenya, ")
   })
 }
 
@@ -108,11 +101,12 @@ test "of two people who save twins at once, just one succeeds" with scenarios {
     other = LicenseDetails { reference: "NL-1", terms: for_2030() }
     other_id = office.license(glacier, other.reference, other.terms)
     details = LicenseDetails { ..other, reference: "NL-8" }
+    amending = office.amending(other_id, details)
     simulate(only: [], () => {
       replies = tasks.map_index(2, i => if i == 0 {
         office.rita.post_call(Server.licenses.add(glacier, details))
       } else if is_amendment {
-        rory.post_call(Server.licenses.amend(other_id, Edit.of(other, details)))
+        rory.post_call(amending)
       } else {
         rory.post_call(Server.licenses.add(glacier, details))
       })
@@ -257,7 +251,7 @@ test "a reference is refused if only its spaces, dashes or invisible characters 
 
     _ = office.license(north.glacier, "NL9", terms)
     _ = office.license(north.glacier, "NL-10", terms)
-    expect north.licenses().map(it => Text(it.details.reference))
+    expect office.licenses().map(it => Text(it.details.reference))
       == ["NL 9", "NL-9", "NL9", "NL-10"]
 
     // Owners' names aren't compared in that way.
@@ -269,12 +263,13 @@ test "a reference is refused if only its spaces, dashes or invisible characters 
 test "a license joins an agreement whose reference is spaced differently" with scenarios {
   play(() => {
     north = NorthLight()
-    _ = north.office.license(north.volcano, "NL - 9", for_2030())
-    _ = north.record(north.volcano, in_kenya(800))
+    office = north.office
+    _ = office.license(north.volcano, "NL - 9", for_2030())
+    _ = north.record_alone(north.volcano, in_kenya(800))
     id = north.enter([north.volcano])
-    expect north.licenses().map(it => (Text(it.details.reference), copy it.agreement_id))
+    expect office.licenses().map(it => (Text(it.details.reference), copy it.agreement_id))
       == [("NL-9", some(id))]
-    expect north.copies_left(id) == [("Volcano", 200)]
+    expect office.copies_left_in(id) == [("Volcano", 200)]
   })
 }
 

@@ -1,4 +1,3 @@
-import calls { Seen }
 import test_tabs { css }
 import server/scenarios { becomes_true }
 import ../share/terms { Terms }
@@ -57,8 +56,7 @@ test "a check says how many copies would clear, and follows the licenses" with t
     tab.press_in("How many copies", "enter")
     expect tab.is_visible("Cleared for recording")
 
-    license = copy office.rita.send(Server.licenses.of_picture(fox))[0].license
-    office.rita.send(Server.licenses.set_withdrawn(Seen.of(license), true))
+    office.set_withdrawn(office.license_of(fox).id, true)
     expect becomes_true(15s, () => tab.texts(css(".unmet")) == ["Withdrawn"])
   })
 }
@@ -78,8 +76,7 @@ test "a withdrawn license is shown with what else it lacks" with test_tabs {
     office = Office()
     fox = office.picture("Fox", office.owner("Polar"))
     _ = office.license(fox, "F-1", Terms { ..for_2027(9_000), territory: :only([:peru]) })
-    license = copy office.rita.send(Server.licenses.of_picture(fox))[0].license
-    office.rita.send(Server.licenses.set_withdrawn(Seen.of(license), true))
+    office.set_withdrawn(office.license_of(fox).id, true)
 
     run_id = office.propose(office.edition("Biology", [fox]), in_june(100))
     expect office.rita.open_tab("/runs/{run_id}").texts(css(".unmet"))
@@ -130,8 +127,7 @@ fn enter_lacking(office: Office, picture_id: Str, mix: Int) -> (Text, List<Text>
   details = LicenseDetails { reference: "F-{mix}", terms }
   id = office.license(picture_id, details.reference, details.terms)
   if mix / 4 % 2 == 1 {
-    seen = Seen.of(LicenseCard { id, details, is_withdrawn: false })
-    office.rita.send(Server.licenses.set_withdrawn(seen, true))
+    office.set_withdrawn(id, true)
     lacks.insert(0, "Withdrawn")
   }
 
