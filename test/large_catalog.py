@@ -3,40 +3,28 @@
 Then it writes to an agency that owns all of an edition's pictures, and takes an agreement of 2,000
 pictures through its whole life. The runs that win the race are given delivered figures."""
 import json
-import os
-import subprocess
 import time
 import timeit
-from concurrent.futures import ThreadPoolExecutor
-from urllib import error, request
+from urllib import error
+
+import built_server
+from built_server import at_once
 
 PICTURES = 2000
 PICTURES_IN_EDITION = 600
 RUNS_IN_LETTER = 40
 PICTURES_IN_AGREEMENT = 2000
-LOGIN = {"email": "admin@example.com", "password": "a-password"}
-
-browser = request.build_opener(request.ProxyHandler({}), request.HTTPCookieProcessor())
 
 
 def call(export, **arguments):
-    url = f"{os.environ['URL'].rstrip('/')}/_calls/{export}"
-    body = json.dumps(arguments).encode()
-
     # A call that grows with more than one edition's ids will one day be too large for the server.
     # A recording names each picture and its license.
     ids = PICTURES_IN_EDITION * (2 if export == "ledger/record" else 1)
     if export in ("agreements/add", "agreements/add_pictures", "forecasts/of_entry"):
         ids = PICTURES_IN_AGREEMENT
-    assert len(body) < 50 * ids, f"{export} sends {len(body):,} bytes"
-    sent = request.Request(url, body, {"content-type": "application/json"})
-    with browser.open(sent, timeout=60) as reply:
-        return json.load(reply)
-
-
-def at_once(work, items):
-    with ThreadPoolExecutor(20) as pool:
-        return list(pool.map(work, items))
+    size = len(json.dumps(arguments))
+    assert size < 50 * ids, f"{export} sends {size:,} bytes"
+    return built_server.call(export, **arguments)
 
 
 def add_picture(number, owner_id):
@@ -219,13 +207,7 @@ def sign_large_agreement():
     assert len(call("agreements/of_owner", owner_id=owner)) == 1
 
 
-settings = {**os.environ, "ADMIN_EMAIL": LOGIN["email"], "ADMIN_PASSWORD": LOGIN["password"]}
-with subprocess.Popen([os.environ["PROGRAM"]], env=settings, stdout=subprocess.PIPE) as server:
-    try:
-        assert server.stdout.readline().startswith(b"ready")
-        call("account/sign_in", **LOGIN)
-        race_for_licenses()
-        write_to_agency()
-        sign_large_agreement()
-    finally:
-        server.terminate()
+with built_server.signed_in():
+    race_for_licenses()
+    write_to_agency()
+    sign_large_agreement()

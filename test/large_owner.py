@@ -10,34 +10,21 @@ import subprocess
 import sys
 import tempfile
 import time
-from concurrent.futures import ThreadPoolExecutor
 from contextlib import contextmanager
-from urllib import request
+
+from built_server import URL, at_once, call, cookies, signed_in
 
 PICTURES = 600
 RUNS = 40
 SECONDS_TO_OPEN = 2.0
 SECONDS_FOR_OTHER_SCREENS = 5.0  # A run's own screen draws all 600 of its rows.
 SECONDS_PER_KEY = 0.2
-LOGIN = {"email": "admin@example.com", "password": "a-password"}
-URL = os.environ["URL"].rstrip("/")
-
-cookies = request.HTTPCookieProcessor()
-client = request.build_opener(request.ProxyHandler({}), cookies)
-
-
-def call(export, **arguments):
-    body = json.dumps(arguments).encode()
-    sent = request.Request(f"{URL}/_calls/{export}", body, {"content-type": "application/json"})
-    with client.open(sent, timeout=60) as reply:
-        return json.load(reply)
 
 
 def add_agency():
     agency = call("owners/add", details={"name": "Agency"})
     forms = [{"details": {"title": f"Picture {n:03}"}, "owner_id": agency} for n in range(PICTURES)]
-    with ThreadPoolExecutor(20) as pool:
-        pictures = list(pool.map(lambda form: call("pictures/add", picture=form), forms))
+    pictures = at_once(lambda form: call("pictures/add", picture=form), forms)
     dates = {"first_day": "2029-01-01", "last_day": "2029-12-31"}
     details = {"reference": "A-1", "terms": {"territory": "worldwide", "copy_limit": 1000, **dates}}
     agreement_id = call("agreements/add", owner_id=agency, picture_ids=pictures, details=details)
@@ -192,18 +179,12 @@ if not chromium:
         reason.write("Chromium isn't on the PATH")
     sys.exit()
 
-settings = {**os.environ, "ADMIN_EMAIL": LOGIN["email"], "ADMIN_PASSWORD": LOGIN["password"]}
-with subprocess.Popen([os.environ["PROGRAM"]], env=settings, stdout=subprocess.PIPE) as server:
-    try:
-        assert server.stdout.readline().startswith(b"ready")
-        call("account/sign_in", **LOGIN)
-        agency, screens = add_agency()
-        with open_tab(chromium) as tab:
-            for address in screens:
-                open_screen(tab, address, SECONDS_FOR_OTHER_SCREENS)
-            open_screen(tab, f"/owners/{agency}", SECONDS_TO_OPEN)
-            try_agreement_form(tab)
-            reach_last_picture(tab)
-            send_letter(tab, agency)
-    finally:
-        server.terminate()
+with signed_in():
+    agency, screens = add_agency()
+    with open_tab(chromium) as tab:
+        for address in screens:
+            open_screen(tab, address, SECONDS_FOR_OTHER_SCREENS)
+        open_screen(tab, f"/owners/{agency}", SECONDS_TO_OPEN)
+        try_agreement_form(tab)
+        reach_last_picture(tab)
+        send_letter(tab, agency)
