@@ -6,7 +6,7 @@ import ./catalogs { NorthLight }
 import ./deals
 import ./licenses { LicenseCard }
 import ./main { play }
-import ./office { day, for_2030, in_kenya, invited, nl_9 }
+import ./office { Office, day, for_2030, in_kenya, invited, nl_9 }
 import ./rows { DealDetails, LicenseDetails }
 import ./run_reports
 
@@ -153,6 +153,25 @@ test "an amendment has to suit every license, unless that one is separated" {
     expect office.ed.send(Server.licenses.of_picture(north.glacier))
         .map(it => (copy it.license, it.printed))
       == [(LicenseCard { ..glacier, agreement_id: none }, 300)]
+  })
+}
+
+test "a refusal gives the catalog number of each picture that has one" {
+  play(() => {
+    office = Office()
+    owner = office.owner("North Light")
+    both: List<Text> = [
+      office.picture("Volcano", owner, number: "V-12"),
+      office.picture("Glacier", owner),
+    ]
+    id = office.rita.send(Server.agreements.add(owner, both, nl_9()))
+    _ = office.record(office.edition("Geology", both), in_kenya(800))
+    expect office.amend_agreement(id, nl_9(for_2030(500))) fails e
+      and e.message.lines() == [
+        "This can't be saved, because of 2 pictures.",
+        "“Volcano” (V-12): 800 copies are already recorded under this license.",
+        "“Glacier”: 800 copies are already recorded under this license.",
+      ]
   })
 }
 

@@ -3,7 +3,7 @@ import test_tabs { BrowserTab, css }
 import server/scenarios
 import ./catalogs { NorthLight }
 import ./main { play }
-import ./office { for_2030, in_kenya, invited, nl_9 }
+import ./office { Office, for_2030, in_kenya, invited, nl_9 }
 import ./run_reports
 import ./screens { type_terms }
 
@@ -167,6 +167,28 @@ test "ticks outlast searches and pages, and a refusal keeps them and what was ty
     expect tab.texts(css("h1")) == ["Agreement NL-10"] and tab.is_visible("30 pictures")
     tab.type("Search", "29")
     expect tab.count(css("tbody a")) == 0
+  })
+}
+
+test "a thousand pictures are counted with a comma, and one copy has no plural" with test_tabs {
+  set_time_limit(5m)
+  play(() => {
+    office = Office()
+    agency = office.owner("Agency")
+    ids = List.filled_by(1_000, _ => office.picture("Untitled", agency))
+    address = "/runs/{office.propose(office.edition("Geology", ids), in_kenya(1))}"
+    tab = office.rita.open_tab(address)
+    expect tab.texts(css(".verdict h2")) == ["Blocked by 1,000 pictures from 1 owner"]
+
+    details = LicenseDetails { reference: "A-1", terms: for_2030() }
+    tab.visit("/agreements/{office.rita.send(Server.agreements.add(agency, ids, details))}")
+    expect tab.texts(css("main h2")) == ["1,000 pictures"]
+    tab.click("Delete agreement")
+    expect tab.is_visible("Delete A-1 and its 1,000 licenses?")
+
+    tab.visit(address)
+    expect tab.texts(css(".verdict p"))
+      == ["Every picture has a license for 1 copy in Kenya on Jun 1, 2030. They allow up to 1,000."]
   })
 }
 

@@ -84,6 +84,23 @@ test "a click or an arrow chooses another country than the one that was typed" {
   })
 }
 
+test "the European Union adds each of its members once, in order among the other countries" {
+  set_time_limit(2m)
+  play(() => {
+    north = NorthLight()
+    tab = start_entering(north, false)
+    for name in ["France", "European Union", "Kenya"] { type_then(tab, name, "enter") }
+    tab.click("Add")
+    expect tab.texts(css(".license dd"))[0]
+      == "Austria, Belgium, Bulgaria, Croatia, Cyprus, Czechia, Denmark, Estonia, Finland, France, "
+        + "Germany, Greece, Hungary, Ireland, Italy, Kenya, Latvia, Lithuania, Luxembourg, Malta, "
+        + "Netherlands, Poland, Portugal, Romania, Slovakia, Slovenia, Spain, Sweden"
+
+    tab.visit("/licenses")
+    expect tab.texts(css("tbody td:nth-child(4)")) == ["28 countries"]
+  })
+}
+
 test "text that's left in the field stops the form, which keeps all that was typed" {
   set_time_limit(2m)
   is_agreement = each(false, true)

@@ -132,6 +132,21 @@ test "an agreement's fee and notes are its own, outlast a restart, and go with i
   })
 }
 
+test "a license's fee isn't saved under an agreement's id, or the other way round" {
+  play(() => {
+    north = NorthLight()
+    (rita, id) = (north.office.rita, north.enter([north.volcano]))
+    license_id = north.office.license_of(north.volcano).id
+    fee = Edit.of(DealDetails {}, DealDetails { fee: "$400" })
+    expect rita.send(Server.deals.update(id, fee)) fails e
+      and e.message == "That license isn't on file."
+    expect rita.send(Server.deals.update_agreement(license_id, fee)) fails e
+      and e.message == "That agreement isn't on file."
+    expect rita.send(Server.deals.of_license(license_id)) == DealDetails {}
+    expect rita.send(Server.deals.of_agreement(id)) == DealDetails {}
+  })
+}
+
 test "a fee that's saved beside a colleague's notes keeps both" with test_tabs {
   play(() => {
     north = NorthLight()

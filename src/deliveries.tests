@@ -5,6 +5,7 @@ import ./catalogs { NorthLight }
 import ./main { play }
 import ./office { Office, delivering, for_2030, in_kenya, invited, nl_9, signed_in }
 import ./run_reports
+import ./screens { start_canceling }
 import ./verdicts
 
 with scenarios
@@ -255,9 +256,8 @@ test "a record shows each figure, oldest first, after a restart and once it's ca
 
     tab = office.rita.open_tab("/runs/{run_id}")
     expect figures_shown(tab) == both
-    tab.click("Cancel this run…")
+    start_canceling(tab)
     expect tab.screen().contains("This gives 824 copies back to each license")
-    tab.type("Reason", "Pulped")
     tab.click("Cancel the run")
     expect tab.is_visible("Canceled, and its copies given back") and figures_shown(tab) == both
 
@@ -412,11 +412,6 @@ test "a figure from before the form was opened doesn't stop it, and a lost reply
 }
 
 // ## Canceling a run that has been delivered
-
-fn start_canceling(tab: BrowserTab) {
-  tab.click("Cancel this run…")
-  tab.type("Reason", "Pulped")
-}
 
 test "an editor whose dialog is open when a figure comes is refused, and told why" with test_tabs {
   set_time_limit(2m)

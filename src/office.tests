@@ -27,7 +27,8 @@ import ./requests
 import ./reset
 import ./roles { Role }
 import ./rows {
-  EditionDetails, LicenseDetails, Name, OwnerDetails, PictureDetails, Reason, Reference, Title,
+  EditionDetails, LicenseDetails, Line, Name, OwnerDetails, PictureDetails, Reason, Reference,
+  Title,
 }
 import ./run_reports
 import ./runs { RunCard }
@@ -82,8 +83,9 @@ pub fn Office.owner(self, name: Name) -> Text {
   @rita.send(Server.owners.add(OwnerDetails { name }))
 }
 
-pub fn Office.picture(self, title: Title, owner_id: Text) -> Text {
-  @rita.send(Server.pictures.add(PictureForm { details: PictureDetails { title }, owner_id }))
+pub fn Office.picture(self, title: Title, owner_id: Text, number: Line = "") -> Text {
+  details = PictureDetails { title, number }
+  @rita.send(Server.pictures.add(PictureForm { details, owner_id }))
 }
 
 pub fn Office.sell(self, picture_id: Str, buyer_id: Text) {

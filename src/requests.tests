@@ -2,7 +2,7 @@ import random
 import test_tabs { BrowserTab, css }
 import server/scenarios { wait }
 import ./main { play }
-import ./office { Office, day, for_2027, in_june }
+import ./office { Office, day, for_2027, for_2030, in_june, in_kenya }
 import ./rows { Title }
 import ./sample_press { SamplePress }
 
@@ -45,6 +45,39 @@ test "rights staff see whom to ask, write one letter for all the runs, and edito
     expect editors.texts(css(".owner-group .badge")) == ["Not asked yet", "Asked on Mar 1, 2027"]
     editors.click("Marisol Vega")
     expect editors.count(css("main button")) == 0
+  })
+}
+
+test "a picture that blocks two runs in different ways is shown under each, and counted once"
+    with test_tabs {
+  play(() => {
+    office = Office()
+    harbor = office.owner("Harbor")
+    reef = office.picture("Reef", harbor, number: "H-7")
+    _ = office.license(reef, "H-1", for_2030(territory: :only([:kenya])))
+    book = office.edition("Oceans", [reef])
+    _ = office.propose(book, in_kenya(1_200, date: "2030-07-01"))
+    _ = office.propose(book, Printing { ..in_kenya(500), country: :peru })
+
+    tab = office.rita.open_tab("/owners/{harbor}")
+    expect tab.texts(css(".panel header a, .unmet")) == [
+      "500 copies in Peru on Jun 1, 2030", "Not Peru",
+      "1,200 copies in Kenya on Jul 1, 2030", "1,000 left",
+    ]
+
+    for button in ["Write to them", "Copy"] { tab.click(button) }
+    letter = tab.copied() else ""
+    expect letter.starts_with("Dear Harbor,")
+    expect letter.lines()[4..9] == [
+      "Oceans, 1st edition, 500 copies in Peru on Jun 1, 2030:",
+      "- Reef (H-7)",
+      "",
+      "Oceans, 1st edition, 1,200 copies in Kenya on Jul 1, 2030:",
+      "- Reef (H-7)",
+    ]
+
+    tab.visit("/owners")
+    expect tab.texts(css("tbody td")) == ["Harbor", "Not asked yet", "Jun 1, 2030", "1", "1"]
   })
 }
 

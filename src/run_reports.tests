@@ -1,10 +1,10 @@
 import test_tabs { css }
 import server/scenarios { becomes_true, wait }
 import ../share/terms { Printing }
-import ./catalogs { SharedFox }
+import ./catalogs { NorthLight, SharedFox }
 import ./main { play }
-import ./office { day, for_2027, in_june, invited }
-import ./screens { type_run }
+import ./office { day, for_2027, for_2030, in_june, in_kenya, invited }
+import ./screens { start_canceling, type_run }
 
 with scenarios
 
@@ -36,12 +36,24 @@ test "an editor proposes a run, cuts it to fit, records it, and cancels it" with
     expect tab.copied() == "Axe: © City Museum\nFox: © Polar"
     expect office.rita.open_tab("/pictures/{axe}").is_visible("4,200 of 5,000 left")
 
-    tab.click("Cancel this run…")
-    tab.type("Reason", "The order fell through.")
+    start_canceling(tab, "The order fell through.")
     tab.click("Cancel the run")
     expect tab.is_visible("The order fell through.")
       and tab.has_text(css(".history"), "ed canceled")
     expect office.copies_used() == [0, 0]
+  })
+}
+
+test "spaces alone are no reason to cancel a run" with test_tabs {
+  play(() => {
+    north = NorthLight()
+    _ = north.office.license(north.volcano, "NL-9", for_2030())
+    tab = north.office.rita.open_tab("/runs/{north.record_alone(north.volcano, in_kenya(800))}")
+    start_canceling(tab, "   ")
+    tab.click("Cancel the run")
+    expect tab.is_visible("Give a reason of up to 500 characters.")
+    tab.click("Keep it")
+    expect tab.is_visible("Cleared and recorded") and north.office.statuses() == [:recorded]
   })
 }
 

@@ -1,7 +1,7 @@
 import test_tabs { css }
 import server/scenarios { wait }
 import ./main { play }
-import ./office { Office, day, for_2027, in_june }
+import ./office { Office, day, for_2027, for_2030, in_june, in_kenya }
 
 with scenarios
 
@@ -75,5 +75,21 @@ test "the first screen counts and lists the open runs, soonest first" with test_
     tab.visit("/editions/{biology}")
     tab.click("Runs (3)")
     expect tab.texts(css("tbody .badge")) == ["Cleared", "Recorded", "Blocked"]
+  })
+}
+
+test "a link can open the first screen at the runs that are on record" with test_tabs {
+  play(() => {
+    office = Office()
+    volcano = office.picture("Volcano", office.owner("North Light"))
+    _ = office.license(volcano, "NL-9", for_2030())
+    book = office.edition("Geology", [volcano])
+    _ = office.record(book, in_kenya(100))
+    for copies in [200, 2_000] { _ = office.propose(book, in_kenya(copies)) }
+
+    tab = office.ed.open_tab("/?tab=settled")
+    expect tab.texts(css("[role=tab][aria-selected=true]")) == ["On record (1)"]
+    expect tab.texts(css("tbody td"))
+      == ["Geology 1st edition", "Recorded", "Jun 1, 2030", "Kenya", "100"]
   })
 }

@@ -26,6 +26,11 @@ pub fn type_run(tab: BrowserTab, country: Str, date: Str, copies: Str) {
 
 // ## A run's record
 
+pub fn start_canceling(tab: BrowserTab, reason: Str = "Pulped") {
+  tab.click("Cancel this run…")
+  tab.type("Reason", reason)
+}
+
 pub fn owners_shown(tab: BrowserTab) -> List<Text> {
   tab.texts(css(".permissions .picture-link small"))
 }
