@@ -286,8 +286,8 @@ test "a late figure goes to the licenses that were charged, and leaves the warni
       "“Delta” was added later, and wasn't cleared for the printed books.",
     ]
 
-    expect tab.texts(css(".doubts h2")) == ["Look again: these books are already printed"]
-    expect tab.texts(css(".doubts p")) == warnings
+    expect tab.texts(css(".warnings h2")) == ["Look again: these books are already printed"]
+    expect tab.texts(css(".warnings p")) == warnings
     expect tab.texts(css(".permissions td:nth-child(2)")) == ["H-1", "NL-9"]
 
     tab.click("Settle the warnings…")
@@ -297,7 +297,7 @@ test "a late figure goes to the licenses that were charged, and leaves the warni
     office.deliver(run_id, 791, after: 1)
     tab.reload()
     expect settled[..2] == warnings and tab.texts(css(".settled p")) == settled
-    expect figures_shown(tab).size == 2 and tab.count(css(".doubts")) == 0
+    expect figures_shown(tab).size == 2 and tab.count(css(".warnings")) == 0
   })
 }
 
@@ -442,13 +442,13 @@ test "a delivered run's warnings point to rights staff, who are told its figure 
     address = "/runs/{run_id}"
     office.add_to_edition(book, [north.delta])
     editors = office.ed.open_tab(address)
-    expect editors.has_text(css(".doubts"), "cancel this run and propose it again")
+    expect editors.has_text(css(".warnings"), "cancel this run and propose it again")
 
     office.deliver(run_id, 842)
     office.deliver(run_id, 824, after: 1)
     editors.reload()
     expect office.statuses() == [:in_doubt]
-    expect editors.texts(css(".doubts h2, .doubts p, .doubts small")) == [
+    expect editors.texts(css(".warnings h2, .warnings p, .warnings small")) == [
       "Look again: these books have been delivered",
       "“Delta” was added later, and isn't cleared for this run.",
       "Take this to rights staff, who decide what to do about delivered books.",

@@ -106,7 +106,7 @@ test "a run that was printed earlier can be settled, and gets no warning from a 
     office.set_withdrawn(office.license_of(picture_id(office, "Fox")).id, true)
     expect office.statuses() == [:recorded, :recorded, :in_doubt]
     expect rita.send(Server.run_reports.one(run_id)).finding is :record(record)
-      and record.settled.map(it => it.doubts.map(doubt => copy doubt.title)) == ["Glacier"]
+      and record.settled.map(it => it.warnings.map(warning => copy warning.title)) == ["Glacier"]
   })
 }
 

@@ -15,7 +15,7 @@ import ./office_model { Agreement, License, Model, Run }
 import ./printed_runs
 import ./records { Permission }
 import ./register
-import ./rows { Cause, Doubt, LicenseDetails, Reference }
+import ./rows { Cause, LicenseDetails, Reference, Warning }
 import ./run_reports
 import ./runs { RunCard }
 import ./verdicts { Verdict }
@@ -527,16 +527,16 @@ fn Desk.compare(self) {
         expect run.stage != :proposed and charged.sorted() == run.charged
         expect record.figures.map(it => Int(it.copies)) == run.figures
         expect record.counts_as == run.counts_as()
-        expect as_in_model(record.doubts) == @model.warnings(run)
-        expect record.settled.map(it => as_in_model(it.doubts)) == run.settled_warnings
+        expect as_in_model(record.warnings) == @model.warnings(run)
+        expect record.settled.map(it => as_in_model(it.warnings)) == run.settled_warnings
         for it in record.permissions { compare_owner(@model, run, it) }
       }
     }
   }
 }
 
-fn as_in_model(doubts: [Doubt]) -> List<(Text, Cause)> {
-  doubts.map(it => (copy it.picture_id, it.cause)).sorted_by(it => it.0[..])
+fn as_in_model(warnings: [Warning]) -> List<(Text, Cause)> {
+  warnings.map(it => (copy it.picture_id, it.cause)).sorted_by(it => it.0[..])
 }
 
 fn compare_owner(model: Model, run: Run, permission: Permission) {

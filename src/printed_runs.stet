@@ -35,15 +35,15 @@ pub fn keep_for_agreement(edit db: State, now: Moment) {
 }
 
 spec fn is_kept_if_printed(db: State, id: Str, now: Moment) -> Bool {
-  if db.runs.row(id) is some(run) and run.is_printed(now) { db.kept_doubts.row(id) is not none }
+  if db.runs.row(id) is some(run) and run.is_printed(now) { db.kept_warnings.row(id) is not none }
 }
 
 // All that's new is the warnings of some printed runs, just as the rows gave them.
 spec fn only_keeps(before: State, after: State, now: Moment) -> Bool {
-  identical(after, State { ..before, kept_doubts: after.kept_doubts }) and every id: Text {
-    after.kept_doubts.row(id) == before.kept_doubts.row(id)
-      or (before.kept_doubts.row(id) is none
-        and after.kept_doubts.row(id) is some(kept)
+  identical(after, State { ..before, kept_warnings: after.kept_warnings }) and every id: Text {
+    after.kept_warnings.row(id) == before.kept_warnings.row(id)
+      or (before.kept_warnings.row(id) is none
+        and after.kept_warnings.row(id) is some(kept)
         and before.runs.row(id) is some(run)
         and run.is_printed(now)
         and records.are_current(kept, before, id, run.edition_id))
@@ -61,15 +61,20 @@ fn keep_all(edit db: State, run_ids: [Text], now: Moment) {
     invariant every i in 0..done { is_kept_if_printed(db, run_ids[i], now) }
 
     run = db.runs.get(id) else panic("the invariants keep a charge's run on file")
-    if run.is_printed(now) and not db.kept_doubts.has(id) {
-      db.kept_doubts.insert(id, records.current_doubts(db, id, run.edition_id))
+    if run.is_printed(now) and not db.kept_warnings.has(id) {
+      db.kept_warnings.insert(id, records.current_warnings(db, id, run.edition_id))
     }
   }
 }
 
 export mutation settle(edit db: State, edit tx: Tx, seen: Seen<RunCard>, reason: Reason) {
   // It changes no run, picture, license or count.
-  claim identical(db, State { ..old db, kept_doubts: db.kept_doubts, settlements: db.settlements })
+  claim identical(db, State {
+    ..old db,
+    kept_warnings: db.kept_warnings,
+    settlements: db.settlements,
+  })
+
   claim db.settlements.differs_only_at(old db.settlements, seen.value.id)
   claim if succeeds { db.settlements.row(seen.value.id)?.reason == reason }
 
@@ -78,7 +83,7 @@ export mutation settle(edit db: State, edit tx: Tx, seen: Seen<RunCard>, reason:
   run = runs.saved(db, id)
   if db.settlements.has(id) { fail calls.invalid("This run has already been settled.") }
   seen.check_unchanged(runs.card(db, id))
-  if records.doubts(db, id, run).is_empty() {
+  if records.warnings(db, id, run).is_empty() {
     fail calls.invalid("This run has nothing to settle.")
   }
 

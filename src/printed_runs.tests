@@ -3,7 +3,7 @@ import tasks
 import test_tabs { css }
 import server/scenarios { kill, start, stored_rows, wait }
 import ../share/terms { Terms }
-import ./main { play }
+import ./main { play, play_on }
 import ./office { Office, day, in_kenya, invited, signed_in }
 import ./pictures { PictureForm }
 import ./register
@@ -33,7 +33,7 @@ fn JuneRun.new() -> JuneRun {
 
 fn JuneRun.warnings(self) -> List<Text> {
   tab = @office.ed.open_tab("/runs/{@id}")
-  shown = tab.texts(css(".doubts p"))
+  shown = tab.texts(css(".warnings p"))
   tab.close()
   shown
 }
@@ -60,8 +60,8 @@ test "a picture that was added in time is still named after it leaves, and after
     tab = run.office.ed.open_tab("/")
     expect tab.is_visible("Open (1)") and tab.texts(css("tbody .badge")) == ["Look again"]
     tab.click("Geology")
-    expect tab.texts(css(".doubts h2")) == ["Look again: these books are already printed"]
-    expect tab.texts(css(".doubts p")) == [about_glacier]
+    expect tab.texts(css(".warnings h2")) == ["Look again: these books are already printed"]
+    expect tab.texts(css(".warnings p")) == [about_glacier]
   })
 }
 
@@ -162,7 +162,7 @@ test "only rights staff settle a run, only after its date, and its record says s
     expect tab.is_visible("Give a reason of up to 500 characters.")
     tab.type("Reason", "Not in the printed files")
     tab.click("Settle")
-    expect tab.count(css(".doubts, dialog[open]")) == 0
+    expect tab.count(css(".warnings, dialog[open]")) == 0
       and not tab.is_visible("Settle the warnings…")
     tab.close()
     expect ed.send(Server.register.list()) == register and run.office.statuses() == [:recorded]
@@ -210,6 +210,26 @@ test "canceling ends a run's warnings, but leaves any settlement on its record" 
     expect rita.post_call(run.office.settling(run.id)).status() == 400
       and run.office.statuses() == [:canceled]
     tab = rita.open_tab("/runs/{run.id}")
-    expect tab.count(css(".doubts")) == 0 and (tab.count(css(".settled")) == 1) == is_settled
+    expect tab.count(css(".warnings")) == 0 and (tab.count(css(".settled")) == 1) == is_settled
+  })
+}
+
+// ## From an earlier release
+
+// That release called warnings doubts. Runs of 300 and 400 were printed while Glacier was in their
+// edition, which it has since left, and the first was settled.
+const earlier_store = embed "../test/earlier_warnings/"
+
+test "warnings, settlements and counts that an earlier release saved are still there" {
+  play_on(earlier_store, () => {
+    wait(24h)
+    admin = signed_in("admin")
+    office = Office { rita: admin, ed: admin }
+    expect office.statuses() == [:recorded, :in_doubt] and office.copies_used() == [700]
+    shown = office.ed.send(Server.runs.list())
+      .map(it => office.ed.send(Server.run_reports.one(it.run.id)).finding)
+    expect shown[0] is :record(record)
+      and record.settled.map(it => it.warnings.map(warning => copy warning.title)) == ["Glacier"]
+    expect shown[1] is :record(record) and record.warnings.map(it => copy it.title) == ["Glacier"]
   })
 }

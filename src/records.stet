@@ -1,10 +1,10 @@
-// What was recorded for a run, and whether anything since has put it in doubt.
+// What was recorded for a run, and whether anything since gives it a warning.
 import extra/text_order
 import ./editions
 import ./indexes
 import ./licenses { LicenseCard }
 import ./pictures { PictureCard }
-import ./rows { Cause, Charge, Doubt, Run }
+import ./rows { Cause, Charge, Run, Warning }
 import ./state { State }
 
 // `owner` is as they were named at recording. `owner_now` is today's owner, if that's another name.
@@ -53,12 +53,12 @@ spec fn has_cause(db: State, run_id: Str, edition_id: Str, picture_id: Str, caus
   }
 }
 
-spec fn lists(found: [Doubt], picture_id: Str, cause: Cause) -> Bool {
+spec fn lists(found: [Warning], picture_id: Str, cause: Cause) -> Bool {
   any it in found { it.picture_id == picture_id and it.cause == cause }
 }
 
 // The list has just the warnings that the rows now give.
-pub spec fn are_current(found: [Doubt], db: State, run_id: Str, edition_id: Str) -> Bool {
+pub spec fn are_current(found: [Warning], db: State, run_id: Str, edition_id: Str) -> Bool {
   every picture_id: Text {
     every cause: Cause {
       lists(found, picture_id, cause) == has_cause(db, run_id, edition_id, picture_id, cause)
@@ -67,13 +67,13 @@ pub spec fn are_current(found: [Doubt], db: State, run_id: Str, edition_id: Str)
 }
 
 pub spec fn is_warned(db: State, run_id: Str, run: Run, picture_id: Str, cause: Cause) -> Bool {
-  if db.kept_doubts.row(run_id) is some(kept) { return lists(kept, picture_id, cause) }
+  if db.kept_warnings.row(run_id) is some(kept) { return lists(kept, picture_id, cause) }
   has_cause(db, run_id, run.edition_id, picture_id, cause)
 }
 
 // A run whose date has passed neither gains nor loses a warning, unless it's canceled. An
 // invariant keeps its edition on file.
-pub spec fn doubts_outlast_the_date(before: State, after: State, now: Moment) -> Bool {
+pub spec fn warnings_outlast_the_date(before: State, after: State, now: Moment) -> Bool {
   every id: Text {
     if before.runs.row(id) is some(run)
         and run.is_printed(now)
@@ -92,7 +92,7 @@ pub spec fn doubts_outlast_the_date(before: State, after: State, now: Moment) ->
 // ## Warnings
 
 // A recorded run stands whatever happens next, so people need to be warned.
-pub fn doubts(db: State, run_id: Str, run: Run) -> List<Doubt> {
+pub fn warnings(db: State, run_id: Str, run: Run) -> List<Warning> {
   claim if succeeds {
     every picture_id: Text {
       every cause: Cause {
@@ -105,23 +105,26 @@ pub fn doubts(db: State, run_id: Str, run: Run) -> List<Doubt> {
   }
 
   if run.stage() != :recorded or db.settlements.has(run_id) { return [] }
-  kept_doubts(db, run_id) else current_doubts(db, run_id, run.edition_id)
+  kept_warnings(db, run_id) else current_warnings(db, run_id, run.edition_id)
 }
 
 // They have today's titles, as the rest of a record does, unless a picture has been deleted.
-pub fn kept_doubts(db: State, run_id: Str) -> List<Doubt>? {
-  kept = try db.kept_doubts.get(run_id)
-  kept.map(it => Doubt { ..it, title: db.pictures.get(it.picture_id)?.details.title else it.title })
+pub fn kept_warnings(db: State, run_id: Str) -> List<Warning>? {
+  kept = try db.kept_warnings.get(run_id)
+  kept.map(it => Warning {
+    ..it,
+    title: db.pictures.get(it.picture_id)?.details.title else it.title,
+  })
 }
 
-pub fn current_doubts(db: State, run_id: Str, edition_id: Str) -> List<Doubt> {
+pub fn current_warnings(db: State, run_id: Str, edition_id: Str) -> List<Warning> {
   claim if succeeds { are_current(result, db, run_id, edition_id) }
 
   withdrawals(db, run_id) + additions(db, run_id, edition_id)
 }
 
 // This goes by the charges, since a run keeps a picture that has left its edition.
-fn withdrawals(db: State, run_id: Str) -> List<Doubt> {
+fn withdrawals(db: State, run_id: Str) -> List<Warning> {
   claim if succeeds {
     every picture_id: Text {
       every cause: Cause {
@@ -132,7 +135,7 @@ fn withdrawals(db: State, run_id: Str) -> List<Doubt> {
   }
 
   keys = db.charges.keys_in(:under(run_id))
-  var found = List<Doubt>()
+  var found = List<Warning>()
   for done, key in keys {
     invariant every it in found {
       it.cause == :license_withdrawn and is_charged_to_withdrawn(db, run_id, it.picture_id)
@@ -146,14 +149,14 @@ fn withdrawals(db: State, run_id: Str) -> List<Doubt> {
 
     charge = db.charges.get((run_id, key.1)) else panic("its key was just listed")
     if licenses.saved(db, charge.license_id).is_withdrawn {
-      found.push(doubt(db, key.1, :license_withdrawn))
+      found.push(warning_about(db, key.1, :license_withdrawn))
     }
   }
 
   found
 }
 
-fn additions(db: State, run_id: Str, edition_id: Str) -> List<Doubt> {
+fn additions(db: State, run_id: Str, edition_id: Str) -> List<Warning> {
   claim if succeeds {
     every picture_id: Text {
       every cause: Cause {
@@ -164,9 +167,9 @@ fn additions(db: State, run_id: Str, edition_id: Str) -> List<Doubt> {
   }
 
   added = editions.saved(db, edition_id).picture_ids.filter(id => not db.charges.has((run_id, id)))
-  added.map(id => doubt(db, id, :picture_added))
+  added.map(id => warning_about(db, id, :picture_added))
 }
 
-fn doubt(db: State, picture_id: Str, cause: Cause) -> Doubt {
-  Doubt { picture_id, cause, title: pictures.saved(db, picture_id).details.title }
+fn warning_about(db: State, picture_id: Str, cause: Cause) -> Warning {
+  Warning { picture_id, cause, title: pictures.saved(db, picture_id).details.title }
 }

@@ -128,7 +128,7 @@ test "a record fits on paper at each stage, with every text at its longest" with
     office.add_to_edition(book, [office.picture(longest_title, owner_id)])
     office.deliver(run_id, 110)
     tab = rita.open_tab("/runs/{run_id}")
-    expect tab.count(css(".doubts, .deliveries")) == 2
+    expect tab.count(css(".warnings, .deliveries")) == 2
     expect_to_fit_paper(tab)
 
     tab.close()

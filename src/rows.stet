@@ -120,9 +120,9 @@ pub fn Run.is_printed(self, now: Moment) -> Bool {
 pub type Cause = picture_added | license_withdrawn
 
 // A warning about one picture, on a recorded run. It has the title too, since the picture may go.
-pub data Doubt { key picture_id: Text, cause: Cause, title: Text }
+pub data Warning { key picture_id: Text, cause: Cause, title: Text }
 
-pub Doubt is Json  // Everyone who is signed in may see all of it.
+pub Warning is Json  // Everyone who is signed in may see all of it.
 
 pub data Settlement { stamp: Stamp, reason: Reason }
 

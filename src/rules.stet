@@ -80,8 +80,8 @@ pub fn delivered_runs_are_left_to_rights(before: State, after: State, tx: Tx) ->
   })
 }
 
-pub fn doubts_are_kept(before: State, after: State, tx: Tx) -> Bool {
-  after.kept_doubts.all_changes(before.kept_doubts, (id, was, _) => {
+pub fn warnings_are_kept(before: State, after: State, tx: Tx) -> Bool {
+  after.kept_warnings.all_changes(before.kept_warnings, (id, was, _) => {
     was is none and before.runs.get(id) is some(run) and run.is_printed(tx.now)
   })
 }
@@ -93,7 +93,7 @@ pub fn settlements_are_allowed(before: State, after: State, tx: Tx) -> Bool {
       and access.may(tx.role, :manage_rights)
       and before.runs.get(id) is some(run)
       and run.is_printed(tx.now)
-      and after.kept_doubts.get(id) is some(kept)
+      and after.kept_warnings.get(id) is some(kept)
       and not kept.is_empty()
   })
 }

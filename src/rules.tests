@@ -2,7 +2,7 @@
 import ../share/terms { Copies, Printing, Terms }
 import ./invariants
 import ./office { day, for_2027, in_june }
-import ./rows { Cancellation, Delivery, Doubt, License, Settlement, Stamp }
+import ./rows { Cancellation, Delivery, License, Settlement, Stamp, Warning }
 import ./state { broken_after, broken_by, by_ann, edition_with, license_for, proposal_for }
 
 fn recorded_run(printing: Printing) -> Run {
@@ -111,16 +111,18 @@ test "a run is canceled in its canceler's name, and after its date only by right
 // The sample's recorded run then had a warning when its date passed.
 fn keep_warning(edit db: State) {
   backdate(edit db)
-  db.kept_doubts.put("done", [Doubt { picture_id: "seal", cause: :picture_added, title: "Seal" }])
+  db.kept_warnings.put("done", [
+    Warning { picture_id: "seal", cause: :picture_added, title: "Seal" },
+  ])
 }
 
 test "a run's warnings are saved once its date has passed, and then never change" {
   rule = "a run's warnings are saved once its date has passed, and then never change"
-  expect broken_after(backdate, :editor, db => db.kept_doubts.put("done", [])) == ""
-  expect broken_by(:admin, db => db.kept_doubts.put("done", [])) == rule
-  expect broken_by(:admin, db => db.kept_doubts.put("planned", [])) == rule
-  expect broken_after(keep_warning, :admin, db => db.kept_doubts.put("done", [])) == rule
-  expect broken_after(keep_warning, :admin, db => db.kept_doubts.remove("done")) == rule
+  expect broken_after(backdate, :editor, db => db.kept_warnings.put("done", [])) == ""
+  expect broken_by(:admin, db => db.kept_warnings.put("done", [])) == rule
+  expect broken_by(:admin, db => db.kept_warnings.put("planned", [])) == rule
+  expect broken_after(keep_warning, :admin, db => db.kept_warnings.put("done", [])) == rule
+  expect broken_after(keep_warning, :admin, db => db.kept_warnings.remove("done")) == rule
 }
 
 fn settle_as(edit db: State, user_id: Str) {
@@ -135,7 +137,7 @@ test "only rights staff settle a run's warnings, once, and after its date has pa
 
   expect broken_by_settling(db => settle_as(edit db, "bo")) == rule
   expect broken_by_settling(db => cancel_as(edit db, "ann")) == rule
-  expect broken_by_settling(db => db.kept_doubts.put("done", [])) == rule
+  expect broken_by_settling(db => db.kept_warnings.put("done", [])) == rule
   expect broken_by_settling(db => db.runs.put("done", recorded_run(in_june(40)))) == rule
   expect broken_after(db => settle_as(edit db, "bo"), :admin, db => db.settlements.remove("done"))
     == rule

@@ -1,4 +1,5 @@
 // Everything that one run's screen shows.
+import json { Json }
 import server/backend { Now, User }
 import ../share/terms { Copies }
 import ./access
@@ -6,7 +7,7 @@ import ./account
 import ./editions { EditionCard }
 import ./ledger { Order }
 import ./records { Permission }
-import ./rows { Doubt, Run, Stage, Stamp }
+import ./rows { Run, Stage, Stamp, Warning }
 import ./runs
 import ./state { State }
 import ./verdicts { Verdict }
@@ -14,7 +15,10 @@ import ./verdicts { Verdict }
 pub data Step { stage: Stage, name: Text, at: Moment }
 
 // The warnings that were settled, and who settled them, when and why.
-pub data Settled { doubts: List<Doubt>, name: Text, at: Moment, reason: Text }
+pub data Settled { warnings: List<Warning>, name: Text, at: Moment, reason: Text }
+
+// A reply keeps the name that warnings were first sent under, here and in a Record.
+pub Settled is Json { warnings as "doubts" }
 
 // A delivered figure, and who entered it and when.
 pub data Figure { copies: Copies, name: Text, at: Moment }
@@ -24,11 +28,13 @@ pub data Record {
   counts_as: Copies,
   figures: List<Figure>,
   permissions: List<Permission>,
-  doubts: List<Doubt>,
+  warnings: List<Warning>,
   is_printed: Bool,
   settled: Settled?,
   why_canceled: Text?,
 }
+
+pub Record is Json { warnings as "doubts" }
 
 pub type Finding = proposal(Verdict) | record(Record)
 
@@ -45,7 +51,7 @@ pub data RunReport {
 export query one(user: User, db: State, now: Now, id: Text) -> RunReport {
   run = runs.saved(db, id)
   found = finding(db, id, run, now)
-  needs_settling = found is :record(record) and record.is_printed and not record.doubts.is_empty()
+  needs_settling = found is :record(record) and record.is_printed and not record.warnings.is_empty()
   RunReport {
     order: ledger.order(db, id),
     edition: editions.card(db, run.edition_id),
@@ -67,7 +73,7 @@ fn finding(db: State, id: Str, run: Run, now: Moment) -> Finding {
     counts_as: db.newest_figure(id) else run.printing.copies,
     figures: figures(db, id),
     permissions: records.permissions(db, id),
-    doubts: records.doubts(db, id, run),
+    warnings: records.warnings(db, id, run),
     is_printed: run.is_printed(now),
     settled: settled(db, id),
     why_canceled: run.canceled.map(it => Text(it.reason)),
@@ -85,7 +91,7 @@ fn figures(db: State, id: Str) -> List<Figure> {
 fn settled(db: State, id: Str) -> Settled? {
   settlement = try db.settlements.get(id)
   Settled {
-    doubts: records.kept_doubts(db, id) else panic("a rule keeps a settled run's warnings"),
+    warnings: records.kept_warnings(db, id) else panic("a rule keeps a settled run's warnings"),
     name: account.name_of(db, settlement.stamp.user_id),
     at: settlement.stamp.at,
     reason: settlement.reason,

@@ -100,7 +100,7 @@ test "a recorded run warns of what has changed, in other words once its date has
 
     tab = office.ed.open_tab("/runs/{run_id}")
     expect tab.texts(css(".permissions .picture-link a")) == ["Fox"]
-    expect tab.texts(css(".doubts p")) == [
+    expect tab.texts(css(".warnings p")) == [
       "The license for “Fox” has since been withdrawn.",
       "“Vase” was added later, and isn't cleared for this run.",
     ]
@@ -109,7 +109,7 @@ test "a recorded run warns of what has changed, in other words once its date has
     wait(28h)
     later = office.ed.open_tab("/runs/{run_id}")
     expect later.is_visible("Cleared and recorded")
-      and later.texts(css(".doubts p")) == [
+      and later.texts(css(".warnings p")) == [
         "The license for “Fox” was withdrawn, so the printed books may have no permission for it.",
         "“Vase” was added later, and wasn't cleared for the printed books.",
       ]
@@ -129,7 +129,20 @@ test "a recorded run warns of a withdrawn license, even once its picture has lef
 
     tab = office.ed.open_tab("/runs/{run_id}")
     expect tab.texts(css(".permissions .picture-link a")) == ["Fox"]
-    expect tab.texts(css(".doubts p")) == ["The license for “Fox” has since been withdrawn."]
+    expect tab.texts(css(".warnings p")) == ["The license for “Fox” has since been withdrawn."]
     expect office.statuses() == [:in_doubt]
+  })
+}
+
+test "a run's report is sent with the names that earlier pages and scripts read" {
+  play(() => {
+    SharedFox { office, license, biology, .. } = SharedFox()
+    run_id = office.record(biology, Printing { ..in_june(300), date: day("2027-03-01") })
+    office.set_withdrawn(license, true)
+    report = Server.run_reports.one(run_id)
+    expect office.ed.post_call(report).text_at("finding.record.doubts.0.title") == "Fox"
+    wait(28h)
+    office.rita.send(office.settling(run_id))
+    expect office.ed.post_call(report).text_at("finding.record.settled.doubts.0.title") == "Fox"
   })
 }

@@ -14,7 +14,8 @@ import ./verdicts
 // What someone goes by when they decide something about a run.
 pub data RunCard { key id: Text, printing: Printing, stage: Stage }
 
-// These are in order, with the ones that need attention first. A run that's `in_doubt` is recorded.
+// These are in order, with the ones that need attention first. `in_doubt` is the name that's sent
+// for a recorded run that has warnings, which the page shows as "Look again".
 pub type Status = in_doubt | blocked | date_passed | no_pictures | cleared | recorded | canceled
 
 pub data ListedRun { run: RunCard, edition: EditionCard, status: Status, owners_to_ask: List<Text> }
@@ -53,12 +54,12 @@ pub fn status(db: State, id: Str, run: Run, now: Moment) -> Status {
     :proposed =>
       status_for(verdicts.outcome(verdicts.subjects(db, run.edition_id), run.printing, now))
     :recorded => {
-      doubts = records.doubts(db, id, run)
-      prove if doubts.first() is some(it) {
+      warnings = records.warnings(db, id, run)
+      prove if warnings.first() is some(it) {
         records.is_warned(db, id, run, it.picture_id, it.cause)
       }
 
-      if doubts.is_empty() { :recorded } else { :in_doubt }
+      if warnings.is_empty() { :recorded } else { :in_doubt }
     }
     :canceled => :canceled
   }

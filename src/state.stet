@@ -14,8 +14,8 @@ import ./invariants
 import ./records
 import ./roles { Role }
 import ./rows {
-  Agreement, Charge, Deal, Delivery, Doubt, Edition, License, Name, Owner, Picture, Run, Settlement,
-  Stamp,
+  Agreement, Charge, Deal, Delivery, Edition, License, Name, Owner, Picture, Run, Settlement, Stamp,
+  Warning,
 }
 import ./rules
 
@@ -35,12 +35,13 @@ pub type State {
   pub printed: store.Table<Text, Size> = store.Table(),  // the copies charged, by license id
 
   // By run id, the warnings that a run had when its date passed (see printed_runs.stet).
-  pub kept_doubts: store.Table<Text, List<Doubt>> = store.Table(),
+  pub kept_warnings: store.Table<Text, List<Warning>> = store.Table(),
   pub settlements: store.Table<Text, Settlement> = store.Table(),     // by run id
   pub deliveries: store.Table<Text, List<Delivery>> = store.Table(),  // by run id, oldest first
 }
 
-pub State is store.Tables
+// The data on disk keeps the name that this table was first saved under.
+pub State is store.Tables { kept_warnings as "kept_doubts" }
 
 pub fn State.charges_to(self, license_id: Str) -> List<Charge> {
   @charges.all_with_key(it => it.license, license_id).values()
@@ -88,7 +89,7 @@ pub State is saved_state.Stored {
       runs,
       charges: _,
       printed: _,
-      kept_doubts: _,
+      kept_warnings: _,
       settlements: _,
       deliveries: _,
     } = after
@@ -160,7 +161,7 @@ pub State is saved_state.Stored {
 
     kept_warnings = tx.keeps_rule(
       "a run's warnings are saved once its date has passed, and then never change",
-      rules.doubts_are_kept(before, after, tx),
+      rules.warnings_are_kept(before, after, tx),
     )
     proved require kept_warnings
 
@@ -178,7 +179,7 @@ pub State is saved_state.Stored {
 
     // This fails for a change that doesn't save the warnings first, or saves the wrong ones.
     if not tx.skips_proof {
-      proved require records.doubts_outlast_the_date(before, after, tx.now)
+      proved require records.warnings_outlast_the_date(before, after, tx.now)
 
       // No change relies on the invariant's guard to keep it from reaching only some licenses.
       proved require if invariants.agreements_hold(before) { invariants.agreements_hold(after) }

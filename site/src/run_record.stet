@@ -6,7 +6,7 @@ import locale
 import extra/data_table
 import ../../src/pictures { PictureCard }
 import ../../src/records { Permission }
-import ../../src/rows { Doubt }
+import ../../src/rows { Warning }
 import ../../src/run_reports { Figure, Record, Settled }
 import ./buttons { copy_text }
 import ./picture_parts { PictureLink }
@@ -32,19 +32,19 @@ pub view RunRecord(record: Record, children: view()) {
       </div>
     </div>
   }
-  if not record.doubts.is_empty() { <Doubts record={record}/> }
-  if record.settled is some(settled) { <SettledDoubts settled={settled}/> }
+  if not record.warnings.is_empty() { <Warnings record={record}/> }
+  if record.settled is some(settled) { <SettledWarnings settled={settled}/> }
   if not record.figures.is_empty() { <Deliveries figures={record.figures}/> }
   <Permissions permissions={record.permissions}/>
 }
 
-fn warning(doubt: Doubt, is_printed: Bool) -> Text {
-  match (doubt.cause, is_printed) {
-    (:picture_added, false) => "“{doubt.title}” was added later, and isn't cleared for this run."
+fn sentence_for(warning: Warning, is_printed: Bool) -> Text {
+  match (warning.cause, is_printed) {
+    (:picture_added, false) => "“{warning.title}” was added later, and isn't cleared for this run."
     (:picture_added, true) =>
-      "“{doubt.title}” was added later, and wasn't cleared for the printed books."
-    (:license_withdrawn, false) => "The license for “{doubt.title}” has since been withdrawn."
-    (:license_withdrawn, true) => "The license for “{doubt.title}” was withdrawn, so the printed books may have no permission for it."
+      "“{warning.title}” was added later, and wasn't cleared for the printed books."
+    (:license_withdrawn, false) => "The license for “{warning.title}” has since been withdrawn."
+    (:license_withdrawn, true) => "The license for “{warning.title}” was withdrawn, so the printed books may have no permission for it."
   }
 }
 
@@ -65,25 +65,25 @@ fn advice(record: Record) -> (Text, Text) {
   }
 }
 
-view Doubts(record: Record) {
+view Warnings(record: Record) {
   (heading, next_step) = advice(record)
 
-  <div class="verdict doubts">
+  <div class="verdict warnings">
     <Icon name={icons.triangle_alert}/>
     <div role="status">
       <h2>{heading}</h2>
-      for doubt in record.doubts { <p>{warning(doubt, record.is_printed)}</p> }
+      for warning in record.warnings { <p>{sentence_for(warning, record.is_printed)}</p> }
       <small>{next_step}</small>
     </div>
   </div>
 }
 
-view SettledDoubts(settled: Settled) {
+view SettledWarnings(settled: Settled) {
   <div class="verdict settled">
     <Icon name={icons.handshake}/>
     <div role="status">
       <h2>"Settled after printing"</h2>
-      for doubt in settled.doubts { <p>{warning(doubt, true)}</p> }
+      for warning in settled.warnings { <p>{sentence_for(warning, true)}</p> }
       <p>
         "{settled.name} settled this on {locale.date_time(settled.at)}: " <b>{settled.reason}</b>
       </p>

@@ -1,0 +1,2 @@
+
+2152783286 19936 10 3 18421
