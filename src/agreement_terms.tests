@@ -151,7 +151,7 @@ test "an amendment has to suit every license, unless that one is separated" {
     expect office.copies_left_in(id) == [("Volcano", 0), ("Delta", 800)]
     expect office.report_on(id).entries.all(it => it.standing.license.details == amended)
     expect office.ed.send(Server.licenses.of_picture(north.glacier))
-        .map(it => (copy it.license, it.printed))
+        .map(it => (copy it.license, it.copies_used))
       == [(LicenseCard { ..glacier, agreement_id: none }, 300)]
   })
 }

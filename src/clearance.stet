@@ -4,8 +4,8 @@ import time { Date }
 import ../share/countries { Country }
 import ../share/terms { Copies, Printing, Terms }
 
-// A license as it stands. `printed` counts the copies of every edition that has used it.
-pub data Grant { license_id: Text, terms: Terms, is_withdrawn: Bool = false, printed: Size = 0 }
+// A license as it stands. `copies_used` is its count, across every edition.
+pub data Grant { license_id: Text, terms: Terms, is_withdrawn: Bool = false, copies_used: Size = 0 }
 
 // One of an edition's pictures, with all of its licenses.
 pub data Subject { picture_id: Text, owner_id: Text, grants: List<Grant> }
@@ -17,7 +17,7 @@ pub spec fn covers(grant: Grant, printing: Printing) -> Bool {
     and (if terms.territory is :only(countries) { countries.has(printing.country) } else { true })
     and terms.first_day <= printing.date
     and printing.date <= terms.last_day
-    and grant.printed + printing.copies <= terms.copy_limit
+    and grant.copies_used + printing.copies <= terms.copy_limit
 }
 
 pub spec fn is_covered(subject: Subject, printing: Printing) -> Bool {
@@ -29,7 +29,7 @@ pub spec fn is_covered(subject: Subject, printing: Printing) -> Bool {
 // A way in which a license falls short of a run.
 pub type Gap = withdrawn | country | not_started | ended | copies
 
-pub fn Grant.copies_left(self) -> Int { @terms.copy_limit - @printed }
+pub fn Grant.copies_left(self) -> Int { @terms.copy_limit - @copies_used }
 
 fn Grant.has_gap(self, gap: Gap, printing: Printing) -> Bool {
   match gap {
@@ -50,7 +50,7 @@ pub fn Grant.gaps(self, printing: Printing) -> List<Gap> {
     == (@terms.territory is :only(countries) and not countries.has(printing.country))
   claim result.has(:not_started) == (printing.date < @terms.first_day)
   claim result.has(:ended) == (printing.date > @terms.last_day)
-  claim result.has(:copies) == (@printed + printing.copies > @terms.copy_limit)
+  claim result.has(:copies) == (@copies_used + printing.copies > @terms.copy_limit)
 
   Gap.all.filter(gap => @has_gap(gap, printing))
 }

@@ -18,7 +18,7 @@ fn in_canada(day: Int, copies: Copies) -> Printing {
 }
 
 test "the first day, the last day and the last copy all count" {
-  license = Grant { ..grant("a", :only([:canada]), 10, 20, 100), printed: 60 }
+  license = Grant { ..grant("a", :only([:canada]), 10, 20, 100), copies_used: 60 }
   expect license.gaps(in_canada(each(10, 20), 40)).is_empty()
   expect license.gaps(in_canada(9, 40)) == [:not_started]
   expect license.gaps(in_canada(21, 40)) == [:ended]
@@ -67,7 +67,7 @@ fn drawn_subjects(drawn: [(Small, List<DrawnLicense>)]) -> List<Subject> {
     grants = drawn[i].1.map(it => {
       country: Country = if it.is_for_canada { :canada } else { :peru }
       unused = grant("{i}", :only([country]), it.first, it.first + it.days - 1, it.limit)
-      Grant { ..unused, printed: if it.is_used { 1 } else { 0 } }
+      Grant { ..unused, copies_used: if it.is_used { 1 } else { 0 } }
     })
 
     Subject { picture_id: "{i}", owner_id: "{drawn[i].0}", grants }

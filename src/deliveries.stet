@@ -11,9 +11,9 @@ import ./state { State, stamp }
 
 // What someone goes by when they enter a figure. Figures are only ever added, so their number shows
 // a colleague's, even if it repeats an earlier one.
-pub data Figures { run_id: Text, count: Int }
+pub data FigureCount { run_id: Text, count: Int }
 
-export mutation enter(edit db: State, edit tx: Tx, seen: Seen<Figures>, copies: Copies) {
+export mutation enter(edit db: State, edit tx: Tx, seen: Seen<FigureCount>, copies: Copies) {
   spec run_id = seen.value.run_id
   spec earlier = (old db).deliveries.row(run_id) else []
 
@@ -39,7 +39,7 @@ export mutation enter(edit db: State, edit tx: Tx, seen: Seen<Figures>, copies: 
     ..old db,
     deliveries: db.deliveries,
     charges: db.charges,
-    printed: db.printed,
+    copies_used: db.copies_used,
   })
 
   claim if succeeds {
@@ -59,7 +59,7 @@ export mutation enter(edit db: State, edit tx: Tx, seen: Seen<Figures>, copies: 
   if run.recorded is none { fail calls.invalid("This run hasn't been recorded.") }
   var figures = db.deliveries.get(id) else []
   seen.check_unchanged(
-    Figures { run_id: id, count: figures.size },
+    FigureCount { run_id: id, count: figures.size },
     message: "Nothing was saved, since someone else has entered a figure for this run.",
   )
 
@@ -76,14 +76,14 @@ export mutation enter(edit db: State, edit tx: Tx, seen: Seen<Figures>, copies: 
     invariant every license_id: Text {
       if db.licenses.row(license_id) is some(license)
           and not keys[..done].has((id, license.picture_id)) {
-        db.printed.row(license_id) == (old db).printed.row(license_id)
+        db.copies_used.row(license_id) == (old db).copies_used.row(license_id)
       }
     }
 
     invariant every license_id: Text {
-      db.printed.row(license_id) == (old db).printed.row(license_id)
+      db.copies_used.row(license_id) == (old db).copies_used.row(license_id)
         or (db.licenses.row(license_id) is some(license)
-          and (db.printed.row(license_id) else 0) <= license.details.terms.copy_limit)
+          and (db.copies_used.row(license_id) else 0) <= license.details.terms.copy_limit)
     }
 
     prove has_room(old db, key, copies)
@@ -95,7 +95,7 @@ export mutation enter(edit db: State, edit tx: Tx, seen: Seen<Figures>, copies: 
 spec fn has_room(db: State, key: (Text, Text), copies: Copies) -> Bool {
   charge = db.charges.row(key) else return true
   license = db.licenses.row(charge.license_id) else return false
-  (db.printed.row(charge.license_id) else 0) - charge.copies() + copies
+  (db.copies_used.row(charge.license_id) else 0) - charge.copies() + copies
     <= license.details.terms.copy_limit
 }
 
@@ -147,7 +147,7 @@ fn recount(edit db: State, key: (Text, Text), copies: Copies) {
     panic("the invariants keep a recorded run's charges standing, and within their licenses")
   }
 
-  printed = db.printed.get(charge.license_id) else 0
-  db.printed.put(charge.license_id, printed - charge.copies() + copies)
+  used = db.copies_used.get(charge.license_id) else 0
+  db.copies_used.put(charge.license_id, used - charge.copies() + copies)
   db.charges.put(key, Charge { ..charge, delivered: copies })
 }

@@ -76,10 +76,10 @@ test "a run that was recorded earlier counts as its order, until it's given a fi
     uses = rita.send(Server.register.uses_of(fox))
     ordered = uses.sum(it => Int(it.printing.copies))
     expect uses.size == 3 and uses.all(it => it.counts_as == it.printing.copies)
-    expect rita.send(Server.licenses.of_picture(fox))[0].printed == ordered
+    expect rita.send(Server.licenses.of_picture(fox))[0].copies_used == ordered
 
     office.deliver(uses[0].run_id, uses[0].printing.copies + 3)
-    expect rita.send(Server.licenses.of_picture(fox))[0].printed == ordered + 3
+    expect rita.send(Server.licenses.of_picture(fox))[0].copies_used == ordered + 3
     expect office.statuses() == [:in_doubt, :recorded, :in_doubt]
   })
 }

@@ -190,15 +190,15 @@ pub fn totals_add_up(before: State, after: State) -> Bool {
     before.charges,
     key: charge => charge.license_id,
     amount: charge => charge.copies(),
-    totals: after.printed,
-    totals_before: before.printed,
+    totals: after.copies_used,
+    totals_before: before.copies_used,
     total: total => total,
   )
 }
 
 // This can be broken by raising a total, or by lowering a limit.
 pub fn totals_are_within_limits(before: State, after: State) -> Bool {
-  raised_totals_fit = after.printed.all_changes(before.printed, (id, was, now) => {
+  raised_totals_fit = after.copies_used.all_changes(before.copies_used, (id, was, now) => {
     (now else 0) <= (was else 0) or is_within_limit(after, id)
   })
 
@@ -212,5 +212,5 @@ fn limit_of(license: License?) -> Int {
 }
 
 fn is_within_limit(db: State, license_id: Str) -> Bool {
-  (db.printed.get(license_id) else 0) <= limit_of(db.licenses.get(license_id))
+  (db.copies_used.get(license_id) else 0) <= limit_of(db.licenses.get(license_id))
 }

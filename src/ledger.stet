@@ -103,7 +103,7 @@ export mutation record(edit db: State, edit tx: Tx, seen: Seen<Order>, license_i
     invariant every license_id: Text {
       if db.licenses.row(license_id) is some(license)
           and not picture_ids[..done].has(license.picture_id) {
-        db.printed.row(license_id) == (old db).printed.row(license_id)
+        db.copies_used.row(license_id) == (old db).copies_used.row(license_id)
       }
     }
 
@@ -180,7 +180,7 @@ fn charge(edit db: State, run_id: Str, picture_id: Str, printing: Printing, show
     owner_name,
   })
 
-  db.printed.put(grant.license_id, grant.printed + printing.copies)
+  db.copies_used.put(grant.license_id, grant.copies_used + printing.copies)
 }
 
 export mutation cancel(edit db: State, edit tx: Tx, seen: Seen<RunCard>, reason: Reason) {
@@ -218,7 +218,7 @@ export mutation cancel(edit db: State, edit tx: Tx, seen: Seen<RunCard>, reason:
 
 fn refund(edit db: State, key: (Text, Text)) {
   charged = db.charges.get(key) else panic("its key was just listed")
-  printed = db.printed.get(charged.license_id) else 0
-  db.printed.put(charged.license_id, printed - charged.copies())
+  used = db.copies_used.get(charged.license_id) else 0
+  db.copies_used.put(charged.license_id, used - charged.copies())
   db.charges.put(key, Charge { ..charged, is_canceled: true })
 }

@@ -1,5 +1,6 @@
 // The licenses that pictures are used under.
 import calls { Edit, Seen }
+import json { Json }
 import time
 import server/backend { Now, Tx, User }
 import ../share/terms { Terms }
@@ -25,11 +26,14 @@ pub type Status = in_force | running_low | ending_soon | not_started | used_up |
 
 pub data Standing {
   license: LicenseCard,
-  printed: Int,
+  copies_used: Int,
   status: Status,
   is_entered_twice: Bool,
   is_agreement_withdrawn: Bool,
 }
+
+// A reply keeps the name that the count was first sent under.
+pub Standing is Json { copies_used as "printed" }
 
 // It takes about this long to renew a license.
 const days_of_warning = 90
@@ -54,7 +58,7 @@ pub fn grant(db: State, id: Str) -> Grant {
     license_id: id,
     terms: license.details.terms,
     is_withdrawn: license.is_withdrawn,
-    printed: db.printed.get(id) else 0,
+    copies_used: db.copies_used.get(id) else 0,
   }
 }
 
@@ -81,7 +85,7 @@ pub fn standing(db: State, id: Str, now: Moment) -> Standing {
   (license, granted) = (saved(db, id), grant(db, id))
   Standing {
     license: card(db, id),
-    printed: granted.printed,
+    copies_used: granted.copies_used,
     status: status(granted, now),
     is_entered_twice: twins.is_entered_twice(db, id, license),
     is_agreement_withdrawn: is_agreement_withdrawn(db, license),
@@ -144,7 +148,7 @@ pub fn rewrite(edit db: State, id: Str, license: License) {
 }
 
 pub spec fn still_cover(db: State, id: Str, terms: Terms) -> Bool {
-  (db.printed.row(id) else 0) <= terms.copy_limit and every key: (Text, Text) {
+  (db.copies_used.row(id) else 0) <= terms.copy_limit and every key: (Text, Text) {
     if db.charges.row(key) is some(charge) and charge.license_id == id { charge.is_within(terms) }
   }
 }
@@ -152,10 +156,10 @@ pub spec fn still_cover(db: State, id: Str, terms: Terms) -> Bool {
 fn check_still_covers(db: State, id: Str, terms: Terms) {
   claim succeeds == still_cover(db, id, terms)
 
-  printed = db.printed.get(id) else 0
-  if terms.copy_limit < printed {
+  used = db.copies_used.get(id) else 0
+  if terms.copy_limit < used {
     fail calls.invalid(
-      "{printed.with_commas()} copies are already recorded under this license.",
+      "{used.with_commas()} copies are already recorded under this license.",
       field: "terms.copy_limit",
     )
   }
@@ -214,7 +218,7 @@ export mutation delete(edit db: State, edit tx: Tx, seen: Seen<LicenseCard>) {
 
 // Even a canceled run keeps its license on file.
 pub fn is_unused(db: State, id: Str) -> Bool {
-  not db.printed.has(id) and db.charges.count_by(it => it.license, id) == 0
+  not db.copies_used.has(id) and db.charges.count_by(it => it.license, id) == 0
 }
 
 pub fn remove(edit db: State, id: Str, refusal_if_used: Str) {

@@ -10,9 +10,9 @@ test "a license's status changes on the right day, and at the right copy" {
   expect status_on(unused, each("2027-01-01", "2027-10-01")) == :in_force
   expect status_on(unused, each("2027-10-02", "2027-12-31")) == :ending_soon
   expect status_on(unused, "2028-01-01") == :ended
-  expect status_on(Grant { ..unused, printed: 899 }, "2027-06-01") == :in_force
-  expect status_on(Grant { ..unused, printed: each(900, 999) }, "2027-06-01") == :running_low
-  expect status_on(Grant { ..unused, printed: 1_000 }, "2027-06-01") == :used_up
+  expect status_on(Grant { ..unused, copies_used: 899 }, "2027-06-01") == :in_force
+  expect status_on(Grant { ..unused, copies_used: each(900, 999) }, "2027-06-01") == :running_low
+  expect status_on(Grant { ..unused, copies_used: 1_000 }, "2027-06-01") == :used_up
   expect status_on(Grant { ..unused, is_withdrawn: true }, "2027-06-01") == :withdrawn
 }
 

@@ -504,8 +504,8 @@ fn Desk.compare_uses(self) {
 
 fn Desk.compare(self) {
   register = @office.ed.send(Server.register.list())
-  expect register.map(it => (copy it.standing.license, it.standing.printed))
-    == @model.licenses.map(it => (card(@model, it), @model.printed(it)))
+  expect register.map(it => (copy it.standing.license, it.standing.copies_used))
+    == @model.licenses.map(it => (card(@model, it), @model.copies_used(it)))
   expect register.all(it => not it.standing.is_entered_twice)
   expect @office.statuses() == @model.runs.map(run => @model.status(run))
 

@@ -12,7 +12,7 @@ import server/scenarios {
 import ../share/terms { Copies, Printing, Terms, Territory }
 import ./account
 import ./agreements { AgreementCard, AgreementReport, AgreementSummary }
-import ./deliveries { Figures }
+import ./deliveries { FigureCount }
 import ./editions
 import ./forecasts { Forecast }
 import ./ledger
@@ -144,7 +144,7 @@ pub fn Office.license_of(self, picture_id: Str) -> LicenseCard {
 
 // Each license's count, in the order of entry.
 pub fn Office.copies_used(self) -> List<Int> {
-  @ed.send(Server.register.list()).map(it => it.standing.printed)
+  @ed.send(Server.register.list()).map(it => it.standing.copies_used)
 }
 
 // What each license has left, in the order of entry.
@@ -153,7 +153,7 @@ pub fn Office.copies_left(self) -> List<Int> {
 }
 
 fn left_of(standing: Standing) -> Int {
-  standing.license.details.terms.copy_limit - standing.printed
+  standing.license.details.terms.copy_limit - standing.copies_used
 }
 
 // ## Agreements
@@ -254,7 +254,7 @@ pub fn Office.deliver(self, run_id: Str, copies: Copies, after: Int = 0) {
 
 // The call from a form that was opened when the run had that many figures.
 pub fn delivering(run_id: Str, copies: Copies, after: Int = 0) -> ExportCall<()> {
-  Server.deliveries.enter(Seen.of(Figures { run_id, count: after }), copies)
+  Server.deliveries.enter(Seen.of(FigureCount { run_id, count: after }), copies)
 }
 
 pub fn Office.seen_run(self, run_id: Str) -> Seen<RunCard> {

@@ -68,12 +68,12 @@ fn Model.printings_under(self, license: License) -> List<Printing> {
   @runs_under(license).filter(run => run.stage == :recorded).map(run => run.printing)
 }
 
-pub fn Model.printed(self, license: License) -> Int {
+pub fn Model.copies_used(self, license: License) -> Int {
   @runs_under(license).filter(run => run.stage == :recorded).sum(run => run.counts_as())
 }
 
 pub fn Model.copies_left(self, license: License) -> Int {
-  license.terms.copy_limit - @printed(license)
+  license.terms.copy_limit - @copies_used(license)
 }
 
 pub fn Model.is_within_limits(self) -> Bool { @licenses.all(it => @copies_left(it) >= 0) }
@@ -164,7 +164,7 @@ pub fn Model.is_out_of_editors_hands(self, run: Run) -> Bool {
 }
 
 pub fn Model.may_amend(self, license: License, terms: Terms) -> Bool {
-  @printed(license) <= terms.copy_limit
+  @copies_used(license) <= terms.copy_limit
     and @printings_under(license).all(it => gaps_in_place_and_time(terms, it).is_empty())
 }
 

@@ -101,7 +101,7 @@ fn cells(entry: Entry) -> List<Text> {
     "{terms.first_day}",
     "{terms.last_day}",
     "{terms.copy_limit}",
-    "{entry.standing.printed}",
+    "{entry.standing.copies_used}",
     if license.is_withdrawn { "yes" } else { "no" },
   ]
 }

@@ -11,7 +11,7 @@ fn recorded_run(printing: Printing) -> Run {
 
 fn force_charge(edit db: State, run_id: Str, picture_id: Str, printing: Printing) {
   db.charges.insert((run_id, picture_id), Charge { license_id: "first", printing })
-  db.printed.put("first", (db.printed.get("first") else 0) + printing.copies)
+  db.copies_used.put("first", (db.copies_used.get("first") else 0) + printing.copies)
 }
 
 fn force_record(edit db: State, printing: Printing) {
@@ -21,7 +21,7 @@ fn force_record(edit db: State, printing: Printing) {
 
 fn force_refund(edit db: State) {
   _ = db.charges.update(("done", "fox"), charge => { charge.is_canceled = true })
-  db.printed.put("first", 0)
+  db.copies_used.put("first", 0)
 }
 
 fn force_cancel(edit db: State) {
@@ -72,7 +72,7 @@ test "a recorded run can only be canceled, and not by a reader" {
 
   expect broken_by(:admin, db => {
     db.charges.remove(("done", "fox"))
-    db.printed.put("first", 0)
+    db.copies_used.put("first", 0)
   }) == rule
 }
 
@@ -166,7 +166,7 @@ test "a charge is for the whole of a recorded run" {
 fn add_seal(edit db: State) {
   db.licenses.insert("second", license_for("seal", for_2027(100)))
   db.charges.insert(("done", "seal"), Charge { license_id: "second", printing: in_june(40) })
-  db.printed.insert("second", 40)
+  db.copies_used.insert("second", 40)
 }
 
 test "a canceled run has given back all of its copies" {
@@ -177,7 +177,7 @@ test "a canceled run has given back all of its copies" {
   broken = broken_after(add_seal, :editor, db => {
     force_cancel(edit db)
     _ = db.charges.update(("done", "seal"), charge => { charge.is_canceled = true })
-    if is_total_lowered { db.printed.put("second", 0) }
+    if is_total_lowered { db.copies_used.put("second", 0) }
   })
 
   expect broken == if is_total_lowered { "" } else { "a license's total is the sum of its charges" }
@@ -203,7 +203,7 @@ test "a license's copies add up, and never exceed its limit" {
   expect broken_by(:editor, db => force_record(edit db, in_june(60))) == ""
   expect broken_by(:editor, db => force_record(edit db, in_june(61))) == rule
   expect broken_by_amending(for_2027(40)) == "" and broken_by_amending(for_2027(39)) == rule
-  expect broken_by(:admin, db => db.printed.put("first", 39)).contains("the sum of its charges")
+  expect broken_by(:admin, db => db.copies_used.put("first", 39)).contains("the sum of its charges")
 }
 
 // ## Delivered figures
@@ -214,7 +214,7 @@ fn figure(copies: Copies, user_id: Str = "ann") -> Delivery {
 
 fn force_recount(edit db: State, delivered: Copies?) {
   _ = db.charges.update(("done", "fox"), charge => { charge.delivered = delivered })
-  db.printed.put("first", delivered else 40)
+  db.copies_used.put("first", delivered else 40)
 }
 
 fn force_figures(edit db: State, figures: [Delivery]) {
@@ -260,7 +260,7 @@ test "a run is charged at its newest figure, within its licenses' limits" {
     == "a recorded run can only be given a figure or be canceled"
   expect broken_by(:rights, db => {
     deliver(edit db)
-    db.printed.put("first", 40)
+    db.copies_used.put("first", 40)
   }) == "a license's total is the sum of its charges"
 
   expect broken_by(:rights, db => force_figures(edit db, [figure(100)])) == ""

@@ -5,6 +5,7 @@ import ./catalogs { NorthLight, SharedFox }
 import ./main { play }
 import ./office { day, for_2027, for_2030, in_june, in_kenya, invited }
 import ./screens { start_canceling, type_run }
+import ./register
 
 with scenarios
 
@@ -134,10 +135,11 @@ test "a recorded run warns of a withdrawn license, even once its picture has lef
   })
 }
 
-test "a run's report is sent with the names that earlier pages and scripts read" {
+test "counts and warnings are sent with the names that earlier pages and scripts read" {
   play(() => {
     SharedFox { office, license, biology, .. } = SharedFox()
     run_id = office.record(biology, Printing { ..in_june(300), date: day("2027-03-01") })
+    expect office.ed.post_call(Server.register.list()).int_at("0.standing.printed") == 300
     office.set_withdrawn(license, true)
     report = Server.run_reports.one(run_id)
     expect office.ed.post_call(report).text_at("finding.record.doubts.0.title") == "Fox"

@@ -32,7 +32,9 @@ pub type State {
 
   // By run id and picture id, so a picture has at most one license in a run.
   pub charges: store.Table<(Text, Text), Charge, store.InMemory, ChargeIndexes> = store.Table(),
-  pub printed: store.Table<Text, Size> = store.Table(),  // the copies charged, by license id
+
+  // By license id, its count: the sum of its charges, whether or not those runs are printed yet.
+  pub copies_used: store.Table<Text, Size> = store.Table(),
 
   // By run id, the warnings that a run had when its date passed (see printed_runs.stet).
   pub kept_warnings: store.Table<Text, List<Warning>> = store.Table(),
@@ -40,8 +42,11 @@ pub type State {
   pub deliveries: store.Table<Text, List<Delivery>> = store.Table(),  // by run id, oldest first
 }
 
-// The data on disk keeps the name that this table was first saved under.
-pub State is store.Tables { kept_warnings as "kept_doubts" }
+// The data on disk keeps the names that these tables were first saved under.
+pub State is store.Tables {
+  copies_used as "printed"
+  kept_warnings as "kept_doubts"
+}
 
 pub fn State.charges_to(self, license_id: Str) -> List<Charge> {
   @charges.all_with_key(it => it.license, license_id).values()
@@ -88,7 +93,7 @@ pub State is saved_state.Stored {
       editions,
       runs,
       charges: _,
-      printed: _,
+      copies_used: _,
       kept_warnings: _,
       settlements: _,
       deliveries: _,

@@ -18,7 +18,7 @@ fn sample_state() -> State {
   db.runs.insert("planned", proposal_for("oceans"))
   db.runs.insert("done", Run { ..proposal_for("biology"), recorded: by_ann() })
   db.charges.insert(("done", "fox"), Charge { license_id: "first", printing: in_june(40) })
-  db.printed.insert("first", 40)
+  db.copies_used.insert("first", 40)
   db
 }
 

@@ -39,7 +39,7 @@ pub spec fn saved_grant(db: State, picture_id: Str, license_id: Str) -> Grant? {
     license_id,
     terms: license.details.terms,
     is_withdrawn: license.is_withdrawn,
-    printed: db.printed.row(license_id) else 0,
+    copies_used: db.copies_used.row(license_id) else 0,
   }
 }
 
@@ -100,14 +100,14 @@ spec fn describes(listed: Blocker, blocking: Subject, printing: Printing) -> Boo
       any it in listed.shortfalls {
         it.license.id == grant.license_id
           and it.gaps == grant.gaps(printing)
-          and it.copies_left == grant.terms.copy_limit - grant.printed
+          and it.copies_left == grant.terms.copy_limit - grant.copies_used
       }
     }
 }
 
 spec fn has_exact_remainder(db: State, shown: Covered, printing: Printing) -> Bool {
   grant = saved_grant(db, shown.picture.id, shown.license.id) else return false
-  grant.printed + printing.copies + shown.left_after == grant.terms.copy_limit
+  grant.copies_used + printing.copies + shown.left_after == grant.terms.copy_limit
 }
 
 // ## Judging a run

@@ -109,7 +109,7 @@ view AgreedPictures(report: AgreementReport, may_edit: Bool) {
     picture: it.picture,
     note: note_on(it.picture, report.agreement.owner_id),
     status: it.standing.status,
-    left: @limit - it.standing.printed,
+    left: @limit - it.standing.copies_used,
   })
 
   live columns = [
@@ -131,7 +131,7 @@ view AgreedPictures(report: AgreementReport, may_edit: Bool) {
             {row.note}
           </PictureLink>
           "status" => <StatusBadge status={row.status}/>
-          else => <CopiesMeter printed={@limit - row.left} limit={@limit}/>
+          else => <CopiesMeter copies_used={@limit - row.left} limit={@limit}/>
         }
       }
     </DataTable>

@@ -7,9 +7,10 @@ import ./layout { Shell }
 import ./run_table { RunTable }
 import ./wording
 
+// These are in the address. `settled` is the tab "On record", and isn't about settling warnings.
 type Tab = open | settled
 
-fn is_settled(listed: ListedRun) -> Bool { listed.status is :recorded | :canceled }
+fn is_on_record(listed: ListedRun) -> Bool { listed.status is :recorded | :canceled }
 
 view Home(edit tab: Tab = :open) at "/" in Shell {
   live listed = await Server.runs.list()
@@ -27,10 +28,10 @@ view Home(edit tab: Tab = :open) at "/" in Shell {
 }
 
 view Board(listed: [ListedRun], edit tab: Tab) {
-  live open = listed.filter(it => not is_settled(it))
-  live settled = listed.filter(is_settled)
+  live open = listed.filter(it => not is_on_record(it))
+  live on_record = listed.filter(is_on_record)
 
-  <Figures open={@open}/>
+  <Totals open={@open}/>
   <tabs.Tabs
     id="runs"
     aria-label="Which runs"
@@ -41,7 +42,7 @@ view Board(listed: [ListedRun], edit tab: Tab) {
     view label(item) {
       match item {
         :open => "Open ({@open.size})"
-        :settled => "On record ({@settled.size})"
+        :settled => "On record ({@on_record.size})"
       }
     }
   </tabs.Tabs>
@@ -49,7 +50,7 @@ view Board(listed: [ListedRun], edit tab: Tab) {
     match @tab {
       :open => <RunTable listed={@open} order="date" empty="No runs are waiting."/>
       :settled => <RunTable
-        listed={@settled}
+        listed={@on_record}
         order="-date"
         empty="No runs have been recorded yet."
       />
@@ -57,7 +58,7 @@ view Board(listed: [ListedRun], edit tab: Tab) {
   </tabs.Panel>
 }
 
-view Figures(open: [ListedRun]) {
+view Totals(open: [ListedRun]) {
   live cleared = open.filter(it => it.status == :cleared)
   live blocked = open.filter(it => it.status == :blocked)
   live owners = Set.of(@blocked.flat_map(it => copy it.owners_to_ask))

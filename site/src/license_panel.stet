@@ -32,7 +32,7 @@ pub view LicensePanel(standing: Standing, uses: [Use], may_edit: Bool) {
       <div><dt>"Dates"</dt><dd>{wording.period(@terms)}</dd></div>
       <div>
         <dt>"Copies"</dt>
-        <dd><CopiesMeter printed={standing.printed} limit={@terms.copy_limit}/></dd>
+        <dd><CopiesMeter copies_used={standing.copies_used} limit={@terms.copy_limit}/></dd>
       </div>
     </dl>
     if standing.is_agreement_withdrawn { <p class="muted">"Its whole agreement is withdrawn."</p> }

@@ -24,11 +24,11 @@ pub view AgreementLink(id: Str) {
   <a class="agreement-link" href="/agreements/{id}">"In an agreement"</a>
 }
 
-pub view CopiesMeter(printed: Int, limit: Int) {
+pub view CopiesMeter(copies_used: Int, limit: Int) {
   <div class="copies">
-    <span><b>{(limit - printed).with_commas()}</b>" of {limit.with_commas()} left"</span>
+    <span><b>{(limit - copies_used).with_commas()}</b>" of {limit.with_commas()} left"</span>
     <div class="meter" aria-hidden="true">
-      <div style.width="{(limit - printed) * 100 / limit}%"></div>
+      <div style.width="{(limit - copies_used) * 100 / limit}%"></div>
     </div>
   </div>
 }

@@ -41,7 +41,7 @@ fn LicenseRow.new(entry: Entry) -> LicenseRow {
     countries: terms.territory.in_words(),
     countries_in_brief: wording.territory_in_brief(terms.territory),
     last_day: terms.last_day,
-    left: terms.copy_limit - entry.standing.printed,
+    left: terms.copy_limit - entry.standing.copies_used,
     limit: terms.copy_limit,
   }
 }
@@ -87,7 +87,7 @@ view RegisterScreen() at "/licenses" in Shell {
         </div>
         "countries" => "{row.countries_in_brief}"
         "last_day" => "{locale.date(row.last_day)}"
-        "left" => <CopiesMeter printed={row.limit - row.left} limit={row.limit}/>
+        "left" => <CopiesMeter copies_used={row.limit - row.left} limit={row.limit}/>
         else => "{@table.cell_text(row, field)}"
       }
     }

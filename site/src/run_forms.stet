@@ -1,7 +1,7 @@
 // The dialogs that change a proposed run, and cancel, settle or give a figure to a recorded one.
 import calls
 import ../../share/terms { Copies, Printing }
-import ../../src/deliveries { Figures }
+import ../../src/deliveries { FigureCount }
 import ../../src/rows { Reason }
 import ../../src/run_reports { Figure }
 import ../../src/runs { RunCard }
@@ -66,7 +66,7 @@ pub view SettleDialog(on.confirm: Reason, on.close) {
 
 pub view DeliveryDialog(run: RunCard, figures: [Figure], on.close) {
   // This is here, and not beside the button, so that only a figure since the form opened stops it.
-  live decision = calls.deciding_on(Figures { run_id: run.id, count: figures.size })
+  live decision = calls.deciding_on(FigureCount { run_id: run.id, count: figures.size })
 
   fn save(copies: Copies) {
     await Server.deliveries.enter(@decision.seen, copies)
