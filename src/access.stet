@@ -23,7 +23,7 @@ claim every role: Role {
 claim every action: Action { not role_may(:reader, action) }
 
 pub fn may(rank: Int, action: Action) -> Bool {
-  // The rules in state.stet and the mutations both ask this, so they'd agree on a mistake in it.
+  // The rules in rules.stet and the mutations both ask this, so they'd agree on a mistake in it.
   claim result
     == (rank == Role.admin.rank()
       or (rank == Role.rights.rank() and action == :manage_rights)

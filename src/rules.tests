@@ -1,46 +1,80 @@
-// These break the rules about runs on purpose, starting from the sample in state.tests.
-import ../share/terms { Copies, Printing, Terms }
-import ./invariants
+// These break each rule on purpose, in the order of rules.stet.
+import server/private_rows { Private }
+import ../share/terms { Printing }
 import ./office { day, for_2027, in_june }
-import ./rows { Cancellation, Delivery, License, Settlement, Stamp, Warning }
-import ./state { broken_after, broken_by, by_ann, edition_with, license_for, proposal_for }
-
-fn recorded_run(printing: Printing) -> Run {
-  Run { ..proposal_for("biology"), printing, recorded: by_ann() }
+import ./roles { Role }
+import ./rows {
+  Cancellation, Deal, DealDetails, License, LicenseDetails, Owner, OwnerDetails, Settlement, Stamp,
+  Warning,
+}
+import ./sample_state {
+  add_seal, broken_after, broken_by, broken_by_recording, broken_in_agreement, by_ann, deliver,
+  edition_with, figure, force_cancel, force_figures, force_record, force_recount, force_refund,
+  granted_by, license_for, picture_of, recorded_run,
 }
 
-fn force_charge(edit db: State, run_id: Str, picture_id: Str, printing: Printing) {
-  db.charges.insert((run_id, picture_id), Charge { license_id: "first", printing })
-  db.copies_used.put("first", (db.copies_used.get("first") else 0) + printing.copies)
+// ## Roles
+
+test "only an admin can set someone else's name" {
+  expect broken_by(:reader, db => db.names.put("ann", "Ann")) == ""
+  expect broken_by(:admin, db => db.names.put("bo", "Bo")) == ""
+  expect broken_by(:rights, db => db.names.put("bo", "Bo")).contains("only an admin")
 }
 
-fn force_record(edit db: State, printing: Printing) {
-  db.runs.put("new", recorded_run(printing))
-  force_charge(edit db, "new", "fox", printing)
+test "only rights staff change owners, pictures, licenses and agreements" {
+  other: Role = each(:reader, :editor)
+  museum = Owner { details: OwnerDetails { name: "City Museum" } }
+  expect broken_by(:rights, db => db.owners.put("museum", museum)) == ""
+  expect broken_by(other, db => db.owners.put("museum", museum)).contains("only rights staff")
+  expect broken_by(other, db => db.pictures.put("owl", picture_of("polar"))).contains("only rights")
+  larger = license_for("fox", for_2027(200))
+  expect broken_by(other, db => db.licenses.put("first", larger)).contains("only rights staff")
+  expect broken_by(:rights, db => db.agreements.put("pa", granted_by("polar"))) == ""
+  expect broken_by(other, db => db.agreements.put("pa", granted_by("polar")))
+    .contains("only rights")
+  deal = Private("rights", Deal { details: DealDetails { fee: "$1" } })
+  expect broken_by(:rights, db => db.deals.put("first", deal)) == ""
+  expect broken_by(other, db => db.deals.put("first", deal)).contains("only rights staff")
 }
 
-fn force_refund(edit db: State) {
-  _ = db.charges.update(("done", "fox"), charge => { charge.is_canceled = true })
-  db.copies_used.put("first", 0)
+test "only production editors change editions, and propose and record runs" {
+  other: Role = each(:reader, :rights)
+  expect broken_by(:editor, db => db.editions.put("oceans", edition_with([]))) == ""
+  expect broken_by(other, db => db.editions.put("oceans", edition_with([])))
+    .contains("only production")
+  expect broken_by(other, db => db.runs.remove("planned")).contains("only production")
 }
 
-fn force_cancel(edit db: State) {
-  canceled = Cancellation { stamp: by_ann(), reason: "A mistake" }
-  db.runs.put("done", Run { ..recorded_run(in_june(40)), canceled })
-  force_refund(edit db)
+// ## Licenses and agreements
+
+test "no new pair of licenses are twins" {
+  rule = "no new pair of licenses are twins"
+  twin = license_for("fox", for_2027(7))
+  renamed = License { ..twin, details: LicenseDetails { ..twin.details, reference: "PA-2" } }
+  expect broken_by(:rights, db => db.licenses.put("new", twin)) == rule
+  expect broken_by(:rights, db => db.licenses.put("new", renamed)) == ""
+  expect broken_after(
+    db => db.licenses.put("new", renamed),
+    :rights,
+    db => db.licenses.put("new", twin),
+  ) == rule
+
+  // A pair that's already saved can change, but can't be joined by a third.
+  for (id, broken) in [("old", ""), ("third", rule)] {
+    expect broken_after(
+      db => db.licenses.put("old", twin),
+      :rights,
+      db => db.licenses.put(id, license_for("fox", for_2027(8))),
+    ) == broken
+  }
 }
 
-// Returns the rule that's broken by recording one more copy, and then making this edit.
-fn broken_by_recording(make_edit: fn(edit State)) -> Text {
-  broken_by(:admin, db => {
-    force_record(edit db, in_june(1))
-    make_edit(edit db)
-  })
+test "an agreement stays with the owner who granted it" {
+  expect broken_in_agreement(db => db.agreements.put("pa", granted_by("polar")))
+    == "an agreement stays with the owner who granted it"
 }
 
-fn broken_by_amending(terms: Terms) -> Text {
-  broken_by(:rights, db => db.licenses.put("first", license_for("fox", terms)))
-}
+// ## Recording
 
 test "a run is only recorded with a license for every picture" {
   rule = "a run is only recorded with a license for every picture"
@@ -90,6 +124,19 @@ test "a run is canceled once, for good, and a recorded one gains no charge" {
   expect broken_by(:admin, add_seal) == rule
 }
 
+test "a charge can't be given any figure but its run's newest" {
+  expect broken_after(deliver, :admin, db => force_recount(edit db, each(none, some(39))))
+    == "a recorded run can only be given a figure or be canceled"
+}
+
+// ## Canceling
+
+test "only rights staff cancel a run that has a delivered figure" {
+  expect broken_after(deliver, each(:rights, :admin), force_cancel) == ""
+  expect broken_after(deliver, :editor, force_cancel)
+    == "only rights staff cancel a run that has a delivered figure"
+}
+
 // The sample's recorded run is then one whose date has passed.
 fn backdate(edit db: State) {
   _ = db.runs.update("done", run => { run.printing.date = day("1969-12-30") })
@@ -107,6 +154,27 @@ test "a run is canceled in its canceler's name, and after its date only by right
   expect broken_after(backdate, :editor, db => cancel_as(edit db, "ann")) == rule
   expect broken_by(:rights, db => cancel_as(edit db, "bo")) == rule
 }
+
+// ## Delivered figures
+
+test "only rights staff enter a figure, for a recorded run, and none is changed or removed" {
+  rule = "only rights staff enter a figure, for a recorded run, and none is changed or removed"
+  expect broken_by(each(:rights, :admin), deliver) == ""
+  expect broken_by(each(:reader, :editor), deliver) == rule
+  expect broken_by(:rights, db => force_figures(edit db, [figure(42, "bo")])) == rule
+  expect broken_by(:rights, db => db.deliveries.put("planned", [figure(42)])) == rule
+  expect broken_after(force_cancel, :rights, db => db.deliveries.put("done", [figure(42)])) == rule
+
+  expect broken_after(deliver, :rights, db => force_figures(edit db, [figure(42), figure(39)]))
+    == ""
+  expect broken_after(deliver, :admin, db => force_figures(edit db, [figure(39)])) == rule
+  expect broken_after(deliver, :admin, db => force_figures(edit db, [figure(41), figure(39)]))
+    == rule
+  expect broken_after(deliver, :admin, db => force_figures(edit db, [])) == rule
+  expect broken_after(deliver, :admin, db => db.deliveries.remove("done")) == rule
+}
+
+// ## Warnings
 
 // The sample's recorded run then had a warning when its date passed.
 fn keep_warning(edit db: State) {
@@ -153,128 +221,4 @@ fn broken_by_settling(make_edit: fn(edit State)) -> Text {
     :rights,
     db => settle_as(edit db, "ann"),
   )
-}
-
-test "a charge is for the whole of a recorded run" {
-  rule = "a charge is for the whole of a recorded run"
-  expect broken_by(:editor, db => force_charge(edit db, "planned", "fox", in_june(40))) == rule
-  expect broken_by(:editor, db => force_refund(edit db)) == rule
-  expect broken_by_recording(db => db.runs.put("new", recorded_run(in_june(2)))) == rule
-}
-
-// The sample's recorded run then has a second picture.
-fn add_seal(edit db: State) {
-  db.licenses.insert("second", license_for("seal", for_2027(100)))
-  db.charges.insert(("done", "seal"), Charge { license_id: "second", printing: in_june(40) })
-  db.copies_used.insert("second", 40)
-}
-
-test "a canceled run has given back all of its copies" {
-  expect broken_after(add_seal, :editor, force_cancel)
-    == "a canceled run has given back all of its copies"
-
-  is_total_lowered = each(true, false)
-  broken = broken_after(add_seal, :editor, db => {
-    force_cancel(edit db)
-    _ = db.charges.update(("done", "seal"), charge => { charge.is_canceled = true })
-    if is_total_lowered { db.copies_used.put("second", 0) }
-  })
-
-  expect broken == if is_total_lowered { "" } else { "a license's total is the sum of its charges" }
-}
-
-test "a recorded run is within its licenses' countries and dates" {
-  rule = "a recorded run is within its licenses' countries and dates"
-  expect broken_by_amending(Terms { ..for_2027(100), territory: :only([:peru]) }) == rule
-  expect broken_by_amending(Terms { ..for_2027(100), first_day: day("2027-06-02") }) == rule
-  expect broken_by(:editor, db => force_record(edit db, Printing {
-    ..in_june(1),
-    date: day("2028-01-01"),
-  })) == rule
-
-  expect broken_by_recording(db => force_charge(edit db, "new", "seal", in_june(1))) == rule
-  expect broken_by(:rights, db => db.licenses.put("first", license_for("seal", for_2027(100))))
-    == rule
-  expect broken_by(:rights, db => db.licenses.remove("first")) == rule
-}
-
-test "a license's copies add up, and never exceed its limit" {
-  rule = "a license's copies never exceed its limit"
-  expect broken_by(:editor, db => force_record(edit db, in_june(60))) == ""
-  expect broken_by(:editor, db => force_record(edit db, in_june(61))) == rule
-  expect broken_by_amending(for_2027(40)) == "" and broken_by_amending(for_2027(39)) == rule
-  expect broken_by(:admin, db => db.copies_used.put("first", 39)).contains("the sum of its charges")
-}
-
-// ## Delivered figures
-
-fn figure(copies: Copies, user_id: Str = "ann") -> Delivery {
-  Delivery { copies, stamp: Stamp { ..by_ann(), user_id } }
-}
-
-fn force_recount(edit db: State, delivered: Copies?) {
-  _ = db.charges.update(("done", "fox"), charge => { charge.delivered = delivered })
-  db.copies_used.put("first", delivered else 40)
-}
-
-fn force_figures(edit db: State, figures: [Delivery]) {
-  db.deliveries.put("done", figures)
-  force_recount(edit db, figures.last()?.copies)
-}
-
-// The sample's recorded run then counts as 42.
-fn deliver(edit db: State) { force_figures(edit db, [figure(42)]) }
-
-test "only rights staff enter a figure, for a recorded run, and none is changed or removed" {
-  rule = "only rights staff enter a figure, for a recorded run, and none is changed or removed"
-  expect broken_by(each(:rights, :admin), deliver) == ""
-  expect broken_by(each(:reader, :editor), deliver) == rule
-  expect broken_by(:rights, db => force_figures(edit db, [figure(42, "bo")])) == rule
-  expect broken_by(:rights, db => db.deliveries.put("planned", [figure(42)])) == rule
-  expect broken_after(force_cancel, :rights, db => db.deliveries.put("done", [figure(42)])) == rule
-
-  expect broken_after(deliver, :rights, db => force_figures(edit db, [figure(42), figure(39)]))
-    == ""
-  expect broken_after(deliver, :admin, db => force_figures(edit db, [figure(39)])) == rule
-  expect broken_after(deliver, :admin, db => force_figures(edit db, [figure(41), figure(39)]))
-    == rule
-  expect broken_after(deliver, :admin, db => force_figures(edit db, [])) == rule
-  expect broken_after(deliver, :admin, db => db.deliveries.remove("done")) == rule
-}
-
-test "only rights staff cancel a run that has a delivered figure" {
-  expect broken_after(deliver, each(:rights, :admin), force_cancel) == ""
-  expect broken_after(deliver, :editor, force_cancel)
-    == "only rights staff cancel a run that has a delivered figure"
-}
-
-test "a run is charged at its newest figure, within its licenses' limits" {
-  rule = "a run is charged at its newest figure"
-  expect broken_by(:rights, db => db.deliveries.put("done", [figure(42)])) == rule
-  expect broken_after(add_seal, :rights, deliver) == rule
-  expect broken_by_recording(db => {
-    _ = db.charges.update(("new", "fox"), charge => { charge.delivered = 1 })
-  }) == rule
-
-  expect broken_after(deliver, :admin, db => force_recount(edit db, each(none, some(39))))
-    == "a recorded run can only be given a figure or be canceled"
-  expect broken_by(:rights, db => {
-    deliver(edit db)
-    db.copies_used.put("first", 40)
-  }) == "a license's total is the sum of its charges"
-
-  expect broken_by(:rights, db => force_figures(edit db, [figure(100)])) == ""
-  expect broken_by(:rights, db => force_figures(edit db, [figure(101)]))
-    == "a license's copies never exceed its limit"
-}
-
-// A change would break a rule before it got to this, so it's tested as a start would test it.
-test "a figure's run is recorded" {
-  var db = State {}
-  db.deliveries.put("done", [figure(42)])
-  expect not invariants.figures_have_runs(State {}, db)
-  db.runs.put("done", proposal_for("biology"))
-  expect not invariants.figures_have_runs(State {}, db)
-  db.runs.put("done", recorded_run(in_june(40)))
-  expect invariants.figures_have_runs(State {}, db)
 }
