@@ -48,7 +48,7 @@ export query one(_user: User, db: State, now: Now, id: Text) -> AgreementReport 
   agreement = card(db, id)
   var entries = db.licenses_in(id).map(license_id => register.entry_for(db, license_id, now))
   text_order.sort_by(edit entries, it => it.picture.details.title)
-  entries.sort_by(it => it.standing.license.details.terms.copy_limit - it.standing.copies_used)
+  entries.sort_by(it => -it.standing.copies_used)  // They all have the same limit.
   AgreementReport { agreement, owner: owners.card(db, agreement.owner_id).details.name, entries }
 }
 

@@ -12,7 +12,7 @@ import ./agreement_forms { AgreementEditor, MorePictures }
 import ./buttons { AddButton, DeleteButton, confirm_delete }
 import ./deal_note { AgreementDeal }
 import ./layout { Shell }
-import ./license_parts { CopiesMeter, StatusBadge, status_options }
+import ./license_parts { CopiesMeter, StatusBadge, copies_left, status_options }
 import ./picture_parts { PictureLink }
 import ./wording
 
@@ -109,7 +109,7 @@ view AgreedPictures(report: AgreementReport, may_edit: Bool) {
     picture: it.picture,
     note: note_on(it.picture, report.agreement.owner_id),
     status: it.standing.status,
-    left: @limit - it.standing.copies_used,
+    left: copies_left(it.standing),
   })
 
   live columns = [
@@ -131,7 +131,7 @@ view AgreedPictures(report: AgreementReport, may_edit: Bool) {
             {row.note}
           </PictureLink>
           "status" => <StatusBadge status={row.status}/>
-          else => <CopiesMeter copies_used={@limit - row.left} limit={@limit}/>
+          else => <CopiesMeter left={row.left} limit={@limit}/>
         }
       }
     </DataTable>

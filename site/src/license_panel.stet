@@ -7,7 +7,7 @@ import ../../src/register { Use }
 import ./buttons { DeleteButton, confirm_delete }
 import ./deal_note { LicenseDeal }
 import ./license_forms { LicenseEditor }
-import ./license_parts { AgreementLink, CopiesMeter, StatusBadge, TwinBadge }
+import ./license_parts { AgreementLink, CopiesMeter, StatusBadge, TwinBadge, copies_left }
 import ./wording
 
 pub view LicensePanel(standing: Standing, uses: [Use], may_edit: Bool) {
@@ -32,7 +32,7 @@ pub view LicensePanel(standing: Standing, uses: [Use], may_edit: Bool) {
       <div><dt>"Dates"</dt><dd>{wording.period(@terms)}</dd></div>
       <div>
         <dt>"Copies"</dt>
-        <dd><CopiesMeter copies_used={standing.copies_used} limit={@terms.copy_limit}/></dd>
+        <dd><CopiesMeter left={copies_left(standing)} limit={@terms.copy_limit}/></dd>
       </div>
     </dl>
     if standing.is_agreement_withdrawn { <p class="muted">"Its whole agreement is withdrawn."</p> }

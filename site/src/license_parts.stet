@@ -1,6 +1,6 @@
 // How a license's status and its copies are shown.
 import extra/data_table { FilterOption }
-import ../../src/licenses { Status }
+import ../../src/licenses { Standing, Status }
 import ./wording
 
 table tone(status: Status) -> Literal {
@@ -24,11 +24,15 @@ pub view AgreementLink(id: Str) {
   <a class="agreement-link" href="/agreements/{id}">"In an agreement"</a>
 }
 
-pub view CopiesMeter(copies_used: Int, limit: Int) {
+pub fn copies_left(standing: Standing) -> Int {
+  standing.license.details.terms.copy_limit - standing.copies_used
+}
+
+pub view CopiesMeter(left: Int, limit: Int) {
   <div class="copies">
-    <span><b>{(limit - copies_used).with_commas()}</b>" of {limit.with_commas()} left"</span>
+    <span><b>{left.with_commas()}</b>" of {limit.with_commas()} left"</span>
     <div class="meter" aria-hidden="true">
-      <div style.width="{(limit - copies_used) * 100 / limit}%"></div>
+      <div style.width="{left * 100 / limit}%"></div>
     </div>
   </div>
 }

@@ -8,7 +8,9 @@ import ../../src/licenses { Status }
 import ../../src/pictures { PictureCard }
 import ../../src/register { Entry }
 import ./layout { Shell }
-import ./license_parts { AgreementLink, CopiesMeter, StatusBadge, TwinBadge, status_options }
+import ./license_parts {
+  AgreementLink, CopiesMeter, StatusBadge, TwinBadge, copies_left, status_options,
+}
 import ./picture_parts { PictureLink }
 import ./wording
 
@@ -41,7 +43,7 @@ fn LicenseRow.new(entry: Entry) -> LicenseRow {
     countries: terms.territory.in_words(),
     countries_in_brief: wording.territory_in_brief(terms.territory),
     last_day: terms.last_day,
-    left: terms.copy_limit - entry.standing.copies_used,
+    left: copies_left(entry.standing),
     limit: terms.copy_limit,
   }
 }
@@ -87,7 +89,7 @@ view RegisterScreen() at "/licenses" in Shell {
         </div>
         "countries" => "{row.countries_in_brief}"
         "last_day" => "{locale.date(row.last_day)}"
-        "left" => <CopiesMeter copies_used={row.limit - row.left} limit={row.limit}/>
+        "left" => <CopiesMeter left={row.left} limit={row.limit}/>
         else => "{@table.cell_text(row, field)}"
       }
     }
