@@ -8,6 +8,7 @@ import ../share/terms { Copies, Printing }
 import ./editions { EditionCard }
 import ./licenses { Standing, Status }
 import ./pictures { PictureCard }
+import ./rows
 import ./runs
 import ./state { database, State }
 
@@ -39,7 +40,7 @@ export query by_picture(_user: User, db: State, now: Now) -> List<LicensedPictur
   })
 }
 
-// `counts_as` is the run's newest figure, or else its order. A canceled run has given that back.
+// A canceled run has given back what it `counts_as`.
 pub data Use {
   key run_id: Text,
   license_id: Text,
@@ -60,7 +61,7 @@ export query uses_of(_user: User, db: State, picture_id: Text) -> List<Use> {
         license_id,
         edition,
         printing: charge.printing,
-        counts_as: charge.delivered else charge.printing.copies,
+        counts_as: rows.counts_as(charge.printing, charge.delivered),
         is_canceled: charge.is_canceled,
       })
     }

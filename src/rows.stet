@@ -129,6 +129,11 @@ pub data Settlement { stamp: Stamp, reason: Reason }
 // One figure for how many copies of a run the printer delivered.
 pub data Delivery { copies: Copies, stamp: Stamp }
 
+// What a run counts as against each of its licenses, or what it gave back if it's canceled.
+pub fn counts_as(ordered: Printing, newest_figure: Copies?) -> Copies {
+  newest_figure else ordered.copies
+}
+
 // One picture's part in a recorded run, which counts against one license. `owner_name` is as it was
 // at recording, and is none if an earlier release did that. `delivered` is the run's newest figure.
 pub data Charge {
@@ -143,7 +148,7 @@ pub fn Charge.copies(self) -> Int {
   // The invariants and the refunds both count by this, so they'd agree on a mistake in it.
   claim if @is_canceled { result == 0 } else { result == (@delivered else @printing.copies) }
 
-  if @is_canceled { 0 } else { @delivered else @printing.copies }
+  if @is_canceled { 0 } else { counts_as(@printing, @delivered) }
 }
 
 // The limit on copies is for all of a license's charges together, so it isn't tested here.

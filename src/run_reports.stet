@@ -70,7 +70,7 @@ fn finding(db: State, id: Str, run: Run, now: Moment) -> Finding {
   }
 
   :record(Record {
-    counts_as: db.newest_figure(id) else run.printing.copies,
+    counts_as: rows.counts_as(run.printing, db.newest_figure(id)),
     figures: figures(db, id),
     permissions: records.permissions(db, id),
     warnings: records.warnings(db, id, run),
