@@ -1,15 +1,18 @@
-// Gives an agreement's terms to its pictures' licenses. These functions go on past a picture that's
-// at fault, so as to name them all, and then fail, which undoes the whole change.
+// Gives an agreement's terms to its pictures' licenses. Entering and amending go on past a picture
+// that's at fault, so as to name them all, and then fail, which undoes the whole change.
 import calls
 import ../share/countries { Country }
 import ../share/terms { Terms }
-import ./agreements
 import ./licenses
 import ./owners
 import ./pictures
 import ./rows { Agreement, License, LicenseDetails, Membership }
 import ./state { State }
 import ./twins
+
+pub fn saved_agreement(db: State, id: Str) -> Agreement {
+  db.agreements.get(id) else fail calls.not_found("That agreement isn't on file.")
+}
 
 // ## What the claims mean
 
@@ -76,7 +79,7 @@ pub fn amend(edit db: State, agreement_id: Str, details: LicenseDetails) {
     }
   }
 
-  db.agreements.put(agreement_id, Agreement { ..agreements.saved(db, agreement_id), details })
+  db.agreements.put(agreement_id, Agreement { ..saved_agreement(db, agreement_id), details })
   var faults = List<Text>()
   ids = db.licenses_in(agreement_id)
   spec start = db
@@ -123,7 +126,7 @@ pub fn extend_to(edit db: State, agreement_id: Str, picture_ids: [Text], new_id:
       and every picture_id in picture_ids { includes(db, agreement_id, picture_id) }
   }
 
-  if agreements.saved(db, agreement_id).is_withdrawn {
+  if saved_agreement(db, agreement_id).is_withdrawn {
     fail calls.invalid("This agreement is withdrawn, so no picture can be added.")
   }
 
@@ -151,7 +154,7 @@ fn include(edit db: State, agreement_id: Str, picture_id: Str, new_id: Str) {
   claim only_joins(old db, db, agreement_id, [picture_id])
   claim if succeeds { includes(db, agreement_id, picture_id) }
 
-  agreement = agreements.saved(db, agreement_id)
+  agreement = saved_agreement(db, agreement_id)
   if pictures.saved(db, picture_id).owner_id != agreement.owner_id {
     fail calls.invalid("This picture belongs to {pictures.owner_name(db, picture_id)}.")
   }

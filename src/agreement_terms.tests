@@ -2,6 +2,7 @@ import calls { Edit }
 import tasks
 import server/scenarios { kill, start }
 import ../share/terms { Printing }
+import ./agreements
 import ./catalogs { NorthLight }
 import ./deals
 import ./licenses { LicenseCard }

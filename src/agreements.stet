@@ -5,7 +5,7 @@ import extra/text_order
 import server/backend { Now, Tx, User }
 import ../share/terms { Printing }
 import ./access
-import ./agreement_terms
+import ./agreement_terms { saved_agreement }
 import ./invariants
 import ./licenses
 import ./owners
@@ -24,12 +24,8 @@ pub data AgreementSummary { agreement: AgreementCard, picture_count: Int }
 // `entries` has its licenses, with the fewest copies left first.
 pub data AgreementReport { agreement: AgreementCard, owner: Text, entries: List<Entry> }
 
-pub fn saved(db: State, id: Str) -> Agreement {
-  db.agreements.get(id) else fail calls.not_found("That agreement isn't on file.")
-}
-
 fn card(db: State, id: Str) -> AgreementCard {
-  Agreement { owner_id, details, is_withdrawn } = saved(db, id)
+  Agreement { owner_id, details, is_withdrawn } = saved_agreement(db, id)
   AgreementCard { id, owner_id, details, is_withdrawn }
 }
 
@@ -84,7 +80,7 @@ export mutation amend(
   change: Edit<LicenseDetails>,
 ) -> LicenseDetails {
   access.permit(tx.role, :manage_rights)
-  details = change.over(saved(db, id).details)
+  details = change.over(saved_agreement(db, id).details)
   agreement_terms.amend(edit db, id, details)
   details
 }
@@ -141,7 +137,7 @@ export mutation set_withdrawn(
   id = seen.value.id
   seen.check_unchanged(card(db, id))
   printed_runs.keep_for_agreement(edit db, tx.now)
-  db.agreements.put(id, Agreement { ..saved(db, id), is_withdrawn })
+  db.agreements.put(id, Agreement { ..saved_agreement(db, id), is_withdrawn })
   license_ids = db.licenses_in(id)
   spec start = db
   for done, license_id in license_ids {

@@ -4,7 +4,7 @@ import calls { Edit }
 import server/backend { Tx, User }
 import server/private_rows { Private }
 import ./access
-import ./agreements
+import ./agreement_terms
 import ./licenses
 import ./roles { Role }
 import ./rows { Deal, DealDetails }
@@ -18,6 +18,20 @@ fn saved(db: State, rank: Int, id: Str) -> DealDetails {
   access.permit(rank, :manage_rights)
   stored = db.deals.get(id) else return DealDetails {}
   access.open_deal(rank, stored)?.details else panic("they've just been permitted")
+}
+
+// Licenses and agreements share the table of deals, so each call says which its id has to be.
+type Kind = license | agreement
+
+fn save(edit db: State, rank: Int, kind: Kind, id: Str, change: Edit<DealDetails>) -> DealDetails {
+  details = change.over(saved(db, rank, id))
+  match kind {
+    :license => _ = licenses.saved(db, id)
+    :agreement => _ = agreement_terms.saved_agreement(db, id)
+  }
+
+  db.deals.put(id, Private(department, Deal { details }))
+  details
 }
 
 export query of_license(user: User, db: State, license_id: Text) -> DealDetails {
@@ -38,10 +52,7 @@ export mutation update(
     old tx.role == Role.rights.rank() or old tx.role == Role.admin.rank()
   }
 
-  details = change.over(saved(db, tx.role, license_id))
-  _ = licenses.saved(db, license_id)
-  db.deals.put(license_id, Private(department, Deal { details }))
-  details
+  save(edit db, tx.role, :license, license_id, change)
 }
 
 export query of_agreement(user: User, db: State, agreement_id: Text) -> DealDetails {
@@ -62,8 +73,5 @@ export mutation update_agreement(
     old tx.role == Role.rights.rank() or old tx.role == Role.admin.rank()
   }
 
-  details = change.over(saved(db, tx.role, agreement_id))
-  _ = agreements.saved(db, agreement_id)
-  db.deals.put(agreement_id, Private(department, Deal { details }))
-  details
+  save(edit db, tx.role, :agreement, agreement_id, change)
 }
