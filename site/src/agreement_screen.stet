@@ -81,7 +81,7 @@ view DeleteAgreement(summary: AgreementSummary) {
 
   fn delete() {
     AgreementSummary { agreement, picture_count } = copy summary
-    count = if picture_count == 1 { "1 license" } else { "{picture_count.with_commas()} licenses" }
+    count = picture_count.with_noun("license", "licenses")
     if await confirm_delete("{agreement.details.reference} and its {count}") {
       await Server.agreements.delete(@decision.seen)
       router.replace("/owners/{agreement.owner_id}")
@@ -121,7 +121,7 @@ view AgreedPictures(report: AgreementReport, may_edit: Bool) {
 
   <div class="stack">
     <div class="heading">
-      <h2>"{wording.pictures(@rows.size)}"</h2>
+      <h2>{@rows.size.with_noun("picture", "pictures")}</h2>
       if may_edit { <AddPicturesButton report={report}/> }
     </div>
     <DataTable table={@table} label="Pictures in this agreement" empty="It has no pictures left.">

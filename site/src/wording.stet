@@ -46,13 +46,7 @@ pub fn period(terms: Terms) -> Text {
 
 pub fn edition(card: EditionCard) -> Text { "{card.details.title}, {card.details.name}" }
 
-pub fn copies(count: Int) -> Text {
-  if count == 1 { "1 copy" } else { "{count.with_commas()} copies" }
-}
-
-pub fn pictures(count: Int) -> Text {
-  if count == 1 { "1 picture" } else { "{count.with_commas()} pictures" }
-}
+pub fn copies(count: Int) -> Text { count.with_noun("copy", "copies") }
 
 pub fn printing(run: Printing) -> Text {
   "{copies(run.copies)} in {run.country.in_sentence()} on {locale.date(run.date)}"
