@@ -1,4 +1,4 @@
-// The field for a license's or an agreement's countries, which is in site/src/license_forms.stet.
+// The field for a license's or an agreement's countries, which is in site/src/country_field.stet.
 import random
 import test_tabs { BrowserTab, css }
 import text_search
