@@ -1,16 +1,13 @@
 import test_tabs { open_tab }
-import server/scenarios { Reply, anonymous, checkpoint }
+import server/scenarios { anonymous }
 import ./main { play }
-import ./office { invited, mailed_code }
+import ./office { invited }
 import ./screens { sign_in_by_form }
-
-fn post_join(name: Str, code: Text?) -> Reply {
-  anonymous().post_call(Server.account.join(name, "{name}@example.com", "a-password", code))
-}
 
 test "signing in takes the right password, which its owner can change" with scenarios, test_tabs {
   play(() => {
     (_, tab) = (invited("ann").0, open_tab("/"))
+    expect tab.is_visible("New here? Ask your admin for an invitation.")
     sign_in_by_form(tab, "ann", "a-wrong-one")
     expect tab.is_visible("Those details don't match an account.")
     sign_in_by_form(tab, "ann", "a-password")
@@ -22,13 +19,14 @@ test "signing in takes the right password, which its owner can change" with scen
   })
 }
 
-test "nobody joins without the code that was mailed to their address" with scenarios {
+test "a stranger who tries to join is refused, with or without a code" with scenarios {
   play(() => {
-    since = checkpoint()
-    _ = post_join("ann", none)
-    code = if anyone_may_join { mailed_code("ann", since) } else { "" }
-    refusal = if anyone_may_join { "That code is wrong" } else { "You need an invitation" }
-    expect post_join("bo", code).contains(refusal)
+    codes: [Text?] = [none, "", "123456"]
+    for code in codes {
+      joining = Server.account.join("Bo", "bo@example.com", "a-password", code)
+      expect anonymous().post_call(joining).contains("You need an invitation to join.")
+    }
+
     expect anonymous().send(Server.account.sign_in("bo@example.com", "a-password")) fails _
   })
 }

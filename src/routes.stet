@@ -56,7 +56,6 @@ pub fn add(edit router: backend.Router) {
   router.read("GET /licenses.csv", register.download)
   router.stream("GET /previews/:id", previews.send)
   backend.add_sign_out(edit router, database)
-  router.background(() => account_mail.send_codes(database))
   router.background(() => account_mail.send_links(database))
   router.background(
     () => jobs.every(database, "keep warnings", 1h, printed_runs.keep_for_every_run)
